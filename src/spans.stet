@@ -1,0 +1,57 @@
+// Runs of frame numbers, and sets of them that can be searched quickly.
+
+// The frames from `first` to `last`, including both.
+pub data Span { first: Int, last: Int } where first <= last
+
+pub fn Span.overlaps(self, other: Span) -> Bool {
+  claim result == any frame: Int { has_frame(self, frame) and has_frame(other, frame) }
+
+  spec later_start = max(@first, other.first)
+  prove if @first <= other.last and other.first <= @last {
+    has_frame(self, later_start) and has_frame(other, later_start)
+  }
+
+  @first <= other.last and other.first <= @last
+}
+
+spec fn has_frame(span: Span, frame: Int) -> Bool { span.first <= frame <= span.last }
+
+// Spans that overlap are merged, so that one binary search answers a question about all of them.
+pub type SpanSet { runs: List<Span> }
+  claim every j in 0..@runs.size {
+    every i in 0..j { @runs[i].last < @runs[j].first }
+  }
+
+pub fn SpanSet.new() -> SpanSet {
+  claim every span: Span { not result.meets(span) }
+
+  SpanSet { runs: [] }
+}
+
+pub spec fn SpanSet.meets(self, span: Span) -> Bool {
+  any run in @runs { run.overlaps(span) }
+}
+
+pub fn SpanSet.overlaps(self, span: Span) -> Bool {
+  claim result == @meets(span)
+
+  at = @runs.partition_point(run => run.last < span.first)
+  at < @runs.size and @runs[at].first <= span.last
+}
+
+pub fn SpanSet.add(edit self, span: Span) {
+  claim every other: Span {
+    @meets(other) == ((old self).meets(other) or span.overlaps(other))
+  }
+
+  start = @runs.partition_point(run => run.last < span.first)
+  end = @runs.partition_point(run => run.first <= span.last)
+  if start == end {
+    @runs.insert(start, span)
+  } else {
+    first = min(span.first, @runs[start].first)
+    last = max(span.last, @runs[end - 1].last)
+    @runs[start] = Span { first, last }
+    @runs.remove_range(start + 1, end)
+  }
+}

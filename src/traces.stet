@@ -1,0 +1,74 @@
+// What makes two clips related.
+import time
+import ./spans { Span, SpanSet }
+
+// One fact about where a clip came from.
+pub type Trace =
+  | drive(Text)
+  | frames(source: Text, span: Span)
+  | visit(street: Text, day: time.Date)
+
+pub fn Trace.meets(self, other: Trace) -> Bool {
+  if self is :frames(source, span) and other is :frames(other_source, other_span) {
+    source == other_source and span.overlaps(other_span)
+  } else {
+    self == other
+  }
+}
+
+pub spec fn are_related(ours: [Trace], theirs: [Trace]) -> Bool {
+  any one in ours {
+    any other in theirs { one.meets(other) }
+  }
+}
+
+// The traces of many clips, kept so that a clip can be compared with all of them at once.
+pub type Footprint { exact: Set<Trace>, frames: Map<Text, SpanSet> }
+
+pub fn Footprint.new() -> Footprint {
+  claim every trace: Trace { not result.meets(trace) }
+
+  Footprint { exact: Set(), frames: Map() }
+}
+
+pub spec fn Footprint.meets(self, trace: Trace) -> Bool {
+  match trace {
+    :frames(source, span) => @frames.get(source) is some(set) and set.meets(span)
+    else => @exact.has(trace)
+  }
+}
+
+// Whether a clip with these traces is related to one that has been added.
+pub fn Footprint.touches(self, traces: [Trace]) -> Bool {
+  claim result == any trace in traces { @meets(trace) }
+
+  traces.any(trace => match trace {
+    :frames(source, span) => @frames.get(source) is some(set) and set.overlaps(span)
+    else => @exact.has(trace)
+  })
+}
+
+pub fn Footprint.add(edit self, traces: [Trace]) {
+  claim every other: Trace {
+    @meets(other) == ((old self).meets(other) or any trace in traces { trace.meets(other) })
+  }
+
+  for at, trace in traces {
+    invariant every other: Trace {
+      @meets(other) == ((old self).meets(other) or any done in traces[..at] { done.meets(other) })
+    }
+
+    @add_one(trace)
+  }
+}
+
+fn Footprint.add_one(edit self, trace: Trace) {
+  claim every other: Trace {
+    @meets(other) == ((old self).meets(other) or trace.meets(other))
+  }
+
+  match trace {
+    :frames(source, span) => @frames.get_or_insert(source, SpanSet()).add(span)
+    else => _ = @exact.add(trace)
+  }
+}
