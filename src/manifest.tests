@@ -1,0 +1,68 @@
+const header = "file,drive,source,first_frame,last_frame,street,day,rain,dark,crowd\n"
+
+fn problem_with(row: Str) -> Text {
+  _ = parse("{header}{row}\n") catch e {
+    return match e {
+      Invalid(invalid) => "{invalid.line}: {invalid.problem}"
+      else => "{e}"
+    }
+  }
+
+  "accepted"
+}
+
+test "a clip has all that its rows say" {
+  rows = """
+    a/1.mp4,Monday,front,0,99,Elm Street,2027-01-04,yes,no,no
+    a/1.mp4,monday,front,0,99,Oak,2027-01-05,0,TRUE,false
+    """
+  clips = parse(header + rows)
+  expect clips.keys() == ["a/1.mp4"]
+  expect clips.get("a/1.mp4") == Clip {
+    traces: [
+      :drive("monday"),
+      :frames("front", Span { first: 0, last: 99 }),
+      :visit("elm street", time.Date { year: 2027, month: 1, day: 4 }),
+      :visit("oak", time.Date { year: 2027, month: 1, day: 5 }),
+    ],
+    conditions: [:rain, :dark],
+  }
+}
+
+test "columns may be in any order, and others are ignored" {
+  text = """
+    note,crowd,dark,rain,day,street,last_frame,first_frame,source,drive,file
+    fine,no,no,no,2027-01-04,Elm,9,0,front,monday,a
+    """
+  expect parse(text) == parse("{header}a,monday,front,0,9,Elm,2027-01-04,no,no,no")
+}
+
+test "case, spacing and how an accent is typed don't make another street" {
+  spelling = each(" RUE  ÉMILE ", "Rue\tE\u{301}mile", "rue\u{a0}émile")
+  expect key_of("street", spelling) == "rue émile"
+}
+
+test "a path that could leave the folder, or has another spelling, is refused" {
+  name = each("", "/a", "../a", "a/../b", "./a", "a//b", "a/", "a\u{1b}b")
+  expect problem_with("{name},d,s,0,9,Elm,2027-01-04,no,no,no")
+    == "2: file must be a plain relative path, such as monday/001.mp4"
+}
+
+test "a fact that's missing or impossible is refused" {
+  expect problem_with("a, ,s,0,9,Elm,2027-01-04,no,no,no") == "2: drive can't be blank"
+  expect problem_with("a,d,,0,9,Elm,2027-01-04,no,no,no") == "2: source can't be blank"
+  expect problem_with("a,d,s,0,9,,2027-01-04,no,no,no") == "2: street can't be blank"
+  expect problem_with("a,d,s,0,9,Elm,2027-01-04,no,,no") == "2: dark must be yes or no"
+  expect problem_with("a,d,s,{each(-1, 10)},9,Elm,2027-01-04,no,no,no")
+    == "2: first_frame must be from 0 to last_frame"
+  expect parse("{header}a,d,s,0,9,Elm,2027-02-30,no,no,no") fails csv.RecordError {
+    column: "day",
+    line: 2,
+    ..,
+  }
+}
+
+test "a manifest needs its header, but no rows" {
+  expect parse(header).is_empty()
+  expect parse("") fails Invalid { line: 1, problem: "there's no column called file" }
+}
