@@ -1,0 +1,55 @@
+// Small worlds for generated tests, and a slow model of what relates their clips.
+import time
+import ./clips { Clip, Clips, Condition }
+import ./spans { Span }
+
+// There are few of each thing, so that clips often share one.
+pub type Few = Int where 0 <= it <= 5
+pub type Frame = Int where 0 <= it <= 40
+
+pub data Sample {
+  drive: Few,
+  is_rear_camera: Bool,
+  first: Frame,
+  extra_frames: Few,
+  street: Few,
+  is_next_day: Bool,
+  condition: Condition?,
+}
+
+pub fn Sample.clip(self) -> Clip {
+  day = time.Date { year: 2027, month: 1, day: if @is_next_day { 5 } else { 4 } }
+  span = Span { first: @first, last: @first + @extra_frames }
+  Clip {
+    traces: [:drive("{@drive}"), :frames("{@is_rear_camera}", span), :visit("{@street}", day)],
+    conditions: if @condition is some(condition) { [condition] } else { [] },
+  }
+}
+
+// This follows the spec's words, and uses none of the program's code.
+pub fn Sample.is_related_to(self, other: Sample) -> Bool {
+  shares_frame = any frame in @first..=@first + @extra_frames {
+    other.first <= frame <= other.first + other.extra_frames
+  }
+
+  @drive == other.drive
+    or (@is_rear_camera == other.is_rear_camera and shares_frame)
+    or (@street == other.street and @is_next_day == other.is_next_day)
+}
+
+// Each clip is named by its position.
+pub fn clips_of(samples: [Sample]) -> Clips {
+  var clips = Clips()
+  for index, sample in samples { clips["{index}"] = sample.clip() }
+  clips
+}
+
+// Makes a clip of each word. Two are related if their names have a letter in common.
+pub fn lettered(names: Str) -> Clips {
+  var clips = Clips()
+  for name in names.words() {
+    clips[name] = Clip { traces: name.char_list().map(letter => :drive("{letter}")) }
+  }
+
+  clips
+}
