@@ -41,14 +41,12 @@ spec fn kept_place(clips: Clips, before: Places, name: Str) -> Place? {
 // A new clip is quarantined only if it's directly related to a clip on each side.
 pub spec fn quarantines_only_bridges(clips: Clips, before: Places, after: Places) -> Bool {
   every name, place in after {
-    if place == :quarantine and not before.has(name) {
-      has_relative(clips, after, name, :development) and has_relative(clips, after, name, :test)
-    }
+    if place == :quarantine and not before.has(name) { is_bridge(clips, after, name) }
   }
 }
 
-pub spec fn only_adds(before: Places, after: Places) -> Bool {
-  every name, place in before { after.get(name) == place }
+spec fn is_bridge(clips: Clips, places: Places, name: Str) -> Bool {
+  has_relative(clips, places, name, :development) and has_relative(clips, places, name, :test)
 }
 
 spec fn reaches(clips: Clips, places: Places, place: Place, trace: Trace) -> Bool {
@@ -59,11 +57,13 @@ spec fn reaches(clips: Clips, places: Places, place: Place, trace: Trace) -> Boo
 
 pub type Split {
   pub readonly clips: read Clips,
+  pub readonly before: read Places,  // Where earlier runs left the clips.
   pub readonly places: Places,
   development: Footprint,
   test: Footprint,
 }
   claim is_leak_free(@clips, @places)
+  claim quarantines_only_bridges(@clips, @before, @places)
   claim every trace: Trace {
     @development.meets(trace) == reaches(@clips, @places, :development, trace)
   }
@@ -72,11 +72,10 @@ pub type Split {
 // Puts the clips back where they were. What's known of them may have grown since, and a test clip
 // that's now related to a development clip is quarantined.
 pub fn Split.resume(clips: Clips, before: Places) -> Split {
-  claim identical(result.clips, clips)
+  claim identical(result.clips, clips) and identical(result.before, before)
   claim keeps_places(clips, before, result.places)
-  claim every name, _ in result.places { before.has(name) }
 
-  var split = Split { clips, places: Places(), development: Footprint(), test: Footprint() }
+  var split = Split { clips, before, places: Places(), development: Footprint(), test: Footprint() }
   for name, place in before {
     invariant every other: Text {
       split.places.get(other)
@@ -107,13 +106,11 @@ pub data Wish { name: Text, side: Side }
 
 // Places new clips, in order. A clip gets its wish only if it's related to neither side.
 pub fn Split.admit(edit self, wishes: [Wish]) {
-  claim identical(@clips, old @clips)
-  claim only_adds(old @places, @places)
-  claim quarantines_only_bridges(@clips, old @places, @places)
+  claim identical(@clips, old @clips) and identical(@before, old @before)
+  claim every name, place in old @places { @places.get(name) == place }
 
   for wish in wishes {
-    invariant only_adds(old @places, @places)
-    invariant quarantines_only_bridges(@clips, old @places, @places)
+    invariant every name, place in old @places { @places.get(name) == place }
 
     if @places.has(wish.name) { panic("a clip is admitted only once") }
     place = place_for(@touches(wish.name, :development), @touches(wish.name, :test), wish.side)
@@ -143,9 +140,13 @@ pub fn Split.touches(self, name: Str, side: Side) -> Bool {
 
 fn Split.put(edit self, name: Str, place: Place) {
   proved require not @places.has(name)
+  proved require if place == :quarantine and not @before.has(name) {
+    is_bridge(@clips, @places, name)
+  }
+
   proved require if place == :development { not has_relative(@clips, @places, name, :test) }
   proved require if place == :test { not has_relative(@clips, @places, name, :development) }
-  claim identical(@clips, old @clips)
+  claim identical(@clips, old @clips) and identical(@before, old @before)
   claim @places.get(name) == place
   claim every other: Text {
     other == name or @places.get(other) == (old @places).get(other)
