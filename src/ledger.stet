@@ -1,0 +1,68 @@
+// The memory of every run so far. The trees and the report are made from this alone.
+import json { Json }
+import ./assignment
+import ./clips { Clip, Clips }
+import ./goals { Goals }
+import ./split { Place, Places, is_leak_free, keeps_places, quarantines_only_bridges, traces_of }
+import ./traces { are_related }
+
+pub data Ledger { goals: Goals, clips: Clips, places: Places }
+
+pub Ledger is Json { is_saved = true }
+
+pub fn Ledger.new(goals: Goals) -> Ledger { Ledger { goals, clips: Clips(), places: Places() } }
+
+// The names of the clips that belong in one tree.
+pub fn Ledger.members(self, place: Place) -> List<Text> {
+  assignment.members(@clips, @places, place)
+}
+
+// Nothing that developers have seen is forgotten.
+pub spec fn remembers_development(was: Ledger, now: Ledger) -> Bool {
+  knows_all(now.clips, was.clips) and every name, place in was.places {
+    place != :development or now.places.get(name) == :development
+  }
+}
+
+pub spec fn knows_all(known: Clips, facts: Clips) -> Bool {
+  every name, clip in facts {
+    every trace in clip.traces { traces_of(known, name).has(trace) }
+  }
+}
+
+// Takes in the clips that the manifest lists now, and places the new ones.
+pub fn Ledger.update(edit self, listed: Clips) {
+  claim is_leak_free(@clips, @places)
+  claim knows_all(@clips, listed)
+  claim remembers_development(old self, self)
+  claim keeps_places(@clips, old @places, @places)
+  claim quarantines_only_bridges(@clips, old @places, @places)
+
+  // The harm to rule out: a test clip that developers had worked with, or a relative of one, by
+  // what the manifest said of their clip then and says of the test clip now.
+  claim every seen, seen_place in old @places {
+    every name, place in @places {
+      if seen_place == :development and place == :test {
+        name != seen and not are_related(traces_of(old @clips, seen), traces_of(listed, name))
+      }
+    }
+  }
+
+  merge(edit @clips, listed)
+  @places = assignment.assign(@clips, @places, @goals)
+}
+
+// A clip keeps its old traces beside its new ones. If it was cut again under the same name, its
+// side has still seen the old frames.
+fn merge(edit known: Clips, listed: Clips) {
+  claim knows_all(known, old known)
+  claim knows_all(known, listed)
+
+  for name, edit clip in known { clip.is_listed = listed.has(name) }
+
+  for name, clip in listed {
+    edit entry = known.get_or_insert(name, Clip {})
+    entry.conditions = clip.conditions
+    entry.traces.append(clip.traces.filter(trace => not entry.traces.has(trace)))
+  }
+}

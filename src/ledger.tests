@@ -1,0 +1,71 @@
+import ./samples { Few, Sample, lettered }
+
+// Has "a" in development and "b" in test.
+fn started() -> Ledger {
+  var ledger = Ledger(Goals { test: 0 })
+  ledger.update(lettered("a"))
+  ledger.goals.test = 100
+  ledger.update(lettered("a b"))
+  ledger
+}
+
+fn Ledger.trees(self) -> List<Text> { Place.all.map(place => @members(place).join(" ")) }
+
+test "a clip that leaves the manifest still binds its relatives, and returns to its side" {
+  var ledger = started()
+  ledger.update(lettered("ax"))
+  expect ledger.trees() == ["ax", "", ""]
+
+  ledger.update(lettered("a b"))
+  expect ledger.trees() == ["a", "b", ""]
+}
+
+test "a correction that relates the sides costs the test clip, even once it's undone" {
+  var ledger = started(), corrected = lettered("a b")
+  corrected[each("a", "b")] = Clip { traces: [:drive("a"), :drive("b")] }
+  ledger.update(corrected)
+  expect ledger.trees() == ["a", "", "b"]
+
+  ledger.update(lettered("a b"))
+  expect ledger.trees() == ["a", "", "b"]
+}
+
+test "a clip's conditions are the latest that were listed" {
+  var ledger = started(), listed = lettered("a b")
+  listed["a"] = Clip { traces: [:drive("a")], conditions: [:rain] }
+  ledger.update(listed)
+  expect ledger.clips == listed
+
+  ledger.update(lettered("a b"))
+  expect ledger == started()
+}
+
+// The few names are reused, so clips come, go, return and are corrected.
+test "nothing that developers ever saw is related to a test clip" (
+  runs: List<(Goals, Map<Few, Sample>)>,
+) {
+  var ledger = Ledger(Goals {}), seen = List<(Few, Sample)>()
+  for (goals, manifest) in runs {
+    var listed = Clips()
+    for name, sample in manifest { listed["{name}"] = sample.clip() }
+    ledger.goals = goals
+    ledger.update(listed)
+    expect Place.all.flat_map(place => ledger.members(place)).sorted() == listed.keys().sorted()
+
+    for name, sample in manifest {
+      if ledger.members(:development).has("{name}") { seen.push((name, sample)) }
+    }
+
+    for name, sample in manifest {
+      if not ledger.members(:test).has("{name}") { continue }
+      for (seen_name, seen_sample) in seen {
+        expect name != seen_name and not sample.is_related_to(seen_sample)
+      }
+    }
+
+    // Running again, from what was saved, changes nothing.
+    var again = json.decode_saved<Ledger>(json.encode(ledger))
+    again.update(listed)
+    expect again == ledger
+  }
+}
