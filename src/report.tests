@@ -1,0 +1,44 @@
+import ./clips { Clip }
+
+fn Ledger.add(edit self, number: Size, place: Place, clip: Clip) {
+  for _ in 0..number {
+    name = "{@clips.size}"
+    @clips[name] = clip
+    @places[name] = place
+  }
+}
+
+test "the report counts the listed clips, and states each miss" {
+  var ledger = Ledger(Goals { rain: 50, crowd: 12.5 })
+  ledger.add(4, :development, Clip { conditions: [:rain, :dark] })
+  ledger.add(1, :development, Clip { conditions: [:crowd] })
+  ledger.add(3, :development, Clip { conditions: [:rain] })
+  ledger.add(1, :test, Clip { conditions: [:rain, :dark] })
+  ledger.add(1, :test, Clip {})
+  ledger.add(9, :test, Clip { conditions: [:crowd], is_listed: false })
+  ledger.add(3, :quarantine, Clip { conditions: [:dark] })
+
+  expect text(ledger) == """
+    tree         clips  rain  dark  crowd
+    development      8     7     4      1
+    test             2     1     1      0
+    quarantine       3     0     3      0
+
+    proportion            actual  wanted
+    clips in test          20.0%   20.0%  met
+    rain in test           50.0%   50.0%  met
+    dark in test           50.0%   50.0%  met
+    crowd in test           0.0%   12.5%  MISSED
+    rain in development    87.5%   50.0%  MISSED
+    dark in development    50.0%   50.0%  met
+    crowd in development   12.5%   12.5%  met
+
+    2 of 7 missed, with a tolerance of 2.0 points.
+
+    """
+}
+
+test "with no clips, everything is missed" {
+  report = text(Ledger(Goals {}))
+  expect report.count("MISSED") == 7 and report.contains("7 of 7 missed")
+}
