@@ -1,0 +1,21 @@
+// Keeps the ledger in the folder of sets.
+import error
+import io
+import json
+import ./ledger { Ledger }
+
+pub const file_name = "ledger.json"
+
+// A missing ledger is never taken for an empty one. A mistyped path or an unmounted disk would then
+// deal every clip again, including those that developers have seen.
+pub fn load(sets: io.Folder) -> Ledger {
+  saved = sets.read(file_name) catch io.Error { reason: :missing, .. } {
+    fail error.other("{sets.name} has no ledger.json: restore it, or start new sets with init")
+  }
+
+  json.decode_saved<Ledger>(saved) catch e {
+    fail error.other("{sets.name_of(file_name)} is damaged: {e}")
+  }
+}
+
+pub fn save(sets: io.Folder, ledger: Ledger) { sets.save(file_name, json.encode(ledger)) }
