@@ -9,6 +9,7 @@ import ./options { Command, UpdateOptions }
 import ./recordings { list_clips }
 import ./report
 import ./store
+import ./trees
 
 fn main() -> u8 {
   command = cli.read<Command>("holdout") catch e { return cli.report(e) }
@@ -40,6 +41,12 @@ fn update(path: Path, recordings: Path, options: UpdateOptions) {
   var ledger = store.load(sets)
   ledger.goals = options.applied_to(ledger.goals)
   ledger.update(list_clips(recordings))
-  if not options.dry_run { store.save(sets, ledger) }
+  if not options.dry_run {
+    // The ledger goes first, so that no crash can lose the record of a clip that was shown.
+    store.save(sets, ledger)
+    trees.publish(sets, ledger, io.real_path(recordings))
+    trees.remove_unused(sets)
+  }
+
   io.write_stdout(report.text(ledger))
 }

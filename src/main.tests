@@ -1,6 +1,8 @@
 // These tests run the real main on a simulated machine.
-import server/scenarios { CommandResult, read_file, remove_file, run_command, write_file }
-import ./scenes { record }
+import server/scenarios {
+  CommandResult, check_concurrent, main_host, read_file, remove_file, run_command, write_file,
+}
+import ./scenes { record, tree_contents }
 
 fn succeed(arguments: Str) -> Text {
   outcome = run_command(arguments)
@@ -66,5 +68,42 @@ test "a mistake in the manifest is reported with its line" with scenarios {
     write_file("rec/clips.csv", "file\n")
     expect run_command("update sets rec")
       == refusal("clips.csv: line 1: there's no column called drive")
+  })
+}
+
+test "new clips join their relatives' trees, and a bridge is quarantined" with scenarios {
+  with_sets(() => {
+    expect tree_contents() == ["a", "b", ""]
+
+    record("a b x/a x/y/z bc ab")
+    _ = succeed("update sets rec")
+    expect tree_contents() == ["a x/a x/y/z", "b bc", "ab"]
+
+    record("z c")
+    _ = succeed("update sets rec")
+    expect tree_contents() == ["z", "c", ""]
+  })
+}
+
+test "whatever fails, the trees match their report, and what was shown is remembered"
+    with scenarios {
+  with_sets(() => {
+    record("a b ab c")
+    outcome = simulate(() => run_command("update sets rec --test 0"))
+    shown = tree_contents()
+    expect shown == ["a c", "b", "ab"] or (outcome.exit_code != 0 and shown == ["a", "b", ""])
+
+    // Were "c" forgotten, this would deal it to the test side.
+    main_host().power_loss()
+    _ = succeed("update sets rec --test 100")
+    expect tree_contents() == ["a c", "b", "ab"]
+      or (shown[0] == "a" and tree_contents() == ["a", "b c", "ab"])
+  })
+}
+
+test "two updates at once act as if one ran after the other" with scenarios {
+  with_sets(() => {
+    record("a b c")
+    check_concurrent("update sets rec --test 0", "update sets rec --test 100")
   })
 }

@@ -1,5 +1,6 @@
 // Helpers for tests that run the whole program on a simulated machine.
-import server/scenarios { read_file, write_file }
+import io
+import server/scenarios { main_host, read_file, write_file }
 
 // Lists a clip for each word, and makes its file if it's new. Two clips are related if their names
 // have a letter in common.
@@ -13,4 +14,18 @@ pub fn record(names: Str) {
   }
 
   write_file("rec/clips.csv", manifest)
+}
+
+// The clips in the development, test and quarantine trees, as a user finds them. It also expects
+// that report.txt has counted each tree.
+pub fn tree_contents() -> List<Text> {
+  main_host().run_function(() => {
+    report = io.read_text("sets/report.txt")
+    ["development", "test", "quarantine"].map(tree => {
+      links = io.walk("sets/{tree}", _ => true).filter(entry => entry.stat.kind != :folder)
+      row = report.lines().first_where(line => line.starts_with(tree)) else panic("no row")
+      expect row.words().get(1) == "{links.size}"
+      links.map(link => link.name).join(" ")
+    })
+  })
 }

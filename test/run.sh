@@ -34,6 +34,19 @@ add_clip 'late/café 1.mp4' late Pine
 expect_exit 0 "$PROGRAM" init sets
 expect_exit 0 "$PROGRAM" update sets rec --test 33
 expect_text out '0 of 7 missed'
+diff out sets/report.txt
+diff -r rec/early sets/development/early
+diff -r rec/late sets/test/late
+[ "$(readlink sets/development/early/1.mp4)" = "$(pwd -P)/rec/early/1.mp4" ]
+
+# A later run follows the old sides, and a tree that was closed stays closed.
+chmod 750 sets/test
+add_clip later/1.mp4 later pine
+add_clip bridge.mp4 late ELM
+expect_exit 0 "$PROGRAM" update sets rec
+diff -r rec/later sets/test/later
+cmp rec/bridge.mp4 sets/quarantine/bridge.mp4
+[ "$(stat -L -c %a sets/test)" = 750 ]
 
 expect_exit 2 "$PROGRAM" update missing rec
 expect_text err 'no such file or folder'
