@@ -2,11 +2,12 @@
 import json { Json }
 import ./assignment
 import ./clips { Clip, Clips }
+import ./fingerprints { Fingerprints }
 import ./goals { Goals }
 import ./split { Place, Places, is_leak_free, keeps_places, quarantines_only_bridges, traces_of }
 import ./traces { are_related }
 
-pub data Ledger { goals: Goals, clips: Clips, places: Places }
+pub data Ledger { goals: Goals, clips: Clips, places: Places, fingerprints: Fingerprints = Map() }
 
 pub Ledger is Json { is_saved = true }
 

@@ -40,7 +40,8 @@ fn update(path: Path, recordings: Path, options: UpdateOptions) {
   _lock = sets.lock()
   var ledger = store.load(sets)
   ledger.goals = options.applied_to(ledger.goals)
-  ledger.update(list_clips(recordings))
+  listed = list_clips(recordings, edit ledger.fingerprints)
+  ledger.update(listed)
   if not options.dry_run {
     // The ledger goes first, so that no crash can lose the record of a clip that was shown.
     store.save(sets, ledger)

@@ -107,3 +107,31 @@ test "two updates at once act as if one ran after the other" with scenarios {
     check_concurrent("update sets rec --test 0", "update sets rec --test 100")
   })
 }
+
+test "a development clip is still known under another name and description" with scenarios {
+  with_sets(() => {
+    remove_file("rec/a")
+    write_file("rec/z", "video of a")
+    record("b z")
+    _ = succeed("update sets rec")
+    expect tree_contents() == ["z", "b", ""]
+  })
+}
+
+test "empty files aren't copies of each other" with scenarios {
+  with_sets(() => {
+    for name in ["ax", "z"] { write_file("rec/{name}", "") }
+    record("ax z")
+    _ = succeed("update sets rec")
+    expect tree_contents() == ["ax", "z", ""]
+  })
+}
+
+test "a listed clip that isn't there stops the update" with scenarios {
+  with_sets(() => {
+    record("a b c d")
+    remove_file("rec/d")
+    expect run_command("update sets rec") == refusal("\"rec/d\": no such file or folder")
+    expect tree_contents() == ["a", "b", ""]
+  })
+}

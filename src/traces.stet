@@ -7,6 +7,7 @@ pub type Trace =
   | drive(Text)
   | frames(source: Text, span: Span)
   | visit(street: Text, day: time.Date)
+  | contents(sha256: Text)  // Files with the same bytes have the same frames.
 
 pub fn Trace.meets(self, other: Trace) -> Bool {
   if self is :frames(source, span) and other is :frames(other_source, other_span) {

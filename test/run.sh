@@ -48,6 +48,14 @@ diff -r rec/later sets/test/later
 cmp rec/bridge.mp4 sets/quarantine/bridge.mp4
 [ "$(stat -L -c %a sets/test)" = 750 ]
 
+# A test clip is overwritten by a development clip of the same size, and its time is put back.
+touch -r rec/later/1.mp4 old-time
+cp rec/early/1.mp4 rec/later/1.mp4
+touch -r old-time rec/later/1.mp4
+expect_exit 0 "$PROGRAM" update sets rec
+[ ! -e sets/test/later ]
+[ -L sets/quarantine/later/1.mp4 ]
+
 expect_exit 2 "$PROGRAM" update missing rec
 expect_text err 'no such file or folder'
 

@@ -1,0 +1,48 @@
+// Recognizes a clip by its bytes, so that renaming or copying it doesn't make it new.
+import codec
+import cores
+import file_details
+import sha256
+import unix { Metadata }
+
+// `stamp` changes whenever the file does, so an unchanged recording isn't read again. An empty file
+// has no frames to share, and so no digest.
+pub data Fingerprint { stamp: Text, sha256: Text? }
+
+pub type Fingerprints = Map<Text, Fingerprint>
+
+// Fails unless each of the clips is a regular file.
+pub fn refresh(recordings: Path, clips: [Text], known: Fingerprints) -> Fingerprints {
+  Map.of_pairs(cores.map(clips, clip => {
+    if known.get(clip) is some(earlier) and earlier.is_current(recordings, clip) {
+      return (copy clip, copy earlier)
+    }
+
+    (copy clip, read(path_of(recordings, clip)))
+  }))
+}
+
+pub fn Fingerprint.is_current(self, recordings: Path, clip: Str) -> Bool {
+  file_details.metadata(path_of(recordings, clip), follow: true) is some(now)
+    and stamp_of(now) == @stamp
+}
+
+fn read(path: Path) -> Fingerprint {
+  file = file_details.open_regular_file(path)
+  file.fail_if_changed(() => {
+    metadata = file_details.metadata_of(file)
+    var hash = sha256.Sha256.new()
+    file.read_with(chunk => hash.add(chunk))
+    Fingerprint {
+      stamp: stamp_of(metadata),
+      sha256: if metadata.size == 0 { none } else { codec.hex(hash.digest()) },
+    }
+  })
+}
+
+// A program can put a file's modification time back, as `cp -p` does, but not its change time.
+fn stamp_of(file: Metadata) -> Text { "{file.inode} {file.size} {file.modified} {file.changed}" }
+
+fn path_of(recordings: Path, clip: Str) -> Path {
+  recordings.inside(clip) else panic("the manifest only accepts plain relative paths")
+}
