@@ -3,12 +3,14 @@ import cli
 import error
 import file_trees
 import io
+import printf
 import ./goals { Goals }
 import ./ledger { Ledger }
 import ./options { Command, UpdateOptions }
 import ./recordings { list_clips }
 import ./report
 import ./store
+import ./survey { Survey }
 import ./trees
 
 fn main() -> u8 {
@@ -20,6 +22,7 @@ fn run(command: Command) -> u8 {
   match command {
     :init(sets) => init(sets.path())
     :update(sets, recordings, options) => update(sets.path(), recordings.path(), options)
+    :check(sets, recordings) => if not check(sets.path(), recordings.path()) { return 1 }
   }
 
   0
@@ -50,4 +53,21 @@ fn update(path: Path, recordings: Path, options: UpdateOptions) {
   }
 
   io.write_stdout(report.text(ledger))
+}
+
+// Prints the report only if it's true of the trees.
+fn check(path: Path, recordings: Path) -> Bool {
+  sets = io.Folder.open_to_read(path)
+  _lock = sets.lock(shared: true)
+  ledger = store.load(sets)
+  var differences = Survey.of(sets).differences(ledger, io.real_path(recordings))
+  for clip, fingerprint in ledger.fingerprints {
+    if not fingerprint.is_current(recordings, clip) {
+      differences.push("recording changed or gone: {clip}")
+    }
+  }
+
+  lines = differences.sorted().map(line => "{printf.replace_control_chars(line)}\n")
+  io.write_stdout(if lines.is_empty() { report.text(ledger) } else { lines.join("") })
+  lines.is_empty()
 }

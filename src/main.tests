@@ -101,10 +101,19 @@ test "whatever fails, the trees match their report, and what was shown is rememb
   })
 }
 
-test "two updates at once act as if one ran after the other" with scenarios {
+table Concurrent | arguments: Str {
+  to_development | "update sets rec --test 0"
+  to_test        | "update sets rec --test 100"
+  checking       | "check sets rec"
+}
+
+test "two commands at once act as if one ran after the other" (
+  first: Concurrent,
+  second: Concurrent,
+) with scenarios {
   with_sets(() => {
     record("a b c")
-    check_concurrent("update sets rec --test 0", "update sets rec --test 100")
+    check_concurrent(first.arguments, second.arguments)
   })
 }
 
@@ -133,5 +142,33 @@ test "a listed clip that isn't there stops the update" with scenarios {
     remove_file("rec/d")
     expect run_command("update sets rec") == refusal("\"rec/d\": no such file or folder")
     expect tree_contents() == ["a", "b", ""]
+  })
+}
+
+test "check prints the report while it's true, and otherwise the differences" with scenarios {
+  with_sets(() => {
+    expect succeed("check sets rec")
+      == main_host().run_function(() => io.read_text("sets/report.txt"))
+
+    main_host().run_function(() => {
+      io.rename("sets/development/a", "sets/test/a")
+      io.remove("sets/quarantine")
+      io.save("sets/test/notes", "mine")
+      io.save("sets/.current/report.txt", "all is well")
+    })
+
+    remove_file("rec/b")
+    expect run_command("check sets rec") == CommandResult {
+      exit_code: 1,
+      stdout: """
+        doesn't belong: test/a
+        doesn't belong: test/notes
+        missing: development/a
+        missing: quarantine
+        out of date: report.txt
+        recording changed or gone: b
+
+        """,
+    }
   })
 }

@@ -4,8 +4,9 @@ import ./goals { Goals, Percent }
 
 // Divides recorded drives into development and test trees of links, without leaks.
 pub type Command =
-  | init(sets: cli.File)                                         // start new, empty sets
+  | init(sets: cli.File)  // start new, empty sets
   | update(sets: cli.File, recordings: cli.File, UpdateOptions)  // place the clips in clips.csv
+  | check(sets: cli.File, recordings: cli.File)  // compare the trees with the ledger
 
 pub data UpdateOptions {
   test: Percent?,       // the test tree's share of the clips (at first 20)

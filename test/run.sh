@@ -52,9 +52,19 @@ cmp rec/bridge.mp4 sets/quarantine/bridge.mp4
 touch -r rec/later/1.mp4 old-time
 cp rec/early/1.mp4 rec/later/1.mp4
 touch -r old-time rec/later/1.mp4
+expect_exit 1 "$PROGRAM" check sets rec
+expect_text out 'recording changed or gone: later/1.mp4'
 expect_exit 0 "$PROGRAM" update sets rec
 [ ! -e sets/test/later ]
 [ -L sets/quarantine/later/1.mp4 ]
+
+# The recordings move, and the links follow them.
+mv rec moved
+expect_exit 1 "$PROGRAM" check sets moved
+expect_text out 'leads elsewhere: development/early/1.mp4'
+expect_exit 0 "$PROGRAM" update sets moved
+diff -r moved/early sets/development/early
+expect_exit 0 "$PROGRAM" check sets moved
 
 expect_exit 2 "$PROGRAM" update missing rec
 expect_text err 'no such file or folder'
