@@ -31,6 +31,29 @@ pub spec fn knows_all(known: Clips, facts: Clips) -> Bool {
   }
 }
 
+// Takes in where clips were found in the trees. That differs from the ledger if someone has moved a
+// link, or has restored an older ledger.
+pub fn Ledger.observe(edit self, found: Places) {
+  claim remembers_development(old self, self)
+  claim every name: Text {
+    @places.get(name)
+      == if found.get(name) is some(place) and overrules(place, (old @places).get(name)) {
+        place
+      } else {
+        (old @places).get(name)
+      }
+  }
+
+  for name, place in found {
+    if overrules(place, @places.get(name)) { @places[name] = place }
+  }
+}
+
+// Of two places, believe the one where developers are likelier to have seen the clip.
+pub fn overrules(found: Place, recorded: Place?) -> Bool {
+  found == :development or recorded is none or recorded == :test
+}
+
 // Takes in the clips that the manifest lists now, and places the new ones.
 pub fn Ledger.update(edit self, listed: Clips) {
   claim is_leak_free(@clips, @places)

@@ -44,11 +44,15 @@ fn update(path: Path, recordings: Path, options: UpdateOptions) {
   var ledger = store.load(sets)
   ledger.goals = options.applied_to(ledger.goals)
   listed = list_clips(recordings, edit ledger.fingerprints)
+  root = io.real_path(recordings)
+  found = Survey.of(sets)
+  ledger.observe(found.places(root, name => listed.has(name) or ledger.clips.has(name)))
   ledger.update(listed)
+
   if not options.dry_run {
     // The ledger goes first, so that no crash can lose the record of a clip that was shown.
     store.save(sets, ledger)
-    trees.publish(sets, ledger, io.real_path(recordings))
+    if not found.differences(ledger, root).is_empty() { trees.publish(sets, ledger, root) }
     trees.remove_unused(sets)
   }
 

@@ -1,4 +1,5 @@
 // These tests run the real main on a simulated machine.
+import file_details
 import server/scenarios {
   CommandResult, check_concurrent, main_host, read_file, remove_file, run_command, write_file,
 }
@@ -170,5 +171,80 @@ test "check prints the report while it's true, and otherwise the differences" wi
 
         """,
     }
+  })
+}
+
+test "a test clip that someone moved to development never goes back" with scenarios {
+  with_sets(() => {
+    record("a b bc")
+    _ = succeed("update sets rec")
+    name = each("b", "renamed")
+    main_host().run_function(() => io.rename("sets/test/b", "sets/development/{name}"))
+    _ = succeed("update sets rec")
+    expect tree_contents() == ["a b", "", "bc"]
+  })
+}
+
+test "a development clip that someone moved to test is put back" with scenarios {
+  with_sets(() => {
+    main_host().run_function(() => io.rename("sets/development/a", "sets/test/a"))
+    _ = succeed("update sets rec")
+    expect tree_contents() == ["a", "b", ""]
+  })
+}
+
+test "a clip can be moved from test to quarantine by hand, but not back" with scenarios {
+  with_sets(() => {
+    for (from, to) in [("test", "quarantine"), ("quarantine", "test")] {
+      main_host().run_function(() => io.rename("sets/{from}/b", "sets/{to}/b"))
+      _ = succeed("update sets rec")
+      expect tree_contents() == ["a", "", "b"]
+    }
+  })
+}
+
+test "an older ledger catches up from the trees" with scenarios {
+  with_sets(() => {
+    backup = read_file("sets/ledger.json") else panic("no ledger")
+    record("a b c")
+    _ = succeed("update sets rec --test 0")
+    write_file("sets/ledger.json", backup)
+    _ = succeed("update sets rec --test 100")
+    expect tree_contents() == ["a c", "b", ""]
+  })
+}
+
+test "deleted trees are made again from the ledger" with scenarios {
+  with_sets(() => {
+    name = each("development", ".current", ".trees-b")
+    main_host().run_function(() => io.remove_tree("sets/{name}"))
+    expect run_command("check sets rec").exit_code == 1
+    _ = succeed("update sets rec")
+    expect tree_contents() == ["a", "b", ""]
+  })
+}
+
+test "trees that are already right are left alone" with scenarios {
+  with_sets(() => {
+    before = main_host().run_function(() => io.real_path("sets/test"))
+    _ = succeed("update sets rec")
+    expect main_host().run_function(() => io.real_path("sets/test")) == before
+  })
+}
+
+test "someone's own file or link in a tree stops the update, and is kept" with scenarios {
+  with_sets(() => {
+    is_link = each(false, true)
+    main_host().run_function(() => if is_link {
+      file_details.make_symlink("/here/sets/ledger.json", "sets/development/mine")
+    } else {
+      io.save("sets/development/mine", "labels")
+    })
+
+    record("a b c")
+    expect run_command("update sets rec") == refusal(
+      "\"development/mine\" isn't one of this program's links: move it out of the sets, and run again"
+    )
+    expect main_host().run_function(() => io.exists("sets/development/mine"))
   })
 }
