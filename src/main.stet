@@ -5,13 +5,32 @@ import file_trees
 import io
 import printf
 import ./goals { Goals }
-import ./ledger { Ledger }
+import ./ledger { Ledger, remembers_development }
 import ./options { Command, UpdateOptions }
 import ./recordings { list_clips }
 import ./report
+import ./split { is_leak_free }
 import ./store
 import ./survey { Survey }
 import ./trees
+
+// No ledger with a leak is ever saved.
+claim before store.save(_, saved) { is_leak_free(saved.clips, saved.places) }
+
+// The trees only ever show a ledger that has been saved.
+claim before trees.publish(_, shown, _) {
+  last store.save(_, saved) returned _ and identical(saved, shown)
+}
+
+claim never uses files except [
+  files.read,
+  io.Folder.open_or_create,
+  io.Folder.open_to_edit,
+  io.Folder.lock,
+  store.save,
+  trees.publish,
+  trees.remove_unused,
+]
 
 fn main() -> u8 {
   command = cli.read<Command>("holdout") catch e { return cli.report(e) }
@@ -39,6 +58,14 @@ fn init(path: Path) {
 }
 
 fn update(path: Path, recordings: Path, options: UpdateOptions) {
+  claim before store.save(_, now) {
+    last store.load returned was and remembers_development(was, now)
+  }
+
+  claim if options.dry_run {
+    store.save never called and trees.publish never called and trees.remove_unused never called
+  }
+
   sets = io.Folder.open_to_edit(path)
   _lock = sets.lock()
   var ledger = store.load(sets)
