@@ -4,6 +4,7 @@ import error
 import file_trees
 import io
 import printf
+import ./explanation { explain }
 import ./goals { Goals }
 import ./ledger { Ledger, remembers_development }
 import ./options { Command, UpdateOptions }
@@ -42,6 +43,7 @@ fn run(command: Command) -> u8 {
     :init(sets) => init(sets.path())
     :update(sets, recordings, options) => update(sets.path(), recordings.path(), options)
     :check(sets, recordings) => if not check(sets.path(), recordings.path()) { return 1 }
+    :why(sets, clip) => why(sets.path(), clip)
   }
 
   0
@@ -101,4 +103,10 @@ fn check(path: Path, recordings: Path) -> Bool {
   lines = differences.sorted().map(line => "{printf.replace_control_chars(line)}\n")
   io.write_stdout(if lines.is_empty() { report.text(ledger) } else { lines.join("") })
   lines.is_empty()
+}
+
+fn why(path: Path, clip: Str) {
+  ledger = store.load(io.Folder.open_to_read(path))
+  text = explain(ledger, clip) else fail error.other("there's no clip called {clip}")
+  io.write_stdout(text)
 }

@@ -248,3 +248,17 @@ test "someone's own file or link in a tree stops the update, and is kept" with s
     expect main_host().run_function(() => io.exists("sets/development/mine"))
   })
 }
+
+test "why names the clips that a quarantined one would connect" with scenarios {
+  with_sets(() => {
+    record("a b ab")
+    _ = succeed("update sets rec")
+    expect succeed("why sets ab") == """
+      ab: quarantine
+        related to development/a: a on 2027-01-04
+        related to test/b: b on 2027-01-04
+
+      """
+    expect run_command("why sets z") == refusal("there's no clip called z")
+  })
+}

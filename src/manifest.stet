@@ -69,14 +69,18 @@ fn Row.add_to(self, edit clip: Clip) {
 
 // A path has just one accepted spelling, and can't lead out of its folder.
 fn is_clip_name(name: Str) -> Bool {
-  name.split('/').all(part => part != "" and part != "." and part != "..")
-    and not name.char_list().any(character => character.is_unsafe_to_print())
+  name.split('/').all(part => part != "" and part != "." and part != "..") and is_printable(name)
+}
+
+fn is_printable(text: Str) -> Bool {
+  not text.char_list().any(character => character.is_unsafe_to_print())
 }
 
 // "Elm  Street" and "elm street" must not pass for two streets.
 fn key_of(column: Str, cell: Str) -> Text {
   key = unicode.name_key(cell).replace("\u{a0}", " ").words().list().join(" ")
   if key.is_empty() { fail BadCell { problem: "{column} can't be blank" } }
+  if not is_printable(key) { fail BadCell { problem: "{column} has a control character" } }
   key
 }
 

@@ -52,6 +52,8 @@ test "a fact that's missing or impossible is refused" {
   expect problem_with("a, ,s,0,9,Elm,2027-01-04,no,no,no") == "2: drive can't be blank"
   expect problem_with("a,d,,0,9,Elm,2027-01-04,no,no,no") == "2: source can't be blank"
   expect problem_with("a,d,s,0,9,,2027-01-04,no,no,no") == "2: street can't be blank"
+  expect problem_with("a,d\u{1b},s,0,9,Elm,2027-01-04,no,no,no")
+    == "2: drive has a control character"
   expect problem_with("a,d,s,0,9,Elm,2027-01-04,no,,no") == "2: dark must be yes or no"
   expect problem_with("a,d,s,{each(-1, 10)},9,Elm,2027-01-04,no,no,no")
     == "2: first_frame must be from 0 to last_frame"
