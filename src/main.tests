@@ -1,7 +1,9 @@
 // These tests run the real main on a simulated machine.
 import file_details
+import tasks
 import server/scenarios {
-  CommandResult, check_concurrent, main_host, read_file, remove_file, run_command, write_file,
+  CommandResult, check_concurrent, main_host, read_file, remove_file, run_command, start_command,
+  write_file,
 }
 import ./scenes { record, tree_contents }
 
@@ -246,6 +248,22 @@ test "someone's own file or link in a tree stops the update, and is kept" with s
       "\"development/mine\" isn't one of this program's links: move it out of the sets, and run again"
     )
     expect main_host().run_function(() => io.exists("sets/development/mine"))
+  })
+}
+
+test "a file that's saved in a tree during an update is kept" with scenarios {
+  with_sets(() => {
+    record("a b c")
+    updating = start_command("update sets rec")
+    main_host().run_function(() => {
+      while not io.exists("sets/.trees-a") { _ = tasks.sleep(100us) }
+      io.save("sets/.trees-b/development/mine", "labels", durable: false)
+    })
+
+    expect updating.wait_for_exit(1m) == 2
+    expect updating.stderr().contains(".trees-b/development/mine")
+    expect read_file("sets/.trees-b/development/mine") == "labels"
+    expect tree_contents() == ["a", "b c", ""]
   })
 }
 

@@ -1,5 +1,4 @@
 // Finds what the trees really hold, and compares that with the ledger.
-import error
 import io
 import ./ledger { Ledger, overrules }
 import ./report
@@ -76,12 +75,12 @@ pub fn Survey.differences(self, ledger: Ledger, root: Str) -> List<Text> {
 // Returns the tree that each clip is really in. Fails if the trees hold anything but links to
 // clips, since replacing them would delete it.
 pub fn Survey.places(self, root: Str, is_clip: fn(Str) -> Bool) -> Places {
-  if @foreign.first() is some(name) { fail in_the_way(name) }
+  if @foreign.first() is some(name) { fail trees.in_the_way(name) }
 
   var places = Places()
   for link in @links {
-    clip = link.clip(root) else fail in_the_way(link.name())
-    if not is_clip(clip) { fail in_the_way(link.name()) }
+    clip = link.clip(root) else fail trees.in_the_way(link.name())
+    if not is_clip(clip) { fail trees.in_the_way(link.name()) }
     if overrules(link.place, places.get(clip)) { places[clip] = link.place }
   }
 
@@ -92,8 +91,4 @@ pub fn Survey.places(self, root: Str, is_clip: fn(Str) -> Bool) -> Places {
 fn Link.clip(self, root: Str) -> Text? {
   if @target.strip_prefix("{root}/") is some(clip) { return clip }
   if @target.ends_with("/{@path}") { @path } else { none }
-}
-
-fn in_the_way(name: Str) -> error.Error {
-  error.other("{name} isn't one of this program's links: move it out of the sets, and run again")
 }

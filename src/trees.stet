@@ -2,6 +2,7 @@
 //
 // The three trees and their report are built in a hidden folder, a generation. The names that
 // people use all lead through the link .current, so one rename switches them together.
+import error
 import file_details
 import io
 import system
@@ -50,8 +51,22 @@ pub fn publish(sets: io.Folder, ledger: Ledger, root: Str) {
 // Removes the generation that was replaced, or that a crash left unfinished.
 pub fn remove_unused(sets: io.Folder) {
   for name in generations {
-    if generation_in_use(sets) != name { sets.remove_tree(name) }
+    if generation_in_use(sets) == name or not sets.exists(name) { continue }
+
+    // Someone may have saved a file in a tree while it was being replaced.
+    for entry in sets.walk(name, _ => true) {
+      is_in_tree = entry.name.has('/')
+      if is_in_tree and entry.stat.kind is not :link | :folder {
+        fail in_the_way("{name}/{entry.name}")
+      }
+    }
+
+    sets.remove_tree(name)
   }
+}
+
+pub fn in_the_way(name: Str) -> error.Error {
+  error.other("{name} isn't one of this program's links: move it out of the sets, and run again")
 }
 
 // A tree gets its predecessor's permissions while it's still empty, so that a test tree that was
