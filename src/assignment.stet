@@ -1,5 +1,5 @@
 // Decides where new clips go. This module only proposes sides, and a Split has the last word.
-import ./clips { Clips }
+import ./clips { Clips, Condition }
 import ./dealer
 import ./goals { Goals, Tally }
 import ./groups { Group }
@@ -33,6 +33,10 @@ pub fn members(clips: Clips, places: Places, place: Place) -> List<Text> {
       == (places.get(name) == place and clips.get(name) is some(clip) and clip.is_listed)
   }
 
+  claim every j in 0..result.size {
+    every i in 0..j { result[i] != result[j] }
+  }
+
   var names = List<Text>()
   for name, clip in clips {
     if clip.is_listed and places.get(name) == place { names.push(name) }
@@ -43,6 +47,10 @@ pub fn members(clips: Clips, places: Places, place: Place) -> List<Text> {
 
 pub fn tally(clips: Clips, names: [Text]) -> Tally {
   claim result.clips == names.size
+  claim every condition: Condition {
+    result.showing(condition)
+      == names.count(name => clips.get(name) is some(clip) and clip.conditions.has(condition))
+  }
 
   var total = Tally {}
   for name in names {
