@@ -7,6 +7,8 @@
   leaks" wins over "old assignments are fixed": the test clip goes to quarantine.
 - **Can a clip leave quarantine?** Here it can't, since anyone may have looked at it there. So a
   typo in the manifest can cost clips for good.
+- **Does a chain through a quarantined clip relate its ends?** Here it doesn't, or one bridge would
+  spoil the old assignments that quarantine is there to protect.
 - **Are the proportions for the test tree or for both?** Here they're for both, and the test tree
   comes first when the recordings can't satisfy both.
 
@@ -14,8 +16,37 @@
 1. No two related clips are ever on opposite sides.
 2. A clip that has been on the development side never enters the test tree, and nor does a clip
    that's related to it, even after it has been deleted.
-3. A clip stays where it was put, unless leaving it in the test tree would break rule 1 or 2.
-4. A clip is quarantined only if it would connect the two sides.
+3. The program never moves a clip, unless leaving it in the test tree would break rule 1 or 2.
+4. The program quarantines a clip only if it would connect the two sides.
 5. The reported counts match the trees exactly, even after a crash.
 6. Every missed proportion is stated.
 7. The recordings are never changed, and nobody's files are deleted.
+
+## Other rules
+- Proportions count clips, not frames, and leave out quarantine. A clip shows a condition if any of
+  its rows does.
+- When goals conflict, the order is: neither tree empty, the test tree's size, its conditions, and
+  then development's conditions. `--test 0` or `--test 100` sends every free group to one side.
+- A goal for a condition can be changed, but not unset.
+- A new group that reaches both sides joins the one that more of its clips touch, or development in
+  a tie. Only its clips that touch the other side can be quarantined.
+- A clip that leaves the manifest leaves the trees and the counts. It still binds its relatives, and
+  returns to the same place.
+- A clip keeps every drive, span of frames, street and content that it has been listed with under
+  its name. A new name starts with only its own, so correct a clip's row before renaming its file.
+- Drives and sources, like streets, are compared without regard to case or extra spaces.
+- Empty files aren't copies of each other.
+- A bad row, or a listed clip that isn't a regular file, stops the update before anything changes. A
+  clip may be a link, but only to a file inside RECORDINGS.
+- Links are absolute, and an update mends them if RECORDINGS has moved. They show a file as it is
+  now, so update after replacing a recording.
+- A link that someone moves into development stays there for good, and its relatives leave the test
+  tree. One that's moved from test to quarantine stays too. Other moves are undone. A link to a
+  listed clip that the ledger hasn't placed, as after restoring a backup, counts as its old place.
+- Anything in a tree but folders and links to clips stops the update, and is left where it is.
+- An update that changes anything replaces the trees' real folders, so reach them through SETS's own
+  names. Trees that are already right are left alone.
+- The program doesn't keep developers out of the test tree or the recordings. It does carry each
+  tree's owner, group, mode and ACL over to its replacement. The user who updates has to be able to
+  write there.
+- Runs on the same sets wait for each other.
