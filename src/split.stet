@@ -110,8 +110,6 @@ pub fn Split.admit(edit self, wishes: [Wish]) {
   claim every name, place in old @places { @places.get(name) == place }
 
   for wish in wishes {
-    invariant every name, place in old @places { @places.get(name) == place }
-
     if @places.has(wish.name) { panic("a clip is admitted only once") }
     place = place_for(@touches(wish.name, :development), @touches(wish.name, :test), wish.side)
     @put(wish.name, place)

@@ -54,13 +54,7 @@ pub fn Footprint.add(edit self, traces: [Trace]) {
     @meets(other) == ((old self).meets(other) or any trace in traces { trace.meets(other) })
   }
 
-  for at, trace in traces {
-    invariant every other: Trace {
-      @meets(other) == ((old self).meets(other) or any done in traces[..at] { done.meets(other) })
-    }
-
-    @add_one(trace)
-  }
+  for trace in traces { @add_one(trace) }
 }
 
 fn Footprint.add_one(edit self, trace: Trace) {
