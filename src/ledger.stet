@@ -31,6 +31,23 @@ pub spec fn knows_all(known: Clips, facts: Clips) -> Bool {
   }
 }
 
+// The listed clips are just those of the manifest, and show just the conditions that it gives them.
+pub spec fn mirrors(known: Clips, listed: Clips) -> Bool {
+  (every name, clip in known { clip.is_listed == listed.has(name) })
+    and every name, clip in listed {
+      known.get(name) is some(entry) and entry.conditions == clip.conditions
+    }
+}
+
+// Each clip, and each of its traces, was known before or is listed now.
+pub spec fn invents_nothing(was: Clips, listed: Clips, now: Clips) -> Bool {
+  every name, clip in now {
+    (was.has(name) or listed.has(name)) and every trace in clip.traces {
+      traces_of(was, name).has(trace) or traces_of(listed, name).has(trace)
+    }
+  }
+}
+
 // Takes in where clips were found in the trees. That differs from the ledger if someone has moved a
 // link, or has restored an older ledger.
 pub fn Ledger.observe(edit self, found: Places) {
@@ -58,6 +75,8 @@ pub fn overrules(found: Place, recorded: Place?) -> Bool {
 pub fn Ledger.update(edit self, listed: Clips) {
   claim is_leak_free(@clips, @places)
   claim knows_all(@clips, listed)
+  claim mirrors(@clips, listed)
+  claim invents_nothing(old @clips, listed, @clips)
   claim remembers_development(old self, self)
   claim keeps_places(@clips, old @places, @places)
   claim quarantines_only_bridges(@clips, old @places, @places)
@@ -81,10 +100,17 @@ pub fn Ledger.update(edit self, listed: Clips) {
 fn merge(edit known: Clips, listed: Clips) {
   claim knows_all(known, old known)
   claim knows_all(known, listed)
+  claim mirrors(known, listed)
+  claim invents_nothing(old known, listed, known)
 
   for name, edit clip in known { clip.is_listed = listed.has(name) }
 
   for name, clip in listed {
+    invariant every other, entry in known { entry.is_listed == listed.has(other) }
+    invariant every other, facts in listed {
+      _rest.has(other) or (known.get(other) is some(entry) and entry.conditions == facts.conditions)
+    }
+
     edit entry = known.get_or_insert(name, Clip {})
     entry.conditions = clip.conditions
     entry.traces.append(clip.traces.filter(trace => not entry.traces.has(trace)))
