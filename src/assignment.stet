@@ -2,7 +2,7 @@
 import ./clips { Clips, Condition }
 import ./dealer
 import ./goals { Goals, Tally }
-import ./groups { Group }
+import ./groups { Group, is_grouped }
 import ./split {
   Place, Places, Side, Split, Wish, is_leak_free, keeps_places, quarantines_only_bridges,
 }
@@ -11,6 +11,7 @@ pub fn assign(clips: Clips, before: Places, goals: Goals) -> Places {
   claim is_leak_free(clips, result)
   claim keeps_places(clips, before, result)
   claim quarantines_only_bridges(clips, before, result)
+  claim every name, _ in clips { result.has(name) }
 
   var sides = Split.resume(clips, before)
 
@@ -61,13 +62,27 @@ pub fn tally(clips: Clips, names: [Text]) -> Tally {
 }
 
 fn unplaced(sides: Split) -> List<Text> {
+  claim every name, _ in sides.clips { sides.places.has(name) or result.has(name) }
+
   sides.clips.keys().filter(name => not sides.places.has(name))
 }
 
-fn wishes_for(names: [Text], side: Side) -> List<Wish> { names.map(name => Wish { name, side }) }
+fn wishes_for(names: [Text], side: Side) -> List<Wish> {
+  claim every name in names { has_wish(result, name) }
+
+  names.map(name => Wish { name, side })
+}
+
+spec fn has_wish(wishes: [Wish], name: Text) -> Bool {
+  any wish in wishes { wish.name == name }
+}
 
 // Returns wishes for the groups that are related to a side, and the groups that are free.
 fn sort_out(sides: Split, new_groups: [Group]) -> (List<Wish>, List<Group>) {
+  claim every name: Text {
+    if is_grouped(new_groups, name) { has_wish(result.0, name) or is_grouped(result.1, name) }
+  }
+
   var bound = List<Wish>(), free = List<Group>()
   for group in new_groups {
     near_development = group.count(name => sides.touches(name, :development))
@@ -92,6 +107,10 @@ fn sort_out(sides: Split, new_groups: [Group]) -> (List<Wish>, List<Group>) {
 }
 
 fn deal(sides: Split, free: [Group], goals: Goals) -> List<Wish> {
+  claim every name: Text {
+    if is_grouped(free, name) { has_wish(result, name) }
+  }
+
   clips = sides.clips
   is_test = dealer.deal(
     goals,

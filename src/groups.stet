@@ -7,9 +7,15 @@ import ./traces { Trace }
 // The names of clips that are related, directly or through each other.
 pub type Group = List<Text>
 
+pub spec fn is_grouped(groups: [Group], name: Text) -> Bool {
+  any group in groups { group.has(name) }
+}
+
 // Only the named clips count, so a chain through any other clip joins nothing. The groups and their
 // members keep the order of `names`.
 pub fn find(clips: Clips, names: [Text]) -> List<Group> {
+  claim every name in names { is_grouped(result, name) }
+
   var joined = UnionFind()
   var first_with = Map<Trace, Size>(), spans_by_source = Map<Text, List<(Span, Size)>>()
   for index, name in names {
@@ -25,7 +31,14 @@ pub fn find(clips: Clips, names: [Text]) -> List<Group> {
   for _, spans in spans_by_source { join_overlapping(edit joined, spans) }
 
   var groups = Map<Size, Group>()
-  for index, name in names { groups.get_or_insert(joined.find(index), []).push(name) }
+  for index, name in names {
+    invariant every earlier in names[..index] {
+      any _, group in groups { group.has(earlier) }
+    }
+
+    groups.get_or_insert(joined.find(index), []).push(name)
+  }
+
   groups.values()
 }
 

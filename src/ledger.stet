@@ -77,6 +77,7 @@ pub fn Ledger.update(edit self, listed: Clips) {
   claim knows_all(@clips, listed)
   claim mirrors(@clips, listed)
   claim invents_nothing(old @clips, listed, @clips)
+  claim every name, _ in listed { @places.has(name) }
   claim remembers_development(old self, self)
   claim keeps_places(@clips, old @places, @places)
   claim quarantines_only_bridges(@clips, old @places, @places)

@@ -108,6 +108,7 @@ pub data Wish { name: Text, side: Side }
 pub fn Split.admit(edit self, wishes: [Wish]) {
   claim identical(@clips, old @clips) and identical(@before, old @before)
   claim every name, place in old @places { @places.get(name) == place }
+  claim every wish in wishes { @places.has(wish.name) }
 
   for wish in wishes {
     if @places.has(wish.name) { panic("a clip is admitted only once") }
