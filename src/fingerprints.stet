@@ -11,6 +11,11 @@ pub data Fingerprint { stamp: Text, sha256: Text? }
 
 pub type Fingerprints = Map<Text, Fingerprint>
 
+pub fn digest_of(fingerprints: Fingerprints, clip: Str) -> read Text? {
+  fingerprint = try fingerprints.get(clip)
+  try fingerprint.sha256
+}
+
 // Fails unless each of the clips is a regular file.
 pub fn refresh(recordings: Path, clips: [Text], known: Fingerprints) -> Fingerprints {
   Map.of_pairs(cores.map(clips, clip => {

@@ -4,6 +4,7 @@ import ./assignment
 import ./clips { Clip, Clips }
 import ./fingerprints { Fingerprints }
 import ./goals { Goals }
+import ./listing { Listing }
 import ./split { Place, Places, is_leak_free, keeps_places, quarantines_only_bridges, traces_of }
 import ./traces { are_related }
 
@@ -72,12 +73,12 @@ pub fn overrules(found: Place, recorded: Place?) -> Bool {
 }
 
 // Takes in the clips that the manifest lists now, and places the new ones.
-pub fn Ledger.update(edit self, listed: Clips) {
+pub fn Ledger.update(edit self, take listing: Listing) {
   claim is_leak_free(@clips, @places)
-  claim knows_all(@clips, listed)
-  claim mirrors(@clips, listed)
-  claim invents_nothing(old @clips, listed, @clips)
-  claim every name, _ in listed { @places.has(name) }
+  claim knows_all(@clips, listing.clips)
+  claim mirrors(@clips, listing.clips)
+  claim invents_nothing(old @clips, listing.clips, @clips)
+  claim every name, _ in listing.clips { @places.has(name) }
   claim remembers_development(old self, self)
   claim keeps_places(@clips, old @places, @places)
   claim quarantines_only_bridges(@clips, old @places, @places)
@@ -87,13 +88,15 @@ pub fn Ledger.update(edit self, listed: Clips) {
   claim every seen, seen_place in old @places {
     every name, place in @places {
       if seen_place == :development and place == :test {
-        name != seen and not are_related(traces_of(old @clips, seen), traces_of(listed, name))
+        name != seen
+          and not are_related(traces_of(old @clips, seen), traces_of(listing.clips, name))
       }
     }
   }
 
-  merge(edit @clips, listed)
+  merge(edit @clips, listing.clips)
   @places = assignment.assign(@clips, @places, @goals)
+  @fingerprints = listing.fingerprints
 }
 
 // A clip keeps its old traces beside its new ones. If it was cut again under the same name, its

@@ -1,11 +1,14 @@
 import ./samples { Few, Sample, lettered }
 
+// Updates from clips whose files are empty, so that only their names and rows count.
+fn Ledger.list(edit self, rows: Clips) { @update(Listing(rows, Map())) }
+
 // Has "a" in development and "b" in test.
 fn started() -> Ledger {
   var ledger = Ledger(Goals { test: 0 })
-  ledger.update(lettered("a"))
+  ledger.list(lettered("a"))
   ledger.goals.test = 100
-  ledger.update(lettered("a b"))
+  ledger.list(lettered("a b"))
   ledger
 }
 
@@ -13,30 +16,30 @@ fn Ledger.trees(self) -> List<Text> { Place.all.map(place => @members(place).joi
 
 test "a clip that leaves the manifest still binds its relatives, and returns to its side" {
   var ledger = started()
-  ledger.update(lettered("ax"))
+  ledger.list(lettered("ax"))
   expect ledger.trees() == ["ax", "", ""]
 
-  ledger.update(lettered("a b"))
+  ledger.list(lettered("a b"))
   expect ledger.trees() == ["a", "b", ""]
 }
 
 test "a correction that relates the sides costs the test clip, even once it's undone" {
   var ledger = started(), corrected = lettered("a b")
   corrected[each("a", "b")] = Clip { traces: [:drive("a"), :drive("b")] }
-  ledger.update(corrected)
+  ledger.list(corrected)
   expect ledger.trees() == ["a", "", "b"]
 
-  ledger.update(lettered("a b"))
+  ledger.list(lettered("a b"))
   expect ledger.trees() == ["a", "", "b"]
 }
 
 test "a clip's conditions are the latest that were listed" {
   var ledger = started(), listed = lettered("a b")
   listed["a"] = Clip { traces: [:drive("a")], conditions: [:rain] }
-  ledger.update(listed)
+  ledger.list(listed)
   expect ledger.clips == listed
 
-  ledger.update(lettered("a b"))
+  ledger.list(lettered("a b"))
   expect ledger == started()
 }
 
@@ -49,7 +52,7 @@ test "nothing that developers ever saw is related to a test clip" (
     var listed = Clips()
     for name, sample in manifest { listed["{name}"] = sample.clip() }
     ledger.goals = goals
-    ledger.update(listed)
+    ledger.list(listed)
     expect Place.all.flat_map(place => ledger.members(place)).sorted() == listed.keys().sorted()
 
     for name, sample in manifest {
@@ -65,7 +68,7 @@ test "nothing that developers ever saw is related to a test clip" (
 
     // Running again, from what was saved, changes nothing.
     var again = json.decode_saved<Ledger>(json.encode(ledger))
-    again.update(listed)
+    again.list(listed)
     expect again == ledger
   }
 }

@@ -72,11 +72,11 @@ fn update(path: Path, recordings: Path, options: UpdateOptions) {
   _lock = sets.lock()
   var ledger = store.load(sets)
   ledger.goals = options.applied_to(ledger.goals)
-  listed = list_clips(recordings, edit ledger.fingerprints)
+  listing = list_clips(recordings, ledger.fingerprints)
   root = io.real_path(recordings)
   found = Survey.of(sets)
-  ledger.observe(found.places(root, name => listed.has(name) or ledger.clips.has(name)))
-  ledger.update(listed)
+  ledger.observe(found.places(root, name => listing.clips.has(name) or ledger.clips.has(name)))
+  ledger.update(listing)
 
   if not options.dry_run {
     // The ledger goes first, so that no crash can lose the record of a clip that was shown.

@@ -4,18 +4,14 @@ import io
 import system
 import ./clips { Clips }
 import ./fingerprints { Fingerprints }
+import ./listing { Listing }
 import ./manifest
 
-// Returns what the manifest and the files themselves say of each clip, and brings `known` up to
-// date.
-pub fn list_clips(recordings: Path, edit known: Fingerprints) -> Clips {
-  var clips = read_manifest(recordings)
-  known = fingerprints.refresh(recordings, clips.keys(), known)
-  for name, edit clip in clips {
-    if known.get(name)?.sha256 is some(digest) { clip.traces.push(:contents(digest)) }
-  }
-
-  clips
+// A file isn't read again if its fingerprint in `known` is current.
+pub fn list_clips(recordings: Path, known: Fingerprints) -> Listing {
+  rows = read_manifest(recordings)
+  current = fingerprints.refresh(recordings, rows.keys(), known)
+  Listing(rows, current)
 }
 
 fn read_manifest(recordings: Path) -> Clips {
