@@ -15,7 +15,7 @@
 ## Rules that must always hold
 1. No two related clips are ever on opposite sides.
 2. A clip that has been on the development side never enters the test tree, and nor does a clip
-   that's related to it, even after it has been deleted.
+   that's related to it, even after it has been deleted or renamed.
 3. The program never moves a clip, unless leaving it in the test tree would break rule 1 or 2.
 4. The program quarantines a clip only if it would connect the two sides.
 5. The reported counts match the trees exactly, even after a crash.
@@ -33,7 +33,8 @@
 - A clip that leaves the manifest leaves the trees and the counts. It still binds its relatives, and
   returns to the same place.
 - A clip keeps every drive, span of frames, street and content that it has been listed with under
-  its name. A new name starts with only its own, so correct a clip's row before renaming its file.
+  its name. A development clip also gains what its bytes are listed with under another name, unless
+  some development clip has kept those bytes since the last update.
 - Drives and sources, like streets, are compared without regard to case or extra spaces.
 - Empty files aren't copies of each other.
 - A bad row, or a listed clip that isn't a regular file, stops the update before anything changes. A

@@ -11,3 +11,15 @@ pub data Clip {
 }
 
 pub type Clips = Map<Text, Clip>
+
+pub spec fn traces_of(clips: Clips, name: Str) -> [Trace] {
+  if clips.get(name) is some(clip) { clip.traces } else { [] }
+}
+
+pub spec fn knows(known: Clips, name: Str, traces: [Trace]) -> Bool {
+  every trace in traces { traces_of(known, name).has(trace) }
+}
+
+pub spec fn knows_all(known: Clips, facts: Clips) -> Bool {
+  every name, clip in facts { knows(known, name, clip.traces) }
+}

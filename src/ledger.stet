@@ -1,12 +1,13 @@
 // The memory of every run so far. The trees and the report are made from this alone.
 import json { Json }
 import ./assignment
-import ./clips { Clip, Clips }
-import ./fingerprints { Fingerprints }
+import ./clips { Clip, Clips, knows, knows_all, traces_of }
+import ./fingerprints { Fingerprints, digest_of }
 import ./goals { Goals }
 import ./listing { Listing }
-import ./split { Place, Places, is_leak_free, keeps_places, quarantines_only_bridges, traces_of }
-import ./traces { are_related }
+import ./renames { has_been_in, has_had, stays_in_development }
+import ./split { Place, Places, is_leak_free, keeps_places, quarantines_only_bridges }
+import ./traces { Trace, are_related }
 
 pub data Ledger { goals: Goals, clips: Clips, places: Places, fingerprints: Fingerprints = Map() }
 
@@ -26,12 +27,6 @@ pub spec fn remembers_development(was: Ledger, now: Ledger) -> Bool {
   }
 }
 
-pub spec fn knows_all(known: Clips, facts: Clips) -> Bool {
-  every name, clip in facts {
-    every trace in clip.traces { traces_of(known, name).has(trace) }
-  }
-}
-
 // The listed clips are just those of the manifest, and show just the conditions that it gives them.
 pub spec fn mirrors(known: Clips, listed: Clips) -> Bool {
   (every name, clip in known { clip.is_listed == listed.has(name) })
@@ -40,13 +35,53 @@ pub spec fn mirrors(known: Clips, listed: Clips) -> Bool {
     }
 }
 
-// Each clip, and each of its traces, was known before or is listed now.
-pub spec fn invents_nothing(was: Clips, listed: Clips, now: Clips) -> Bool {
+// Each clip was known before or is listed now, and so is each of its traces. Only a development
+// clip whose bytes have moved gains traces that are listed under another name.
+pub spec fn invents_nothing(was: Ledger, listing: Listing, now: Clips) -> Bool {
   every name, clip in now {
-    (was.has(name) or listed.has(name)) and every trace in clip.traces {
-      traces_of(was, name).has(trace) or traces_of(listed, name).has(trace)
+    (was.clips.has(name) or listing.clips.has(name)) and every trace in clip.traces {
+      traces_of(was.clips, name).has(trace)
+        or traces_of(listing.clips, name).has(trace)
+        or is_listed_for_its_bytes(was, listing, name, trace)
     }
   }
+}
+
+spec fn is_listed_for_its_bytes(was: Ledger, listing: Listing, seen: Text, trace: Trace) -> Bool {
+  was.places.get(seen) == :development and any name, rows in listing.clips {
+    rows.traces.has(trace)
+      and digest_of(listing.fingerprints, name) is some(digest)
+      and (has_had(was.clips, seen, digest) or has_had(listing.clips, seen, digest))
+      and not stays_in_development(was.places, was.fingerprints, listing, digest)
+  }
+}
+
+// The harm to rule out when a file is renamed: a test clip that's related to bytes that developers
+// have had, by what the manifest now says of those bytes.
+pub spec fn follows_development(was: Ledger, listing: Listing, now: Ledger) -> Bool {
+  every name, rows in listing.clips {
+    if has_left_development(was, listing, name) {
+      is_apart_from_test(now.clips, now.places, rows.traces)
+    }
+  }
+}
+
+// Whether the listed clip has bytes that a development clip had, and that none has kept.
+spec fn has_left_development(was: Ledger, listing: Listing, name: Text) -> Bool {
+  digest_of(listing.fingerprints, name) is some(digest)
+    and has_been_in(was.clips, was.places, :development, digest)
+    and not stays_in_development(was.places, was.fingerprints, listing, digest)
+}
+
+spec fn is_apart_from_test(clips: Clips, places: Places, traces: [Trace]) -> Bool {
+  every held_out, place in places {
+    place != :test or not are_related(traces, traces_of(clips, held_out))
+  }
+}
+
+// Whether the ledger has one development clip with all of these traces.
+spec fn is_seen(ledger: Ledger, traces: [Trace]) -> Bool {
+  any name, place in ledger.places { place == :development and knows(ledger.clips, name, traces) }
 }
 
 // Takes in where clips were found in the trees. That differs from the ledger if someone has moved a
@@ -77,9 +112,10 @@ pub fn Ledger.update(edit self, take listing: Listing) {
   claim is_leak_free(@clips, @places)
   claim knows_all(@clips, listing.clips)
   claim mirrors(@clips, listing.clips)
-  claim invents_nothing(old @clips, listing.clips, @clips)
+  claim invents_nothing(old self, listing, @clips)
   claim every name, _ in listing.clips { @places.has(name) }
   claim remembers_development(old self, self)
+  claim follows_development(old self, listing, self)
   claim keeps_places(@clips, old @places, @places)
   claim quarantines_only_bridges(@clips, old @places, @places)
 
@@ -94,9 +130,36 @@ pub fn Ledger.update(edit self, take listing: Listing) {
     }
   }
 
-  merge(edit @clips, listing.clips)
-  @places = assignment.assign(@clips, @places, @goals)
+  @learn(listing)
+  @place_clips()
   @fingerprints = listing.fingerprints
+}
+
+fn Ledger.learn(edit self, listing: Listing) {
+  claim identical(self, Ledger { ..old self, clips: @clips })
+  claim knows_all(@clips, old @clips)
+  claim knows_all(@clips, listing.clips)
+  claim mirrors(@clips, listing.clips)
+  claim invents_nothing(old self, listing, @clips)
+  claim every name, rows in listing.clips {
+    if has_left_development(old self, listing, name) { is_seen(self, rows.traces) }
+  }
+
+  merge(edit @clips, listing.clips)
+  renames.follow_development(edit @clips, @places, @fingerprints, listing)
+}
+
+fn Ledger.place_clips(edit self) {
+  claim identical(self, Ledger { ..old self, places: @places })
+  claim is_leak_free(@clips, @places)
+  claim every name, _ in @clips { @places.has(name) }
+  claim keeps_places(@clips, old @places, @places)
+  claim quarantines_only_bridges(@clips, old @places, @places)
+  claim every traces: List<Trace> {
+    if is_seen(old self, traces) { is_apart_from_test(@clips, @places, traces) }
+  }
+
+  @places = assignment.assign(@clips, @places, @goals)
 }
 
 // A clip keeps its old traces beside its new ones. If it was cut again under the same name, its
@@ -105,7 +168,11 @@ fn merge(edit known: Clips, listed: Clips) {
   claim knows_all(known, old known)
   claim knows_all(known, listed)
   claim mirrors(known, listed)
-  claim invents_nothing(old known, listed, known)
+  claim every name, clip in known {
+    ((old known).has(name) or listed.has(name)) and every trace in clip.traces {
+      traces_of(old known, name).has(trace) or traces_of(listed, name).has(trace)
+    }
+  }
 
   for name, edit clip in known { clip.is_listed = listed.has(name) }
 

@@ -5,7 +5,7 @@ import server/scenarios {
   CommandResult, check_concurrent, main_host, read_file, remove_file, run_command, start_command,
   write_file,
 }
-import ./scenes { record, tree_contents }
+import ./scenes { record, rename_recording, tree_contents }
 
 fn succeed(arguments: Str) -> Text {
   outcome = run_command(arguments)
@@ -127,6 +127,17 @@ test "a development clip is still known under another name and description" with
     record("b z")
     _ = succeed("update sets rec")
     expect tree_contents() == ["z", "b", ""]
+  })
+}
+
+// Its new name says that "a" was also recorded on the street of "b".
+test "a development clip that's renamed and corrected at once withdraws its relatives"
+    with scenarios {
+  with_sets(() => {
+    rename_recording("a", "ab")
+    record("ab b")
+    _ = succeed("update sets rec")
+    expect tree_contents() == ["ab", "", "b"]
   })
 }
 

@@ -1,6 +1,8 @@
 // Small worlds for generated tests, and a slow model of what relates their clips.
 import time
 import ./clips { Clip, Clips, Condition }
+import ./fingerprints { Fingerprint, Fingerprints }
+import ./listing { Listing }
 import ./spans { Span }
 
 // There are few of each thing, so that clips often share one.
@@ -52,4 +54,17 @@ pub fn lettered(names: Str) -> Clips {
   }
 
   clips
+}
+
+// The same for words such as "ab=x", which is the clip "ab" in a file that holds "x". A file with
+// no "=" holds its own name.
+pub fn lettered_files(files: Str) -> Listing {
+  var names = "", fingerprints = Fingerprints()
+  for file in files.words() {
+    (name, bytes) = file.cut('=')
+    names.add("{name} ")
+    fingerprints[name] = Fingerprint { stamp: "", sha256: bytes else name }
+  }
+
+  Listing(lettered(names), fingerprints)
 }

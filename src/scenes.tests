@@ -16,6 +16,10 @@ pub fn record(names: Str) {
   write_file("rec/clips.csv", manifest)
 }
 
+pub fn rename_recording(from: Str, to: Str) {
+  main_host().run_function(() => io.rename("rec/{from}", "rec/{to}"))
+}
+
 // The clips in the development, test and quarantine trees, as a user finds them. It also expects
 // that report.txt has counted each tree.
 pub fn tree_contents() -> List<Text> {

@@ -1,14 +1,10 @@
 // Keeps the two sides apart. Every clip gets its place here, whatever was proposed for it.
-import ./clips { Clips }
+import ./clips { Clips, traces_of }
 import ./traces { Footprint, Trace, are_related }
 
 pub type Side = development | test
 pub type Place = development | test | quarantine
 pub type Places = Map<Text, Place>
-
-pub spec fn traces_of(clips: Clips, name: Str) -> [Trace] {
-  if clips.get(name) is some(clip) { clip.traces } else { [] }
-}
 
 // No two related clips are on opposite sides.
 pub spec fn is_leak_free(clips: Clips, places: Places) -> Bool {

@@ -1,0 +1,40 @@
+import ./goals { Goals }
+import ./ledger { Ledger }
+import ./samples { lettered_files }
+
+// Starts with "a" in development, "b" and "bc" in test and "ac" in quarantine. It then updates once
+// for each listing, and shows the three trees. Any clip that's free to will go to test.
+fn after(listings: [Str]) -> List<Text> {
+  var ledger = Ledger(Goals { test: 0 })
+  ledger.update(lettered_files("a"))
+  ledger.goals.test = 100
+  ledger.update(lettered_files("a b bc"))
+  ledger.update(lettered_files("a b bc ac"))
+  for files in listings { ledger.update(lettered_files(files)) }
+  Place.all.map(place => ledger.members(place).join(" "))
+}
+
+test "a renamed clip stays on its side" { expect after(["x=a y=b bc ac"]) == ["x", "bc y", "ac"] }
+
+test "a correction reaches a development clip under its new name" {
+  expect after(["c=a b bc"]) == ["c", "b", "bc"]
+
+  // The clip is away for a run, takes the name of a quarantined clip, or is copied first.
+  expect after(["b bc", "c=a b bc"]) == ["c", "b", "bc"]
+  expect after(["ac=a b bc"]) == ["", "b", "bc ac"]
+  expect after(["a c=a b bc", "c=a b bc"]) == ["", "b", "bc c"]
+}
+
+test "that correction still binds once the new name is gone" {
+  expect after(["ac=a", "cx"]) == ["cx", "", ""]
+}
+
+test "a test clip that's copied over a development clip withdraws its relatives" {
+  expect after(["a=b b bc"]) == ["a", "", "b bc"]
+}
+
+test "identical failed recordings cost only themselves" {
+  expect after(["a ax=stub b bc", "a ax=stub b bc by=stub"]) == ["a ax", "b bc", "by"]
+  expect after(["a ax=stub b bc", "a ax=stub b=stub bc"]) == ["a ax", "bc", "b"]
+  expect after(["a ax=stub b bc", "a ax=stub b bc by=stub", "a b bc"]) == ["a", "b bc", ""]
+}
