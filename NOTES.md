@@ -16,11 +16,12 @@
 1. No two related clips are ever on opposite sides.
 2. A clip that has been on the development side never enters the test tree, and nor does a clip
    that's related to it, even after it has been deleted or renamed.
-3. The program never moves a clip, unless leaving it in the test tree would break rule 1 or 2.
-4. The program quarantines a clip only if it would connect the two sides.
+3. The program never moves a clip, unless leaving it in the test tree would break rule 1, 2 or 8.
+4. The program quarantines a clip only if it would connect the two sides, or by rule 8.
 5. The reported counts match the trees exactly, even after a crash.
 6. Every missed proportion is stated.
 7. The recordings are never changed, and nobody's files are deleted.
+8. Renaming or copying a quarantined recording never gets it into the test tree.
 
 ## Other rules
 - Proportions count clips, not frames, and leave out quarantine. A clip shows a condition if any of
@@ -35,6 +36,8 @@
 - A clip keeps every drive, span of frames, street and content that it has been listed with under
   its name. A development clip also gains what its bytes are listed with under another name, unless
   some development clip has kept those bytes since the last update.
+- A file that gets a quarantined clip's bytes is quarantined, whatever its rows say, unless those
+  bytes have been in development too. A clip that already had them stays where it is.
 - Drives and sources, like streets, are compared without regard to case or extra spaces.
 - Empty files aren't copies of each other.
 - A bad row, or a listed clip that isn't a regular file, stops the update before anything changes. A

@@ -5,8 +5,10 @@ import ./clips { Clip, Clips, knows, knows_all, traces_of }
 import ./fingerprints { Fingerprints, digest_of }
 import ./goals { Goals }
 import ./listing { Listing }
-import ./renames { has_been_in, has_had, stays_in_development }
-import ./split { Place, Places, is_leak_free, keeps_places, quarantines_only_bridges }
+import ./renames { has_been_in, has_had, stays_in_development, takes_quarantined_bytes }
+import ./split {
+  Place, Places, has_relative, is_bridge, is_leak_free, keeps_places, quarantines_only_bridges,
+}
 import ./traces { Trace, are_related }
 
 pub data Ledger { goals: Goals, clips: Clips, places: Places, fingerprints: Fingerprints = Map() }
@@ -84,6 +86,49 @@ spec fn is_seen(ledger: Ledger, traces: [Trace]) -> Bool {
   any name, place in ledger.places { place == :development and knows(ledger.clips, name, traces) }
 }
 
+// Every clip stays where it was, except a test clip that has turned out to be related to a
+// development clip, or whose file has been replaced by a quarantined one.
+pub spec fn moves_only_leaks(was: Ledger, listing: Listing, now: Ledger) -> Bool {
+  every name, place in was.places {
+    now.places.get(name)
+      == if place == :test
+          and (has_relative(now.clips, was.places, name, :development)
+            or is_from_quarantine(was, listing, now, name)) {
+              :quarantine
+            } else {
+              place
+            }
+  }
+}
+
+// A new clip is quarantined only if it's directly related to a clip on each side, or is a
+// quarantined one under another name.
+pub spec fn quarantines_for_cause(was: Ledger, listing: Listing, now: Ledger) -> Bool {
+  every name, place in now.places {
+    if place == :quarantine and not was.places.has(name) {
+      is_bridge(now.clips, now.places, name) or is_from_quarantine(was, listing, now, name)
+    }
+  }
+}
+
+spec fn is_from_quarantine(was: Ledger, listing: Listing, now: Ledger, name: Text) -> Bool {
+  takes_quarantined_bytes(now.clips, was.places, was.fingerprints, listing, name)
+}
+
+// Bytes that have been in quarantine never enter the test tree, and only enter development if
+// they have been there too, or have been written over one of its clips.
+pub spec fn follows_quarantine(was: Ledger, listing: Listing, now: Ledger) -> Bool {
+  every name, _ in listing.clips {
+    if digest_of(listing.fingerprints, name) is some(digest)
+        and has_been_in(was.clips, was.places, :quarantine, digest)
+        and digest_of(was.fingerprints, name) != digest {
+      now.places.get(name) == :quarantine
+        or (now.places.get(name) == :development
+          and has_been_in(now.clips, was.places, :development, digest))
+    }
+  }
+}
+
 // Takes in where clips were found in the trees. That differs from the ledger if someone has moved a
 // link, or has restored an older ledger.
 pub fn Ledger.observe(edit self, found: Places) {
@@ -116,8 +161,9 @@ pub fn Ledger.update(edit self, take listing: Listing) {
   claim every name, _ in listing.clips { @places.has(name) }
   claim remembers_development(old self, self)
   claim follows_development(old self, listing, self)
-  claim keeps_places(@clips, old @places, @places)
-  claim quarantines_only_bridges(@clips, old @places, @places)
+  claim follows_quarantine(old self, listing, self)
+  claim moves_only_leaks(old self, listing, self)
+  claim quarantines_for_cause(old self, listing, self)
 
   // The harm to rule out: a test clip that developers had worked with, or a relative of one, by
   // what the manifest said of their clip then and says of the test clip now.
@@ -131,6 +177,7 @@ pub fn Ledger.update(edit self, take listing: Listing) {
   }
 
   @learn(listing)
+  @quarantine_renamed(listing)
   @place_clips()
   @fingerprints = listing.fingerprints
 }
@@ -147,6 +194,34 @@ fn Ledger.learn(edit self, listing: Listing) {
 
   merge(edit @clips, listing.clips)
   renames.follow_development(edit @clips, @places, @fingerprints, listing)
+}
+
+fn Ledger.quarantine_renamed(edit self, listing: Listing) {
+  proved require knows_all(@clips, listing.clips)
+  claim identical(self, Ledger { ..old self, places: @places })
+  claim every name: Text {
+    @places.get(name)
+      == if is_from_quarantine(old self, listing, self, name) {
+        :quarantine
+      } else {
+        (old @places).get(name)
+      }
+  }
+
+  claim every name: Text {
+    (@places.get(name) == :development) == ((old @places).get(name) == :development)
+  }
+
+  renamed = renames.follow_quarantine(@clips, @places, @fingerprints, listing)
+  quarantine(edit @places, renamed)
+}
+
+fn quarantine(edit places: Places, names: [Text]) {
+  claim every name: Text {
+    places.get(name) == if names.has(name) { :quarantine } else { (old places).get(name) }
+  }
+
+  for name in names { places[name] = :quarantine }
 }
 
 fn Ledger.place_clips(edit self) {

@@ -216,6 +216,17 @@ test "a clip can be moved from test to quarantine by hand, but not back" with sc
   })
 }
 
+test "a quarantined clip stays there when it's renamed" with scenarios {
+  with_sets(() => {
+    main_host().run_function(() => io.rename("sets/test/b", "sets/quarantine/b"))
+    if each(true, false) { _ = succeed("update sets rec") }
+    rename_recording("b", "b2")
+    record("a b2")
+    _ = succeed("update sets rec")
+    expect tree_contents() == ["a", "", "b2"]
+  })
+}
+
 test "an older ledger catches up from the trees" with scenarios {
   with_sets(() => {
     backup = read_file("sets/ledger.json") else panic("no ledger")

@@ -75,6 +75,44 @@ pub fn follow_development(
   drop_repeats(edit known, moved.values())
 }
 
+// Whether the clip's file holds bytes from quarantine that it didn't hold in the last run. Bytes
+// that have also been in development follow that side, where quarantine protects nothing.
+pub spec fn takes_quarantined_bytes(
+  known: Clips,
+  places: Places,
+  last_run: Fingerprints,
+  listing: Listing,
+  name: Text,
+) -> Bool {
+  listing.clips.has(name)
+    and digest_of(listing.fingerprints, name) is some(digest)
+    and digest_of(last_run, name) != digest
+    and has_been_in(known, places, :quarantine, digest)
+    and not has_been_in(known, places, :development, digest)
+}
+
+// Returns the clips that have to be quarantined because a quarantined file has been renamed or
+// copied to them.
+pub fn follow_quarantine(
+  known: Clips,
+  places: Places,
+  last_run: Fingerprints,
+  listing: Listing,
+) -> List<Text> {
+  claim every name: Text {
+    result.has(name) == takes_quarantined_bytes(known, places, last_run, listing, name)
+  }
+
+  quarantined = owners_in(known, places, :quarantine)
+  seen = owners_in(known, places, :development)
+  listing.clips.keys().filter(name => {
+    digest_of(listing.fingerprints, name) is some(digest)
+      and digest_of(last_run, name) != digest
+      and quarantined.has(digest)
+      and not seen.has(digest)
+  })
+}
+
 // Maps a digest to a clip that has had those bytes.
 type Owners = Map<Text, Text>
 

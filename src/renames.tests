@@ -38,3 +38,23 @@ test "identical failed recordings cost only themselves" {
   expect after(["a ax=stub b bc", "a ax=stub b=stub bc"]) == ["a ax", "bc", "b"]
   expect after(["a ax=stub b bc", "a ax=stub b bc by=stub", "a b bc"]) == ["a", "b bc", ""]
 }
+
+test "a quarantined clip stays there under a new name, whatever its rows say" {
+  name = each("x", "ax", "bx")
+  expect after(["a b {name}=ac"]) == ["a", "b", name]
+  expect after(["a b", "a b {name}=ac"]) == ["a", "b", name]
+  expect after(["a b ac {name}=ac"]) == ["a", "b", "ac {name}"]
+}
+
+test "a quarantined clip can't reach the test tree by taking a test clip's name" {
+  expect after(["a b=ac bc"]) == ["a", "bc", "b"]
+
+  // Nor can it go back to the name that it had there.
+  expect after(["a ab=b bc", "a b bc"]) == ["a", "bc", "b"]
+  expect after(["a ab=b b=other bc", "a b bc"]) == ["a", "bc", "b"]
+}
+
+test "a copy in quarantine doesn't pull its original there" {
+  expect after(["a ab=b b", "a ab=b b"]) == ["a", "b", "ab"]
+  expect after(["a b ac=a", "x=a b"]) == ["x", "b", ""]
+}

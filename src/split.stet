@@ -41,7 +41,7 @@ pub spec fn quarantines_only_bridges(clips: Clips, before: Places, after: Places
   }
 }
 
-spec fn is_bridge(clips: Clips, places: Places, name: Str) -> Bool {
+pub spec fn is_bridge(clips: Clips, places: Places, name: Str) -> Bool {
   has_relative(clips, places, name, :development) and has_relative(clips, places, name, :test)
 }
 
