@@ -39,7 +39,8 @@
 - A file that gets a quarantined clip's bytes is quarantined, whatever its rows say, unless those
   bytes have been in development too. A clip that already had them stays where it is.
 - Drives and sources, like streets, are compared without regard to case or extra spaces.
-- Empty files aren't copies of each other.
+- Files with the same bytes that start at the same frame of the same source are one clip, and share
+  their drives, frames and streets. Empty files aren't copies of each other.
 - A bad row, or a listed clip that isn't a regular file, stops the update before anything changes. A
   clip may be a link, but only to a file inside RECORDINGS.
 - Links are absolute, and an update mends them if RECORDINGS has moved. They show a file as it is

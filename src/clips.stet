@@ -23,3 +23,10 @@ pub spec fn knows(known: Clips, name: Str, traces: [Trace]) -> Bool {
 pub spec fn knows_all(known: Clips, facts: Clips) -> Bool {
   every name, clip in facts { knows(known, name, clip.traces) }
 }
+
+pub spec fn changes_only_traces(was: Clips, now: Clips) -> Bool {
+  every name: Text {
+    now.get(name)?.is_listed == was.get(name)?.is_listed
+      and now.get(name)?.conditions == was.get(name)?.conditions
+  }
+}

@@ -1,6 +1,8 @@
 // What the manifest and the files themselves say of the clips, in one run.
-import ./clips { Clips }
+import ./clips { Clips, changes_only_traces, traces_of }
+import ./copies { is_said_of }
 import ./fingerprints { Fingerprints, digest_of }
+import ./traces { Trace }
 
 pub type Listing { pub readonly clips: Clips, pub readonly fingerprints: Fingerprints }
   // A clip's bytes are one of its traces.
@@ -10,7 +12,18 @@ pub type Listing { pub readonly clips: Clips, pub readonly fingerprints: Fingerp
 
 // `rows` is what the manifest says.
 pub fn Listing.new(take rows: Clips, take fingerprints: Fingerprints) -> Listing {
+  claim identical(result.fingerprints, fingerprints)
+  claim changes_only_traces(rows, result.clips)
+  claim every name, clip in result.clips {
+    every trace: Trace {
+      clip.traces.has(trace)
+        == (is_said_of(rows, fingerprints, name, trace)
+          or (trace is :contents(digest) and digest_of(fingerprints, name) == digest))
+    }
+  }
+
   var clips = rows
+  copies.share_traces(edit clips, fingerprints)
   for name, edit clip in clips {
     if digest_of(fingerprints, name) is some(digest) { clip.traces.push(:contents(digest)) }
   }

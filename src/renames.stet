@@ -1,5 +1,5 @@
 // Follows a clip's bytes from one name to another, so that renaming a file undoes nothing.
-import ./clips { Clips, knows, knows_all, traces_of }
+import ./clips { Clips, changes_only_traces, knows, knows_all, traces_of }
 import ./fingerprints { Fingerprints, digest_of }
 import ./listing { Listing }
 import ./split { Place, Places }
@@ -25,13 +25,6 @@ pub spec fn stays_in_development(
     place == :development
       and digest_of(last_run, name) == digest
       and digest_of(listing.fingerprints, name) == digest
-  }
-}
-
-spec fn changes_only_traces(was: Clips, now: Clips) -> Bool {
-  every name: Text {
-    now.get(name)?.is_listed == was.get(name)?.is_listed
-      and now.get(name)?.conditions == was.get(name)?.conditions
   }
 }
 

@@ -1,0 +1,48 @@
+import ./fingerprints { Fingerprint }
+import ./goals { Goals }
+import ./ledger { Ledger }
+import ./listing { Listing }
+import ./manifest
+import ./split { Place }
+
+// Each row is "file bytes source first_frame street". A file is a drive of its own.
+fn listing_of(rows: [Str]) -> Listing {
+  var text = "file,drive,source,first_frame,last_frame,street,day,rain,dark,crowd\n"
+  var fingerprints = Fingerprints()
+  for row in rows {
+    [file, bytes, source, first, street] = row.words().list() else panic("a row has five words")
+    text.add("{file},{file},{source},{first},99,{street},2027-01-04,no,no,no\n")
+    fingerprints[file] = Fingerprint { stamp: "", sha256: bytes }
+  }
+
+  Listing(manifest.parse(text), fingerprints)
+}
+
+// Adds rows to "a" in development and "b" in test, and shows the three trees.
+fn after_adding(rows: [Str]) -> List<Text> {
+  (a, b) = ("a A log1 0 Elm", "b B log2 0 Oak")
+  var ledger = Ledger(Goals { test: 0 })
+  ledger.update(listing_of([a]))
+  ledger.goals.test = 100
+  ledger.update(listing_of([a, b]))
+  ledger.update(listing_of([a, b] + rows))
+  Place.all.map(place => ledger.members(place).join(" "))
+}
+
+test "a correction that's made to a copy reaches the original" {
+  expect after_adding(["a2 A log1 0 Oak"]) == ["a a2", "", "b"]
+  expect after_adding(["b2 B log2 0 Elm"]) == ["a b2", "", "b"]
+}
+
+test "new copies that connect the sides between them are both quarantined" {
+  expect after_adding(["c C log3 0 Elm", "c2 C log3 0 Oak"]) == ["a", "b", "c c2"]
+}
+
+test "the order of a copy's rows doesn't matter" {
+  expect after_adding(["a2 A log1 50 Oak", "a2 A log1 0 Elm"]) == ["a a2", "", "b"]
+}
+
+test "files that differ in their bytes, their source or their first frame aren't copies" {
+  row = each("x X log1 0 Oak", "x A log3 0 Oak", "x A log1 50 Oak")
+  expect after_adding([row]) == ["a", "b", "x"]
+}
