@@ -6,10 +6,11 @@ import io
 import printf
 import ./explanation { explain }
 import ./goals { Goals }
-import ./ledger { Ledger, remembers_development }
+import ./ledger { Ledger }
 import ./options { Command, UpdateOptions }
 import ./recordings { list_clips }
 import ./report
+import ./rules { places_fairly, protects_test_tree, records_listing, remembers_development }
 import ./split { is_leak_free }
 import ./store
 import ./survey { Survey }
@@ -17,6 +18,9 @@ import ./trees
 
 // No ledger with a leak is ever saved.
 claim before store.save(_, saved) { is_leak_free(saved.clips, saved.places) }
+
+// A new command can't save without the claims that update has.
+claim never uses store.save except [init, update]
 
 // The trees only ever show a ledger that has been saved.
 claim before trees.publish(_, shown, _) {
@@ -64,6 +68,18 @@ fn update(path: Path, recordings: Path, options: UpdateOptions) {
     last store.load returned was and remembers_development(was, now)
   }
 
+  // What's saved is what was loaded, after the links that were found and then the listing.
+  claim before store.save(_, now) {
+    last store.load returned loaded
+      and last Survey.places returned linked
+      and last list_clips returned listed
+      and records_listing(loaded.observing(linked), listed, now)
+      and protects_test_tree(loaded.observing(linked), listed, now)
+      and places_fairly(loaded.observing(linked), listed, now)
+      and now.goals == options.applied_to(loaded.goals)
+  }
+
+  claim if succeeds and not options.dry_run { store.save returned _ }
   claim if options.dry_run {
     store.save never called and trees.publish never called and trees.remove_unused never called
   }
@@ -71,11 +87,12 @@ fn update(path: Path, recordings: Path, options: UpdateOptions) {
   sets = io.Folder.open_to_edit(path)
   _lock = sets.lock()
   var ledger = store.load(sets)
-  ledger.goals = options.applied_to(ledger.goals)
   listing = list_clips(recordings, ledger.fingerprints)
   root = io.real_path(recordings)
   found = Survey.of(sets)
-  ledger.observe(found.places(root, name => listing.clips.has(name) or ledger.clips.has(name)))
+  links = found.places(root, name => listing.clips.has(name) or ledger.clips.has(name))
+  ledger = ledger.observing(links)
+  ledger.goals = options.applied_to(ledger.goals)
   ledger.update(listing)
 
   if not options.dry_run {

@@ -9,6 +9,12 @@ import ./manifest
 
 // A file isn't read again if its fingerprint in `known` is current.
 pub fn list_clips(recordings: Path, known: Fingerprints) -> Listing {
+  claim if succeeds {
+    last manifest.parse returned parsed
+      and last fingerprints.refresh returned digests
+      and identical(result, Listing(parsed, digests))
+  }
+
   rows = read_manifest(recordings)
   current = fingerprints.refresh(recordings, rows.keys(), known)
   Listing(rows, current)
