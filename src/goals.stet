@@ -35,9 +35,17 @@ pub data Share { part: Int, whole: Int }
 
 fn share_of(percent: Percent) -> Share { Share { part: percent.units, whole: 1000 } }
 
+// A Percent's units are tenths of a point.
+spec fn Share.is_percent(self, percent: Percent) -> Bool {
+  @whole > 0 and 1000 * @part == percent.units * @whole
+}
+
 pub data Proportion { actual: Share, wanted: Share }
 
 pub fn Goals.test_size(self, development: Tally, test: Tally) -> Proportion {
+  claim result.actual.part == test.clips and result.actual.whole == development.clips + test.clips
+  claim result.wanted.is_percent(@test)
+
   Proportion {
     actual: Share { part: test.clips, whole: development.clips + test.clips },
     wanted: share_of(@test),
@@ -45,6 +53,14 @@ pub fn Goals.test_size(self, development: Tally, test: Tally) -> Proportion {
 }
 
 pub fn Goals.proportion(self, condition: Condition, tree: Tally, other_tree: Tally) -> Proportion {
+  claim result.actual.part == tree.showing(condition) and result.actual.whole == tree.clips
+  claim if @goal_for(condition) is some(percent) {
+    result.wanted.is_percent(percent)
+  } else {
+    result.wanted.part == tree.showing(condition) + other_tree.showing(condition)
+      and result.wanted.whole == tree.clips + other_tree.clips
+  }
+
   goal = match condition {
     :rain => @rain
     :dark => @dark
@@ -58,6 +74,10 @@ pub fn Goals.proportion(self, condition: Condition, tree: Tally, other_tree: Tal
   }
 
   Proportion { actual, wanted: goal.map(share_of) else overall }
+}
+
+spec fn Goals.goal_for(self, condition: Condition) -> Percent? {
+  if condition == :rain { @rain } else if condition == :dark { @dark } else { @crowd }
 }
 
 // A share of nothing meets no goal.

@@ -79,7 +79,10 @@ fn update(path: Path, recordings: Path, options: UpdateOptions) {
       and now.goals == options.applied_to(loaded.goals)
   }
 
-  claim if succeeds and not options.dry_run { store.save returned _ }
+  claim if succeeds and not options.dry_run {
+    last store.save(_, saved) returned _ and io.printed() == report.text(saved).bytes
+  }
+
   claim if options.dry_run {
     store.save never called and trees.publish never called and trees.remove_unused never called
   }

@@ -2,49 +2,120 @@
 import unicode
 import ./assignment { tally }
 import ./clips { Condition }
-import ./goals { Goals, Proportion, Share, Tally }
+import ./goals { Goals, Percent, Proportion, Share, Tally }
 import ./ledger { Ledger }
 import ./split { Place }
 
+type Row = List<Text>
+
 pub fn text(ledger: Ledger) -> Text {
-  var rows: List<List<Text>> = [["tree", "clips", "rain", "dark", "crowd"]]
+  claim any unicode.format_table(rows, _) returned shown {
+    result.contains(shown) and states_counts(rows, ledger)
+  }
+
+  claim any unicode.format_table(rows, _) returned shown {
+    result.contains(shown)
+      and states_proportions(rows, ledger.goals, count(ledger, :development), count(ledger, :test))
+  }
+
+  counts = unicode.format_table(count_rows(ledger), [:left, :right, :right, :right, :right])
+  rows = proportion_rows(ledger.goals, count(ledger, :development), count(ledger, :test))
+  proportions = unicode.format_table(rows, [:left, :right, :right])
+  "{counts}\n{proportions}\n{summary(rows, ledger.goals.tolerance)}"
+}
+
+// Below its heading, the table has just one row for each tree.
+spec fn states_counts(rows: [Row], ledger: Ledger) -> Bool {
+  rows.size == 4 and every place: Place {
+    any row in rows {
+      row is [name, clips, rain, dark, crowd]
+        and name == place.name
+        and clips == "{count(ledger, place).clips}"
+        and rain == "{count(ledger, place).showing(:rain)}"
+        and dark == "{count(ledger, place).showing(:dark)}"
+        and crowd == "{count(ledger, place).showing(:crowd)}"
+    }
+  }
+}
+
+// Below its heading, the table has just one row for each of the seven proportions.
+spec fn states_proportions(rows: [Row], goals: Goals, development: Tally, test: Tally) -> Bool {
+  rows.size == 8
+    and states(rows, "clips in test", goals.test_size(development, test), goals.tolerance)
+    and every condition: Condition {
+      states(
+        rows,
+        "{condition.name} in test",
+        goals.proportion(condition, test, development),
+        goals.tolerance,
+      )
+        and states(
+          rows,
+          "{condition.name} in development",
+          goals.proportion(condition, development, test),
+          goals.tolerance,
+        )
+    }
+}
+
+spec fn states(rows: [Row], name: Str, proportion: Proportion, tolerance: Percent) -> Bool {
+  any row in rows {
+    row is [label, actual, wanted, verdict]
+      and label == name
+      and actual == percentage(proportion.actual)
+      and wanted == percentage(proportion.wanted)
+      and verdict == if proportion.is_missed(tolerance) { "MISSED" } else { "met" }
+  }
+}
+
+fn count(ledger: Ledger, place: Place) -> Tally {
+  claim result.clips == ledger.members(place).size
+  claim every condition: Condition {
+    result.showing(condition) == ledger.members(place)
+      .count(name => ledger.clips.get(name) is some(clip) and clip.conditions.has(condition))
+  }
+
+  tally(ledger.clips, ledger.members(place))
+}
+
+fn count_rows(ledger: Ledger) -> List<Row> {
+  claim states_counts(result, ledger)
+
+  var rows: List<Row> = [["tree", "clips", "rain", "dark", "crowd"]]
   for place in Place.all {
     tree = count(ledger, place)
     rows.push([place.name, "{tree.clips}", "{tree.rain}", "{tree.dark}", "{tree.crowd}"])
   }
 
-  counts = unicode.format_table(rows, [:left, :right, :right, :right, :right])
-  "{counts}\n{proportions(ledger.goals, count(ledger, :development), count(ledger, :test))}"
+  rows
 }
 
-fn count(ledger: Ledger, place: Place) -> Tally {
-  claim result.clips == ledger.members(place).size
+fn proportion_rows(goals: Goals, development: Tally, test: Tally) -> List<Row> {
+  claim states_proportions(result, goals, development, test)
 
-  tally(ledger.clips, ledger.members(place))
-}
-
-fn proportions(goals: Goals, development: Tally, test: Tally) -> Text {
-  var measured: List<(Text, Proportion)> = [("clips in test", goals.test_size(development, test))]
+  var rows: List<Row> = [["proportion", "actual", "wanted"]]
+  rows.push(row_for("clips in test", goals.test_size(development, test), goals.tolerance))
   for condition in Condition.all {
-    measured.push(("{condition.name} in test", goals.proportion(condition, test, development)))
+    proportion = goals.proportion(condition, test, development)
+    rows.push(row_for("{condition.name} in test", proportion, goals.tolerance))
   }
 
   for condition in Condition.all {
-    measured.push(
-      ("{condition.name} in development", goals.proportion(condition, development, test))
-    )
+    proportion = goals.proportion(condition, development, test)
+    rows.push(row_for("{condition.name} in development", proportion, goals.tolerance))
   }
 
-  var rows: List<List<Text>> = [["proportion", "actual", "wanted"]], missed = 0
-  for (label, proportion) in measured {
-    is_missed = proportion.is_missed(goals.tolerance)
-    if is_missed { missed += 1 }
-    verdict = if is_missed { "MISSED" } else { "met" }
-    rows.push([label, percentage(proportion.actual), percentage(proportion.wanted), verdict])
-  }
+  rows
+}
 
-  listing = unicode.format_table(rows, [:left, :right, :right])
-  "{listing}\n{missed} of {measured.size} missed, with a tolerance of {goals.tolerance} points.\n"
+fn row_for(label: Str, proportion: Proportion, tolerance: Percent) -> Row {
+  verdict = if proportion.is_missed(tolerance) { "MISSED" } else { "met" }
+  [label, percentage(proportion.actual), percentage(proportion.wanted), verdict]
+}
+
+fn summary(rows: [Row], tolerance: Percent) -> Text {
+  missed = rows.count(row => row.last() == "MISSED")
+  "{missed} of {rows.size - 1} missed, with a tolerance of {tolerance} points.\n"
 }
 
 fn percentage(share: Share) -> Text {

@@ -42,3 +42,32 @@ test "with no clips, everything is missed" {
   report = text(Ledger(Goals {}))
   expect report.count("MISSED") == 7 and report.contains("7 of 7 missed")
 }
+
+// Reads the report as a person would, and works each proportion out from the counts above it.
+test "the verdicts and their total follow from the printed counts" (
+  goals: Goals,
+  placed: List<(Place, Clip)>,
+) {
+  var ledger = Ledger(goals)
+  for (place, clip) in placed { ledger.add(1, place, clip) }
+  lines = text(ledger).lines()
+  [development, test] = lines[1..3].map(line => line.words().filter_map(word => word.to_int()))
+    else panic("there are two sides")
+
+  var met: List<Bool> = [is_near(test[0], test[0] + development[0], goals.test.units, 1000, goals)]
+  for tree in [test, development] {
+    for index, goal in [goals.rain, goals.dark, goals.crowd] {
+      (part, whole) = goal.map(percent => (Int(percent.units), 1000))
+        else (test[index + 1] + development[index + 1], test[0] + development[0])
+      met.push(is_near(tree[index + 1], tree[0], part, whole, goals))
+    }
+  }
+
+  expect lines[6..13].map(line => line.ends_with(" MISSED")) == met.map(is_met => not is_met)
+  expect lines[14].starts_with("{met.count(is_met => not is_met)} of 7 missed")
+}
+
+fn is_near(part: Int, whole: Int, wanted_part: Int, wanted_whole: Int, goals: Goals) -> Bool {
+  gap = (part * wanted_whole - wanted_part * whole).abs()
+  whole > 0 and 1000 * gap <= goals.tolerance.units * whole * wanted_whole
+}
