@@ -83,6 +83,15 @@ fn update(path: Path, recordings: Path, options: UpdateOptions) {
     last store.save(_, saved) returned _ and io.printed() == report.text(saved).bytes
   }
 
+  // The trees are only left alone if they already show the saved ledger.
+  claim if succeeds and not options.dry_run {
+    trees.publish returned _
+      or (last store.save(_, saved) returned _
+        and last Survey.of returned surveyed
+        and last io.real_path returned real
+        and surveyed.shows(saved, real))
+  }
+
   claim if options.dry_run {
     store.save never called and trees.publish never called and trees.remove_unused never called
   }
@@ -110,6 +119,14 @@ fn update(path: Path, recordings: Path, options: UpdateOptions) {
 
 // Prints the report only if it's true of the trees.
 fn check(path: Path, recordings: Path) -> Bool {
+  claim if succeeds and result {
+    last store.load returned loaded
+      and last Survey.of returned surveyed
+      and last io.real_path returned real
+      and surveyed.shows(loaded, real)
+      and io.printed() == report.text(loaded).bytes
+  }
+
   sets = io.Folder.open_to_read(path)
   _lock = sets.lock(shared: true)
   ledger = store.load(sets)

@@ -17,6 +17,10 @@ fn refusal(message: Str) -> CommandResult {
   CommandResult { exit_code: 2, stderr: "holdout: {message}\n" }
 }
 
+fn in_the_way(name: Str) -> CommandResult {
+  refusal("\"{name}\" isn't one of this program's links: move it out of the sets, and run again")
+}
+
 // Starts with "a" in development and "b" in test. Any clip that's free to will go to test.
 fn with_sets(scene: fn()) {
   scenarios.run(main, autostart: false, () => {
@@ -266,10 +270,36 @@ test "someone's own file or link in a tree stops the update, and is kept" with s
     })
 
     record("a b c")
-    expect run_command("update sets rec") == refusal(
-      "\"development/mine\" isn't one of this program's links: move it out of the sets, and run again"
-    )
+    expect run_command("update sets rec") == in_the_way("development/mine")
     expect main_host().run_function(() => io.exists("sets/development/mine"))
+  })
+}
+
+test "a link to a recording that was never listed stops the update, and is kept" with scenarios {
+  with_sets(() => {
+    write_file("rec/z", "video of z")
+    main_host().run_function(() => {
+      file_details.make_symlink("/here/rec/z", "sets/development/z")
+    })
+
+    expect run_command("update sets rec") == in_the_way("development/z")
+    expect main_host().run_function(() => io.exists("sets/development/z"))
+  })
+}
+
+test "a file beside the trees, or in place of one, stops the update, and is kept" with scenarios {
+  with_sets(() => {
+    name = each("quarantine", "report.txt", ".current/notes")
+    sets: Path = "sets"
+    path = sets.inside(name) else panic("it's below the sets")
+    main_host().run_function(() => {
+      io.remove(path)
+      io.save(path, "mine")
+    })
+
+    record("a b c")
+    expect run_command("update sets rec") == in_the_way(name)
+    expect main_host().run_function(() => io.read_text(path)) == "mine"
   })
 }
 

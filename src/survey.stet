@@ -53,28 +53,103 @@ fn Survey.add_tree(edit self, tree: io.Folder, place: Place) {
 
 // Returns a line for each way in which the trees or their report aren't what the ledger calls for.
 pub fn Survey.differences(self, ledger: Ledger, root: Str) -> List<Text> {
-  var wanted = Map<(Place, Text), Text>()
-  for place in Place.all {
-    for clip in ledger.members(place) { wanted[(place, clip)] = trees.link_target(root, clip) }
-  }
+  claim if result.is_empty() { @shows(ledger, root) }
 
   var lines = @missing_entrances.map(name => "missing: {name}")
   for name in @foreign { lines.push("doesn't belong: {name}") }
-  for link in @links {
+  lines.append(link_differences(@links, targets_for(ledger, root)))
+  if @report != report.text(ledger) { lines.push("out of date: {trees.report_name}") }
+  lines
+}
+
+// The trees hold a link to each of their listed clips and nothing else, beside the ledger's report.
+pub spec fn Survey.shows(self, ledger: Ledger, root: Str) -> Bool {
+  @missing_entrances.is_empty()
+    and @foreign.is_empty()
+    and @report == report.text(ledger)
+    and (every link in @links {
+      belongs(ledger, link.place, link.path) and link.target == trees.link_target(root, link.path)
+    })
+    and every clip, place in ledger.places {
+      if belongs(ledger, place, clip) {
+        any link in @links { link.place == place and link.path == clip }
+      }
+    }
+}
+
+spec fn belongs(ledger: Ledger, place: Place, name: Text) -> Bool {
+  ledger.places.get(name) == place and ledger.clips.get(name) is some(clip) and clip.is_listed
+}
+
+// Where each link of each tree should lead.
+type Targets = Map<(Place, Text), Text>
+
+fn targets_for(ledger: Ledger, root: Str) -> Targets {
+  claim every place: Place {
+    every clip: Text { result.has((place, clip)) == belongs(ledger, place, clip) }
+  }
+
+  claim every (_, clip), target in result { target == trees.link_target(root, clip) }
+
+  var targets = Targets()
+  for name, clip in ledger.clips {
+    invariant every place: Place {
+      every other: Text {
+        targets.has((place, other)) == (not _rest.has(other) and belongs(ledger, place, other))
+      }
+    }
+
+    place = ledger.places.get(name) else continue
+    if clip.is_listed { targets[(place, name)] = trees.link_target(root, name) }
+  }
+
+  targets
+}
+
+fn link_differences(links: [Link], take targets: Targets) -> List<Text> {
+  claim if result.is_empty() {
+    (every link in links { targets.get((link.place, link.path)) == link.target })
+      and every key, _ in targets {
+        any link in links { (link.place, link.path) == key }
+      }
+  }
+
+  spec all = targets
+  var lines = List<Text>(), wanted = targets
+  for at, link in links {
+    invariant every key, _ in all {
+      wanted.has(key) or any done in links[..at] { (done.place, done.path) == key }
+    }
+
     match wanted.swap_remove((link.place, link.path)) {
       none => lines.push("doesn't belong: {link.name()}")
       some(target) => if target != link.target { lines.push("leads elsewhere: {link.name()}") }
     }
   }
 
-  for (place, clip), _ in wanted { lines.push("missing: {place.name}/{clip}") }
-  if @report != report.text(ledger) { lines.push("out of date: {trees.report_name}") }
-  lines
+  lines + wanted.keys().map(((place, clip)) => "missing: {place.name}/{clip}")
 }
 
 // Returns the tree that each clip is really in. Fails if the trees hold anything but links to
 // clips, since replacing them would delete it.
 pub fn Survey.places(self, root: Str, is_clip: fn(Str) -> Bool) -> Places {
+  claim if succeeds { @foreign.is_empty() }
+
+  // No link in development is overlooked, and no clip is given a place that it has no link in.
+  claim if succeeds {
+    every link in @links {
+      link.clip(root) is some(clip)
+        and result.has(clip)
+        and (link.place != :development or result.get(clip) == :development)
+    }
+  }
+
+  claim if succeeds {
+    every clip, place in result {
+      any link in @links { link.place == place and link.clip(root) == clip }
+    }
+  }
+
   if @foreign.first() is some(name) { fail trees.in_the_way(name) }
 
   var places = Places()
