@@ -1,0 +1,141 @@
+// Follows recordings through generated histories, and judges the trees by the recordings' bytes
+// alone, whatever their names have been.
+import json
+import ./fingerprints { Fingerprint, Fingerprints }
+import ./goals { Goals }
+import ./samples { Few, Sample }
+import ./split { Place }
+
+type Name = Int where 0 <= it <= 3
+
+type Change =
+  | record(Sample)  // New bytes, which may replace old ones.
+  | correct(drive: Few, street: Few)
+  | rename(to: Name, street: Few?)
+  | duplicate(to: Name, street: Few?)
+  | delete
+  | move_link(Place)
+
+// Several changes may come before one update.
+data Step { name: Name, change: Change, then_update: Bool, favors_test: Bool }
+
+data File { bytes: Int, row: Sample }
+
+type Archive {
+  files: Map<Name, File> = Map(),
+  recorded: Int = 0,
+  moved_links: Places = Map(),
+  ledger: Ledger = Ledger(Goals {}),
+  shown: Map<Name, (Place, File)> = Map(),  // What the last update put in the trees.
+  ever_shown: List<(Place, File)> = [],
+}
+
+fn Archive.apply(edit self, name: Name, change: Change) {
+  if change is :record(row) {
+    @recorded += 1
+    @files[name] = File { bytes: @recorded, row }
+    return
+  }
+
+  if change is :move_link(place) and @shown.has(name) { @moved_links["{name}"] = place }
+  var file = @files.get(name) else return
+  match change {
+    :record(_) | :move_link(_) => {}
+    :correct(drive, street) => @files[name] = File {
+      ..file,
+      row: Sample { ..file.row, drive, street },
+    }
+    :delete => _ = @files.swap_remove(name)
+    :rename(to, street) | :duplicate(to, street) => {
+      if change is :rename(_, _) { _ = @files.swap_remove(name) }
+      file.row.street = street else file.row.street
+      @files[to] = file
+    }
+  }
+}
+
+fn Archive.listing(self) -> Listing {
+  var rows = Clips(), fingerprints = Fingerprints()
+  for name, file in @files {
+    rows["{name}"] = file.row.clip()
+    fingerprints["{name}"] = Fingerprint { stamp: "", sha256: "{file.bytes}" }
+  }
+
+  Listing(rows, fingerprints)
+}
+
+fn Archive.update(edit self) {
+  for name, (place, file) in @shown {
+    if @moved_links.get("{name}") is some(to) and (to == :development or place == :test) {
+      @ever_shown.push((to, file))
+    }
+  }
+
+  @ledger = @ledger.observing(replace(edit @moved_links, Map()))
+  @ledger.update(@listing())
+
+  before = replace(edit @shown, Map())
+  for name, file in @files {
+    place = Place.all.first_where(tree => @ledger.members(tree).has("{name}"))
+      else panic("a clip is in no tree")
+    @shown[name] = (place, file)
+    if place == :test and @has_shown(:quarantine, file.bytes) {
+      expect before.get(name) is some((:test, earlier)) and earlier.bytes == file.bytes
+    }
+  }
+
+  @ever_shown.append(@shown.values())
+  for _, (place, file) in @shown { expect place != :test or not @is_spoiled(file) }
+
+  // Running again, from what was saved, changes nothing.
+  var again = json.decode_saved<Ledger>(json.encode(@ledger))
+  again.update(@listing())
+  expect again == @ledger
+}
+
+fn Archive.has_shown(self, place: Place, bytes: Int) -> Bool {
+  @ever_shown.any(((its_place, file)) => its_place == place and file.bytes == bytes)
+}
+
+// Whether developers have had these bytes or a relative's, by what was said then or is said now.
+fn Archive.is_spoiled(self, held_out: File) -> Bool {
+  @has_shown(:development, held_out.bytes)
+    or @ever_shown.any(
+      ((place, file)) => place == :development and file.row.is_related_to(held_out.row)
+    )
+    or @files.any(
+      (_, file) => @has_shown(:development, file.bytes) and file.row.is_related_to(held_out.row)
+    )
+}
+
+fn unrelated(number: Few) -> Sample {
+  Sample {
+    drive: number,
+    is_rear_camera: false,
+    first: number,
+    extra_frames: 0,
+    street: number,
+    is_next_day: false,
+    condition: none,
+  }
+}
+
+test "no renaming, copying, correcting or moving gets a spoiled recording into the test tree" (
+  steps: List<Step>,
+) {
+  // Start with a clip in development and two in test.
+  var archive = Archive {}
+  for name in 0..3 {
+    archive.apply(name, :record(unrelated(name)))
+    archive.ledger.goals.test = if name == 0 { 0 } else { 100 }
+    archive.update()
+  }
+
+  for step in steps {
+    archive.apply(step.name, step.change)
+    archive.ledger.goals.test = if step.favors_test { 100 } else { 0 }
+    if step.then_update { archive.update() }
+  }
+
+  archive.update()
+}
