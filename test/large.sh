@@ -62,3 +62,10 @@ sed -n 2,4p report | tr -s ' ' | sort | diff - counted
 
 "$PROGRAM" check sets rec > checked
 diff report checked
+
+# Every clip is renamed at once, and none changes its tree.
+mkdir rec/archive
+(cd rec && find . -maxdepth 1 -name 'd*' -exec mv -t archive {} +)
+sed -i 's|^|archive/|' rows
+update "$clips" renamed
+sed 's|^archive/||' renamed | diff second -
