@@ -39,9 +39,9 @@ pub fn Ledger.observing(take self, found: Places) -> Ledger {
       }
   }
 
-  // Whatever `overrules` says, a link in development counts, and no link frees a clip for test.
+  // Whatever `overrules` says, a link outside the test tree counts, and none frees a clip for test.
   claim every name, place in found {
-    place != :development or result.places.get(name) == :development
+    place == :test or result.places.get(name) == place or result.places.get(name) == :development
   }
 
   claim every name, place in @places { place == :test or result.places.get(name) != :test }

@@ -135,12 +135,14 @@ fn link_differences(links: [Link], take targets: Targets) -> List<Text> {
 pub fn Survey.places(self, root: Str, is_clip: fn(Str) -> Bool) -> Places {
   claim if succeeds { @foreign.is_empty() }
 
-  // No link in development is overlooked, and no clip is given a place that it has no link in.
+  // No link outside the test tree is overlooked, and a clip only gets a place where it has a link.
   claim if succeeds {
     every link in @links {
       link.clip(root) is some(clip)
         and result.has(clip)
-        and (link.place != :development or result.get(clip) == :development)
+        and (link.place == :test
+          or result.get(clip) == link.place
+          or result.get(clip) == :development)
     }
   }
 
