@@ -152,9 +152,6 @@ fn merge(edit known: Clips, listed: Clips) {
 
   for name, clip in listed {
     invariant every other, entry in known { entry.is_listed == listed.has(other) }
-    invariant every other, facts in listed {
-      _rest.has(other) or (known.get(other) is some(entry) and entry.conditions == facts.conditions)
-    }
 
     edit entry = known.get_or_insert(name, Clip {})
     entry.conditions = clip.conditions

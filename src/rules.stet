@@ -158,16 +158,6 @@ pub proof fn quarantine_is_followed(was: Ledger, listing: Listing, now: Ledger) 
 
   claim follows_quarantine(was, listing, now)
 
-  prove every name, _ in listing.clips {
-    if digest_of(listing.fingerprints, name) is some(digest) { has_had(now.clips, name, digest) }
-  }
-
-  prove every digest: Text {
-    if has_been_in(was.clips, was.places, :quarantine, digest) {
-      has_been_in(now.clips, was.places, :quarantine, digest)
-    }
-  }
-
   prove every name: Text {
     every digest: Text {
       if has_had(now.clips, name, digest)
