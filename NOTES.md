@@ -7,6 +7,11 @@
   leaks" wins over "old assignments are fixed": the test clip goes to quarantine.
 - **Can a clip leave quarantine?** Here it can't, since anyone may have looked at it there. So a
   typo in the manifest can cost clips for good.
+- **Are two files with the same bytes one clip, if they're listed as different frames?** Here they
+  aren't while a development clip keeps those bytes, since failed recordings can be identical. The
+  second file is quarantined if it connects the sides, but its test relatives stay, which is a leak
+  if it's a real copy. Once no development clip keeps the bytes, it counts as a rename, and those
+  relatives are withdrawn. So take identical failed recordings out of the manifest all at once.
 - **Does a chain through a quarantined clip relate its ends?** Here it doesn't, or one bridge would
   spoil the old assignments that quarantine is there to protect.
 - **Are the proportions for the test tree or for both?** Here they're for both, and the test tree
@@ -38,6 +43,8 @@
   some development clip has kept those bytes since the last update.
 - A file that gets a quarantined clip's bytes is quarantined, whatever its rows say, unless those
   bytes have been in development too. A clip that already had them stays where it is.
+- If a test clip is renamed or copied in the very update that withdraws it, the new name is placed as
+  a new clip, and so may join development.
 - Drives and sources, like streets, are compared without regard to case or extra spaces.
 - Files with the same bytes that start at the same frame of the same source are one clip, and share
   their drives, frames and streets. Empty files aren't copies of each other.

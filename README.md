@@ -87,23 +87,46 @@ several streets, days or sources. Other columns, and files that aren't listed, a
 
 ## What's proved, and what isn't
 
-These are proved of the ledger, for the clips' facts as they were read:
-- No saved ledger has two related clips on opposite sides.
-- An update never takes a clip off the development side, or forgets its drives, frames or streets. So
-  neither it nor a relative can be assigned to test later.
-- Placing new clips moves no old one, except that a test clip goes to quarantine once it's related to
-  a development clip.
-- The program quarantines a new clip only if it's directly related to a clip on each side.
-- The clips that are counted for a tree are just the listed ones assigned to it, once each.
-- A proportion counts as missed just when it's outside the tolerance, or is a share of no clips.
+These are proved of every ledger that `update` saves. They start from the ledger, the manifest's
+rows, the files' digests and the links, as those were read. The rules are in src/rules.stet.
+- No two related clips are on opposite sides.
+- No clip is taken off the development side, and its drives, frames and streets are never forgotten.
+  So neither it nor a relative can be assigned to test later.
+- If a development clip's file is renamed, no test clip is related to the new name's rows. That stops
+  where some development clip has kept the same bytes since the last update.
+- A file that gets a quarantined clip's bytes is never assigned to test. It's quarantined, unless
+  those bytes are known in development too.
+- Every listed clip has a place. The clips that are marked as listed, and their conditions, are just
+  the manifest's. A clip only gains drives, frames and streets that are listed for it, for a copy of
+  it, or for a development clip's bytes once they have moved.
+- A link that's found in development puts its clip there, and one in quarantine keeps its clip out of
+  test. No link moves a clip to test.
+- Apart from that, no clip moves, except that a test clip goes to quarantine once it's related to a
+  development clip, or its file is replaced by a quarantined one.
+- A new clip is quarantined only if it's directly related to a clip on each side, or has a
+  quarantined clip's bytes.
+
+These are proved of the report and the trees:
+- The report has a row for each tree, which counts just the listed clips assigned to it, once each,
+  and those of them that show each condition.
+- It has a row for each of the seven proportions, worked out from those counts and the goals. The row
+  says MISSED just when the proportion is outside the tolerance, or is a share of no clips.
+- An update that succeeds, and isn't a dry run, has saved a ledger and printed that ledger's report.
 - Trees are only written from a ledger that has been saved, and a dry run writes neither.
+- `check` only passes, and `update` only leaves the trees alone, if the links and report.txt that
+  were found are just what the ledger calls for.
 
-These are only tested:
-- Reading the manifest and the ledger, recognizing a file by its bytes, and giving every clip a place.
-- That the links on disk and the report's text match the ledger. The tests include crashes, power
+The proofs cover runs that don't panic. These are only tested:
+- Reading the manifest, the ledger and the trees, and hashing the files. So is telling which clip a
+  link leads to, and whether two files with the same bytes start at the same frame.
+- Laying the report's rows out as text, its rounded percentages and its last line.
+- Writing the links and report.txt, and deleting nobody's files. The tests include crashes, power
   cuts, failing disks, two runs at once and links that were moved by hand.
-- How near the goals it gets. It tries every deal of up to 16 new groups. With more it searches, and
-  may miss a goal that some deal would meet.
+- Keeping a group of new clips together, and how near the goals it gets. It tries every deal of up to
+  16 new groups. With more it searches, and may miss a goal that some deal would meet.
 
-The runtime only lets the program write in SETS. An update of a million tiny clips, half of them new,
-took 32 s and 1.5 GB. Real clips take longer, since each new or changed file is read once in full.
+It's checked at run time that the program only writes in SETS. Nothing guards against moving a link by
+hand while an update is running: the move may be lost.
+
+An update of a million tiny clips, half of them new, took 30 s and 1.6 GB. Real clips take longer,
+since each new or changed file is read once in full.
