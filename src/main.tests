@@ -319,6 +319,32 @@ test "a file that's saved in a tree during an update is kept" with scenarios {
   })
 }
 
+test "a test clip that's moved to development during an update never goes back" with scenarios {
+  with_sets(() => {
+    record("a b bc c")
+    updating = start_command("update sets rec")
+    main_host().run_function(() => {
+      while not io.exists("sets/.trees-a") { _ = tasks.sleep(100us) }
+      io.rename("sets/test/b", "sets/development/b", durable: false)
+    })
+
+    expect updating.wait_for_exit(1m) == 0
+    expect tree_contents() == ["a b", "c", "bc"]
+  })
+}
+
+test "a moved link still counts once .current has been deleted" with scenarios {
+  with_sets(() => {
+    main_host().run_function(() => {
+      io.rename("sets/test/b", "sets/development/b")
+      io.remove("sets/.current")
+    })
+
+    _ = succeed("update sets rec")
+    expect tree_contents() == ["a b", "", ""]
+  })
+}
+
 test "why names the clips that a quarantined one would connect" with scenarios {
   with_sets(() => {
     record("a b ab")
