@@ -27,6 +27,9 @@ claim before trees.publish(_, shown, _) {
   last store.save(_, saved) returned _ and identical(saved, shown)
 }
 
+// Nothing is deleted unseen.
+claim never uses io.Folder.remove_tree
+
 claim never uses files except [
   files.read,
   io.Folder.open_or_create,

@@ -1,5 +1,6 @@
 // These tests run the real main on a simulated machine.
 import file_details
+import sim
 import tasks
 import server/scenarios {
   CommandResult, check_concurrent, main_host, read_file, remove_file, run_command, start_command,
@@ -342,6 +343,63 @@ test "a moved link still counts once .current has been deleted" with scenarios {
 
     _ = succeed("update sets rec")
     expect tree_contents() == ["a b", "", ""]
+  })
+}
+
+type HandEdit = give_to_development | give_to_quarantine | save_file | make_link
+
+// Returns false if it's too late, because `top` has been deleted.
+fn HandEdit.make(self, top: Path) -> Bool {
+  main_host().run_function(() => {
+    match self {
+      :give_to_development => io.rename("{top}/test/b", "{top}/development/b")
+      :give_to_quarantine => io.rename("{top}/test/b", "{top}/quarantine/b")
+      :save_file => io.save_new("{top}/mine", "labels")
+      :make_link => file_details.make_symlink("/here/sets/ledger.json", "{top}/development/mine")
+    } catch io.Error { reason: :missing, .. } {
+      return false
+    }
+
+    true
+  })
+}
+
+const last_operation = 400
+
+test "whenever someone edits the trees, no update loses the edit" (
+  hand_edit: HandEdit,
+  is_in_old_trees: Bool,  // As a shell is, if it went there before the update.
+  is_killed: Bool,
+) with scenarios {
+  with_sets(() => {
+    record("a b c")
+    operation = each(1..=last_operation)
+    top: Path = if is_in_old_trees { "sets/.trees-b" } else { "sets/.current" }
+    (_, is_made) = sim.pause_at_file_operation(
+      operation,
+      1m,
+      () => run_command("update sets rec"),
+      caller => {
+        is_made = hand_edit.make(top)
+        if is_killed { sim.kill(caller) }
+        is_made
+      },
+    )
+
+    if operation == last_operation { expect is_made is none }  // So no operation was left out.
+    if is_made != true { return }
+
+    outcome = run_command("update sets rec")
+    match hand_edit {
+      :give_to_development => expect tree_contents() == ["a b", "c", ""]
+      :give_to_quarantine => expect tree_contents() == ["a", "c", "b"]
+      :save_file | :make_link => {
+        expect outcome.exit_code == 2 and outcome.stderr.contains("mine")
+        expect main_host()
+          .run_function(() => io.walk("sets", _ => true))
+          .any(entry => entry.name.ends_with("/mine"))
+      }
+    }
   })
 }
 
