@@ -55,6 +55,8 @@
 - A link that someone moves into development stays there for good, and its relatives leave the test
   tree. One that's moved from test to quarantine stays too. Other moves are undone. A link to a
   listed clip that the ledger hasn't placed, as after restoring a backup, counts as its old place.
+- That goes for a link that's moved during an update too. The update then starts over, so the link
+  may be back in its old tree for a moment, or after an error until the next update. `check` says so.
 - Anything in a tree but folders and links to clips stops the update, and is left where it is.
 - An update that changes anything replaces the trees' real folders, so reach them through SETS's own
   names. Trees that are already right are left alone.

@@ -113,6 +113,7 @@ These are proved of the report and the trees:
   says MISSED just when the proportion is outside the tolerance, or is a share of no clips.
 - An update that succeeds, and isn't a dry run, has saved a ledger and printed that ledger's report.
 - Trees are only written from a ledger that has been saved, and a dry run writes neither.
+- A link in the replaced trees is only deleted once the saved ledger has taken in where it was found.
 - `check` only passes, and `update` only leaves the trees alone, if the links and report.txt that
   were found are just what the ledger calls for.
 
@@ -121,12 +122,12 @@ The proofs cover runs that don't panic. These are only tested:
   link leads to, and whether two files with the same bytes start at the same frame.
 - Laying the report's rows out as text, its rounded percentages and its last line.
 - Writing the links and report.txt, and deleting nobody's files. The tests include crashes, power
-  cuts, failing disks, two runs at once and links that were moved by hand.
+  cuts, failing disks, two runs at once, and trees that are edited by hand at each moment of an
+  update.
 - Keeping a group of new clips together, and how near the goals it gets. It tries every deal of up to
   16 new groups. With more it searches, and may miss a goal that some deal would meet.
 
-It's checked at run time that the program only writes in SETS. Nothing guards against moving a link by
-hand while an update is running: the move may be lost.
+It's checked at run time that the program only writes in SETS.
 
 An update of a million tiny clips, half of them new, took 30 s and 1.6 GB. Real clips take longer,
 since each new or changed file is read once in full.

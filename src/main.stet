@@ -7,6 +7,7 @@ import printf
 import ./explanation { explain }
 import ./goals { Goals }
 import ./ledger { Ledger }
+import ./leftovers
 import ./options { Command, UpdateOptions }
 import ./recordings { list_clips }
 import ./report
@@ -27,8 +28,16 @@ claim before trees.publish(_, shown, _) {
   last store.save(_, saved) returned _ and identical(saved, shown)
 }
 
-// Nothing is deleted unseen.
+// Nothing is deleted unseen, and a link is only deleted once the saved ledger has taken it in.
 claim never uses io.Folder.remove_tree
+claim never uses trees.remove_unused except [leftovers.remove]
+
+claim before leftovers.remove(_, informed, _) {
+  last store.save(_, saved) returned _ and identical(saved, informed)
+}
+
+// New trees are never built on top of old ones.
+claim before trees.publish(_, _, _) { last leftovers.remove returned true }
 
 claim never uses files except [
   files.read,
@@ -74,11 +83,12 @@ fn update(path: Path, recordings: Path, options: UpdateOptions) {
   // What's saved is what was loaded, after the links that were found and then the listing.
   claim before store.save(_, now) {
     last store.load returned loaded
+      and last leftovers.places returned left
       and last Survey.places returned linked
       and last list_clips returned listed
-      and records_listing(loaded.observing(linked), listed, now)
-      and protects_test_tree(loaded.observing(linked), listed, now)
-      and places_fairly(loaded.observing(linked), listed, now)
+      and records_listing(loaded.observing(left).observing(linked), listed, now)
+      and protects_test_tree(loaded.observing(left).observing(linked), listed, now)
+      and places_fairly(loaded.observing(left).observing(linked), listed, now)
       and now.goals == options.applied_to(loaded.goals)
   }
 
@@ -88,11 +98,11 @@ fn update(path: Path, recordings: Path, options: UpdateOptions) {
 
   // The trees are only left alone if they already show the saved ledger.
   claim if succeeds and not options.dry_run {
-    trees.publish returned _
-      or (last store.save(_, saved) returned _
-        and last Survey.of returned surveyed
-        and last io.real_path returned real
-        and surveyed.shows(saved, real))
+    last store.save(_, saved) returned _
+      and ((last trees.publish(_, shown, _) returned _ and identical(shown, saved))
+        or (last Survey.of returned surveyed
+          and last io.real_path returned real
+          and surveyed.shows(saved, real)))
   }
 
   claim if options.dry_run {
@@ -101,23 +111,33 @@ fn update(path: Path, recordings: Path, options: UpdateOptions) {
 
   sets = io.Folder.open_to_edit(path)
   _lock = sets.lock()
+  loop {
+    ledger = try_update(sets, recordings, options) else continue
+    io.write_stdout(report.text(ledger))
+    return
+  }
+}
+
+// Returns none if someone has moved a link meanwhile, so that it has to be done again.
+fn try_update(sets: io.Folder, recordings: Path, options: UpdateOptions) -> Ledger? {
   var ledger = store.load(sets)
   listing = list_clips(recordings, ledger.fingerprints)
   root = io.real_path(recordings)
+  old_links =
+    leftovers.places(sets, root, name => listing.clips.has(name) or ledger.clips.has(name))
   found = Survey.of(sets)
   links = found.places(root, name => listing.clips.has(name) or ledger.clips.has(name))
-  ledger = ledger.observing(links)
+  ledger = ledger.observing(old_links).observing(links)
   ledger.goals = options.applied_to(ledger.goals)
   ledger.update(listing)
+  if options.dry_run { return ledger }
 
-  if not options.dry_run {
-    // The ledger goes first, so that no crash can lose the record of a clip that was shown.
-    store.save(sets, ledger)
-    if not found.differences(ledger, root).is_empty() { trees.publish(sets, ledger, root) }
-    trees.remove_unused(sets)
-  }
-
-  io.write_stdout(report.text(ledger))
+  // The ledger goes first, so that no crash can lose the record of a clip that was shown.
+  store.save(sets, ledger)
+  if not leftovers.remove(sets, ledger, root) { return none }
+  if found.differences(ledger, root).is_empty() { return ledger }
+  trees.publish(sets, ledger, root)
+  if leftovers.remove(sets, ledger, root) { ledger } else { none }
 }
 
 // Prints the report only if it's true of the trees.
@@ -134,6 +154,7 @@ fn check(path: Path, recordings: Path) -> Bool {
   _lock = sets.lock(shared: true)
   ledger = store.load(sets)
   var differences = Survey.of(sets).differences(ledger, io.real_path(recordings))
+  for name in trees.unused(sets) { differences.push("left by an unfinished update: {name}") }
   for clip, fingerprint in ledger.fingerprints {
     if not fingerprint.is_current(recordings, clip) {
       differences.push("recording changed or gone: {clip}")

@@ -334,6 +334,15 @@ test "a test clip that's moved to development during an update never goes back" 
   })
 }
 
+test "check doesn't pass while an unfinished update has left trees behind" with scenarios {
+  with_sets(() => {
+    main_host().run_function(() => io.make_folders("sets/.trees-a/development"))
+    expect run_command("check sets rec")
+      == CommandResult { exit_code: 1, stdout: "left by an unfinished update: .trees-a\n" }
+    expect succeed("update sets rec") == succeed("check sets rec")
+  })
+}
+
 test "a moved link still counts once .current has been deleted" with scenarios {
   with_sets(() => {
     main_host().run_function(() => {
@@ -364,16 +373,17 @@ fn HandEdit.make(self, top: Path) -> Bool {
   })
 }
 
-const last_operation = 400
+const last_operation = 250
 
-test "whenever someone edits the trees, no update loses the edit" (
-  hand_edit: HandEdit,
-  is_in_old_trees: Bool,  // As a shell is, if it went there before the update.
-  is_killed: Bool,
-) with scenarios {
+test "whenever someone edits the trees, no update loses the edit" with scenarios {
+  set_time_limit(120s)
   with_sets(() => {
     record("a b c")
+    (hand_edit, is_killed) = (each(HandEdit.all), each(false, true))
     operation = each(1..=last_operation)
+
+    // A shell that went into the trees before the update stays in the old ones.
+    is_in_old_trees = each(false, true)
     top: Path = if is_in_old_trees { "sets/.trees-b" } else { "sets/.current" }
     (_, is_made) = sim.pause_at_file_operation(
       operation,

@@ -5,9 +5,10 @@ import ./report
 import ./split { Place, Places }
 import ./trees
 
-pub data Link { place: Place, path: Text, target: Text }
+// `prefix` leads from the folder of sets to the link's tree, and is empty for the current trees.
+pub data Link { prefix: Text, place: Place, path: Text, target: Text }
 
-pub fn Link.name(self) -> Text { "{@place.name}/{@path}" }
+pub fn Link.name(self) -> Text { "{@prefix}{@place.name}/{@path}" }
 
 pub data Survey {
   links: List<Link> = [],
@@ -26,27 +27,37 @@ pub fn Survey.of(sets: io.Folder) -> Survey {
     }
   }
 
-  generation = trees.open_current(sets) else return found
-  for entry in generation.list() {
-    if entry.stat.kind == :folder and Place.from_name(entry.name) is some(place) {
-      found.add_tree(generation.subfolder(entry.name), place)
-    } else if entry.stat.kind == :file and entry.name == trees.report_name {
-      found.report = generation.read(entry.name).utf8_lossy()
-    } else {
-      found.foreign.push("{trees.current}/{entry.name}")
-    }
-  }
-
+  if trees.open_current(sets) is some(generation) { found.add(generation, trees.current) }
   found
 }
 
-fn Survey.add_tree(edit self, tree: io.Folder, place: Place) {
+// What's in the generations that aren't in use.
+pub fn Survey.of_unused(sets: io.Folder) -> Survey {
+  var found = Survey {}
+  for name in trees.unused(sets) { found.add(sets.subfolder(name), name) }
+  found
+}
+
+fn Survey.add(edit self, generation: io.Folder, name: Str) {
+  prefix = if name == trees.current { "" } else { "{name}/" }
+  for entry in generation.list() {
+    if entry.stat.kind == :folder and Place.from_name(entry.name) is some(place) {
+      @add_tree(generation.subfolder(entry.name), prefix, place)
+    } else if entry.stat.kind == :file and entry.name == trees.report_name {
+      @report = generation.read(entry.name).utf8_lossy()
+    } else {
+      @foreign.push("{name}/{entry.name}")
+    }
+  }
+}
+
+fn Survey.add_tree(edit self, tree: io.Folder, prefix: Str, place: Place) {
   for entry in tree.walk("", _ => true) {
     path = entry.name
     match entry.stat.kind {
       :folder => {}
-      :link => @links.push(Link { place, path, target: trees.read_link(tree, path) })
-      else => @foreign.push("{place.name}/{path}")
+      :link => @links.push(Link { prefix, place, path, target: trees.read_link(tree, path) })
+      else => @foreign.push("{prefix}{place.name}/{path}")
     }
   }
 }

@@ -23,8 +23,8 @@ pub fn entrances() -> List<Text> { Place.all.map(place => "{place.name}") + [rep
 // `root` is the absolute path of the recordings.
 pub fn link_target(root: Str, clip: Str) -> Text { "{root}/{clip}" }
 
+// The unused generations have to be removed first, since this builds in one of them.
 pub fn publish(sets: io.Folder, ledger: Ledger, root: Str) {
-  remove_unused(sets)
   name = if generation_in_use(sets) == generations[0] { generations[1] } else { generations[0] }
   sets.make_folders(name)
   generation = sets.subfolder(name)
@@ -32,7 +32,9 @@ pub fn publish(sets: io.Folder, ledger: Ledger, root: Str) {
     fill(new_tree(sets, generation, place), ledger.members(place), root)
   }
 
-  generation.save(report_name, report.text(ledger), durable: false)
+  // A save could leave a temporary file here in a crash, which would pass for someone's own.
+  report_file = generation.create_new(report_name, replacing: none)
+  report_file.add(report.text(ledger))
   generation.sync_tree()
 
   for entrance in entrances() {
@@ -48,20 +50,28 @@ pub fn publish(sets: io.Folder, ledger: Ledger, root: Str) {
   sets.sync()
 }
 
-// Removes the generation that was replaced, or that a crash left unfinished.
-pub fn remove_unused(sets: io.Folder) {
-  for name in generations {
-    if generation_in_use(sets) == name or not sets.exists(name) { continue }
+// The generation that was replaced, or that a crash left unfinished.
+pub fn unused(sets: io.Folder) -> List<Text> {
+  in_use = generation_in_use(sets)
+  generations.filter(name => in_use != name and sets.exists(name)).map(name => "{name}")
+}
 
-    // Someone may have saved a file in a tree while it was being replaced.
-    for entry in sets.walk(name, _ => true) {
-      is_in_tree = entry.name.has('/')
-      if is_in_tree and entry.stat.kind is not :link | :folder {
-        fail in_the_way("{name}/{entry.name}")
+// Removes these links, and then the unused generations. Fails if they hold anything else but their
+// folders and reports.
+pub fn remove_unused(sets: io.Folder, links: [Text]) {
+  for link in links { sets.remove(link, durable: false) }
+
+  for name in unused(sets) {
+    generation = sets.subfolder(name)
+    for entry in reverse generation.walk("", _ => true) {
+      if entry.stat.kind != :folder and entry.name != report_name {
+        fail error.other("{name}/{entry.name} appeared while the trees were replaced: run again")
       }
+
+      generation.remove(entry.name, durable: false)
     }
 
-    sets.remove_tree(name)
+    sets.remove(name)
   }
 }
 

@@ -1,0 +1,35 @@
+// Clears away the generations that aren't in use, because they were replaced or left unfinished.
+// People can edit the trees until the moment that they're replaced, and from a shell even later. So
+// the links there count like any others, and none is deleted until the ledger has taken it in.
+import io
+import ./ledger { Ledger, overrules }
+import ./split { Places }
+import ./survey { Survey }
+import ./trees
+
+pub fn places(sets: io.Folder, root: Str, is_clip: fn(Str) -> Bool) -> Places {
+  Survey.of_unused(sets).places(root, is_clip)
+}
+
+// Returns false, and deletes nothing, if the ledger has yet to take in one of their links.
+pub fn remove(sets: io.Folder, ledger: Ledger, root: Str) -> Bool {
+  claim before trees.remove_unused(_, names) {
+    last Survey.of_unused returned surveyed
+      and last Survey.places returned linked
+      and names == surveyed.links.map(link => link.name())
+      and every clip, place in linked {
+        place == :test
+          or ledger.places.get(clip) == place
+          or ledger.places.get(clip) == :development
+      }
+  }
+
+  found = Survey.of_unused(sets)
+  for clip, place in found.places(root, name => ledger.clips.has(name)) {
+    recorded = ledger.places.get(clip)
+    if recorded != place and overrules(place, recorded) { return false }
+  }
+
+  trees.remove_unused(sets, found.links.map(link => link.name()))
+  true
+}
