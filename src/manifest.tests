@@ -42,6 +42,20 @@ test "case, spacing and how an accent is typed don't make another street" {
   expect key_of("street", spelling) == "rue émile"
 }
 
+test "wide spaces, invisible characters and Turkish capitals don't make another street" {
+  (one, other) = each(
+    ("Elm Street", "Elm\u{3000}Street"),
+    ("Elm Street", "Elm\u{202f}Street"),
+    ("Elm Street", "Elm Street\u{200b}"),
+    ("Elm Street", "\u{feff}Elm Street"),
+    ("Hauptstraße", "Haupt\u{ad}straße"),
+    ("istiklal", "İSTİKLAL"),
+    ("Işık", "IŞIK"),
+  )
+
+  expect key_of("street", one) == key_of("street", other)
+}
+
 test "a path that could leave the folder, or has another spelling, is refused" {
   name = each("", "/a", "../a", "a/../b", "./a", "a//b", "a/", "a\u{1b}b")
   expect problem_with("{name},d,s,0,9,Elm,2027-01-04,no,no,no")
