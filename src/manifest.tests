@@ -56,6 +56,22 @@ test "wide spaces, invisible characters and Turkish capitals don't make another 
   expect key_of("street", one) == key_of("street", other)
 }
 
+test "no space, invisible character or change of case in Unicode makes another street" {
+  for code in 0..=0x10_ffff {
+    character = Char.of(u32(code)) else continue
+    name = "x{character}x"
+    if character.is_space() {
+      expect key_of("street", " x{character}{character}x{character}") == "x x"
+    } else if unicode.is_default_ignorable(character) {
+      expect key_of("street", name) == "xx"
+    } else if unicode.is_upper(character) or unicode.is_lower(character) {
+      for other in [unicode.upper(name), unicode.lower(name), unicode.lower_simple(name)] {
+        expect key_of("street", other) == key_of("street", name)
+      }
+    }
+  }
+}
+
 test "a path that could leave the folder, or has another spelling, is refused" {
   name = each("", "/a", "../a", "a/../b", "./a", "a//b", "a/", "a\u{1b}b")
   expect problem_with("{name},d,s,0,9,Elm,2027-01-04,no,no,no")
