@@ -45,7 +45,8 @@
   bytes have been in development too. A clip that already had them stays where it is.
 - If a test clip is renamed or copied in the very update that withdraws it, the new name is placed as
   a new clip, and so may join development.
-- Drives and sources, like streets, are compared without regard to case or extra spaces.
+- Drives and sources, like streets, are compared without regard to case or extra spaces. Invisible
+  characters don't count either, and Turkish ı and İ count as i. Accents and punctuation do count.
 - Files with the same bytes that start at the same frame of the same source are one clip, and share
   their drives, frames and streets. Empty files aren't copies of each other.
 - A bad row, or a listed clip that isn't a regular file, stops the update before anything changes. A

@@ -146,6 +146,17 @@ test "a development clip that's renamed and corrected at once withdraws its rela
   })
 }
 
+test "a street that an earlier version saved in another spelling still binds its relatives"
+    with scenarios {
+  with_sets(() => {
+    saved = read_file("sets/ledger.json") else panic("no ledger")
+    write_file("sets/ledger.json", saved.replace(`"visit":["a"`, "\"visit\":[\"ı\u{200b}\""))
+    record("b i")
+    _ = succeed("update sets rec")
+    expect tree_contents() == ["i", "b", ""]
+  })
+}
+
 test "empty files aren't copies of each other" with scenarios {
   with_sets(() => {
     for name in ["ax", "z"] { write_file("rec/{name}", "") }

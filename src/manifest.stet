@@ -1,9 +1,9 @@
 // Reads the manifest, which lists the clips and says where and when each was recorded.
 import csv
 import time
-import unicode
 import ./clips { Clip, Clips, Condition }
 import ./spans { Span }
+import ./traces { name_key }
 
 pub const file_name = "clips.csv"
 
@@ -76,9 +76,8 @@ fn is_printable(text: Str) -> Bool {
   not text.char_list().any(character => character.is_unsafe_to_print())
 }
 
-// "Elm  Street" and "elm street" must not pass for two streets.
 fn key_of(column: Str, cell: Str) -> Text {
-  key = unicode.name_key(cell).replace("\u{a0}", " ").words().list().join(" ")
+  key = name_key(cell)
   if key.is_empty() { fail BadCell { problem: "{column} can't be blank" } }
   if not is_printable(key) { fail BadCell { problem: "{column} has a control character" } }
   key

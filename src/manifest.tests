@@ -1,3 +1,5 @@
+import unicode
+
 const header = "file,drive,source,first_frame,last_frame,street,day,rain,dark,crowd\n"
 
 fn problem_with(row: Str) -> Text {
@@ -68,6 +70,9 @@ test "no space, invisible character or change of case in Unicode makes another s
       for other in [unicode.upper(name), unicode.lower(name), unicode.lower_simple(name)] {
         expect key_of("street", other) == key_of("street", name)
       }
+
+      // A saved key is respelled each time that it's loaded.
+      expect name_key(name_key(name)) == name_key(name)
     }
   }
 }

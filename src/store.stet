@@ -13,9 +13,15 @@ pub fn load(sets: io.Folder) -> Ledger {
     fail error.other("{sets.name} has no ledger.json: restore it, or start new sets with init")
   }
 
-  json.decode_saved<Ledger>(saved) catch e {
+  var ledger = json.decode_saved<Ledger>(saved) catch e {
     fail error.other("{sets.name_of(file_name)} is damaged: {e}")
   }
+
+  for _, edit clip in ledger.clips {
+    for edit trace in clip.traces { trace.respell() }
+  }
+
+  ledger
 }
 
 pub fn save(sets: io.Folder, ledger: Ledger) { sets.save(file_name, json.encode(ledger)) }

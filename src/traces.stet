@@ -1,5 +1,6 @@
 // What makes two clips related.
 import time
+import unicode
 import ./spans { Span, SpanSet }
 
 // One fact about where a clip came from.
@@ -8,6 +9,24 @@ pub type Trace =
   | frames(source: Text, span: Span)
   | visit(street: Text, day: time.Date)
   | contents(sha256: Text)  // Files with the same bytes have the same frames.
+
+// How a trace spells a name, so that "Elm  Street" and "elm street" don't pass for two streets.
+// Turkish pairs its dotted and dotless i with other capitals, so all four count as one letter.
+pub fn name_key(name: Str) -> Text {
+  visible = unicode.split_where(name, unicode.is_default_ignorable).join("")
+  folded = unicode.name_key(visible).replace("i\u{307}", "i").replace("ı", "i")
+  unicode.words(unicode.nfc(folded)).join(" ")
+}
+
+// Earlier versions saved some names that aren't ASCII in another spelling.
+pub fn Trace.respell(edit self) {
+  match edit self {
+    :drive(name) | :frames(name, _) | :visit(name, _) => if not name.is_ascii() {
+      name = name_key(name)
+    }
+    :contents(_) => {}
+  }
+}
 
 pub fn Trace.meets(self, other: Trace) -> Bool {
   if self is :frames(source, span) and other is :frames(other_source, other_span) {
