@@ -39,6 +39,15 @@ test "identical failed recordings cost only themselves" {
   expect after(["a ax=stub b bc", "a ax=stub b bc by=stub", "a b bc"]) == ["a", "b bc", ""]
 }
 
+test "identical failed recordings cost no test drive when the clips are renamed, or leave and return" {
+  files = "a ax=stub b bc by=stub"
+  expect after(["a ax=stub b bc", files, "", files]) == ["a ax", "b bc", "by"]
+
+  // A name's letters say what a clip is related to, so these are the same clips with the same rows.
+  renamed = "aa=a xa=stub bb=b cb=bc yb=stub"
+  expect after(["a ax=stub b bc", files, renamed]) == ["aa xa", "bb cb", "yb"]
+}
+
 test "a quarantined clip stays there under a new name, whatever its rows say" {
   name = each("x", "ax", "bx")
   expect after(["a b {name}=ac"]) == ["a", "b", name]
