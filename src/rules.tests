@@ -139,3 +139,47 @@ test "no renaming, copying, correcting or moving gets a spoiled recording into t
 
   archive.update()
 }
+
+// What a recorder leaves when it fails, whatever the drive.
+const failed_bytes = 0
+
+data Arrival { row: Sample, has_failed: Bool, favors_test: Bool }
+
+type Reshuffle = rename(every_nth: Few) | leave_and_return
+
+fn listing_of(files: [(Text, File)]) -> Listing {
+  Listing(
+    Map.of(files, ((name, file)) => (copy name, file.row.clip())),
+    Map.of(files, ((name, file)) => (copy name, Fingerprint { stamp: "", sha256: "{file.bytes}" })),
+  )
+}
+
+fn places_of_good_files(ledger: Ledger, files: [(Text, File)]) -> List<Place?> {
+  files
+    .filter(((_, file)) => file.bytes != failed_bytes)
+    .map(((name, _)) => ledger.places.get(name))
+}
+
+test "while no row changes, no renaming or absence moves a good recording" (
+  arrivals: List<Arrival>,
+  reshuffles: List<Reshuffle>,
+) {
+  var ledger = Ledger(Goals {}), files = List<(Text, File)>()
+  for index, arrival in arrivals {
+    bytes = if arrival.has_failed { failed_bytes } else { index + 1 }
+    files.push(("{index}", File { bytes, row: arrival.row }))
+    ledger.goals.test = if arrival.favors_test { 100 } else { 0 }
+    ledger.update(listing_of(files))
+  }
+
+  before = places_of_good_files(ledger, files)
+  for reshuffle in reshuffles {
+    match reshuffle {
+      :rename(every_nth) => for index in 0..files.size by every_nth + 1 { files[index].0.add("'") }
+      :leave_and_return => ledger.update(listing_of([]))
+    }
+
+    ledger.update(listing_of(files))
+    expect places_of_good_files(ledger, files) == before
+  }
+}
