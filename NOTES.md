@@ -40,7 +40,7 @@
   returns to the same place.
 - A clip keeps every drive, span of frames, street and content that it has been listed with under
   its name. A development clip also gains what its bytes are listed with under another name, unless
-  some development clip has kept those bytes since the last update.
+  a development clip is still listed with those bytes, under its own name or with the same rows.
 - A file that gets a quarantined clip's bytes is quarantined, whatever its rows say, unless those
   bytes have been in development too. A clip that already had them stays where it is.
 - If a test clip is renamed or copied in the very update that withdraws it, the new name is placed as

@@ -93,7 +93,7 @@ rows, the files' digests and the links, as those were read. The rules are in src
 - No clip is taken off the development side, and its drives, frames and streets are never forgotten.
   So neither it nor a relative can be assigned to test later.
 - If a development clip's file is renamed, no test clip is related to the new name's rows. That stops
-  where some development clip has kept the same bytes since the last update.
+  where another file with the same bytes still has a development clip's name or rows.
 - A file that gets a quarantined clip's bytes is never assigned to test. It's quarantined, unless
   those bytes are known in development too.
 - Every listed clip has a place. The clips that are marked as listed, and their conditions, are just

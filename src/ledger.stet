@@ -88,11 +88,14 @@ fn Ledger.learn(edit self, listing: Listing) {
   claim mirrors(@clips, listing.clips)
   claim invents_nothing(old self, listing, @clips)
   claim every name, rows in listing.clips {
-    if has_left_development(old self, listing, name) { is_seen(self, rows.traces) }
+    if has_left_development(old self, listing, name) or is_seen(old self, rows.traces) {
+      is_seen(self, rows.traces)
+    }
   }
 
+  staying = renames.staying_digests(@clips, @places, listing)
   merge(edit @clips, listing.clips)
-  renames.follow_development(edit @clips, @places, @fingerprints, listing)
+  renames.follow_development(edit @clips, @places, staying, listing)
 }
 
 fn Ledger.quarantine_renamed(edit self, listing: Listing) {

@@ -1,5 +1,5 @@
 // Follows a clip's bytes from one name to another, so that renaming a file undoes nothing.
-import ./clips { Clips, changes_only_traces, knows, knows_all, traces_of }
+import ./clips { Clip, Clips, changes_only_traces, knows, knows_all, traces_of }
 import ./fingerprints { Fingerprints, digest_of }
 import ./listing { Listing }
 import ./split { Place, Places }
@@ -14,17 +14,107 @@ pub spec fn has_been_in(clips: Clips, places: Places, place: Place, digest: Text
   any name, its_place in places { its_place == place and has_had(clips, name, digest) }
 }
 
-// Whether a development clip had these bytes in the last run, and still has them.
+// Whether a development clip that has had these bytes is still listed with them.
 pub spec fn stays_in_development(
+  known: Clips,
   places: Places,
-  last_run: Fingerprints,
   listing: Listing,
   digest: Text,
 ) -> Bool {
-  any name, place in places {
-    place == :development
-      and digest_of(last_run, name) == digest
-      and digest_of(listing.fingerprints, name) == digest
+  any name, rows in listing.clips {
+    digest_of(listing.fingerprints, name) == digest
+      and is_development_clip(known, places, name, rows, digest)
+  }
+}
+
+spec fn is_development_clip(
+  known: Clips,
+  places: Places,
+  name: Text,
+  rows: Clip,
+  digest: Text,
+) -> Bool {
+  any seen, place in places {
+    place == :development and has_had(known, seen, digest) and is_same(known, seen, name, rows)
+  }
+}
+
+// A listed file is a known clip if it has that clip's name, or its rows say nothing new of it.
+fn is_same(known: Clips, seen: Str, name: Str, rows: Clip) -> Bool {
+  claim result == (name == seen or knows(known, seen, rows.traces))
+
+  name == seen or rows.traces.all(trace => known.get(seen) is some(clip) and clip.traces.has(trace))
+}
+
+// `known` is what was known before this listing.
+pub fn staying_digests(known: Clips, places: Places, listing: Listing) -> Set<Text> {
+  claim every digest: Text {
+    result.has(digest) == stays_in_development(known, places, listing, digest)
+  }
+
+  holders = development_holders(known, places)
+  var staying = Set<Text>()
+  for name, rows in listing.clips {
+    invariant every digest: Text {
+      staying.has(digest) == any done, its_rows in listing.clips {
+        not _rest.has(done)
+          and digest_of(listing.fingerprints, done) == digest
+          and is_development_clip(known, places, done, its_rows, digest)
+      }
+    }
+
+    digest = digest_of(listing.fingerprints, name) else continue
+    if staying.has(digest) { continue }
+    names = holders.get(digest) else continue
+    if names.any(seen => is_same(known, seen, name, rows)) { staying.add(digest) }
+  }
+
+  staying
+}
+
+// Maps a digest to all the clips that have had those bytes.
+type Holders = Map<Text, List<Text>>
+
+spec fn is_holder(holders: Holders, name: Text, digest: Text) -> Bool {
+  holders.get(digest) is some(names) and names.has(name)
+}
+
+fn development_holders(known: Clips, places: Places) -> Holders {
+  claim every name: Text {
+    every digest: Text {
+      is_holder(result, name, digest)
+        == (places.get(name) == :development and has_had(known, name, digest))
+    }
+  }
+
+  var holders = Holders()
+  for name, clip in known {
+    invariant every other: Text {
+      every digest: Text {
+        is_holder(holders, other, digest)
+          == (not _rest.has(other)
+            and places.get(other) == :development
+            and has_had(known, other, digest))
+      }
+    }
+
+    if places.get(name) == :development { note_holder(edit holders, name, clip.traces) }
+  }
+
+  holders
+}
+
+fn note_holder(edit holders: Holders, name: Text, traces: [Trace]) {
+  claim every other: Text {
+    every digest: Text {
+      is_holder(holders, other, digest)
+        == (is_holder(old holders, other, digest)
+          or (other == name and traces.has(:contents(digest))))
+    }
+  }
+
+  for trace in traces {
+    if trace is :contents(digest) { holders.get_or_insert(digest, []).push(name) }
   }
 }
 
@@ -33,18 +123,13 @@ pub spec fn stays_in_development(
 //
 // Bytes that stay in development are left out. Failed recordings can be identical, and one in
 // development would otherwise cost every test drive that has another.
-pub fn follow_development(
-  edit known: Clips,
-  places: Places,
-  last_run: Fingerprints,
-  listing: Listing,
-) {
+pub fn follow_development(edit known: Clips, places: Places, staying: Set<Text>, listing: Listing) {
   claim knows_all(known, old known)
   claim changes_only_traces(old known, known)
   claim every name, clip in listing.clips {
     if digest_of(listing.fingerprints, name) is some(digest)
         and has_been_in(old known, places, :development, digest)
-        and not stays_in_development(places, last_run, listing, digest) {
+        and not staying.has(digest) {
       any seen, place in places { place == :development and knows(known, seen, clip.traces) }
     }
   }
@@ -56,12 +141,13 @@ pub fn follow_development(
           and digest_of(listing.fingerprints, name) is some(digest)
           and places.get(seen) == :development
           and has_had(old known, seen, digest)
-          and not stays_in_development(places, last_run, listing, digest)
+          and not staying.has(digest)
       }
     }
   }
 
-  moved = moved_from_development(known, places, last_run, listing)
+  var moved = owners_in(known, places, :development)
+  moved.retain((digest, _) => not staying.has(digest))
   add_rows(edit known, moved, listing)
 
   // Repeats are dropped afterwards, since thousands of files may have the same bytes.
@@ -108,44 +194,6 @@ pub fn follow_quarantine(
 
 // Maps a digest to a clip that has had those bytes.
 type Owners = Map<Text, Text>
-
-fn moved_from_development(
-  known: Clips,
-  places: Places,
-  last_run: Fingerprints,
-  listing: Listing,
-) -> Owners {
-  claim every digest: Text {
-    result.has(digest)
-      == (has_been_in(known, places, :development, digest)
-        and not stays_in_development(places, last_run, listing, digest))
-  }
-
-  claim every digest, seen in result {
-    places.get(seen) == :development and has_had(known, seen, digest)
-  }
-
-  var moved = owners_in(known, places, :development)
-  spec all = moved
-  for name, place in places {
-    invariant every digest, seen in moved { all.get(digest) == seen }
-    invariant every digest, _ in all {
-      moved.has(digest) != any other, its_place in places {
-        not _rest.has(other)
-          and its_place == :development
-          and digest_of(last_run, other) == digest
-          and digest_of(listing.fingerprints, other) == digest
-      }
-    }
-
-    digest = digest_of(last_run, name) else continue
-    if place == :development and digest_of(listing.fingerprints, name) == digest {
-      _ = moved.swap_remove(digest)
-    }
-  }
-
-  moved
-}
 
 fn owners_in(known: Clips, places: Places, place: Place) -> Owners {
   claim every digest: Text {

@@ -73,7 +73,7 @@ spec fn is_listed_for_its_bytes(was: Ledger, listing: Listing, seen: Text, trace
     rows.traces.has(trace)
       and digest_of(listing.fingerprints, name) is some(digest)
       and (has_had(was.clips, seen, digest) or has_had(listing.clips, seen, digest))
-      and not stays_in_development(was.places, was.fingerprints, listing, digest)
+      and not stays_in_development(was.clips, was.places, listing, digest)
   }
 }
 
@@ -81,7 +81,7 @@ spec fn is_listed_for_its_bytes(was: Ledger, listing: Listing, seen: Text, trace
 // have had, by what the manifest now says of those bytes.
 pub spec fn follows_development(was: Ledger, listing: Listing, now: Ledger) -> Bool {
   every name, rows in listing.clips {
-    if has_left_development(was, listing, name) {
+    if has_left_development(was, listing, name) or is_seen(was, rows.traces) {
       is_apart_from_test(now.clips, now.places, rows.traces)
     }
   }
@@ -91,7 +91,7 @@ pub spec fn follows_development(was: Ledger, listing: Listing, now: Ledger) -> B
 pub spec fn has_left_development(was: Ledger, listing: Listing, name: Text) -> Bool {
   digest_of(listing.fingerprints, name) is some(digest)
     and has_been_in(was.clips, was.places, :development, digest)
-    and not stays_in_development(was.places, was.fingerprints, listing, digest)
+    and not stays_in_development(was.clips, was.places, listing, digest)
 }
 
 pub spec fn is_apart_from_test(clips: Clips, places: Places, traces: [Trace]) -> Bool {
