@@ -214,6 +214,38 @@ test "a test clip that someone moved to development never goes back" with scenar
   })
 }
 
+test "the links follow recordings that move up out of their folder" with scenarios {
+  with_sets(() => {
+    main_host().run_function(() => {
+      io.make_folders("top")
+      io.rename("rec", "top/rec")
+    })
+
+    _ = succeed("update sets top/rec")
+    main_host().run_function(() => {
+      for name in io.list_names("top/rec") { io.rename("top/rec/{name}", "top/{name}") }
+    })
+
+    _ = succeed("update sets top")
+    expect tree_contents() == ["a", "b", ""]
+  })
+}
+
+test "a link that's moved to another path still counts once the recordings have moved"
+    with scenarios {
+  with_sets(() => {
+    record("a b x/b")
+    _ = succeed("update sets rec")
+    main_host().run_function(() => {
+      io.rename("sets/test/x/b", "sets/development/b")
+      io.rename("rec", "moved")
+    })
+
+    _ = succeed("update sets moved")
+    expect tree_contents() == ["a x/b", "", "b"]
+  })
+}
+
 test "a development clip that someone moved to test is put back" with scenarios {
   with_sets(() => {
     main_host().run_function(() => io.rename("sets/development/a", "sets/test/a"))
