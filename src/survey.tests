@@ -1,0 +1,27 @@
+import ./split { Place }
+
+// These lie inside one another, so that one target can be read in several ways.
+table Root | path: Str {
+  top      | "/data"
+  middle   | "/data/x"
+  bottom   | "/data/x/x"
+  beside   | "/other"
+}
+
+const clips: List<Text> = ["a", "x/a", "x/x/a", "x/b"]
+
+test "wherever the recordings and a link have been moved, each link counts for its own clip" {
+  (old_root, new_root) = (each(Root.all), each(Root.all))
+  var links = clips.map(clip => {
+    Link { prefix: "", place: :test, path: clip, target: "{old_root.path}/{clip}" }
+  })
+
+  moved = each(0..clips.size)
+  links[moved].place = :development
+  links[moved].path = each(clips + ["b", "y/a", "renamed"])
+
+  places = Survey { links }.places(new_root.path, name => clips.has(name))
+  for index, clip in clips {
+    expect places.get(clip) == if index == moved { Place.development } else { Place.test }
+  }
+}
