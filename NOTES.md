@@ -58,7 +58,9 @@
   listed clip that the ledger hasn't placed, as after restoring a backup, counts as its old place.
 - That goes for a link that's moved during an update too. The update then starts over, so the link
   may be back in its old tree for a moment, or after an error until the next update. `check` says so.
-- Anything in a tree but folders and links to clips stops the update, and is left where it is.
+- Anything in a tree but folders and links to clips stops the update, and is left where it is. A
+  link at a clip's path that leads to the same path in another folder passes for that clip's link
+  from before a move, and is replaced.
 - An update that changes anything replaces the trees' real folders, so reach them through SETS's own
   names. Trees that are already right are left alone.
 - The program doesn't keep developers out of the test tree or the recordings. It does carry each

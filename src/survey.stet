@@ -149,7 +149,7 @@ pub fn Survey.places(self, root: Str, is_clip: fn(Str) -> Bool) -> Places {
   // No link outside the test tree is overlooked, and a clip only gets a place where it has a link.
   claim if succeeds {
     every link in @links {
-      link.clip(root) is some(clip)
+      link.clip(@former_root(root, is_clip), root, is_clip) is some(clip)
         and result.has(clip)
         and (link.place == :test
           or result.get(clip) == link.place
@@ -159,24 +159,49 @@ pub fn Survey.places(self, root: Str, is_clip: fn(Str) -> Bool) -> Places {
 
   claim if succeeds {
     every clip, place in result {
-      any link in @links { link.place == place and link.clip(root) == clip }
+      any link in @links {
+        link.place == place and link.clip(@former_root(root, is_clip), root, is_clip) == clip
+      }
     }
   }
 
   if @foreign.first() is some(name) { fail trees.in_the_way(name) }
 
+  former_root = @former_root(root, is_clip)
   var places = Places()
   for link in @links {
-    clip = link.clip(root) else fail trees.in_the_way(link.name())
-    if not is_clip(clip) { fail trees.in_the_way(link.name()) }
+    clip = link.clip(former_root, root, is_clip) else fail trees.in_the_way(link.name())
     if overrules(link.place, places.get(clip)) { places[clip] = link.place }
   }
 
   places
 }
 
-// If the recordings have moved since the link was made, only its own path names the clip.
-fn Link.clip(self, root: Str) -> Text? {
-  if @target.strip_prefix("{root}/") is some(clip) { return clip }
-  if @target.ends_with("/{@path}") { @path } else { none }
+// Where the recordings were when the trees were written. It's the folder that explains the most
+// links, and in a tie, the recordings haven't moved.
+fn Survey.former_root(self, root: Str, is_clip: fn(Str) -> Bool) -> Text {
+  var votes = Map<Text, Int>()
+  votes[root] = @links.count(link => link.clip_below(root, is_clip) is not none)
+  for link in @links {
+    folder = link.target.strip_suffix("/{link.path}") else continue
+    if folder != root and is_clip(link.path) { votes.increment(folder) }
+  }
+
+  winner = votes.entry_list().min_by(entry => -entry.value) else panic("root has been entered")
+  winner.key
+}
+
+// A link that leads below neither root may be older still, and only its own path names the clip.
+fn Link.clip(self, former_root: Str, root: Str, is_clip: fn(Str) -> Bool) -> Text? {
+  by_target = @clip_below(former_root, is_clip) else @clip_below(root, is_clip)
+  if by_target is none and @target.ends_with("/{@path}") and is_clip(@path) {
+    @path
+  } else {
+    by_target
+  }
+}
+
+fn Link.clip_below(self, root: Str, is_clip: fn(Str) -> Bool) -> Text? {
+  clip = try @target.strip_prefix("{root}/")
+  if is_clip(clip) { clip } else { none }
 }

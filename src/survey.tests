@@ -25,3 +25,8 @@ test "wherever the recordings and a link have been moved, each link counts for i
     expect places.get(clip) == if index == moved { Place.development } else { Place.test }
   }
 }
+
+test "recordings that haven't moved aren't taken to have, however few links are in their places" {
+  link = Link { prefix: "", place: :development, path: "a", target: "/data/x/a" }
+  expect Survey { links: [link] }.places("/data", name => clips.has(name)).keys() == ["x/a"]
+}
