@@ -41,12 +41,14 @@ diff -r rec/late sets/test/late
 
 # A later run follows the old sides, and a tree that was closed stays closed.
 chmod 750 sets/test
+chmod 3775 sets/development
 add_clip later/1.mp4 later pine
 add_clip bridge.mp4 late ELM
 expect_exit 0 "$PROGRAM" update sets rec
 diff -r rec/later sets/test/later
 cmp rec/bridge.mp4 sets/quarantine/bridge.mp4
 [ "$(stat -L -c %a sets/test)" = 750 ]
+[ "$(stat -L -c %a sets/development)" = 3775 ]
 
 # A test clip is overwritten by a development clip of the same size, and its time is put back.
 touch -r rec/later/1.mp4 old-time
