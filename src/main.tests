@@ -304,6 +304,22 @@ test "trees that are already right are left alone" with scenarios {
   })
 }
 
+type Mode = Int where 0 <= it <= 0o7777
+
+test "whatever mode a tree has been given, its replacement has the same" (drawn: Mode)
+    with scenarios {
+  with_sets(() => {
+    mode = drawn | 0o700  // The user who updates has to be able to write there.
+    main_host().run_function(
+      () => file_details.set_metadata(io.Folder.open_to_edit("sets/test"), mode: mode)
+    )
+    record("a b c")
+    _ = succeed("update sets rec")
+    expect main_host().run_function(() => file_details.metadata("sets/test", follow: true))?.mode
+      == mode
+  })
+}
+
 test "someone's own file or link in a tree stops the update, and is kept" with scenarios {
   with_sets(() => {
     is_link = each(false, true)
