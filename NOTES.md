@@ -64,6 +64,7 @@
 - An update that changes anything replaces the trees' real folders, so reach them through SETS's own
   names. Trees that are already right are left alone.
 - The program doesn't keep developers out of the test tree or the recordings. It does carry each
-  tree's owner, group, mode and ACL over to its replacement. The user who updates has to be able to
-  write there.
+  tree's owner, group, mode and ACLs over to its replacement. The user who updates has to be able to
+  write there. Other folders, and trees that were deleted or lost `.current`, are made afresh under
+  that user's umask.
 - Runs on the same sets wait for each other.

@@ -7,6 +7,7 @@ import file_details
 import io
 import system
 import unix { FileControl }
+import ./access
 import ./ledger { Ledger }
 import ./report
 import ./split { Place }
@@ -85,9 +86,7 @@ fn new_tree(sets: io.Folder, generation: io.Folder, place: Place) -> io.Folder {
   generation.make_folders(place.name, durable: false)
   tree = generation.subfolder(place.name)
   if open_current(sets) is some(previous) and previous.exists(place.name) {
-    if not file_details.copy_permissions(previous.subfolder(place.name), tree) {
-      fail sets.error(place.name, :denied)
-    }
+    access.carry_over(previous.subfolder(place.name), tree)
   }
 
   tree
