@@ -22,3 +22,20 @@ add_clip a early
 holdout init sets
 holdout update sets rec --test 0
 [ -L sets/development/a ]
+
+# The rows are compared with those in the ledger, and shared with a copy.
+add_clip copy early
+add_clip b late
+holdout update sets rec --test 100
+[ -L sets/development/copy ]
+[ -L sets/test/b ]
+
+holdout why sets b
+[ "$(cat out)" = "b: test" ]
+
+# They're recognized under a new name.
+mv rec/a rec/renamed
+sed -i '/^copy,/d; s/^a,/renamed,/' rec/clips.csv
+holdout update sets rec
+[ -L sets/development/renamed ]
+[ -L sets/test/b ]
