@@ -3,7 +3,7 @@
 // recordings from different drives can be identical.
 import ./clips { Clip, Clips, changes_only_traces, traces_of }
 import ./fingerprints { Fingerprints, digest_of }
-import ./traces { Trace }
+import ./traces { Trace, new_traces }
 
 data Footage { digest: Text, source: Text, first_frame: Int }
 
@@ -144,5 +144,5 @@ fn add_new(edit traces: List<Trace>, more: [Trace]) {
     traces.has(trace) == ((old traces).has(trace) or more.has(trace))
   }
 
-  for trace in more { traces.push_unique(trace) }
+  traces.append(new_traces(traces, more))
 }

@@ -1,18 +1,19 @@
 // Says where a clip is, and what ties it to each side.
 import ./ledger { Ledger }
 import ./split { Place }
-import ./traces { Trace }
+import ./traces { Footprint, Trace }
 
 // Returns none if there has never been such a clip.
 pub fn explain(ledger: Ledger, name: Str) -> Text? {
   clip = try ledger.clips.get(name)
   place = try ledger.places.get(name)
   var text = "{name}{absence(clip.is_listed)}: {place.name}\n"
+  var own = Footprint()
+  own.add(clip.traces)
   for side in [Place.development, Place.test] {
     for other_name, other in ledger.clips {
       if other_name == name or ledger.places.get(other_name) != side { continue }
-      tie = other.traces.first_where(trace => clip.traces.any(own => own.meets(trace)))
-        else continue
+      tie = other.traces.first_where(trace => own.touches([trace])) else continue
       text.add("  related to {side.name}/{other_name}{absence(other.is_listed)}: {describe(tie)}\n")
     }
   }

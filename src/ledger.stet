@@ -12,7 +12,7 @@ import ./rules {
   records_listing, remembers_development, tests_nothing_seen,
 }
 import ./split { Place, Places, is_leak_free, keeps_places, quarantines_only_bridges }
-import ./traces { Trace }
+import ./traces { Trace, new_traces }
 
 pub data Ledger { goals: Goals, clips: Clips, places: Places, fingerprints: Fingerprints = Map() }
 
@@ -158,6 +158,6 @@ fn merge(edit known: Clips, listed: Clips) {
 
     edit entry = known.get_or_insert(name, Clip {})
     entry.conditions = clip.conditions
-    entry.traces.append(clip.traces.filter(trace => not entry.traces.has(trace)))
+    entry.traces.append(new_traces(entry.traces, clip.traces))
   }
 }

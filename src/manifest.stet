@@ -3,7 +3,7 @@ import csv
 import time
 import ./clips { Clip, Clips, Condition }
 import ./spans { Span }
-import ./traces { name_key }
+import ./traces { name_key, new_traces }
 
 pub const file_name = "clips.csv"
 
@@ -43,6 +43,7 @@ pub fn parse(text: Str) -> Clips {
     }
   }
 
+  for _, edit clip in clips { clip.traces = new_traces([], clip.traces) }
   clips
 }
 
@@ -58,9 +59,9 @@ fn Row.add_to(self, edit clip: Clip) {
   }
 
   span = Span { first: @first_frame, last: @last_frame }
-  _ = clip.traces.push_unique(:drive(key_of("drive", @drive)))
-  _ = clip.traces.push_unique(:frames(key_of("source", @source), span))
-  _ = clip.traces.push_unique(:visit(key_of("street", @street), @day))
+  clip.traces.push(:drive(key_of("drive", @drive)))
+  clip.traces.push(:frames(key_of("source", @source), span))
+  clip.traces.push(:visit(key_of("street", @street), @day))
 
   for condition in Condition.all {
     if @shows(condition) { _ = clip.conditions.push_unique(condition) }

@@ -3,7 +3,7 @@ import ./clips { Clip, Clips, changes_only_traces, knows, knows_all, traces_of }
 import ./fingerprints { Fingerprints, digest_of }
 import ./listing { Listing }
 import ./split { Place, Places }
-import ./traces { Trace }
+import ./traces { Trace, new_traces }
 
 pub spec fn has_had(clips: Clips, name: Str, digest: Text) -> Bool {
   traces_of(clips, name).has(:contents(digest))
@@ -41,9 +41,10 @@ spec fn is_development_clip(
 
 // A listed file is a known clip if it has that clip's name, or its rows say nothing new of it.
 fn is_same(known: Clips, seen: Str, name: Str, rows: Clip) -> Bool {
-  claim result == (name == seen or knows(known, seen, rows.traces))
+  claim if known.has(seen) { result == (name == seen or knows(known, seen, rows.traces)) }
 
-  name == seen or rows.traces.all(trace => known.get(seen) is some(clip) and clip.traces.has(trace))
+  name == seen
+    or (known.get(seen) is some(clip) and new_traces(clip.traces, rows.traces).is_empty())
 }
 
 // `known` is what was known before this listing.

@@ -42,6 +42,24 @@ pub spec fn are_related(ours: [Trace], theirs: [Trace]) -> Bool {
   }
 }
 
+// Up to this many traces, searching a list is quicker than making a Set of it.
+const few = 16
+
+// Returns those of `traces` that aren't in `known`, once each.
+pub fn new_traces(known: [Trace], traces: [Trace]) -> List<Trace> {
+  claim every trace: Trace {
+    result.has(trace) == (traces.has(trace) and not known.has(trace))
+  }
+
+  if traces.size > few { return Set.of(traces).difference(Set.of(known)).keys() }
+  var found = List<Trace>()
+  for trace in traces {
+    if not known.has(trace) { found.push_unique(trace) }
+  }
+
+  found
+}
+
 // The traces of many clips, kept so that a clip can be compared with all of them at once.
 pub type Footprint { exact: Set<Trace>, frames: Map<Text, SpanSet> }
 
