@@ -15,7 +15,8 @@ pub fn places(sets: io.Folder, root: Str, is_clip: fn(Str) -> Bool) -> Places {
 pub fn remove(sets: io.Folder, ledger: Ledger, root: Str) -> Bool {
   claim before trees.remove_unused(_, names) {
     last Survey.of_unused returned surveyed
-      and last Survey.places returned linked
+      and last Survey.places(asked, _, _) returned linked
+      and identical(asked, surveyed)
       and names == surveyed.links.map(link => link.name())
       and every clip, place in linked {
         place == :test

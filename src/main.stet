@@ -84,7 +84,9 @@ fn update(path: Path, recordings: Path, options: UpdateOptions) {
   claim before store.save(_, now) {
     last store.load returned loaded
       and last leftovers.places returned left
-      and last Survey.places returned linked
+      and last Survey.of returned surveyed
+      and last Survey.places(asked, _, _) returned linked
+      and identical(asked, surveyed)
       and last list_clips returned listed
       and records_listing(loaded.observing(left).observing(linked), listed, now)
       and protects_test_tree(loaded.observing(left).observing(linked), listed, now)
