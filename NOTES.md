@@ -12,6 +12,19 @@
   second file is quarantined if it connects the sides, but its test relatives stay, which is a leak
   if it's a real copy. Once no development clip keeps the bytes, it counts as a rename, and those
   relatives are withdrawn. So take identical failed recordings out of the manifest all at once.
+- **Is a new recording under an old name the old clip?** Here it is, since the old link shows it at
+  once. So reusing a development clip's name, or swapping names across the sides, withdraws the test
+  relatives for good. Otherwise, names that get other bytes could be refused.
+- **Has a test clip been in development if someone copied it there,** as `cp` does with a link? Here
+  the copy only stops the update, and once it's taken out, the clip stays in test. Otherwise, stray
+  files could be hashed, and the clip moved to development.
+- **Where does a test clip go if it's renamed or copied in the very update that withdraws it?** Here
+  the new name is placed as a new clip. So it may join development, or even test if its rows have
+  been corrected too. Otherwise it could follow its old name to quarantine.
+- **Should `check` read the manifest?** Here it doesn't, so it passes after a correction that relates
+  the two sides, until the next update withdraws the test clip.
+- **How alike must two streets' names be?** Here accents and punctuation count, so O'Neil and O’Neil
+  are two streets, and may be dealt to opposite sides.
 - **Does a chain through a quarantined clip relate its ends?** Here it doesn't, or one bridge would
   spoil the old assignments that quarantine is there to protect.
 - **Are the proportions for the test tree or for both?** Here they're for both, and the test tree
@@ -37,16 +50,14 @@
 - A new group that reaches both sides joins the one that more of its clips touch, or development in
   a tie. Only its clips that touch the other side can be quarantined.
 - A clip that leaves the manifest leaves the trees and the counts. It still binds its relatives, and
-  returns to the same place.
+  returns to the same place, unless it's a test clip whose bytes are in quarantine too.
 - A clip keeps every drive, span of frames, street and content that it has been listed with under
   its name. A development clip also gains what its bytes are listed with under another name, unless
   a development clip is still listed with those bytes, under its own name or with the same rows.
 - A file that gets a quarantined clip's bytes is quarantined, whatever its rows say, unless those
-  bytes have been in development too. A clip that already had them stays where it is.
-- If a test clip is renamed or copied in the very update that withdraws it, the new name is placed as
-  a new clip, and so may join development.
+  bytes have been in development too. A clip that had them at the last update stays where it is.
 - Drives and sources, like streets, are compared without regard to case or extra spaces. Invisible
-  characters don't count either, and Turkish ı and İ count as i. Accents and punctuation do count.
+  characters don't count either, and Turkish ı and İ count as i.
 - Files with the same bytes that start at the same frame of the same source are one clip, and share
   their drives, frames and streets. Empty files aren't copies of each other.
 - A bad row, or a listed clip that isn't a regular file, stops the update before anything changes. A
@@ -65,6 +76,6 @@
   names. Trees that are already right are left alone.
 - The program doesn't keep developers out of the test tree or the recordings. It does carry each
   tree's owner, group, mode and ACLs over to its replacement. The user who updates has to be able to
-  write there. Other folders, and trees that were deleted or lost `.current`, are made afresh under
-  that user's umask.
+  write there, so a read-only tree stops the update. Other folders, and trees that were deleted or
+  lost `.current`, are made afresh under that user's umask.
 - Runs on the same sets wait for each other.

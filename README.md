@@ -60,7 +60,7 @@ holdout why sets 4.mp4
 |-|-|
 | `init SETS` | Starts new sets in a missing or empty folder. |
 | `update SETS RECORDINGS` | Places the new clips, writes the trees and prints the report. With `--dry-run`, it only prints. |
-| `check SETS RECORDINGS` | Prints the report if the trees and recordings are as the last update left them, and otherwise what differs. |
+| `check SETS RECORDINGS` | Prints the report if the trees and recordings are as the last update left them, and otherwise what differs. It doesn't read the manifest. |
 | `why SETS CLIP` | Says where a clip is, and which clips on each side it's related to. |
 
 `update` takes goals in percent, and remembers them. `--test` is the test tree's share of the clips,
@@ -69,6 +69,9 @@ the same share in both. A proportion is missed if it's more than `--tolerance` p
 
 The exit code is 0 for success, even with missed proportions, 1 if `check` found differences, and 2
 for an error. After an error or a crash, run `update` again.
+
+Anything in a tree but folders and links to clips stops an update until you take it out. If it was a
+copy of a test clip in development, move that clip's link to development too, or it stays in test.
 
 **Back up sets/ledger.json.** It's the record of everything that developers have been given.
 
@@ -113,13 +116,15 @@ These are proved of the report and the trees:
   says MISSED just when the proportion is outside the tolerance, or is a share of no clips.
 - An update that succeeds, and isn't a dry run, has saved a ledger and printed that ledger's report.
 - Trees are only written from a ledger that has been saved, and a dry run writes neither.
-- A link in the replaced trees is only deleted once the saved ledger has taken in where it was found.
+- Replaced trees are only cleared away once the saved ledger has taken in the links found in them.
 - `check` only passes, and `update` only leaves the trees alone, if the links and report.txt that
   were found are just what the ledger calls for.
 
 The proofs cover runs that don't panic. These are only tested:
-- Reading the manifest, the ledger and the trees, and hashing the files. So is telling which clip a
-  link leads to, and whether two files with the same bytes start at the same frame.
+- Reading the manifest, the ledger and the trees, and hashing the files. So is telling which names
+  are the same street, which clip a link leads to, and whether two files with the same bytes start at
+  the same frame.
+- That a clip stays on its side when it's renamed. The proofs only keep it from leaking.
 - Laying the report's rows out as text, its rounded percentages and its last line.
 - Writing the links and report.txt, and deleting nobody's files. The tests include crashes, power
   cuts, failing disks, two runs at once, and trees that are edited by hand at each moment of an
@@ -129,5 +134,7 @@ The proofs cover runs that don't panic. These are only tested:
 
 It's checked at run time that the program only writes in SETS.
 
-An update of a million tiny clips, half of them new, took 30 s and 1.6 GB. Real clips take longer,
-since each new or changed file is read once in full.
+An update of a million tiny clips, half of them new, took 36 s and 1.7 GB. Real clips take longer,
+since each new or changed file is read once in full. Copies of one clip each keep the rows of all the
+others, so give identical failed recordings their own sources: 2,000 with one source made a ledger of
+200 MB.
