@@ -71,6 +71,24 @@ test "the history is never started afresh by accident" with scenarios {
   })
 }
 
+test "a ledger whose parts disagree is refused" with scenarios {
+  with_sets(() => {
+    record("b")
+    _ = succeed("update sets rec")
+    (part, damaged) = each(
+      (`"a":"development",`, ""),
+      (`"places":{`, `"places":{"z":"test",`),
+      (`"fingerprints":{`, `"fingerprints":{"../z":{"stamp":""},`),
+    )
+
+    saved = read_file("sets/ledger.json") else panic("no ledger")
+    write_file("sets/ledger.json", saved.replace(part, damaged))
+    record("a b")
+    outcome = run_command(each("update sets rec", "check sets rec"))
+    expect outcome.exit_code == 2 and outcome.stderr.contains("is damaged")
+  })
+}
+
 test "a mistake in the manifest is reported with its line" with scenarios {
   with_sets(() => {
     write_file("rec/clips.csv", "file\n")
