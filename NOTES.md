@@ -78,4 +78,5 @@
   tree's owner, group, mode and ACLs over to its replacement. The user who updates has to be able to
   write there, so a read-only tree stops the update. Other folders, and trees that were deleted or
   lost `.current`, are made afresh under that user's umask.
+- A ledger whose parts name different clips is refused as damaged. Other edits to it are believed.
 - Runs on the same sets wait for each other.

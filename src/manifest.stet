@@ -69,7 +69,7 @@ fn Row.add_to(self, edit clip: Clip) {
 }
 
 // A path has just one accepted spelling, and can't lead out of its folder.
-fn is_clip_name(name: Str) -> Bool {
+pub fn is_clip_name(name: Str) -> Bool {
   name.split('/').all(part => part != "" and part != "." and part != "..") and is_printable(name)
 }
 

@@ -3,6 +3,7 @@ import error
 import io
 import json
 import ./ledger { Ledger }
+import ./manifest { is_clip_name }
 
 pub const file_name = "ledger.json"
 
@@ -17,11 +18,24 @@ pub fn load(sets: io.Folder) -> Ledger {
     fail error.other("{sets.name_of(file_name)} is damaged: {e}")
   }
 
+  if not is_whole(ledger) {
+    fail error.other("{sets.name_of(file_name)} is damaged: its parts name different clips")
+  }
+
   for _, edit clip in ledger.clips {
     for edit trace in clip.traces { trace.respell() }
   }
 
   ledger
+}
+
+// Just the known clips have places, and just the listed ones have fingerprints.
+fn is_whole(ledger: Ledger) -> Bool {
+  ledger.clips.all(
+    (name, clip) => ledger.places.has(name) and clip.is_listed == ledger.fingerprints.has(name)
+  )
+    and ledger.places.size == ledger.clips.size
+    and ledger.fingerprints.all((name, _) => ledger.clips.has(name) and is_clip_name(name))
 }
 
 pub fn save(sets: io.Folder, ledger: Ledger) { sets.save(file_name, json.encode(ledger)) }
