@@ -1,34 +1,18 @@
 # Notes
 
 ## Open questions about the spec
-- **Where do a clip's drive, frames, street and conditions come from?** The spec doesn't say. Here
-  they come from a manifest, clips.csv, and are taken on trust. No video is decoded.
-- **Which rule wins when a correction relates two clips that are already on opposite sides?** "No
-  leaks" wins over "old assignments are fixed": the test clip goes to quarantine.
-- **Can a clip leave quarantine?** Here it can't, since anyone may have looked at it there. So a
-  typo in the manifest can cost clips for good.
 - **Are two files with the same bytes one clip, if they're listed as different frames?** Here they
   aren't while a development clip keeps those bytes, since failed recordings can be identical. The
   second file is quarantined if it connects the sides, but its test relatives stay, which is a leak
   if it's a real copy. Once no development clip keeps the bytes, it counts as a rename, and those
   relatives are withdrawn. So take identical failed recordings out of the manifest all at once.
-- **Is a new recording under an old name the old clip?** Here it is, since the old link shows it at
-  once. So reusing a development clip's name, or swapping names across the sides, withdraws the test
-  relatives for good. Otherwise, names that get other bytes could be refused.
 - **Has a test clip been in development if someone copied it there,** as `cp` does with a link? Here
   the copy only stops the update, and once it's taken out, the clip stays in test. Otherwise, stray
   files could be hashed, and the clip moved to development.
-- **Where does a test clip go if it's renamed or copied in the very update that withdraws it?** Here
-  the new name is placed as a new clip. So it may join development, or even test if its rows have
-  been corrected too. Otherwise it could follow its old name to quarantine.
 - **Should `check` read the manifest?** Here it doesn't, so it passes after a correction that relates
   the two sides, until the next update withdraws the test clip.
 - **How alike must two streets' names be?** Here accents and punctuation count, so O'Neil and O’Neil
   are two streets, and may be dealt to opposite sides.
-- **Does a chain through a quarantined clip relate its ends?** Here it doesn't, or one bridge would
-  spoil the old assignments that quarantine is there to protect.
-- **Are the proportions for the test tree or for both?** Here they're for both, and the test tree
-  comes first when the recordings can't satisfy both.
 
 ## Rules that must always hold
 1. No two related clips are ever on opposite sides.
@@ -42,6 +26,16 @@
 8. Renaming or copying a quarantined recording never gets it into the test tree.
 
 ## Other rules
+- A clip's drive, frames, street and conditions are taken on trust from clips.csv. No video is decoded.
+- When a correction relates two clips on opposite sides, the test clip goes to quarantine.
+- The program never lets a clip out of quarantine, since anyone may have looked at it there. So a
+  typo in the manifest can cost clips for good.
+- A chain through a quarantined clip doesn't relate its ends.
+- A new recording under an old name is the old clip, since the old link shows it at once. So reusing
+  a development clip's name, or swapping names across the sides, withdraws the test relatives for good.
+- If a test clip is renamed or copied in the very update that withdraws it, the new name is placed as
+  a new clip. So it may join development, or even test if its rows have been corrected too.
+- The proportions are for both trees, and the test tree comes first if they can't both be met.
 - Proportions count clips, not frames, and leave out quarantine. A clip shows a condition if any of
   its rows does.
 - When goals conflict, the order is: neither tree empty, the test tree's size, its conditions, and
