@@ -2,11 +2,12 @@
 import file_details
 import sim
 import tasks
+import unicode
 import server/scenarios {
   CommandResult, check_concurrent, main_host, read_file, remove_file, run_command, start_command,
   write_file,
 }
-import ./scenes { record, rename_recording, tree_contents }
+import ./scenes { edit_file, record, rename_recording, tree_contents }
 
 fn succeed(arguments: Str) -> Text {
   outcome = run_command(arguments)
@@ -172,6 +173,48 @@ test "a street that an earlier version saved in another spelling still binds its
     record("b i")
     _ = succeed("update sets rec")
     expect tree_contents() == ["i", "b", ""]
+  })
+}
+
+test "punctuation, spaces and accents don't put a street on both sides" with scenarios {
+  with_sets(() => {
+    (one, other) = each(
+      ("O'Neil St", "O’Neil St."),
+      ("Rue de l'Église", "Rue de l'Eglise"),
+      ("Saint-Denis", "Saint Denis"),
+    )
+
+    record("a b c")
+    edit_file("rec/clips.csv", "9,a,", "9,{one},")
+    edit_file("rec/clips.csv", "9,c,", "9,{other},")
+    _ = succeed("update sets rec")
+    expect tree_contents() == ["a c", "b", ""]
+    expect succeed("why sets c")
+      == "c: development\n  related to development/a: {unicode.lower(one)} on 2027-01-04\n"
+  })
+}
+
+test "a leak that an earlier version saved fails check, until an update withdraws the test clip"
+    with scenarios {
+  with_sets(() => {
+    listed = each("a b", "a", "b", "")
+    record(listed)
+    _ = succeed("update sets rec")
+    edit_file(
+      "sets/ledger.json",
+      `{"visit":["a"`,
+      `{"visit":["o'neil","2027-01-04"]},{"visit":["a"`,
+    )
+    edit_file(
+      "sets/ledger.json",
+      `{"visit":["b"`,
+      `{"visit":["ó neil","2027-01-04"]},{"visit":["b"`,
+    )
+    expect run_command("check sets rec")
+      == CommandResult { exit_code: 1, stdout: "related to development: b\n" }
+
+    expect succeed("update sets rec") == succeed("check sets rec")
+    expect succeed("why sets b").contains(": quarantine\n")
   })
 }
 

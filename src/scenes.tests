@@ -2,10 +2,12 @@
 import io
 import server/scenarios { main_host, read_file, write_file }
 
+const header = "file,drive,source,first_frame,last_frame,street,day,rain,dark,crowd\n"
+
 // Lists a clip for each word, and makes its file if it's new. Two clips are related if their names
 // have a letter in common.
 pub fn record(names: Str) {
-  var manifest = "file,drive,source,first_frame,last_frame,street,day,rain,dark,crowd\n"
+  var manifest = copy header
   for name in names.words() {
     if read_file("rec/{name}") is none { write_file("rec/{name}", "video of {name}") }
     for letter in name.replace("/", "").chars {
@@ -14,6 +16,13 @@ pub fn record(names: Str) {
   }
 
   write_file("rec/clips.csv", manifest)
+}
+
+// Replaces some text in a file that has it.
+pub fn edit_file(path: Str, from: Str, to: Str) {
+  text = read_file(path) else panic("there's no such file")
+  expect text.contains(from)
+  write_file(path, text.replace(from, to))
 }
 
 pub fn rename_recording(from: Str, to: Str) {
