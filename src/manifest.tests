@@ -1,4 +1,6 @@
 import unicode
+import ./groups
+import ./traces { Trace }
 
 const header = "file,drive,source,first_frame,last_frame,street,day,rain,dark,crowd\n"
 
@@ -75,6 +77,51 @@ test "no space, invisible character or change of case in Unicode makes another s
       expect name_key(name_key(name)) == name_key(name)
     }
   }
+}
+
+fn is_same_street(one: Str, other: Str) -> Bool {
+  day = time.Date { year: 2027, month: 1, day: 4 }
+  Trace.visit(key_of("street", one), day).meets(:visit(key_of("street", other), day))
+}
+
+test "just the punctuation, spaces, accents and invisible characters in Unicode don't count" {
+  for code in 0..0x2_0000 {
+    character = Char.of(u32(code)) else continue
+    if character.is_unsafe_to_print() { continue }
+
+    // Unicode's rules for case make this accent the letter ι.
+    if unicode.nfd("{character}").contains("\u{345}") { continue }
+
+    unaccented = unicode
+      .split_where(unicode.nfd("{character}"), part => part is '\u{300}'..='\u{36f}')
+      .join("")
+    is_nothing = unaccented.char_list().all(part => {
+      unicode.category(part).label.starts_with("P")
+        or "`´ʻʼ".contains("{part}")
+        or part.is_space()
+        or unicode.is_default_ignorable(part)
+    })
+
+    expect (code, is_same_street("x{character}x", "xx")) == (code, is_nothing)
+    expect (code, is_same_street("x{character}x", "x{unaccented}x")) == (code, true)
+  }
+}
+
+test "other letters make another street, and so do other marks if a name has nothing else" {
+  expect not is_same_street("Elm St", "Elm Street")
+  expect not is_same_street("?", each("-", "??", "?\u{301}"))
+  expect not is_same_street("? ?", "??")
+  expect is_same_street("? ?", " ?  ?")
+}
+
+test "punctuation, spaces and accents still make another drive or source" {
+  clips = parse(
+    header + """
+      a,e-1,e-1,0,9,Elm,2027-01-04,no,no,no
+      b,{each("e1", "e 1", "é-1")},{each("e1", "e 1", "é-1")},0,9,Oak,2027-01-04,no,no,no
+      """
+  )
+  expect groups.find(clips, ["a", "b"]).size == 2
 }
 
 test "a path that could leave the folder, or has another spelling, is refused" {

@@ -115,6 +115,7 @@ fn unrelated(number: Few) -> Sample {
     first: number,
     extra_frames: 0,
     street: number,
+    spelling: :plain,
     is_next_day: false,
     condition: none,
   }

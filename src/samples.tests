@@ -9,12 +9,21 @@ import ./spans { Span }
 pub type Few = Int where 0 <= it <= 5
 pub type Frame = Int where 0 <= it <= 40
 
+// Ways to write one street's name. Each is followed by the street's number.
+pub table Spelling | start: Str {
+  plain            | "st elie "
+  punctuated       | "st.-elie’"
+  accented         | "st élie "
+  unspaced         | "stelie"
+}
+
 pub data Sample {
   drive: Few,
   is_rear_camera: Bool,
   first: Frame,
   extra_frames: Few,
   street: Few,
+  spelling: Spelling,
   is_next_day: Bool,
   condition: Condition?,
 }
@@ -22,8 +31,9 @@ pub data Sample {
 pub fn Sample.clip(self) -> Clip {
   day = time.Date { year: 2027, month: 1, day: if @is_next_day { 5 } else { 4 } }
   span = Span { first: @first, last: @first + @extra_frames }
+  street = "{@spelling.start}{@street}"
   Clip {
-    traces: [:drive("{@drive}"), :frames("{@is_rear_camera}", span), :visit("{@street}", day)],
+    traces: [:drive("{@drive}"), :frames("{@is_rear_camera}", span), :visit(street, day)],
     conditions: if @condition is some(condition) { [condition] } else { [] },
   }
 }
