@@ -11,8 +11,8 @@
   files could be hashed, and the clip moved to development.
 - **Should `check` read the manifest?** Here it doesn't, so it passes after a correction that relates
   the two sides, until the next update withdraws the test clip.
-- **How alike must two streets' names be?** Here accents and punctuation count, so O'Neil and O’Neil
-  are two streets, and may be dealt to opposite sides.
+- **What's punctuation in a street's name?** Here it's what Unicode calls so, and the four marks
+  `` ` ´ ʻ ʼ ``, which people type as apostrophes. Other symbols, such as `+` and `°`, still count.
 
 ## Rules that must always hold
 1. No two related clips are ever on opposite sides.
@@ -50,8 +50,12 @@
   a development clip is still listed with those bytes, under its own name or with the same rows.
 - A file that gets a quarantined clip's bytes is quarantined, whatever its rows say, unless those
   bytes have been in development too. A clip that had them at the last update stays where it is.
-- Drives and sources, like streets, are compared without regard to case or extra spaces. Invisible
+- Drives, sources and streets are compared without regard to case or extra spaces. Invisible
   characters don't count either, and Turkish ı and İ count as i.
+- Streets are also compared without punctuation, spaces or the accents U+0300 to U+036F, unless the
+  name has nothing else. Case goes first, which makes the Greek accent U+0345 the letter ι.
+- If an earlier version left a test clip related to development, listed or not, `check` prints
+  `related to development: CLIP` until the next update withdraws it.
 - Files with the same bytes that start at the same frame of the same source are one clip, and share
   their drives, frames and streets. Empty files aren't copies of each other.
 - A bad row, or a listed clip that isn't a regular file, stops the update before anything changes. A

@@ -85,7 +85,7 @@ several streets, days or sources. Other columns, and files that aren't listed, a
 | `file` | The clip's path below RECORDINGS, which is also its link's path in a tree. |
 | `drive` | The drive's name. |
 | `source`, `first_frame`, `last_frame` | The stream that the clip was cut from, and its frames there, including both ends. |
-| `street`, `day` | Where and when it was recorded. Case and extra spaces don't matter, but "Elm St" isn't "Elm Street". |
+| `street`, `day` | Where and when it was recorded. Case, spaces, punctuation and accents don't matter, but "Elm St" isn't "Elm Street". |
 | `rain`, `dark`, `crowd` | `yes` or `no`, `true` or `false`, or `1` or `0`. |
 
 ## What's proved, and what isn't

@@ -23,7 +23,7 @@ pub fn find(clips: Clips, names: [Text]) -> List<Group> {
     for trace in clip.traces {
       match trace {
         :frames(source, span) => spans_by_source.get_or_insert(source, []).push((span, index))
-        else => _ = joined.union(first_with.get_or_insert(trace, index), index)
+        else => _ = joined.union(first_with.get_or_insert(trace.key(), index), index)
       }
     }
   }

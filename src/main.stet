@@ -149,6 +149,7 @@ fn check(path: Path, recordings: Path) -> Bool {
       and last Survey.of returned surveyed
       and last io.real_path returned real
       and surveyed.shows(loaded, real)
+      and is_leak_free(loaded.clips, loaded.places)
       and io.printed() == report.text(loaded).bytes
   }
 
@@ -157,6 +158,10 @@ fn check(path: Path, recordings: Path) -> Bool {
   ledger = store.load(sets)
   var differences = Survey.of(sets).differences(ledger, io.real_path(recordings))
   for name in trees.unused(sets) { differences.push("left by an unfinished update: {name}") }
+  for clip in split.leaks(ledger.clips, ledger.places) {
+    differences.push("related to development: {clip}")
+  }
+
   for clip, fingerprint in ledger.fingerprints {
     if not fingerprint.is_current(recordings, clip) {
       differences.push("recording changed or gone: {clip}")

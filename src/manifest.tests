@@ -1,6 +1,6 @@
 import unicode
 import ./groups
-import ./traces { Trace }
+import ./traces { Footprint }
 
 const header = "file,drive,source,first_frame,last_frame,street,day,rain,dark,crowd\n"
 
@@ -81,7 +81,9 @@ test "no space, invisible character or change of case in Unicode makes another s
 
 fn is_same_street(one: Str, other: Str) -> Bool {
   day = time.Date { year: 2027, month: 1, day: 4 }
-  Trace.visit(key_of("street", one), day).meets(:visit(key_of("street", other), day))
+  var footprint = Footprint()
+  footprint.add([:visit(key_of("street", one), day)])
+  footprint.touches([:visit(key_of("street", other), day)])
 }
 
 test "just the punctuation, spaces, accents and invisible characters in Unicode don't count" {

@@ -51,6 +51,39 @@ spec fn reaches(clips: Clips, places: Places, place: Place, trace: Trace) -> Boo
   }
 }
 
+// The traces of all the clips in one place.
+pub fn footprint_of(clips: Clips, places: Places, place: Place) -> Footprint {
+  claim every trace: Trace { result.meets(trace) == reaches(clips, places, place, trace) }
+
+  var footprint = Footprint()
+  for name, clip in clips {
+    invariant every trace: Trace {
+      footprint.meets(trace) == any done, its_place in places {
+        its_place == place
+          and not _rest.has(done)
+          and any own in traces_of(clips, done) { own.meets(trace) }
+      }
+    }
+
+    if places.get(name) == place { footprint.add(clip.traces) }
+  }
+
+  footprint
+}
+
+// The test clips that are related to a development clip. An earlier version may have saved some.
+pub fn leaks(clips: Clips, places: Places) -> List<Text> {
+  claim every name: Text {
+    result.has(name)
+      == (places.get(name) == :test and has_relative(clips, places, name, :development))
+  }
+
+  development = footprint_of(clips, places, :development)
+  clips.keys().filter(name => {
+    places.get(name) == :test and clips.get(name) is some(clip) and development.touches(clip.traces)
+  })
+}
+
 pub type Split {
   pub readonly clips: read Clips,
   pub readonly before: read Places,  // Where earlier runs left the clips.

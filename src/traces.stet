@@ -18,6 +18,23 @@ pub fn name_key(name: Str) -> Text {
   unicode.words(unicode.nfc(folded)).join(" ")
 }
 
+// Takes the punctuation, spaces and accents out of a street's `name_key`, unless that's all it has.
+fn street_key(street: Str) -> Text {
+  var key = ""
+  for character in unicode.nfd(street).chars {
+    if not is_left_out_of_street(character) { key.push_char(character) }
+  }
+
+  if key.is_empty() { street } else { key }
+}
+
+fn is_left_out_of_street(character: Char) -> Bool {
+  character is ' ' | '\u{300}'..='\u{36f}'
+    or unicode.category(character).label.starts_with("P")
+    // Unicode doesn't call these punctuation, but people type them as apostrophes.
+    or character is '`' | '´' | 'ʻ' | 'ʼ'
+}
+
 // Earlier versions saved some names that aren't ASCII in another spelling.
 pub fn Trace.respell(edit self) {
   match edit self {
@@ -28,12 +45,20 @@ pub fn Trace.respell(edit self) {
   }
 }
 
-pub fn Trace.meets(self, other: Trace) -> Bool {
-  if self is :frames(source, span) and other is :frames(other_source, other_span) {
-    source == other_source and span.overlaps(other_span)
-  } else {
-    self == other
+pub spec fn Trace.meets(self, other: Trace) -> Bool {
+  opaque
+  match (self, other) {
+    (:frames(source, span), :frames(other_source, other_span)) => {
+      source == other_source and span.overlaps(other_span)
+    }
+    (:frames(_, _), _) | (_, :frames(_, _)) => false
+    else => @key() == other.key()
   }
+}
+
+// What a trace is compared by. The trace itself keeps a street's longer name, for `why` to print.
+pub fn Trace.key(self) -> Trace {
+  if self is :visit(street, day) { :visit(street_key(street), day) } else { self }
 }
 
 pub spec fn are_related(ours: [Trace], theirs: [Trace]) -> Bool {
@@ -70,9 +95,10 @@ pub fn Footprint.new() -> Footprint {
 }
 
 pub spec fn Footprint.meets(self, trace: Trace) -> Bool {
+  opaque
   match trace {
     :frames(source, span) => @frames.get(source) is some(set) and set.meets(span)
-    else => @exact.has(trace)
+    else => @exact.has(trace.key())
   }
 }
 
@@ -82,7 +108,7 @@ pub fn Footprint.touches(self, traces: [Trace]) -> Bool {
 
   traces.any(trace => match trace {
     :frames(source, span) => @frames.get(source) is some(set) and set.overlaps(span)
-    else => @exact.has(trace)
+    else => @exact.has(trace.key())
   })
 }
 
@@ -101,6 +127,6 @@ fn Footprint.add_one(edit self, trace: Trace) {
 
   match trace {
     :frames(source, span) => @frames.get_or_insert(source, SpanSet()).add(span)
-    else => _ = @exact.add(trace)
+    else => _ = @exact.add(trace.key())
   }
 }
