@@ -264,6 +264,48 @@ test "check prints the report while it's true, and otherwise the differences" wi
   })
 }
 
+test "check fails once the manifest has put a test clip on a development clip's street"
+    with scenarios {
+  with_sets(() => {
+    edit_file("rec/clips.csv", "9,b,", "9,a,")
+    expect run_command("check sets rec")
+      == CommandResult { exit_code: 1, stdout: "manifest changed: b\n" }
+    expect succeed("update sets rec") == succeed("check sets rec")
+  })
+}
+
+test "check sorts the clips that have been added or removed among its differences" with scenarios {
+  with_sets(() => {
+    record("cd b")
+    remove_file("rec/a")
+    remove_file("rec/cd")
+    main_host().run_function(() => io.remove("sets/test/b"))
+    expect run_command("check sets rec") == CommandResult {
+      exit_code: 1,
+      stdout: """
+        manifest changed: a
+        manifest changed: cd
+        missing: test/b
+        recording changed or gone: a
+
+        """,
+    }
+  })
+}
+
+test "a bad or missing manifest is the same error for check as for update" with scenarios {
+  with_sets(() => {
+    if each(true, false) {
+      remove_file("rec/clips.csv")
+    } else {
+      write_file("rec/clips.csv", "file")
+    }
+
+    outcome = run_command("check sets rec")
+    expect outcome.exit_code == 2 and outcome == run_command("update sets rec")
+  })
+}
+
 test "a test clip that someone moved to development never goes back" with scenarios {
   with_sets(() => {
     record("a b bc")
