@@ -30,3 +30,12 @@ pub spec fn changes_only_traces(was: Clips, now: Clips) -> Bool {
       and now.get(name)?.conditions == was.get(name)?.conditions
   }
 }
+
+// Just the clips of `rows` are listed, and each shows the same conditions, in whatever order.
+pub spec fn counts_alike(known: Clips, rows: Clips) -> Bool {
+  (every name, clip in known { clip.is_listed == rows.has(name) }) and every name, row in rows {
+    known.get(name) is some(clip) and every condition: Condition {
+      clip.conditions.has(condition) == row.conditions.has(condition)
+    }
+  }
+}

@@ -4,10 +4,12 @@ import error
 import file_trees
 import io
 import printf
+import ./clips { counts_alike }
 import ./explanation { explain }
 import ./goals { Goals }
 import ./ledger { Ledger }
 import ./leftovers
+import ./manifest
 import ./options { Command, UpdateOptions }
 import ./recordings { list_clips }
 import ./report
@@ -151,6 +153,14 @@ fn check(path: Path, recordings: Path) -> Bool {
       and surveyed.shows(loaded, real)
       and is_leak_free(loaded.clips, loaded.places)
       and io.printed() == report.text(loaded).bytes
+  }
+
+  // It doesn't pass while the manifest relates the two sides, or would be counted differently.
+  claim if succeeds and result {
+    last store.load returned loaded
+      and last manifest.parse returned rows
+      and is_leak_free(rows, loaded.places)
+      and counts_alike(loaded.clips, rows)
   }
 
   sets = io.Folder.open_to_read(path)

@@ -7,7 +7,9 @@ import server/scenarios {
   CommandResult, check_concurrent, main_host, read_file, remove_file, run_command, start_command,
   write_file,
 }
-import ./scenes { edit_file, record, rename_recording, tree_contents }
+import ./clips { Condition }
+import ./samples { Few, Sample, Spelling }
+import ./scenes { edit_file, header, record, rename_recording, tree_contents }
 
 fn succeed(arguments: Str) -> Text {
   outcome = run_command(arguments)
@@ -290,6 +292,88 @@ test "check sorts the clips that have been added or removed among its difference
 
         """,
     }
+  })
+}
+
+data Row { clip: Few, sample: Sample }
+
+type RowEdit =
+  | keep
+  | remove
+  | replace(Sample)
+  | respell(Spelling)
+  | shift(by: Few)
+  | cut_in_two(after: Few)
+
+fn Row.edited(self, row_edit: RowEdit) -> List<Row> {
+  (first, extra) = (@sample.first, @sample.extra_frames)
+  samples: List<Sample> = match row_edit {
+    :remove => []
+    :replace(sample) => [sample]
+    :respell(spelling) => [Sample { ..@sample, spelling }]
+    :shift(frames) if frames <= first => [Sample { ..@sample, first: first - frames }]
+    :cut_in_two(after) if after < extra and first + after < 40 => [
+      Sample { ..@sample, extra_frames: after },
+      Sample { ..@sample, first: first + after + 1, extra_frames: extra - after - 1 },
+    ]
+    else => [@sample]
+  }
+
+  samples.map(sample => Row { clip: @clip, sample })
+}
+
+fn write_manifest(rows: [Row]) {
+  write_file("rec/clips.csv", header + rows.map(row => row.sample.row("{row.clip}")).join(""))
+}
+
+// The clip's drives, its streets and days, and each of its frames.
+fn facts_of(rows: [Row], clip: Few) -> Set<Text> {
+  var facts = Set<Text>()
+  for Row { sample, .. } in rows.filter(row => row.clip == clip) {
+    facts.extend(["drive {sample.drive}", "street {sample.street} {sample.is_next_day}"])
+    for frame in sample.first..=sample.first + sample.extra_frames {
+      _ = facts.add("frame {sample.is_rear_camera} {frame}")
+    }
+  }
+
+  facts
+}
+
+fn conditions_of(rows: [Row], clip: Few) -> Set<Condition> {
+  Set.of(rows.filter(row => row.clip == clip).filter_map(row => row.sample.condition))
+}
+
+test "however the manifest is edited, check names just the clips that have changed" (
+  edits: List<(Row, RowEdit)>,
+  added: Row?,
+) with scenarios {
+  before = edits.map(((row, _)) => row)
+  var after = edits.flat_map(((row, row_edit)) => row.edited(row_edit)).reversed()
+  if added is some(row) { after.push(row) }
+
+  scenarios.run(main, autostart: false, () => {
+    for row in before { write_file("rec/{row.clip}", "video of {row.clip}") }
+    write_manifest(before)
+    _ = succeed("init sets")
+    report = succeed("update sets rec --test 50")
+
+    var lines = ""
+    for clip in 0..=5 {
+      (was, now) = (facts_of(before, clip), facts_of(after, clip))
+      if was.is_empty() != now.is_empty()
+          or not was.has_all(now)
+          or conditions_of(before, clip) != conditions_of(after, clip) {
+        lines.add("manifest changed: {clip}\n")
+      }
+    }
+
+    write_manifest(after)
+    expect run_command("check sets rec")
+      == if lines.is_empty() {
+        CommandResult { exit_code: 0, stdout: report }
+      } else {
+        CommandResult { exit_code: 1, stdout: lines }
+      }
   })
 }
 

@@ -38,6 +38,14 @@ pub fn Sample.clip(self) -> Clip {
   }
 }
 
+// The manifest's row for it.
+pub fn Sample.row(self, file: Str) -> Text {
+  frames = "{@is_rear_camera},{@first},{@first + @extra_frames}"
+  visit = "{@spelling.start}{@street},2027-01-0{if @is_next_day { 5 } else { 4 }}"
+  conditions = Condition.all.map(condition => "{@condition == condition}").join(",")
+  "{file},{@drive},{frames},{visit},{conditions}\n"
+}
+
 // This follows the spec's words, and uses none of the program's code.
 pub fn Sample.is_related_to(self, other: Sample) -> Bool {
   shares_frame = any frame in @first..=@first + @extra_frames {

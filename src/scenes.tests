@@ -2,7 +2,7 @@
 import io
 import server/scenarios { main_host, read_file, write_file }
 
-const header = "file,drive,source,first_frame,last_frame,street,day,rain,dark,crowd\n"
+pub const header = "file,drive,source,first_frame,last_frame,street,day,rain,dark,crowd\n"
 
 // Lists a clip for each word, and makes its file if it's new. Two clips are related if their names
 // have a letter in common.
