@@ -9,8 +9,6 @@
 - **Has a test clip been in development if someone copied it there,** as `cp` does with a link? Here
   the copy only stops the update, and once it's taken out, the clip stays in test. Otherwise, stray
   files could be hashed, and the clip moved to development.
-- **Should `check` read the manifest?** Here it doesn't, so it passes after a correction that relates
-  the two sides, until the next update withdraws the test clip.
 - **What's punctuation in a street's name?** Here it's what Unicode calls so, and the four marks
   `` ` ´ ʻ ʼ ``, which people type as apostrophes. Other symbols, such as `+` and `°`, still count.
 
@@ -24,6 +22,7 @@
 6. Every missed proportion is stated.
 7. The recordings are never changed, and nobody's files are deleted.
 8. Renaming or copying a quarantined recording never gets it into the test tree.
+9. `check` never passes while the manifest relates clips on opposite sides.
 
 ## Other rules
 - A clip's drive, frames, street and conditions are taken on trust from clips.csv. No video is decoded.
@@ -77,4 +76,7 @@
   write there, so a read-only tree stops the update. Other folders, and trees that were deleted or
   lost `.current`, are made afresh under that user's umask.
 - A ledger whose parts name different clips is refused as damaged. Other edits to it are believed.
+- `check` prints `manifest changed: CLIP` for a clip that has been added or removed, shows other
+  conditions, or is listed with a drive, a frame or a street and day that it has never had. So rows
+  may be reordered, respelled, dropped or cut up. A bad or missing manifest is an error.
 - Runs on the same sets wait for each other.

@@ -60,7 +60,7 @@ holdout why sets 4.mp4
 |-|-|
 | `init SETS` | Starts new sets in a missing or empty folder. |
 | `update SETS RECORDINGS` | Places the new clips, writes the trees and prints the report. With `--dry-run`, it only prints. |
-| `check SETS RECORDINGS` | Prints the report if the trees and recordings are as the last update left them, and otherwise what differs. It doesn't read the manifest. |
+| `check SETS RECORDINGS` | Prints the report if the trees, recordings and manifest are as the last update left them, and otherwise what differs. Run it before you trust a score. |
 | `why SETS CLIP` | Says where a clip is, and which clips on each side it's related to. |
 
 `update` takes goals in percent, and remembers them. `--test` is the test tree's share of the clips,
@@ -119,11 +119,14 @@ These are proved of the report and the trees:
 - Replaced trees are only cleared away once the saved ledger has taken in the links found in them.
 - `check` only passes, and `update` only leaves the trees alone, if the links and report.txt that
   were found are just what the ledger calls for.
+- `check` only passes if neither the ledger nor the manifest's rows relate clips on opposite sides,
+  and the manifest has just the ledger's listed clips, with their conditions.
 
 The proofs cover runs that don't panic. These are only tested:
 - Reading the manifest, the ledger and the trees, and hashing the files. So is telling which names
   are the same street, which clip a link leads to, and whether two files with the same bytes start at
   the same frame.
+- Which clips `check` names, and that it passes when nothing has changed.
 - That a clip stays on its side when it's renamed. The proofs only keep it from leaking.
 - Laying the report's rows out as text, its rounded percentages and its last line.
 - Writing the links and report.txt, and deleting nobody's files. The tests include crashes, power

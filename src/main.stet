@@ -4,6 +4,7 @@ import error
 import file_trees
 import io
 import printf
+import ./changes { changed_clips }
 import ./clips { counts_alike }
 import ./explanation { explain }
 import ./goals { Goals }
@@ -11,7 +12,7 @@ import ./ledger { Ledger }
 import ./leftovers
 import ./manifest
 import ./options { Command, UpdateOptions }
-import ./recordings { list_clips }
+import ./recordings { list_clips, read_manifest }
 import ./report
 import ./rules { places_fairly, protects_test_tree, records_listing, remembers_development }
 import ./split { is_leak_free }
@@ -144,7 +145,7 @@ fn try_update(sets: io.Folder, recordings: Path, options: UpdateOptions) -> Ledg
   if leftovers.remove(sets, ledger, root) { ledger } else { none }
 }
 
-// Prints the report only if it's true of the trees.
+// Prints the report only if it's true of the trees and the manifest.
 fn check(path: Path, recordings: Path) -> Bool {
   claim if succeeds and result {
     last store.load returned loaded
@@ -168,6 +169,10 @@ fn check(path: Path, recordings: Path) -> Bool {
   ledger = store.load(sets)
   var differences = Survey.of(sets).differences(ledger, io.real_path(recordings))
   for name in trees.unused(sets) { differences.push("left by an unfinished update: {name}") }
+  for clip in changed_clips(ledger.clips, read_manifest(recordings)) {
+    differences.push("manifest changed: {clip}")
+  }
+
   for clip in split.leaks(ledger.clips, ledger.places) {
     differences.push("related to development: {clip}")
   }

@@ -20,7 +20,7 @@ pub fn list_clips(recordings: Path, known: Fingerprints) -> Listing {
   Listing(rows, current)
 }
 
-fn read_manifest(recordings: Path) -> Clips {
+pub fn read_manifest(recordings: Path) -> Clips {
   text = io.read_text("{recordings}/{manifest.file_name}")
   manifest.parse(text) catch e {
     problem = match e {

@@ -9,6 +9,7 @@ import ./traces { Trace, are_related }
 
 // The ledger says what the listing does, and nothing that it doesn't.
 pub spec fn records_listing(was: Ledger, listing: Listing, now: Ledger) -> Bool {
+  opaque
   knows_all(now.clips, listing.clips)
     and mirrors(now.clips, listing.clips)
     and invents_nothing(was, listing, now.clips)
@@ -16,6 +17,7 @@ pub spec fn records_listing(was: Ledger, listing: Listing, now: Ledger) -> Bool 
 }
 
 pub spec fn protects_test_tree(was: Ledger, listing: Listing, now: Ledger) -> Bool {
+  opaque
   remembers_development(was, now)
     and tests_nothing_seen(was, listing, now)
     and follows_development(was, listing, now)
@@ -24,6 +26,7 @@ pub spec fn protects_test_tree(was: Ledger, listing: Listing, now: Ledger) -> Bo
 
 // Without this, an update that dropped or quarantined every clip would protect the test tree.
 pub spec fn places_fairly(was: Ledger, listing: Listing, now: Ledger) -> Bool {
+  opaque
   moves_only_leaks(was, listing, now)
     and quarantines_for_cause(was, listing, now)
     and every name, _ in listing.clips { now.places.has(name) }

@@ -16,10 +16,16 @@ pub fn Span.overlaps(self, other: Span) -> Bool {
 
 spec fn has_frame(span: Span, frame: Int) -> Bool { span.first <= frame <= span.last }
 
-// Spans that overlap are merged, so that one binary search answers a question about all of them.
+// Whether there's a frame after this span and before the other.
+fn Span.ends_well_before(self, other: Span) -> Bool {
+  @last < other.first and @last + 1 < other.first
+}
+
+// Spans that overlap or adjoin are merged, so that one binary search answers a question about all
+// of them.
 pub type SpanSet { runs: List<Span> }
   claim every j in 0..@runs.size {
-    every i in 0..j { @runs[i].last < @runs[j].first }
+    every i in 0..j { @runs[i].last + 1 < @runs[j].first }
   }
 
 pub fn SpanSet.new() -> SpanSet {
@@ -39,13 +45,23 @@ pub fn SpanSet.overlaps(self, span: Span) -> Bool {
   at < @runs.size and @runs[at].first <= span.last
 }
 
+// Whether it has every frame of the span.
+pub fn SpanSet.covers(self, span: Span) -> Bool {
+  claim every other: Span {
+    if result and span.overlaps(other) { @meets(other) }
+  }
+
+  at = @runs.partition_point(run => run.last < span.last)
+  at < @runs.size and @runs[at].first <= span.first
+}
+
 pub fn SpanSet.add(edit self, span: Span) {
   claim every other: Span {
     @meets(other) == ((old self).meets(other) or span.overlaps(other))
   }
 
-  start = @runs.partition_point(run => run.last < span.first)
-  end = @runs.partition_point(run => run.first <= span.last)
+  start = @runs.partition_point(run => run.ends_well_before(span))
+  end = @runs.partition_point(run => not span.ends_well_before(run))
   if start == end {
     @runs.insert(start, span)
   } else {

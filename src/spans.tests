@@ -18,5 +18,9 @@ test "a set has just the frames that were added" (added: List<(Start, Length)>) 
 
   for frame in 0..50 {
     expect set.overlaps(Span { first: frame, last: frame }) == frames.has(frame)
+    for last in frame..frame + 9 {
+      expect set.covers(Span { first: frame, last })
+        == every each in frame..=last { frames.has(each) }
+    }
   }
 }

@@ -112,6 +112,18 @@ pub fn Footprint.touches(self, traces: [Trace]) -> Bool {
   })
 }
 
+// Whether adding this trace would add nothing.
+pub fn Footprint.covers(self, trace: Trace) -> Bool {
+  claim every other: Trace {
+    if result and trace.meets(other) { @meets(other) }
+  }
+
+  match trace {
+    :frames(source, span) => @frames.get(source) is some(set) and set.covers(span)
+    else => @exact.has(trace.key())
+  }
+}
+
 pub fn Footprint.add(edit self, traces: [Trace]) {
   claim every other: Trace {
     @meets(other) == ((old self).meets(other) or any trace in traces { trace.meets(other) })
