@@ -167,6 +167,48 @@ test "a development clip that's renamed and corrected at once withdraws its rela
   })
 }
 
+// `pairs` has each listed file and its twin in development.
+fn in_doubt(pairs: [(Str, Str)]) -> CommandResult {
+  lines = pairs.map(((file, twin)) => {
+    "holdout: {file} has a relative in test, and the bytes of development/{twin} but not its frames\n"
+  })
+
+  advice = "take a failed recording out of the manifest, or list a real copy with its twin's frames"
+  CommandResult { exit_code: 2, stderr: "{lines.join("")}holdout: {advice}\n" }
+}
+
+test "identical failed recordings stop the update, and cost no test drive" with scenarios {
+  with_sets(() => {
+    for name in ["ax", "by", "bz"] { write_file("rec/{name}", "header only") }
+    record("a ax b")
+    _ = succeed("update sets rec")
+    before = read_file("sets/ledger.json")
+
+    record(each("a b by bz", "a ax b by bz"))
+    expect run_command("update sets rec {each("--test 5", "--dry-run")}")
+      == in_doubt([("by", "ax"), ("bz", "ax")])
+    expect read_file("sets/ledger.json") == before
+    expect tree_contents() == ["a ax", "b", ""]
+
+    record("a b")
+    _ = succeed("update sets rec")
+    expect tree_contents() == ["a", "b", ""]
+  })
+}
+
+test "a real copy stops the update, and with its twin's frames withdraws its relatives"
+    with scenarios {
+  with_sets(() => {
+    write_file("rec/bz", "video of a")
+    record("a b bz")
+    expect run_command("update sets rec") == in_doubt([("bz", "a")])
+
+    edit_file("rec/clips.csv", "bz,0,9", "a,9,20")
+    _ = succeed("update sets rec")
+    expect tree_contents() == ["a bz", "", "b"]
+  })
+}
+
 test "a street that an earlier version saved in another spelling still binds its relatives"
     with scenarios {
   with_sets(() => {
