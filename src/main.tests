@@ -209,6 +209,40 @@ test "a real copy stops the update, and with its twin's frames withdraws its rel
   })
 }
 
+test "a file with a development clip's bytes is that clip just if they've shared a frame" (
+  seen: (Sample, Sample),
+  held_out: Sample,
+  twin: Sample,
+  is_seen_listed: Bool,
+) with scenarios {
+  if held_out.is_related_to(seen.0) or held_out.is_related_to(seen.1) { return }
+  scenarios.run(main, autostart: false, () => {
+    for (name, bytes) in [("a", "one"), ("b", "other"), ("c", "one")] {
+      write_file("rec/{name}", bytes)
+    }
+
+    _ = succeed("init sets")
+    write_file("rec/clips.csv", header + seen.0.row("a"))
+    _ = succeed("update sets rec --test 0")
+    write_file("rec/clips.csv", header + seen.1.row("a") + held_out.row("b"))
+    _ = succeed("update sets rec --test 100")
+
+    still_listed = if is_seen_listed { seen.1.row("a") } else { "" }
+    write_file("rec/clips.csv", header + still_listed + held_out.row("b") + twin.row("c"))
+    development = if is_seen_listed { "a c" } else { "c" }
+    if not twin.is_related_to(held_out) {
+      _ = succeed("update sets rec")
+      expect tree_contents() == [development, "b", ""]
+    } else if twin.shares_frame_with(seen.0) or twin.shares_frame_with(seen.1) {
+      _ = succeed("update sets rec")
+      expect tree_contents() == [development, "", "b"]
+    } else {
+      expect run_command("update sets rec") == in_doubt([("c", "a")])
+      expect tree_contents() == ["a", "b", ""]
+    }
+  })
+}
+
 test "a street that an earlier version saved in another spelling still binds its relatives"
     with scenarios {
   with_sets(() => {

@@ -5,7 +5,7 @@ import ./ledger { Ledger }
 import ./listing { Listing }
 import ./renames { has_been_in, has_had, stays_in_development, takes_quarantined_bytes }
 import ./split { Places, has_relative, is_bridge, is_leak_free }
-import ./traces { Trace, are_related }
+import ./traces { Trace, are_related, share_frames }
 
 // The ledger says what the listing does, and nothing that it doesn't.
 pub spec fn records_listing(was: Ledger, listing: Listing, now: Ledger) -> Bool {
@@ -21,6 +21,7 @@ pub spec fn protects_test_tree(was: Ledger, listing: Listing, now: Ledger) -> Bo
   remembers_development(was, now)
     and tests_nothing_seen(was, listing, now)
     and follows_development(was, listing, now)
+    and tests_no_twin(listing, now)
     and follows_quarantine(was, listing, now)
 }
 
@@ -29,6 +30,7 @@ pub spec fn places_fairly(was: Ledger, listing: Listing, now: Ledger) -> Bool {
   opaque
   moves_only_leaks(was, listing, now)
     and quarantines_for_cause(was, listing, now)
+    and gains_only_from_copies(was, listing, now.clips)
     and every name, _ in listing.clips { now.places.has(name) }
 }
 
@@ -88,6 +90,41 @@ pub spec fn follows_development(was: Ledger, listing: Listing, now: Ledger) -> B
       is_apart_from_test(now.clips, now.places, rows.traces)
     }
   }
+}
+
+// The harm to rule out when files are identical: a test clip that's related to a listed file with a
+// development clip's bytes.
+pub spec fn tests_no_twin(listing: Listing, now: Ledger) -> Bool {
+  every name, rows in listing.clips {
+    if digest_of(listing.fingerprints, name) is some(digest)
+        and has_been_in(now.clips, now.places, :development, digest) {
+      is_apart_from_test(now.clips, now.places, rows.traces)
+    }
+  }
+}
+
+// The opposite harm: test clips that are lost to identical bytes alone. A clip only gains what
+// isn't listed for it if a file has both its bytes and some of its frames.
+pub spec fn gains_only_from_copies(was: Ledger, listing: Listing, now: Clips) -> Bool {
+  every seen, clip in now {
+    has_copy(was, listing, seen) or every trace in clip.traces {
+      traces_of(was.clips, seen).has(trace) or traces_of(listing.clips, seen).has(trace)
+    }
+  }
+}
+
+spec fn has_copy(was: Ledger, listing: Listing, seen: Text) -> Bool {
+  any name, rows in listing.clips {
+    name != seen
+      and has_bytes_of(was, listing, name, seen)
+      and (share_frames(rows.traces, traces_of(was.clips, seen))
+        or share_frames(rows.traces, traces_of(listing.clips, seen)))
+  }
+}
+
+spec fn has_bytes_of(was: Ledger, listing: Listing, name: Text, seen: Text) -> Bool {
+  digest_of(listing.fingerprints, name) is some(digest)
+    and (has_had(was.clips, seen, digest) or has_had(listing.clips, seen, digest))
 }
 
 // Whether the listed clip has bytes that a development clip had, and that none has kept.

@@ -10,7 +10,9 @@ type Name = Int where 0 <= it <= 3
 
 type Change =
   | record(Sample)  // New bytes, which may replace old ones.
+  | fail_to_record(Sample)
   | correct(drive: Few, street: Few)
+  | relist(Sample)  // Even the frames may change.
   | rename(to: Name, street: Few?)
   | duplicate(to: Name, street: Few?)
   | delete
@@ -20,6 +22,9 @@ type Change =
 data Step { name: Name, change: Change, then_update: Bool, favors_test: Bool }
 
 data File { bytes: Int, row: Sample }
+
+// What a recorder leaves when it fails, whatever the drive.
+const failed_bytes = 0
 
 type Archive {
   files: Map<Name, File> = Map(),
@@ -37,10 +42,12 @@ fn Archive.apply(edit self, name: Name, change: Change) {
     return
   }
 
+  if change is :fail_to_record(row) { @files[name] = File { bytes: failed_bytes, row } }
   if change is :move_link(place) and @shown.has(name) { @moved_links["{name}"] = place }
   var file = @files.get(name) else return
   match change {
-    :record(_) | :move_link(_) => {}
+    :record(_) | :fail_to_record(_) | :move_link(_) => {}
+    :relist(row) => @files[name] = File { ..file, row }
     :correct(drive, street) => @files[name] = File {
       ..file,
       row: Sample { ..file.row, drive, street },
@@ -140,9 +147,6 @@ test "no renaming, copying, correcting or moving gets a spoiled recording into t
 
   archive.update()
 }
-
-// What a recorder leaves when it fails, whatever the drive.
-const failed_bytes = 0
 
 data Arrival { row: Sample, has_failed: Bool, favors_test: Bool }
 

@@ -48,13 +48,15 @@ pub fn Sample.row(self, file: Str) -> Text {
 
 // This follows the spec's words, and uses none of the program's code.
 pub fn Sample.is_related_to(self, other: Sample) -> Bool {
-  shares_frame = any frame in @first..=@first + @extra_frames {
+  @drive == other.drive
+    or @shares_frame_with(other)
+    or (@street == other.street and @is_next_day == other.is_next_day)
+}
+
+pub fn Sample.shares_frame_with(self, other: Sample) -> Bool {
+  @is_rear_camera == other.is_rear_camera and any frame in @first..=@first + @extra_frames {
     other.first <= frame <= other.first + other.extra_frames
   }
-
-  @drive == other.drive
-    or (@is_rear_camera == other.is_rear_camera and shares_frame)
-    or (@street == other.street and @is_next_day == other.is_next_day)
 }
 
 // Each clip is named by its position.

@@ -67,6 +67,12 @@ pub spec fn are_related(ours: [Trace], theirs: [Trace]) -> Bool {
   }
 }
 
+pub spec fn share_frames(ours: [Trace], theirs: [Trace]) -> Bool {
+  any one in ours {
+    any other in theirs { one is :frames(_, _) and one.meets(other) }
+  }
+}
+
 // Up to this many traces, searching a list is quicker than making a Set of it.
 const few = 16
 
