@@ -1,11 +1,9 @@
 # Notes
 
 ## Open questions about the spec
-- **Are two files with the same bytes one clip, if they're listed as different frames?** Here they
-  aren't while a development clip keeps those bytes, since failed recordings can be identical. The
-  second file is quarantined if it connects the sides, but its test relatives stay, which is a leak
-  if it's a real copy. Once no development clip keeps the bytes, it counts as a rename, and those
-  relatives are withdrawn. So take identical failed recordings out of the manifest all at once.
+- **Is a clip that only joins development in this update a twin?** Here it is. So of two new files
+  with the same bytes, the second may stop the update, or withdraw its test relatives if their frames
+  overlap. If they start at the same frame, they're one clip, and both are quarantined instead.
 - **Has a test clip been in development if someone copied it there,** as `cp` does with a link? Here
   the copy only stops the update, and once it's taken out, the clip stays in test. Otherwise, stray
   files could be hashed, and the clip moved to development.
@@ -16,13 +14,14 @@
 1. No two related clips are ever on opposite sides.
 2. A clip that has been on the development side never enters the test tree, and nor does a clip
    that's related to it, even after it has been deleted or renamed.
-3. The program never moves a clip, unless leaving it in the test tree would break rule 1, 2 or 8.
+3. The program never moves a clip, unless leaving it in the test tree would break rule 1, 2, 8 or 10.
 4. The program quarantines a clip only if it would connect the two sides, or by rule 8.
 5. The reported counts match the trees exactly, even after a crash.
 6. Every missed proportion is stated.
 7. The recordings are never changed, and nobody's files are deleted.
 8. Renaming or copying a quarantined recording never gets it into the test tree.
 9. `check` never passes while the manifest relates clips on opposite sides.
+10. No update succeeds with a test clip related to a listed file that has a development clip's bytes.
 
 ## Other rules
 - A clip's drive, frames, street and conditions are taken on trust from clips.csv. No video is decoded.
@@ -45,8 +44,13 @@
 - A clip that leaves the manifest leaves the trees and the counts. It still binds its relatives, and
   returns to the same place, unless it's a test clip whose bytes are in quarantine too.
 - A clip keeps every drive, span of frames, street and content that it has been listed with under
-  its name. A development clip also gains what its bytes are listed with under another name, unless
-  a development clip is still listed with those bytes, under its own name or with the same rows.
+  its name.
+- A listed file outside development has a twin if a development clip, listed or not, has had its bytes.
+  - If their frames overlap, the twin gains the file's rows, frames and all, and its test relatives
+    are withdrawn. That goes for any frames that the twin has had or gained.
+  - Otherwise the twin gains nothing. If the file's rows would have a relative in test, even one
+    that's no longer listed, the update or dry run stops and changes nothing. It names each such file
+    and a twin. A clip that's renamed and given other frames at once stops it in the same way.
 - A file that gets a quarantined clip's bytes is quarantined, whatever its rows say, unless those
   bytes have been in development too. A clip that had them at the last update stays where it is.
 - Drives, sources and streets are compared without regard to case or extra spaces. Invisible

@@ -88,6 +88,10 @@ several streets, days or sources. Other columns, and files that aren't listed, a
 | `street`, `day` | Where and when it was recorded. Case, spaces, punctuation and accents don't matter, but "Elm St" isn't "Elm Street". |
 | `rain`, `dark`, `crowd` | `yes` or `no`, `true` or `false`, or `1` or `0`. |
 
+A file with a development clip's bytes, but none of its frames, may be a failed recording or a real
+copy. If it has a relative in test, the update stops and names it. Take a failed recording out of the
+manifest. List a real copy with its twin's source and frames, which withdraws its test relatives.
+
 ## What's proved, and what isn't
 
 These are proved of every ledger that `update` saves. They start from the ledger, the manifest's
@@ -95,17 +99,19 @@ rows, the files' digests and the links, as those were read. The rules are in src
 - No two related clips are on opposite sides.
 - No clip is taken off the development side, and its drives, frames and streets are never forgotten.
   So neither it nor a relative can be assigned to test later.
-- If a development clip's file is renamed, no test clip is related to the new name's rows. That stops
-  where another file with the same bytes still has a development clip's name or rows.
+- No test clip is related to the rows of a listed file that has a development clip's bytes. If the
+  file has any of that clip's frames too, its test relatives are withdrawn. Otherwise the rule is
+  checked on every update, which stops for just the files that would break it.
 - A file that gets a quarantined clip's bytes is never assigned to test. It's quarantined, unless
   those bytes are known in development too.
 - Every listed clip has a place. The clips that are marked as listed, and their conditions, are just
-  the manifest's. A clip only gains drives, frames and streets that are listed for it, for a copy of
-  it, or for a development clip's bytes once they have moved.
+  the manifest's. A clip only gains drives, frames and streets that are listed for it or for its
+  bytes, and the latter only if another file has its bytes and one of its frames.
 - A link that's found in development puts its clip there, and one in quarantine keeps its clip out of
   test. No link moves a clip to test.
 - Apart from that, no clip moves, except that a test clip goes to quarantine once it's related to a
-  development clip, or its file is replaced by a quarantined one.
+  development clip, or its file is replaced by a quarantined one. A clip that's new to development
+  only counts for that if another file has its bytes and one of its frames.
 - A new clip is quarantined only if it's directly related to a clip on each side, or has a
   quarantined clip's bytes.
 

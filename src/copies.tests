@@ -1,6 +1,6 @@
 import ./fingerprints { Fingerprint }
 import ./goals { Goals }
-import ./ledger { Ledger }
+import ./ledger { InDoubt, Ledger }
 import ./listing { Listing }
 import ./manifest
 import ./split { Place }
@@ -42,7 +42,19 @@ test "the order of a copy's rows doesn't matter" {
   expect after_adding(["a2 A log1 50 Oak", "a2 A log1 0 Elm"]) == ["a a2", "", "b"]
 }
 
-test "files that differ in their bytes, their source or their first frame aren't copies" {
-  row = each("x X log1 0 Oak", "x A log3 0 Oak", "x A log1 50 Oak")
-  expect after_adding([row]) == ["a", "b", "x"]
+test "a clip that joins development has its overlapping copies followed in the same update" {
+  expect after_adding(["c C log3 0 Elm", "c2 C log3 50 Oak"]) == ["a c c2", "", "b"]
+}
+
+test "a file with a development clip's bytes is a copy if it has any of its frames" {
+  expect after_adding(["x A log1 50 Oak"]) == ["a x", "", "b"]
+
+  // The frames may be those that another copy is listed with.
+  rows = ["y A log4 50 Oak", "x A log4 0 Ash", "x A log1 50 Ash"]
+  expect after_adding(rows) == ["a y x", "", "b"]
+}
+
+test "files that differ in their bytes or their source aren't copies" {
+  expect after_adding(["x X log1 0 Oak"]) == ["a", "b", "x"]
+  expect after_adding(["x A log3 0 Oak"]) fails InDoubt { .. }
 }

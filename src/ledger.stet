@@ -7,12 +7,12 @@ import ./goals { Goals }
 import ./listing { Listing }
 import ./renames
 import ./rules {
-  follows_development, follows_quarantine, has_left_development, invents_nothing,
-  is_apart_from_test, is_from_quarantine, is_seen, mirrors, places_fairly, protects_test_tree,
-  records_listing, remembers_development, tests_nothing_seen,
+  is_from_quarantine, is_in_doubt, mirrors, places_fairly, protects_test_tree, records_listing,
+  remembers_development,
 }
-import ./split { Place, Places, is_leak_free, keeps_places, quarantines_only_bridges }
-import ./traces { Trace, new_traces }
+import ./split { Place, Places, is_apart_from_test, is_leak_free, quarantines_only_bridges }
+import ./traces { are_related, new_traces }
+import ./twins { Twins, has_copy, has_followed_copies, is_original }
 
 pub data Ledger { goals: Goals, clips: Clips, places: Places, fingerprints: Fingerprints = Map() }
 
@@ -59,43 +59,45 @@ pub fn overrules(found: Place, recorded: Place?) -> Bool {
   found == :development or recorded is none or recorded == :test
 }
 
-// Takes in the clips that the manifest lists now, and places the new ones.
+// Files that may be either failed recordings or real copies of development clips.
+pub data InDoubt { twins: Twins }
+
+// Takes in the clips that the manifest lists now, and places the new ones. If it fails, the ledger
+// is left as it would have been, and mustn't be saved.
 pub fn Ledger.update(edit self, take listing: Listing) {
   claim is_leak_free(@clips, @places)
   claim records_listing(old self, listing, self)
-  claim protects_test_tree(old self, listing, self)
+  claim if succeeds { protects_test_tree(old self, listing, self) }
   claim places_fairly(old self, listing, self)
   claim @goals == old @goals
+  claim if fails InDoubt { twins: named } {
+    not named.is_empty()
+      and every file: Text { named.has(file) == is_in_doubt(listing, self, file) }
+  }
 
-  @learn(listing)
+  merge(edit @clips, listing.clips)
   @quarantine_renamed(listing)
-  @place_clips()
+  spec learned = self
+  @place_clips(listing)
+  proof twins.keeps_bytes(learned.clips, learned.places, listing, @clips)
+  prove every name: Text {
+    is_from_quarantine(old self, listing, self, name)
+      == is_from_quarantine(old self, listing, learned, name)
+  }
 
-  // The search is quicker with these taken one at a time.
-  prove tests_nothing_seen(old self, listing, self)
-  prove follows_development(old self, listing, self)
-  prove follows_quarantine(old self, listing, self) by {
+  proof rules.only_copies_are_followed(old self, listing, learned, @clips)
+  prove remembers_development(old self, self) and knows_all(@clips, listing.clips)
+  proof rules.seen_rows_are_kept_apart(old self, listing, self)
+  prove rules.moves_only_leaks(old self, listing, self)
+  prove rules.quarantines_for_cause(old self, listing, self)
+  prove rules.follows_quarantine(old self, listing, self) by {
     rules.quarantine_is_followed(old self, listing, self)
   }
 
+  doubts = twins.near_test(@clips, @places, listing)
+  prove if doubts.is_empty() { rules.tests_no_twin(listing, self) }
   @fingerprints = listing.fingerprints
-}
-
-fn Ledger.learn(edit self, listing: Listing) {
-  claim identical(self, Ledger { ..old self, clips: @clips })
-  claim knows_all(@clips, old @clips)
-  claim knows_all(@clips, listing.clips)
-  claim mirrors(@clips, listing.clips)
-  claim invents_nothing(old self, listing, @clips)
-  claim every name, rows in listing.clips {
-    if has_left_development(old self, listing, name) or is_seen(old self, rows.traces) {
-      is_seen(self, rows.traces)
-    }
-  }
-
-  staying = renames.staying_digests(@clips, @places, listing)
-  merge(edit @clips, listing.clips)
-  renames.follow_development(edit @clips, @places, staying, listing)
+  if not doubts.is_empty() { fail InDoubt { twins: doubts } }
 }
 
 fn Ledger.quarantine_renamed(edit self, listing: Listing) {
@@ -115,28 +117,70 @@ fn Ledger.quarantine_renamed(edit self, listing: Listing) {
   }
 
   renamed = renames.follow_quarantine(@clips, @places, @fingerprints, listing)
-  quarantine(edit @places, renamed)
+  put(edit @places, renamed, :quarantine)
 }
 
-fn quarantine(edit places: Places, names: [Text]) {
+fn put(edit places: Places, names: [Text], place: Place) {
   claim every name: Text {
-    places.get(name) == if names.has(name) { :quarantine } else { (old places).get(name) }
+    places.get(name) == if names.has(name) { place } else { (old places).get(name) }
   }
 
-  for name in names { places[name] = :quarantine }
+  for name in names { places[name] = place }
 }
 
-fn Ledger.place_clips(edit self) {
-  claim identical(self, Ledger { ..old self, places: @places })
+// A new clip that's put in development may be another file's original. It then stays there and
+// gains that file's rows, and the other new clips are placed again.
+fn Ledger.place_clips(edit self, listing: Listing) {
+  claim identical(self, Ledger { ..old self, clips: @clips, places: @places })
   claim is_leak_free(@clips, @places)
   claim every name, _ in @clips { @places.has(name) }
-  claim keeps_places(@clips, old @places, @places)
+  claim has_followed_copies(old @clips, old @places, listing, @clips)
   claim quarantines_only_bridges(@clips, old @places, @places)
-  claim every traces: List<Trace> {
-    if is_seen(old self, traces) { is_apart_from_test(@clips, @places, traces) }
+  claim every name, place in old @places {
+    @places.get(name) == place
+      or (place == :test and @places.get(name) == :quarantine and any seen, side in @places {
+        side == :development
+          and ((old @places).get(seen) == :development or has_copy(old @clips, listing, seen))
+          and are_related(traces_of(@clips, seen), traces_of(@clips, name))
+      })
   }
 
-  @places = assignment.assign(@clips, @places, @goals)
+  claim every file, rows in listing.clips {
+    every seen: Text {
+      if is_original(@clips, @places, listing, file, seen) {
+        is_apart_from_test(@clips, @places, rows.traces)
+      }
+    }
+  }
+
+  _ = twins.follow_copies(edit @clips, @places, listing)
+  loop {
+    invariant identical(self, Ledger { ..old self, clips: @clips, places: @places })
+    invariant has_followed_copies(old @clips, old @places, listing, @clips)
+    invariant adds_only_originals(old self, listing, @places)
+
+    places = assignment.assign(@clips, @places, @goals)
+    proof twins.had_copy(old @clips, old @places, listing, @clips, places)
+
+    spec last = @clips
+    originals = twins.follow_copies(edit @clips, places, listing)
+    proof twins.follows_again(old @clips, old @places, listing, last, places, @clips)
+    if originals.is_empty() {
+      @places = places
+      return
+    }
+
+    put(edit @places, originals, :development)
+  }
+}
+
+spec fn adds_only_originals(was: Ledger, listing: Listing, now: Places) -> Bool {
+  every name: Text {
+    now.get(name) == was.places.get(name)
+      or (not was.places.has(name)
+        and now.get(name) == :development
+        and has_copy(was.clips, listing, name))
+  }
 }
 
 // A clip keeps its old traces beside its new ones. If it was cut again under the same name, its

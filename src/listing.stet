@@ -5,13 +5,20 @@ import ./fingerprints { Fingerprints, digest_of }
 import ./traces { Trace }
 
 pub type Listing { pub readonly clips: Clips, pub readonly fingerprints: Fingerprints }
-  // A clip's bytes are one of its traces.
+  // A clip's bytes are one of its traces, and no other bytes are.
   claim every name, clip in @clips {
-    if digest_of(@fingerprints, name) is some(digest) { clip.traces.has(:contents(digest)) }
+    (if digest_of(@fingerprints, name) is some(digest) { clip.traces.has(:contents(digest)) })
+      and every trace in clip.traces {
+        if trace is :contents(digest) { digest_of(@fingerprints, name) == digest }
+      }
   }
 
 // `rows` is what the manifest says.
 pub fn Listing.new(take rows: Clips, take fingerprints: Fingerprints) -> Listing {
+  require every _, clip in rows {
+    every trace in clip.traces { trace is not :contents(_) }
+  }
+
   claim identical(result.fingerprints, fingerprints)
   claim changes_only_traces(rows, result.clips)
   claim every name, clip in result.clips {

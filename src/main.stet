@@ -8,7 +8,7 @@ import ./changes { changed_clips }
 import ./clips { counts_alike }
 import ./explanation { explain }
 import ./goals { Goals }
-import ./ledger { Ledger }
+import ./ledger { InDoubt, Ledger }
 import ./leftovers
 import ./manifest
 import ./options { Command, UpdateOptions }
@@ -134,7 +134,7 @@ fn try_update(sets: io.Folder, recordings: Path, options: UpdateOptions) -> Ledg
   links = found.places(root, name => listing.clips.has(name) or ledger.clips.has(name))
   ledger = ledger.observing(old_links).observing(links)
   ledger.goals = options.applied_to(ledger.goals)
-  ledger.update(listing)
+  ledger.update(listing) catch e { fail refuse_doubts(e) }
   if options.dry_run { return ledger }
 
   // The ledger goes first, so that no crash can lose the record of a clip that was shown.
@@ -143,6 +143,19 @@ fn try_update(sets: io.Folder, recordings: Path, options: UpdateOptions) -> Ledg
   if found.differences(ledger, root).is_empty() { return ledger }
   trees.publish(sets, ledger, root)
   if leftovers.remove(sets, ledger, root) { ledger } else { none }
+}
+
+// Names each file, and returns the error to stop with.
+fn refuse_doubts(doubts: InDoubt) -> error.Error {
+  for file, twin in doubts.twins {
+    io.print_error(
+      "holdout: {file} has a relative in test, and the bytes of development/{twin} but not its frames"
+    )
+  }
+
+  error.other(
+    "take a failed recording out of the manifest, or list a real copy with its twin's frames"
+  )
 }
 
 // Prints the report only if it's true of the trees and the manifest.

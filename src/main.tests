@@ -162,6 +162,7 @@ test "a development clip that's renamed and corrected at once withdraws its rela
   with_sets(() => {
     rename_recording("a", "ab")
     record("ab b")
+    edit_file("rec/clips.csv", "ab,0,9", "a,0,9")
     _ = succeed("update sets rec")
     expect tree_contents() == ["ab", "", "b"]
   })

@@ -3,14 +3,20 @@ import ./ledger { Ledger }
 import ./samples { lettered_files }
 
 // Starts with "a" in development, "b" and "bc" in test and "ac" in quarantine. It then updates once
-// for each listing, and shows the three trees. Any clip that's free to will go to test.
+// for each listing, and shows the three trees, or the files that stop an update. Any clip that's
+// free to will go to test.
 fn after(listings: [Str]) -> List<Text> {
   var ledger = Ledger(Goals { test: 0 })
   ledger.update(lettered_files("a"))
   ledger.goals.test = 100
   ledger.update(lettered_files("a b bc"))
   ledger.update(lettered_files("a b bc ac"))
-  for files in listings { ledger.update(lettered_files(files)) }
+  for files in listings {
+    ledger.update(lettered_files(files)) catch e {
+      return ["stopped by {e.twins.keys().join(" ")}"]
+    }
+  }
+
   Place.all.map(place => ledger.members(place).join(" "))
 }
 
@@ -22,7 +28,7 @@ test "a correction reaches a development clip under its new name" {
   // The clip is away for a run, takes the name of a quarantined clip, or is copied first.
   expect after(["b bc", "c=a b bc"]) == ["c", "b", "bc"]
   expect after(["ac=a b bc"]) == ["", "b", "bc ac"]
-  expect after(["a c=a b bc", "c=a b bc"]) == ["", "b", "bc c"]
+  expect after(["a c=a b bc", "c=a b bc"]) == ["c", "b", "bc"]
 }
 
 test "that correction still binds once the new name is gone" {
@@ -33,19 +39,32 @@ test "a test clip that's copied over a development clip withdraws its relatives"
   expect after(["a=b b bc"]) == ["a", "", "b bc"]
 }
 
-test "identical failed recordings cost only themselves" {
-  expect after(["a ax=stub b bc", "a ax=stub b bc by=stub"]) == ["a ax", "b bc", "by"]
-  expect after(["a ax=stub b bc", "a ax=stub b=stub bc"]) == ["a ax", "bc", "b"]
-  expect after(["a ax=stub b bc", "a ax=stub b bc by=stub", "a b bc"]) == ["a", "b bc", ""]
+test "a failed recording like development's stops the update, if it has a relative in test" {
+  twin = each("ax~stub", "")
+  expect after(["a ax~stub b bc", "a {twin} b bc by~stub"]) == ["stopped by by"]
+  expect after(["a ax~stub b bc", "a {twin} b~stub bc"]) == ["stopped by b"]
+
+  // The relative needn't be listed, and nor need either recording be known before.
+  expect after(["a ax~stub b bc", "a {twin} by~stub"]) == ["stopped by by"]
+  expect after(["a ax~stub b bc by~stub"]) == ["stopped by by"]
+}
+
+test "without one it costs only itself, until a relative would be put in test" {
+  (first, second) = ("a ax~stub y", "a ax~stub y~stub")
+  expect after([first, second]) == ["a ax", "", "y"]
+  expect after([first, second, "{second} yz"]) == ["stopped by y"]
+  expect after([first, second, "a ax~stub yz"]) == ["a ax", "yz", ""]
 }
 
 test "identical failed recordings cost no test drive when the clips are renamed, or leave and return" {
-  files = "a ax=stub b bc by=stub"
-  expect after(["a ax=stub b bc", files, "", files]) == ["a ax", "b bc", "by"]
+  files = "a ax~stub b bc"
+  expect after([files, "", files]) == ["a ax", "b bc", ""]
+  expect after([files, "", "{files} by~stub"]) == ["stopped by by"]
 
-  // A name's letters say what a clip is related to, so these are the same clips with the same rows.
-  renamed = "aa=a xa=stub bb=b cb=bc yb=stub"
-  expect after(["a ax=stub b bc", files, renamed]) == ["aa xa", "bb cb", "yb"]
+  // A name's letters say what a clip is related to, so these are the same clips.
+  renamed = "aa=a xa~stub bb=b cb=bc"
+  expect after([files, renamed]) == ["aa xa", "bb cb", ""]
+  expect after([files, "{renamed} yb~stub"]) == ["stopped by yb"]
 }
 
 test "a quarantined clip stays there under a new name, whatever its rows say" {

@@ -3,9 +3,10 @@ import ./clips { Clips, knows, knows_all, traces_of }
 import ./fingerprints { digest_of }
 import ./ledger { Ledger }
 import ./listing { Listing }
-import ./renames { has_been_in, has_had, stays_in_development, takes_quarantined_bytes }
-import ./split { Places, has_relative, is_bridge, is_leak_free }
+import ./renames { has_been_in, has_had, takes_quarantined_bytes }
+import ./split { Places, has_relative, is_apart_from_test, is_bridge, is_leak_free }
 import ./traces { Trace, are_related, share_frames }
+import ./twins { has_copy, has_followed_copies, is_original, is_twin }
 
 // The ledger says what the listing does, and nothing that it doesn't.
 pub spec fn records_listing(was: Ledger, listing: Listing, now: Ledger) -> Bool {
@@ -62,7 +63,7 @@ pub spec fn mirrors(known: Clips, listed: Clips) -> Bool {
 }
 
 // Each clip was known before or is listed now, and so is each of its traces. Only a development
-// clip whose bytes have moved gains traces that are listed under another name.
+// clip, or a new one, gains traces that are listed for its bytes under another name.
 pub spec fn invents_nothing(was: Ledger, listing: Listing, now: Clips) -> Bool {
   every name, clip in now {
     (was.clips.has(name) or listing.clips.has(name)) and every trace in clip.traces {
@@ -74,21 +75,16 @@ pub spec fn invents_nothing(was: Ledger, listing: Listing, now: Clips) -> Bool {
 }
 
 spec fn is_listed_for_its_bytes(was: Ledger, listing: Listing, seen: Text, trace: Trace) -> Bool {
-  was.places.get(seen) == :development and any name, rows in listing.clips {
-    rows.traces.has(trace)
-      and digest_of(listing.fingerprints, name) is some(digest)
-      and (has_had(was.clips, seen, digest) or has_had(listing.clips, seen, digest))
-      and not stays_in_development(was.clips, was.places, listing, digest)
+  was.places.get(seen) is none | some(:development) and any name, rows in listing.clips {
+    rows.traces.has(trace) and has_bytes_of(was, listing, name, seen)
   }
 }
 
-// The harm to rule out when a file is renamed: a test clip that's related to bytes that developers
-// have had, by what the manifest now says of those bytes.
+// The harm to rule out when a file is renamed, even an empty one: a test clip that's related to
+// rows that a development clip has had.
 pub spec fn follows_development(was: Ledger, listing: Listing, now: Ledger) -> Bool {
-  every name, rows in listing.clips {
-    if has_left_development(was, listing, name) or is_seen(was, rows.traces) {
-      is_apart_from_test(now.clips, now.places, rows.traces)
-    }
+  every _, rows in listing.clips {
+    if is_seen(was, rows.traces) { is_apart_from_test(now.clips, now.places, rows.traces) }
   }
 }
 
@@ -107,13 +103,14 @@ pub spec fn tests_no_twin(listing: Listing, now: Ledger) -> Bool {
 // isn't listed for it if a file has both its bytes and some of its frames.
 pub spec fn gains_only_from_copies(was: Ledger, listing: Listing, now: Clips) -> Bool {
   every seen, clip in now {
-    has_copy(was, listing, seen) or every trace in clip.traces {
+    is_copied(was, listing, seen) or every trace in clip.traces {
       traces_of(was.clips, seen).has(trace) or traces_of(listing.clips, seen).has(trace)
     }
   }
 }
 
-spec fn has_copy(was: Ledger, listing: Listing, seen: Text) -> Bool {
+pub spec fn is_copied(was: Ledger, listing: Listing, seen: Text) -> Bool {
+  opaque
   any name, rows in listing.clips {
     name != seen
       and has_bytes_of(was, listing, name, seen)
@@ -127,31 +124,28 @@ spec fn has_bytes_of(was: Ledger, listing: Listing, name: Text, seen: Text) -> B
     and (has_had(was.clips, seen, digest) or has_had(listing.clips, seen, digest))
 }
 
-// Whether the listed clip has bytes that a development clip had, and that none has kept.
-pub spec fn has_left_development(was: Ledger, listing: Listing, name: Text) -> Bool {
-  digest_of(listing.fingerprints, name) is some(digest)
-    and has_been_in(was.clips, was.places, :development, digest)
-    and not stays_in_development(was.clips, was.places, listing, digest)
-}
-
-pub spec fn is_apart_from_test(clips: Clips, places: Places, traces: [Trace]) -> Bool {
-  every held_out, place in places {
-    place != :test or not are_related(traces, traces_of(clips, held_out))
-  }
-}
-
 // Whether the ledger has one development clip with all of these traces.
 pub spec fn is_seen(ledger: Ledger, traces: [Trace]) -> Bool {
   any name, place in ledger.places { place == :development and knows(ledger.clips, name, traces) }
 }
 
+// An update stops for these files, since a failed recording should cost no test clip, and a real
+// copy has to. Each has a twin in development and a relative in test, and shares no frame with any
+// twin.
+pub spec fn is_in_doubt(listing: Listing, now: Ledger, file: Text) -> Bool {
+  not is_apart_from_test(now.clips, now.places, traces_of(listing.clips, file))
+    and (any seen, _ in now.places { is_twin(now.clips, now.places, listing, file, seen) })
+    and every seen, _ in now.places { not is_original(now.clips, now.places, listing, file, seen) }
+}
+
 // Every clip stays where it was, except a test clip that has turned out to be related to a
 // development clip, or whose file has been replaced by a quarantined one.
-spec fn moves_only_leaks(was: Ledger, listing: Listing, now: Ledger) -> Bool {
+pub spec fn moves_only_leaks(was: Ledger, listing: Listing, now: Ledger) -> Bool {
   every name, place in was.places {
     now.places.get(name)
       == if place == :test
           and (has_relative(now.clips, was.places, name, :development)
+            or is_related_to_original(was, listing, now, name)
             or is_from_quarantine(was, listing, now, name)) {
               :quarantine
             } else {
@@ -160,9 +154,18 @@ spec fn moves_only_leaks(was: Ledger, listing: Listing, now: Ledger) -> Bool {
   }
 }
 
+// A clip that only joins development now costs no test clip, unless it has a copy.
+spec fn is_related_to_original(was: Ledger, listing: Listing, now: Ledger, name: Text) -> Bool {
+  any seen, place in now.places {
+    place == :development
+      and is_copied(was, listing, seen)
+      and are_related(traces_of(now.clips, seen), traces_of(now.clips, name))
+  }
+}
+
 // A new clip is quarantined only if it's directly related to a clip on each side, or is a
 // quarantined one under another name.
-spec fn quarantines_for_cause(was: Ledger, listing: Listing, now: Ledger) -> Bool {
+pub spec fn quarantines_for_cause(was: Ledger, listing: Listing, now: Ledger) -> Bool {
   every name, place in now.places {
     if place == :quarantine and not was.places.has(name) {
       is_bridge(now.clips, now.places, name) or is_from_quarantine(was, listing, now, name)
@@ -205,5 +208,38 @@ pub proof fn quarantine_is_followed(was: Ledger, listing: Listing, now: Ledger) 
         now.places.get(name) != :test
       }
     }
+  }
+}
+
+pub proof fn seen_rows_are_kept_apart(was: Ledger, listing: Listing, now: Ledger) {
+  require is_leak_free(now.clips, now.places)
+  require remembers_development(was, now), knows_all(now.clips, listing.clips)
+  claim tests_nothing_seen(was, listing, now), follows_development(was, listing, now)
+  claim every name, rows in listing.clips {
+    now.places.get(name) != :development or is_apart_from_test(now.clips, now.places, rows.traces)
+  }
+}
+
+pub proof fn only_copies_are_followed(was: Ledger, listing: Listing, merged: Ledger, now: Clips) {
+  require every name, clip in merged.clips {
+    (was.clips.has(name) or listing.clips.has(name)) and every trace in clip.traces {
+      traces_of(was.clips, name).has(trace) or traces_of(listing.clips, name).has(trace)
+    }
+  }
+
+  require every name: Text {
+    if merged.places.get(name) is none | some(:development) {
+      was.places.get(name) == merged.places.get(name)
+    }
+  }
+
+  require has_followed_copies(merged.clips, merged.places, listing, now)
+  claim invents_nothing(was, listing, now), gains_only_from_copies(was, listing, now)
+  claim every seen: Text {
+    if has_copy(merged.clips, listing, seen) { is_copied(was, listing, seen) }
+  }
+
+  prove every seen: Text {
+    if has_copy(merged.clips, listing, seen) { is_copied(was, listing, seen) }
   }
 }

@@ -71,6 +71,13 @@ fn Archive.listing(self) -> Listing {
   Listing(rows, fingerprints)
 }
 
+// The files that would stop an update. These tests take them out of the manifest, as it advises.
+fn doubts_of(ledger: Ledger, listing: Listing) -> List<Text> {
+  var trial = copy ledger
+  trial.update(listing) catch e { return e.twins.keys() }
+  []
+}
+
 fn Archive.update(edit self) {
   for name, (place, file) in @shown {
     if @moved_links.get("{name}") is some(to) and (to == :development or place == :test) {
@@ -79,6 +86,10 @@ fn Archive.update(edit self) {
   }
 
   @ledger = @ledger.observing(replace(edit @moved_links, Map()))
+  while doubts_of(@ledger, @listing()) is [file, ..] {
+    @files.retain((name, _) => "{name}" != file)
+  }
+
   @ledger.update(@listing())
 
   before = replace(edit @shown, Map())
@@ -174,6 +185,11 @@ test "while no row changes, no renaming or absence moves a good recording" (
     bytes = if arrival.has_failed { failed_bytes } else { index + 1 }
     files.push(("{index}", File { bytes, row: arrival.row }))
     ledger.goals.test = if arrival.favors_test { 100 } else { 0 }
+    while doubts_of(ledger, listing_of(files)) is [doubtful, ..] {
+      expect files.any(((name, file)) => name == doubtful and file.bytes == failed_bytes)
+      files.retain(((name, _)) => name != doubtful)
+    }
+
     ledger.update(listing_of(files))
   }
 

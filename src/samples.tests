@@ -4,6 +4,7 @@ import ./clips { Clip, Clips, Condition }
 import ./fingerprints { Fingerprint, Fingerprints }
 import ./listing { Listing }
 import ./spans { Span }
+import ./traces { Trace }
 
 // There are few of each thing, so that clips often share one.
 pub type Few = Int where 0 <= it <= 5
@@ -69,22 +70,26 @@ pub fn clips_of(samples: [Sample]) -> Clips {
 // Makes a clip of each word. Two are related if their names have a letter in common.
 pub fn lettered(names: Str) -> Clips {
   var clips = Clips()
-  for name in names.words() {
-    clips[name] = Clip { traces: name.char_list().map(letter => :drive("{letter}")) }
-  }
-
+  for name in names.words() { clips[name] = Clip { traces: letters_of(name) } }
   clips
 }
 
-// The same for words such as "ab=x", which is the clip "ab" in a file that holds "x". A file with
-// no "=" holds its own name.
+fn letters_of(name: Str) -> List<Trace> { name.char_list().map(letter => :drive("{letter}")) }
+
+// The same for words such as "ab=x", which is the clip "ab" in a file that holds "x", and is listed
+// with frames of "x". A file with no "=" holds its own name, and "ab~x" has frames of its own.
 pub fn lettered_files(files: Str) -> Listing {
-  var names = "", fingerprints = Fingerprints()
-  for file in files.words() {
-    (name, bytes) = file.cut('=')
-    names.add("{name} ")
+  var rows = Clips(), fingerprints = Fingerprints()
+  for position, file in files.words().list() {
+    (name, bytes) = file.cut(if file.has('~') { '~' } else { '=' })
+    source = if file.has('~') { name } else { bytes else name }
+    var traces = letters_of(name)
+
+    // No two start at the same frame, so none is given another's rows by the listing itself.
+    traces.push(:frames(source, Span { first: position, last: 99 }))
+    rows[name] = Clip { traces }
     fingerprints[name] = Fingerprint { stamp: "", sha256: bytes else name }
   }
 
-  Listing(lettered(names), fingerprints)
+  Listing(rows, fingerprints)
 }

@@ -23,6 +23,12 @@ pub spec fn has_relative(clips: Clips, places: Places, name: Str, place: Place) 
   }
 }
 
+pub spec fn is_apart_from_test(clips: Clips, places: Places, traces: [Trace]) -> Bool {
+  every held_out, place in places {
+    place != :test or not are_related(traces, traces_of(clips, held_out))
+  }
+}
+
 // Every clip stays where it was, except a test clip that has turned out to be related to a
 // development clip.
 pub spec fn keeps_places(clips: Clips, before: Places, after: Places) -> Bool {

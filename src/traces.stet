@@ -92,7 +92,7 @@ pub fn new_traces(known: [Trace], traces: [Trace]) -> List<Trace> {
 }
 
 // The traces of many clips, kept so that a clip can be compared with all of them at once.
-pub type Footprint { exact: Set<Trace>, frames: Map<Text, SpanSet> }
+pub type Footprint { exact: Set<Trace>, pub readonly frames: Map<Text, SpanSet> }
 
 pub fn Footprint.new() -> Footprint {
   claim every trace: Trace { not result.meets(trace) }

@@ -56,9 +56,13 @@ cp rec/early/1.mp4 rec/later/1.mp4
 touch -r old-time rec/later/1.mp4
 expect_exit 1 "$PROGRAM" check sets rec
 expect_text out 'recording changed or gone: later/1.mp4'
+expect_exit 2 "$PROGRAM" update sets rec
+expect_text err 'later/1.mp4 has a relative in test, and the bytes of development/early/1.mp4'
+echo later/1.mp4,later,early/1.mp4,50,99,pine,2027-01-04,no,no,no >> rec/clips.csv
 expect_exit 0 "$PROGRAM" update sets rec
 [ ! -e sets/test/later ]
 [ -L sets/quarantine/later/1.mp4 ]
+[ -L 'sets/quarantine/late/café 1.mp4' ]
 
 # The recordings move, and the links follow them.
 mv rec moved
