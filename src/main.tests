@@ -478,6 +478,35 @@ test "a test clip that someone moved to development never goes back" with scenar
   })
 }
 
+// `found` has each copy and its clip.
+fn copied(found: [(Str, Str)]) -> CommandResult {
+  lines = found.map(((name, clip)) => {
+    "holdout: \"{name}\" is a copy of {clip}, which counts as a development clip\n"
+  })
+
+  CommandResult { exit_code: 2, stderr: lines.join("") + in_the_way(found[0].0).stderr }
+}
+
+test "a test clip that someone copied to development never goes back" with scenarios {
+  with_sets(() => {
+    record("a b bc")
+    _ = succeed("update sets rec")
+    main_host().run_function(() => io.save("sets/development/look", "video of b"))
+    expect run_command("update sets rec") == copied([("development/look", "b")])
+    expect succeed("why sets b").starts_with("b: development\n")
+    expect succeed("why sets bc") == "bc: quarantine\n  related to development/b: b on 2027-01-04\n"
+
+    main_host().run_function(() => {
+      expect io.list_names("sets/development") == ["a", "look"]
+      expect io.list_names("sets/test") == ["b", "bc"]
+      io.remove("sets/development/look")
+    })
+
+    _ = succeed("update sets rec")
+    expect tree_contents() == ["a b", "", "bc"]
+  })
+}
+
 test "the links follow recordings that move up out of their folder" with scenarios {
   with_sets(() => {
     main_host().run_function(() => {
