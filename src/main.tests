@@ -507,6 +507,119 @@ test "a test clip that someone copied to development never goes back" with scena
   })
 }
 
+fn remove_files_named(name: Str) {
+  main_host().run_function(() => {
+    sets = io.Folder.open_to_edit("sets")
+    for entry in sets.walk("", _ => true) {
+      if entry.stat.kind == :file and entry.name.ends_with("/{name}") { sets.remove(entry.name) }
+    }
+  })
+}
+
+// What has happened to a clip by the time that its copy is found.
+type Past = nothing | unlisted | quarantined | recorded_again | renamed | overwritten | just_listed
+
+test "whatever a clip's past, and wherever in development its copy is, the copy counts as a move"
+    with scenarios {
+  with_sets(() => {
+    past = each(Past.all)
+    record(if past == :just_listed { "a b bc" } else { "a b bc c" })
+    _ = succeed("update sets rec")
+    match past {
+      :nothing => {}
+      :unlisted => record("a b bc")
+      :quarantined => main_host().run_function(() => io.rename("sets/test/c", "sets/quarantine/c"))
+      :recorded_again => write_file("rec/c", "another take")
+      :renamed => {
+        rename_recording("c", "cc")
+        record("a b bc cc")
+      }
+      :overwritten | :just_listed => {}
+    }
+
+    _ = succeed("update sets rec")
+    bytes = if past == :overwritten { "another take" } else { "video of c" }
+    if past == :overwritten { write_file("rec/c", bytes) }
+    if past == :just_listed { record("a b bc c") }
+
+    sets: Path = "sets"
+    generation = main_host().run_function(() => io.real_path("sets/.current"))
+    unused = if generation.ends_with("a") { ".trees-b" } else { ".trees-a" }
+    (folder, name) = each(
+      ("development", "c"),
+      ("development", "a"),
+      ("development/x/y", ".look"),
+      ("{unused}/development", "look"),
+    )
+
+    is_real_folder = each(false, true)
+    main_host().run_function(() => {
+      path = sets.inside(folder) else panic("it's below the sets")
+      if is_real_folder { io.remove("sets/development") }
+      io.make_folders(path)
+      io.remove("{path}/{name}")
+      io.save("{path}/{name}", bytes)
+      io.save("{path}/notes", "labels")
+    })
+
+    outcome = run_command("update sets rec")
+    expect outcome.exit_code == 2
+    expect outcome.stderr.contains("\"{folder}/{name}\" is a copy of c,")
+    expect succeed("why sets c").lines()[0].ends_with(": development")
+    expect succeed("why sets bc").starts_with("bc: quarantine\n")
+
+    remove_files_named(name)
+    remove_files_named("notes")
+    if is_real_folder {
+      main_host().run_function(() => io.remove_tree("sets/development"))
+    }
+
+    record("a b bc c cx")
+    _ = succeed("update sets rec")
+    expect tree_contents() == ["a c cx", "b", "bc"]
+  })
+}
+
+test "a file that isn't a test clip's copy in development, or is found by a dry run, moves nothing"
+    with scenarios {
+  with_sets(() => {
+    for name in ["ax", "y"] { write_file("rec/{name}", "") }
+    record("a ax b y z")
+    _ = succeed("update sets rec")
+
+    // Now "z" is a failed recording in quarantine, and "ax" is one in development.
+    for name in ["ax", "z"] { write_file("rec/{name}", "header only") }
+    _ = succeed("update sets rec")
+    before = read_file("sets/ledger.json")
+
+    (tree, bytes, option) = each(
+      ("development", "", ""),
+      ("development", "video of b, cut", ""),
+      ("development", "header only", ""),
+      ("quarantine", "video of b", ""),
+      ("test", "video of b", ""),
+      ("development", "video of b", "--dry-run"),
+    )
+
+    main_host().run_function(() => io.save("sets/{tree}/look", bytes))
+    outcome = run_command("update sets rec --test 5 {option}")
+    expect outcome.exit_code == 2 and outcome.stderr.contains("/look")
+    expect read_file("sets/ledger.json") == before
+  })
+}
+
+test "whatever fails, an update doesn't say to take a copy out until it has recorded it"
+    with scenarios {
+  with_sets(() => {
+    main_host().run_function(() => io.save("sets/development/look", "video of b"))
+    outcome = simulate(() => run_command("update sets rec"))
+    main_host().power_loss()
+
+    if outcome.stderr.contains("move it out") { expect succeed("why sets b") == "b: development\n" }
+    expect run_command("update sets rec") == copied([("development/look", "b")])
+  })
+}
+
 test "the links follow recordings that move up out of their folder" with scenarios {
   with_sets(() => {
     main_host().run_function(() => {
@@ -707,7 +820,12 @@ test "a moved link still counts once .current has been deleted" with scenarios {
   })
 }
 
-type HandEdit = give_to_development | give_to_quarantine | save_file | make_link
+type HandEdit =
+  | give_to_development
+  | give_to_quarantine
+  | copy_to_development
+  | save_file
+  | make_link
 
 // Returns false if it's too late, because `top` has been deleted.
 fn HandEdit.make(self, top: Path) -> Bool {
@@ -715,6 +833,7 @@ fn HandEdit.make(self, top: Path) -> Bool {
     match self {
       :give_to_development => io.rename("{top}/test/b", "{top}/development/b")
       :give_to_quarantine => io.rename("{top}/test/b", "{top}/quarantine/b")
+      :copy_to_development => io.save_new("{top}/development/mine", "video of b")
       :save_file => io.save_new("{top}/mine", "labels")
       :make_link => file_details.make_symlink("/here/sets/ledger.json", "{top}/development/mine")
     } catch io.Error { reason: :missing, .. } {
@@ -737,7 +856,7 @@ test "whenever someone edits the trees, no update loses the edit" with scenarios
     // A shell that went into the trees before the update stays in the old ones.
     is_in_old_trees = each(false, true)
     top: Path = if is_in_old_trees { "sets/.trees-b" } else { "sets/.current" }
-    (_, is_made) = sim.pause_at_file_operation(
+    (interrupted, is_made) = sim.pause_at_file_operation(
       operation,
       1m,
       () => run_command("update sets rec"),
@@ -751,9 +870,16 @@ test "whenever someone edits the trees, no update loses the edit" with scenarios
     if operation == last_operation { expect is_made is none }  // So no operation was left out.
     if is_made != true { return }
 
+    // A copy is taken out as soon as an update says so.
+    is_told = interrupted.stderr.contains("move it out")
+    if hand_edit == :copy_to_development {
+      if not is_told { expect run_command("update sets rec").exit_code == 2 }
+      remove_files_named("mine")
+    }
+
     outcome = run_command("update sets rec")
     match hand_edit {
-      :give_to_development => expect tree_contents() == ["a b", "c", ""]
+      :give_to_development | :copy_to_development => expect tree_contents() == ["a b", "c", ""]
       :give_to_quarantine => expect tree_contents() == ["a", "c", "b"]
       :save_file | :make_link => {
         expect outcome.exit_code == 2 and outcome.stderr.contains("mine")
