@@ -4,9 +4,6 @@
 - **Is a clip that only joins development in this update a twin?** Here it is. So of two new files
   with the same bytes, the second may stop the update, or withdraw its test relatives if their frames
   overlap. If they start at the same frame, they're one clip, and both are quarantined instead.
-- **Has a test clip been in development if someone copied it there,** as `cp` does with a link? Here
-  the copy only stops the update, and once it's taken out, the clip stays in test. Otherwise, stray
-  files could be hashed, and the clip moved to development.
 - **What's punctuation in a street's name?** Here it's what Unicode calls so, and the four marks
   `` ` ´ ʻ ʼ ``, which people type as apostrophes. Other symbols, such as `+` and `°`, still count.
 
@@ -22,6 +19,7 @@
 8. Renaming or copying a quarantined recording never gets it into the test tree.
 9. `check` never passes while the manifest relates clips on opposite sides.
 10. No update succeeds with a test clip related to a listed file that has a development clip's bytes.
+11. Once an update has recorded a clip's copy in development, that clip is never assigned to test.
 
 ## Other rules
 - A clip's drive, frames, street and conditions are taken on trust from clips.csv. No video is decoded.
@@ -73,6 +71,14 @@
 - Anything in a tree but folders and links to clips stops the update, and is left where it is. A
   link at a clip's path that leads to the same path in another folder passes for that clip's link
   from before a move, and is replaced.
+- A non-empty regular file in development, under any name, counts as moving there the link of each
+  clip that has had its bytes, unless a development clip has had them too.
+  - The update names the copy and its clips, and stops. First it records the move and withdraws the
+    test relatives, and takes nothing else from the manifest or the options. The trees follow at the
+    next update. A dry run records nothing, and says so.
+  - That covers a clip that has only just been listed or given those bytes, and a copy in replaced
+    trees, or in a real folder that has taken the place of sets/development.
+  - A bad manifest, or a file there that can't be read, stops the update before any copy is found.
 - An update that changes anything replaces the trees' real folders, so reach them through SETS's own
   names. Trees that are already right are left alone.
 - The program doesn't keep developers out of the test tree or the recordings. It does carry each

@@ -70,8 +70,10 @@ the same share in both. A proportion is missed if it's more than `--tolerance` p
 The exit code is 0 for success, even with missed proportions, 1 if `check` found differences, and 2
 for an error. After an error or a crash, run `update` again.
 
-Anything in a tree but folders and links to clips stops an update until you take it out. If it was a
-copy of a test clip in development, move that clip's link to development too, or it stays in test.
+Anything in a tree but folders and links to clips stops an update until you take it out. If it's in
+development and is a copy of a clip, the update first records that clip as a development clip, and
+withdraws its test relatives. That only works for whole, unchanged copies that an update finds, so
+leave a copy where it is until an update has named it. `check` and a dry run record nothing.
 
 **Back up sets/ledger.json.** It's the record of everything that developers have been given.
 
@@ -99,6 +101,10 @@ rows, the files' digests and the links, as those were read. The rules are in src
 - No two related clips are on opposite sides.
 - No clip is taken off the development side, and its drives, frames and streets are never forgotten.
   So neither it nor a relative can be assigned to test later.
+
+When an update stops for a copy in development, each clip that has had the copy's bytes moves there,
+unless a development clip has had them. The test clips that the ledger then relates to development go
+to quarantine, and no other clip moves. These are proved of every other ledger that it saves:
 - No test clip is related to the rows of a listed file that has a development clip's bytes. If the
   file has any of that clip's frames too, its test relatives are withdrawn. Otherwise the rule is
   checked on every update, which stops for just the files that would break it.
@@ -132,6 +138,8 @@ The proofs cover runs that don't panic. These are only tested:
 - Reading the manifest, the ledger and the trees, and hashing the files. So is telling which names
   are the same street, which clip a link leads to, and whether two files with the same bytes start at
   the same frame.
+- Finding the files in development that may be copies, and taking in their relatives' latest rows.
+- The words of an update that stops. Which files it stops for is proved.
 - Which clips `check` names, and that it passes when nothing has changed.
 - That a clip stays on its side when it's renamed. The proofs only keep it from leaking.
 - Laying the report's rows out as text, its rounded percentages and its last line.

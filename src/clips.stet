@@ -12,6 +12,12 @@ pub data Clip {
 
 pub type Clips = Map<Text, Clip>
 
+// For a clip that has to be there.
+pub fn traces_in(clips: Clips, name: Str) -> [Trace] {
+  clip = clips.get(name) else panic("only known clips are asked for")
+  clip.traces
+}
+
 pub spec fn traces_of(clips: Clips, name: Str) -> [Trace] {
   if clips.get(name) is some(clip) { clip.traces } else { [] }
 }

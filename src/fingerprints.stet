@@ -2,6 +2,7 @@
 import codec
 import cores
 import file_details
+import io
 import sha256
 import unix { Metadata }
 
@@ -23,7 +24,7 @@ pub fn refresh(recordings: Path, clips: [Text], known: Fingerprints) -> Fingerpr
       return (copy clip, copy earlier)
     }
 
-    (copy clip, read(path_of(recordings, clip)))
+    (copy clip, read(file_details.open_regular_file(path_of(recordings, clip))))
   }))
 }
 
@@ -32,8 +33,7 @@ pub fn Fingerprint.is_current(self, recordings: Path, clip: Str) -> Bool {
     and stamp_of(now) == @stamp
 }
 
-fn read(path: Path) -> Fingerprint {
-  file = file_details.open_regular_file(path)
+pub fn read(file: io.File) -> Fingerprint {
   file.fail_if_changed(() => {
     metadata = file_details.metadata_of(file)
     var hash = sha256.Sha256.new()

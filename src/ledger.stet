@@ -1,17 +1,18 @@
 // The memory of every run so far. The trees and the report are made from this alone.
 import json { Json }
 import ./assignment
-import ./clips { Clip, Clips, knows_all, traces_of }
+import ./clips { Clip, Clips, knows_all, traces_in, traces_of }
 import ./fingerprints { Fingerprints }
 import ./goals { Goals }
 import ./listing { Listing }
 import ./renames
 import ./rules {
-  is_from_quarantine, is_in_doubt, mirrors, places_fairly, protects_test_tree, records_listing,
-  remembers_development,
+  is_from_quarantine, is_in_doubt, mirrors, places_fairly, protects_test_tree, records_copies,
+  records_listing, remembers_development,
 }
 import ./split { Place, Places, is_apart_from_test, is_leak_free, quarantines_only_bridges }
-import ./traces { are_related, new_traces }
+import ./strays { is_moved }
+import ./traces { Footprint, Trace, are_related, new_traces }
 import ./twins { Twins, has_copy, has_followed_copies, is_original }
 
 pub data Ledger { goals: Goals, clips: Clips, places: Places, fingerprints: Fingerprints = Map() }
@@ -57,6 +58,56 @@ pub fn Ledger.observing(take self, found: Places) -> Ledger {
 // Of two places, believe the one where developers are likelier to have seen the clip.
 pub fn overrules(found: Place, recorded: Place?) -> Bool {
   found == :development or recorded is none or recorded == :test
+}
+
+// Moves the clips whose bytes have been found in development there, and withdraws their test
+// relatives. Nothing else is taken from the listing. Returns false if no clip had to move.
+pub fn Ledger.record_copies(edit self, listing: Listing, digests: Set<Text>) -> Bool {
+  claim if result {
+    is_leak_free(@clips, @places) and records_copies(old self, listing, digests, self)
+  }
+
+  claim result == any name: Text { is_moved(old @clips, old @places, listing, digests, name) }
+  claim remembers_development(old self, self)
+
+  moved = strays.moved_clips(@clips, @places, listing, digests)
+  if moved.is_empty() { return false }
+  put(edit @places, moved, :development)
+  @take_in(listing, moved)
+
+  // A relative may only be one by its latest rows.
+  var seen = Footprint()
+  for name in moved { seen.add(traces_in(@clips, name)) }
+  @take_in(listing, listing.clips.keys().filter(name => {
+    @places.get(name) == :test
+      and listing.clips.get(name) is some(rows)
+      and seen.touches(rows.traces)
+  }))
+
+  put(edit @places, split.leaks(@clips, @places), :quarantine)
+  true
+}
+
+// Takes in what the listing says of just these clips.
+fn Ledger.take_in(edit self, listing: Listing, names: [Text]) {
+  claim identical(self, Ledger { ..old self, clips: @clips, fingerprints: @fingerprints })
+  claim every name: Text {
+    every trace: Trace {
+      traces_of(@clips, name).has(trace)
+        == (traces_of(old @clips, name).has(trace)
+          or (names.has(name) and traces_of(listing.clips, name).has(trace)))
+    }
+  }
+
+  for name in names {
+    rows = listing.clips.get(name) else continue
+    edit clip = @clips.get_or_insert(name, Clip {})
+    clip.is_listed = true
+    clip.conditions = rows.conditions
+    clip.traces.append(new_traces(clip.traces, rows.traces))
+    @fingerprints[name] =
+      listing.fingerprints.get(name) else panic("every listed file has been read")
+  }
 }
 
 // Files that may be either failed recordings or real copies of development clips.

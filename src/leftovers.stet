@@ -3,15 +3,18 @@
 // the links there count like any others, and none is deleted until the ledger has taken it in.
 import io
 import ./ledger { Ledger, overrules }
+
 import ./split { Places }
 import ./survey { Survey }
 import ./trees
 
-pub fn places(sets: io.Folder, root: Str, is_clip: fn(Str) -> Bool) -> Places {
-  Survey.of_unused(sets).places(root, is_clip)
+// Claims tell this call from the one for the current trees by its name.
+pub fn places(left: Survey, root: Str, is_clip: fn(Str) -> Bool) -> Places {
+  left.places(root, is_clip)
 }
 
-// Returns false, and deletes nothing, if the ledger has yet to take in one of their links.
+// Returns false, and deletes nothing, if the ledger has yet to take in one of their links, or
+// they hold something else, which may be a clip's copy.
 pub fn remove(sets: io.Folder, ledger: Ledger, root: Str) -> Bool {
   claim before trees.remove_unused(_, names) {
     last Survey.of_unused returned surveyed
@@ -26,6 +29,7 @@ pub fn remove(sets: io.Folder, ledger: Ledger, root: Str) -> Bool {
   }
 
   found = Survey.of_unused(sets)
+  if not found.foreign.is_empty() { return false }
   for clip, place in found.places(root, name => ledger.clips.has(name)) {
     recorded = ledger.places.get(clip)
     if recorded != place and overrules(place, recorded) { return false }

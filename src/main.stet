@@ -10,13 +10,17 @@ import ./explanation { explain }
 import ./goals { Goals }
 import ./ledger { InDoubt, Ledger }
 import ./leftovers
+import ./listing { Listing }
 import ./manifest
 import ./options { Command, UpdateOptions }
 import ./recordings { list_clips, read_manifest }
 import ./report
-import ./rules { places_fairly, protects_test_tree, records_listing, remembers_development }
+import ./rules {
+  places_fairly, protects_test_tree, records_copies, records_listing, remembers_development,
+}
 import ./split { is_leak_free }
 import ./store
+import ./strays { Stray, digests_of }
 import ./survey { Survey }
 import ./trees
 
@@ -83,19 +87,24 @@ fn update(path: Path, recordings: Path, options: UpdateOptions) {
     last store.load returned was and remembers_development(was, now)
   }
 
-  // What's saved is what was loaded, after the links that were found and then the listing.
+  // What's saved is what was loaded, after the links that were found and then the listing. An
+  // update that stops for the files in development saves just their clips' moves.
   claim before store.save(_, now) {
     last store.load returned loaded
-      and last leftovers.places returned left
-      and last Survey.of returned surveyed
-      and last Survey.places(asked, _, _) returned linked
-      and identical(asked, surveyed)
       and last list_clips returned listed
-      and records_listing(loaded.observing(left).observing(linked), listed, now)
-      and protects_test_tree(loaded.observing(left).observing(linked), listed, now)
-      and places_fairly(loaded.observing(left).observing(linked), listed, now)
-      and now.goals == options.applied_to(loaded.goals)
+      and last Survey.of returned surveyed
+      and last Survey.of_unused returned unused
+      and ((last strays.read(_, files) returned found
+          and files == unused.strays + surveyed.strays
+          and records_copies(loaded, listed, digests_of(found), now))
+        or (last Survey.places(asked, _, _) returned linked
+          and identical(asked, surveyed)
+          and last leftovers.places(asked_first, _, _) returned left
+          and identical(asked_first, unused)
+          and is_update(loaded.observing(left).observing(linked), options, listed, now)))
   }
+
+  claim if succeeds { strays.read never called }
 
   claim if succeeds and not options.dry_run {
     last store.save(_, saved) returned _ and io.printed() == report.text(saved).bytes
@@ -123,14 +132,28 @@ fn update(path: Path, recordings: Path, options: UpdateOptions) {
   }
 }
 
-// Returns none if someone has moved a link meanwhile, so that it has to be done again.
+spec fn is_update(observed: Ledger, options: UpdateOptions, listing: Listing, now: Ledger) -> Bool {
+  was = Ledger { ..observed, goals: options.applied_to(observed.goals) }
+  records_listing(was, listing, now)
+    and protects_test_tree(was, listing, now)
+    and places_fairly(was, listing, now)
+    and now.goals == was.goals
+}
+
+// Returns none if someone has edited the trees meanwhile, so that it has to be done again.
 fn try_update(sets: io.Folder, recordings: Path, options: UpdateOptions) -> Ledger? {
   var ledger = store.load(sets)
   listing = list_clips(recordings, ledger.fingerprints)
   root = io.real_path(recordings)
-  old_links =
-    leftovers.places(sets, root, name => listing.clips.has(name) or ledger.clips.has(name))
+  left = Survey.of_unused(sets)
   found = Survey.of(sets)
+  if (left.foreign + found.foreign).first() is some(name) {
+    record_copies(sets, ledger, listing, left.strays + found.strays, options.dry_run)
+    fail trees.in_the_way(name)
+  }
+
+  old_links =
+    leftovers.places(left, root, name => listing.clips.has(name) or ledger.clips.has(name))
   links = found.places(root, name => listing.clips.has(name) or ledger.clips.has(name))
   ledger = ledger.observing(old_links).observing(links)
   ledger.goals = options.applied_to(ledger.goals)
@@ -143,6 +166,41 @@ fn try_update(sets: io.Folder, recordings: Path, options: UpdateOptions) -> Ledg
   if found.differences(ledger, root).is_empty() { return ledger }
   trees.publish(sets, ledger, root)
   if leftovers.remove(sets, ledger, root) { ledger } else { none }
+}
+
+// A clip's copy in development counts as a move. That's saved before anyone is told to take it out.
+fn record_copies(
+  sets: io.Folder,
+  take loaded: Ledger,
+  listing: Listing,
+  files: [Stray],
+  is_dry_run: Bool,
+) {
+  claim if succeeds {
+    last strays.read returned found
+      and (store.save returned _ or every name: Text {
+        not strays.is_moved(loaded.clips, loaded.places, listing, digests_of(found), name)
+      })
+  }
+
+  found = strays.read(sets, files)
+  digests = digests_of(found)
+  var ledger = loaded
+  has_moved = ledger.record_copies(listing, digests)
+  if has_moved and not is_dry_run { store.save(sets, ledger) }
+
+  holders = strays.holders_of(ledger.clips, listing, digests)
+  for (name, digest) in found {
+    for clip in holders.get(digest) else continue {
+      if ledger.places.get(clip) != :development { continue }
+      line: LogLine = "{name} is a copy of {clip}, which counts as a development clip"
+      Log.line("holdout: {line}")
+    }
+  }
+
+  if has_moved and is_dry_run {
+    fail error.other("a dry run records nothing: run a real update before you take a copy out")
+  }
 }
 
 // Names each file, and returns the error to stop with.

@@ -580,6 +580,32 @@ test "whatever a clip's past, and wherever in development its copy is, the copy 
   })
 }
 
+test "a copy withdraws relatives by their latest rows, but no other row or goal is taken in"
+    with scenarios {
+  with_sets(() => {
+    record("a b c d")
+    _ = succeed("update sets rec")
+
+    // The new clip "az" would stop the update by itself.
+    write_file("rec/az", "video of a")
+    record("a b c d az")
+    edit_file("rec/clips.csv", "9,c,", "9,b,")
+    edit_file("rec/clips.csv", "9,z,", "9,d,")
+    main_host().run_function(() => io.save("sets/development/look", "video of b"))
+
+    preview = run_command("update sets rec --dry-run")
+    expect preview.stderr.contains("copy of b,") and preview.stderr.contains("records nothing")
+    expect run_command("update sets rec --test 0") == copied([("development/look", "b")])
+    expect succeed("why sets c") == "c: quarantine\n  related to development/b: b on 2027-01-04\n"
+    expect run_command("why sets az").exit_code == 2
+
+    remove_files_named("look")
+    record("a b c d e")
+    _ = succeed("update sets rec")
+    expect tree_contents() == ["a b", "d e", "c"]
+  })
+}
+
 test "a file that isn't a test clip's copy in development, or is found by a dry run, moves nothing"
     with scenarios {
   with_sets(() => {

@@ -5,6 +5,7 @@ import ./ledger { Ledger }
 import ./listing { Listing }
 import ./renames { has_been_in, has_had, takes_quarantined_bytes }
 import ./split { Places, has_relative, is_apart_from_test, is_bridge, is_leak_free }
+import ./strays { is_moved }
 import ./traces { Trace, are_related, share_frames }
 import ./twins { has_copy, has_followed_copies, is_original, is_twin }
 
@@ -33,6 +34,26 @@ pub spec fn places_fairly(was: Ledger, listing: Listing, now: Ledger) -> Bool {
     and quarantines_for_cause(was, listing, now)
     and gains_only_from_copies(was, listing, now.clips)
     and every name, _ in listing.clips { now.places.has(name) }
+}
+
+// Once files with these digests have been found in development, just their clips have moved there,
+// and just the test clips that are related to development have left. No row is invented.
+pub spec fn records_copies(was: Ledger, listing: Listing, digests: Set<Text>, now: Ledger) -> Bool {
+  opaque
+  now.goals == was.goals and every name: Text {
+    now.places.get(name)
+        == (if is_moved(was.clips, was.places, listing, digests, name) {
+          :development
+        } else if was.places.get(name) == :test
+            and has_relative(now.clips, now.places, name, :development) {
+              :quarantine
+            } else {
+              was.places.get(name)
+            })
+      and every trace in traces_of(now.clips, name) {
+        traces_of(was.clips, name).has(trace) or traces_of(listing.clips, name).has(trace)
+      }
+  }
 }
 
 // The harm to rule out: a test clip that developers had worked with, or a relative of one, by what

@@ -3,6 +3,7 @@ import io
 import ./ledger { Ledger, overrules }
 import ./report
 import ./split { Place, Places }
+import ./strays { Stray }
 import ./trees
 
 // `prefix` leads from the folder of sets to the link's tree, and is empty for the current trees.
@@ -15,6 +16,7 @@ pub data Survey {
   report: Text? = none,
   missing_entrances: List<Text> = [],
   foreign: List<Text> = [],  // Whatever else has been put among the trees.
+  strays: List<Stray> = [],  // The regular files in development.
 }
 
 pub fn Survey.of(sets: io.Folder) -> Survey {
@@ -27,22 +29,35 @@ pub fn Survey.of(sets: io.Folder) -> Survey {
     }
   }
 
-  if trees.open_current(sets) is some(generation) { found.add(generation, trees.current) }
+  // A real folder that has taken the tree's place is still where developers look.
+  if sets.stat("development")?.kind == :folder {
+    for entry in sets.subfolder("development").walk("", _ => true) {
+      name = "development/{entry.name}"
+      if entry.stat.kind == :file { found.strays.push(Stray { name, path: name }) }
+    }
+  }
+
+  if trees.generation_in_use(sets) is some(folder) and sets.exists(folder) {
+    found.add(sets, folder, trees.current)
+  }
+
   found
 }
 
 // What's in the generations that aren't in use.
 pub fn Survey.of_unused(sets: io.Folder) -> Survey {
   var found = Survey {}
-  for name in trees.unused(sets) { found.add(sets.subfolder(name), name) }
+  for name in trees.unused(sets) { found.add(sets, name, name) }
   found
 }
 
-fn Survey.add(edit self, generation: io.Folder, name: Str) {
+// Adds the generation in `folder`, which messages call `name`.
+fn Survey.add(edit self, sets: io.Folder, folder: Str, name: Str) {
+  generation = sets.subfolder(folder)
   prefix = if name == trees.current { "" } else { "{name}/" }
   for entry in generation.list() {
     if entry.stat.kind == :folder and Place.from_name(entry.name) is some(place) {
-      @add_tree(generation.subfolder(entry.name), prefix, place)
+      @add_tree(generation.subfolder(entry.name), folder, prefix, place)
     } else if entry.stat.kind == :file and entry.name == trees.report_name {
       @report = generation.read(entry.name).utf8_lossy()
     } else {
@@ -51,13 +66,19 @@ fn Survey.add(edit self, generation: io.Folder, name: Str) {
   }
 }
 
-fn Survey.add_tree(edit self, tree: io.Folder, prefix: Str, place: Place) {
+fn Survey.add_tree(edit self, tree: io.Folder, folder: Str, prefix: Str, place: Place) {
   for entry in tree.walk("", _ => true) {
     path = entry.name
     match entry.stat.kind {
       :folder => {}
       :link => @links.push(Link { prefix, place, path, target: trees.read_link(tree, path) })
-      else => @foreign.push("{prefix}{place.name}/{path}")
+      else => {
+        name = "{prefix}{place.name}/{path}"
+        @foreign.push(name)
+        if entry.stat.kind == :file and place == :development {
+          @strays.push(Stray { name, path: "{folder}/{place.name}/{path}" })
+        }
+      }
     }
   }
 }

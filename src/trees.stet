@@ -93,12 +93,12 @@ fn new_tree(sets: io.Folder, generation: io.Folder, place: Place) -> io.Folder {
 }
 
 // Returns none if there are no trees yet, or they have been deleted.
-pub fn open_current(sets: io.Folder) -> io.Folder? {
+fn open_current(sets: io.Folder) -> io.Folder? {
   name = try generation_in_use(sets)
   if sets.exists(name) { sets.subfolder(name) } else { none }
 }
 
-fn generation_in_use(sets: io.Folder) -> Text? {
+pub fn generation_in_use(sets: io.Folder) -> Text? {
   if sets.exists(current) { read_link(sets, current) } else { none }
 }
 

@@ -1,7 +1,7 @@
 // Judges the listed files outside development whose bytes a development clip, their twin, has had.
 // The bytes alone can't tell a renamed or copied clip from a failed recording, so the frames
 // decide.
-import ./clips { Clips, changes_only_traces, knows, knows_all, traces_of }
+import ./clips { Clips, changes_only_traces, knows, knows_all, traces_in, traces_of }
 import ./cuts { Cuts }
 import ./fingerprints { digest_of }
 import ./listing { Listing }
@@ -155,15 +155,10 @@ fn with_new_rows(known: Clips, take twins: Twins, listing: Listing) -> Twins {
 
   var kept = twins
   kept.retain((file, seen) => {
-    not new_traces(listed_traces(known, seen), listed_traces(listing.clips, file)).is_empty()
+    not new_traces(traces_in(known, seen), traces_in(listing.clips, file)).is_empty()
   })
 
   kept
-}
-
-fn listed_traces(clips: Clips, name: Str) -> [Trace] {
-  clip = clips.get(name) else panic("a twin is a known clip, and its file is listed")
-  clip.traces
 }
 
 // The files that have a twin, and whose rows are related to a test clip.
@@ -180,7 +175,7 @@ pub fn near_test(known: Clips, places: Places, listing: Listing) -> Twins {
   var twins = find_twins(known, places, listing)
   if twins.is_empty() { return twins }
   test = footprint_of(known, places, :test)
-  twins.retain((file, _) => test.touches(listed_traces(listing.clips, file)))
+  twins.retain((file, _) => test.touches(traces_in(listing.clips, file)))
   twins
 }
 
