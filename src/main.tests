@@ -930,3 +930,70 @@ test "why names the clips that a quarantined one would connect" with scenarios {
     expect run_command("why sets z") == refusal("there's no clip called z")
   })
 }
+
+const four_drives = """
+  a1.mp4,a,log-a,0,99,O'Neil St
+  a2.mp4,a,log-a,100,199,Elm Street
+  a3.mp4,a,log-a,200,299,Elm Street
+  a4.mp4,a,log-a,300,399,Elm Street
+  a5.mp4,a,log-a,400,499,Elm Street
+  a6.mp4,a,log-a,500,599,Elm Street
+  b1.mp4,b,log-b,0,99,Oak Road
+  c1.mp4,c,log-c,0,99,Pine Hill
+  d1.mp4,d,log-d,0,99,Mill Lane
+  d2.mp4,d,log-d,100,199,Quay Side
+  """
+
+fn list_rows(rows: [Str]) {
+  write_file("rec/clips.csv", header + rows.map(row => "{row},2027-01-04,no,no,no\n").join(""))
+}
+
+fn plain_report(development: Int, test: Int, quarantine: Int, share: Str) -> Text {
+  is_met = share == "40.0"
+  """
+    tree         clips  rain  dark  crowd
+    development      {development}     0     0      0
+    test             {test}     0     0      0
+    quarantine       {quarantine}     0     0      0
+
+    proportion            actual  wanted
+    clips in test          {share}%   40.0%  {if is_met { "met" } else { "MISSED" }}
+    rain in test            0.0%    0.0%  met
+    dark in test            0.0%    0.0%  met
+    crowd in test           0.0%    0.0%  met
+    rain in development     0.0%    0.0%  met
+    dark in development     0.0%    0.0%  met
+    crowd in development    0.0%    0.0%  met
+
+    {if is_met { 0 } else { 1 }} of 7 missed, with a tolerance of 2.0 points.
+
+    """
+}
+
+test "four drives go through a corrected street, a twin and a copy" with scenarios {
+  scenarios.run(main, autostart: false, () => {
+    for row in four_drives.lines() { write_file("rec/{row[..6]}", "video {row[..2]}\n") }
+    write_file("rec/a6.mp4", "header only\n")
+    list_rows(four_drives.lines())
+    expect succeed("init sets") == ""
+    expect succeed("update sets rec --test 40") == plain_report(6, 4, 0, "40.0")
+
+    corrected = four_drives.replace("Pine Hill", "Ó’Neil St.")
+    rows = corrected.lines()
+    list_rows(rows[8..] + [rows[7], rows[6]] + rows[..6])
+    expect run_command("check sets rec")
+      == CommandResult { exit_code: 1, stdout: "manifest changed: c1.mp4\n" }
+    expect succeed("update sets rec") == plain_report(6, 3, 1, "33.3")
+
+    write_file("rec/twin.mp4", "header only\n")
+    list_rows(rows[..5] + rows[6..] + ["twin.mp4,b,log-b,100,199,Oak Road"])
+    expect run_command("update sets rec") == in_doubt([("twin.mp4", "a6.mp4")])
+    list_rows(rows + ["twin.mp4,b,log-a,510,599,Oak Road"])
+    expect succeed("update sets rec") == plain_report(7, 2, 2, "22.2")
+
+    main_host().run_function(() => io.save("sets/development/look.mp4", "video d1\n"))
+    expect run_command("update sets rec") == copied([("development/look.mp4", "d1.mp4")])
+    expect succeed("why sets d2.mp4")
+      == "d2.mp4: quarantine\n  related to development/d1.mp4: drive d\n"
+  })
+}
