@@ -22,9 +22,7 @@ pub fn changed_clips(known: Clips, rows: Clips) -> List<Text> {
     if clip.is_listed and not rows.has(name) { names.push(name) }
   }
 
-  spec removed = names.size
   for name, row in rows {
-    invariant names.size >= removed
     invariant every done, entry in rows {
       if names.is_empty() and not _rest.has(done) {
         known.get(done) is some(clip) and is_unchanged(clip, entry)

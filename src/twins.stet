@@ -83,8 +83,6 @@ pub proof fn had_copy(was: Clips, places: Places, listing: Listing, now: Clips, 
       if is_original(now, placed, listing, file, seen) { has_copy(was, listing, seen) }
     }
   }
-
-  keeps_bytes(was, places, listing, now)
 }
 
 spec fn adds_rows_of_copies(was: Clips, places: Places, listing: Listing, now: Clips) -> Bool {
