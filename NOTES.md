@@ -28,7 +28,8 @@
   typo in the manifest can cost clips for good.
 - A chain through a quarantined clip doesn't relate its ends.
 - A new recording under an old name is the old clip, since the old link shows it at once. So reusing
-  a development clip's name, or swapping names across the sides, withdraws the test relatives for good.
+  a development clip's name, or swapping names across the sides, withdraws the test relatives for good,
+  or stops the update for a twin, as below.
 - If a test clip is renamed or copied in the very update that withdraws it, the new name is placed as
   a new clip. So it may join development, or even test if its rows have been corrected too.
 - The proportions are for both trees, and the test tree comes first if they can't both be met.
@@ -74,8 +75,8 @@
 - A non-empty regular file in development, under any name, counts as moving there the link of each
   clip that has had its bytes, unless a development clip has had them too.
   - The update names the copy and its clips, and stops. First it records the move and withdraws the
-    test relatives, and takes nothing else from the manifest or the options. The trees follow at the
-    next update. A dry run records nothing, and says so.
+    test relatives, and takes nothing else from the manifest, the links or the options. The trees
+    follow at the next update. A dry run records nothing, and says so.
   - That covers a clip that has only just been listed or given those bytes, and a copy in replaced
     trees, or in a real folder that has taken the place of sets/development.
   - A bad manifest, or a file there that can't be read, stops the update before any copy is found.

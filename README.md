@@ -139,7 +139,7 @@ The proofs cover runs that don't panic. These are only tested:
   are the same street, which clip a link leads to, and whether two files with the same bytes start at
   the same frame.
 - Finding the files in development that may be copies, and taking in their relatives' latest rows.
-- The words of an update that stops. Which files it stops for is proved.
+- The words with which an update stops, and which copies and clips they name.
 - Which clips `check` names, and that it passes when nothing has changed.
 - That a clip stays on its side when it's renamed. The proofs only keep it from leaking.
 - Laying the report's rows out as text, its rounded percentages and its last line.
@@ -151,7 +151,7 @@ The proofs cover runs that don't panic. These are only tested:
 
 It's checked at run time that the program only writes in SETS.
 
-An update of a million tiny clips, half of them new, took 36 s and 1.7 GB. Real clips take longer,
+An update of a million tiny clips, half of them new, took 35 s and 1.7 GB. Real clips take longer,
 since each new or changed file is read once in full. Copies of one clip each keep the rows of all the
 others, so give identical failed recordings their own sources: 2,000 with one source made a ledger of
 200 MB.

@@ -75,7 +75,7 @@ pub fn Ledger.record_copies(edit self, listing: Listing, digests: Set<Text>) -> 
   put(edit @places, moved, :development)
   @take_in(listing, moved)
 
-  // A relative may only be one by its latest rows.
+  // A test clip may be a relative only by rows that no update has taken in yet.
   var seen = Footprint()
   for name in moved { seen.add(traces_in(@clips, name)) }
   @take_in(listing, listing.clips.keys().filter(name => {
@@ -130,6 +130,8 @@ pub fn Ledger.update(edit self, take listing: Listing) {
   @quarantine_renamed(listing)
   spec learned = self
   @place_clips(listing)
+
+  // The search is quicker with the rules taken one at a time.
   proof twins.keeps_bytes(learned.clips, learned.places, listing, @clips)
   prove every name: Text {
     is_from_quarantine(old self, listing, self, name)

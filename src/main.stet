@@ -132,6 +132,7 @@ fn update(path: Path, recordings: Path, options: UpdateOptions) {
   }
 }
 
+// The rules for a whole update, under the goals that its options give.
 spec fn is_update(observed: Ledger, options: UpdateOptions, listing: Listing, now: Ledger) -> Bool {
   was = Ledger { ..observed, goals: options.applied_to(observed.goals) }
   records_listing(was, listing, now)

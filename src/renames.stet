@@ -1,4 +1,5 @@
-// Follows a clip's bytes from one name to another, so that renaming a file undoes nothing.
+// Follows a quarantined clip's bytes from one name to another, so that renaming a file undoes
+// nothing. A development clip's are followed in twins.stet.
 import ./clips { Clips, traces_of }
 import ./fingerprints { Fingerprints, digest_of }
 import ./listing { Listing }

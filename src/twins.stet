@@ -1,12 +1,10 @@
 // Judges the listed files outside development whose bytes a development clip, their twin, has had.
-// The bytes alone can't tell a renamed or copied clip from a failed recording, so the frames
-// decide.
+// Bytes can't tell a renamed or copied clip from a failed recording, so the frames decide.
 import ./clips { Clips, changes_only_traces, knows, knows_all, traces_in, traces_of }
 import ./cuts { Cuts }
 import ./fingerprints { digest_of }
 import ./listing { Listing }
 import ./renames { has_been_in, has_had, owners_in }
-
 import ./split { Places, footprint_of, is_apart_from_test }
 import ./traces { Trace, new_traces, share_frames }
 
@@ -49,71 +47,6 @@ pub spec fn has_copy(known: Clips, listing: Listing, seen: Text) -> Bool {
       and has_had(known, seen, digest)
       and share_frames(rows.traces, traces_of(known, seen))
   }
-}
-
-// All that has been added to `was` is what's listed for the bytes of a clip that has a copy, and is
-// in development or new.
-pub spec fn has_followed_copies(was: Clips, places: Places, listing: Listing, now: Clips) -> Bool {
-  opaque
-  knows_all(now, was) and changes_only_traces(was, now) and every seen, clip in now {
-    every trace in clip.traces {
-      traces_of(was, seen).has(trace)
-        or (places.get(seen) is none | some(:development)
-          and has_copy(was, listing, seen)
-          and any file, rows in listing.clips {
-            rows.traces.has(trace)
-              and digest_of(listing.fingerprints, file) is some(digest)
-              and has_had(was, seen, digest)
-          })
-    }
-  }
-}
-
-pub proof fn keeps_bytes(was: Clips, places: Places, listing: Listing, now: Clips) {
-  require has_followed_copies(was, places, listing, now)
-  claim every name: Text {
-    every digest: Text { has_had(now, name, digest) == has_had(was, name, digest) }
-  }
-}
-
-pub proof fn had_copy(was: Clips, places: Places, listing: Listing, now: Clips, placed: Places) {
-  require has_followed_copies(was, places, listing, now)
-  claim every file: Text {
-    every seen: Text {
-      if is_original(now, placed, listing, file, seen) { has_copy(was, listing, seen) }
-    }
-  }
-}
-
-spec fn adds_rows_of_copies(was: Clips, places: Places, listing: Listing, now: Clips) -> Bool {
-  opaque
-  knows_all(now, was) and changes_only_traces(was, now) and every seen: Text {
-    every trace in traces_of(now, seen) {
-      traces_of(was, seen).has(trace) or any file, rows in listing.clips {
-        rows.traces.has(trace) and is_original(was, places, listing, file, seen)
-      }
-    }
-  }
-}
-
-pub proof fn follows_again(
-  was: Clips,
-  places: Places,
-  listing: Listing,
-  last: Clips,
-  placed: Places,
-  now: Clips,
-) {
-  require has_followed_copies(was, places, listing, last)
-  require adds_rows_of_copies(last, placed, listing, now)
-  require every name, place in placed {
-    place != :development or places.get(name) is none | some(:development)
-  }
-
-  claim has_followed_copies(was, places, listing, now)
-
-  keeps_bytes(was, places, listing, last)
-  had_copy(was, places, listing, last, placed)
 }
 
 // A copy's rows describe what developers have seen. So its original gains their traces, as if its
@@ -341,4 +274,70 @@ fn drop_repeats(edit known: Clips, names: [Text]) {
     edit clip = known.get(name) else panic("a twin is a known clip")
     clip.traces = Set.of(clip.traces).keys()
   }
+}
+
+// What one call of `follow_copies` does.
+spec fn adds_rows_of_copies(was: Clips, places: Places, listing: Listing, now: Clips) -> Bool {
+  opaque
+  knows_all(now, was) and changes_only_traces(was, now) and every seen: Text {
+    every trace in traces_of(now, seen) {
+      traces_of(was, seen).has(trace) or any file, rows in listing.clips {
+        rows.traces.has(trace) and is_original(was, places, listing, file, seen)
+      }
+    }
+  }
+}
+
+// What any number of calls do. A clip only gains what's listed for its bytes, and only if it has a
+// copy, and is in development or new.
+pub spec fn has_followed_copies(was: Clips, places: Places, listing: Listing, now: Clips) -> Bool {
+  opaque
+  knows_all(now, was) and changes_only_traces(was, now) and every seen, clip in now {
+    every trace in clip.traces {
+      traces_of(was, seen).has(trace)
+        or (places.get(seen) is none | some(:development)
+          and has_copy(was, listing, seen)
+          and any file, rows in listing.clips {
+            rows.traces.has(trace)
+              and digest_of(listing.fingerprints, file) is some(digest)
+              and has_had(was, seen, digest)
+          })
+    }
+  }
+}
+
+pub proof fn keeps_bytes(was: Clips, places: Places, listing: Listing, now: Clips) {
+  require has_followed_copies(was, places, listing, now)
+  claim every name: Text {
+    every digest: Text { has_had(now, name, digest) == has_had(was, name, digest) }
+  }
+}
+
+pub proof fn had_copy(was: Clips, places: Places, listing: Listing, now: Clips, placed: Places) {
+  require has_followed_copies(was, places, listing, now)
+  claim every file: Text {
+    every seen: Text {
+      if is_original(now, placed, listing, file, seen) { has_copy(was, listing, seen) }
+    }
+  }
+}
+
+pub proof fn follows_again(
+  was: Clips,
+  places: Places,
+  listing: Listing,
+  last: Clips,
+  placed: Places,
+  now: Clips,
+) {
+  require has_followed_copies(was, places, listing, last)
+  require adds_rows_of_copies(last, placed, listing, now)
+  require every name, place in placed {
+    place != :development or places.get(name) is none | some(:development)
+  }
+
+  claim has_followed_copies(was, places, listing, now)
+
+  keeps_bytes(was, places, listing, last)
+  had_copy(was, places, listing, last, placed)
 }
