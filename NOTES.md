@@ -1,11 +1,11 @@
 # Notes
 
 ## Open questions about the spec
-- **Is a clip that only joins development in this update a twin?** Here it is. So of two new files
-  with the same bytes, the second may stop the update, or withdraw its test relatives if their frames
-  overlap. If they start at the same frame, they're one clip, and both are quarantined instead.
-- **What's punctuation in a street's name?** Here it's what Unicode calls so, and the four marks
-  `` ` ´ ʻ ʼ ``, which people type as apostrophes. Other symbols, such as `+` and `°`, still count.
+- **Does closing test close the versions at once?** Here it takes the next update, even one that has
+  nothing else to do. Until then `check` prints `other permissions than test: frozen/NAME`, and so
+  `freeze` refuses.
+- **What if sets with no versions already have something of yours called SETS/frozen?** Here `update`
+  and `check` go on ignoring it. `freeze` refuses until it's moved, after its three other refusals.
 
 ## Rules that must always hold
 1. No two related clips are ever on opposite sides.
@@ -20,6 +20,9 @@
 9. `check` never passes while the manifest relates clips on opposite sides.
 10. No update succeeds with a test clip related to a listed file that has a development clip's bytes.
 11. Once an update has recorded a clip's copy in development, that clip is never assigned to test.
+12. A version's tree never holds a clip that the test tree doesn't, even after a crash.
+13. A version never gains a clip, and no successful update leaves it one with other bytes.
+14. Every frozen clip is either held or named by `lost`, and a version's counts match its tree exactly.
 
 ## Other rules
 - A clip's drive, frames, street and conditions are taken on trust from clips.csv. No video is decoded.
@@ -50,12 +53,17 @@
   - Otherwise the twin gains nothing. If the file's rows would have a relative in test, even one
     that's no longer listed, the update or dry run stops and changes nothing. It names each such file
     and a twin. A clip that's renamed and given other frames at once stops it in the same way.
+  - A clip that only joins development in this update is a twin too. So of two new files with the
+    same bytes, the second may stop the update, or withdraw its test relatives if their frames
+    overlap. If they start at the same frame, they're one clip, and both are quarantined instead.
 - A file that gets a quarantined clip's bytes is quarantined, whatever its rows say, unless those
   bytes have been in development too. A clip that had them at the last update stays where it is.
 - Drives, sources and streets are compared without regard to case or extra spaces. Invisible
   characters don't count either, and Turkish ı and İ count as i.
 - Streets are also compared without punctuation, spaces or the accents U+0300 to U+036F, unless the
   name has nothing else. Case goes first, which makes the Greek accent U+0345 the letter ι.
+- Punctuation is what Unicode calls so, and the four marks `` ` ´ ʻ ʼ ``, which people type as
+  apostrophes. Other symbols, such as `+` and `°`, still count.
 - If an earlier version left a test clip related to development, listed or not, `check` prints
   `related to development: CLIP` until the next update withdraws it.
 - Files with the same bytes that start at the same frame of the same source are one clip, and share
@@ -91,3 +99,20 @@
   conditions, or is listed with a drive, a frame or a street and day that it has never had. So rows
   may be reordered, respelled, dropped or cut up. A bad or missing manifest is an error.
 - Runs on the same sets wait for each other.
+- `freeze` records the listed test clips and their bytes as a version, and places and moves no clip.
+  It refuses, changing nothing, a bad or used name, then sets that fail `check`, then an empty test tree.
+  - After a crash or an error, the version either doesn't exist or is whole after the next update.
+  - If a link is moved out of test while it runs, it may keep the version but exit with 2. The next
+    update takes in the move.
+- Every update makes a version hold just its frozen clips that aren't lost. A clip is lost for good
+  once it isn't assigned to test, and otherwise while it's unlisted or has other bytes.
+- A version's line and `lost` come from the ledger. So after an update that stopped or crashed, they
+  may be ahead of the version's tree.
+- Versions are kept only in the ledger. Restoring a backup forgets those frozen since, and the next
+  update removes their links.
+- A version's tree switches with the other trees, and is checked and mended as they are.
+  - A link that's moved out of it counts as moved from test. One that's moved anywhere into
+    SETS/frozen changes no clip's place, and is undone.
+  - `check` prints `missing: frozen/NAME` if the tree's own folder is gone, even an empty one.
+  - It has the test tree's owner, group, mode and ACLs, and an update undoes any others that it's given.
+    SETS/frozen itself is made afresh under the user's umask.
