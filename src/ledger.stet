@@ -14,8 +14,15 @@ import ./split { Place, Places, is_apart_from_test, is_leak_free, quarantines_on
 import ./strays { is_moved }
 import ./traces { Footprint, Trace, are_related, new_traces }
 import ./twins { Twins, has_copy, has_followed_copies, is_original }
+import ./versions { Version, Versions }
 
-pub data Ledger { goals: Goals, clips: Clips, places: Places, fingerprints: Fingerprints = Map() }
+pub data Ledger {
+  goals: Goals,
+  clips: Clips,
+  places: Places,
+  fingerprints: Fingerprints = Map(),
+  versions: Versions = Map(),
+}
 
 pub Ledger is Json { is_saved = true }
 
@@ -24,6 +31,15 @@ pub fn Ledger.new(goals: Goals) -> Ledger { Ledger { goals, clips: Clips(), plac
 // The names of the clips that belong in one tree.
 pub fn Ledger.members(self, place: Place) -> List<Text> {
   assignment.members(@clips, @places, place)
+}
+
+// Records the test tree as the newest version.
+pub fn Ledger.freeze(edit self, name: Str) -> Version {
+  require not @versions.has(name)
+
+  version = Version.of(self)
+  @versions[name] = version
+  version
 }
 
 // Takes in where clips were found in the trees. That differs from the ledger if someone has moved a

@@ -5,6 +5,7 @@ import ./clips { Condition }
 import ./goals { Goals, Percent, Proportion, Share, Tally }
 import ./ledger { Ledger }
 import ./split { Place }
+import ./versions { Version }
 
 type Row = List<Text>
 
@@ -21,7 +22,18 @@ pub fn text(ledger: Ledger) -> Text {
   counts = unicode.format_table(count_rows(ledger), [:left, :right, :right, :right, :right])
   rows = proportion_rows(ledger.goals, count(ledger, :development), count(ledger, :test))
   proportions = unicode.format_table(rows, [:left, :right, :right])
-  "{counts}\n{proportions}\n{summary(rows, ledger.goals.tolerance)}"
+  "{counts}\n{proportions}\n{summary(rows, ledger.goals.tolerance)}{version_lines(ledger)}"
+}
+
+pub fn version_line(ledger: Ledger, name: Str, version: Version) -> Text {
+  held = tally(ledger.clips, version.held(ledger))
+  conditions = "{held.rain} rain, {held.dark} dark, {held.crowd} crowd"
+  "{name}: {held.clips} of {version.digests.size} clips, {conditions}\n"
+}
+
+fn version_lines(ledger: Ledger) -> Text {
+  lines = ledger.versions.map((name, version) => version_line(ledger, name, version))
+  if lines.is_empty() { "" } else { "\n{lines.join("")}" }
 }
 
 // Below its heading, the table has just one row for each tree.

@@ -38,6 +38,25 @@ test "the report counts the listed clips, and states each miss" {
     """
 }
 
+test "the report ends with the versions, oldest first, and is otherwise as it is without them" {
+  var ledger = Ledger(Goals {})
+  ledger.add(1, :test, Clip { conditions: [:rain, :dark, :crowd] })
+  ledger.add(2, :test, Clip { conditions: [:rain, :dark] })
+  ledger.add(1, :test, Clip { conditions: [:rain] })
+  ledger.add(1, :development, Clip { conditions: [:crowd] })
+  _ = ledger.freeze("v9")
+  ledger.add(1, :test, Clip { conditions: [:crowd] })
+  _ = ledger.freeze("v10")
+  ledger.places["0"] = :quarantine
+
+  expect text(ledger) == text(Ledger { ..ledger, versions: Map() }) + """
+
+    v9: 3 of 4 clips, 3 rain, 2 dark, 0 crowd
+    v10: 4 of 5 clips, 3 rain, 2 dark, 1 crowd
+
+    """
+}
+
 test "with no clips, everything is missed" {
   report = text(Ledger(Goals {}))
   expect report.count("MISSED") == 7 and report.contains("7 of 7 missed")

@@ -4,6 +4,7 @@ import io
 import json
 import ./ledger { Ledger }
 import ./manifest { is_clip_name }
+import ./versions { is_version_name }
 
 pub const file_name = "ledger.json"
 
@@ -29,13 +30,17 @@ pub fn load(sets: io.Folder) -> Ledger {
   ledger
 }
 
-// Just the known clips have places, and just the listed ones have fingerprints.
+// Just the known clips have places, and just the listed ones have fingerprints. Only known clips
+// are frozen, and a version's name is safe as a folder's.
 fn is_whole(ledger: Ledger) -> Bool {
   ledger.clips.all(
     (name, clip) => ledger.places.has(name) and clip.is_listed == ledger.fingerprints.has(name)
   )
     and ledger.places.size == ledger.clips.size
     and ledger.fingerprints.all((name, _) => ledger.clips.has(name) and is_clip_name(name))
+    and ledger.versions.all((name, version) => {
+      is_version_name(name) and version.digests.all((clip, _) => ledger.clips.has(clip))
+    })
 }
 
 pub fn save(sets: io.Folder, ledger: Ledger) { sets.save(file_name, json.encode(ledger)) }

@@ -1,6 +1,8 @@
 import system { FakeDisk }
+import ./fingerprints { Fingerprint }
 import ./goals { Goals }
 import ./samples { lettered_files }
+import ./versions { Version }
 
 type Part = clips | places | fingerprints
 
@@ -29,6 +31,32 @@ test "a ledger loads as it was saved, but not once a clip's name is lost or chan
     :fingerprints => rename_key(edit ledger.fingerprints, name, new_name)
   }
 
+  save(sets, ledger)
+  expect load(sets) fails _
+}
+
+fn frozen_as(names: [Str]) -> Ledger {
+  var ledger = Ledger(Goals { test: 100 })
+  ledger.update(lettered_files("a empty"))
+  ledger.fingerprints["empty"] = Fingerprint { stamp: "", sha256: none }
+  for name in names { _ = ledger.freeze(name) }
+  ledger
+}
+
+test "versions load as they were saved, oldest first"
+    with Fs, Disk, FileInfo, FileControl = FakeDisk.new() {
+  sets = io.Folder.open_or_create("sets")
+  ledger = frozen_as(["v9", "10", "V9", "2"])
+  save(sets, ledger)
+  expect load(sets) == ledger and load(sets).versions.keys() == ["v9", "10", "V9", "2"]
+}
+
+test "a ledger is refused if a version has a bad name or an unknown clip"
+    with Fs, Disk, FileInfo, FileControl = FakeDisk.new() {
+  sets = io.Folder.open_or_create("sets")
+  (name, clip) = each(("../test", "a"), ("v1", "z"))
+  var ledger = frozen_as([])
+  ledger.versions[name] = Version { digests: Map.of_pairs([(copy clip, none)]) }
   save(sets, ledger)
   expect load(sets) fails _
 }
