@@ -239,7 +239,14 @@ fn check(path: Path, recordings: Path) -> Bool {
   sets = io.Folder.open_to_read(path)
   _lock = sets.lock(shared: true)
   ledger = store.load(sets)
-  var differences = Survey.of(sets).differences(ledger, io.real_path(recordings))
+  if not verify(sets, ledger, recordings, io.real_path(recordings)) { return false }
+  io.write_stdout(report.text(ledger))
+  true
+}
+
+// Returns false if anything isn't as the last update left it, and prints what differs.
+fn verify(sets: io.Folder, ledger: Ledger, recordings: Path, root: Str) -> Bool {
+  var differences = Survey.of(sets).differences(ledger, root)
   for name in trees.unused(sets) { differences.push("left by an unfinished update: {name}") }
   for clip in changed_clips(ledger.clips, read_manifest(recordings)) {
     differences.push("manifest changed: {clip}")
@@ -255,9 +262,10 @@ fn check(path: Path, recordings: Path) -> Bool {
     }
   }
 
+  if differences.is_empty() { return true }
   lines = differences.sorted().map(line => "{printf.replace_control_chars(line)}\n")
-  io.write_stdout(if lines.is_empty() { report.text(ledger) } else { lines.join("") })
-  lines.is_empty()
+  io.write_stdout(lines.join(""))
+  false
 }
 
 fn why(path: Path, clip: Str) {
