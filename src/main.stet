@@ -23,12 +23,13 @@ import ./store
 import ./strays { Stray, digests_of }
 import ./survey { Survey }
 import ./trees
+import ./versions { is_version_name }
 
 // No ledger with a leak is ever saved.
 claim before store.save(_, saved) { is_leak_free(saved.clips, saved.places) }
 
-// A new command can't save without the claims that update has.
-claim never uses store.save except [init, update]
+// A new command can't save without claims such as update and freeze have.
+claim never uses store.save except [init, update, freeze]
 
 // The trees only ever show a ledger that has been saved.
 claim before trees.publish(_, shown, _) {
@@ -66,6 +67,9 @@ fn run(command: Command) -> u8 {
     :init(sets) => init(sets.path())
     :update(sets, recordings, options) => update(sets.path(), recordings.path(), options)
     :check(sets, recordings) => if not check(sets.path(), recordings.path()) { return 1 }
+    :freeze(sets, recordings, name) => if not freeze(sets.path(), recordings.path(), name.text()) {
+      return 1
+    }
     :why(sets, clip) => why(sets.path(), clip)
   }
 
@@ -147,7 +151,7 @@ fn try_update(sets: io.Folder, recordings: Path, options: UpdateOptions) -> Ledg
   listing = list_clips(recordings, ledger.fingerprints)
   root = io.real_path(recordings)
   left = Survey.of_unused(sets)
-  found = Survey.of(sets)
+  found = Survey.of(sets, ledger)
   if (left.foreign + found.foreign).first() is some(name) {
     record_copies(sets, ledger, listing, left.strays + found.strays, options.dry_run)
     fail trees.in_the_way(name)
@@ -246,7 +250,7 @@ fn check(path: Path, recordings: Path) -> Bool {
 
 // Returns false if anything isn't as the last update left it, and prints what differs.
 fn verify(sets: io.Folder, ledger: Ledger, recordings: Path, root: Str) -> Bool {
-  var differences = Survey.of(sets).differences(ledger, root)
+  var differences = Survey.of(sets, ledger).differences(ledger, root)
   for name in trees.unused(sets) { differences.push("left by an unfinished update: {name}") }
   for clip in changed_clips(ledger.clips, read_manifest(recordings)) {
     differences.push("manifest changed: {clip}")
@@ -266,6 +270,42 @@ fn verify(sets: io.Folder, ledger: Ledger, recordings: Path, root: Str) -> Bool 
   lines = differences.sorted().map(line => "{printf.replace_control_chars(line)}\n")
   io.write_stdout(lines.join(""))
   false
+}
+
+// Returns false if check would.
+fn freeze(path: Path, recordings: Path, name: Str) -> Bool {
+  if not is_version_name(name) {
+    fail error.other(
+      "{name} can't be a version's name: use 1 to 40 ASCII letters, digits, dots, dashes or underscores, and start with a letter or digit"
+    )
+  }
+
+  sets = io.Folder.open_to_edit(path)
+  _lock = sets.lock()
+  var ledger = store.load(sets)
+  if ledger.versions.has(name) { fail error.other("there's already a version called {name}") }
+  root = io.real_path(recordings)
+  if not verify(sets, ledger, recordings, root) { return false }
+  if ledger.members(:test).is_empty() { fail error.other("the test tree is empty") }
+
+  // Until there's a version, check pays no attention to this name.
+  if sets.exists(trees.frozen) and not trees.is_entrance(sets, trees.frozen) {
+    fail trees.in_the_way(trees.frozen)
+  }
+
+  // Once the ledger is saved, any update can finish the work.
+  version = ledger.freeze(name)
+  store.save(sets, ledger)
+  if not leftovers.remove(sets, ledger, root) { fail edited_meanwhile(name) }
+  trees.publish(sets, ledger, root)
+  if not leftovers.remove(sets, ledger, root) { fail edited_meanwhile(name) }
+  io.write_stdout(report.version_line(ledger, name, version))
+  true
+}
+
+// Taking the edit in could move a clip, so that's left to an update.
+fn edited_meanwhile(name: Str) -> error.Error {
+  error.other("{name} is frozen, but the trees were edited meanwhile: run update")
 }
 
 fn why(path: Path, clip: Str) {

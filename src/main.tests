@@ -9,7 +9,7 @@ import server/scenarios {
 }
 import ./clips { Condition }
 import ./samples { Few, Sample, Spelling }
-import ./scenes { edit_file, header, record, rename_recording, tree_contents }
+import ./scenes { edit_file, header, record, rename_recording, tree_contents, version_contents }
 
 fn succeed(arguments: Str) -> Text {
   outcome = run_command(arguments)
@@ -995,5 +995,89 @@ test "four drives go through a corrected street, a twin and a copy" with scenari
     expect run_command("update sets rec") == copied([("development/look.mp4", "d1.mp4")])
     expect succeed("why sets d2.mp4")
       == "d2.mp4: quarantine\n  related to development/d1.mp4: drive d\n"
+  })
+}
+
+// Starts with "a" in development, and "b" and "x/c" in test and in the version v1.
+fn with_version(scene: fn()) {
+  with_sets(() => {
+    record("a b x/c")
+    _ = succeed("update sets rec")
+    expect succeed("freeze sets rec v1") == "v1: 2 of 2 clips, 0 rain, 0 dark, 0 crowd\n"
+    scene()
+  })
+}
+
+test "a version stays as it was frozen while the test tree grows, and ends every report"
+    with scenarios {
+  with_version(() => {
+    expect version_contents("v1") == "b x/c" and tree_contents() == ["a", "b x/c", ""]
+
+    record("a b x/c d")
+    _ = succeed("update sets rec")
+    _ = succeed("freeze sets rec V1")
+    expect version_contents("v1") == "b x/c" and version_contents("V1") == "b d x/c"
+
+    report = main_host().run_function(() => io.read_text("sets/report.txt"))
+    expect report.ends_with("""
+      points.
+
+      v1: 2 of 2 clips, 0 rain, 0 dark, 0 crowd
+      V1: 3 of 3 clips, 0 rain, 0 dark, 0 crowd
+
+      """)
+    expect succeed(each("check sets rec", "update sets rec", "update sets rec --dry-run")) == report
+  })
+}
+
+test "a version that has lost every clip stays, with an empty tree" with scenarios {
+  with_version(() => {
+    record("a")
+    expect succeed("update sets rec").ends_with("\nv1: 0 of 2 clips, 0 rain, 0 dark, 0 crowd\n")
+    expect version_contents("v1") == ""
+  })
+}
+
+fn state_of_sets() -> (List<Text>, Text?) {
+  names = main_host().run_function(() => io.walk("sets", _ => true).map(entry => entry.name))
+  (names, read_file("sets/ledger.json"))
+}
+
+// Runs a command that mustn't change anything in the sets.
+fn run_harmlessly(arguments: Str) -> CommandResult {
+  before = state_of_sets()
+  outcome = run_command(arguments)
+  expect state_of_sets() == before
+  outcome
+}
+
+test "freeze refuses a bad or used name, then what check would, and then an empty test tree"
+    with scenarios {
+  with_version(() => {
+    record("a")
+    _ = succeed("update sets rec")
+    expect run_harmlessly("freeze sets rec v2") == refusal("the test tree is empty")
+
+    if each(true, false) { record("a b") } else { remove_file("rec/clips.csv") }
+    checked = run_command("check sets rec")
+    expect checked.exit_code != 0 and run_harmlessly("freeze sets rec v2") == checked
+
+    name = each("v1", "../v2", ".v2", "-v2", "_v2", "vé", "v".repeat(41))
+    outcome = run_harmlessly("freeze sets rec {name}")
+    expect (outcome.exit_code, outcome.stdout) == (2, "") and outcome.stderr.contains(name)
+  })
+}
+
+test "until there's a version, someone's own sets/frozen only stops freeze" with scenarios {
+  with_sets(() => {
+    expect not main_host().run_function(() => io.list_names("sets")).has("frozen")
+    main_host().run_function(() => {
+      io.make_folders("sets/frozen")
+      io.save("sets/frozen/notes", "mine")
+    })
+
+    record("a b c")
+    expect succeed("update sets rec") == succeed("check sets rec")
+    expect run_harmlessly("freeze sets rec v1") == in_the_way("frozen")
   })
 }

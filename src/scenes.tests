@@ -1,4 +1,5 @@
 // Helpers for tests that run the whole program on a simulated machine.
+import file_details
 import io
 import server/scenarios { main_host, read_file, write_file }
 
@@ -40,5 +41,22 @@ pub fn tree_contents() -> List<Text> {
       expect row.words().get(1) == "{links.size}"
       links.map(link => link.name).join(" ")
     })
+  })
+}
+
+// The clips in a version's tree. It also expects that report.txt has counted them, and that each
+// link is one of the test tree's.
+pub fn version_contents(name: Str) -> Text {
+  main_host().run_function(() => {
+    links = io.walk("sets/frozen/{name}", _ => true).filter(entry => entry.stat.kind != :folder)
+    expect io.read_text("sets/report.txt").contains("\n{name}: {links.size} of ")
+    (tree, test) =
+      (io.Folder.open_to_read("sets/frozen/{name}"), io.Folder.open_to_read("sets/test"))
+    for link in links {
+      expect file_details.link_target_in(tree, link.name)
+        == file_details.link_target_in(test, link.name)
+    }
+
+    links.map(link => link.name).join(" ")
   })
 }

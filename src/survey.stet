@@ -4,29 +4,28 @@ import ./ledger { Ledger, overrules }
 import ./report
 import ./split { Place, Places }
 import ./strays { Stray }
-import ./trees
+import ./trees { Tree }
 
 // `prefix` leads from the folder of sets to the link's tree, and is empty for the current trees.
-pub data Link { prefix: Text, place: Place, path: Text, target: Text }
+pub data Link { prefix: Text, tree: Tree, path: Text, target: Text }
 
-pub fn Link.name(self) -> Text { "{@prefix}{@place.name}/{@path}" }
+pub fn Link.name(self) -> Text { "{@prefix}{@tree.path()}/{@path}" }
 
 pub data Survey {
   links: List<Link> = [],
+  versions: Set<Text> = Set(),  // The folders in frozen.
   report: Text? = none,
   missing_entrances: List<Text> = [],
   foreign: List<Text> = [],  // Whatever else has been put among the trees.
   strays: List<Stray> = [],  // The regular files in development.
 }
 
-pub fn Survey.of(sets: io.Folder) -> Survey {
+// The ledger only says which entrances to look for.
+pub fn Survey.of(sets: io.Folder, ledger: Ledger) -> Survey {
   var found = Survey {}
-  for name in trees.entrances() {
-    match sets.stat(name)?.kind {
-      none => found.missing_entrances.push(name)
-      some(:link) if trees.read_link(sets, name) == "{trees.current}/{name}" => {}
-      some(_) => found.foreign.push(name)
-    }
+  for name in trees.entrances(ledger) {
+    if trees.is_entrance(sets, name) { continue }
+    if sets.exists(name) { found.foreign.push(name) } else { found.missing_entrances.push(name) }
   }
 
   // A real folder that has taken the tree's place is still where developers look.
@@ -57,7 +56,9 @@ fn Survey.add(edit self, sets: io.Folder, folder: Str, name: Str) {
   prefix = if name == trees.current { "" } else { "{name}/" }
   for entry in generation.list() {
     if entry.stat.kind == :folder and Place.from_name(entry.name) is some(place) {
-      @add_tree(generation.subfolder(entry.name), folder, prefix, place)
+      @add_tree(generation, folder, prefix, :main(place))
+    } else if entry.stat.kind == :folder and entry.name == trees.frozen {
+      @add_versions(generation, folder, prefix)
     } else if entry.stat.kind == :file and entry.name == trees.report_name {
       @report = generation.read(entry.name).utf8_lossy()
     } else {
@@ -66,18 +67,40 @@ fn Survey.add(edit self, sets: io.Folder, folder: Str, name: Str) {
   }
 }
 
-fn Survey.add_tree(edit self, tree: io.Folder, folder: Str, prefix: Str, place: Place) {
-  for entry in tree.walk("", _ => true) {
-    path = entry.name
-    match entry.stat.kind {
-      :folder => {}
-      :link => @links.push(Link { prefix, place, path, target: trees.read_link(tree, path) })
-      else => {
-        name = "{prefix}{place.name}/{path}"
-        @foreign.push(name)
-        if entry.stat.kind == :file and place == :development {
-          @strays.push(Stray { name, path: "{folder}/{place.name}/{path}" })
-        }
+fn Survey.add_versions(edit self, generation: io.Folder, folder: Str, prefix: Str) {
+  frozen = generation.subfolder(trees.frozen)
+  for entry in frozen.list() {
+    if entry.stat.kind == :folder {
+      _ = @versions.add(entry.name)
+      @add_tree(generation, folder, prefix, :version(entry.name))
+    } else {
+      @add_entry(frozen, entry, folder, prefix, :loose)
+    }
+  }
+}
+
+fn Survey.add_tree(edit self, generation: io.Folder, folder: Str, prefix: Str, tree: Tree) {
+  top = generation.subfolder(tree.path())
+  for entry in top.walk("", _ => true) { @add_entry(top, entry, folder, prefix, tree) }
+}
+
+fn Survey.add_entry(
+  edit self,
+  top: io.Folder,
+  entry: io.Entry,
+  folder: Str,
+  prefix: Str,
+  tree: Tree,
+) {
+  path = entry.name
+  match entry.stat.kind {
+    :folder => {}
+    :link => @links.push(Link { prefix, tree, path, target: trees.read_link(top, path) })
+    else => {
+      name = "{prefix}{tree.path()}/{path}"
+      @foreign.push(name)
+      if entry.stat.kind == :file and tree == :main(:development) {
+        @strays.push(Stray { name, path: "{folder}/{tree.path()}/{path}" })
       }
     }
   }
@@ -89,60 +112,73 @@ pub fn Survey.differences(self, ledger: Ledger, root: Str) -> List<Text> {
 
   var lines = @missing_entrances.map(name => "missing: {name}")
   for name in @foreign { lines.push("doesn't belong: {name}") }
+  for name in ledger.versions.keys() {
+    if not @versions.has(name) { lines.push("missing: {Tree.version(name).path()}") }
+  }
+
   lines.append(link_differences(@links, targets_for(ledger, root)))
   if @report != report.text(ledger) { lines.push("out of date: {trees.report_name}") }
   lines
 }
 
-// The trees hold a link to each of their listed clips and nothing else, beside the ledger's report.
+// The trees hold a link to each of their clips and nothing else, beside the ledger's report.
 pub spec fn Survey.shows(self, ledger: Ledger, root: Str) -> Bool {
   @missing_entrances.is_empty()
     and @foreign.is_empty()
     and @report == report.text(ledger)
+    and (every name, _ in ledger.versions { @versions.has(name) })
     and (every link in @links {
-      belongs(ledger, link.place, link.path) and link.target == trees.link_target(root, link.path)
+      belongs(ledger, link.tree, link.path) and link.target == trees.link_target(root, link.path)
     })
-    and every clip, place in ledger.places {
-      if belongs(ledger, place, clip) {
-        any link in @links { link.place == place and link.path == clip }
+    and every tree: Tree {
+      every clip: Text {
+        if belongs(ledger, tree, clip) {
+          any link in @links { link.tree == tree and link.path == clip }
+        }
       }
     }
 }
 
-spec fn belongs(ledger: Ledger, place: Place, name: Text) -> Bool {
-  ledger.places.get(name) == place and ledger.clips.get(name) is some(clip) and clip.is_listed
+spec fn belongs(ledger: Ledger, tree: Tree, name: Text) -> Bool {
+  match tree {
+    :main(place) =>
+      ledger.places.get(name) == place and ledger.clips.get(name) is some(clip) and clip.is_listed
+    :version(of) => ledger.versions.get(of) is some(version) and version.holds(ledger, name)
+    :loose => false
+  }
 }
 
 // Where each link of each tree should lead.
-type Targets = Map<(Place, Text), Text>
+type Targets = Map<(Tree, Text), Text>
 
 fn targets_for(ledger: Ledger, root: Str) -> Targets {
-  claim every place: Place {
-    every clip: Text { result.has((place, clip)) == belongs(ledger, place, clip) }
+  claim every tree: Tree {
+    every clip: Text { result.has((tree, clip)) == belongs(ledger, tree, clip) }
   }
 
   claim every (_, clip), target in result { target == trees.link_target(root, clip) }
 
   var targets = Targets()
-  for name, clip in ledger.clips {
-    invariant every place: Place {
-      every other: Text {
-        targets.has((place, other)) == (not _rest.has(other) and belongs(ledger, place, other))
-      }
-    }
+  for place in Place.all {
+    add_targets(edit targets, :main(place), ledger.members(place), root)
+  }
 
-    place = ledger.places.get(name) else continue
-    if clip.is_listed { targets[(place, name)] = trees.link_target(root, name) }
+  for name, version in ledger.versions {
+    add_targets(edit targets, :version(name), version.held(ledger), root)
   }
 
   targets
 }
 
+fn add_targets(edit targets: Targets, tree: Tree, clips: [Text], root: Str) {
+  for clip in clips { targets[(tree, clip)] = trees.link_target(root, clip) }
+}
+
 fn link_differences(links: [Link], take targets: Targets) -> List<Text> {
   claim if result.is_empty() {
-    (every link in links { targets.get((link.place, link.path)) == link.target })
+    (every link in links { targets.get((link.tree, link.path)) == link.target })
       and every key, _ in targets {
-        any link in links { (link.place, link.path) == key }
+        any link in links { (link.tree, link.path) == key }
       }
   }
 
@@ -150,20 +186,20 @@ fn link_differences(links: [Link], take targets: Targets) -> List<Text> {
   var lines = List<Text>(), wanted = targets
   for at, link in links {
     invariant every key, _ in all {
-      wanted.has(key) or any done in links[..at] { (done.place, done.path) == key }
+      wanted.has(key) or any done in links[..at] { (done.tree, done.path) == key }
     }
 
-    match wanted.swap_remove((link.place, link.path)) {
+    match wanted.swap_remove((link.tree, link.path)) {
       none => lines.push("doesn't belong: {link.name()}")
       some(target) => if target != link.target { lines.push("leads elsewhere: {link.name()}") }
     }
   }
 
-  lines + wanted.keys().map(((place, clip)) => "missing: {place.name}/{clip}")
+  lines + wanted.keys().map(((tree, clip)) => "missing: {tree.path()}/{clip}")
 }
 
-// Returns the tree that each clip is really in. Fails if the trees hold anything but links to
-// clips, since replacing them would delete it.
+// Returns the tree that each clip is really in, which no link in a version has a say in. Fails if
+// the trees hold anything but links to clips, since replacing them would delete it.
 pub fn Survey.places(self, root: Str, is_clip: fn(Str) -> Bool) -> Places {
   claim if succeeds { @foreign.is_empty() }
 
@@ -171,17 +207,17 @@ pub fn Survey.places(self, root: Str, is_clip: fn(Str) -> Bool) -> Places {
   claim if succeeds {
     every link in @links {
       link.clip(@former_root(root, is_clip), root, is_clip) is some(clip)
-        and result.has(clip)
-        and (link.place == :test
-          or result.get(clip) == link.place
-          or result.get(clip) == :development)
+        and if link.tree is :main(place) {
+          result.has(clip)
+            and (place == :test or result.get(clip) == place or result.get(clip) == :development)
+        }
     }
   }
 
   claim if succeeds {
     every clip, place in result {
       any link in @links {
-        link.place == place and link.clip(@former_root(root, is_clip), root, is_clip) == clip
+        link.tree == :main(place) and link.clip(@former_root(root, is_clip), root, is_clip) == clip
       }
     }
   }
@@ -192,7 +228,7 @@ pub fn Survey.places(self, root: Str, is_clip: fn(Str) -> Bool) -> Places {
   var places = Places()
   for link in @links {
     clip = link.clip(former_root, root, is_clip) else fail trees.in_the_way(link.name())
-    if overrules(link.place, places.get(clip)) { places[clip] = link.place }
+    if link.tree is :main(place) and overrules(place, places.get(clip)) { places[clip] = place }
   }
 
   places

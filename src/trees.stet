@@ -1,7 +1,8 @@
 // Writes the trees of links.
 //
-// The three trees and their report are built in a hidden folder, a generation. The names that
-// people use all lead through the link .current, so one rename switches them together.
+// The three trees, those of the versions and their report are built in a hidden folder, a
+// generation. The names that people use all lead through the link .current, so one rename switches
+// them together.
 import error
 import file_details
 import io
@@ -14,12 +15,28 @@ import ./split { Place }
 
 pub const current = ".current"
 pub const report_name = "report.txt"
+pub const frozen = "frozen"
 const generations = [".trees-a", ".trees-b"]
 const next_current = ".current-next"
 
+// Where a link can be. A loose one is among the versions, but in none of them.
+pub type Tree = main(Place) | version(Text) | loose
+
+// The tree's path in a generation.
+pub fn Tree.path(self) -> Text {
+  match self {
+    :main(place) => place.name
+    :version(name) => "{frozen}/{name}"
+    :loose => frozen
+  }
+}
+
 // The links at the top of the folder of sets. Each leads to the same name in the current
 // generation.
-pub fn entrances() -> List<Text> { Place.all.map(place => "{place.name}") + [report_name] }
+pub fn entrances(ledger: Ledger) -> List<Text> {
+  names = Place.all.map(place => "{place.name}") + [report_name]
+  if ledger.versions.is_empty() { names } else { names + [frozen] }
+}
 
 // `root` is the absolute path of the recordings.
 pub fn link_target(root: Str, clip: Str) -> Text { "{root}/{clip}" }
@@ -33,12 +50,16 @@ pub fn publish(sets: io.Folder, ledger: Ledger, root: Str) {
     fill(new_tree(sets, generation, place), ledger.members(place), root)
   }
 
+  for version_name, version in ledger.versions {
+    fill(new_version_tree(generation, version_name), version.held(ledger), root)
+  }
+
   // A save could leave a temporary file here in a crash, which would pass for someone's own.
   report_file = generation.create_new(report_name, replacing: none)
   report_file.add(report.text(ledger))
   generation.sync_tree()
 
-  for entrance in entrances() {
+  for entrance in entrances(ledger) {
     if not sets.exists(entrance) {
       file_details.make_symlink_below(sets, entrance, "{current}/{entrance}")
     }
@@ -92,6 +113,14 @@ fn new_tree(sets: io.Folder, generation: io.Folder, place: Place) -> io.Folder {
   tree
 }
 
+fn new_version_tree(generation: io.Folder, name: Str) -> io.Folder {
+  path = Tree.version(name).path()
+  generation.make_folders(path, durable: false)
+  tree = generation.subfolder(path)
+  access.carry_over(generation.subfolder(Place.test.name), tree)
+  tree
+}
+
 // Returns none if there are no trees yet, or they have been deleted.
 fn open_current(sets: io.Folder) -> io.Folder? {
   name = try generation_in_use(sets)
@@ -100,6 +129,10 @@ fn open_current(sets: io.Folder) -> io.Folder? {
 
 pub fn generation_in_use(sets: io.Folder) -> Text? {
   if sets.exists(current) { read_link(sets, current) } else { none }
+}
+
+pub fn is_entrance(sets: io.Folder, name: Str) -> Bool {
+  sets.stat(name)?.kind == :link and read_link(sets, name) == "{current}/{name}"
 }
 
 pub fn read_link(folder: io.Folder, path: Str) -> Text {

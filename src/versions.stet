@@ -26,6 +26,14 @@ pub fn Version.of(ledger: Ledger) -> Version {
   Version { digests }
 }
 
+pub spec fn Version.holds(self, ledger: Ledger, name: Text) -> Bool {
+  @digests.get(name) is some(digest)
+    and ledger.places.get(name) == :test
+    and ledger.clips.get(name) is some(clip)
+    and clip.is_listed
+    and digest_of(ledger.fingerprints, name) == digest
+}
+
 // The clips that belong in its tree.
 pub fn Version.held(self, ledger: Ledger) -> List<Text> {
   var clips = List<Text>()
