@@ -70,6 +70,7 @@ fn run(command: Command) -> u8 {
     :freeze(sets, recordings, name) => if not freeze(sets.path(), recordings.path(), name.text()) {
       return 1
     }
+    :lost(sets, name) => if list_lost(sets.path(), name.text()) { return 1 }
     :why(sets, clip) => why(sets.path(), clip)
   }
 
@@ -306,6 +307,15 @@ fn freeze(path: Path, recordings: Path, name: Str) -> Bool {
 // Taking the edit in could move a clip, so that's left to an update.
 fn edited_meanwhile(name: Str) -> error.Error {
   error.other("{name} is frozen, but the trees were edited meanwhile: run update")
+}
+
+// Returns true if the version has lost any clip.
+fn list_lost(path: Path, name: Str) -> Bool {
+  ledger = store.load(io.Folder.open_to_read(path))
+  version = ledger.versions.get(name) else fail error.other("there's no version called {name}")
+  lost = version.lost(ledger)
+  io.write_stdout(report.version_line(ledger, name, version) + report.loss_lines(lost))
+  not lost.is_empty()
 }
 
 fn why(path: Path, clip: Str) {

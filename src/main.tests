@@ -1081,3 +1081,153 @@ test "until there's a version, someone's own sets/frozen only stops freeze" with
     expect run_harmlessly("freeze sets rec v1") == in_the_way("frozen")
   })
 }
+
+// What `lost` says of a version that was frozen with two clips.
+fn lost_from_two(name: Str, lines: [Str]) -> CommandResult {
+  CommandResult {
+    exit_code: if lines.is_empty() { 0 } else { 1 },
+    stdout: "{name}: {2 - lines.size} of 2 clips, 0 rain, 0 dark, 0 crowd\n"
+      + lines.map(line => "{line}\n").join(""),
+  }
+}
+
+test "lost goes by the last update, and refuses an unknown name" with scenarios {
+  with_version(() => {
+    record("a b")
+    _ = succeed("update sets rec --dry-run")
+    expect run_harmlessly("lost sets v1") == lost_from_two("v1", [])
+    _ = succeed("update sets rec")
+    expect run_harmlessly("lost sets v1") == lost_from_two("v1", ["unlisted: x/c"])
+    expect run_harmlessly("lost sets V1") == refusal("there's no version called V1")
+  })
+}
+
+test "lost at once shows what a stopped update has recorded" with scenarios {
+  with_version(() => {
+    write_file("rec/x/c", "another take")
+    main_host().run_function(() => io.save("sets/development/look", "video of b"))
+    expect run_command("update sets rec") == copied([("development/look", "b")])
+    expect run_harmlessly("lost sets v1") == lost_from_two("v1", ["withdrawn: b"])
+
+    remove_files_named("look")
+    _ = succeed("update sets rec")
+    expect run_command("lost sets v1") == lost_from_two("v1", ["withdrawn: b", "replaced: x/c"])
+    expect version_contents("v1") == ""
+  })
+}
+
+const rainy_drives = """
+  a1.mp4,a,log-a,0,99,Elm Street,2027-01-04,yes,no,no
+  a2.mp4,a,log-a,100,199,Elm Street,2027-01-04,yes,no,no
+  a3.mp4,a,log-a,200,299,Elm Street,2027-01-04,yes,no,no
+  a4.mp4,a,log-a,300,399,Elm Street,2027-01-04,no,no,no
+  a5.mp4,a,log-a,400,499,Elm Street,2027-01-04,no,no,no
+  a6.mp4,a,log-a,500,599,Elm Street,2027-01-04,no,no,no
+  b1.mp4,b,log-b,0,99,Oak Road,2027-01-04,no,no,no
+  c1.mp4,c,log-c,0,99,Pine Hill,2027-01-04,no,no,no
+  d/1.mp4,d,log-d,0,99,Mill Lane,2027-01-04,yes,no,no
+  d/2.mp4,d,log-d,100,199,Quay Side,2027-01-04,yes,yes,no
+  d/3.mp4,d,log-d,200,299,Quay Side,2027-01-04,no,no,no
+  """
+
+test "a version loses a clip for each reason, and gets two of them back" with scenarios {
+  scenarios.run(main, autostart: false, () => {
+    rows = rainy_drives.lines()
+    for row in rows {
+      write_file("rec/{row.cut(',').0}", "video {row.cut('.').0}\n")
+    }
+
+    write_file("rec/clips.csv", header + rows[..10].join("\n"))
+    expect succeed("init sets") == ""
+    expect succeed("update sets rec --test 40") == """
+      tree         clips  rain  dark  crowd
+      development      6     3     0      0
+      test             4     2     1      0
+      quarantine       0     0     0      0
+
+      proportion            actual  wanted
+      clips in test          40.0%   40.0%  met
+      rain in test           50.0%   50.0%  met
+      dark in test           25.0%   10.0%  MISSED
+      crowd in test           0.0%    0.0%  met
+      rain in development    50.0%   50.0%  met
+      dark in development     0.0%   10.0%  MISSED
+      crowd in development    0.0%    0.0%  met
+
+      2 of 7 missed, with a tolerance of 2.0 points.
+
+      """
+    expect succeed("freeze sets rec v1") == "v1: 4 of 4 clips, 2 rain, 1 dark, 0 crowd\n"
+
+    write_file("rec/d/1.mp4", "video d/1, with faces blurred\n")
+    write_file("rec/clips.csv", header + (rows[..6] + rows[7..]).join("\n"))
+    edit_file("rec/clips.csv", "Pine Hill", "Elm Street")
+    expect run_command("freeze sets rec v2") == CommandResult {
+      exit_code: 1,
+      stdout: """
+        manifest changed: b1.mp4
+        manifest changed: c1.mp4
+        manifest changed: d/3.mp4
+        recording changed or gone: d/1.mp4
+
+        """,
+    }
+
+    expect succeed("update sets rec") == """
+      tree         clips  rain  dark  crowd
+      development      6     3     0      0
+      test             3     2     1      0
+      quarantine       1     0     0      0
+
+      proportion            actual  wanted
+      clips in test          33.3%   40.0%  MISSED
+      rain in test           66.7%   55.6%  MISSED
+      dark in test           33.3%   11.1%  MISSED
+      crowd in test           0.0%    0.0%  met
+      rain in development    50.0%   55.6%  MISSED
+      dark in development     0.0%   11.1%  MISSED
+      crowd in development    0.0%    0.0%  met
+
+      5 of 7 missed, with a tolerance of 2.0 points.
+
+      v1: 1 of 4 clips, 1 rain, 1 dark, 0 crowd
+
+      """
+    expect run_command("lost sets v1") == CommandResult {
+      exit_code: 1,
+      stdout: """
+        v1: 1 of 4 clips, 1 rain, 1 dark, 0 crowd
+        unlisted: b1.mp4
+        withdrawn: c1.mp4
+        replaced: d/1.mp4
+
+        """,
+    }
+
+    write_file("rec/d/1.mp4", "video d/1\n")
+    write_file("rec/clips.csv", header + rainy_drives)
+    edit_file("rec/clips.csv", "Oak Road,2027-01-04,no,no,no", "Oak Road,2027-01-04,no,no,yes")
+    expect succeed("update sets rec") == """
+      tree         clips  rain  dark  crowd
+      development      6     3     0      0
+      test             4     2     1      1
+      quarantine       1     0     0      0
+
+      proportion            actual  wanted
+      clips in test          40.0%   40.0%  met
+      rain in test           50.0%   50.0%  met
+      dark in test           25.0%   10.0%  MISSED
+      crowd in test          25.0%   10.0%  MISSED
+      rain in development    50.0%   50.0%  met
+      dark in development     0.0%   10.0%  MISSED
+      crowd in development    0.0%   10.0%  MISSED
+
+      4 of 7 missed, with a tolerance of 2.0 points.
+
+      v1: 3 of 4 clips, 2 rain, 1 dark, 1 crowd
+
+      """
+    expect version_contents("v1") == "b1.mp4 d/1.mp4 d/2.mp4"
+    expect run_command("freeze sets rec v1") == refusal("there's already a version called v1")
+  })
+}

@@ -7,8 +7,8 @@ pub type Command =
   | init(sets: cli.File)  // start new, empty sets
   | update(sets: cli.File, recordings: cli.File, UpdateOptions)  // place the clips in clips.csv
   | check(sets: cli.File, recordings: cli.File)  // compare the trees with the ledger
-  // keep the test tree as a version
-  | freeze(sets: cli.File, recordings: cli.File, name: cli.AnyText)
+  | freeze(sets: cli.File, recordings: cli.File, name: cli.AnyText)  // make a version of test
+  | lost(sets: cli.File, name: cli.AnyText)  // list the clips that a version has lost
   | why(sets: cli.File, clip: Text)  // say what ties a clip to each side
 
 pub data UpdateOptions {

@@ -5,7 +5,7 @@ import ./clips { Condition }
 import ./goals { Goals, Percent, Proportion, Share, Tally }
 import ./ledger { Ledger }
 import ./split { Place }
-import ./versions { Version }
+import ./versions { Loss, Version }
 
 type Row = List<Text>
 
@@ -29,6 +29,10 @@ pub fn version_line(ledger: Ledger, name: Str, version: Version) -> Text {
   held = tally(ledger.clips, version.held(ledger))
   conditions = "{held.rain} rain, {held.dark} dark, {held.crowd} crowd"
   "{name}: {held.clips} of {version.digests.size} clips, {conditions}\n"
+}
+
+pub fn loss_lines(lost: [(Text, Loss)]) -> Text {
+  lost.map(((clip, loss)) => "{loss.name}: {clip}\n").join("")
 }
 
 fn version_lines(ledger: Ledger) -> Text {
