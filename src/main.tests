@@ -1231,3 +1231,30 @@ test "a version loses a clip for each reason, and gets two of them back" with sc
     expect run_command("freeze sets rec v1") == refusal("there's already a version called v1")
   })
 }
+
+fn owner_and_mode(tree: Path) -> (Int, Int, Int) {
+  found = main_host().run_function(() => file_details.metadata(tree, follow: true))
+    else panic("there's no such tree")
+  (found.user, found.group, found.mode)
+}
+
+test "a version has the test tree's mode, even if the update has nothing else to do" (drawn: Mode)
+    with scenarios {
+  with_version(() => {
+    mode = drawn | 0o700
+    (user, group, before) = owner_and_mode("sets/test")
+    if mode == before { return }
+
+    is_test_changed = each(true, false)
+    tree: Path = if is_test_changed { "sets/test" } else { "sets/frozen/v1" }
+    main_host()
+      .run_function(() => file_details.set_metadata(io.Folder.open_to_edit(tree), mode: mode))
+    expect run_command("check sets rec")
+      == CommandResult { exit_code: 1, stdout: "other permissions than test: frozen/v1\n" }
+
+    _ = succeed("update sets rec")
+    _ = succeed("freeze sets rec v2")
+    expect owner_and_mode(each("sets/test", "sets/frozen/v1", "sets/frozen/v2"))
+      == (user, group, if is_test_changed { mode } else { before })
+  })
+}

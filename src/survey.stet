@@ -1,5 +1,6 @@
 // Finds what the trees really hold, and compares that with the ledger.
 import io
+import ./access { Permissions }
 import ./ledger { Ledger, overrules }
 import ./report
 import ./split { Place, Places }
@@ -13,7 +14,8 @@ pub fn Link.name(self) -> Text { "{@prefix}{@tree.path()}/{@path}" }
 
 pub data Survey {
   links: List<Link> = [],
-  versions: Set<Text> = Set(),  // The folders in frozen.
+  versions: Map<Text, Permissions> = Map(),  // The folders in frozen.
+  test_permissions: Permissions? = none,
   report: Text? = none,
   missing_entrances: List<Text> = [],
   foreign: List<Text> = [],  // Whatever else has been put among the trees.
@@ -56,6 +58,10 @@ fn Survey.add(edit self, sets: io.Folder, folder: Str, name: Str) {
   prefix = if name == trees.current { "" } else { "{name}/" }
   for entry in generation.list() {
     if entry.stat.kind == :folder and Place.from_name(entry.name) is some(place) {
+      if place == :test {
+        @test_permissions = Permissions.of(generation.subfolder(entry.name))
+      }
+
       @add_tree(generation, folder, prefix, :main(place))
     } else if entry.stat.kind == :folder and entry.name == trees.frozen {
       @add_versions(generation, folder, prefix)
@@ -71,7 +77,7 @@ fn Survey.add_versions(edit self, generation: io.Folder, folder: Str, prefix: St
   frozen = generation.subfolder(trees.frozen)
   for entry in frozen.list() {
     if entry.stat.kind == :folder {
-      _ = @versions.add(entry.name)
+      @versions[entry.name] = Permissions.of(frozen.subfolder(entry.name))
       @add_tree(generation, folder, prefix, :version(entry.name))
     } else {
       @add_entry(frozen, entry, folder, prefix, :loose)
@@ -112,21 +118,27 @@ pub fn Survey.differences(self, ledger: Ledger, root: Str) -> List<Text> {
 
   var lines = @missing_entrances.map(name => "missing: {name}")
   for name in @foreign { lines.push("doesn't belong: {name}") }
-  for name in ledger.versions.keys() {
-    if not @versions.has(name) { lines.push("missing: {Tree.version(name).path()}") }
-  }
-
+  lines.append(ledger.versions.keys().filter_map(name => @folder_difference(name)))
   lines.append(link_differences(@links, targets_for(ledger, root)))
   if @report != report.text(ledger) { lines.push("out of date: {trees.report_name}") }
   lines
 }
 
+fn Survey.folder_difference(self, version: Str) -> Text? {
+  path = Tree.version(version).path()
+  permissions = @versions.get(version) else return "missing: {path}"
+  if permissions == @test_permissions { none } else { "other permissions than test: {path}" }
+}
+
 // The trees hold a link to each of their clips and nothing else, beside the ledger's report.
+// Each version has a folder with the test tree's permissions.
 pub spec fn Survey.shows(self, ledger: Ledger, root: Str) -> Bool {
   @missing_entrances.is_empty()
     and @foreign.is_empty()
     and @report == report.text(ledger)
-    and (every name, _ in ledger.versions { @versions.has(name) })
+    and (every name, _ in ledger.versions {
+      @versions.has(name) and @versions.get(name) == @test_permissions
+    })
     and (every link in @links {
       belongs(ledger, link.tree, link.path) and link.target == trees.link_target(root, link.path)
     })

@@ -1,6 +1,6 @@
 #!/usr/bin/env python3
-# A replaced tree has just the ACLs that it had before. The simulated disk has none, so this runs
-# the built program.
+# A replaced tree has just the ACLs that it had before, and a version has the test tree's. The
+# simulated disk has none, so this runs the built program.
 import errno, itertools, os, struct, subprocess, sys
 
 ACCESS, DEFAULT = "system.posix_acl_access", "system.posix_acl_default"
@@ -49,3 +49,30 @@ for run, (inherited, access, default) in enumerate(choices):
     before = acls("sets/test")
     holdout("update", "sets", "rec", "--test", str(run))  # A new report replaces the trees.
     assert acls("sets/test") == before, f"run {run}: the test tree's ACLs have changed"
+
+with open("rec/a", "w") as clip, open("rec/clips.csv", "a") as manifest:
+    clip.write("video")
+    manifest.write("a,a,a,0,9,a,2027-01-04,no,no,no\n")
+holdout("update", "sets", "rec", "--test", "100")
+holdout("freeze", "sets", "rec", "v1")
+
+
+def permissions(path):
+    stat = os.stat(path)
+    return stat.st_uid, stat.st_gid, stat.st_mode, acls(path)
+
+
+def expect_version_to_follow(change):
+    wanted = permissions("sets/test")
+    holdout("update", "sets", "rec")
+    assert permissions("sets/frozen/v1") == permissions("sets/test") == wanted, change
+    holdout("check", "sets", "rec")
+
+
+# Each of these updates has nothing else to do. Only root can give a folder away.
+for acl, kind in itertools.product([letting_in(1003), None], [ACCESS, DEFAULT]):
+    set_acl("sets/test", kind, acl)
+    expect_version_to_follow(kind)
+for owner in [(1004, -1), (-1, 1005)] if os.geteuid() == 0 else []:
+    os.chown("sets/test", *owner)
+    expect_version_to_follow(owner)
