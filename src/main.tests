@@ -542,7 +542,6 @@ test "whatever a clip's past, and wherever in development its copy is, the copy 
     if past == :overwritten { write_file("rec/c", bytes) }
     if past == :just_listed { record("a b bc c") }
 
-    sets: Path = "sets"
     generation = main_host().run_function(() => io.real_path("sets/.current"))
     unused = if generation.ends_with("a") { ".trees-b" } else { ".trees-a" }
     (folder, name) = each(
@@ -554,7 +553,7 @@ test "whatever a clip's past, and wherever in development its copy is, the copy 
 
     is_real_folder = each(false, true)
     main_host().run_function(() => {
-      path = sets.inside(folder) else panic("it's below the sets")
+      path = in_sets(folder)
       if is_real_folder { io.remove("sets/development") }
       io.make_folders(path)
       io.remove("{path}/{name}")
@@ -782,8 +781,7 @@ test "a link to a recording that was never listed stops the update, and is kept"
 test "a file beside the trees, or in place of one, stops the update, and is kept" with scenarios {
   with_sets(() => {
     name = each("quarantine", "report.txt", ".current/notes")
-    sets: Path = "sets"
-    path = sets.inside(name) else panic("it's below the sets")
+    path = in_sets(name)
     main_host().run_function(() => {
       io.remove(path)
       io.save(path, "mine")
@@ -1256,5 +1254,123 @@ test "a version has the test tree's mode, even if the update has nothing else to
     _ = succeed("freeze sets rec v2")
     expect owner_and_mode(each("sets/test", "sets/frozen/v1", "sets/frozen/v2"))
       == (user, group, if is_test_changed { mode } else { before })
+  })
+}
+
+test "check names a version's differences, and an update mends them" with scenarios {
+  with_version(() => {
+    (from, to, lines) = each(
+      ("frozen/v1/b", "frozen/v1/z", "doesn't belong: frozen/v1/z\nmissing: frozen/v1/b\n"),
+      ("frozen/v1/b", "test/z", "doesn't belong: test/z\nmissing: frozen/v1/b\n"),
+      ("test/b", "frozen/v1/z", "doesn't belong: frozen/v1/z\nmissing: test/b\n"),
+      ("development/a", "frozen/a", "doesn't belong: frozen/a\nmissing: development/a\n"),
+      ("development/a", "frozen/v1/b", "leads elsewhere: frozen/v1/b\nmissing: development/a\n"),
+      ("quarantine/ab", "frozen/v1/ab", "doesn't belong: frozen/v1/ab\nmissing: quarantine/ab\n"),
+      (
+        "frozen/v1/x",
+        "frozen/development",
+        "doesn't belong: frozen/development/c\nmissing: frozen/v1/x/c\n",
+      ),
+    )
+
+    record("a ab b x/c")
+    report = succeed("update sets rec")
+    main_host().run_function(() => io.rename(in_sets(from), in_sets(to)))
+    expect run_command("check sets rec") == CommandResult { exit_code: 1, stdout: lines }
+
+    expect succeed("update sets rec") == report and succeed("check sets rec") == report
+    expect tree_contents() == ["a", "b x/c", "ab"] and version_contents("v1") == "b x/c"
+  })
+}
+
+fn in_sets(name: Str) -> Path {
+  sets: Path = "sets"
+  sets.inside(name) else panic("it's below the sets")
+}
+
+test "a deleted version is made again, even an empty one" with scenarios {
+  with_version(() => {
+    is_empty = each(false, true)
+    if is_empty { record("a") }
+    _ = succeed("update sets rec")
+
+    (name, missing) =
+      each(("frozen", "frozen"), ("frozen/v1", "frozen/v1"), (".current/frozen", "frozen/v1"))
+
+    main_host().run_function(() => io.remove_tree(in_sets(name)))
+    expect run_command("check sets rec").stdout.starts_with("missing: {missing}\n")
+    _ = succeed("update sets rec")
+    expect version_contents("v1") == if is_empty { "" } else { "b x/c" }
+  })
+}
+
+test "a link that's moved out of a version counts as moved from test" with scenarios {
+  with_version(() => {
+    record("a b bd x/c")
+    _ = succeed("update sets rec")
+    (tree, trees) =
+      each(("development", ["a b", "x/c", "bd"]), ("quarantine", ["a", "bd x/c", "b"]))
+    main_host().run_function(() => io.rename("sets/frozen/v1/b", in_sets("{tree}/look")))
+    _ = succeed("update sets rec")
+    expect tree_contents() == trees.map(names => "{names}") and version_contents("v1") == "x/c"
+    expect run_command("lost sets v1") == lost_from_two("v1", ["withdrawn: b"])
+  })
+}
+
+test "a link that's put in a version doesn't place a new clip" with scenarios {
+  with_version(() => {
+    record("a b x/c d")
+    main_host().run_function(() => file_details.make_symlink("/here/rec/d", "sets/frozen/v1/d"))
+    _ = succeed("update sets rec --test 0")
+    expect tree_contents() == ["a d", "b x/c", ""] and version_contents("v1") == "b x/c"
+  })
+}
+
+test "someone's own file or link among the versions stops the update, and is kept" with scenarios {
+  with_version(() => {
+    name = each("frozen/mine", "frozen/v1/x/mine", "frozen/old/mine", "frozen/report.txt")
+    is_link = each(false, true)
+    main_host().run_function(() => {
+      io.make_folders("sets/frozen/old")
+      if is_link {
+        file_details.make_symlink("/here/sets/frozen/v1", in_sets(name))
+      } else {
+        io.save(in_sets(name), "video of b")
+      }
+    })
+
+    expect run_command("check sets rec")
+      == CommandResult { exit_code: 1, stdout: "doesn't belong: {name}\n" }
+    expect run_harmlessly("update sets rec") == in_the_way(name)
+  })
+}
+
+test "a version's links follow the recordings when they move" with scenarios {
+  with_version(() => {
+    main_host().run_function(() => io.rename("rec", "moved"))
+    expect succeed("update sets moved") == succeed("check sets moved")
+    expect version_contents("v1") == "b x/c"
+  })
+}
+
+test "an older ledger forgets the versions that were frozen since" with scenarios {
+  with_sets(() => {
+    backup = read_file("sets/ledger.json") else panic("no ledger")
+    _ = succeed("freeze sets rec v1")
+    write_file("sets/ledger.json", backup)
+    expect run_command("check sets rec").stdout.starts_with("doesn't belong: frozen/v1/b\n")
+
+    expect succeed("update sets rec") == succeed("check sets rec")
+    _ = succeed("freeze sets rec v1")
+    expect version_contents("v1") == "b"
+  })
+}
+
+test "a ledger from before there were versions needs no update" with scenarios {
+  with_sets(() => {
+    edit_file("sets/ledger.json", `,"versions":{}`, "")
+    expect succeed("check sets rec").ends_with("points.\n")
+    _ = succeed("freeze sets rec v1")
+    expect version_contents("v1") == "b"
   })
 }
