@@ -1374,3 +1374,79 @@ test "a ledger from before there were versions needs no update" with scenarios {
     expect version_contents("v1") == "b"
   })
 }
+
+test "whatever fails in freeze, the version either doesn't exist or is whole after an update"
+    with scenarios {
+  with_sets(() => {
+    if each(false, true) { _ = succeed("freeze sets rec v0") }
+    record("a b x/c")
+    _ = succeed("update sets rec")
+
+    outcome = simulate(() => run_command("freeze sets rec v1"))
+    main_host().power_loss()
+    is_shown = main_host().run_function(() => io.exists("sets/frozen/v1"))
+    expect is_shown or outcome.exit_code != 0
+    if is_shown { expect version_contents("v1") == "b x/c" }
+
+    expect succeed("update sets rec") == succeed("check sets rec")
+    if not is_shown and run_command("lost sets v1").exit_code == 2 {
+      _ = succeed("freeze sets rec v1")
+    }
+
+    expect version_contents("v1") == "b x/c" and tree_contents() == ["a", "b x/c", ""]
+  })
+}
+
+test "whatever fails in an update, a version switches together with the test tree" with scenarios {
+  with_version(() => {
+    edit_file("rec/clips.csv", "9,b,", "9,a,")
+    outcome = simulate(() => run_command("update sets rec"))
+    if each(false, true) { main_host().power_loss() }
+    shown = version_contents("v1")
+    expect shown == tree_contents()[1]
+    expect shown == "x/c" or (outcome.exit_code != 0 and shown == "b x/c")
+
+    _ = succeed("update sets rec")
+    expect version_contents("v1") == "x/c"
+  })
+}
+
+test "freeze and another command at once act as if one ran after the other" with scenarios {
+  set_time_limit(120s)
+  with_sets(() => {
+    other =
+      each("freeze sets rec v1", "freeze sets rec v2", "update sets rec --test 5", "check sets rec")
+    (first, second) = each(("freeze sets rec v1", other), (other, "freeze sets rec v1"))
+    check_concurrent(first, second)
+  })
+}
+
+const last_operation_of_freeze = 400
+
+test "whenever a link is moved out of a version during freeze, the next update takes that in"
+    with scenarios {
+  set_time_limit(120s)
+  with_sets(() => {
+    _ = succeed("freeze sets rec v1")
+    (operation, is_killed) = (each(1..=last_operation_of_freeze), each(false, true))
+    (_, is_made) = sim.pause_at_file_operation(
+      operation,
+      1m,
+      () => run_command("freeze sets rec v2"),
+      caller => {
+        main_host().run_function(() => io.rename("sets/frozen/v1/b", "sets/development/b"))
+        if is_killed { sim.kill(caller) }
+        true
+      },
+    )
+
+    if operation == last_operation_of_freeze { expect is_made is none }
+    if is_made is none { return }
+
+    expect succeed("why sets b") == "b: test\n"
+    expect run_command("check sets rec").exit_code == 1
+    _ = succeed("update sets rec")
+    expect tree_contents() == ["a b", "", ""] and version_contents("v1") == ""
+    if run_command("lost sets v2").exit_code != 2 { expect version_contents("v2") == "" }
+  })
+}
