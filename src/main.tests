@@ -1450,3 +1450,102 @@ test "whenever a link is moved out of a version during freeze, the next update t
     if run_command("lost sets v2").exit_code != 2 { expect version_contents("v2") == "" }
   })
 }
+
+// A clip has only a few takes, so that its old bytes often come back. Take 0 is an empty file.
+type Take = Int where 0 <= it <= 2
+type Event = list(Sample) | unlist | retake(Take) | hand_over(to_development: Bool) | freeze
+
+// A slow model of the versions, from the ticket's words. It asks `why` where a clip is assigned.
+type History {
+  rows: Map<Few, Sample> = Map(),
+  takes: Map<Few, Take> = Map(),
+  versions: List<Map<Few, Take>> = [],
+  withdrawn: Set<Few> = Set(),
+}
+
+fn History.take_of(self, clip: Few) -> Take { @takes.get(clip) else 1 }
+
+fn History.apply(edit self, clip: Few, event: Event) {
+  in_test = tree_contents()[1].words().map(name => Few(name.to_int() else panic("it's a number")))
+  match event {
+    :list(sample) => @rows[clip] = sample
+    :unlist => _ = @rows.swap_remove(clip)
+    :retake(number) => @takes[clip] = number
+    :hand_over(to_development) => if in_test.has(clip) {
+      tree = if to_development { "development" } else { "quarantine" }
+      main_host().run_function(() => io.rename("sets/test/{clip}", "sets/{tree}/{clip}"))
+    }
+    :freeze => {
+      outcome = run_command("freeze sets rec v{@versions.size}")
+      expect outcome.exit_code == if in_test.is_empty() { 2 } else { 0 }
+      if not in_test.is_empty() {
+        @versions.push(Map.of(in_test, name => (name, @take_of(name))))
+      }
+    }
+  }
+}
+
+fn History.update(edit self) {
+  for clip, _ in @rows {
+    write_file("rec/{clip}", "video of {clip}".repeat(@take_of(clip)))
+  }
+
+  write_manifest(@rows.map((clip, sample) => Row { clip, sample }))
+  report = succeed("update sets rec --test 100")
+  for clip in 0..=5 {
+    place = run_command("why sets {clip}").stdout.cut('\n').0
+    if not place.is_empty() and not place.ends_with(": test") { _ = @withdrawn.add(clip) }
+  }
+
+  lines = List.filled_by(@versions.size, index => @check_version(index))
+  expect report.ends_with(
+    if lines.is_empty() { "points.\n" } else { "points.\n\n{lines.join("")}" }
+  )
+}
+
+// Returns the version's line.
+fn History.check_version(self, index: Int) -> Text {
+  frozen = @versions[index]
+  var held = List<Few>(), lost = ""
+  for clip in frozen.keys().sorted() {
+    if @withdrawn.has(clip) {
+      lost.add("withdrawn: {clip}\n")
+    } else if not @rows.has(clip) {
+      lost.add("unlisted: {clip}\n")
+    } else if frozen.get(clip) != @take_of(clip) {
+      lost.add("replaced: {clip}\n")
+    } else {
+      held.push(clip)
+    }
+  }
+
+  conditions = Condition.all.map(condition => {
+    "{held.count(clip => @rows.get(clip)?.condition == condition)} {condition.name}"
+  })
+
+  line = "v{index}: {held.size} of {frozen.size} clips, {conditions.join(", ")}\n"
+  expect version_contents("v{index}") == held.map(clip => "{clip}").join(" ")
+  expect run_command("lost sets v{index}")
+    == CommandResult { exit_code: if lost.is_empty() { 0 } else { 1 }, stdout: line + lost }
+  line
+}
+
+type Events = List<(Few, Event)> where it.size <= 16
+
+test "whatever happens to the clips, the versions' trees, lines and losses match a model" (
+  first_rows: [Sample; 4],
+  events: Events,
+) with scenarios {
+  set_time_limit(120s)
+  scenarios.run(main, autostart: false, () => {
+    _ = succeed("init sets")
+    var history = History {}
+    for clip, sample in first_rows { history.rows[clip] = sample }
+    history.update()
+    history.apply(0, :freeze)
+    for (clip, event) in events {
+      history.apply(clip, event)
+      history.update()
+    }
+  })
+}
