@@ -36,6 +36,7 @@ update() {
 
 "$PROGRAM" init sets
 update $((clips / 2)) first
+"$PROGRAM" freeze sets rec first-half
 update "$clips" second
 cat report
 grep -q '^0 of 7 missed' report
@@ -63,9 +64,28 @@ sed -n 2,4p report | tr -s ' ' | sort | diff - counted
 "$PROGRAM" check sets rec > checked
 diff report checked
 
+# The version is still the first half's test tree.
+sed -n 's/,test$//p' first | sort > frozen
+find sets/frozen/first-half/ -type l -xtype f -printf '%P\n' | sort | diff frozen -
+awk -F, '
+  NR == FNR { is_frozen[$1]; next }
+  $1 in is_frozen { clips++; rain += $8; dark += $9; crowd += $10 }
+  END { printf "first-half: %d of %d clips, %d rain, %d dark, %d crowd\n", clips, clips, rain, dark, crowd }
+' frozen rows > line
+tail -n 1 report | diff line -
+"$PROGRAM" lost sets first-half > lost
+diff line lost
+
 # Every clip is renamed at once, and none changes its tree.
 mkdir rec/archive
 (cd rec && find . -maxdepth 1 -name 'd*' -exec mv -t archive {} +)
 sed -i 's|^|archive/|' rows
 update "$clips" renamed
 sed 's|^archive/||' renamed | diff second -
+
+# That leaves the version with none.
+code=0
+"$PROGRAM" lost sets first-half > lost || code=$?
+[ "$code" = 1 ]
+sed '1d; s/^unlisted: //' lost | diff frozen -
+[ -z "$(ls -A sets/frozen/first-half/)" ]
