@@ -7,8 +7,8 @@ import ./goals { Goals }
 import ./listing { Listing }
 import ./renames
 import ./rules {
-  is_from_quarantine, is_in_doubt, mirrors, places_fairly, protects_test_tree, records_copies,
-  records_listing, remembers_development,
+  adds_version, holds_frozen_bytes, is_from_quarantine, is_in_doubt, keeps_versions, mirrors,
+  places_fairly, protects_test_tree, records_copies, records_listing, remembers_development,
 }
 import ./split { Place, Places, is_apart_from_test, is_leak_free, quarantines_only_bridges }
 import ./strays { is_moved }
@@ -36,6 +36,7 @@ pub fn Ledger.members(self, place: Place) -> List<Text> {
 // Records the test tree as the newest version.
 pub fn Ledger.freeze(edit self, name: Str) -> Version {
   require not @versions.has(name)
+  claim adds_version(old self, name, self) and identical(@versions.get(name), some(result))
 
   version = Version.of(self)
   @versions[name] = version
@@ -85,6 +86,7 @@ pub fn Ledger.record_copies(edit self, listing: Listing, digests: Set<Text>) -> 
 
   claim result == any name: Text { is_moved(old @clips, old @places, listing, digests, name) }
   claim remembers_development(old self, self)
+  claim keeps_versions(old self, self)
 
   moved = strays.moved_clips(@clips, @places, listing, digests)
   if moved.is_empty() { return false }
@@ -137,6 +139,7 @@ pub fn Ledger.update(edit self, take listing: Listing) {
   claim if succeeds { protects_test_tree(old self, listing, self) }
   claim places_fairly(old self, listing, self)
   claim @goals == old @goals
+  claim keeps_versions(old self, self), holds_frozen_bytes(listing, self)
   claim if fails InDoubt { twins: named } {
     not named.is_empty()
       and every file: Text { named.has(file) == is_in_doubt(listing, self, file) }

@@ -16,7 +16,8 @@ import ./options { Command, UpdateOptions }
 import ./recordings { list_clips, read_manifest }
 import ./report
 import ./rules {
-  places_fairly, protects_test_tree, records_copies, records_listing, remembers_development,
+  adds_version, holds_frozen_bytes, keeps_versions, places_fairly, protects_test_tree,
+  records_copies, records_listing, remembers_development,
 }
 import ./split { is_leak_free }
 import ./store
@@ -90,6 +91,14 @@ fn init(path: Path) {
 fn update(path: Path, recordings: Path, options: UpdateOptions) {
   claim before store.save(_, now) {
     last store.load returned was and remembers_development(was, now)
+  }
+
+  claim before store.save(_, now) { last store.load returned was and keeps_versions(was, now) }
+
+  claim if succeeds and not options.dry_run {
+    last store.save(_, saved) returned _
+      and last list_clips returned listed
+      and holds_frozen_bytes(listed, saved)
   }
 
   // What's saved is what was loaded, after the links that were found and then the listing. An
@@ -275,6 +284,21 @@ fn verify(sets: io.Folder, ledger: Ledger, recordings: Path, root: Str) -> Bool 
 
 // Returns false if check would.
 fn freeze(path: Path, recordings: Path, name: Str) -> Bool {
+  claim before store.save(_, now) {
+    last store.load returned was
+      and last verify(_, verified, _, _) returned true
+      and identical(verified, was)
+      and adds_version(was, name, now)
+  }
+
+  claim if succeeds and result {
+    last store.save(_, saved) returned _
+      and last trees.publish(_, shown, _) returned _
+      and identical(shown, saved)
+      and saved.versions.get(name) is some(version)
+      and io.printed() == report.version_line(saved, name, version).bytes
+  }
+
   if not is_version_name(name) {
     fail error.other(
       "{name} can't be a version's name: use 1 to 40 ASCII letters, digits, dots, dashes or underscores, and start with a letter or digit"
@@ -311,11 +335,18 @@ fn edited_meanwhile(name: Str) -> error.Error {
 
 // Returns true if the version has lost any clip.
 fn list_lost(path: Path, name: Str) -> Bool {
+  claim never uses files except [files.read]
+  claim if succeeds {
+    last store.load returned loaded
+      and loaded.versions.get(name) is some(frozen)
+      and io.printed() == report.losses(loaded, name, frozen).bytes
+      and result == any clip, _ in frozen.digests { not frozen.holds(loaded, clip) }
+  }
+
   ledger = store.load(io.Folder.open_to_read(path))
   version = ledger.versions.get(name) else fail error.other("there's no version called {name}")
-  lost = version.lost(ledger)
-  io.write_stdout(report.version_line(ledger, name, version) + report.loss_lines(lost))
-  not lost.is_empty()
+  io.write_stdout(report.losses(ledger, name, version))
+  not version.lost(ledger).is_empty()
 }
 
 fn why(path: Path, clip: Str) {

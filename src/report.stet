@@ -5,7 +5,7 @@ import ./clips { Condition }
 import ./goals { Goals, Percent, Proportion, Share, Tally }
 import ./ledger { Ledger }
 import ./split { Place }
-import ./versions { Loss, Version }
+import ./versions { Version }
 
 type Row = List<Text>
 
@@ -26,13 +26,15 @@ pub fn text(ledger: Ledger) -> Text {
 }
 
 pub fn version_line(ledger: Ledger, name: Str, version: Version) -> Text {
-  held = tally(ledger.clips, version.held(ledger))
+  held = count_held(ledger, version)
   conditions = "{held.rain} rain, {held.dark} dark, {held.crowd} crowd"
   "{name}: {held.clips} of {version.digests.size} clips, {conditions}\n"
 }
 
-pub fn loss_lines(lost: [(Text, Loss)]) -> Text {
-  lost.map(((clip, loss)) => "{loss.name}: {clip}\n").join("")
+// The version's line, and one for each clip that it has lost.
+pub fn losses(ledger: Ledger, name: Str, version: Version) -> Text {
+  lines = version.lost(ledger).map(((clip, loss)) => "{loss.name}: {clip}\n")
+  version_line(ledger, name, version) + lines.join("")
 }
 
 fn version_lines(ledger: Ledger) -> Text {
@@ -92,6 +94,16 @@ fn count(ledger: Ledger, place: Place) -> Tally {
   }
 
   tally(ledger.clips, ledger.members(place))
+}
+
+fn count_held(ledger: Ledger, version: Version) -> Tally {
+  claim result.clips == version.held(ledger).size
+  claim every condition: Condition {
+    result.showing(condition) == version.held(ledger)
+      .count(name => ledger.clips.get(name) is some(clip) and clip.conditions.has(condition))
+  }
+
+  tally(ledger.clips, version.held(ledger))
 }
 
 fn count_rows(ledger: Ledger) -> List<Row> {

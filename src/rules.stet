@@ -75,6 +75,35 @@ pub spec fn remembers_development(was: Ledger, now: Ledger) -> Bool {
   }
 }
 
+// No version's record changes, and a clip that has been withdrawn stays out of test.
+pub spec fn keeps_versions(was: Ledger, now: Ledger) -> Bool {
+  identical(now.versions, was.versions) and every name, place in was.places {
+    place == :test or now.places.get(name) is some(:development | :quarantine)
+  }
+}
+
+// Freezing adds one version, of the test tree, and changes nothing else.
+pub spec fn adds_version(was: Ledger, name: Text, now: Ledger) -> Bool {
+  identical(now, Ledger { ..was, versions: now.versions })
+    and not was.versions.has(name)
+    and now.versions.get(name) is some(version)
+    and version.is_test_tree(was)
+    and every other: Text {
+      other == name or identical(now.versions.get(other), was.versions.get(other))
+    }
+}
+
+// The harm to rule out: a version that holds a clip which is gone, or whose file has other bytes.
+pub spec fn holds_frozen_bytes(listing: Listing, now: Ledger) -> Bool {
+  every _, version in now.versions {
+    every name, digest in version.digests {
+      if version.holds(now, name) {
+        listing.clips.has(name) and digest_of(listing.fingerprints, name) == digest
+      }
+    }
+  }
+}
+
 // The listed clips are just those of the manifest, and show just the conditions that it gives them.
 pub spec fn mirrors(known: Clips, listed: Clips) -> Bool {
   (every name, clip in known { clip.is_listed == listed.has(name) })

@@ -160,6 +160,20 @@ spec fn belongs(ledger: Ledger, tree: Tree, name: Text) -> Bool {
   }
 }
 
+// The harm to rule out: a version with a link that the test tree doesn't have.
+pub proof fn versions_are_within_test(found: Survey, ledger: Ledger, root: Str) {
+  require found.shows(ledger, root)
+  claim every link in found.links {
+    link.tree is :main(_) or any other in found.links {
+      other.tree == :main(:test) and other.path == link.path and other.target == link.target
+    }
+  }
+
+  prove every link in found.links {
+    link.tree is :main(_) or belongs(ledger, :main(:test), link.path)
+  }
+}
+
 // Where each link of each tree should lead.
 type Targets = Map<(Tree, Text), Text>
 
@@ -176,6 +190,13 @@ fn targets_for(ledger: Ledger, root: Str) -> Targets {
   }
 
   for name, version in ledger.versions {
+    invariant every tree: Tree {
+      every clip: Text {
+        targets.has((tree, clip))
+          == (belongs(ledger, tree, clip) and not (tree is :version(of) and _rest.has(of)))
+      }
+    }
+
     add_targets(edit targets, :version(name), version.held(ledger), root)
   }
 
@@ -183,6 +204,17 @@ fn targets_for(ledger: Ledger, root: Str) -> Targets {
 }
 
 fn add_targets(edit targets: Targets, tree: Tree, clips: [Text], root: Str) {
+  claim every other: Tree {
+    every clip: Text {
+      targets.get((other, clip))
+        == if other == tree and clips.has(clip) {
+          trees.link_target(root, clip)
+        } else {
+          (old targets).get((other, clip))
+        }
+    }
+  }
+
   for clip in clips { targets[(tree, clip)] = trees.link_target(root, clip) }
 }
 
@@ -199,6 +231,11 @@ fn link_differences(links: [Link], take targets: Targets) -> List<Text> {
   for at, link in links {
     invariant every key, _ in all {
       wanted.has(key) or any done in links[..at] { (done.tree, done.path) == key }
+    }
+
+    invariant every key, target in wanted { all.get(key) == target }
+    invariant if lines.is_empty() {
+      every done in links[..at] { all.get((done.tree, done.path)) == done.target }
     }
 
     match wanted.swap_remove((link.tree, link.path)) {

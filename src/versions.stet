@@ -21,21 +21,38 @@ fn is_letter_or_digit(byte: u8) -> Bool { byte is 'a'..='z' | 'A'..='Z' | '0'..=
 
 // The test tree as it is now.
 pub fn Version.of(ledger: Ledger) -> Version {
+  claim result.is_test_tree(ledger)
+
   var digests = Map<Text, Text?>()
   for clip in ledger.members(:test) { digests[clip] = digest_of(ledger.fingerprints, clip) }
   Version { digests }
 }
 
+// It has just the listed test clips, each with the bytes that it has now.
+pub spec fn Version.is_test_tree(self, ledger: Ledger) -> Bool {
+  every name: Text {
+    @digests.has(name) == is_in_test_tree(ledger, name)
+      and if @digests.get(name) is some(digest) { digest_of(ledger.fingerprints, name) == digest }
+  }
+}
+
+spec fn is_in_test_tree(ledger: Ledger, name: Text) -> Bool {
+  ledger.places.get(name) == :test and ledger.clips.get(name) is some(clip) and clip.is_listed
+}
+
 pub spec fn Version.holds(self, ledger: Ledger, name: Text) -> Bool {
   @digests.get(name) is some(digest)
-    and ledger.places.get(name) == :test
-    and ledger.clips.get(name) is some(clip)
-    and clip.is_listed
+    and is_in_test_tree(ledger, name)
     and digest_of(ledger.fingerprints, name) == digest
 }
 
 // The clips that belong in its tree.
 pub fn Version.held(self, ledger: Ledger) -> List<Text> {
+  claim every name: Text { result.has(name) == @holds(ledger, name) }
+  claim every j in 0..result.size {
+    every i in 0..j { result[i] != result[j] }
+  }
+
   var clips = List<Text>()
   for clip, digest in @digests {
     if loss_of(ledger, clip, digest) is none { clips.push(clip) }
@@ -46,6 +63,17 @@ pub fn Version.held(self, ledger: Ledger) -> List<Text> {
 
 // The other frozen clips, sorted by name.
 pub fn Version.lost(self, ledger: Ledger) -> List<(Text, Loss)> {
+  claim every name, _ in @digests {
+    @holds(ledger, name) or any (named, _) in result { named == name }
+  }
+
+  claim every (name, loss) in result {
+    @digests.has(name)
+      and not @holds(ledger, name)
+      and (loss == :withdrawn) == (ledger.places.get(name) != :test)
+      and (loss == :replaced) == is_in_test_tree(ledger, name)
+  }
+
   var clips = List<(Text, Loss)>()
   for clip, digest in @digests {
     if loss_of(ledger, clip, digest) is some(loss) { clips.push((clip, loss)) }
