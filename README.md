@@ -54,6 +54,21 @@ holdout why sets 4.mp4
   related to test/3.mp4: drive late
 ```
 
+The test tree grows, so freeze a version of it to compare scores over time. Its links are in
+sets/frozen/v1. A version never gains a clip, but it can lose one:
+
+```sh
+holdout freeze sets rec v1
+echo "video 3, with faces blurred" > rec/3.mp4
+holdout update sets rec > /dev/null
+holdout lost sets v1
+```
+```
+v1: 1 of 1 clips, 1 rain, 0 dark, 0 crowd
+v1: 0 of 1 clips, 0 rain, 0 dark, 0 crowd
+replaced: 3.mp4
+```
+
 ## Commands
 
 | Command | What it does |
@@ -61,21 +76,42 @@ holdout why sets 4.mp4
 | `init SETS` | Starts new sets in a missing or empty folder. |
 | `update SETS RECORDINGS` | Places the new clips, writes the trees and prints the report. With `--dry-run`, it only prints. |
 | `check SETS RECORDINGS` | Prints the report if the trees, recordings and manifest are as the last update left them, and otherwise what differs. Run it before you trust a score. |
+| `freeze SETS RECORDINGS NAME` | Records the test tree's clips and their bytes as a version, and prints its line. It refuses a bad or used name, sets that fail `check`, and an empty test tree. |
+| `lost SETS NAME` | Prints the version's line, and each clip that it has lost, with the reason. |
 | `why SETS CLIP` | Says where a clip is, and which clips on each side it's related to. |
 
 `update` takes goals in percent, and remembers them. `--test` is the test tree's share of the clips,
 at first 20. `--rain`, `--dark` and `--crowd` are shares of each tree, and without one, it aims for
 the same share in both. A proportion is missed if it's more than `--tolerance` points away, at first 2.
 
-The exit code is 0 for success, even with missed proportions, 1 if `check` found differences, and 2
-for an error. After an error or a crash, run `update` again.
+The exit code is 0 for success, even with missed proportions, 1 if `check` or `freeze` found
+differences or `lost` named a clip, and 2 for an error. After an error or a crash, run `update` again.
 
 Anything in a tree but folders and links to clips stops an update until you take it out. If it's in
 development and is a copy of a clip, the update first records that clip as a development clip, and
 withdraws its test relatives. That only works for whole, unchanged copies that an update finds, so
 leave a copy where it is until an update has named it. `check` and a dry run record nothing.
 
-**Back up sets/ledger.json.** It's the record of everything that developers have been given.
+**Back up sets/ledger.json.** It's the record of everything that developers have been given, and
+of the versions.
+
+## Versions
+
+A name is 1 to 40 ASCII letters, digits, `.`, `-` or `_`, and starts with a letter or digit. The
+report ends with a line for each version, oldest first. It gives the clips that the version holds,
+the number that were frozen, and how many of those it holds show each condition.
+
+Every update takes the lost clips out of SETS/frozen/NAME. Drop them from an old score before you
+compare it. A clip is lost for the first of these reasons that applies:
+
+| Reason | Meaning | The clip returns |
+|-|-|-|
+| `withdrawn` | It's no longer assigned to test. | Never. |
+| `unlisted` | The manifest doesn't list its name, as after a rename. | Once it's listed with its frozen bytes. |
+| `replaced` | Its file has other bytes. | Once the frozen ones are back. |
+
+A version's tree has the test tree's owner, group, mode and ACLs. **After you close test, run
+`update`,** which closes the versions too.
 
 ## The manifest
 
@@ -134,18 +170,32 @@ These are proved of the report and the trees:
 - `check` only passes if neither the ledger nor the manifest's rows relate clips on opposite sides,
   and the manifest has just the ledger's listed clips, with their conditions.
 
+These are proved of the versions:
+- `freeze` only saves a ledger once `check`'s search has found no differences. That ledger has one
+  new version, of just the listed test clips and their recorded bytes, and is otherwise the same.
+- No update changes a version's record, or assigns a withdrawn clip to test.
+- A version holds just those of its frozen clips that are listed, are in test and have their frozen
+  bytes. After an update that succeeds, that's by the digests that it has read.
+- Its lost clips are just the others, each with the right reason. Its counts are of just the clips
+  that it holds, once each.
+- `check` only passes, and `update` only leaves the trees alone, if each version was found with links
+  to just the clips that it holds, and with the test tree's permissions. Each of those links is then
+  in the test tree too.
+
 The proofs cover runs that don't panic. These are only tested:
-- Reading the manifest, the ledger and the trees, and hashing the files. So is telling which names
-  are the same street, which clip a link leads to, and whether two files with the same bytes start at
-  the same frame.
+- Reading the manifest, the ledger, the trees and their permissions, and hashing the files. So is
+  telling which names are the same street, which clip a link leads to, and whether two files with the
+  same bytes start at the same frame.
 - Finding the files in development that may be copies, and taking in their relatives' latest rows.
 - The words with which an update stops, and which copies and clips they name.
 - Which clips `check` names, and that it passes when nothing has changed.
 - That a clip stays on its side when it's renamed. The proofs only keep it from leaking.
 - Laying the report's rows out as text, its rounded percentages and its last line.
-- Writing the links and report.txt, and deleting nobody's files. The tests include crashes, power
-  cuts, failing disks, two runs at once, and trees that are edited by hand at each moment of an
-  update.
+- Which names and sets `freeze` accepts, the order of its refusals, and its exit codes and `lost`'s.
+- Laying out the versions' counts and lost clips as lines, and those lines' order.
+- Writing the links, their trees' permissions and report.txt, and deleting nobody's files. So is that
+  the versions switch together with the test tree. The tests include crashes, power cuts, failing
+  disks, two runs at once, and trees that are edited by hand at each moment of an update or a freeze.
 - Keeping a group of new clips together, and how near the goals it gets. It tries every deal of up to
   16 new groups. With more it searches, and may miss a goal that some deal would meet.
 
@@ -155,3 +205,6 @@ An update of a million tiny clips, half of them new, took 35 s and 1.7 GB. Real 
 since each new or changed file is read once in full. Copies of one clip each keep the rows of all the
 others, so give identical failed recordings their own sources: 2,000 with one source made a ledger of
 200 MB.
+
+With a million clips, freezing the 200,000 in test took 36 s. Each such version added 16 MB to the
+ledger, and about 8 s to an update that replaces the trees.
