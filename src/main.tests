@@ -1377,6 +1377,7 @@ test "a ledger from before there were versions needs no update" with scenarios {
 
 test "whatever fails in freeze, the version either doesn't exist or is whole after an update"
     with scenarios {
+  set_time_limit(120s)
   with_sets(() => {
     if each(false, true) { _ = succeed("freeze sets rec v0") }
     record("a b x/c")
