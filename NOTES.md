@@ -1,11 +1,12 @@
 # Notes
 
 ## Open questions about the spec
-- **Does closing test close the versions at once?** Here it takes the next update, even one that has
-  nothing else to do. Until then `check` prints `other permissions than test: frozen/NAME`, and so
-  `freeze` refuses.
-- **What if sets with no versions already have something of yours called SETS/frozen?** Here `update`
-  and `check` go on ignoring it. `freeze` refuses until it's moved, after its three other refusals.
+- **Should `forget` take a development clip?** Here it refuses, since the clip or a relative could
+  then enter test, against rule 2 and the spec. So a deleted development clip still costs new clips
+  that would connect it to test, and still shows in `why`.
+- **Should `forget` take a quarantined clip?** Here it refuses, since the clip would leave quarantine
+  once it was listed again, and a renamed copy could enter test, against rule 8. Keeping it costs
+  only files with its name or its bytes, and `why` never shows it as a relative.
 
 ## Rules that must always hold
 1. No two related clips are ever on opposite sides.
@@ -23,6 +24,8 @@
 12. A version's tree never holds a clip that the test tree doesn't, even after a crash.
 13. A version never gains a clip, and no successful update leaves it one with other bytes.
 14. Every frozen clip is either held or named by `lost`, and a version's counts match its tree exactly.
+15. `forget` forgets all the clips that it's given or none, even after a crash, and never any other.
+16. `forget` changes no listed clip's place, no tree and no report.
 
 ## Other rules
 - A clip's drive, frames, street and conditions are taken on trust from clips.csv. No video is decoded.
@@ -44,7 +47,8 @@
 - A new group that reaches both sides joins the one that more of its clips touch, or development in
   a tie. Only its clips that touch the other side can be quarantined.
 - A clip that leaves the manifest leaves the trees and the counts. It still binds its relatives, and
-  returns to the same place, unless it's a test clip whose bytes are in quarantine too.
+  returns to the same place, unless it's a test clip whose bytes are in quarantine too. That lasts
+  until it's forgotten.
 - A clip keeps every drive, span of frames, street and content that it has been listed with under
   its name.
 - A listed file outside development has a twin if a development clip, listed or not, has had its bytes.
@@ -99,13 +103,23 @@
   conditions, or is listed with a drive, a frame or a street and day that it has never had. So rows
   may be reordered, respelled, dropped or cut up. A bad or missing manifest is an error.
 - Runs on the same sets wait for each other.
+- `forget` only takes test clips that the last update didn't list. A forgotten clip binds no other,
+  and is a new clip if it's listed again. Clips that it sent to quarantine stay there.
+  - It refuses a clip while development holds a copy of it, or a link in any tree may lead to it, as
+    after an update that crashed. Either may show that developers have had it, so update first.
+  - It refuses every clip while `check` would print `related to development`.
+  - A copy of a forgotten clip that turns up in development later isn't recognized, and so withdraws
+    no relatives.
 - `freeze` records the listed test clips and their bytes as a version, and places and moves no clip.
   It refuses, changing nothing, a bad or used name, then sets that fail `check`, then an empty test tree.
+  - In sets with no versions, `update` and `check` ignore something of yours called SETS/frozen.
+    `freeze` refuses until it's moved, after those three refusals.
   - After a crash or an error, the version either doesn't exist or is whole after the next update.
   - If a link is moved out of test while it runs, it may keep the version but exit with 2. The next
     update takes in the move.
 - Every update makes a version hold just its frozen clips that aren't lost. A clip is lost for good
-  once it isn't assigned to test, and otherwise while it's unlisted or has other bytes.
+  once it's assigned to development or quarantine, and otherwise while it's unlisted or has other bytes.
+  A forgotten clip still counts among the frozen, and is unlisted until it's placed again.
 - A version's line and `lost` come from the ledger. So after an update that stopped or crashed, they
   may be ahead of the version's tree.
 - Versions are kept only in the ledger. Restoring a backup forgets those frozen since, and the next
@@ -116,3 +130,5 @@
   - `check` prints `missing: frozen/NAME` if the tree's own folder is gone, even an empty one.
   - It has the test tree's owner, group, mode and ACLs, and an update undoes any others that it's given.
     SETS/frozen itself is made afresh under the user's umask.
+  - Closing test closes the versions at the next update, even one that has nothing else to do. Until
+    then `check` prints `other permissions than test: frozen/NAME`, and so `freeze` refuses.
