@@ -43,6 +43,13 @@ pub fn Ledger.freeze(edit self, name: Str) -> Version {
   version
 }
 
+// Drops these clips from the record, but not from the versions that froze them.
+pub fn Ledger.forget(edit self, names: Set<Text>) {
+  // The other clips keep their order, which is the one that `why` names them in.
+  @clips.retain((name, _) => not names.has(name))
+  @places.retain((name, _) => not names.has(name))
+}
+
 // Takes in where clips were found in the trees. That differs from the ledger if someone has moved a
 // link, or has restored an older ledger.
 pub fn Ledger.observing(take self, found: Places) -> Ledger {

@@ -23,6 +23,17 @@ test "a clip that leaves the manifest still binds its relatives, and returns to 
   expect ledger.trees() == ["a", "b", ""]
 }
 
+test "a forgotten clip binds nothing and returns as a new one, but other unlisted clips are kept" {
+  var ledger = started()
+  ledger.list(lettered("a b c"))
+  ledger.list(lettered("a"))
+  ledger.forget(Set.of(["b"]))
+
+  ledger.goals.test = 0
+  ledger.list(lettered("a ab b ac c"))
+  expect ledger.trees() == ["a ab b", "c", "ac"]
+}
+
 test "a correction that relates the sides costs the test clip, even once it's undone" {
   var ledger = started(), corrected = lettered("a b")
   corrected[each("a", "b")] = Clip { traces: [:drive("a"), :drive("b")] }

@@ -30,8 +30,8 @@ pub fn load(sets: io.Folder) -> Ledger {
   ledger
 }
 
-// Just the known clips have places, and just the listed ones have fingerprints. Only known clips
-// are frozen, and a version's name is safe as a folder's.
+// Just the known clips have places, and just the listed ones have fingerprints. A frozen clip may
+// have been forgotten, but has a clip's name, and a version's name is safe as a folder's.
 fn is_whole(ledger: Ledger) -> Bool {
   ledger.clips.all(
     (name, clip) => ledger.places.has(name) and clip.is_listed == ledger.fingerprints.has(name)
@@ -39,7 +39,8 @@ fn is_whole(ledger: Ledger) -> Bool {
     and ledger.places.size == ledger.clips.size
     and ledger.fingerprints.all((name, _) => ledger.clips.has(name) and is_clip_name(name))
     and ledger.versions.all((name, version) => {
-      is_version_name(name) and version.digests.all((clip, _) => ledger.clips.has(clip))
+      is_version_name(name)
+        and version.digests.all((clip, _) => ledger.clips.has(clip) or is_clip_name(clip))
     })
 }
 

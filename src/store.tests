@@ -51,12 +51,22 @@ test "versions load as they were saved, oldest first"
   expect load(sets) == ledger and load(sets).versions.keys() == ["v9", "10", "V9", "2"]
 }
 
-test "a ledger is refused if a version has a bad name or an unknown clip"
+test "a ledger is refused if a version has a bad name, or one of its clips has"
     with Fs, Disk, FileInfo, FileControl = FakeDisk.new() {
   sets = io.Folder.open_or_create("sets")
-  (name, clip) = each(("../test", "a"), ("v1", "z"))
+  (name, clip) = each(("../test", "a"), ("v1", "../z"), ("v1", "z\n"))
   var ledger = frozen_as([])
   ledger.versions[name] = Version { digests: Map.of_pairs([(copy clip, none)]) }
   save(sets, ledger)
   expect load(sets) fails _
+}
+
+test "a ledger loads once a frozen clip has been forgotten"
+    with Fs, Disk, FileInfo, FileControl = FakeDisk.new() {
+  sets = io.Folder.open_or_create("sets")
+  var ledger = frozen_as(["v1"])
+  ledger.update(lettered_files("empty"))
+  ledger.forget(Set.of(["a"]))
+  save(sets, ledger)
+  expect load(sets) == ledger
 }

@@ -70,7 +70,7 @@ pub fn Version.lost(self, ledger: Ledger) -> List<(Text, Loss)> {
   claim every (name, loss) in result {
     @digests.has(name)
       and not @holds(ledger, name)
-      and (loss == :withdrawn) == (ledger.places.get(name) != :test)
+      and (loss == :withdrawn) == (ledger.places.get(name) is some(:development | :quarantine))
       and (loss == :replaced) == is_in_test_tree(ledger, name)
   }
 
@@ -83,9 +83,10 @@ pub fn Version.lost(self, ledger: Ledger) -> List<(Text, Loss)> {
 }
 
 // A withdrawal needs no record of its own, since no clip that has left test is assigned to it
-// again.
+// again, or forgotten.
 fn loss_of(ledger: Ledger, clip: Str, frozen_digest: Text?) -> Loss? {
-  if ledger.places.get(clip) != :test { return :withdrawn }
+  place = ledger.places.get(clip) else return :unlisted  // It has been forgotten.
+  if place != :test { return :withdrawn }
   if ledger.clips.get(clip)?.is_listed != true { return :unlisted }
   if digest_of(ledger.fingerprints, clip) != frozen_digest { return :replaced }
   none

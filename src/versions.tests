@@ -69,3 +69,22 @@ test "lost clips are sorted by their names, and not by their reasons" {
   ledger.update(lettered_files("a c=new"))
   expect version.lost(ledger) == [("b", :unlisted), ("c", :replaced), ("d", :unlisted)]
 }
+
+test "a forgotten clip is unlisted, until its new place and its bytes decide" {
+  var ledger = started("b c")
+  version = Version.of(ledger)
+  ledger.update(lettered_files("a c"))
+  ledger.forget(Set.of(["b"]))
+  expect version.held(ledger) == ["c"] and version.lost(ledger) == [("b", :unlisted)]
+
+  (file, goes_to_test) = (each("b", "b=new"), each(true, false))
+  ledger.goals.test = if goes_to_test { 100 } else { 0 }
+  ledger.update(lettered_files("a {file} c"))
+  if not goes_to_test {
+    expect version.lost(ledger) == [("b", :withdrawn)]
+  } else if file != "b" {
+    expect version.lost(ledger) == [("b", :replaced)]
+  } else {
+    expect version.held(ledger) == ["b", "c"] and version.lost(ledger).is_empty()
+  }
+}
