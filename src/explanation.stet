@@ -3,7 +3,7 @@ import ./ledger { Ledger }
 import ./split { Place }
 import ./traces { Footprint, Trace }
 
-// Returns none if there has never been such a clip.
+// Returns none if there has never been such a clip, or it has been forgotten.
 pub fn explain(ledger: Ledger, name: Str) -> Text? {
   clip = try ledger.clips.get(name)
   place = try ledger.places.get(name)

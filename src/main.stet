@@ -12,6 +12,7 @@ import ./ledger { InDoubt, Ledger }
 import ./leftovers
 import ./listing { Listing }
 import ./manifest
+import ./obstacles
 import ./options { Command, UpdateOptions }
 import ./recordings { list_clips, read_manifest }
 import ./report
@@ -29,8 +30,8 @@ import ./versions { is_version_name }
 // No ledger with a leak is ever saved.
 claim before store.save(_, saved) { is_leak_free(saved.clips, saved.places) }
 
-// A new command can't save without claims such as update and freeze have.
-claim never uses store.save except [init, update, freeze]
+// A new command can't save without claims such as update, freeze and forget have.
+claim never uses store.save except [init, update, freeze, forget]
 
 // The trees only ever show a ledger that has been saved.
 claim before trees.publish(_, shown, _) {
@@ -72,6 +73,7 @@ fn run(command: Command) -> u8 {
       return 1
     }
     :lost(sets, name) => if list_lost(sets.path(), name.text()) { return 1 }
+    :forget(sets, names) => forget(sets.path(), Set.of(names.map(name => name.text())))
     :why(sets, clip) => why(sets.path(), clip)
   }
 
@@ -347,6 +349,23 @@ fn list_lost(path: Path, name: Str) -> Bool {
   version = ledger.versions.get(name) else fail error.other("there's no version called {name}")
   io.write_stdout(report.losses(ledger, name, version))
   not version.lost(ledger).is_empty()
+}
+
+// One save forgets them all. None of them is in a tree or the report, so those stay as they are.
+fn forget(path: Path, names: Set<Text>) {
+  sets = io.Folder.open_to_edit(path)
+  _lock = sets.lock()
+  var ledger = store.load(sets)
+  sorted = names.keys().sorted()
+  refused = obstacles.find(ledger, sorted)
+  for name, obstacle in refused {
+    io.print_error("holdout: can't forget {printf.replace_control_chars(name)}: {obstacle.reason}")
+  }
+
+  if not refused.is_empty() { fail error.other("nothing was forgotten") }
+  ledger.forget(names)
+  store.save(sets, ledger)
+  io.write_stdout(sorted.map(name => "forgotten: {name}\n").join(""))
 }
 
 fn why(path: Path, clip: Str) {

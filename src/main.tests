@@ -1550,3 +1550,179 @@ test "whatever happens to the clips, the versions' trees, lines and losses match
     }
   })
 }
+
+const fogged_drives = """
+  a1.mp4,a,log-a,0,99,Elm Street,2027-01-04,yes,no,no
+  a2.mp4,a,log-a,100,199,Elm Street,2027-01-04,no,no,no
+  b1.mp4,b,log-b,0,99,Oak Road,2027-01-04,yes,no,no
+  b2.mp4,b,log-b,100,199,Pine Hill,2027-01-04,no,no,no
+  b3.mp4,b,log-b,200,299,Pine Hill,2027-01-04,no,no,no
+  a3.mp4,a,log-a,200,299,Pine Hill,2027-01-04,no,no,no
+  """
+
+// Each line has a clip and the reason.
+fn not_forgotten(lines: [Str]) -> CommandResult {
+  named = lines.map(line => "holdout: can't forget {line}\n").join("")
+  CommandResult { exit_code: 2, stderr: named + refusal("nothing was forgotten").stderr }
+}
+
+test "two fogged clips are forgotten, and their street no longer costs a new clip" with scenarios {
+  scenarios.run(main, autostart: false, () => {
+    rows = fogged_drives.lines()
+    for row in rows { write_file("rec/{row[..6]}", "video {row[..2]}\n") }
+    write_file("rec/clips.csv", header + rows[..5].join("\n"))
+    expect succeed("init sets") == ""
+    expect succeed("update sets rec --test 60") == """
+      tree         clips  rain  dark  crowd
+      development      2     1     0      0
+      test             3     1     0      0
+      quarantine       0     0     0      0
+
+      proportion            actual  wanted
+      clips in test          60.0%   60.0%  met
+      rain in test           33.3%   40.0%  MISSED
+      dark in test            0.0%    0.0%  met
+      crowd in test           0.0%    0.0%  met
+      rain in development    50.0%   40.0%  MISSED
+      dark in development     0.0%    0.0%  met
+      crowd in development    0.0%    0.0%  met
+
+      2 of 7 missed, with a tolerance of 2.0 points.
+
+      """
+    expect succeed("freeze sets rec v1") == "v1: 3 of 3 clips, 1 rain, 0 dark, 0 crowd\n"
+
+    write_file("rec/clips.csv", header + rows[..3].join("\n"))
+    expect succeed("update sets rec") == """
+      tree         clips  rain  dark  crowd
+      development      2     1     0      0
+      test             1     1     0      0
+      quarantine       0     0     0      0
+
+      proportion            actual  wanted
+      clips in test          33.3%   60.0%  MISSED
+      rain in test          100.0%   66.7%  MISSED
+      dark in test            0.0%    0.0%  met
+      crowd in test           0.0%    0.0%  met
+      rain in development    50.0%   66.7%  MISSED
+      dark in development     0.0%    0.0%  met
+      crowd in development    0.0%    0.0%  met
+
+      3 of 7 missed, with a tolerance of 2.0 points.
+
+      v1: 1 of 3 clips, 1 rain, 0 dark, 0 crowd
+
+      """
+    expect run_harmlessly("forget sets b2.mp4 b1.mp4")
+      == not_forgotten(["b1.mp4: the last update listed it"])
+    expect succeed("forget sets b3.mp4 b2.mp4 b3.mp4") == "forgotten: b2.mp4\nforgotten: b3.mp4\n"
+
+    write_file("rec/clips.csv", header + [rows[0], rows[1], rows[5], rows[2]].join("\n"))
+    expect succeed("update sets rec") == """
+      tree         clips  rain  dark  crowd
+      development      3     1     0      0
+      test             1     1     0      0
+      quarantine       0     0     0      0
+
+      proportion            actual  wanted
+      clips in test          25.0%   60.0%  MISSED
+      rain in test          100.0%   50.0%  MISSED
+      dark in test            0.0%    0.0%  met
+      crowd in test           0.0%    0.0%  met
+      rain in development    33.3%   50.0%  MISSED
+      dark in development     0.0%    0.0%  met
+      crowd in development    0.0%    0.0%  met
+
+      3 of 7 missed, with a tolerance of 2.0 points.
+
+      v1: 1 of 3 clips, 1 rain, 0 dark, 0 crowd
+
+      """
+    expect run_command("lost sets v1") == CommandResult {
+      exit_code: 1,
+      stdout: "v1: 1 of 3 clips, 1 rain, 0 dark, 0 crowd\nunlisted: b2.mp4\nunlisted: b3.mp4\n",
+    }
+  })
+}
+
+// Adds the test clips "c" and "d" to sets with a version, and then takes them out of the manifest.
+fn with_unlisted(scene: fn()) {
+  with_sets(() => {
+    record("a b c d")
+    _ = succeed("update sets rec")
+    _ = succeed("freeze sets rec v1")
+    record("a b")
+    _ = succeed("update sets rec")
+    scene()
+  })
+}
+
+test "why no longer knows a forgotten clip, and the clip that it cost stays in quarantine"
+    with scenarios {
+  with_unlisted(() => {
+    record("a b acd")
+    report = succeed("update sets rec")
+
+    // Only the ledger changes, and the recordings aren't needed.
+    (files, _) = state_of_sets()
+    main_host().run_function(() => io.rename("rec", "away"))
+    expect succeed("forget sets c") == "forgotten: c\n"
+    main_host().run_function(() => io.rename("away", "rec"))
+    expect state_of_sets().0 == files and succeed("check sets rec") == report
+
+    expect run_command("why sets c") == refusal("there's no clip called c")
+    expect succeed("why sets acd") == """
+      acd: quarantine
+        related to development/a: a on 2027-01-04
+        related to test/d (no longer listed): d on 2027-01-04
+
+      """
+    expect run_harmlessly("forget sets c") == not_forgotten(["c: there's no such clip"])
+
+    _ = succeed("forget sets d")
+    expect succeed("update sets rec") == report and tree_contents() == ["a", "b", "acd"]
+  })
+}
+
+test "forget names every clip that it can't forget, and forgets none" with scenarios {
+  with_unlisted(() => {
+    record("a b ab")
+    _ = succeed("update sets rec")
+    record("b")
+    _ = succeed("update sets rec")
+    expect run_harmlessly("forget sets z c b ab a z ../c -c") == not_forgotten([
+      "-c: there's no such clip",
+      "../c: there's no such clip",
+      "a: it has been in development, so it and its relatives must stay out of test",
+      "ab: it's in quarantine, so it and its copies must stay out of test",
+      "b: the last update listed it",
+      "z: there's no such clip",
+    ])
+
+    outcome = run_harmlessly(each("forget sets", "forget typo c"))
+    expect (outcome.exit_code, outcome.stdout) == (2, "")
+  })
+}
+
+test "forget goes by the last update, and not by the manifest" with scenarios {
+  with_unlisted(() => {
+    record("a c")
+    expect run_harmlessly("forget sets b") == not_forgotten(["b: the last update listed it"])
+    _ = succeed("forget sets c")
+    _ = succeed("update sets rec --test 0")
+    expect tree_contents() == ["a c", "", ""]
+  })
+}
+
+test "forget waits for an update to withdraw a leak that an earlier version saved" with scenarios {
+  with_unlisted(() => {
+    edit_file("sets/ledger.json", `{"visit":["c"`, `{"visit":["á","2027-01-04"]},{"visit":["c"`)
+    name = each("c", "d")
+    expect run_harmlessly("forget sets {name}") == not_forgotten([
+      "{name}: the ledger has a test clip that's related to development: run update first",
+    ])
+
+    _ = succeed("update sets rec")
+    expect run_command("forget sets {name}").exit_code == if name == "d" { 0 } else { 2 }
+  })
+}

@@ -9,7 +9,10 @@ pub type Command =
   | check(sets: cli.File, recordings: cli.File)  // compare the trees with the ledger
   | freeze(sets: cli.File, recordings: cli.File, name: cli.AnyText)  // make a version of test
   | lost(sets: cli.File, name: cli.AnyText)  // list the clips that a version has lost
+  | forget(sets: cli.File, clips: ClipNames)  // drop unlisted test clips from the record
   | why(sets: cli.File, clip: Text)  // say what ties a clip to each side
+
+pub type ClipNames = List<cli.AnyText> where it.size > 0
 
 pub data UpdateOptions {
   test: Percent?,       // the test tree's share of the clips (at first 20)
