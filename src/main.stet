@@ -356,8 +356,11 @@ fn forget(path: Path, names: Set<Text>) {
   sets = io.Folder.open_to_edit(path)
   _lock = sets.lock()
   var ledger = store.load(sets)
+  left = Survey.of_unused(sets)
+  found = Survey.of(sets, ledger)
+  copies = digests_of(strays.read(sets, left.strays + found.strays))
   sorted = names.keys().sorted()
-  refused = obstacles.find(ledger, sorted)
+  refused = obstacles.find(ledger, left.links + found.links, copies, sorted)
   for name, obstacle in refused {
     io.print_error("holdout: can't forget {printf.replace_control_chars(name)}: {obstacle.reason}")
   }

@@ -1726,3 +1726,53 @@ test "forget waits for an update to withdraw a leak that an earlier version save
     expect run_command("forget sets {name}").exit_code == if name == "d" { 0 } else { 2 }
   })
 }
+
+test "a clip whose copy or link is in development isn't forgotten before an update has seen that"
+    with scenarios {
+  with_unlisted(() => {
+    generation = main_host().run_function(() => io.real_path("sets/.current"))
+    unused = if generation.ends_with("a") { ".trees-b" } else { ".trees-a" }
+    folder = in_sets(each("development", "{unused}/development"))
+    is_link = each(false, true)
+    main_host().run_function(() => {
+      io.make_folders(folder)
+      if is_link {
+        file_details.make_symlink("/here/rec/c", "{folder}/look")
+      } else {
+        io.save("{folder}/look", "video of c")
+      }
+    })
+
+    reason = if is_link {
+      "a link in the trees may lead to it"
+    } else {
+      "there's a copy of it in development"
+    }
+
+    expect run_harmlessly("forget sets c d") == not_forgotten(["c: {reason}: run update first"])
+    _ = succeed("forget sets d")
+
+    _ = run_command("update sets rec")
+    remove_files_named("look")
+    expect run_harmlessly("forget sets c").stderr.contains("it has been in development")
+    record("a b cx")
+    _ = succeed("update sets rec")
+    expect tree_contents() == ["a cx", "b", ""]
+  })
+}
+
+test "whatever failed in the update that unlisted a clip, forgetting it stops no later update"
+    with scenarios {
+  set_time_limit(120s)
+  with_version(() => {
+    record("a b")
+    updated = simulate(() => run_command("update sets rec"))
+    forgotten = run_command("forget sets x/c")
+    expect updated.exit_code != 0 or forgotten.exit_code == 0
+
+    expect succeed("update sets rec") == succeed("check sets rec")
+    if forgotten.exit_code != 0 { _ = succeed("forget sets x/c") }
+    expect run_command("why sets x/c") == refusal("there's no clip called x/c")
+    expect tree_contents() == ["a", "b", ""] and version_contents("v1") == "b"
+  })
+}

@@ -2,6 +2,7 @@
 // their clips out of test, so only an unlisted test clip can be.
 import ./ledger { Ledger }
 import ./split
+import ./survey { Link }
 
 pub table Obstacle | reason: Str {
   unknown          | "there's no such clip"
@@ -9,15 +10,25 @@ pub table Obstacle | reason: Str {
   seen             | "it has been in development, so it and its relatives must stay out of test"
   quarantined      | "it's in quarantine, so it and its copies must stay out of test"
   leak             | "the ledger has a test clip that's related to development: run update first"
+  linked           | "a link in the trees may lead to it: run update first"
+  copied           | "there's a copy of it in development: run update first"
 }
 
-// Why each of these clips can't be forgotten. Those that can are left out.
-pub fn find(ledger: Ledger, names: [Text]) -> Map<Text, Obstacle> {
+// Why each of these clips can't be forgotten. Those that can are left out. `links` are those in
+// all the trees, and `copies` are the digests of the files in development.
+pub fn find(
+  ledger: Ledger,
+  links: [Link],
+  copies: Set<Text>,
+  names: [Text],
+) -> Map<Text, Obstacle> {
+  linked = unlisted_targets(ledger, links)
+
   // An earlier version may have saved a leak. Only an update can withdraw the clip.
   has_leak = not split.leaks(ledger.clips, ledger.places).is_empty()
   var found = Map<Text, Obstacle>()
   for name in names {
-    if obstacle_in(ledger, name) is some(obstacle) {
+    if obstacle_in(ledger, linked, copies, name) is some(obstacle) {
       found[name] = obstacle
     } else if has_leak {
       found[name] = :leak
@@ -27,12 +38,44 @@ pub fn find(ledger: Ledger, names: [Text]) -> Map<Text, Obstacle> {
   found
 }
 
-fn obstacle_in(ledger: Ledger, name: Str) -> Obstacle? {
+fn obstacle_in(ledger: Ledger, linked: Set<Text>, copies: Set<Text>, name: Str) -> Obstacle? {
   clip = ledger.clips.get(name) else return :unknown
   if clip.is_listed { return :listed }
-  match ledger.places.get(name) else panic("every known clip has a place") {
-    :development => :seen
-    :quarantine => :quarantined
-    :test => none
+  place = ledger.places.get(name) else panic("every known clip has a place")
+  if place == :development { return :seen }
+  if place == :quarantine { return :quarantined }
+
+  // Either may show that the clip has left test, and an update needs its record to tell. Even a
+  // link that a crash left in test would stop every update, once it led to no known clip.
+  if linked.has(name) { return :linked }
+  if clip.traces.any(trace => trace is :contents(digest) and copies.has(digest)) { return :copied }
+  none
+}
+
+// Has each unlisted clip that a link may lead to. Only the links say where the recordings are. So
+// any ending of a link's target may be its clip, unless the link is at a listed clip's path, and
+// all such links lead into one folder.
+pub fn unlisted_targets(ledger: Ledger, links: [Link]) -> Set<Text> {
+  var roots = Set<Text>()
+  for link in links {
+    if root_of(ledger, link) is some(root) { _ = roots.add(root) }
   }
+
+  var names = Set<Text>()
+  for link in links {
+    if roots.size == 1 and root_of(ledger, link) is not none { continue }
+    var rest = link.target[..]
+    while rest.cut('/') is (_, some(ending)) {
+      if ledger.clips.get(ending)?.is_listed == false { _ = names.add(ending) }
+      rest = ending
+    }
+  }
+
+  names
+}
+
+// Where the recordings are, if this is the link of the listed clip whose path it has.
+fn root_of(ledger: Ledger, link: Link) -> Text? {
+  if ledger.clips.get(link.path)?.is_listed != true { return none }
+  try link.target.strip_suffix("/{link.path}")
 }
