@@ -1454,13 +1454,21 @@ test "whenever a link is moved out of a version during freeze, the next update t
 
 // A clip has only a few takes, so that its old bytes often come back. Take 0 is an empty file.
 type Take = Int where 0 <= it <= 2
-type Event = list(Sample) | unlist | retake(Take) | hand_over(to_development: Bool) | freeze
+
+type Event =
+  | list(Sample)
+  | unlist
+  | retake(Take)
+  | hand_over(to_development: Bool)
+  | freeze
+  | forget(other: Few, unlists_first: Bool)
 
 // A slow model of the versions, from the ticket's words. It asks `why` where a clip is assigned.
 type History {
   rows: Map<Few, Sample> = Map(),
   takes: Map<Few, Take> = Map(),
   versions: List<Map<Few, Take>> = [],
+  known: Set<Few> = Set(),
   withdrawn: Set<Few> = Set(),
 }
 
@@ -1483,6 +1491,30 @@ fn History.apply(edit self, clip: Few, event: Event) {
         @versions.push(Map.of(in_test, name => (name, @take_of(name))))
       }
     }
+    :forget(other, unlists_first) => {
+      if unlists_first {
+        @rows.retain((name, _) => name != clip and name != other)
+        @update()
+      }
+
+      @forget(clip, other)
+    }
+  }
+}
+
+fn History.forget(edit self, one: Few, other: Few) {
+  named = Set.of([one, other]).keys().sorted()
+  refused = named.filter(clip => not @known.has(clip) or @rows.has(clip) or @withdrawn.has(clip))
+  report = succeed("check sets rec")
+  outcome = run_command("forget sets {one} {other}")
+  expect succeed("check sets rec") == report
+  if refused.is_empty() {
+    lines = named.map(clip => "forgotten: {clip}\n")
+    expect outcome == CommandResult { exit_code: 0, stdout: lines.join("") }
+    @known = @known.difference(Set.of(named))
+  } else {
+    expect (outcome.exit_code, outcome.stdout) == (2, "")
+    expect named.filter(clip => outcome.stderr.contains("forget {clip}:")) == refused
   }
 }
 
@@ -1493,8 +1525,10 @@ fn History.update(edit self) {
 
   write_manifest(@rows.map((clip, sample) => Row { clip, sample }))
   report = succeed("update sets rec --test 100")
+  @known.extend(@rows.keys())
   for clip in 0..=5 {
     place = run_command("why sets {clip}").stdout.cut('\n').0
+    expect place.is_empty() == not @known.has(clip)
     if not place.is_empty() and not place.ends_with(": test") { _ = @withdrawn.add(clip) }
   }
 

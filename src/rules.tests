@@ -3,6 +3,7 @@
 import json
 import ./fingerprints { Fingerprint, Fingerprints }
 import ./goals { Goals }
+import ./obstacles
 import ./samples { Few, Sample }
 import ./split { Place }
 
@@ -16,6 +17,7 @@ type Change =
   | rename(to: Name, street: Few?)
   | duplicate(to: Name, street: Few?)
   | delete
+  | forget(then_restore: Name?)  // Its file is deleted, and may come back under any name.
   | move_link(Place)
 
 // Several changes may come before one update.
@@ -42,11 +44,21 @@ fn Archive.apply(edit self, name: Name, change: Change) {
     return
   }
 
+  if change is :forget(then_restore) {
+    deleted = @files.swap_remove(name)
+    @update()
+    if obstacles.find(@ledger, [], Set(), ["{name}"]).is_empty() {
+      @ledger.forget(Set.of(["{name}"]))
+    }
+
+    if deleted is some(file) and then_restore is some(to) { @files[to] = file }
+  }
+
   if change is :fail_to_record(row) { @files[name] = File { bytes: failed_bytes, row } }
   if change is :move_link(place) and @shown.has(name) { @moved_links["{name}"] = place }
   var file = @files.get(name) else return
   match change {
-    :record(_) | :fail_to_record(_) | :move_link(_) => {}
+    :record(_) | :fail_to_record(_) | :move_link(_) | :forget(_) => {}
     :relist(row) => @files[name] = File { ..file, row }
     :correct(drive, street) => @files[name] = File {
       ..file,
@@ -139,7 +151,7 @@ fn unrelated(number: Few) -> Sample {
   }
 }
 
-test "no renaming, copying, correcting or moving gets a spoiled recording into the test tree" (
+test "no renaming, copying, correcting, moving or forgetting gets a spoiled recording into the test tree" (
   steps: List<Step>,
 ) {
   // Start with a clip in development and two in test.
