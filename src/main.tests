@@ -1810,3 +1810,31 @@ test "whatever failed in the update that unlisted a clip, forgetting it stops no
     expect tree_contents() == ["a", "b", ""] and version_contents("v1") == "b"
   })
 }
+
+test "whatever fails in forget, it forgets all its clips or none, and check still passes"
+    with scenarios {
+  with_unlisted(() => {
+    report = succeed("check sets rec")
+    before = read_file("sets/ledger.json") else panic("no ledger")
+    _ = succeed("forget sets c d")
+    after = read_file("sets/ledger.json")
+    main_host().run_function(() => io.save("sets/ledger.json", before))
+
+    outcome = simulate(() => run_command("forget sets c d"))
+    if each(false, true) { main_host().power_loss() }
+    now = read_file("sets/ledger.json")
+    expect now == after or (now == before and outcome.exit_code != 0 and outcome.stdout == "")
+    expect succeed("check sets rec") == report
+  })
+}
+
+test "forget and another command at once act as if one ran after the other" with scenarios {
+  set_time_limit(120s)
+  with_unlisted(() => {
+    other =
+      each("forget sets c d", "forget sets d", "update sets rec --test 0", "freeze sets rec v2")
+    if other.starts_with("update") { record("a b c") }
+    (first, second) = each(("forget sets c", other), (other, "forget sets c"))
+    check_concurrent(first, second)
+  })
+}

@@ -89,3 +89,13 @@ code=0
 [ "$code" = 1 ]
 sed '1d; s/^unlisted: //' lost | diff frozen -
 [ -z "$(ls -A sets/frozen/first-half/)" ]
+
+# The test clips' old names are forgotten, though the new names end with them. No tree changes.
+sed -n 's/,test$//p' second | sort > old-names
+xargs -s 1000000 "$PROGRAM" forget sets < old-names > forgotten
+sed 's/^forgotten: //' forgotten | diff old-names -
+"$PROGRAM" check sets rec > checked
+diff report checked
+"$PROGRAM" lost sets first-half | diff lost -
+update "$clips" last
+diff renamed last
