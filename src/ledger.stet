@@ -7,8 +7,9 @@ import ./goals { Goals }
 import ./listing { Listing }
 import ./renames
 import ./rules {
-  adds_version, holds_frozen_bytes, is_from_quarantine, is_in_doubt, keeps_versions, mirrors,
-  places_fairly, protects_test_tree, records_copies, records_listing, remembers_development,
+  adds_version, forgets_only, holds_frozen_bytes, is_from_quarantine, is_in_doubt, keeps_versions,
+  mirrors, places_fairly, protects_test_tree, records_copies, records_listing,
+  remembers_development,
 }
 import ./split { Place, Places, is_apart_from_test, is_leak_free, quarantines_only_bridges }
 import ./strays { is_moved }
@@ -45,6 +46,9 @@ pub fn Ledger.freeze(edit self, name: Str) -> Version {
 
 // Drops these clips from the record, but not from the versions that froze them.
 pub fn Ledger.forget(edit self, names: Set<Text>) {
+  claim forgets_only(old self, names, self)
+  claim if is_leak_free(old @clips, old @places) { is_leak_free(@clips, @places) }
+
   // The other clips keep their order, which is the one that `why` names them in.
   @clips.retain((name, _) => not names.has(name))
   @places.retain((name, _) => not names.has(name))

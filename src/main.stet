@@ -15,10 +15,11 @@ import ./manifest
 import ./obstacles
 import ./options { Command, UpdateOptions }
 import ./recordings { list_clips, read_manifest }
+import ./renames { has_had }
 import ./report
 import ./rules {
-  adds_version, holds_frozen_bytes, keeps_versions, places_fairly, protects_test_tree,
-  records_copies, records_listing, remembers_development,
+  adds_version, forgets_only, holds_frozen_bytes, keeps_versions, keeps_what_binds, places_fairly,
+  protects_test_tree, records_copies, records_listing, remembers_development,
 }
 import ./split { is_leak_free }
 import ./store
@@ -91,6 +92,8 @@ fn init(path: Path) {
 }
 
 fn update(path: Path, recordings: Path, options: UpdateOptions) {
+  claim before store.save(_, now) { is_leak_free(now.clips, now.places) }
+
   claim before store.save(_, now) {
     last store.load returned was and remembers_development(was, now)
   }
@@ -286,6 +289,8 @@ fn verify(sets: io.Folder, ledger: Ledger, recordings: Path, root: Str) -> Bool 
 
 // Returns false if check would.
 fn freeze(path: Path, recordings: Path, name: Str) -> Bool {
+  claim before store.save(_, now) { is_leak_free(now.clips, now.places) }
+
   claim before store.save(_, now) {
     last store.load returned was
       and last verify(_, verified, _, _) returned true
@@ -353,6 +358,27 @@ fn list_lost(path: Path, name: Str) -> Bool {
 
 // One save forgets them all. None of them is in a tree or the report, so those stay as they are.
 fn forget(path: Path, names: Set<Text>) {
+  require not names.is_empty()
+  claim never uses files except [files.read, io.Folder.open_to_edit, io.Folder.lock, store.save]
+  claim store.save.calls.size <= 1
+  claim if succeeds { store.save returned _ }
+  claim before store.save(_, now) { is_leak_free(now.clips, now.places) }
+  claim before store.save(_, now) {
+    last store.load returned was and forgets_only(was, names, now) and keeps_what_binds(was, now)
+  }
+
+  // The harm to rule out: forgetting a clip that developers have a copy of.
+  claim before store.save(_, _) {
+    last store.load returned was
+      and last Survey.of returned surveyed
+      and last Survey.of_unused returned unused
+      and last strays.read(_, files) returned copied
+      and files == unused.strays + surveyed.strays
+      and every name in names {
+        every digest in digests_of(copied) { not has_had(was.clips, name, digest) }
+      }
+  }
+
   sets = io.Folder.open_to_edit(path)
   _lock = sets.lock()
   var ledger = store.load(sets)
@@ -366,6 +392,8 @@ fn forget(path: Path, names: Set<Text>) {
   }
 
   if not refused.is_empty() { fail error.other("nothing was forgotten") }
+  prove names.has(sorted[0]) and not refused.has(sorted[0])
+  prove is_leak_free(ledger.clips, ledger.places)
   ledger.forget(names)
   store.save(sets, ledger)
   io.write_stdout(sorted.map(name => "forgotten: {name}\n").join(""))

@@ -1,7 +1,8 @@
 // Decides which clips can be forgotten. The record of development and of quarantine is what keeps
 // their clips out of test, so only an unlisted test clip can be.
 import ./ledger { Ledger }
-import ./split
+import ./renames { has_had }
+import ./split { is_leak_free }
 import ./survey { Link }
 
 pub table Obstacle | reason: Str {
@@ -22,6 +23,12 @@ pub fn find(
   copies: Set<Text>,
   names: [Text],
 ) -> Map<Text, Obstacle> {
+  claim every name: Text {
+    result.has(name)
+      == (names.has(name)
+        and not is_forgettable(ledger, unlisted_targets(ledger, links), copies, name))
+  }
+
   linked = unlisted_targets(ledger, links)
 
   // An earlier version may have saved a leak. Only an update can withdraw the clip.
@@ -36,6 +43,19 @@ pub fn find(
   }
 
   found
+}
+
+pub spec fn is_forgettable(
+  ledger: Ledger,
+  linked: Set<Text>,
+  copies: Set<Text>,
+  name: Text,
+) -> Bool {
+  ledger.places.get(name) == :test
+    and ledger.clips.get(name)?.is_listed == false
+    and not linked.has(name)
+    and (every digest in copies { not has_had(ledger.clips, name, digest) })
+    and is_leak_free(ledger.clips, ledger.places)
 }
 
 fn obstacle_in(ledger: Ledger, linked: Set<Text>, copies: Set<Text>, name: Str) -> Obstacle? {

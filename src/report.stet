@@ -4,6 +4,7 @@ import ./assignment { tally }
 import ./clips { Condition }
 import ./goals { Goals, Percent, Proportion, Share, Tally }
 import ./ledger { Ledger }
+import ./rules { forgets_only, keeps_what_binds }
 import ./split { Place }
 import ./versions { Version }
 
@@ -149,4 +150,47 @@ fn summary(rows: [Row], tolerance: Percent) -> Text {
 fn percentage(share: Share) -> Text {
   if share.whole == 0 { return "no clips" }
   "{(100.0 * F64(share.part) / F64(share.whole)).to_fixed(1)}%"
+}
+
+// The harm to rule out: a report that's no longer true once clips have been forgotten.
+pub proof fn forgetting_keeps_counts(was: Ledger, names: Set<Text>, now: Ledger, place: Place) {
+  require forgets_only(was, names, now), keeps_what_binds(was, now)
+  claim count(now, place) == count(was, place)
+
+  prove is_permutation(was.members(place), now.members(place))
+
+  permutation_size(was.members(place), now.members(place))
+  prove every condition: Condition {
+    count(now, place).showing(condition) == count(was, place).showing(condition)
+  } by {
+    same_count(was, was.members(place), now, now.members(place), condition)
+  }
+}
+
+pub proof fn forgetting_keeps_held(was: Ledger, names: Set<Text>, now: Ledger, version: Version) {
+  require forgets_only(was, names, now), keeps_what_binds(was, now)
+  claim count_held(now, version) == count_held(was, version)
+
+  prove every name: Text { version.holds(now, name) == version.holds(was, name) }
+  prove is_permutation(version.held(was), version.held(now))
+
+  permutation_size(version.held(was), version.held(now))
+  prove every condition: Condition {
+    count_held(now, version).showing(condition) == count_held(was, version).showing(condition)
+  } by {
+    same_count(was, version.held(was), now, version.held(now), condition)
+  }
+}
+
+proof fn same_count(was: Ledger, before: [Text], now: Ledger, after: [Text], condition: Condition) {
+  require is_permutation(before, after)
+  require every name in after { identical(now.clips.get(name), was.clips.get(name)) }
+  claim after.count(name => now.clips.get(name) is some(clip) and clip.conditions.has(condition))
+    == before.count(name => was.clips.get(name) is some(clip) and clip.conditions.has(condition))
+
+  permutation_filter(
+    before,
+    after,
+    name => was.clips.get(name) is some(clip) and clip.conditions.has(condition),
+  )
 }

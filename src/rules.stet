@@ -93,6 +93,29 @@ pub spec fn adds_version(was: Ledger, name: Text, now: Ledger) -> Bool {
     }
 }
 
+// Forgetting drops just these clips, and changes nothing else.
+pub spec fn forgets_only(was: Ledger, names: Set<Text>, now: Ledger) -> Bool {
+  identical(now, Ledger { ..was, clips: now.clips, places: now.places }) and every name: Text {
+    if names.has(name) {
+      not now.clips.has(name) and not now.places.has(name)
+    } else {
+      identical(now.clips.get(name), was.clips.get(name))
+        and now.places.get(name) == was.places.get(name)
+    }
+  }
+}
+
+// The harm to rule out: losing the record of a clip that's listed, or that has to stay out of test.
+pub spec fn keeps_what_binds(was: Ledger, now: Ledger) -> Bool {
+  every name: Text {
+    if was.clips.get(name)?.is_listed == true
+        or was.places.get(name) is some(:development | :quarantine) {
+      identical(now.clips.get(name), was.clips.get(name))
+        and now.places.get(name) == was.places.get(name)
+    }
+  }
+}
+
 // The harm to rule out: a version that holds a clip which is gone, or whose file has other bytes.
 pub spec fn holds_frozen_bytes(listing: Listing, now: Ledger) -> Bool {
   every _, version in now.versions {

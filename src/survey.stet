@@ -3,6 +3,7 @@ import io
 import ./access { Permissions }
 import ./ledger { Ledger, overrules }
 import ./report
+import ./rules { forgets_only, keeps_what_binds }
 import ./split { Place, Places }
 import ./strays { Stray }
 import ./trees { Tree }
@@ -171,6 +172,24 @@ pub proof fn versions_are_within_test(found: Survey, ledger: Ledger, root: Str) 
 
   prove every link in found.links {
     link.tree is :main(_) or belongs(ledger, :main(:test), link.path)
+  }
+}
+
+// The harm to rule out: trees that are no longer right once clips have been forgotten.
+pub proof fn forgetting_keeps_trees(
+  found: Survey,
+  was: Ledger,
+  names: Set<Text>,
+  now: Ledger,
+  root: Str,
+) {
+  require forgets_only(was, names, now), keeps_what_binds(was, now)
+  claim every tree: Tree {
+    every clip: Text { belongs(now, tree, clip) == belongs(was, tree, clip) }
+  }
+
+  claim if found.shows(was, root) and report.text(now) == report.text(was) {
+    found.shows(now, root)
   }
 }
 
