@@ -159,7 +159,6 @@ pub proof fn forgetting_keeps_counts(was: Ledger, names: Set<Text>, now: Ledger,
 
   prove is_permutation(was.members(place), now.members(place))
 
-  permutation_size(was.members(place), now.members(place))
   prove every condition: Condition {
     count(now, place).showing(condition) == count(was, place).showing(condition)
   } by {
@@ -171,10 +170,8 @@ pub proof fn forgetting_keeps_held(was: Ledger, names: Set<Text>, now: Ledger, v
   require forgets_only(was, names, now), keeps_what_binds(was, now)
   claim count_held(now, version) == count_held(was, version)
 
-  prove every name: Text { version.holds(now, name) == version.holds(was, name) }
   prove is_permutation(version.held(was), version.held(now))
 
-  permutation_size(version.held(was), version.held(now))
   prove every condition: Condition {
     count_held(now, version).showing(condition) == count_held(was, version).showing(condition)
   } by {
@@ -187,10 +184,4 @@ proof fn same_count(was: Ledger, before: [Text], now: Ledger, after: [Text], con
   require every name in after { identical(now.clips.get(name), was.clips.get(name)) }
   claim after.count(name => now.clips.get(name) is some(clip) and clip.conditions.has(condition))
     == before.count(name => was.clips.get(name) is some(clip) and clip.conditions.has(condition))
-
-  permutation_filter(
-    before,
-    after,
-    name => was.clips.get(name) is some(clip) and clip.conditions.has(condition),
-  )
 }
