@@ -78,6 +78,7 @@ replaced: 3.mp4
 | `check SETS RECORDINGS` | Prints the report if the trees, recordings and manifest are as the last update left them, and otherwise what differs. Run it before you trust a score. |
 | `freeze SETS RECORDINGS NAME` | Records the test tree's clips and their bytes as a version, and prints its line. It refuses a bad or used name, sets that fail `check`, and an empty test tree. |
 | `lost SETS NAME` | Prints the version's line, and each clip that it has lost, with the reason. |
+| `forget SETS CLIP...` | Drops test clips that the last update didn't list from the record, either all of them or none. |
 | `why SETS CLIP` | Says where a clip is, and which clips on each side it's related to. |
 
 `update` takes goals in percent, and remembers them. `--test` is the test tree's share of the clips,
@@ -106,12 +107,25 @@ compare it. A clip is lost for the first of these reasons that applies:
 
 | Reason | Meaning | The clip returns |
 |-|-|-|
-| `withdrawn` | It's no longer assigned to test. | Never. |
-| `unlisted` | The manifest doesn't list its name, as after a rename. | Once it's listed with its frozen bytes. |
+| `withdrawn` | It's now assigned to development or quarantine. | Never. |
+| `unlisted` | The manifest doesn't list its name, as after a rename, or it's forgotten. | Once it's listed in test with its frozen bytes. |
 | `replaced` | Its file has other bytes. | Once the frozen ones are back. |
 
 A version's tree has the test tree's owner, group, mode and ACLs. **After you close test, run
 `update`,** which closes the versions too.
+
+## Forgetting clips
+
+A clip that leaves the manifest still binds its relatives. If you'll never use it again, update and
+then run `forget`, which prints `forgotten: CLIP` for each. The clip then binds nothing, `why` doesn't
+know it, and it's a new clip if it's listed again. A version that froze it calls it `unlisted`. Clips
+that it has already sent to quarantine stay there.
+
+**Only test clips can be forgotten.** The record of a development clip is what keeps it and its
+relatives out of test, and that of a quarantined clip keeps its bytes out. `forget` also tells you to
+update first if a tree may still have the clip's link, if development has a copy of it, or if the
+ledger has a leak from an earlier version. If it refuses any clip, it names each one with the reason,
+forgets none and exits with 2.
 
 ## The manifest
 
@@ -182,6 +196,13 @@ These are proved of the versions:
   to just the clips that it holds, and with the test tree's permissions. Each of those links is then
   in the test tree too.
 
+These are proved of `forget`:
+- Its only write is one save of the ledger, which it has made if it succeeds. That ledger lacks just
+  the given clips, and is otherwise the same.
+- It never drops a clip that's listed, in development or in quarantine, or that has had the bytes of
+  a file that it found in development. It saves no ledger with related clips on opposite sides.
+- Each tree and each version calls for the same links afterwards, and has the same counts.
+
 The proofs cover runs that don't panic. These are only tested:
 - Reading the manifest, the ledger, the trees and their permissions, and hashing the files. So is
   telling which names are the same street, which clip a link leads to, and whether two files with the
@@ -193,6 +214,8 @@ The proofs cover runs that don't panic. These are only tested:
 - Laying the report's rows out as text, its rounded percentages and its last line.
 - Which names and sets `freeze` accepts, the order of its refusals, and its exit codes and `lost`'s.
 - Laying out the versions' counts and lost clips as lines, and those lines' order.
+- That `forget` refuses a clip that a link may lead to, and succeeds when nothing is in the way. So is
+  what it prints, that its save is whole after a crash, and that the report's text stays the same.
 - Writing the links, their trees' permissions and report.txt, and deleting nobody's files. So is that
   the versions switch together with the test tree. The tests include crashes, power cuts, failing
   disks, two runs at once, and trees that are edited by hand at each moment of an update or a freeze.
@@ -208,3 +231,5 @@ others, so give identical failed recordings their own sources: 2,000 with one so
 
 With a million clips, freezing the 200,000 in test took 36 s. Each such version added 16 MB to the
 ledger, and about 8 s to an update that replaces the trees.
+
+With a million listed clips and a million unlisted ones, forgetting 75,000 took 11 to 17 s and 2.1 GB.
