@@ -58,6 +58,7 @@ claim never uses files except [
   store.save,
   trees.publish,
   trees.remove_unused,
+  trees.sync_removals,
 ]
 
 fn main() -> u8 {
@@ -359,7 +360,13 @@ fn list_lost(path: Path, name: Str) -> Bool {
 // One save forgets them all. None of them is in a tree or the report, so those stay as they are.
 fn forget(path: Path, names: Set<Text>) {
   require not names.is_empty()
-  claim never uses files except [files.read, io.Folder.open_to_edit, io.Folder.lock, store.save]
+  claim never uses files except [
+    files.read,
+    io.Folder.open_to_edit,
+    io.Folder.lock,
+    store.save,
+    trees.sync_removals,
+  ]
   claim store.save.calls.size <= 1
   claim if succeeds { store.save returned _ }
   claim before store.save(_, now) { is_leak_free(now.clips, now.places) }
@@ -395,6 +402,7 @@ fn forget(path: Path, names: Set<Text>) {
   prove names.has(sorted[0]) and not refused.has(sorted[0])
   prove is_leak_free(ledger.clips, ledger.places)
   ledger.forget(names)
+  trees.sync_removals(sets)
   store.save(sets, ledger)
   io.write_stdout(sorted.map(name => "forgotten: {name}\n").join(""))
 }

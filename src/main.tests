@@ -1795,12 +1795,11 @@ test "a clip whose copy or link is in development isn't forgotten before an upda
   })
 }
 
-test "whatever failed in the update that unlisted a clip, forgetting it stops no later update"
-    with scenarios {
-  set_time_limit(120s)
+// `faults` are tried in the update that takes the clip out of the trees, or all are if it's empty.
+fn forget_after_faults(faults: Str) {
   with_version(() => {
     record("a b")
-    updated = simulate(() => run_command("update sets rec"))
+    updated = simulate(replay: faults, () => run_command("update sets rec"))
     forgotten = run_command("forget sets x/c")
     expect updated.exit_code != 0 or forgotten.exit_code == 0
 
@@ -1809,6 +1808,17 @@ test "whatever failed in the update that unlisted a clip, forgetting it stops no
     expect run_command("why sets x/c") == refusal("there's no clip called x/c")
     expect tree_contents() == ["a", "b", ""] and version_contents("v1") == "b"
   })
+}
+
+test "whatever failed in the update that unlisted a clip, forgetting it stops no later update"
+    with scenarios {
+  set_time_limit(120s)
+  forget_after_faults("")
+}
+
+test "a power cut doesn't bring back a forgotten clip's link that a killed update had removed"
+    with scenarios {
+  forget_after_faults("crash(FileControl.remove_in, 7), power_loss(end_of_command, 1)")
 }
 
 test "whatever fails in forget, it forgets all its clips or none, and check still passes"

@@ -97,6 +97,14 @@ pub fn remove_unused(sets: io.Folder, links: [Text]) {
   }
 }
 
+// Makes sure that no power cut brings back links that an unfinished update has replaced or removed.
+pub fn sync_removals(sets: io.Folder) {
+  claim never uses files except [files.read, io.Folder.sync, io.Folder.sync_tree]
+
+  for name in unused(sets) { sets.subfolder(name).sync_tree() }
+  sets.sync()
+}
+
 pub fn in_the_way(name: Str) -> error.Error {
   error.other("{name} isn't one of this program's links: move it out of the sets, and run again")
 }
