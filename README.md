@@ -146,30 +146,36 @@ manifest. List a real copy with its twin's source and frames, which withdraws it
 
 ## What's proved, and what isn't
 
-These are proved of every ledger that `update` saves. They start from the ledger, the manifest's
-rows, the files' digests and the links, as those were read. The rules are in src/rules.stet.
+The proofs start from the ledger, the manifest's rows, the files' digests and the links, as those
+were read, and cover runs that don't panic. A clip counts as listed if the last update found it in the
+manifest. The rules are in src/rules.stet.
+
+These are proved of every ledger that `update` saves:
 - No two related clips are on opposite sides.
 - No clip is taken off the development side, and its drives, frames and streets are never forgotten.
   So neither it nor a relative can be assigned to test later.
 
-When an update stops for a copy in development, each clip that has had the copy's bytes moves there,
-unless a development clip has had them. The test clips that the ledger then relates to development go
-to quarantine, and no other clip moves. These are proved of every other ledger that it saves:
+This is proved of an update that stops for a copy in development:
+- Each clip that has had the copy's bytes moves to development, unless a development clip has had
+  them. The test clips that are then related to development go to quarantine, and no other clip moves.
+
+These are proved of every other ledger that `update` saves:
 - No test clip is related to the rows of a listed file that has a development clip's bytes. If the
   file has any of that clip's frames too, its test relatives are withdrawn. Otherwise the rule is
   checked on every update, which stops for just the files that would break it.
-- A file that gets a quarantined clip's bytes is never assigned to test. It's quarantined, unless
-  those bytes are known in development too.
-- Every listed clip has a place. The clips that are marked as listed, and their conditions, are just
-  the manifest's. A clip only gains drives, frames and streets that are listed for it or for its
-  bytes, and the latter only if another file has its bytes and one of its frames.
-- A link that's found in development puts its clip there, and one in quarantine keeps its clip out of
-  test. No link moves a clip to test.
-- Apart from that, no clip moves, except that a test clip goes to quarantine once it's related to a
-  development clip, or its file is replaced by a quarantined one. A clip that's new to development
-  only counts for that if another file has its bytes and one of its frames.
-- A new clip is quarantined only if it's directly related to a clip on each side, or has a
-  quarantined clip's bytes.
+- A file that gets the bytes of a clip that's already in quarantine is never assigned to test. It's
+  quarantined, unless those bytes are known in development too. This doesn't cover a file that had them
+  at the last update, or gets them in the very update that quarantines the clip. Either may be in test.
+- Every listed clip has a place. The listed clips and their conditions are just the manifest's.
+- A clip only gains the drives, frames and streets of its own rows, or of other files with its bytes.
+  It only gains another file's if some such file has one of its frames too.
+- A clip's link in development puts the clip there, and one in quarantine keeps it out of test. No
+  link moves a clip to test, but a new clip that already has a link starts in that link's tree.
+- Apart from that, only a test clip moves, and only to quarantine. It does so once it's related to a
+  development clip, or its file is replaced by a quarantined one. A new clip that joins development
+  only causes that if another file has its bytes and one of its frames.
+- A new clip with no link is quarantined only if it's directly related to a clip on each side, listed
+  or not, or has a quarantined clip's bytes.
 
 These are proved of the report and the trees:
 - The report has a row for each tree, which counts just the listed clips assigned to it, once each,
@@ -203,11 +209,16 @@ These are proved of `forget`:
   a file that it found in development. It saves no ledger with related clips on opposite sides.
 - Each tree and each version calls for the same links afterwards, and has the same counts.
 
-The proofs cover runs that don't panic. These are only tested:
+These are only tested:
 - Reading the manifest, the ledger, the trees and their permissions, and hashing the files. So is
-  telling which names are the same street, which clip a link leads to, and whether two files with the
-  same bytes start at the same frame.
-- Finding the files in development that may be copies, and taking in their relatives' latest rows.
+  telling which names are the same street, and whether two files with the same bytes start at the same
+  frame.
+- Noticing that a recording has changed or gone. `check` and `freeze` rely on that, and so does
+  `update`, which only hashes a file again if its inode, size or times have changed.
+- Telling which clip a link leads to. A link that isn't recognized, such as a relative one under
+  another name, stops the update but moves no clip, even if it's in development.
+- Writing the ledger to disk, and that `init` never replaces one.
+- Looking for copies in development, and taking in their relatives' latest rows.
 - The words with which an update stops, and which copies and clips they name.
 - Which clips `check` names, and that it passes when nothing has changed.
 - That a clip stays on its side when it's renamed. The proofs only keep it from leaking.
