@@ -1,12 +1,7 @@
 # Notes
 
 ## Open questions about the spec
-- **Should `forget` take a development clip?** Here it refuses, since the clip or a relative could
-  then enter test, against rule 2 and the spec. So a deleted development clip still costs new clips
-  that would connect it to test, and still shows in `why`.
-- **Should `forget` take a quarantined clip?** Here it refuses, since the clip would leave quarantine
-  once it was listed again, and a renamed copy could enter test, against rule 8. Keeping it costs
-  only files with its name or its bytes, and `why` never shows it as a relative.
+None.
 
 ## Rules that must always hold
 1. No two related clips are ever on opposite sides.
@@ -105,6 +100,10 @@
 - Runs on the same sets wait for each other.
 - `forget` only takes test clips that the last update didn't list. A forgotten clip binds no other,
   and is a new clip if it's listed again. Clips that it sent to quarantine stay there.
+  - It refuses a development clip, since that or a relative could then enter test. So a deleted one
+    still costs new clips that would connect it to test, and still shows in `why`.
+  - It refuses a quarantined clip, since that could then leave quarantine, and a renamed copy could
+    enter test. Keeping it costs only files with its name or its bytes.
   - It refuses a clip while development holds a copy of it, or a link in any tree may lead to it, as
     after an update that crashed. Either may show that developers have had it, so update first.
   - It refuses every clip while `check` would print `related to development`.
