@@ -255,6 +255,27 @@ test "a street that an earlier version saved in another spelling still binds its
   })
 }
 
+test "a drive with a doubly dotted İ passes check, and binds its relatives once it's unlisted"
+    with scenarios {
+  with_sets(() => {
+    drive = "\u{130}\u{307}zmir"
+    record("a b c")
+    edit_file("rec/clips.csv", "c,c,c,", "c,{drive},c,")
+    expect succeed("update sets rec --test 0") == succeed("check sets rec")
+
+    // An earlier version saved it with one dot too many.
+    if each(false, true) {
+      saved = read_file("sets/ledger.json") else panic("no ledger")
+      write_file("sets/ledger.json", saved.replace("izmir", "i\u{307}zmir"))
+    }
+
+    record("a b d")
+    edit_file("rec/clips.csv", "d,d,d,", "d,{drive},d,")
+    _ = succeed("update sets rec --test 100")
+    expect tree_contents() == ["a d", "b", ""]
+  })
+}
+
 test "punctuation, spaces and accents don't put a street on both sides" with scenarios {
   with_sets(() => {
     (one, other) = each(
