@@ -1,7 +1,11 @@
 import system { FakeDisk }
+import ./changes { changed_clips }
 import ./fingerprints { Fingerprint }
 import ./goals { Goals }
+import ./listing { Listing }
+import ./manifest
 import ./samples { lettered_files }
+import ./scenes { header }
 import ./versions { Version }
 
 type Part = clips | places | fingerprints
@@ -69,4 +73,43 @@ test "a ledger loads once a frozen clip has been forgotten"
   ledger.forget(Set.of(["a"]))
   save(sets, ledger)
   expect load(sets) == ledger
+}
+
+// Characters that fold, combine, change places or vanish when a name is made into a key.
+const tricky =
+  "iIıİíịßẞςΐᾳǰﬁ\u{307}\u{301}\u{308}\u{323}\u{345}\u{1100}\u{1161}\u{200b}\u{34f}\u{a0} ."
+
+type Letter = tricky(u8) | dot_above | other(Char)
+
+fn spelled(letters: [Letter]) -> Text {
+  choices = tricky.char_list()
+  var name = ""
+  for letter in letters {
+    name.push_char(match letter {
+      :tricky(number) => choices[Int(number) % choices.size]
+      :dot_above => '\u{307}'
+      :other(character) => character
+    })
+  }
+
+  name
+}
+
+test "however its names are spelled, a manifest matches the ledger that was saved from it" (
+  names: List<List<Letter>>,
+) with Fs, Disk, FileInfo, FileControl = FakeDisk.new() {
+  sets = io.Folder.open_or_create("sets")
+  for letters in names {
+    cell = "\"{spelled(letters).replace("\"", "\"\"")}\""
+    rows = manifest.parse("{header}a,{cell},{cell},0,9,{cell},2027-01-04,no,no,no\n") catch e {
+      // No update accepts a name that's blank or has a control character.
+      expect e is manifest.Invalid(_)
+      continue
+    }
+
+    var ledger = Ledger(Goals {})
+    ledger.update(Listing(rows, Map.of_pairs([("a", Fingerprint { stamp: "", sha256: none })])))
+    save(sets, ledger)
+    expect changed_clips(load(sets).clips, rows).is_empty()
+  }
 }
