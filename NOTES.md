@@ -21,6 +21,7 @@ None.
 14. Every frozen clip is either held or named by `lost`, and a version's counts match its tree exactly.
 15. `forget` forgets all the clips that it's given or none, even after a crash, and never any other.
 16. `forget` changes no listed clip's place, no tree and no report.
+17. However its names are spelled, a manifest passes `check` straight after a successful update.
 
 ## Other rules
 - A clip's drive, frames, street and conditions are taken on trust from clips.csv. No video is decoded.
@@ -58,7 +59,7 @@ None.
 - A file that gets a quarantined clip's bytes is quarantined, whatever its rows say, unless those
   bytes have been in development too. A clip that had them at the last update stays where it is.
 - Drives, sources and streets are compared without regard to case or extra spaces. Invisible
-  characters don't count either, and Turkish ı and İ count as i.
+  characters don't count either, and Turkish ı and İ count as i, whatever further dots follow them.
 - Streets are also compared without punctuation, spaces or the accents U+0300 to U+036F, unless the
   name has nothing else. Case goes first, which makes the Greek accent U+0345 the letter ι.
 - Punctuation is what Unicode calls so, and the four marks `` ` ´ ʻ ʼ ``, which people type as

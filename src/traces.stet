@@ -12,10 +12,21 @@ pub type Trace =
 
 // How a trace spells a name, so that "Elm  Street" and "elm street" don't pass for two streets.
 // Turkish pairs its dotted and dotless i with other capitals, so all four count as one letter.
+// Saved keys are respelled whenever they're loaded, so a key has to be its own key.
 pub fn name_key(name: Str) -> Text {
   visible = unicode.split_where(name, unicode.is_default_ignorable).join("")
-  folded = unicode.name_key(visible).replace("i\u{307}", "i").replace("ı", "i")
+  folded = drop_dots_after_i(unicode.name_key(visible).replace("ı", "i"))
   unicode.words(unicode.nfc(folded)).join(" ")
+}
+
+fn drop_dots_after_i(take name: Text) -> Text {
+  if not name.contains("i\u{307}") { return name }
+  var kept = ""
+  for character in name.chars {
+    if character != '\u{307}' or not kept.ends_with("i") { kept.push_char(character) }
+  }
+
+  kept
 }
 
 // Takes the punctuation, spaces and accents out of a street's `name_key`, unless that's all it has.
