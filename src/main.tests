@@ -1374,15 +1374,31 @@ test "a version's links follow the recordings when they move" with scenarios {
   })
 }
 
-test "an older ledger forgets the versions that were frozen since" with scenarios {
+fn not_versions(folders: [Str]) -> CommandResult {
+  named = folders.map(name => "holdout: \"{name}\" isn't a version in the ledger\n").join("")
+  advice = "restore a newer ledger or move the folder out of the sets, and run again"
+  CommandResult { exit_code: 2, stderr: named + refusal(advice).stderr }
+}
+
+test "a version that an older ledger lacks stops the update, until either is replaced or moved"
+    with scenarios {
   with_sets(() => {
     backup = read_file("sets/ledger.json") else panic("no ledger")
     _ = succeed("freeze sets rec v1")
+    newer = read_file("sets/ledger.json") else panic("no ledger")
     write_file("sets/ledger.json", backup)
     expect run_command("check sets rec").stdout.starts_with("doesn't belong: frozen/v1/b\n")
+    expect run_harmlessly("update sets rec {each("", "--dry-run")}") == not_versions(["frozen/v1"])
+
+    is_moved = each(false, true)
+    if is_moved {
+      main_host().run_function(() => io.rename("sets/frozen/v1", "kept"))
+    } else {
+      write_file("sets/ledger.json", newer)
+    }
 
     expect succeed("update sets rec") == succeed("check sets rec")
-    _ = succeed("freeze sets rec v1")
+    if is_moved { _ = succeed("freeze sets rec v1") }
     expect version_contents("v1") == "b"
   })
 }
