@@ -28,6 +28,13 @@ pub fn remove(sets: io.Folder, ledger: Ledger, root: Str) -> Bool {
       }
   }
 
+  // The harm to rule out: deleting the last record of a version.
+  claim before trees.remove_unused(_, _) {
+    last Survey.of_unused returned surveyed and every link in surveyed.links {
+      if link.tree is :version(name) { ledger.versions.has(name) }
+    }
+  }
+
   found = Survey.of_unused(sets)
   if not found.foreign.is_empty() { return false }
   for clip, place in found.places(root, name => ledger.clips.has(name)) {

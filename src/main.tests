@@ -1403,6 +1403,37 @@ test "a version that an older ledger lacks stops the update, until either is rep
   })
 }
 
+// What else is amiss when an update finds versions that the ledger lacks.
+type Trouble = nothing | bad_manifest | moved_link | stray_copy | no_entrance | no_current
+
+test "whatever else is amiss, an update first names every version that the ledger lacks"
+    with scenarios {
+  with_version(() => {
+    backup = read_file("sets/ledger.json") else panic("no ledger")
+    _ = succeed("freeze sets rec v2")
+    _ = succeed("freeze sets rec v3")
+    write_file("sets/ledger.json", backup)
+
+    trouble = each(Trouble.all)
+    main_host().run_function(() => {
+      io.remove("sets/frozen/v3/b")  // Its only link is now in a subfolder.
+      io.make_folders("sets/frozen/empty/x")
+      match trouble {
+        :nothing => {}
+        :bad_manifest => io.save("rec/clips.csv", "file")
+        :moved_link => io.rename("sets/test/b", "sets/development/b")
+        :stray_copy => io.save("sets/development/look", "video of b")
+        :no_entrance => io.remove("sets/frozen")
+        :no_current => io.remove("sets/.current")
+      }
+    })
+
+    frozen = if trouble is :no_entrance | :no_current { ".trees-b/frozen" } else { "frozen" }
+    expect run_harmlessly("update sets rec {each("", "--dry-run")}")
+      == not_versions(["{frozen}/v2", "{frozen}/v3"])
+  })
+}
+
 test "a ledger from before there were versions needs no update" with scenarios {
   with_sets(() => {
     edit_file("sets/ledger.json", `,"versions":{}`, "")
