@@ -22,6 +22,7 @@ None.
 15. `forget` forgets all the clips that it's given or none, even after a crash, and never any other.
 16. `forget` changes no listed clip's place, no tree and no report.
 17. However its names are spelled, a manifest passes `check` straight after a successful update.
+18. No update deletes the links of a version that the ledger lacks.
 
 ## Other rules
 - A clip's drive, frames, street and conditions are taken on trust from clips.csv. No video is decoded.
@@ -122,11 +123,12 @@ None.
   A forgotten clip still counts among the frozen, and is unlisted until it's placed again.
 - A version's line and `lost` come from the ledger. So after an update that stopped or crashed, they
   may be ahead of the version's tree.
-- Versions are kept only in the ledger. Restoring a backup forgets those frozen since, and the next
-  update removes their links.
+- A folder among the versions that has a link at any depth, and that the ledger lacks, stops an update
+  before it looks at anything else. That goes for one in replaced trees, or behind a deleted
+  SETS/frozen, too. A folder with no links, such as a version that had lost every clip, doesn't.
 - A version's tree switches with the other trees, and is checked and mended as they are.
   - A link that's moved out of it counts as moved from test. One that's moved anywhere into
-    SETS/frozen changes no clip's place, and is undone.
+    SETS/frozen changes no clip's place, and is undone, unless it's in such a folder.
   - `check` prints `missing: frozen/NAME` if the tree's own folder is gone, even an empty one.
   - It has the test tree's owner, group, mode and ACLs, and an update undoes any others that it's given.
     SETS/frozen itself is made afresh under the user's umask.

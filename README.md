@@ -94,7 +94,8 @@ withdraws its test relatives. That only works for whole, unchanged copies that a
 leave a copy where it is until an update has named it. `check` and a dry run record nothing.
 
 **Back up sets/ledger.json.** It's the record of everything that developers have been given, and
-of the versions.
+of the versions. If you restore one from before a `freeze`, an update names each version that it lacks,
+and stops with nothing changed. Restore a newer ledger, or move those folders out of SETS/frozen.
 
 ## Versions
 
@@ -184,7 +185,8 @@ These are proved of the report and the trees:
   says MISSED just when the proportion is outside the tolerance, or is a share of no clips.
 - An update that succeeds, and isn't a dry run, has saved a ledger and printed that ledger's report.
 - Trees are only written from a ledger that has been saved, and a dry run writes neither.
-- Replaced trees are only cleared away once the saved ledger has taken in the links found in them.
+- Replaced trees are only cleared away once the saved ledger has taken in the links found in them, and
+  has every version that was found with a link.
 - `check` only passes, and `update` only leaves the trees alone, if the links and report.txt that
   were found are just what the ledger calls for.
 - `check` only passes if neither the ledger nor the manifest's rows relate clips on opposite sides,

@@ -13,8 +13,8 @@ pub fn places(left: Survey, root: Str, is_clip: fn(Str) -> Bool) -> Places {
   left.places(root, is_clip)
 }
 
-// Returns false, and deletes nothing, if the ledger has yet to take in one of their links, or
-// they hold something else, which may be a clip's copy.
+// Returns false, and deletes nothing, if the ledger has yet to take in one of their links or lacks
+// one of their versions, or they hold something else, which may be a clip's copy.
 pub fn remove(sets: io.Folder, ledger: Ledger, root: Str) -> Bool {
   claim before trees.remove_unused(_, names) {
     last Survey.of_unused returned surveyed
@@ -37,6 +37,10 @@ pub fn remove(sets: io.Folder, ledger: Ledger, root: Str) -> Bool {
 
   found = Survey.of_unused(sets)
   if not found.foreign.is_empty() { return false }
+  if found.links.any(link => link.tree is :version(name) and not ledger.versions.has(name)) {
+    return false
+  }
+
   for clip, place in found.places(root, name => ledger.clips.has(name)) {
     recorded = ledger.places.get(clip)
     if recorded != place and overrules(place, recorded) { return false }

@@ -164,6 +164,7 @@ spec fn is_update(observed: Ledger, options: UpdateOptions, listing: Listing, no
 // Returns none if someone has edited the trees meanwhile, so that it has to be done again.
 fn try_update(sets: io.Folder, recordings: Path, options: UpdateOptions) -> Ledger? {
   var ledger = store.load(sets)
+  refuse_unknown_versions(sets, ledger)
   listing = list_clips(recordings, ledger.fingerprints)
   root = io.real_path(recordings)
   left = Survey.of_unused(sets)
@@ -187,6 +188,19 @@ fn try_update(sets: io.Folder, recordings: Path, options: UpdateOptions) -> Ledg
   if found.differences(ledger, root).is_empty() { return ledger }
   trees.publish(sets, ledger, root)
   if leftovers.remove(sets, ledger, root) { ledger } else { none }
+}
+
+// Their links may be the last record of what a score was measured on.
+fn refuse_unknown_versions(sets: io.Folder, ledger: Ledger) {
+  folders = trees.unknown_versions(sets, ledger)
+  for folder in folders {
+    line: LogLine = "{folder} isn't a version in the ledger"
+    Log.line("holdout: {line}")
+  }
+
+  if not folders.is_empty() {
+    fail error.other("restore a newer ledger or move the folder out of the sets, and run again")
+  }
 }
 
 // A clip's copy in development counts as a move. That's saved before anyone is told to take it out.

@@ -1093,6 +1093,8 @@ test "until there's a version, someone's own sets/frozen only stops freeze" with
     main_host().run_function(() => {
       io.make_folders("sets/frozen")
       io.save("sets/frozen/notes", "mine")
+      io.make_folders("sets/frozen/v0")
+      file_details.make_symlink("/here/rec/b", "sets/frozen/v0/b")
     })
 
     record("a b c")
@@ -1287,11 +1289,6 @@ test "check names a version's differences, and an update mends them" with scenar
       ("development/a", "frozen/a", "doesn't belong: frozen/a\nmissing: development/a\n"),
       ("development/a", "frozen/v1/b", "leads elsewhere: frozen/v1/b\nmissing: development/a\n"),
       ("quarantine/ab", "frozen/v1/ab", "doesn't belong: frozen/v1/ab\nmissing: quarantine/ab\n"),
-      (
-        "frozen/v1/x",
-        "frozen/development",
-        "doesn't belong: frozen/development/c\nmissing: frozen/v1/x/c\n",
-      ),
     )
 
     record("a ab b x/c")
@@ -1362,7 +1359,12 @@ test "someone's own file or link among the versions stops the update, and is kep
 
     expect run_command("check sets rec")
       == CommandResult { exit_code: 1, stdout: "doesn't belong: {name}\n" }
-    expect run_harmlessly("update sets rec") == in_the_way(name)
+    expect run_harmlessly("update sets rec")
+      == if is_link and name == "frozen/old/mine" {
+        not_versions(["frozen/old"])
+      } else {
+        in_the_way(name)
+      }
   })
 }
 
@@ -1400,6 +1402,29 @@ test "a version that an older ledger lacks stops the update, until either is rep
     expect succeed("update sets rec") == succeed("check sets rec")
     if is_moved { _ = succeed("freeze sets rec v1") }
     expect version_contents("v1") == "b"
+  })
+}
+
+test "a folder of links that's put among the versions, even during an update, is kept"
+    with scenarios {
+  with_version(() => {
+    record("a b x/c d")
+    if each(false, true) {
+      main_host().run_function(() => io.rename("sets/frozen/v1/x", "sets/frozen/development"))
+      expect run_command("check sets rec").stdout
+        .starts_with("doesn't belong: frozen/development/c")
+      expect run_harmlessly("update sets rec") == not_versions(["frozen/development"])
+      return
+    }
+
+    updating = start_command("update sets rec")
+    main_host().run_function(() => {
+      while not io.exists("sets/.trees-a") { _ = tasks.sleep(100us) }
+      io.rename("sets/frozen/v1/x", "sets/frozen/mine", durable: false)
+    })
+
+    expect updating.wait_for_exit(1m) == 2
+    expect updating.stderr() == not_versions([".trees-b/frozen/mine"]).stderr
   })
 }
 

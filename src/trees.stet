@@ -78,6 +78,26 @@ pub fn unused(sets: io.Folder) -> List<Text> {
   generations.filter(name => in_use != name and sets.exists(name)).map(name => "{name}")
 }
 
+// The folders of links among the versions that the ledger lacks, as after restoring a backup.
+pub fn unknown_versions(sets: io.Folder, ledger: Ledger) -> List<Text> {
+  in_use = generation_in_use(sets)
+  var names = List<Text>(), folders = unused(sets)
+  if in_use is some(name) { folders.insert(0, name) }
+  for generation in folders {
+    path = "{generation}/{frozen}"
+    if sets.stat(path)?.kind != :folder { continue }
+    shown = if generation == in_use and is_entrance(sets, frozen) { frozen } else { path[..] }
+    for entry in sets.list(path) {
+      if entry.stat.kind != :folder or ledger.versions.has(entry.name) { continue }
+      if sets.walk("{path}/{entry.name}", _ => true).any(below => below.stat.kind == :link) {
+        names.push("{shown}/{entry.name}")
+      }
+    }
+  }
+
+  names
+}
+
 // Removes these links, and then the unused generations. Fails if they hold anything else but their
 // folders and reports.
 pub fn remove_unused(sets: io.Folder, links: [Text]) {
