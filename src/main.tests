@@ -727,6 +727,17 @@ test "a quarantined clip stays there when it's renamed" with scenarios {
   })
 }
 
+test "a quarantined file's copy is quarantined if they arrive together, whatever the goals"
+    with scenarios {
+  with_sets(() => {
+    for name in ["ab", "y"] { write_file("rec/{name}", "the same video") }
+    record("a b ab y")
+    edit_file("rec/clips.csv", "y,y,y,0,9", "y,y,ab,{each("5,9", "500,599")}")
+    _ = succeed("update sets rec --test {each(0, 50, 100)}")
+    expect tree_contents() == ["a", "b", "ab y"]
+  })
+}
+
 test "an older ledger catches up from the trees" with scenarios {
   with_sets(() => {
     backup = read_file("sets/ledger.json") else panic("no ledger")
