@@ -25,6 +25,7 @@ pub spec fn protects_test_tree(was: Ledger, listing: Listing, now: Ledger) -> Bo
     and follows_development(was, listing, now)
     and tests_no_twin(listing, now)
     and follows_quarantine(was, listing, now)
+    and tests_nothing_quarantined(was.places, listing, now)
 }
 
 // Without this, an update that dropped or quarantined every clip would protect the test tree.
@@ -260,6 +261,18 @@ pub spec fn follows_quarantine(was: Ledger, listing: Listing, now: Ledger) -> Bo
       now.places.get(name) == :quarantine
         or (now.places.get(name) == :development
           and has_been_in(now.clips, was.places, :development, digest))
+    }
+  }
+}
+
+// The harm to rule out: a new test clip with a quarantined clip's bytes, even if it's this very
+// update that quarantines that clip.
+pub spec fn tests_nothing_quarantined(before: Places, listing: Listing, now: Ledger) -> Bool {
+  every name, _ in listing.clips {
+    if not before.has(name)
+        and now.places.get(name) == :test
+        and digest_of(listing.fingerprints, name) is some(digest) {
+      not has_been_in(now.clips, now.places, :quarantine, digest)
     }
   }
 }

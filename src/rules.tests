@@ -102,6 +102,7 @@ fn Archive.update(edit self) {
     @files.retain((name, _) => "{name}" != file)
   }
 
+  known = Set.of(@ledger.places.keys())
   @ledger.update(@listing())
 
   before = replace(edit @shown, Map())
@@ -115,7 +116,11 @@ fn Archive.update(edit self) {
   }
 
   @ever_shown.append(@shown.values())
-  for _, (place, file) in @shown { expect place != :test or not @is_spoiled(file) }
+  for name, (place, file) in @shown {
+    if place != :test { continue }
+    expect not @is_spoiled(file)
+    expect known.has("{name}") or not @has_shown(:quarantine, file.bytes)
+  }
 
   // Running again, from what was saved, changes nothing.
   var again = json.decode_saved<Ledger>(json.encode(@ledger))
@@ -214,5 +219,40 @@ test "while no row changes, no renaming or absence moves a good recording" (
 
     ledger.update(listing_of(files))
     expect places_of_good_files(ledger, files) == before
+  }
+}
+
+test "a new clip that connects the sides takes its copies to quarantine, and costs no old clip" (
+  bridge: Sample,
+  copies: List<Sample>,
+  others: List<Sample>,
+  goals: Goals,
+  is_bridge_last: Bool,
+) {
+  var ledger = Ledger(Goals {}), files = List<(Text, File)>()
+  for number in 0..2 {
+    files.push(("old {number}", File { bytes: number + 1, row: unrelated(number) }))
+    ledger.goals.test = if number == 0 { 0 } else { 100 }
+    ledger.update(listing_of(files))
+  }
+
+  var same = copies.map(row => File { bytes: 3, row })
+  row = Sample { ..bridge, drive: 1, street: 0, is_next_day: false }
+  same.insert(if is_bridge_last { same.size } else { 0 }, File { bytes: 3, row })
+  for index, other in others {
+    files.push(("other {index}", File { bytes: index + 4, row: other }))
+  }
+
+  // The other clips go where they would if the copies came one update later.
+  ledger.goals = goals
+  var later = copy ledger
+  later.update(listing_of(files + [("bridge", File { bytes: 3, row })]))
+
+  for index, file in same { files.push(("same {index}", file)) }
+  ledger.update(listing_of(files))
+  expect ledger.places.get("old 0") == :development and ledger.places.get("old 1") == :test
+  for (name, file) in files {
+    expect ledger.places.get(name)
+      == if file.bytes == 3 { Place.quarantine } else { later.places.get(name) }
   }
 }
