@@ -8,7 +8,7 @@ None.
 2. A clip that has been on the development side never enters the test tree, and nor does a clip
    that's related to it, even after it has been deleted or renamed.
 3. The program never moves a clip, unless leaving it in the test tree would break rule 1, 2, 8 or 10.
-4. The program quarantines a clip only if it would connect the two sides, or by rule 8.
+4. The program quarantines a clip only if it, or a copy, would connect the two sides, or by rule 8.
 5. The reported counts match the trees exactly, even after a crash.
 6. Every missed proportion is stated.
 7. The recordings are never changed, and nobody's files are deleted.
@@ -23,6 +23,8 @@ None.
 16. `forget` changes no listed clip's place, no tree and no report.
 17. However its names are spelled, a manifest passes `check` straight after a successful update.
 18. No update deletes the links of a version that the ledger lacks.
+19. No new file enters test with the bytes of a quarantined clip, even one that the same update
+    quarantines.
 
 ## Other rules
 - A clip's drive, frames, street and conditions are taken on trust from clips.csv. No video is decoded.
@@ -33,8 +35,8 @@ None.
 - A new recording under an old name is the old clip, since the old link shows it at once. So reusing
   a development clip's name, or swapping names across the sides, withdraws the test relatives for good,
   or stops the update for a twin, as below.
-- If a test clip is renamed or copied in the very update that withdraws it, the new name is placed as
-  a new clip. So it may join development, or even test if its rows have been corrected too.
+- If a test clip is renamed or copied in the very update that withdraws it, the new name is
+  quarantined, unless it's directly related to development. Then it's placed as a new clip.
 - The proportions are for both trees, and the test tree comes first if they can't both be met.
 - Proportions count clips, not frames, and leave out quarantine. A clip shows a condition if any of
   its rows does.
@@ -57,6 +59,8 @@ None.
   - A clip that only joins development in this update is a twin too. So of two new files with the
     same bytes, the second may stop the update, or withdraw its test relatives if their frames
     overlap. If they start at the same frame, they're one clip, and both are quarantined instead.
+- New files with the same bytes are all quarantined if one of them is, unless development had those
+  bytes before, or only the others tie that one to development. Those are twins, as above.
 - A file that gets a quarantined clip's bytes is quarantined, whatever its rows say, unless those
   bytes have been in development too. A clip that had them at the last update stays where it is.
 - Drives, sources and streets are compared without regard to case or extra spaces. Invisible

@@ -212,7 +212,8 @@ fn put(edit places: Places, names: [Text], place: Place) {
 }
 
 // A new clip that's put in development may be another file's original. It then stays there and
-// gains that file's rows, and the other new clips are placed again.
+// gains that file's rows, and the other new clips are placed again. So they are once new files have
+// followed a clip with their bytes to quarantine.
 fn Ledger.place_clips(edit self, listing: Listing) {
   claim identical(self, Ledger { ..old self, clips: @clips, places: @places })
   claim is_leak_free(@clips, @places)
@@ -243,6 +244,12 @@ fn Ledger.place_clips(edit self, listing: Listing) {
     invariant adds_only_originals(old self, listing, @places)
 
     places = assignment.assign(@clips, @places, @goals)
+    copies = renames.follow_new_quarantine(@clips, @places, places, listing)
+    if not copies.is_empty() {
+      put(edit @places, copies, :quarantine)
+      continue
+    }
+
     proof twins.had_copy(old @clips, old @places, listing, @clips, places)
 
     spec last = @clips
