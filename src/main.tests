@@ -1,6 +1,7 @@
 // These tests run the real main on a simulated machine.
 import file_details
 import sim
+import system
 import tasks
 import unicode
 import server/scenarios {
@@ -1950,5 +1951,85 @@ test "forget and another command at once act as if one ran after the other" with
     if other.starts_with("update") { record("a b c") }
     (first, second) = each(("forget sets c", other), (other, "forget sets c"))
     check_concurrent(first, second)
+  })
+}
+
+const three_drives = """
+  d,d,log-d,0,99,Elm Street
+  t,t,log-t,0,99,Oak Road
+  t2,t,log-t,50,199,Oak Road
+  tue/t,u,log-u,0,99,Pine Hill
+  u2,u,log-u,100,199,Pine Hill
+  """
+
+// Starts with "d" in development. The other two drives are in test, and in the version v1.
+fn with_drives(scene: fn()) {
+  scenarios.run(main, autostart: false, () => {
+    rows = three_drives.lines()
+    for row in rows {
+      write_file("rec/{row.cut(',').0}", "video of {row.cut(',').0}")
+    }
+
+    _ = succeed("init sets")
+    list_rows(rows[..1])
+    _ = succeed("update sets rec --test 0")
+    list_rows(rows)
+    _ = succeed("update sets rec --test 100")
+    _ = succeed("freeze sets rec v1")
+    scene()
+  })
+}
+
+fn list_drives_without(clip: Str) {
+  list_rows(three_drives.lines().filter(row => not row.starts_with("{clip},")))
+}
+
+// Replaces any link that's there.
+fn link(target: Str, at: Str) {
+  main_host().run_function(() => {
+    io.make_folders(system.any_path(at.cut_last('/').0))
+    io.remove(system.any_path(at))
+    file_details.make_symlink(system.any_path(target), system.any_path(at))
+  })
+}
+
+test "a relative link in development, or one by way of test, moves its clip there" with scenarios {
+  with_drives(() => {
+    link(each("../../../rec/t", "/here/sets/test/t"), "sets/development/hard")
+    expect succeed("update sets rec") == succeed("check sets rec")
+    expect tree_contents() == ["d t", "tue/t u2", "t2"]
+  })
+}
+
+test "a link in development doesn't count for the clip that only has its name" with scenarios {
+  with_drives(() => {
+    link("../../../rec/tue/t", "sets/development/t")
+    _ = succeed("update sets rec")
+    expect tree_contents() == ["d tue/t", "t t2", "u2"]
+  })
+}
+
+test "a link in development is recorded even if the update then stops" with scenarios {
+  with_drives(() => {
+    main_host().run_function(() => {
+      if each(false, true) { io.remove("sets/development") }
+      io.make_folders("sets/development/hard")
+      io.save("sets/development/hard/notes.txt", "labels")
+      io.rename("sets/test/t", "sets/development/hard/t")
+    })
+
+    expect run_command("update sets rec").exit_code == 2
+    expect succeed("why sets t2") == "t2: quarantine\n  related to development/t: drive t\n"
+  })
+}
+
+test "forget refuses a clip that's linked in a real folder in place of development" with scenarios {
+  with_drives(() => {
+    list_drives_without("t")
+    _ = succeed("update sets rec")
+    main_host().run_function(() => io.remove("sets/development"))
+    link("/here/rec/t", "sets/development/hard")
+    expect run_harmlessly("forget sets t")
+      == not_forgotten(["t: a link in the trees may lead to it: run update first"])
   })
 }
