@@ -3,14 +3,14 @@
 // the links there count like any others, and none is deleted until the ledger has taken it in.
 import io
 import ./ledger { Ledger, overrules }
-
+import ./playback { Plays }
 import ./split { Places }
 import ./survey { Survey }
 import ./trees
 
 // Claims tell this call from the one for the current trees by its name.
-pub fn places(left: Survey, root: Str, is_clip: fn(Str) -> Bool) -> Places {
-  left.places(root, is_clip)
+pub fn places(left: Survey, root: Str, plays: Plays, is_clip: fn(Str) -> Bool) -> Places {
+  left.places(root, plays, is_clip)
 }
 
 // Returns false, and deletes nothing, if the ledger has yet to take in one of their links or lacks
@@ -18,7 +18,7 @@ pub fn places(left: Survey, root: Str, is_clip: fn(Str) -> Bool) -> Places {
 pub fn remove(sets: io.Folder, ledger: Ledger, root: Str) -> Bool {
   claim before trees.remove_unused(_, names) {
     last Survey.of_unused returned surveyed
-      and last Survey.places(asked, _, _) returned linked
+      and last Survey.places(asked, _, _, _) returned linked
       and identical(asked, surveyed)
       and names == surveyed.links.map(link => link.name())
       and every clip, place in linked {
@@ -41,7 +41,9 @@ pub fn remove(sets: io.Folder, ledger: Ledger, root: Str) -> Bool {
     return false
   }
 
-  for clip, place in found.places(root, name => ledger.clips.has(name)) {
+  links = found.other_development_links(ledger, root)
+  plays = playback.follow(sets, links, root, ledger.clips, Map())
+  for clip, place in found.places(root, plays, name => ledger.clips.has(name)) {
     recorded = ledger.places.get(clip)
     if recorded != place and overrules(place, recorded) { return false }
   }

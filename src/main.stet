@@ -14,6 +14,7 @@ import ./listing { Listing }
 import ./manifest
 import ./obstacles
 import ./options { Command, UpdateOptions }
+import ./playback
 import ./recordings { list_clips, read_manifest }
 import ./renames { has_had }
 import ./report
@@ -57,6 +58,7 @@ claim never uses files except [
   io.Folder.lock,
   store.save,
   trees.publish,
+  trees.remove_links,
   trees.remove_unused,
   trees.sync_removals,
 ]
@@ -117,9 +119,9 @@ fn update(path: Path, recordings: Path, options: UpdateOptions) {
       and ((last strays.read(_, files) returned found
           and files == unused.strays + surveyed.strays
           and records_copies(loaded, listed, digests_of(found), now))
-        or (last Survey.places(asked, _, _) returned linked
+        or (last Survey.places(asked, _, _, _) returned linked
           and identical(asked, surveyed)
-          and last leftovers.places(asked_first, _, _) returned left
+          and last leftovers.places(asked_first, _, _, _) returned left
           and identical(asked_first, unused)
           and is_update(loaded.observing(left).observing(linked), options, listed, now)))
   }
@@ -140,7 +142,10 @@ fn update(path: Path, recordings: Path, options: UpdateOptions) {
   }
 
   claim if options.dry_run {
-    store.save never called and trees.publish never called and trees.remove_unused never called
+    store.save never called
+      and trees.publish never called
+      and trees.remove_links never called
+      and trees.remove_unused never called
   }
 
   sets = io.Folder.open_to_edit(path)
@@ -174,9 +179,12 @@ fn try_update(sets: io.Folder, recordings: Path, options: UpdateOptions) -> Ledg
     fail trees.in_the_way(name)
   }
 
+  other_links =
+    left.other_development_links(ledger, root) + found.other_development_links(ledger, root)
+  plays = playback.follow(sets, other_links, root, ledger.clips, listing.clips)
   old_links =
-    leftovers.places(left, root, name => listing.clips.has(name) or ledger.clips.has(name))
-  links = found.places(root, name => listing.clips.has(name) or ledger.clips.has(name))
+    leftovers.places(left, root, plays, name => listing.clips.has(name) or ledger.clips.has(name))
+  links = found.places(root, plays, name => listing.clips.has(name) or ledger.clips.has(name))
   ledger = ledger.observing(old_links).observing(links)
   ledger.goals = options.applied_to(ledger.goals)
   ledger.update(listing) catch e { fail refuse_doubts(e) }
@@ -186,6 +194,7 @@ fn try_update(sets: io.Folder, recordings: Path, options: UpdateOptions) -> Ledg
   store.save(sets, ledger)
   if not leftovers.remove(sets, ledger, root) { return none }
   if found.differences(ledger, root).is_empty() { return ledger }
+  trees.remove_links(sets, playback.obscure_links(other_links, plays))
   trees.publish(sets, ledger, root)
   if leftovers.remove(sets, ledger, root) { ledger } else { none }
 }

@@ -2,6 +2,7 @@
 import io
 import ./access { Permissions }
 import ./ledger { Ledger, overrules }
+import ./playback { Plays }
 import ./report
 import ./rules { forgets_only, keeps_what_binds }
 import ./split { Place, Places }
@@ -12,6 +13,11 @@ import ./trees { Tree }
 pub data Link { prefix: Text, tree: Tree, path: Text, target: Text }
 
 pub fn Link.name(self) -> Text { "{@prefix}{@tree.path()}/{@path}" }
+
+// Its path below the folder of sets, even if its tree's entrance has been replaced.
+pub fn Link.location(self) -> Text {
+  if @prefix == "" { "{trees.current}/{@name()}" } else { @name() }
+}
 
 pub data Survey {
   links: List<Link> = [],
@@ -266,18 +272,30 @@ fn link_differences(links: [Link], take targets: Targets) -> List<Text> {
   lines + wanted.keys().map(((tree, clip)) => "missing: {tree.path()}/{clip}")
 }
 
-// Returns the tree that each clip is really in, which no link in a version has a say in. Fails if
-// the trees hold anything but links to clips, since replacing them would delete it.
-pub fn Survey.places(self, root: Str, is_clip: fn(Str) -> Bool) -> Places {
+// The links in development, apart from those that this program made there for its clips.
+pub fn Survey.other_development_links(self, ledger: Ledger, root: Str) -> List<Link> {
+  @links.filter(link => {
+    link.tree == :main(:development)
+      and not (ledger.places.get(link.path) == :development
+        and link.target == trees.link_target(root, link.path))
+  })
+}
+
+// Returns the tree that each clip is really in, which no link in a version has a say in. A link
+// counts for the clips that it plays, and otherwise for the one that its text names. Fails if the
+// trees hold anything but links to clips, since replacing them would delete it.
+pub fn Survey.places(self, root: Str, plays: Plays, is_clip: fn(Str) -> Bool) -> Places {
   claim if succeeds { @foreign.is_empty() }
 
   // No link outside the test tree is overlooked, and a clip only gets a place where it has a link.
   claim if succeeds {
     every link in @links {
-      link.clip(@former_root(root, is_clip), root, is_clip) is some(clip)
-        and if link.tree is :main(place) {
-          result.has(clip)
-            and (place == :test or result.get(clip) == place or result.get(clip) == :development)
+      link.clips(plays, @former_root(root, is_clip), root, is_clip) is some(clips)
+        and every clip in clips {
+          if link.tree is :main(place) {
+            result.has(clip)
+              and (place == :test or result.get(clip) == place or result.get(clip) == :development)
+          }
         }
     }
   }
@@ -285,7 +303,9 @@ pub fn Survey.places(self, root: Str, is_clip: fn(Str) -> Bool) -> Places {
   claim if succeeds {
     every clip, place in result {
       any link in @links {
-        link.tree == :main(place) and link.clip(@former_root(root, is_clip), root, is_clip) == clip
+        link.tree == :main(place)
+          and link.clips(plays, @former_root(root, is_clip), root, is_clip) is some(clips)
+          and clips.has(clip)
       }
     }
   }
@@ -295,8 +315,11 @@ pub fn Survey.places(self, root: Str, is_clip: fn(Str) -> Bool) -> Places {
   former_root = @former_root(root, is_clip)
   var places = Places()
   for link in @links {
-    clip = link.clip(former_root, root, is_clip) else fail trees.in_the_way(link.name())
-    if link.tree is :main(place) and overrules(place, places.get(clip)) { places[clip] = place }
+    clips = link.clips(plays, former_root, root, is_clip) else fail trees.in_the_way(link.name())
+    :main(place) = link.tree else continue
+    for clip in clips {
+      if overrules(place, places.get(clip)) { places[clip] = place }
+    }
   }
 
   places
@@ -314,6 +337,17 @@ fn Survey.former_root(self, root: Str, is_clip: fn(Str) -> Bool) -> Text {
 
   winner = votes.entry_list().min_by(entry => -entry.value) else panic("root has been entered")
   winner.key
+}
+
+fn Link.clips(
+  self,
+  plays: Plays,
+  former_root: Str,
+  root: Str,
+  is_clip: fn(Str) -> Bool,
+) -> List<Text>? {
+  if plays.get(@name()) is some(clips) { return copy clips }
+  [try @clip(former_root, root, is_clip)]
 }
 
 // A link that leads below neither root may be older still, and only its own path names the clip.

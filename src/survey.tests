@@ -20,7 +20,7 @@ test "wherever the recordings and a link have been moved, each link counts for i
   links[moved].tree = :main(:development)
   links[moved].path = each(clips + ["b", "y/a", "renamed"])
 
-  places = Survey { links }.places(new_root.path, name => clips.has(name))
+  places = Survey { links }.places(new_root.path, Map(), name => clips.has(name))
   for index, clip in clips {
     expect places.get(clip) == if index == moved { Place.development } else { Place.test }
   }
@@ -28,5 +28,5 @@ test "wherever the recordings and a link have been moved, each link counts for i
 
 test "recordings that haven't moved aren't taken to have, however few links are in their places" {
   link = Link { prefix: "", tree: :main(:development), path: "a", target: "/data/x/a" }
-  expect Survey { links: [link] }.places("/data", name => clips.has(name)).keys() == ["x/a"]
+  expect Survey { links: [link] }.places("/data", Map(), name => clips.has(name)).keys() == ["x/a"]
 }

@@ -12,6 +12,7 @@ import ./access
 import ./ledger { Ledger }
 import ./report
 import ./split { Place }
+import ./survey { Link }
 
 pub const current = ".current"
 pub const report_name = "report.txt"
@@ -96,6 +97,24 @@ pub fn unknown_versions(sets: io.Folder, ledger: Ledger) -> List<Text> {
   }
 
   names
+}
+
+// Removes these links from the current trees, unless someone has replaced them since.
+pub fn remove_links(sets: io.Folder, links: [Link]) {
+  if links.is_empty() { return }
+  generation = open_current(sets) else return
+  var folders = Set<Text>()
+  for link in links {
+    path = link.name()
+    if generation.stat(path)?.kind != :link or read_link(generation, path) != link.target {
+      continue
+    }
+
+    generation.remove(path, durable: false)
+    _ = folders.add(path.cut_last('/').0)
+  }
+
+  generation.sync_all(folders.keys())
 }
 
 // Removes these links, and then the unused generations. Fails if they hold anything else but their

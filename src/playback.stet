@@ -1,0 +1,68 @@
+// Finds which clip a link in development really plays, by asking the system where it leads.
+//
+// A link may go by way of any folder, so this module looks outside the sets and the recordings.
+import file_details
+import io
+import system
+import unix { Metadata }
+import ./clips { Clips }
+import ./survey { Link }
+
+// Maps a link's name to the clip whose file it leads to. Several clips may be names for one file.
+pub type Plays = Map<Text, List<Text>>
+
+// Leaves out the links that lead to no clip's file. A clip counts whether it's known or listed.
+pub fn follow(sets: io.Folder, links: [Link], root: Str, known: Clips, listed: Clips) -> Plays {
+  var plays = Plays(), waiting = Map<FileId, List<Text>>()
+  for link in links {
+    file = id_of(path_of(sets, link)) else continue
+
+    // Most links have their clip's path, and then no other file has to be looked at.
+    if (known.has(link.path) or listed.has(link.path)) and id_of("{root}/{link.path}") == file {
+      plays[link.name()] = [copy link.path]
+    } else {
+      waiting.get_or_insert(file, []).push(link.name())
+    }
+  }
+
+  if waiting.is_empty() { return plays }
+  for clip in known.keys() + listed.keys().filter(name => not known.has(name)) {
+    file = id_of("{root}/{clip}") else continue
+    for name in waiting.get(file) else continue { plays.get_or_insert(name, []).push(clip) }
+  }
+
+  plays
+}
+
+pub fn clips_of(plays: Plays) -> Set<Text> { Set.of(plays.values().flat_map(clips => copy clips)) }
+
+// The links in the current trees that play a clip, but whose text doesn't show which. One that goes
+// by way of the trees, such as sets/test, may lead nowhere once those are replaced.
+pub fn obscure_links(links: [Link], plays: Plays) -> List<Link> {
+  links.filter(link => {
+    link.prefix == ""
+      and plays.get(link.name()) is some(clips)
+      and not (clips == [link.path] and link.target.ends_with("/{link.path}"))
+  })
+}
+
+fn path_of(sets: io.Folder, link: Link) -> Text { "{sets.name}/{link.location()}" }
+
+data FileId { device: Int, inode: Int }
+
+fn id_of(path: Str) -> FileId? {
+  file = try file_at(path)
+  FileId { device: file.device, inode: file.inode }
+}
+
+// Returns none unless the path leads to a regular file. Links that form a loop are `invalid`.
+fn file_at(path: Str) -> Metadata? {
+  found = file_details.metadata(system.any_path(path), follow: true) catch io.Error {
+    reason: :denied | :invalid,
+    ..,
+  } {
+    none
+  }
+
+  if found?.kind == :file { found } else { none }
+}
