@@ -8,7 +8,7 @@ import ./listing { Listing }
 import ./renames
 import ./rules {
   adds_version, forgets_only, holds_frozen_bytes, is_from_quarantine, is_in_doubt, keeps_versions,
-  mirrors, places_fairly, protects_test_tree, records_copies, records_listing,
+  mirrors, places_fairly, protects_test_tree, records_copies, records_listing, records_played,
   remembers_development,
 }
 import ./split { Place, Places, is_apart_from_test, is_leak_free, quarantines_only_bridges }
@@ -88,8 +88,7 @@ pub fn overrules(found: Place, recorded: Place?) -> Bool {
   found == :development or recorded is none or recorded == :test
 }
 
-// Moves the clips whose bytes have been found in development there, and withdraws their test
-// relatives. Nothing else is taken from the listing. Returns false if no clip had to move.
+// Moves the clips whose bytes have been found in development there. Returns false if none had to.
 pub fn Ledger.record_copies(edit self, listing: Listing, digests: Set<Text>) -> Bool {
   claim if result {
     is_leak_free(@clips, @places) and records_copies(old self, listing, digests, self)
@@ -99,8 +98,25 @@ pub fn Ledger.record_copies(edit self, listing: Listing, digests: Set<Text>) -> 
   claim remembers_development(old self, self)
   claim keeps_versions(old self, self)
 
-  moved = strays.moved_clips(@clips, @places, listing, digests)
-  if moved.is_empty() { return false }
+  holders = strays.moved_clips(@clips, @places, listing, digests)
+  not holders.is_empty() and not @record_played(listing, Set.of(holders)).is_empty()
+}
+
+// Moves the clips that developers can play to development, and withdraws their test relatives.
+// Nothing else is taken from the listing. Returns the clips that weren't there yet.
+pub fn Ledger.record_played(edit self, listing: Listing, played: Set<Text>) -> List<Text> {
+  claim if result.is_empty() {
+    identical(self, old self)
+  } else {
+    is_leak_free(@clips, @places) and records_played(old self, listing, played, self)
+  }
+
+  claim every name in played { @places.get(name) == :development }
+  claim remembers_development(old self, self)
+  claim keeps_versions(old self, self)
+
+  moved = played.keys().filter(name => @places.get(name) != :development)
+  if moved.is_empty() { return moved }
   put(edit @places, moved, :development)
   @take_in(listing, moved)
 
@@ -114,7 +130,7 @@ pub fn Ledger.record_copies(edit self, listing: Listing, digests: Set<Text>) -> 
   }))
 
   put(edit @places, split.leaks(@clips, @places), :quarantine)
-  true
+  moved
 }
 
 // Takes in what the listing says of just these clips.

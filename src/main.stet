@@ -14,13 +14,13 @@ import ./listing { Listing }
 import ./manifest
 import ./obstacles
 import ./options { Command, UpdateOptions }
-import ./playback
+import ./playback { Plays }
 import ./recordings { list_clips, read_manifest }
 import ./renames { has_had }
 import ./report
 import ./rules {
   adds_version, forgets_only, holds_frozen_bytes, keeps_versions, keeps_what_binds, places_fairly,
-  protects_test_tree, records_copies, records_listing, remembers_development,
+  protects_test_tree, records_copies, records_listing, records_played, remembers_development,
 }
 import ./split { is_leak_free }
 import ./store
@@ -109,21 +109,26 @@ fn update(path: Path, recordings: Path, options: UpdateOptions) {
       and holds_frozen_bytes(listed, saved)
   }
 
-  // What's saved is what was loaded, after the links that were found and then the listing. An
-  // update that stops for the files in development saves just their clips' moves.
+  // The clips that developers can play are recorded first, by themselves. What's saved after that
+  // adds the other links that were found, and then the listing. An update that stops for the files
+  // in development adds just their clips' moves.
   claim before store.save(_, now) {
     last store.load returned loaded
       and last list_clips returned listed
       and last Survey.of returned surveyed
       and last Survey.of_unused returned unused
-      and ((last strays.read(_, files) returned found
-          and files == unused.strays + surveyed.strays
-          and records_copies(loaded, listed, digests_of(found), now))
-        or (last Survey.places(asked, _, _, _) returned linked
-          and identical(asked, surveyed)
-          and last leftovers.places(asked_first, _, _, _) returned left
-          and identical(asked_first, unused)
-          and is_update(loaded.observing(left).observing(linked), options, listed, now)))
+      and last playback.clips_of returned played
+      and (records_played(loaded, listed, played, now)
+        or (last record_played returned (recorded, _)
+          and (identical(recorded, loaded) or records_played(loaded, listed, played, recorded))
+          and ((last strays.read(_, files) returned found
+              and files == unused.strays + surveyed.strays
+              and records_copies(recorded, listed, digests_of(found), now))
+            or (last Survey.places(asked, _, _, _) returned linked
+              and identical(asked, surveyed)
+              and last leftovers.places(asked_first, _, _, _) returned left
+              and identical(asked_first, unused)
+              and is_update(recorded.observing(left).observing(linked), options, listed, now)))))
   }
 
   claim if succeeds { strays.read never called }
@@ -168,26 +173,22 @@ spec fn is_update(observed: Ledger, options: UpdateOptions, listing: Listing, no
 
 // Returns none if someone has edited the trees meanwhile, so that it has to be done again.
 fn try_update(sets: io.Folder, recordings: Path, options: UpdateOptions) -> Ledger? {
-  var ledger = store.load(sets)
-  refuse_unknown_versions(sets, ledger)
-  listing = list_clips(recordings, ledger.fingerprints)
+  loaded = store.load(sets)
+  refuse_unknown_versions(sets, loaded)
+  listing = list_clips(recordings, loaded.fingerprints)
   root = io.real_path(recordings)
   left = Survey.of_unused(sets)
-  found = Survey.of(sets, ledger)
-  if (left.foreign + found.foreign).first() is some(name) {
-    record_copies(sets, ledger, listing, left.strays + found.strays, options.dry_run)
-    fail trees.in_the_way(name)
+  found = Survey.of(sets, loaded)
+  other_links =
+    left.other_development_links(loaded, root) + found.other_development_links(loaded, root)
+  plays = playback.follow(sets, other_links, root, loaded.clips, listing.clips)
+  (recorded, moved) =
+    record_played(sets, loaded, listing, playback.clips_of(plays), options.dry_run)
+  ledger = take_in(sets, recorded, listing, left, found, root, plays, options) catch e {
+    name_moves(moved, options.dry_run)
+    fail e
   }
 
-  other_links =
-    left.other_development_links(ledger, root) + found.other_development_links(ledger, root)
-  plays = playback.follow(sets, other_links, root, ledger.clips, listing.clips)
-  old_links =
-    leftovers.places(left, root, plays, name => listing.clips.has(name) or ledger.clips.has(name))
-  links = found.places(root, plays, name => listing.clips.has(name) or ledger.clips.has(name))
-  ledger = ledger.observing(old_links).observing(links)
-  ledger.goals = options.applied_to(ledger.goals)
-  ledger.update(listing) catch e { fail refuse_doubts(e) }
   if options.dry_run { return ledger }
 
   // The ledger goes first, so that no crash can lose the record of a clip that was shown.
@@ -197,6 +198,32 @@ fn try_update(sets: io.Folder, recordings: Path, options: UpdateOptions) -> Ledg
   trees.remove_links(sets, playback.obscure_links(other_links, plays))
   trees.publish(sets, ledger, root)
   if leftovers.remove(sets, ledger, root) { ledger } else { none }
+}
+
+// Returns the ledger that the trees, the listing and the options call for, or stops the update.
+fn take_in(
+  sets: io.Folder,
+  take recorded: Ledger,
+  take listing: Listing,
+  left: Survey,
+  found: Survey,
+  root: Str,
+  plays: Plays,
+  options: UpdateOptions,
+) -> Ledger {
+  var ledger = recorded
+  if (left.foreign + found.foreign).first() is some(name) {
+    record_copies(sets, ledger, listing, left.strays + found.strays, options.dry_run)
+    fail trees.in_the_way(name)
+  }
+
+  old_links =
+    leftovers.places(left, root, plays, name => listing.clips.has(name) or ledger.clips.has(name))
+  links = found.places(root, plays, name => listing.clips.has(name) or ledger.clips.has(name))
+  ledger = ledger.observing(old_links).observing(links)
+  ledger.goals = options.applied_to(ledger.goals)
+  ledger.update(listing) catch e { fail refuse_doubts(e) }
+  ledger
 }
 
 // Their links may be the last record of what a score was measured on.
@@ -209,6 +236,34 @@ fn refuse_unknown_versions(sets: io.Folder, ledger: Ledger) {
 
   if not folders.is_empty() {
     fail error.other("restore a newer ledger or move the folder out of the sets, and run again")
+  }
+}
+
+// A clip that developers can play is saved as theirs at once, so that nothing that stops the update
+// can lose that. Also returns the clips that have moved.
+fn record_played(
+  sets: io.Folder,
+  take loaded: Ledger,
+  listing: Listing,
+  played: Set<Text>,
+  is_dry_run: Bool,
+) -> (Ledger, List<Text>) {
+  var ledger = loaded
+  moved = ledger.record_played(listing, played)
+  if not moved.is_empty() and not is_dry_run { store.save(sets, ledger) }
+  (ledger, moved)
+}
+
+// An update that stops leaves the trees as they were, so they don't show these moves.
+fn name_moves(clips: [Text], is_dry_run: Bool) {
+  for clip in clips {
+    io.print_error(
+      "holdout: {clip} can be played in development, and so counts as a development clip"
+    )
+  }
+
+  if is_dry_run and not clips.is_empty() {
+    io.print_error("holdout: a dry run records nothing: run a real update before you mend anything")
   }
 }
 

@@ -1990,6 +1990,7 @@ fn link(target: Str, at: Str) {
     io.make_folders(system.any_path(at.cut_last('/').0))
     io.remove(system.any_path(at))
     file_details.make_symlink(system.any_path(target), system.any_path(at))
+    io.sync_parent(system.any_path(at))
   })
 }
 
@@ -2018,7 +2019,12 @@ test "a link in development is recorded even if the update then stops" with scen
       io.rename("sets/test/t", "sets/development/hard/t")
     })
 
-    expect run_command("update sets rec").exit_code == 2
+    outcome = run_command("update sets rec")
+    expect outcome.exit_code == 2
+    expect outcome.stderr.starts_with(
+      "holdout: t can be played in development, and so counts as a development clip\n"
+    )
+
     expect succeed("why sets t2") == "t2: quarantine\n  related to development/t: drive t\n"
   })
 }
@@ -2147,6 +2153,54 @@ test "however a link in development is written or named, an update records just 
     } else {
       expect outcome == preview and outcome.stdout == succeed("check sets rec")
     }
+  })
+}
+
+test "whatever fails, an update doesn't say to take anything out until it has recorded the links"
+    with scenarios {
+  with_sets(() => {
+    link("../../../rec/b", "sets/development/hard")
+    main_host().run_function(() => io.save("sets/development/notes", "labels"))
+    outcome = simulate(() => run_command("update sets rec"))
+    main_host().power_loss()
+
+    if outcome.stderr.contains("move it out") { expect succeed("why sets b") == "b: development\n" }
+    expect run_command("update sets rec").stderr.ends_with(in_the_way("development/notes").stderr)
+    expect succeed("why sets b") == "b: development\n"
+  })
+}
+
+test "whatever fails, a link by way of test isn't left leading nowhere, or taken for another clip"
+    with scenarios {
+  set_time_limit(120s)
+  with_sets(() => {
+    record("a b x/b")
+    _ = succeed("update sets rec")
+    link("/here/sets/test/x/b", "sets/development/b")
+    _ = simulate(() => run_command("update sets rec"))
+    if each(false, true) { main_host().power_loss() }
+    _ = succeed("update sets rec")
+    expect tree_contents() == ["a x/b", "", "b"]
+  })
+}
+
+test "a link that leads to no clip's file moves no clip" with scenarios {
+  with_drives(() => {
+    write_file("mine/copy", "video of t")
+    target = each("/here/rec/tue", "/here/sets/test", "/here/mine/copy", "/here/gone", "hard")
+    link(target, "sets/development/hard")
+    expect run_harmlessly("update sets rec") == in_the_way("development/hard")
+  })
+}
+
+test "a link counts for each clip that's a name for its file" with scenarios {
+  with_drives(() => {
+    link("tue/t", "rec/z")
+    list_rows(three_drives.lines() + ["z,z,log-z,0,9,Ash Lane"])
+    _ = succeed("update sets rec")
+    link(each("/here/rec/z", "/here/rec/tue/t"), "sets/development/hard")
+    _ = succeed("update sets rec")
+    expect tree_contents() == ["d tue/t z", "t t2", "u2"]
   })
 }
 

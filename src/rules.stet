@@ -37,20 +37,37 @@ pub spec fn places_fairly(was: Ledger, listing: Listing, now: Ledger) -> Bool {
     and every name, _ in listing.clips { now.places.has(name) }
 }
 
-// Once files with these digests have been found in development, just their clips have moved there,
-// and just the test clips that are related to development have left. No row is invented.
+// Once links to these clips have been found in development, just they have moved there.
+pub spec fn records_played(was: Ledger, listing: Listing, played: Set<Text>, now: Ledger) -> Bool {
+  opaque
+  records_moves(was, listing, now) and every name: Text {
+    (now.places.get(name) == :development)
+      == (was.places.get(name) == :development or played.has(name))
+  }
+}
+
+// Once files with these digests have been found in development, just their clips have moved there.
 pub spec fn records_copies(was: Ledger, listing: Listing, digests: Set<Text>, now: Ledger) -> Bool {
   opaque
+  records_moves(was, listing, now) and every name: Text {
+    (now.places.get(name) == :development)
+      == (was.places.get(name) == :development
+        or is_moved(was.clips, was.places, listing, digests, name))
+  }
+}
+
+// Apart from the clips that have moved to development, just the test clips that are related to it
+// have left their place. No row is invented.
+pub spec fn records_moves(was: Ledger, listing: Listing, now: Ledger) -> Bool {
   now.goals == was.goals and every name: Text {
-    now.places.get(name)
-        == (if is_moved(was.clips, was.places, listing, digests, name) {
-          :development
-        } else if was.places.get(name) == :test
-            and has_relative(now.clips, now.places, name, :development) {
-              :quarantine
-            } else {
-              was.places.get(name)
-            })
+    (now.places.get(name) == :development
+        or now.places.get(name)
+          == if was.places.get(name) == :test
+              and has_relative(now.clips, now.places, name, :development) {
+                :quarantine
+              } else {
+                was.places.get(name)
+              })
       and every trace in traces_of(now.clips, name) {
         traces_of(was.clips, name).has(trace) or traces_of(listing.clips, name).has(trace)
       }

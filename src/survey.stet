@@ -25,8 +25,9 @@ pub data Survey {
   test_permissions: Permissions? = none,
   report: Text? = none,
   missing_entrances: List<Text> = [],
-  foreign: List<Text> = [],  // Whatever else has been put among the trees.
-  strays: List<Stray> = [],  // The regular files in development.
+  foreign: List<Text> = [],      // Whatever else has been put among the trees.
+  strays: List<Stray> = [],      // The regular files in development.
+  stray_links: List<Link> = [],  // The links in a real folder that has taken its place.
 }
 
 // The ledger only says which entrances to look for.
@@ -39,9 +40,19 @@ pub fn Survey.of(sets: io.Folder, ledger: Ledger) -> Survey {
 
   // A real folder that has taken the tree's place is still where developers look.
   if sets.stat("development")?.kind == :folder {
-    for entry in sets.subfolder("development").walk("", _ => true) {
+    top = sets.subfolder("development")
+    for entry in top.walk("", _ => true) {
       name = "development/{entry.name}"
       if entry.stat.kind == :file { found.strays.push(Stray { name, path: name }) }
+      if entry.stat.kind == :link {
+        target = trees.read_link(top, entry.name)
+        found.stray_links.push(Link {
+          prefix: "./",
+          tree: :main(:development),
+          path: entry.name,
+          target,
+        })
+      }
     }
   }
 
@@ -278,7 +289,7 @@ pub fn Survey.other_development_links(self, ledger: Ledger, root: Str) -> List<L
     link.tree == :main(:development)
       and not (ledger.places.get(link.path) == :development
         and link.target == trees.link_target(root, link.path))
-  })
+  }) + @stray_links
 }
 
 // Returns the tree that each clip is really in, which no link in a version has a say in. A link
