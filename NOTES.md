@@ -25,6 +25,8 @@ None.
 18. No update deletes the links of a version that the ledger lacks.
 19. No new file enters test with the bytes of a quarantined clip, even one that the same update
     quarantines.
+20. Once an update has found that a link in development plays a clip, that clip and its relatives are
+    never assigned to test.
 
 ## Other rules
 - A clip's drive, frames, street and conditions are taken on trust from clips.csv. No video is decoded.
@@ -82,9 +84,17 @@ None.
   listed clip that the ledger hasn't placed, as after restoring a backup, counts as its old place.
 - That goes for a link that's moved during an update too. The update then starts over, so the link
   may be back in its old tree for a moment, or after an error until the next update. `check` says so.
-- Anything in a tree but folders and links to clips stops the update, and is left where it is. A
-  link at a clip's path that leads to the same path in another folder passes for that clip's link
-  from before a move, and is replaced.
+- A link in development counts for the clip whose file it leads to, listed or not, by any route, and
+  is then replaced by that clip's own link. If several clips are names for that file, it counts for
+  them all, unless it has the path of one.
+  - The update records that and withdraws the test relatives first, as if by an update of its own. If
+    it then stops, it names the clips. A dry run that stops says that it has recorded nothing.
+  - That covers a link in replaced trees, or in a real folder in place of sets/development.
+  - A bad manifest, or a folder in the trees that can't be listed, stops it before any link is found.
+- Anything in a tree but folders and links to clips stops the update, and is left where it is. Outside
+  development, or if it leads to no clip's file, a link goes by its text. One at a clip's path that
+  leads to the same path in another folder passes for that clip's link from before a move, and is
+  replaced.
 - A non-empty regular file in development, under any name, counts as moving there the link of each
   clip that has had its bytes, unless a development clip has had them too.
   - The update names the copy and its clips, and stops. First it records the move and withdraws the
@@ -112,6 +122,7 @@ None.
     enter test. Keeping it costs only files with its name or its bytes.
   - It refuses a clip while development holds a copy of it, or a link in any tree may lead to it, as
     after an update that crashed. Either may show that developers have had it, so update first.
+    It follows links in development as an update does, and finds the recordings by the other links.
   - It refuses every clip while `check` would print `related to development`.
   - A copy of a forgotten clip that turns up in development later isn't recognized, and so withdraws
     no relatives.

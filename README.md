@@ -88,6 +88,13 @@ the same share in both. A proportion is missed if it's more than `--tolerance` p
 The exit code is 0 for success, even with missed proportions, 1 if `check` or `freeze` found
 differences or `lost` named a clip, and 2 for an error. After an error or a crash, run `update` again.
 
+A link in development counts for the clip whose file it really leads to, however it's written or
+named. That clip joins development and its test relatives are withdrawn, even if the update then stops
+for something else. **A link that leads to no clip's file isn't followed,** such as one to a folder, to
+a copy outside the sets, or through a folder that the updating user can't enter. It stops the update
+and moves no clip, whatever developers can reach through it. But at a clip's path, a link that ends
+with that path passes for the clip's own, from before the recordings moved.
+
 Anything in a tree but folders and links to clips stops an update until you take it out. If it's in
 development and is a copy of a clip, the update first records that clip as a development clip, and
 withdraws its test relatives. That only works for whole, unchanged copies that an update finds, so
@@ -217,8 +224,7 @@ These are only tested:
   frame.
 - Noticing that a recording has changed or gone. `check` and `freeze` rely on that, and so does
   `update`, which only hashes a file again if its inode, size or times have changed.
-- Telling which clip a link leads to. A link that isn't recognized, such as a relative one under
-  another name, stops the update but moves no clip, even if it's in development.
+- Telling which clip a link leads to.
 - Writing the ledger to disk, and that `init` never replaces one.
 - Looking for copies in development, and taking in their relatives' latest rows.
 - The words with which an update stops, and which copies and clips they name.
@@ -235,7 +241,8 @@ These are only tested:
 - Keeping a group of new clips together, and how near the goals it gets. It tries every deal of up to
   16 new groups. With more it searches, and may miss a goal that some deal would meet.
 
-It's checked at run time that the program only writes in SETS.
+It's checked at run time that the program only writes in SETS. It may read anywhere, since a link in
+development may lead by way of any folder.
 
 An update of a million tiny clips, half of them new, took 35 s and 1.7 GB. Real clips take longer,
 since each new or changed file is read once in full. Copies of one clip each keep the rows of all the

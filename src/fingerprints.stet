@@ -33,6 +33,9 @@ pub fn Fingerprint.is_current(self, recordings: Path, clip: Str) -> Bool {
     and stamp_of(now) == @stamp
 }
 
+// Whether it was taken of this file, which may have changed since.
+pub fn Fingerprint.is_of(self, file: Metadata) -> Bool { @stamp.starts_with("{file.inode} ") }
+
 pub fn read(file: io.File) -> Fingerprint {
   file.fail_if_changed(() => {
     metadata = file_details.metadata_of(file)

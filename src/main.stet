@@ -471,7 +471,7 @@ fn forget(path: Path, names: Set<Text>) {
   found = Survey.of(sets, ledger)
   copies = digests_of(strays.read(sets, left.strays + found.strays))
   sorted = names.keys().sorted()
-  refused = obstacles.find(ledger, left.links + found.links, copies, sorted)
+  refused = obstacles.find(ledger, linked_clips(sets, ledger, left, found), copies, sorted)
   for name, obstacle in refused {
     io.print_error("holdout: can't forget {printf.replace_control_chars(name)}: {obstacle.reason}")
   }
@@ -483,6 +483,21 @@ fn forget(path: Path, names: Set<Text>) {
   trees.sync_removals(sets)
   store.save(sets, ledger)
   io.write_stdout(sorted.map(name => "forgotten: {name}\n").join(""))
+}
+
+// The clips that a link in development plays, and the unlisted ones that any other may lead to.
+fn linked_clips(sets: io.Folder, ledger: Ledger, left: Survey, found: Survey) -> Set<Text> {
+  var links = left.links + found.links + found.stray_links
+  root = playback.find_root(ledger, links) else {
+    resolved = playback.resolved(sets, links.filter(link => link.tree == :main(:development)))
+    return obstacles.unlisted_targets(ledger, links + resolved)
+  }
+
+  other_links =
+    left.other_development_links(ledger, root) + found.other_development_links(ledger, root)
+  plays = playback.follow(sets, other_links, root, ledger.clips, Map())
+  links.retain(link => not plays.has(link.name()))
+  obstacles.unlisted_targets(ledger, links).union(playback.clips_of(plays))
 }
 
 fn why(path: Path, clip: Str) {

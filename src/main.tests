@@ -2214,3 +2214,15 @@ test "however a link in development is written or named, forget refuses just its
       == not_forgotten(["{exposure.clip()}: a link in the trees may lead to it: run update first"])
   })
 }
+
+test "forget follows a link in development even if the recordings have moved" with scenarios {
+  with_drives(() => {
+    list_drives_without("t")
+    _ = succeed("update sets rec")
+    main_host().run_function(() => io.rename("rec", "moved"))
+    link("../moved/t", "mine/favorite")
+    link("/here/mine/favorite", "sets/development/hard")
+    expect run_harmlessly("forget sets t")
+      == not_forgotten(["t: a link in the trees may lead to it: run update first"])
+  })
+}

@@ -15,21 +15,17 @@ pub table Obstacle | reason: Str {
   copied           | "there's a copy of it in development: run update first"
 }
 
-// Why each of these clips can't be forgotten. Those that can are left out. `links` are those in
-// all the trees, and `copies` are the digests of the files in development.
+// Why each of these clips can't be forgotten. Those that can are left out. `linked` are the clips
+// that a link may lead to, and `copies` are the digests of the files in development.
 pub fn find(
   ledger: Ledger,
-  links: [Link],
+  linked: Set<Text>,
   copies: Set<Text>,
   names: [Text],
 ) -> Map<Text, Obstacle> {
   claim every name: Text {
-    result.has(name)
-      == (names.has(name)
-        and not is_forgettable(ledger, unlisted_targets(ledger, links), copies, name))
+    result.has(name) == (names.has(name) and not is_forgettable(ledger, linked, copies, name))
   }
-
-  linked = unlisted_targets(ledger, links)
 
   // An earlier version may have saved a leak. Only an update can withdraw the clip.
   has_leak = not split.leaks(ledger.clips, ledger.places).is_empty()

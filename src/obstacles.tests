@@ -20,7 +20,8 @@ fn links_of(ledger: Ledger, root: Str) -> List<Link> {
 test "trees that are right never keep a clip from being forgotten" {
   name = each(clips)
   ledger = ledger_without(name)
-  expect find(ledger, links_of(ledger, each("/data", "/data/x")), Set(), [name]).is_empty()
+  linked = unlisted_targets(ledger, links_of(ledger, each("/data", "/data/x")))
+  expect find(ledger, linked, Set(), [name]).is_empty()
 }
 
 test "a link to a clip does, wherever the link and the recordings have been moved" {
@@ -33,5 +34,5 @@ test "a link to a clip does, wherever the link and the recordings have been move
   if path != name and target == "/data/{path}" { return }
 
   links = links_of(ledger, "/data") + [Link { prefix: "", tree: :main(:development), path, target }]
-  expect find(ledger, links, Set(), [name]).get(name) == :linked
+  expect find(ledger, unlisted_targets(ledger, links), Set(), [name]).get(name) == :linked
 }

@@ -6,6 +6,7 @@ import io
 import system
 import unix { Metadata }
 import ./clips { Clips }
+import ./ledger { Ledger }
 import ./survey { Link }
 
 // Maps a link's name to the clip whose file it leads to. Several clips may be names for one file.
@@ -32,6 +33,29 @@ pub fn follow(sets: io.Folder, links: [Link], root: Str, known: Clips, listed: C
   }
 
   plays
+}
+
+// Where the recordings are, for a command that isn't told: a link in the trees leads to a listed
+// clip there. Returns none if they have been moved, or no clip is listed.
+pub fn find_root(ledger: Ledger, links: [Link]) -> Text? {
+  for link in links {
+    root = link.target.strip_suffix("/{link.path}") else continue
+    fingerprint = ledger.fingerprints.get(link.path) else continue
+    if root.starts_with("/") and file_at(link.target) is some(file) and fingerprint.is_of(file) {
+      return root
+    }
+  }
+
+  none
+}
+
+// The links that lead to a file, each with the file's real path as its target.
+pub fn resolved(sets: io.Folder, links: [Link]) -> List<Link> {
+  links.filter_map(link => {
+    path = path_of(sets, link)
+    _ = try file_at(path)
+    Link { ..link, target: io.real_path(system.any_path(path)) }
+  })
 }
 
 pub fn clips_of(plays: Plays) -> Set<Text> { Set.of(plays.values().flat_map(clips => copy clips)) }

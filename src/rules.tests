@@ -47,7 +47,7 @@ fn Archive.apply(edit self, name: Name, change: Change) {
   if change is :forget(then_restore) {
     deleted = @files.swap_remove(name)
     @update()
-    if obstacles.find(@ledger, [], Set(), ["{name}"]).is_empty() {
+    if obstacles.find(@ledger, Set(), Set(), ["{name}"]).is_empty() {
       @ledger.forget(Set.of(["{name}"]))
     }
 
