@@ -2226,3 +2226,31 @@ test "forget follows a link in development even if the recordings have moved" wi
       == not_forgotten(["t: a link in the trees may lead to it: run update first"])
   })
 }
+
+test "a test clip that's renamed to a development clip's name withdraws its drive" with scenarios {
+  with_drives(() => {
+    rename_recording("t", "d")
+    list_drives_without("t")
+    expect succeed("update sets rec") == succeed("check sets rec")
+    expect tree_contents() == ["d", "tue/t u2", "t2"]
+    expect succeed("why sets t").starts_with("t (no longer listed): development\n")
+  })
+}
+
+test "a test clip that's copied over a development clip stays there once that's restored"
+    with scenarios {
+  with_drives(() => {
+    write_file("rec/d", "video of t")
+    if each(false, true) {
+      main_host().run_function(() => io.save("sets/development/look", "video of t"))
+      expect run_command("update sets rec").stderr.contains("is a copy of t,")
+      remove_files_named("look")
+    } else {
+      _ = succeed("update sets rec")
+    }
+
+    write_file("rec/d", "video of d")
+    _ = succeed("update sets rec")
+    expect tree_contents() == ["d t", "tue/t u2", "t2"] and version_contents("v1") == "tue/t u2"
+  })
+}
