@@ -7,7 +7,7 @@ import ./goals { Goals }
 import ./listing { Listing }
 import ./renames
 import ./rules {
-  adds_version, forgets_only, holds_frozen_bytes, is_from_quarantine, is_in_doubt, keeps_versions,
+  adds_version, follows_overwrites, forgets_only, holds_frozen_bytes, is_from_quarantine, is_in_doubt, keeps_versions,
   mirrors, places_fairly, protects_test_tree, records_copies, records_listing, records_played,
   remembers_development,
 }
@@ -112,6 +112,7 @@ pub fn Ledger.record_played(edit self, listing: Listing, played: Set<Text>) -> L
   }
 
   claim every name in played { @places.get(name) == :development }
+  claim follows_overwrites(old self, listing, self)
   claim remembers_development(old self, self)
   claim keeps_versions(old self, self)
 

@@ -56,6 +56,20 @@ pub spec fn records_copies(was: Ledger, listing: Listing, digests: Set<Text>, no
   }
 }
 
+// The harm to rule out: a development clip's file that plays another clip, which isn't recorded as
+// developers'. Bytes that development has had before show nothing, since they may be anyone's.
+pub spec fn follows_overwrites(was: Ledger, listing: Listing, now: Ledger) -> Bool {
+  every file, _ in listing.clips {
+    if was.places.get(file) == :development
+        and digest_of(listing.fingerprints, file) is some(digest)
+        and not has_been_in(was.clips, was.places, :development, digest) {
+      every name, _ in was.clips {
+        if has_had(was.clips, name, digest) { now.places.get(name) == :development }
+      }
+    }
+  }
+}
+
 // Apart from the clips that have moved to development, just the test clips that are related to it
 // have left their place. No row is invented.
 pub spec fn records_moves(was: Ledger, listing: Listing, now: Ledger) -> Bool {

@@ -35,6 +35,7 @@ type Archive {
   ledger: Ledger = Ledger(Goals {}),
   shown: Map<Name, (Place, File)> = Map(),  // What the last update put in the trees.
   ever_shown: List<(Place, File)> = [],
+  remembered: List<(Name, File)> = [],  // All that has been shown of clips that aren't forgotten.
 }
 
 fn Archive.apply(edit self, name: Name, change: Change) {
@@ -49,6 +50,7 @@ fn Archive.apply(edit self, name: Name, change: Change) {
     @update()
     if obstacles.find(@ledger, Set(), Set(), ["{name}"]).is_empty() {
       @ledger.forget(Set.of(["{name}"]))
+      @remembered.retain(((other, _)) => other != name)
     }
 
     if deleted is some(file) and then_restore is some(to) { @files[to] = file }
@@ -90,13 +92,27 @@ fn doubts_of(ledger: Ledger, listing: Listing) -> List<Text> {
   []
 }
 
+// A recording that has been written over a development clip is developers', with all the rows that
+// it has been shown with, unless a development clip has had those bytes before.
+fn Archive.expose_overwriters(edit self) {
+  for name, file in @files {
+    if @ledger.places.get("{name}") != :development { continue }
+    holders = @remembered.filter(((_, earlier)) => earlier.bytes == file.bytes)
+    if holders.any(((holder, _)) => @ledger.places.get("{holder}") == :development) { continue }
+    for (_, earlier) in holders { @ever_shown.push((:development, earlier)) }
+  }
+}
+
 fn Archive.update(edit self) {
+  @expose_overwriters()
   for name, (place, file) in @shown {
     if @moved_links.get("{name}") is some(to) and (to == :development or place == :test) {
       @ever_shown.push((to, file))
     }
   }
 
+  played = @moved_links.keys().filter(name => @moved_links.get(name) == :development)
+  _ = @ledger.record_played(@listing(), Set.of(played))
   @ledger = @ledger.observing(replace(edit @moved_links, Map()))
   while doubts_of(@ledger, @listing()) is [file, ..] {
     @files.retain((name, _) => "{name}" != file)
@@ -110,6 +126,7 @@ fn Archive.update(edit self) {
     place = Place.all.first_where(tree => @ledger.members(tree).has("{name}"))
       else panic("a clip is in no tree")
     @shown[name] = (place, file)
+    @remembered.push((name, file))
     if place == :test and @has_shown(:quarantine, file.bytes) {
       expect before.get(name) is some((:test, earlier)) and earlier.bytes == file.bytes
     }
@@ -157,12 +174,14 @@ fn unrelated(number: Few) -> Sample {
 }
 
 test "no renaming, copying, correcting, moving or forgetting gets a spoiled recording into the test tree" (
+  is_one_drive: Bool,
   steps: List<Step>,
 ) {
   // Start with a clip in development and two in test.
   var archive = Archive {}
   for name in 0..3 {
-    archive.apply(name, :record(unrelated(name)))
+    drive = if is_one_drive and name == 2 { 1 } else { name }
+    archive.apply(name, :record(Sample { ..unrelated(name), drive }))
     archive.ledger.goals.test = if name == 0 { 0 } else { 100 }
     archive.update()
   }
