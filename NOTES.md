@@ -35,8 +35,11 @@ None.
   typo in the manifest can cost clips for good.
 - A chain through a quarantined clip doesn't relate its ends.
 - A new recording under an old name is the old clip, since the old link shows it at once. So reusing
-  a development clip's name, or swapping names across the sides, withdraws the test relatives for good,
-  or stops the update for a twin, as below.
+  a development clip's name withdraws the test relatives for good.
+- If a development clip's file gets bytes that earlier updates recorded only outside development, each
+  clip that has had them, listed or not, moves there. That's recorded first, as a link is.
+  - As with a copy, it covers a clip that has only just been listed or given those bytes.
+  - The file of a clip that joins development in this update, by a link, a copy or this rule, counts too.
 - If a test clip is renamed or copied in the very update that withdraws it, the new name is
   quarantined, unless it's directly related to development. Then it's placed as a new clip.
 - The proportions are for both trees, and the test tree comes first if they can't both be met.

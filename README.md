@@ -95,6 +95,12 @@ a copy outside the sets, or through a folder that the updating user can't enter.
 and moves no clip, whatever developers can reach through it. But at a clip's path, a link that ends
 with that path passes for the clip's own, from before the recordings moved.
 
+If a development clip's file is overwritten with a clip from test or quarantine, developers can play
+that one. The next update moves each clip that has had those bytes to development, and withdraws its
+test relatives, without stopping. **That goes for failed recordings too.** If a development clip's file
+turns into the same bytes as failed recordings in test, their drives are lost, unless development has
+had those bytes before.
+
 Anything in a tree but folders and links to clips stops an update until you take it out. If it's in
 development and is a copy of a clip, the update first records that clip as a development clip, and
 withdraws its test relatives. That only works for whole, unchanged copies that an update finds, so

@@ -5,11 +5,12 @@ import ./clips { Clip, Clips, knows_all, traces_in, traces_of }
 import ./fingerprints { Fingerprints }
 import ./goals { Goals }
 import ./listing { Listing }
+import ./overwrites
 import ./renames
 import ./rules {
-  adds_version, follows_overwrites, forgets_only, holds_frozen_bytes, is_from_quarantine, is_in_doubt, keeps_versions,
-  mirrors, places_fairly, protects_test_tree, records_copies, records_listing, records_played,
-  remembers_development,
+  adds_version, follows_overwrites, forgets_only, holds_frozen_bytes, is_from_quarantine,
+  is_in_doubt, keeps_versions, mirrors, places_fairly, protects_test_tree, records_copies,
+  records_listing, records_played, remembers_development,
 }
 import ./split { Place, Places, is_apart_from_test, is_leak_free, quarantines_only_bridges }
 import ./strays { is_moved }
@@ -102,8 +103,9 @@ pub fn Ledger.record_copies(edit self, listing: Listing, digests: Set<Text>) -> 
   not holders.is_empty() and not @record_played(listing, Set.of(holders)).is_empty()
 }
 
-// Moves the clips that developers can play to development, and withdraws their test relatives.
-// Nothing else is taken from the listing. Returns the clips that weren't there yet.
+// Moves the clips that developers can play to development, and withdraws their test relatives. They
+// are those given, and any that a development clip's file has been overwritten with. Nothing else
+// is taken from the listing. Returns the clips that weren't there yet.
 pub fn Ledger.record_played(edit self, listing: Listing, played: Set<Text>) -> List<Text> {
   claim if result.is_empty() {
     identical(self, old self)
@@ -116,7 +118,8 @@ pub fn Ledger.record_played(edit self, listing: Listing, played: Set<Text>) -> L
   claim remembers_development(old self, self)
   claim keeps_versions(old self, self)
 
-  moved = played.keys().filter(name => @places.get(name) != :development)
+  reached = overwrites.spread(@clips, @places, listing, played)
+  moved = reached.keys().filter(name => @places.get(name) != :development)
   if moved.is_empty() { return moved }
   put(edit @places, moved, :development)
   @take_in(listing, moved)

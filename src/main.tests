@@ -2237,6 +2237,36 @@ test "a test clip that's renamed to a development clip's name withdraws its driv
   })
 }
 
+test "an overwriting is recorded even if the update then stops, but not by a dry run"
+    with scenarios {
+  with_drives(() => {
+    write_file("rec/d", "video of t")
+    hindrance = each(Hindrance.all)
+    hindrance.make()
+    expect run_harmlessly("update sets rec --dry-run").stderr.contains("a dry run records nothing")
+    expect run_command("update sets rec").exit_code == 2
+    expect succeed("why sets t2") == "t2: quarantine\n  related to development/t: drive t\n"
+  })
+}
+
+test "a clip that's found in development takes along one that has been written over it"
+    with scenarios {
+  with_drives(() => {
+    main_host().run_function(() => io.rename("rec/t", "rec/tue/t"))
+    list_drives_without("t")
+    if each(false, true) {
+      link("../../../rec/tue/t", "sets/development/hard")
+    } else {
+      main_host().run_function(() => io.save("sets/development/look", "video of tue/t"))
+      expect run_command("update sets rec").exit_code == 2
+      remove_files_named("look")
+    }
+
+    _ = succeed("update sets rec")
+    expect tree_contents() == ["d tue/t", "", "t2 u2"]
+  })
+}
+
 test "a test clip that's copied over a development clip stays there once that's restored"
     with scenarios {
   with_drives(() => {
