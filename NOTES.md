@@ -40,6 +40,7 @@ None.
   clip that has had them, listed or not, moves there. That's recorded first, as a link is.
   - As with a copy, it covers a clip that has only just been listed or given those bytes.
   - The file of a clip that joins development in this update, by a link, a copy or this rule, counts too.
+  - So does that of one that has just left the manifest, if it can be read, since its link was still there.
 - If a test clip is renamed or copied in the very update that withdraws it, the new name is
   quarantined, unless it's directly related to development. Then it's placed as a new clip.
 - The proportions are for both trees, and the test tree comes first if they can't both be met.

@@ -29,9 +29,10 @@ pub fn refresh(recordings: Path, clips: [Text], known: Fingerprints) -> Fingerpr
 }
 
 pub fn Fingerprint.is_current(self, recordings: Path, clip: Str) -> Bool {
-  file_details.metadata(path_of(recordings, clip), follow: true) is some(now)
-    and stamp_of(now) == @stamp
+  file_details.metadata(path_of(recordings, clip), follow: true) is some(now) and @matches(now)
 }
+
+pub fn Fingerprint.matches(self, file: Metadata) -> Bool { stamp_of(file) == @stamp }
 
 // Whether it was taken of this file, which may have changed since.
 pub fn Fingerprint.is_of(self, file: Metadata) -> Bool { @stamp.starts_with("{file.inode} ") }

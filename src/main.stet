@@ -14,6 +14,7 @@ import ./listing { Listing }
 import ./manifest
 import ./obstacles
 import ./options { Command, UpdateOptions }
+import ./overwrites
 import ./playback { Plays }
 import ./recordings { list_clips, read_manifest }
 import ./renames { has_had }
@@ -117,7 +118,7 @@ fn update(path: Path, recordings: Path, options: UpdateOptions) {
       and last list_clips returned listed
       and last Survey.of returned surveyed
       and last Survey.of_unused returned unused
-      and last playback.clips_of returned played
+      and last played_clips returned played
       and (records_played(loaded, listed, played, now)
         or (last record_played returned (recorded, _)
           and (identical(recorded, loaded) or records_played(loaded, listed, played, recorded))
@@ -182,8 +183,8 @@ fn try_update(sets: io.Folder, recordings: Path, options: UpdateOptions) -> Ledg
   other_links =
     left.other_development_links(loaded, root) + found.other_development_links(loaded, root)
   plays = playback.follow(sets, other_links, root, loaded.clips, listing.clips)
-  (recorded, moved) =
-    record_played(sets, loaded, listing, playback.clips_of(plays), options.dry_run)
+  played = played_clips(loaded, listing, root, plays)
+  (recorded, moved) = record_played(sets, loaded, listing, played, options.dry_run)
   ledger = take_in(sets, recorded, listing, left, found, root, plays, options) catch e {
     name_moves(moved, options.dry_run)
     fail e
@@ -237,6 +238,13 @@ fn refuse_unknown_versions(sets: io.Folder, ledger: Ledger) {
   if not folders.is_empty() {
     fail error.other("restore a newer ledger or move the folder out of the sets, and run again")
   }
+}
+
+// The clips that these links lead to, and any that developers can play through an unlisted file.
+fn played_clips(ledger: Ledger, listing: Listing, root: Str, plays: Plays) -> Set<Text> {
+  linked = playback.clips_of(plays)
+  files = playback.unlisted_files(root, ledger, listing.clips, linked)
+  linked.union(overwrites.written_over(ledger.clips, ledger.places, listing, files))
 }
 
 // A clip that developers can play is saved as theirs at once, so that nothing that stops the update

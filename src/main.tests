@@ -2284,3 +2284,15 @@ test "a test clip that's copied over a development clip stays there once that's 
     expect tree_contents() == ["d t", "tue/t u2", "t2"] and version_contents("v1") == "tue/t u2"
   })
 }
+
+test "taking an overwritten development clip out of the manifest doesn't hide what it played"
+    with scenarios {
+  with_drives(() => {
+    is_overwritten = each(true, false)
+    write_file("rec/d", if is_overwritten { "video of t" } else { "another take" })
+    list_drives_without("d")
+    _ = succeed("update sets rec")
+    expect tree_contents()
+      == if is_overwritten { ["t", "tue/t u2", "t2"] } else { ["", "t t2 tue/t u2", ""] }
+  })
+}

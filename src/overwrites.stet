@@ -25,6 +25,20 @@ pub fn spread(known: Clips, places: Places, listing: Listing, played: Set<Text>)
   reached
 }
 
+// The clips that have been written over these files, which the listing doesn't have.
+pub fn written_over(
+  known: Clips,
+  places: Places,
+  listing: Listing,
+  files: Fingerprints,
+) -> Set<Text> {
+  var names = Set<Text>()
+  if files.is_empty() { return names }
+  digests = Set.of(new_bytes(known, files).values())
+  for _, holders in sources_of(known, places, listing, digests) { names.add_all(holders) }
+  names
+}
+
 // Maps each known clip whose file has bytes that it has never had to their digest.
 fn new_bytes(known: Clips, files: Fingerprints) -> Map<Text, Text> {
   var changed = Map<Text, Text>()

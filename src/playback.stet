@@ -6,6 +6,7 @@ import io
 import system
 import unix { Metadata }
 import ./clips { Clips }
+import ./fingerprints { Fingerprints }
 import ./ledger { Ledger }
 import ./survey { Link }
 
@@ -33,6 +34,30 @@ pub fn follow(sets: io.Folder, links: [Link], root: Str, known: Clips, listed: C
   }
 
   plays
+}
+
+// An update doesn't otherwise read a file that the manifest doesn't list, but a link in development
+// still shows it if it's among `played`, or has only just left the manifest.
+pub fn unlisted_files(root: Str, ledger: Ledger, listed: Clips, played: Set<Text>) -> Fingerprints {
+  dropped = ledger.fingerprints.filter_map((name, _) => {
+    if not listed.has(name) and ledger.places.get(name) == :development { copy name } else { none }
+  })
+
+  var changed = Fingerprints()
+  for name in dropped + played.keys().filter(clip => not listed.has(clip)) {
+    path = "{root}/{name}"
+    file = file_at(path) else continue
+    if ledger.fingerprints.get(name) is some(earlier) and earlier.matches(file) { continue }
+    opened = file_details.open_regular_file(
+      system.any_path(path)
+    ) catch io.Error { reason: :denied, .. } {
+      continue
+    }
+
+    changed[name] = fingerprints.read(opened)
+  }
+
+  changed
 }
 
 // Where the recordings are, for a command that isn't told: a link in the trees leads to a listed
