@@ -2296,3 +2296,127 @@ test "taking an overwritten development clip out of the manifest doesn't hide wh
       == if is_overwritten { ["t", "tue/t u2", "t2"] } else { ["", "t t2 tue/t u2", ""] }
   })
 }
+
+const izmir_drives = """
+  a.mp4,\u{130}\u{307}zmir,log-a,0,99,Ash Lane,2027-01-04,no,no,no
+  b.mp4,\u{130}\u{307}zmir,log-b,0,99,Fir Walk,2027-01-04,no,no,no
+  d.mp4,d,log-d,0,99,Elm Street,2027-01-04,no,no,no
+  t.mp4,t,log-t,0,99,Oak Road,2027-01-04,yes,no,no
+  t2.mp4,t,log-t,50,199,Oak Road,2027-01-04,yes,no,no
+  u.mp4,u,log-u,0,99,Pine Hill,2027-01-04,yes,no,no
+  u2.mp4,u,log-u,100,199,Pine Hill,2027-01-04,yes,no,no
+  v.mp4,v,log-v,0,99,Birch Way,2027-01-04,yes,no,no
+  x.mp4,v,log-x,0,99,Elm Street,2027-01-04,no,no,no
+  y.mp4,y,log-x,10,99,Cedar Row,2027-01-04,no,no,no
+  """
+
+fn list_izmir_drives(clips: Str) {
+  rows = izmir_drives.lines().filter(row => clips.words().has(row.cut('.').0))
+  write_file("rec/clips.csv", header + rows.join("\n"))
+}
+
+test "a dotted drive, two overwritings, a bridge's copy and an older ledger come in turn"
+    with scenarios {
+  scenarios.run(main, autostart: false, () => {
+    for clip in "a b d t t2 u u2 v".words() { write_file("rec/{clip}.mp4", "video {clip}\n") }
+    list_izmir_drives("a d t t2 u u2 v")
+    expect succeed("init sets") == ""
+    expect succeed("update sets rec --test 71 --rain 100") == """
+      tree         clips  rain  dark  crowd
+      development      2     0     0      0
+      test             5     5     0      0
+      quarantine       0     0     0      0
+
+      proportion            actual  wanted
+      clips in test          71.4%   71.0%  met
+      rain in test          100.0%  100.0%  met
+      dark in test            0.0%    0.0%  met
+      crowd in test           0.0%    0.0%  met
+      rain in development     0.0%  100.0%  MISSED
+      dark in development     0.0%    0.0%  met
+      crowd in development    0.0%    0.0%  met
+
+      1 of 7 missed, with a tolerance of 2.0 points.
+
+      """
+    expect succeed("freeze sets rec v1") == "v1: 5 of 5 clips, 5 rain, 0 dark, 0 crowd\n"
+
+    list_izmir_drives("b d t t2 u u2 v")
+    expect succeed("update sets rec --test 100") == """
+      tree         clips  rain  dark  crowd
+      development      2     0     0      0
+      test             5     5     0      0
+      quarantine       0     0     0      0
+
+      proportion            actual  wanted
+      clips in test          71.4%  100.0%  MISSED
+      rain in test          100.0%  100.0%  met
+      dark in test            0.0%    0.0%  met
+      crowd in test           0.0%    0.0%  met
+      rain in development     0.0%  100.0%  MISSED
+      dark in development     0.0%    0.0%  met
+      crowd in development    0.0%    0.0%  met
+
+      2 of 7 missed, with a tolerance of 2.0 points.
+
+      v1: 5 of 5 clips, 5 rain, 0 dark, 0 crowd
+
+      """
+
+    write_file("rec/d.mp4", "video t\n")
+    list_izmir_drives("b d t2 u u2 v")
+    expect succeed("update sets rec") == """
+      tree         clips  rain  dark  crowd
+      development      2     0     0      0
+      test             3     3     0      0
+      quarantine       1     1     0      0
+
+      proportion            actual  wanted
+      clips in test          60.0%  100.0%  MISSED
+      rain in test          100.0%  100.0%  met
+      dark in test            0.0%    0.0%  met
+      crowd in test           0.0%    0.0%  met
+      rain in development     0.0%  100.0%  MISSED
+      dark in development     0.0%    0.0%  met
+      crowd in development    0.0%    0.0%  met
+
+      2 of 7 missed, with a tolerance of 2.0 points.
+
+      v1: 3 of 5 clips, 3 rain, 0 dark, 0 crowd
+
+      """
+
+    write_file("rec/b.mp4", "video u\n")
+    report = succeed("update sets rec")
+    expect report == """
+      tree         clips  rain  dark  crowd
+      development      3     1     0      0
+      test             1     1     0      0
+      quarantine       2     2     0      0
+
+      proportion            actual  wanted
+      clips in test          25.0%  100.0%  MISSED
+      rain in test          100.0%  100.0%  met
+      dark in test            0.0%    0.0%  met
+      crowd in test           0.0%    0.0%  met
+      rain in development    33.3%  100.0%  MISSED
+      dark in development     0.0%    0.0%  met
+      crowd in development    0.0%    0.0%  met
+
+      2 of 7 missed, with a tolerance of 2.0 points.
+
+      v1: 1 of 5 clips, 1 rain, 0 dark, 0 crowd
+
+      """
+
+    for clip in ["x", "y"] { write_file("rec/{clip}.mp4", "video x\n") }
+    list_izmir_drives("b d t2 u u2 v x y")
+    expect succeed("update sets rec") == report.replace("quarantine       2", "quarantine       4")
+
+    write_file(
+      "sets/ledger.json",
+      `{"goals":{"test":20.0,"tolerance":2.0},"clips":{},"places":{},"fingerprints":{},"versions":{}}`,
+    )
+    expect run_harmlessly("update sets rec") == not_versions(["frozen/v1"])
+  })
+}

@@ -99,3 +99,13 @@ diff report checked
 "$PROGRAM" lost sets first-half | diff lost -
 update "$clips" last
 diff renamed last
+
+# Every test clip is linked in development under another name, by way of the test tree.
+mkdir sets/development/hard
+sed -n 's/,test$//p' last | python3 -c '
+import os, sys
+for number, clip in enumerate(sys.stdin.read().splitlines()):
+    os.symlink(f"{os.getcwd()}/sets/test/{clip}", f"sets/development/hard/{number}")
+'
+update "$clips" linked
+sed 's/,test$/,development/' last | diff - linked

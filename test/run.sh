@@ -72,6 +72,25 @@ expect_exit 0 "$PROGRAM" update sets moved
 diff -r moved/early sets/development/early
 expect_exit 0 "$PROGRAM" check sets moved
 
+# Links in development count by any route, even one that leaves the sets and the recordings.
+mv moved rec
+for name in by-test by-alias relative kept; do add_clip "$name.mp4" "$name" "$name"; done
+expect_exit 0 "$PROGRAM" update sets rec --test 100
+ln -s rec alias
+ln -s "$PWD/sets/test/by-test.mp4" sets/development/one
+ln -s "$PWD/alias/by-alias.mp4" sets/development/two
+ln -sr rec/relative.mp4 sets/development/kept.mp4
+expect_exit 0 "$PROGRAM" update sets rec
+[ "$(ls sets/test/)" = kept.mp4 ]
+for name in by-test by-alias relative; do cmp "rec/$name.mp4" "sets/development/$name.mp4"; done
+expect_exit 0 "$PROGRAM" check sets rec
+
+# A clip itself still can't lead out of the recordings.
+echo video > outside.mp4
+ln -sf "$PWD/outside.mp4" rec/kept.mp4
+expect_exit 2 "$PROGRAM" update sets rec
+expect_text err 'access is denied'
+
 expect_exit 2 "$PROGRAM" update missing rec
 expect_text err 'no such file or folder'
 
