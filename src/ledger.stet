@@ -1,18 +1,19 @@
 // The memory of every run so far. The trees and the report are made from this alone.
 import json { Json }
+import ./arrivals { follows_only_quarantine, has_quarantined_copy, keeps_copies_from_test }
 import ./assignment
 import ./clips { Clip, Clips, knows_all, traces_in, traces_of }
 import ./fingerprints { Fingerprints }
 import ./goals { Goals }
 import ./listing { Listing }
 import ./overwrites
-import ./renames
+import ./renames { has_been_in, has_had }
 import ./rules {
   adds_version, follows_overwrites, forgets_only, holds_frozen_bytes, is_from_quarantine,
   is_in_doubt, keeps_versions, mirrors, places_fairly, protects_test_tree, records_copies,
-  records_listing, records_played, remembers_development,
+  records_listing, records_moves, records_played, remembers_development,
 }
-import ./split { Place, Places, is_apart_from_test, is_leak_free, quarantines_only_bridges }
+import ./split { Place, Places, has_relative, is_apart_from_test, is_bridge, is_leak_free }
 import ./strays { is_moved }
 import ./traces { Footprint, Trace, are_related, new_traces }
 import ./twins { Twins, has_copy, has_followed_copies, is_original }
@@ -120,7 +121,23 @@ pub fn Ledger.record_played(edit self, listing: Listing, played: Set<Text>) -> L
 
   reached = overwrites.spread(@clips, @places, listing, played)
   moved = reached.keys().filter(name => @places.get(name) != :development)
+  proof rules.overwrites_are_followed(self, listing, played, reached)
   if moved.is_empty() { return moved }
+  @move_to_development(listing, moved)
+  proof rules.played_are_recorded(old self, listing, played, reached, self)
+  moved
+}
+
+fn Ledger.move_to_development(edit self, listing: Listing, moved: [Text]) {
+  claim is_leak_free(@clips, @places) and records_moves(old self, listing, self)
+  claim every name: Text {
+    (@places.get(name) == :development)
+      == ((old @places).get(name) == :development or moved.has(name))
+  }
+
+  claim remembers_development(old self, self)
+  claim keeps_versions(old self, self)
+
   put(edit @places, moved, :development)
   @take_in(listing, moved)
 
@@ -134,7 +151,6 @@ pub fn Ledger.record_played(edit self, listing: Listing, played: Set<Text>) -> L
   }))
 
   put(edit @places, split.leaks(@clips, @places), :quarantine)
-  moved
 }
 
 // Takes in what the listing says of just these clips.
@@ -239,7 +255,13 @@ fn Ledger.place_clips(edit self, listing: Listing) {
   claim is_leak_free(@clips, @places)
   claim every name, _ in @clips { @places.has(name) }
   claim has_followed_copies(old @clips, old @places, listing, @clips)
-  claim quarantines_only_bridges(@clips, old @places, @places)
+  claim every name, place in @places {
+    if place == :quarantine and not (old @places).has(name) {
+      is_bridge(@clips, @places, name) or has_quarantined_copy(@clips, @places, name)
+    }
+  }
+
+  claim keeps_copies_from_test(@clips, old @places, @places)
   claim every name, place in old @places {
     @places.get(name) == place
       or (place == :test and @places.get(name) == :quarantine and any seen, side in @places {
@@ -261,12 +283,15 @@ fn Ledger.place_clips(edit self, listing: Listing) {
   loop {
     invariant identical(self, Ledger { ..old self, clips: @clips, places: @places })
     invariant has_followed_copies(old @clips, old @places, listing, @clips)
-    invariant adds_only_originals(old self, listing, @places)
+    invariant adds_only_copies(old self, listing, @places)
+    invariant follows_only_quarantine(old @places, @clips, @places)
 
     places = assignment.assign(@clips, @places, @goals)
-    copies = renames.follow_new_quarantine(@clips, @places, places, listing)
+    copies = arrivals.follow_quarantine(@clips, @places, places)
     if not copies.is_empty() {
+      spec earlier = @places
       put(edit @places, copies, :quarantine)
+      proof arrivals.follows_more(old @places, @clips, earlier, places, copies, @places)
       continue
     }
 
@@ -276,20 +301,23 @@ fn Ledger.place_clips(edit self, listing: Listing) {
     originals = twins.follow_copies(edit @clips, places, listing)
     proof twins.follows_again(old @clips, old @places, listing, last, places, @clips)
     if originals.is_empty() {
+      proof arrivals.has_followed(old @places, @clips, @places, places)
       @places = places
       return
     }
 
+    spec before = @places
     put(edit @places, originals, :development)
+    proof arrivals.still_follows(old @places, last, before, @clips, @places)
   }
 }
 
-spec fn adds_only_originals(was: Ledger, listing: Listing, now: Places) -> Bool {
+spec fn adds_only_copies(was: Ledger, listing: Listing, now: Places) -> Bool {
   every name: Text {
     now.get(name) == was.places.get(name)
       or (not was.places.has(name)
-        and now.get(name) == :development
-        and has_copy(was.clips, listing, name))
+        and (now.get(name) == :quarantine
+          or (now.get(name) == :development and has_copy(was.clips, listing, name))))
   }
 }
 

@@ -20,8 +20,9 @@ import ./recordings { list_clips, read_manifest }
 import ./renames { has_had }
 import ./report
 import ./rules {
-  adds_version, forgets_only, holds_frozen_bytes, keeps_versions, keeps_what_binds, places_fairly,
-  protects_test_tree, records_copies, records_listing, records_played, remembers_development,
+  adds_version, follows_overwrites, forgets_only, holds_frozen_bytes, keeps_versions,
+  keeps_what_binds, places_fairly, protects_test_tree, records_copies, records_listing,
+  records_played, remembers_development,
 }
 import ./split { is_leak_free }
 import ./store
@@ -44,6 +45,7 @@ claim before trees.publish(_, shown, _) {
 // Nothing is deleted unseen, and a link is only deleted once the saved ledger has taken it in.
 claim never uses io.Folder.remove_tree
 claim never uses trees.remove_unused except [leftovers.remove]
+claim never uses trees.remove_links except [update]
 
 claim before leftovers.remove(_, informed, _) {
   last store.save(_, saved) returned _ and identical(saved, informed)
@@ -130,6 +132,27 @@ fn update(path: Path, recordings: Path, options: UpdateOptions) {
               and last leftovers.places(asked_first, _, _, _) returned left
               and identical(asked_first, unused)
               and is_update(recorded.observing(left).observing(linked), options, listed, now)))))
+  }
+
+  // The harm to rule out: losing what developers could play, because the update then stops.
+  claim before take_in(_, recorded, _, _, _, _, _, _) {
+    last store.load returned loaded
+      and last list_clips returned listed
+      and last played_clips returned played
+      and (every name in played { recorded.places.get(name) == :development })
+      and follows_overwrites(loaded, listed, recorded)
+      and (options.dry_run
+        or identical(recorded, loaded)
+        or (last store.save(_, saved) returned _ and identical(saved, recorded)))
+  }
+
+  claim before trees.remove_links(_, links) {
+    last played_clips(_, _, _, plays) returned _
+      and last store.save(_, saved) returned _
+      and every link in links {
+        plays.get(link.name()) is some(clips)
+          and every clip in clips { saved.places.get(clip) == :development }
+      }
   }
 
   claim if succeeds { strays.read never called }
@@ -242,6 +265,12 @@ fn refuse_unknown_versions(sets: io.Folder, ledger: Ledger) {
 
 // The clips that these links lead to, and any that developers can play through an unlisted file.
 fn played_clips(ledger: Ledger, listing: Listing, root: Str, plays: Plays) -> Set<Text> {
+  claim if succeeds {
+    every _, clips in plays {
+      every clip in clips { result.has(clip) }
+    }
+  }
+
   linked = playback.clips_of(plays)
   files = playback.unlisted_files(root, ledger, listing.clips, linked)
   linked.union(overwrites.written_over(ledger.clips, ledger.places, listing, files))

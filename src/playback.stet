@@ -83,11 +83,21 @@ pub fn resolved(sets: io.Folder, links: [Link]) -> List<Link> {
   })
 }
 
-pub fn clips_of(plays: Plays) -> Set<Text> { Set.of(plays.values().flat_map(clips => copy clips)) }
+pub fn clips_of(plays: Plays) -> Set<Text> {
+  claim every name: Text {
+    result.has(name) == any _, clips in plays { clips.has(name) }
+  }
+
+  var names = Set<Text>()
+  for _, clips in plays { names.extend(clips) }
+  names
+}
 
 // The links in the current trees that play a clip, but whose text doesn't show which. One that goes
 // by way of the trees, such as sets/test, may lead nowhere once those are replaced.
 pub fn obscure_links(links: [Link], plays: Plays) -> List<Link> {
+  claim every link in result { plays.has(link.name()) }
+
   links.filter(link => {
     link.prefix == ""
       and plays.get(link.name()) is some(clips)

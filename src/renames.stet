@@ -1,10 +1,10 @@
 // Follows a quarantined clip's bytes from one name to another, so that renaming a file undoes
 // nothing. A development clip's are followed in twins.stet.
-import ./clips { Clips, traces_in, traces_of }
+import ./clips { Clips, traces_of }
 import ./fingerprints { Fingerprints, digest_of }
 import ./listing { Listing }
-import ./split { Place, Places, footprint_of }
-import ./traces { Footprint, Trace }
+import ./split { Place, Places }
+import ./traces { Trace }
 
 pub spec fn has_had(clips: Clips, name: Str, digest: Text) -> Bool {
   traces_of(clips, name).has(:contents(digest))
@@ -51,54 +51,6 @@ pub fn follow_quarantine(
       and quarantined.has(digest)
       and not seen.has(digest)
   })
-}
-
-// The same for a clip that's only quarantined in `proposed`. Returns the new clips with its bytes,
-// which have to be quarantined together, or nothing if the proposal can stand.
-pub fn follow_new_quarantine(
-  known: Clips,
-  before: Places,
-  proposed: Places,
-  listing: Listing,
-) -> List<Text> {
-  quarantined = owners_in(known, proposed, :quarantine)
-  var arrivals = Map<Text, Text>()
-  for name, _ in listing.clips {
-    digest = digest_of(listing.fingerprints, name) else continue
-    if quarantined.has(digest) and not before.has(name) { arrivals[name] = digest }
-  }
-
-  if arrivals.all((name, _) => proposed.get(name) == :quarantine) { return [] }
-  seen = owners_in(known, before, :development)
-  arrivals.retain((_, digest) => not seen.has(digest))
-
-  development = footprint_of(known, before, :development)
-  var others = Footprint()
-  for name, clip in known {
-    if proposed.get(name) == :development and not arrivals.has(name) { others.add(clip.traces) }
-  }
-
-  // A new clip that only its own copies tie to development is left to twins.stet.
-  var bridges = Set<Text>()
-  for name, digest in arrivals {
-    if proposed.get(name) == :quarantine and others.touches(traces_in(known, name)) {
-      _ = bridges.add(digest)
-    }
-  }
-
-  // A withdrawn clip's copy may only stay out of quarantine if it has to join development anyway.
-  var followed = Set<Text>()
-  for name, digest in arrivals {
-    original = quarantined.get(digest) else panic("only quarantined bytes have arrived")
-    is_dealt = before.has(original) and not development.touches(traces_in(known, name))
-    place = proposed.get(name)
-    if place == :test or (place == :development and (bridges.has(digest) or is_dealt)) {
-      _ = followed.add(digest)
-    }
-  }
-
-  arrivals.retain((_, digest) => followed.has(digest))
-  arrivals.keys()
 }
 
 // Maps a digest to a clip that has had those bytes.

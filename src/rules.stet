@@ -1,8 +1,10 @@
 // What an update has to do to the ledger. Only claims use these.
+import ./arrivals { has_quarantined_copy }
 import ./clips { Clips, knows, knows_all, traces_of }
 import ./fingerprints { digest_of }
 import ./ledger { Ledger }
 import ./listing { Listing }
+import ./overwrites { is_spread, is_written_over }
 import ./renames { has_been_in, has_had, takes_quarantined_bytes }
 import ./split { Places, has_relative, is_apart_from_test, is_bridge, is_leak_free }
 import ./strays { is_moved }
@@ -37,22 +39,37 @@ pub spec fn places_fairly(was: Ledger, listing: Listing, now: Ledger) -> Bool {
     and every name, _ in listing.clips { now.places.has(name) }
 }
 
-// Once links to these clips have been found in development, just they have moved there.
+// Once developers can play these clips, just they have moved to development, with any that have
+// been written over a clip that's now there.
 pub spec fn records_played(was: Ledger, listing: Listing, played: Set<Text>, now: Ledger) -> Bool {
   opaque
   records_moves(was, listing, now) and every name: Text {
     (now.places.get(name) == :development)
-      == (was.places.get(name) == :development or played.has(name))
+      == (was.places.get(name) == :development
+        or played.has(name)
+        or is_written_over_development(was, listing, now, name))
   }
 }
 
-// Once files with these digests have been found in development, just their clips have moved there.
+// The same for the clips whose bytes have been found in development.
 pub spec fn records_copies(was: Ledger, listing: Listing, digests: Set<Text>, now: Ledger) -> Bool {
   opaque
   records_moves(was, listing, now) and every name: Text {
     (now.places.get(name) == :development)
       == (was.places.get(name) == :development
-        or is_moved(was.clips, was.places, listing, digests, name))
+        or is_moved(was.clips, was.places, listing, digests, name)
+        or is_written_over_development(was, listing, now, name))
+  }
+}
+
+spec fn is_written_over_development(
+  was: Ledger,
+  listing: Listing,
+  now: Ledger,
+  name: Text,
+) -> Bool {
+  any file, place in now.places {
+    place == :development and is_written_over(was.clips, was.places, listing, name, file)
   }
 }
 
@@ -61,6 +78,7 @@ pub spec fn records_copies(was: Ledger, listing: Listing, digests: Set<Text>, no
 pub spec fn follows_overwrites(was: Ledger, listing: Listing, now: Ledger) -> Bool {
   every file, _ in listing.clips {
     if was.places.get(file) == :development
+        and was.clips.has(file)
         and digest_of(listing.fingerprints, file) is some(digest)
         and not has_been_in(was.clips, was.places, :development, digest) {
       every name, _ in was.clips {
@@ -73,6 +91,7 @@ pub spec fn follows_overwrites(was: Ledger, listing: Listing, now: Ledger) -> Bo
 // Apart from the clips that have moved to development, just the test clips that are related to it
 // have left their place. No row is invented.
 pub spec fn records_moves(was: Ledger, listing: Listing, now: Ledger) -> Bool {
+  opaque
   now.goals == was.goals and every name: Text {
     (now.places.get(name) == :development
         or now.places.get(name)
@@ -268,12 +287,14 @@ spec fn is_related_to_original(was: Ledger, listing: Listing, now: Ledger, name:
   }
 }
 
-// A new clip is quarantined only if it's directly related to a clip on each side, or is a
-// quarantined one under another name.
+// A new clip is quarantined only if it's directly related to a clip on each side, or another clip
+// in quarantine has had its bytes.
 pub spec fn quarantines_for_cause(was: Ledger, listing: Listing, now: Ledger) -> Bool {
   every name, place in now.places {
     if place == :quarantine and not was.places.has(name) {
-      is_bridge(now.clips, now.places, name) or is_from_quarantine(was, listing, now, name)
+      is_bridge(now.clips, now.places, name)
+        or is_from_quarantine(was, listing, now, name)
+        or has_quarantined_copy(now.clips, now.places, name)
     }
   }
 }
@@ -305,6 +326,58 @@ pub spec fn tests_nothing_quarantined(before: Places, listing: Listing, now: Led
         and digest_of(listing.fingerprints, name) is some(digest) {
       not has_been_in(now.clips, now.places, :quarantine, digest)
     }
+  }
+}
+
+pub proof fn overwrites_are_followed(
+  was: Ledger,
+  listing: Listing,
+  played: Set<Text>,
+  reached: Set<Text>,
+) {
+  require is_spread(was.clips, was.places, listing, played, reached)
+  claim every name in played { reached.has(name) }
+  claim every file, _ in was.clips {
+    if was.places.get(file) == :development
+        and digest_of(listing.fingerprints, file) is some(digest)
+        and not has_been_in(was.clips, was.places, :development, digest) {
+      every name, _ in was.clips {
+        if has_had(was.clips, name, digest) { reached.has(name) }
+      }
+    }
+  }
+
+  prove every file, _ in was.clips {
+    if was.places.get(file) == :development
+        and digest_of(listing.fingerprints, file) is some(digest)
+        and not has_been_in(was.clips, was.places, :development, digest) {
+      every name, _ in was.clips {
+        if has_had(was.clips, name, digest) {
+          is_written_over(was.clips, was.places, listing, name, file)
+        }
+      }
+    }
+  }
+}
+
+pub proof fn played_are_recorded(
+  was: Ledger,
+  listing: Listing,
+  played: Set<Text>,
+  reached: Set<Text>,
+  now: Ledger,
+) {
+  require is_spread(was.clips, was.places, listing, played, reached)
+  require records_moves(was, listing, now)
+  require every name: Text {
+    (now.places.get(name) == :development)
+      == (was.places.get(name) == :development or reached.has(name))
+  }
+
+  claim records_played(was, listing, played, now)
+
+  prove every name: Text {
+    reached.has(name) == (played.has(name) or is_written_over_development(was, listing, now, name))
   }
 }
 

@@ -42,7 +42,7 @@ pub fn holders_of(known: Clips, listing: Listing, digests: Set<Text>) -> Holders
 
 pub type Holders = Map<Text, Set<Text>>
 
-spec fn holds(holders: Holders, name: Text, digest: Text) -> Bool {
+pub spec fn holds(holders: Holders, name: Text, digest: Text) -> Bool {
   holders.get(digest) is some(names) and names.has(name)
 }
 
@@ -68,7 +68,7 @@ fn note_holders(edit holders: Holders, clips: Clips, digests: Set<Text>) {
   }
 }
 
-fn note_holder(edit holders: Holders, name: Text, traces: [Trace], digests: Set<Text>) {
+pub fn note_holder(edit holders: Holders, name: Text, traces: [Trace], digests: Set<Text>) {
   claim every digest: Text {
     every other: Text {
       holds(holders, other, digest)

@@ -1,0 +1,283 @@
+// Follows a clip's bytes to the new files that arrive in the very update that quarantines it. Those
+// that arrive later are followed in renames.stet.
+import ./clips { Clips, knows_all, traces_in, traces_of }
+import ./renames { Owners, has_been_in, has_had, owners_in }
+import ./split { Places, footprint_of, has_relative, is_leak_free, keeps_places }
+import ./strays { Holders, holds, note_holder }
+import ./traces { Footprint, are_related }
+
+pub spec fn share_bytes(known: Clips, one: Text, other: Text) -> Bool {
+  opaque
+  one != other and any digest: Text {
+    has_had(known, one, digest) and has_had(known, other, digest)
+  }
+}
+
+pub spec fn has_quarantined_copy(known: Clips, places: Places, name: Text) -> Bool {
+  any other, place in places { place == :quarantine and share_bytes(known, name, other) }
+}
+
+// No clip that has entered test since `before` has had a quarantined clip's bytes.
+pub spec fn keeps_copies_from_test(known: Clips, before: Places, now: Places) -> Bool {
+  opaque
+  every name, place in now {
+    every digest: Text {
+      if place == :test and not before.has(name) and has_had(known, name, digest) {
+        not has_been_in(known, now, :quarantine, digest)
+      }
+    }
+  }
+}
+
+// Returns the new clips that have to be quarantined together, or none if `proposed` can stand.
+pub fn follow_quarantine(known: Clips, before: Places, proposed: Places) -> List<Text> {
+  claim have_cause(known, before, proposed, result)
+  claim if result.is_empty() { tests_none_contested(known, before, proposed) }
+
+  quarantined = owners_in(known, proposed, :quarantine)
+  arrivals = contested(known, before, proposed, quarantined)
+  if arrivals.is_empty() { return [] }
+
+  development = footprint_of(known, before, :development)
+  others = development_without(known, proposed, arrivals)
+  var followed = Set<Text>()
+  for digest, names in arrivals {
+    invariant every name in followed {
+      not before.has(name) and any other: Text {
+        share_bytes(known, name, other)
+          and (followed.has(other) or (before.has(other) and proposed.get(other) == :quarantine))
+      }
+    }
+
+    invariant every done: Text {
+      every name: Text {
+        if not _rest.has(done) and holds(arrivals, name, done) and proposed.get(name) == :test {
+          followed.has(name)
+        }
+      }
+    }
+
+    original = quarantined.get(digest) else panic("only quarantined bytes are contested")
+    is_withdrawn = before.has(original)
+    prove every name: Text { names.has(name) == holds(arrivals, name, digest) }
+    prove is_withdrawn or names.has(original)
+    prove any name in names { share_bytes(known, original, name) }
+    prove every name in names { name == original or share_bytes(known, name, original) }
+    if names.any(name => proposed.get(name) == :test)
+        or names.any(name => is_cause(known, proposed, development, others, is_withdrawn, name)) {
+      followed.add_all(names)
+    }
+  }
+
+  followed.keys()
+}
+
+// Whether this clip is a reason to keep its bytes out of development too. `others` is development
+// as it's proposed, but without the contested clips.
+fn is_cause(
+  known: Clips,
+  proposed: Places,
+  development: Footprint,
+  others: Footprint,
+  is_withdrawn: Bool,
+  name: Str,
+) -> Bool {
+  if proposed.get(name) == :quarantine {
+    // If only its own copies tie it to development, it's left to twins.stet.
+    others.touches(traces_in(known, name))
+  } else {
+    // A withdrawn clip's copy only joins development if it would whatever the goals.
+    is_withdrawn and not development.touches(traces_in(known, name))
+  }
+}
+
+// Whether a new clip has bytes that are now in quarantine, and haven't been in development.
+spec fn is_contested(
+  known: Clips,
+  before: Places,
+  proposed: Places,
+  name: Text,
+  digest: Text,
+) -> Bool {
+  not before.has(name)
+    and has_had(known, name, digest)
+    and has_been_in(known, proposed, :quarantine, digest)
+    and not has_been_in(known, before, :development, digest)
+}
+
+// The new clips with such bytes, unless all that have them are quarantined already.
+fn contested(known: Clips, before: Places, proposed: Places, quarantined: Owners) -> Holders {
+  proved require every digest: Text {
+    quarantined.has(digest) == has_been_in(known, proposed, :quarantine, digest)
+  }
+
+  claim every digest, names in result {
+    (any name in names { proposed.get(name) != :quarantine }) and every name: Text {
+      names.has(name) == is_contested(known, before, proposed, name, digest)
+    }
+  }
+
+  claim every name: Text {
+    every digest: Text {
+      if is_contested(known, before, proposed, name, digest) and proposed.get(name) == :test {
+        holds(result, name, digest)
+      }
+    }
+  }
+
+  var holders = new_holders(known, before, Set.of(quarantined.keys()))
+  holders.retain((_, names) => names.any(name => proposed.get(name) != :quarantine))
+  if holders.is_empty() { return holders }
+  seen = owners_in(known, before, :development)
+  holders.retain((digest, _) => not seen.has(digest))
+  holders
+}
+
+fn new_holders(known: Clips, before: Places, digests: Set<Text>) -> Holders {
+  claim every digest: Text {
+    every name: Text {
+      holds(result, name, digest)
+        == (not before.has(name) and digests.has(digest) and has_had(known, name, digest))
+    }
+  }
+
+  var holders = Holders()
+  for name, clip in known {
+    invariant every digest: Text {
+      every other: Text {
+        holds(holders, other, digest)
+          == (not _rest.has(other)
+            and not before.has(other)
+            and digests.has(digest)
+            and has_had(known, other, digest))
+      }
+    }
+
+    if not before.has(name) { note_holder(edit holders, name, clip.traces, digests) }
+  }
+
+  holders
+}
+
+fn development_without(known: Clips, places: Places, holders: Holders) -> Footprint {
+  var left_out = Set<Text>(), footprint = Footprint()
+  for _, names in holders { left_out.add_all(names) }
+  for name, clip in known {
+    if places.get(name) == :development and not left_out.has(name) { footprint.add(clip.traces) }
+  }
+
+  footprint
+}
+
+// Each of these is new, and has the bytes of another of them, or of an old clip in quarantine.
+pub spec fn have_cause(known: Clips, before: Places, proposed: Places, names: [Text]) -> Bool {
+  every name in names {
+    not before.has(name) and any other: Text {
+      share_bytes(known, name, other)
+        and (names.has(other) or (before.has(other) and proposed.get(other) == :quarantine))
+    }
+  }
+}
+
+pub spec fn tests_none_contested(known: Clips, before: Places, proposed: Places) -> Bool {
+  opaque
+  every name: Text {
+    every digest: Text {
+      proposed.get(name) != :test or not is_contested(known, before, proposed, name, digest)
+    }
+  }
+}
+
+// Each new clip in quarantine has the bytes of another that's there, or will be withdrawn.
+pub spec fn follows_only_quarantine(was: Places, known: Clips, now: Places) -> Bool {
+  opaque
+  every name, place in now {
+    if place == :quarantine and not was.has(name) {
+      any other: Text {
+        share_bytes(known, name, other) and is_bound_for_quarantine(known, now, other)
+      }
+    }
+  }
+}
+
+spec fn is_bound_for_quarantine(known: Clips, places: Places, name: Text) -> Bool {
+  opaque
+  places.get(name) == :quarantine
+    or (places.get(name) == :test and has_relative(known, places, name, :development))
+}
+
+pub proof fn follows_more(
+  was: Places,
+  known: Clips,
+  before: Places,
+  proposed: Places,
+  names: [Text],
+  now: Places,
+) {
+  require follows_only_quarantine(was, known, before)
+  require keeps_places(known, before, proposed), have_cause(known, before, proposed, names)
+  require every name: Text {
+    now.get(name) == if names.has(name) { :quarantine } else { before.get(name) }
+  }
+
+  claim follows_only_quarantine(was, known, now)
+
+  prove every name: Text {
+    if names.has(name) or is_bound_for_quarantine(known, before, name) {
+      is_bound_for_quarantine(known, now, name)
+    }
+  }
+
+  prove every name, _ in before {
+    proposed.get(name) != :quarantine or is_bound_for_quarantine(known, before, name)
+  }
+}
+
+pub proof fn still_follows(was: Places, last: Clips, before: Places, known: Clips, now: Places) {
+  require follows_only_quarantine(was, last, before), knows_all(known, last)
+  require every name: Text {
+    now.get(name) == before.get(name) or (not before.has(name) and now.get(name) == :development)
+  }
+
+  claim follows_only_quarantine(was, known, now)
+
+  prove every one: Text {
+    every other: Text {
+      if share_bytes(last, one, other) { share_bytes(known, one, other) }
+    }
+  }
+
+  prove every one: Text {
+    every other: Text {
+      if are_related(traces_of(last, one), traces_of(last, other)) {
+        are_related(traces_of(known, one), traces_of(known, other))
+      }
+    }
+  }
+
+  prove every name: Text {
+    if is_bound_for_quarantine(last, before, name) { is_bound_for_quarantine(known, now, name) }
+  }
+}
+
+pub proof fn has_followed(was: Places, known: Clips, before: Places, now: Places) {
+  require follows_only_quarantine(was, known, before), tests_none_contested(known, before, now)
+  require keeps_places(known, before, now), is_leak_free(known, now)
+  require every name, place in before { was.has(name) or place != :test }
+  claim keeps_copies_from_test(known, was, now)
+  claim every name, _ in before {
+    if now.get(name) == :quarantine and not was.has(name) { has_quarantined_copy(known, now, name) }
+  }
+
+  prove every name: Text {
+    if is_bound_for_quarantine(known, before, name) { now.get(name) == :quarantine }
+  }
+
+  prove every name: Text {
+    every digest: Text {
+      if has_had(known, name, digest) and has_been_in(known, before, :development, digest) {
+        now.get(name) != :test
+      }
+    }
+  }
+}
