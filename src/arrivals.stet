@@ -227,10 +227,6 @@ pub proof fn follows_more(
       is_bound_for_quarantine(known, now, name)
     }
   }
-
-  prove every name, _ in before {
-    proposed.get(name) != :quarantine or is_bound_for_quarantine(known, before, name)
-  }
 }
 
 pub proof fn still_follows(was: Places, last: Clips, before: Places, known: Clips, now: Places) {
@@ -244,14 +240,6 @@ pub proof fn still_follows(was: Places, last: Clips, before: Places, known: Clip
   prove every one: Text {
     every other: Text {
       if share_bytes(last, one, other) { share_bytes(known, one, other) }
-    }
-  }
-
-  prove every one: Text {
-    every other: Text {
-      if are_related(traces_of(last, one), traces_of(last, other)) {
-        are_related(traces_of(known, one), traces_of(known, other))
-      }
     }
   }
 

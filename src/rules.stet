@@ -346,18 +346,6 @@ pub proof fn overwrites_are_followed(
       }
     }
   }
-
-  prove every file, _ in was.clips {
-    if was.places.get(file) == :development
-        and digest_of(listing.fingerprints, file) is some(digest)
-        and not has_been_in(was.clips, was.places, :development, digest) {
-      every name, _ in was.clips {
-        if has_had(was.clips, name, digest) {
-          is_written_over(was.clips, was.places, listing, name, file)
-        }
-      }
-    }
-  }
 }
 
 pub proof fn played_are_recorded(
@@ -375,10 +363,6 @@ pub proof fn played_are_recorded(
   }
 
   claim records_played(was, listing, played, now)
-
-  prove every name: Text {
-    reached.has(name) == (played.has(name) or is_written_over_development(was, listing, now, name))
-  }
 }
 
 pub proof fn quarantine_is_followed(was: Ledger, listing: Listing, now: Ledger) {
