@@ -1,13 +1,16 @@
 # Notes
 
 ## Open questions about the spec
-None.
+- **Should `forget` notice a development recording that has been overwritten with its clip?** Here it
+  doesn't, since it reads no recordings. If the clip is forgotten before an update has seen that, its
+  bytes are unknown, and its test relatives stay.
 
 ## Rules that must always hold
 1. No two related clips are ever on opposite sides.
 2. A clip that has been on the development side never enters the test tree, and nor does a clip
    that's related to it, even after it has been deleted or renamed.
-3. The program never moves a clip, unless leaving it in the test tree would break rule 1, 2, 8 or 10.
+3. The program never moves a clip, unless leaving it in the test tree would break rule 1, 2, 8, 10,
+   11 or 20. A quarantined clip only moves to development, once developers have had it.
 4. The program quarantines a clip only if it, or a copy, would connect the two sides, or by rule 8.
 5. The reported counts match the trees exactly, even after a crash.
 6. Every missed proportion is stated.
@@ -39,10 +42,12 @@ None.
 - If a development clip's file gets bytes that earlier updates recorded only outside development, each
   clip that has had them, listed or not, moves there. That's recorded first, as a link is.
   - As with a copy, it covers a clip that has only just been listed or given those bytes.
-  - The file of a clip that joins development in this update, by a link, a copy or this rule, counts too.
-  - So does that of one that has just left the manifest, if it can be read, since its link was still there.
+  - The file of a clip that only joins development in this update, by a link, a copy or this rule,
+    counts too. So does that of one that has just left the manifest, if it can be read.
+  - An overwriting that an earlier version has already taken in isn't found again.
 - If a test clip is renamed or copied in the very update that withdraws it, the new name is
-  quarantined, unless it's directly related to development. Then it's placed as a new clip.
+  quarantined. But if a correction withdraws it, and the new name is directly related to development,
+  that's placed as a new clip.
 - The proportions are for both trees, and the test tree comes first if they can't both be met.
 - Proportions count clips, not frames, and leave out quarantine. A clip shows a condition if any of
   its rows does.
@@ -60,8 +65,9 @@ None.
   - If their frames overlap, the twin gains the file's rows, frames and all, and its test relatives
     are withdrawn. That goes for any frames that the twin has had or gained.
   - Otherwise the twin gains nothing. If the file's rows would have a relative in test, even one
-    that's no longer listed, the update or dry run stops and changes nothing. It names each such file
-    and a twin. A clip that's renamed and given other frames at once stops it in the same way.
+    that's no longer listed, the update or dry run stops. It names each such file and a twin, and
+    records only links in development and overwritings, as below. A clip that's renamed and given
+    other frames at once stops it in the same way.
   - A clip that only joins development in this update is a twin too. So of two new files with the
     same bytes, the second may stop the update, or withdraw its test relatives if their frames
     overlap. If they start at the same frame, they're one clip, and both are quarantined instead.
@@ -102,7 +108,7 @@ None.
 - A non-empty regular file in development, under any name, counts as moving there the link of each
   clip that has had its bytes, unless a development clip has had them too.
   - The update names the copy and its clips, and stops. First it records the move and withdraws the
-    test relatives, and takes nothing else from the manifest, the links or the options. The trees
+    test relatives, and takes no other rows, links outside development or options. The trees
     follow at the next update. A dry run records nothing, and says so.
   - That covers a clip that has only just been listed or given those bytes, and a copy in replaced
     trees, or in a real folder that has taken the place of sets/development.

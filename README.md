@@ -3,7 +3,7 @@
 Divides recorded drives into development and test trees of symbolic links. Related clips stay on one
 side, and old assignments stay fixed as new recordings arrive. Two clips are related if they share a
 drive, overlapping frames, the same street on the same day, or all their bytes. A new clip that would
-connect the two sides goes to a third tree, quarantine.
+connect the two sides goes to a third tree, quarantine, and so do new files with its bytes.
 
 It runs on Linux. Build it with `stet build -o tmp/holdout`, and put that on your PATH.
 
@@ -90,10 +90,10 @@ differences or `lost` named a clip, and 2 for an error. After an error or a cras
 
 A link in development counts for the clip whose file it really leads to, however it's written or
 named. That clip joins development and its test relatives are withdrawn, even if the update then stops
-for something else. **A link that leads to no clip's file isn't followed,** such as one to a folder, to
-a copy outside the sets, or through a folder that the updating user can't enter. It stops the update
-and moves no clip, whatever developers can reach through it. But at a clip's path, a link that ends
-with that path passes for the clip's own, from before the recordings moved.
+for something else. **That doesn't cover a link that leads to no clip's file,** such as one to a folder
+or a copy, or one through a folder that the updating user can't enter. It stops the update and moves no
+clip, whatever developers can reach through it. Only if it reads like a clip's own link, as after the
+recordings have moved, does it count for that clip.
 
 If a development clip's file is overwritten with a clip from test or quarantine, developers can play
 that one. The next update moves each clip that has had those bytes to development, and withdraws its
@@ -169,17 +169,25 @@ These are proved of every ledger that `update` saves:
 - No clip is taken off the development side, and its drives, frames and streets are never forgotten.
   So neither it nor a relative can be assigned to test later.
 
-This is proved of an update that stops for a copy in development:
-- Each clip that has had the copy's bytes moves to development, unless a development clip has had
-  them. The test clips that are then related to development go to quarantine, and no other clip moves.
+These are proved of what developers can play:
+- Before a real update can stop for a file or a link that's in the way, or for a twin, it has saved as
+  development clips those that it found linked there. The same goes for each known clip that has had
+  the bytes of a listed development clip's file, if earlier updates recorded those only outside
+  development.
+- An update that stops for a copy in development moves there each clip that has had the copy's bytes,
+  unless a development clip has had them.
+- Either save quarantines the test clips that are then related to development. Any other clip only
+  moves if it has been written over one that ends up in development, and then it goes there too.
 
-These are proved of every other ledger that `update` saves:
+These are proved of every other ledger that `update` saves, starting from those moves:
 - No test clip is related to the rows of a listed file that has a development clip's bytes. If the
   file has any of that clip's frames too, its test relatives are withdrawn. Otherwise the rule is
   checked on every update, which stops for just the files that would break it.
 - A file that gets the bytes of a clip that's already in quarantine is never assigned to test. It's
   quarantined, unless those bytes are known in development too. This doesn't cover a file that had them
-  at the last update, or gets them in the very update that quarantines the clip. Either may be in test.
+  at the last update, which may stay in test.
+- No new clip enters test with a quarantined clip's bytes, even if the same update quarantines that
+  clip. This doesn't cover one that already has a link in test, as after restoring a backup.
 - Every listed clip has a place. The listed clips and their conditions are just the manifest's.
 - A clip only gains the drives, frames and streets of its own rows, or of other files with its bytes.
   It only gains another file's if some such file has one of its frames too.
@@ -189,7 +197,7 @@ These are proved of every other ledger that `update` saves:
   development clip, or its file is replaced by a quarantined one. A new clip that joins development
   only causes that if another file has its bytes and one of its frames.
 - A new clip with no link is quarantined only if it's directly related to a clip on each side, listed
-  or not, or has a quarantined clip's bytes.
+  or not, or another clip in quarantine, old or new, has had its bytes.
 
 These are proved of the report and the trees:
 - The report has a row for each tree, which counts just the listed clips assigned to it, once each,
@@ -230,11 +238,13 @@ These are only tested:
   frame.
 - Noticing that a recording has changed or gone. `check` and `freeze` rely on that, and so does
   `update`, which only hashes a file again if its inode, size or times have changed.
-- Telling which clip a link leads to.
+- Telling which clip a link leads to, and what has been written over a file that's no longer listed.
+- That copies which arrive together stay out of development too, and are only quarantined for cause.
+- That an update stops first of all, and changes nothing, for a version that the ledger lacks.
 - Writing the ledger to disk, and that `init` never replaces one.
 - Looking for copies in development, and taking in their relatives' latest rows.
 - The words with which an update stops, and which copies and clips they name.
-- Which clips `check` names, and that it passes when nothing has changed.
+- Which clips `check` names, and that it passes when nothing has changed, however names are spelled.
 - That a clip stays on its side when it's renamed. The proofs only keep it from leaking.
 - Laying the report's rows out as text, its rounded percentages and its last line.
 - Which names and sets `freeze` accepts, the order of its refusals, and its exit codes and `lost`'s.
@@ -254,6 +264,8 @@ An update of a million tiny clips, half of them new, took 35 s and 1.7 GB. Real 
 since each new or changed file is read once in full. Copies of one clip each keep the rows of all the
 others, so give identical failed recordings their own sources: 2,000 with one source made a ledger of
 200 MB.
+
+With a million clips, an update that found a link to a test clip in development took 58 s and 2.0 GB.
 
 With a million clips, freezing the 200,000 in test took 36 s. Each such version added 16 MB to the
 ledger, and about 8 s to an update that replaces the trees.
