@@ -1,35 +1,31 @@
 # Notes
 
 ## Open questions about the spec
-- **Should `forget` notice a development recording that has been overwritten with its clip?** Here it
-  doesn't, since it reads no recordings. If the clip is forgotten before an update has seen that, its
-  bytes are unknown, and its test relatives stay.
+There are none.
 
 ## Rules that must always hold
-1. No two related clips are ever on opposite sides.
+1. No two related clips are ever on opposite sides, and `check` never passes while the manifest
+   relates two that are.
 2. A clip that has been on the development side never enters the test tree, and nor does a clip
-   that's related to it, even after it has been deleted or renamed.
-3. The program never moves a clip, unless leaving it in the test tree would break rule 1, 2, 8, 10,
-   11 or 20. A quarantined clip only moves to development, once developers have had it.
-4. The program quarantines a clip only if it, or a copy, would connect the two sides, or by rule 8.
-5. The reported counts match the trees exactly, even after a crash.
-6. Every missed proportion is stated.
-7. The recordings are never changed, and nobody's files are deleted.
-8. Renaming or copying a quarantined recording never gets it into the test tree.
-9. `check` never passes while the manifest relates clips on opposite sides.
-10. No update succeeds with a test clip related to a listed file that has a development clip's bytes.
-11. Once an update has recorded a clip's copy in development, that clip is never assigned to test.
-12. A version's tree never holds a clip that the test tree doesn't, even after a crash.
-13. A version never gains a clip, and no successful update leaves it one with other bytes.
-14. Every frozen clip is either held or named by `lost`, and a version's counts match its tree exactly.
-15. `forget` forgets all the clips that it's given or none, even after a crash, and never any other.
-16. `forget` changes no listed clip's place, no tree and no report.
-17. However its names are spelled, a manifest passes `check` straight after a successful update.
-18. No update deletes the links of a version that the ledger lacks.
-19. No new file enters test with the bytes of a quarantined clip, even one that the same update
-    quarantines.
-20. Once an update has found that a link in development plays a clip, that clip and its relatives are
-    never assigned to test.
+   that's related to it, even after it has been deleted or renamed. It has also been on that side once
+   an update has found that a link there plays it, or has recorded its copy there.
+3. No update succeeds with a test clip related to a listed file that has a development clip's bytes.
+4. Renaming or copying a quarantined recording never gets it into the test tree, even in the very
+   update that quarantines it.
+5. The program never moves a clip, unless leaving it in the test tree would break one of rules 1 to 4.
+   A quarantined clip only moves to development, once developers have had it.
+6. The program quarantines a clip only if it, or a file with its bytes, would connect the two sides,
+   or by rule 4.
+7. The reported counts match the trees exactly, even after a crash, and every missed proportion is
+   stated.
+8. The recordings are never changed, and nobody's files are deleted. Nor does an update delete the
+   links of a version that the ledger lacks.
+9. A version never gains a clip, and its tree never holds one that the test tree doesn't, even after a
+   crash. No successful update leaves it a clip with other bytes.
+10. Every frozen clip is either held or named by `lost`, and a version's counts match its tree exactly.
+11. `forget` forgets all the clips that it's given or none, even after a crash, and never any other. It
+    changes no listed clip's place, no tree and no report.
+12. However its names are spelled, a manifest passes `check` straight after a successful update.
 
 ## Other rules
 - A clip's drive, frames, street and conditions are taken on trust from clips.csv. No video is decoded.

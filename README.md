@@ -141,6 +141,9 @@ update first if a tree may still have the clip's link, if development has a copy
 ledger has a leak from an earlier version. If it refuses any clip, it names each one with the reason,
 forgets none and exits with 2.
 
+`forget` reads no recordings. If a development clip's file is overwritten with a test clip, and you
+forget that clip before an update has seen this, its test relatives stay in test.
+
 ## The manifest
 
 RECORDINGS/clips.csv lists all the current clips, old and new. Give a clip several rows if it covers
