@@ -10,33 +10,15 @@ import server/scenarios {
 }
 import ./clips { Condition }
 import ./samples { Few, Sample, Spelling }
-import ./scenes { edit_file, header, record, rename_recording, tree_contents, version_contents }
-
-fn succeed(arguments: Str) -> Text {
-  outcome = run_command(arguments)
-  expect (outcome.exit_code, outcome.stderr) == (0, "")
-  outcome.stdout
+import ./scenes/answers {
+  copied, in_doubt, in_the_way, lost_from_two, not_forgotten, not_versions, refusal,
 }
-
-fn refusal(message: Str) -> CommandResult {
-  CommandResult { exit_code: 2, stderr: "holdout: {message}\n" }
+import ./scenes/machine {
+  edit_file, in_sets, link, remove_files_named, rename_recording, run_harmlessly, saved_ledger,
+  state_of_sets, succeed, tree_contents, unused_generation, version_contents, with_holdout,
 }
-
-fn in_the_way(name: Str) -> CommandResult {
-  refusal("\"{name}\" isn't one of this program's links: move it out of the sets, and run again")
-}
-
-// Starts with "a" in development and "b" in test. Any clip that's free to will go to test.
-fn with_sets(scene: fn()) {
-  scenarios.run(main, autostart: false, () => {
-    _ = succeed("init sets")
-    record("a")
-    _ = succeed("update sets rec --test 0")
-    record("a b")
-    _ = succeed("update sets rec --test 100")
-    scene()
-  })
-}
+import ./scenes/manifests { header, record }
+import ./scenes/setups { with_sets, with_version }
 
 test "goals are remembered until they're changed" with scenarios {
   with_sets(() => {
@@ -85,7 +67,7 @@ test "a ledger whose parts disagree is refused" with scenarios {
       (`"fingerprints":{`, `"fingerprints":{"../z":{"stamp":""},`),
     )
 
-    saved = read_file("sets/ledger.json") else panic("no ledger")
+    saved = saved_ledger()
     write_file("sets/ledger.json", saved.replace(part, damaged))
     record("a b")
     outcome = run_command(each("update sets rec", "check sets rec"))
@@ -169,16 +151,6 @@ test "a development clip that's renamed and corrected at once withdraws its rela
   })
 }
 
-// `pairs` has each listed file and its twin in development.
-fn in_doubt(pairs: [(Str, Str)]) -> CommandResult {
-  lines = pairs.map(((file, twin)) => {
-    "holdout: {file} has a relative in test, and the bytes of development/{twin} but not its frames\n"
-  })
-
-  advice = "take a failed recording out of the manifest, or list a real copy with its twin's frames"
-  CommandResult { exit_code: 2, stderr: "{lines.join("")}holdout: {advice}\n" }
-}
-
 test "identical failed recordings stop the update, and cost no test drive" with scenarios {
   with_sets(() => {
     for name in ["ax", "by", "bz"] { write_file("rec/{name}", "header only") }
@@ -218,7 +190,7 @@ test "a file with a development clip's bytes is that clip just if they've shared
   is_seen_listed: Bool,
 ) with scenarios {
   if held_out.is_related_to(seen.0) or held_out.is_related_to(seen.1) { return }
-  scenarios.run(main, autostart: false, () => {
+  with_holdout(() => {
     for (name, bytes) in [("a", "one"), ("b", "other"), ("c", "one")] {
       write_file("rec/{name}", bytes)
     }
@@ -248,7 +220,7 @@ test "a file with a development clip's bytes is that clip just if they've shared
 test "a street that an earlier version saved in another spelling still binds its relatives"
     with scenarios {
   with_sets(() => {
-    saved = read_file("sets/ledger.json") else panic("no ledger")
+    saved = saved_ledger()
     write_file("sets/ledger.json", saved.replace(`"visit":["a"`, "\"visit\":[\"ı\u{200b}\""))
     record("b i")
     _ = succeed("update sets rec")
@@ -266,7 +238,7 @@ test "a drive with a doubly dotted İ passes check, and binds its relatives once
 
     // An earlier version saved it with one dot too many.
     if each(false, true) {
-      saved = read_file("sets/ledger.json") else panic("no ledger")
+      saved = saved_ledger()
       write_file("sets/ledger.json", saved.replace("izmir", "i\u{307}zmir"))
     }
 
@@ -450,7 +422,7 @@ test "however the manifest is edited, check names just the clips that have chang
   var after = edits.flat_map(((row, row_edit)) => row.edited(row_edit)).reversed()
   if added is some(row) { after.push(row) }
 
-  scenarios.run(main, autostart: false, () => {
+  with_holdout(() => {
     for row in before { write_file("rec/{row.clip}", "video of {row.clip}") }
     write_manifest(before)
     _ = succeed("init sets")
@@ -500,15 +472,6 @@ test "a test clip that someone moved to development never goes back" with scenar
   })
 }
 
-// `found` has each copy and its clip.
-fn copied(found: [(Str, Str)]) -> CommandResult {
-  lines = found.map(((name, clip)) => {
-    "holdout: \"{name}\" is a copy of {clip}, which counts as a development clip\n"
-  })
-
-  CommandResult { exit_code: 2, stderr: lines.join("") + in_the_way(found[0].0).stderr }
-}
-
 test "a test clip that someone copied to development never goes back" with scenarios {
   with_sets(() => {
     record("a b bc")
@@ -526,15 +489,6 @@ test "a test clip that someone copied to development never goes back" with scena
 
     _ = succeed("update sets rec")
     expect tree_contents() == ["a b", "", "bc"]
-  })
-}
-
-fn remove_files_named(name: Str) {
-  main_host().run_function(() => {
-    sets = io.Folder.open_to_edit("sets")
-    for entry in sets.walk("", _ => true) {
-      if entry.stat.kind == :file and entry.name.ends_with("/{name}") { sets.remove(entry.name) }
-    }
   })
 }
 
@@ -564,8 +518,7 @@ test "whatever a clip's past, and wherever in development its copy is, the copy 
     if past == :overwritten { write_file("rec/c", bytes) }
     if past == :just_listed { record("a b bc c") }
 
-    generation = main_host().run_function(() => io.real_path("sets/.current"))
-    unused = if generation.ends_with("a") { ".trees-b" } else { ".trees-a" }
+    unused = unused_generation()
     (folder, name) = each(
       ("development", "c"),
       ("development", "a"),
@@ -741,7 +694,7 @@ test "a quarantined file's copy is quarantined if they arrive together, whatever
 
 test "an older ledger catches up from the trees" with scenarios {
   with_sets(() => {
-    backup = read_file("sets/ledger.json") else panic("no ledger")
+    backup = saved_ledger()
     record("a b c")
     _ = succeed("update sets rec --test 0")
     write_file("sets/ledger.json", backup)
@@ -1002,7 +955,7 @@ fn plain_report(development: Int, test: Int, quarantine: Int, share: Str) -> Tex
 }
 
 test "four drives go through a corrected street, a twin and a copy" with scenarios {
-  scenarios.run(main, autostart: false, () => {
+  with_holdout(() => {
     for row in four_drives.lines() { write_file("rec/{row[..6]}", "video {row[..2]}\n") }
     write_file("rec/a6.mp4", "header only\n")
     list_rows(four_drives.lines())
@@ -1026,16 +979,6 @@ test "four drives go through a corrected street, a twin and a copy" with scenari
     expect run_command("update sets rec") == copied([("development/look.mp4", "d1.mp4")])
     expect succeed("why sets d2.mp4")
       == "d2.mp4: quarantine\n  related to development/d1.mp4: drive d\n"
-  })
-}
-
-// Starts with "a" in development, and "b" and "x/c" in test and in the version v1.
-fn with_version(scene: fn()) {
-  with_sets(() => {
-    record("a b x/c")
-    _ = succeed("update sets rec")
-    expect succeed("freeze sets rec v1") == "v1: 2 of 2 clips, 0 rain, 0 dark, 0 crowd\n"
-    scene()
   })
 }
 
@@ -1069,19 +1012,6 @@ test "a version that has lost every clip stays, with an empty tree" with scenari
   })
 }
 
-fn state_of_sets() -> (List<Text>, Text?) {
-  names = main_host().run_function(() => io.walk("sets", _ => true).map(entry => entry.name))
-  (names, read_file("sets/ledger.json"))
-}
-
-// Runs a command that mustn't change anything in the sets.
-fn run_harmlessly(arguments: Str) -> CommandResult {
-  before = state_of_sets()
-  outcome = run_command(arguments)
-  expect state_of_sets() == before
-  outcome
-}
-
 test "freeze refuses a bad or used name, then what check would, and then an empty test tree"
     with scenarios {
   with_version(() => {
@@ -1113,15 +1043,6 @@ test "until there's a version, someone's own sets/frozen only stops freeze" with
     expect succeed("update sets rec") == succeed("check sets rec")
     expect run_harmlessly("freeze sets rec v1") == in_the_way("frozen")
   })
-}
-
-// What `lost` says of a version that was frozen with two clips.
-fn lost_from_two(name: Str, lines: [Str]) -> CommandResult {
-  CommandResult {
-    exit_code: if lines.is_empty() { 0 } else { 1 },
-    stdout: "{name}: {2 - lines.size} of 2 clips, 0 rain, 0 dark, 0 crowd\n"
-      + lines.map(line => "{line}\n").join(""),
-  }
 }
 
 test "lost goes by the last update, and refuses an unknown name" with scenarios {
@@ -1164,7 +1085,7 @@ const rainy_drives = """
   """
 
 test "a version loses a clip for each reason, and gets two of them back" with scenarios {
-  scenarios.run(main, autostart: false, () => {
+  with_holdout(() => {
     rows = rainy_drives.lines()
     for row in rows {
       write_file("rec/{row.cut(',').0}", "video {row.cut('.').0}\n")
@@ -1313,11 +1234,6 @@ test "check names a version's differences, and an update mends them" with scenar
   })
 }
 
-fn in_sets(name: Str) -> Path {
-  sets: Path = "sets"
-  sets.inside(name) else panic("it's below the sets")
-}
-
 test "a deleted version is made again, even an empty one" with scenarios {
   with_version(() => {
     is_empty = each(false, true)
@@ -1388,18 +1304,12 @@ test "a version's links follow the recordings when they move" with scenarios {
   })
 }
 
-fn not_versions(folders: [Str]) -> CommandResult {
-  named = folders.map(name => "holdout: \"{name}\" isn't a version in the ledger\n").join("")
-  advice = "restore a newer ledger or move the folder out of the sets, and run again"
-  CommandResult { exit_code: 2, stderr: named + refusal(advice).stderr }
-}
-
 test "a version that an older ledger lacks stops the update, until either is replaced or moved"
     with scenarios {
   with_sets(() => {
-    backup = read_file("sets/ledger.json") else panic("no ledger")
+    backup = saved_ledger()
     _ = succeed("freeze sets rec v1")
-    newer = read_file("sets/ledger.json") else panic("no ledger")
+    newer = saved_ledger()
     write_file("sets/ledger.json", backup)
     expect run_command("check sets rec").stdout.starts_with("doesn't belong: frozen/v1/b\n")
     expect run_harmlessly("update sets rec {each("", "--dry-run")}") == not_versions(["frozen/v1"])
@@ -1446,7 +1356,7 @@ type Trouble = nothing | bad_manifest | moved_link | stray_copy | no_entrance | 
 test "whatever else is amiss, an update first names every version that the ledger lacks"
     with scenarios {
   with_version(() => {
-    backup = read_file("sets/ledger.json") else panic("no ledger")
+    backup = saved_ledger()
     _ = succeed("freeze sets rec v2")
     _ = succeed("freeze sets rec v3")
     write_file("sets/ledger.json", backup)
@@ -1677,7 +1587,7 @@ test "whatever happens to the clips, the versions' trees, lines and losses match
   events: Events,
 ) with scenarios {
   set_time_limit(120s)
-  scenarios.run(main, autostart: false, () => {
+  with_holdout(() => {
     _ = succeed("init sets")
     var history = History {}
     for clip, sample in first_rows { history.rows[clip] = sample }
@@ -1699,14 +1609,8 @@ const fogged_drives = """
   a3.mp4,a,log-a,200,299,Pine Hill,2027-01-04,no,no,no
   """
 
-// Each line has a clip and the reason.
-fn not_forgotten(lines: [Str]) -> CommandResult {
-  named = lines.map(line => "holdout: can't forget {line}\n").join("")
-  CommandResult { exit_code: 2, stderr: named + refusal("nothing was forgotten").stderr }
-}
-
 test "two fogged clips are forgotten, and their street no longer costs a new clip" with scenarios {
-  scenarios.run(main, autostart: false, () => {
+  with_holdout(() => {
     rows = fogged_drives.lines()
     for row in rows { write_file("rec/{row[..6]}", "video {row[..2]}\n") }
     write_file("rec/clips.csv", header + rows[..5].join("\n"))
@@ -1869,8 +1773,7 @@ test "forget waits for an update to withdraw a leak that an earlier version save
 test "a clip whose copy or link is in development isn't forgotten before an update has seen that"
     with scenarios {
   with_unlisted(() => {
-    generation = main_host().run_function(() => io.real_path("sets/.current"))
-    unused = if generation.ends_with("a") { ".trees-b" } else { ".trees-a" }
+    unused = unused_generation()
     folder = in_sets(each("development", "{unused}/development"))
     is_link = each(false, true)
     main_host().run_function(() => {
@@ -1930,7 +1833,7 @@ test "whatever fails in forget, it forgets all its clips or none, and check stil
     with scenarios {
   with_unlisted(() => {
     report = succeed("check sets rec")
-    before = read_file("sets/ledger.json") else panic("no ledger")
+    before = saved_ledger()
     _ = succeed("forget sets c d")
     after = read_file("sets/ledger.json")
     main_host().run_function(() => io.save("sets/ledger.json", before))
@@ -1964,7 +1867,7 @@ const three_drives = """
 
 // Starts with "d" in development. The other two drives are in test, and in the version v1.
 fn with_drives(scene: fn()) {
-  scenarios.run(main, autostart: false, () => {
+  with_holdout(() => {
     rows = three_drives.lines()
     for row in rows {
       write_file("rec/{row.cut(',').0}", "video of {row.cut(',').0}")
@@ -1982,16 +1885,6 @@ fn with_drives(scene: fn()) {
 
 fn list_drives_without(clip: Str) {
   list_rows(three_drives.lines().filter(row => not row.starts_with("{clip},")))
-}
-
-// Replaces any link that's there.
-fn link(target: Str, at: Str) {
-  main_host().run_function(() => {
-    io.make_folders(system.any_path(at.cut_last('/').0))
-    io.remove(system.any_path(at))
-    file_details.make_symlink(system.any_path(target), system.any_path(at))
-    io.sync_parent(system.any_path(at))
-  })
 }
 
 test "a relative link in development, or one by way of test, moves its clip there" with scenarios {
@@ -2069,8 +1962,7 @@ fn Exposure.make(self) {
     _ = succeed("update sets rec")
   }
 
-  generation = main_host().run_function(() => io.real_path("sets/.current"))
-  unused = if generation.ends_with("a") { ".trees-b" } else { ".trees-a" }
+  unused = unused_generation()
   (folder, top) = match @spot {
     :in_tree => ("sets/development", "../../..")
     :in_real_folder => ("sets/development", "../..")
@@ -2317,7 +2209,7 @@ fn list_izmir_drives(clips: Str) {
 
 test "a dotted drive, two overwritings, a bridge's copy and an older ledger come in turn"
     with scenarios {
-  scenarios.run(main, autostart: false, () => {
+  with_holdout(() => {
     for clip in "a b d t t2 u u2 v".words() { write_file("rec/{clip}.mp4", "video {clip}\n") }
     list_izmir_drives("a d t t2 u u2 v")
     expect succeed("init sets") == ""

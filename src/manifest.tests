@@ -1,8 +1,7 @@
 import unicode
 import ./groups
+import ./scenes/manifests { header }
 import ./traces { Footprint }
-
-const header = "file,drive,source,first_frame,last_frame,street,day,rain,dark,crowd\n"
 
 fn problem_with(row: Str) -> Text {
   _ = parse("{header}{row}\n") catch e {

@@ -5,7 +5,7 @@ import ./goals { Goals }
 import ./listing { Listing }
 import ./manifest
 import ./samples { lettered_files }
-import ./scenes { header }
+import ./scenes/manifests { header }
 import ./versions { Version }
 
 type Part = clips | places | fingerprints
