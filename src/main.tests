@@ -17,7 +17,7 @@ import ./scenes/machine {
   edit_file, in_sets, link, remove_files_named, rename_recording, run_harmlessly, saved_ledger,
   state_of_sets, succeed, tree_contents, unused_generation, version_contents, with_holdout,
 }
-import ./scenes/manifests { header, record }
+import ./scenes/manifests { header, make_recordings, record, rows_of, rows_without, write_manifest }
 import ./scenes/setups { with_sets, with_version }
 
 test "goals are remembered until they're changed" with scenarios {
@@ -196,13 +196,13 @@ test "a file with a development clip's bytes is that clip just if they've shared
     }
 
     _ = succeed("init sets")
-    write_file("rec/clips.csv", header + seen.0.row("a"))
+    write_manifest([seen.0.row("a")])
     _ = succeed("update sets rec --test 0")
-    write_file("rec/clips.csv", header + seen.1.row("a") + held_out.row("b"))
+    rows = [seen.1.row("a"), held_out.row("b"), twin.row("c")]
+    write_manifest(rows[..2])
     _ = succeed("update sets rec --test 100")
 
-    still_listed = if is_seen_listed { seen.1.row("a") } else { "" }
-    write_file("rec/clips.csv", header + still_listed + held_out.row("b") + twin.row("c"))
+    write_manifest(rows[if is_seen_listed { 0 } else { 1 }..])
     development = if is_seen_listed { "a c" } else { "c" }
     if not twin.is_related_to(held_out) {
       _ = succeed("update sets rec")
@@ -368,6 +368,8 @@ test "check sorts the clips that have been added or removed among its difference
 
 data Row { clip: Few, sample: Sample }
 
+fn Row.line(self) -> Text { @sample.row("{@clip}") }
+
 type RowEdit =
   | keep
   | remove
@@ -391,10 +393,6 @@ fn Row.edited(self, row_edit: RowEdit) -> List<Row> {
   }
 
   samples.map(sample => Row { clip: @clip, sample })
-}
-
-fn write_manifest(rows: [Row]) {
-  write_file("rec/clips.csv", header + rows.map(row => row.sample.row("{row.clip}")).join(""))
 }
 
 // The clip's drives, its streets and days, and each of its frames.
@@ -424,7 +422,7 @@ test "however the manifest is edited, check names just the clips that have chang
 
   with_holdout(() => {
     for row in before { write_file("rec/{row.clip}", "video of {row.clip}") }
-    write_manifest(before)
+    write_manifest(before.map(row => row.line()))
     _ = succeed("init sets")
     report = succeed("update sets rec --test 50")
 
@@ -438,7 +436,7 @@ test "however the manifest is edited, check names just the clips that have chang
       }
     }
 
-    write_manifest(after)
+    write_manifest(after.map(row => row.line()))
     expect run_command("check sets rec")
       == if lines.is_empty() {
         CommandResult { exit_code: 0, stdout: report }
@@ -916,21 +914,17 @@ test "why names the clips that a quarantined one would connect" with scenarios {
 }
 
 const four_drives = """
-  a1.mp4,a,log-a,0,99,O'Neil St
-  a2.mp4,a,log-a,100,199,Elm Street
-  a3.mp4,a,log-a,200,299,Elm Street
-  a4.mp4,a,log-a,300,399,Elm Street
-  a5.mp4,a,log-a,400,499,Elm Street
-  a6.mp4,a,log-a,500,599,Elm Street
-  b1.mp4,b,log-b,0,99,Oak Road
-  c1.mp4,c,log-c,0,99,Pine Hill
-  d1.mp4,d,log-d,0,99,Mill Lane
-  d2.mp4,d,log-d,100,199,Quay Side
+  a1.mp4,a,log-a,0,99,O'Neil St,2027-01-04,no,no,no
+  a2.mp4,a,log-a,100,199,Elm Street,2027-01-04,no,no,no
+  a3.mp4,a,log-a,200,299,Elm Street,2027-01-04,no,no,no
+  a4.mp4,a,log-a,300,399,Elm Street,2027-01-04,no,no,no
+  a5.mp4,a,log-a,400,499,Elm Street,2027-01-04,no,no,no
+  a6.mp4,a,log-a,500,599,Elm Street,2027-01-04,no,no,no
+  b1.mp4,b,log-b,0,99,Oak Road,2027-01-04,no,no,no
+  c1.mp4,c,log-c,0,99,Pine Hill,2027-01-04,no,no,no
+  d1.mp4,d,log-d,0,99,Mill Lane,2027-01-04,no,no,no
+  d2.mp4,d,log-d,100,199,Quay Side,2027-01-04,no,no,no
   """
-
-fn list_rows(rows: [Str]) {
-  write_file("rec/clips.csv", header + rows.map(row => "{row},2027-01-04,no,no,no\n").join(""))
-}
 
 fn plain_report(development: Int, test: Int, quarantine: Int, share: Str) -> Text {
   is_met = share == "40.0"
@@ -956,23 +950,25 @@ fn plain_report(development: Int, test: Int, quarantine: Int, share: Str) -> Tex
 
 test "four drives go through a corrected street, a twin and a copy" with scenarios {
   with_holdout(() => {
-    for row in four_drives.lines() { write_file("rec/{row[..6]}", "video {row[..2]}\n") }
+    make_recordings(four_drives.lines())
     write_file("rec/a6.mp4", "header only\n")
-    list_rows(four_drives.lines())
+    write_manifest(four_drives.lines())
     expect succeed("init sets") == ""
     expect succeed("update sets rec --test 40") == plain_report(6, 4, 0, "40.0")
 
     corrected = four_drives.replace("Pine Hill", "Ó’Neil St.")
     rows = corrected.lines()
-    list_rows(rows[8..] + [rows[7], rows[6]] + rows[..6])
+    write_manifest(rows[8..] + [rows[7], rows[6]] + rows[..6])
     expect run_command("check sets rec")
       == CommandResult { exit_code: 1, stdout: "manifest changed: c1.mp4\n" }
     expect succeed("update sets rec") == plain_report(6, 3, 1, "33.3")
 
     write_file("rec/twin.mp4", "header only\n")
-    list_rows(rows[..5] + rows[6..] + ["twin.mp4,b,log-b,100,199,Oak Road"])
+    write_manifest(
+      rows[..5] + rows[6..] + ["twin.mp4,b,log-b,100,199,Oak Road,2027-01-04,no,no,no"]
+    )
     expect run_command("update sets rec") == in_doubt([("twin.mp4", "a6.mp4")])
-    list_rows(rows + ["twin.mp4,b,log-a,510,599,Oak Road"])
+    write_manifest(rows + ["twin.mp4,b,log-a,510,599,Oak Road,2027-01-04,no,no,no"])
     expect succeed("update sets rec") == plain_report(7, 2, 2, "22.2")
 
     main_host().run_function(() => io.save("sets/development/look.mp4", "video d1\n"))
@@ -1087,11 +1083,8 @@ const rainy_drives = """
 test "a version loses a clip for each reason, and gets two of them back" with scenarios {
   with_holdout(() => {
     rows = rainy_drives.lines()
-    for row in rows {
-      write_file("rec/{row.cut(',').0}", "video {row.cut('.').0}\n")
-    }
-
-    write_file("rec/clips.csv", header + rows[..10].join("\n"))
+    make_recordings(rows)
+    write_manifest(rows[..10])
     expect succeed("init sets") == ""
     expect succeed("update sets rec --test 40") == """
       tree         clips  rain  dark  crowd
@@ -1114,7 +1107,7 @@ test "a version loses a clip for each reason, and gets two of them back" with sc
     expect succeed("freeze sets rec v1") == "v1: 4 of 4 clips, 2 rain, 1 dark, 0 crowd\n"
 
     write_file("rec/d/1.mp4", "video d/1, with faces blurred\n")
-    write_file("rec/clips.csv", header + (rows[..6] + rows[7..]).join("\n"))
+    write_manifest(rows_without(rainy_drives, "b1"))
     edit_file("rec/clips.csv", "Pine Hill", "Elm Street")
     expect run_command("freeze sets rec v2") == CommandResult {
       exit_code: 1,
@@ -1159,7 +1152,7 @@ test "a version loses a clip for each reason, and gets two of them back" with sc
     }
 
     write_file("rec/d/1.mp4", "video d/1\n")
-    write_file("rec/clips.csv", header + rainy_drives)
+    write_manifest(rows)
     edit_file("rec/clips.csv", "Oak Road,2027-01-04,no,no,no", "Oak Road,2027-01-04,no,no,yes")
     expect succeed("update sets rec") == """
       tree         clips  rain  dark  crowd
@@ -1538,7 +1531,7 @@ fn History.update(edit self) {
     write_file("rec/{clip}", "video of {clip}".repeat(@take_of(clip)))
   }
 
-  write_manifest(@rows.map((clip, sample) => Row { clip, sample }))
+  write_manifest(@rows.map((clip, sample) => sample.row("{clip}")))
   report = succeed("update sets rec --test 100")
   @known.extend(@rows.keys())
   for clip in 0..=5 {
@@ -1612,8 +1605,8 @@ const fogged_drives = """
 test "two fogged clips are forgotten, and their street no longer costs a new clip" with scenarios {
   with_holdout(() => {
     rows = fogged_drives.lines()
-    for row in rows { write_file("rec/{row[..6]}", "video {row[..2]}\n") }
-    write_file("rec/clips.csv", header + rows[..5].join("\n"))
+    make_recordings(rows)
+    write_manifest(rows[..5])
     expect succeed("init sets") == ""
     expect succeed("update sets rec --test 60") == """
       tree         clips  rain  dark  crowd
@@ -1635,7 +1628,7 @@ test "two fogged clips are forgotten, and their street no longer costs a new cli
       """
     expect succeed("freeze sets rec v1") == "v1: 3 of 3 clips, 1 rain, 0 dark, 0 crowd\n"
 
-    write_file("rec/clips.csv", header + rows[..3].join("\n"))
+    write_manifest(rows[..3])
     expect succeed("update sets rec") == """
       tree         clips  rain  dark  crowd
       development      2     1     0      0
@@ -1660,7 +1653,7 @@ test "two fogged clips are forgotten, and their street no longer costs a new cli
       == not_forgotten(["b1.mp4: the last update listed it"])
     expect succeed("forget sets b3.mp4 b2.mp4 b3.mp4") == "forgotten: b2.mp4\nforgotten: b3.mp4\n"
 
-    write_file("rec/clips.csv", header + [rows[0], rows[1], rows[5], rows[2]].join("\n"))
+    write_manifest([rows[0], rows[1], rows[5], rows[2]])
     expect succeed("update sets rec") == """
       tree         clips  rain  dark  crowd
       development      3     1     0      0
@@ -1858,11 +1851,11 @@ test "forget and another command at once act as if one ran after the other" with
 }
 
 const three_drives = """
-  d,d,log-d,0,99,Elm Street
-  t,t,log-t,0,99,Oak Road
-  t2,t,log-t,50,199,Oak Road
-  tue/t,u,log-u,0,99,Pine Hill
-  u2,u,log-u,100,199,Pine Hill
+  d,d,log-d,0,99,Elm Street,2027-01-04,no,no,no
+  t,t,log-t,0,99,Oak Road,2027-01-04,no,no,no
+  t2,t,log-t,50,199,Oak Road,2027-01-04,no,no,no
+  tue/t,u,log-u,0,99,Pine Hill,2027-01-04,no,no,no
+  u2,u,log-u,100,199,Pine Hill,2027-01-04,no,no,no
   """
 
 // Starts with "d" in development. The other two drives are in test, and in the version v1.
@@ -1874,17 +1867,13 @@ fn with_drives(scene: fn()) {
     }
 
     _ = succeed("init sets")
-    list_rows(rows[..1])
+    write_manifest(rows[..1])
     _ = succeed("update sets rec --test 0")
-    list_rows(rows)
+    write_manifest(rows)
     _ = succeed("update sets rec --test 100")
     _ = succeed("freeze sets rec v1")
     scene()
   })
-}
-
-fn list_drives_without(clip: Str) {
-  list_rows(three_drives.lines().filter(row => not row.starts_with("{clip},")))
 }
 
 test "a relative link in development, or one by way of test, moves its clip there" with scenarios {
@@ -1924,7 +1913,7 @@ test "a link in development is recorded even if the update then stops" with scen
 
 test "forget refuses a clip that's linked in a real folder in place of development" with scenarios {
   with_drives(() => {
-    list_drives_without("t")
+    write_manifest(rows_without(three_drives, "t"))
     _ = succeed("update sets rec")
     main_host().run_function(() => io.remove("sets/development"))
     link("/here/rec/t", "sets/development/hard")
@@ -1958,7 +1947,7 @@ fn Exposure.clip(self) -> Str {
 fn Exposure.make(self) {
   clip = @clip()
   if not @is_listed {
-    list_rows(three_drives.lines().filter(row => not row.cut(',').0.ends_with("t")))
+    write_manifest(rows_without(three_drives, "t tue/t"))
     _ = succeed("update sets rec")
   }
 
@@ -2088,7 +2077,7 @@ test "a link that leads to no clip's file moves no clip" with scenarios {
 test "a link counts for each clip that's a name for its file" with scenarios {
   with_drives(() => {
     link("tue/t", "rec/z")
-    list_rows(three_drives.lines() + ["z,z,log-z,0,9,Ash Lane"])
+    write_manifest(three_drives.lines() + ["z,z,log-z,0,9,Ash Lane,2027-01-04,no,no,no"])
     _ = succeed("update sets rec")
     link(each("/here/rec/z", "/here/rec/tue/t"), "sets/development/hard")
     _ = succeed("update sets rec")
@@ -2109,7 +2098,7 @@ test "however a link in development is written or named, forget refuses just its
 
 test "forget follows a link in development even if the recordings have moved" with scenarios {
   with_drives(() => {
-    list_drives_without("t")
+    write_manifest(rows_without(three_drives, "t"))
     _ = succeed("update sets rec")
     main_host().run_function(() => io.rename("rec", "moved"))
     link("../moved/t", "mine/favorite")
@@ -2122,7 +2111,7 @@ test "forget follows a link in development even if the recordings have moved" wi
 test "a test clip that's renamed to a development clip's name withdraws its drive" with scenarios {
   with_drives(() => {
     rename_recording("t", "d")
-    list_drives_without("t")
+    write_manifest(rows_without(three_drives, "t"))
     expect succeed("update sets rec") == succeed("check sets rec")
     expect tree_contents() == ["d", "tue/t u2", "t2"]
     expect succeed("why sets t").starts_with("t (no longer listed): development\n")
@@ -2145,7 +2134,7 @@ test "a clip that's found in development takes along one that has been written o
     with scenarios {
   with_drives(() => {
     main_host().run_function(() => io.rename("rec/t", "rec/tue/t"))
-    list_drives_without("t")
+    write_manifest(rows_without(three_drives, "t"))
     if each(false, true) {
       link("../../../rec/tue/t", "sets/development/hard")
     } else {
@@ -2182,7 +2171,7 @@ test "taking an overwritten development clip out of the manifest doesn't hide wh
   with_drives(() => {
     is_overwritten = each(true, false)
     write_file("rec/d", if is_overwritten { "video of t" } else { "another take" })
-    list_drives_without("d")
+    write_manifest(rows_without(three_drives, "d"))
     _ = succeed("update sets rec")
     expect tree_contents()
       == if is_overwritten { ["t", "tue/t u2", "t2"] } else { ["", "t t2 tue/t u2", ""] }
@@ -2202,16 +2191,11 @@ const izmir_drives = """
   y.mp4,y,log-x,10,99,Cedar Row,2027-01-04,no,no,no
   """
 
-fn list_izmir_drives(clips: Str) {
-  rows = izmir_drives.lines().filter(row => clips.words().has(row.cut('.').0))
-  write_file("rec/clips.csv", header + rows.join("\n"))
-}
-
 test "a dotted drive, two overwritings, a bridge's copy and an older ledger come in turn"
     with scenarios {
   with_holdout(() => {
-    for clip in "a b d t t2 u u2 v".words() { write_file("rec/{clip}.mp4", "video {clip}\n") }
-    list_izmir_drives("a d t t2 u u2 v")
+    make_recordings(rows_without(izmir_drives, "x y"))
+    write_manifest(rows_of(izmir_drives, "a d t t2 u u2 v"))
     expect succeed("init sets") == ""
     expect succeed("update sets rec --test 71 --rain 100") == """
       tree         clips  rain  dark  crowd
@@ -2233,7 +2217,7 @@ test "a dotted drive, two overwritings, a bridge's copy and an older ledger come
       """
     expect succeed("freeze sets rec v1") == "v1: 5 of 5 clips, 5 rain, 0 dark, 0 crowd\n"
 
-    list_izmir_drives("b d t t2 u u2 v")
+    write_manifest(rows_of(izmir_drives, "b d t t2 u u2 v"))
     expect succeed("update sets rec --test 100") == """
       tree         clips  rain  dark  crowd
       development      2     0     0      0
@@ -2256,7 +2240,7 @@ test "a dotted drive, two overwritings, a bridge's copy and an older ledger come
       """
 
     write_file("rec/d.mp4", "video t\n")
-    list_izmir_drives("b d t2 u u2 v")
+    write_manifest(rows_of(izmir_drives, "b d t2 u u2 v"))
     expect succeed("update sets rec") == """
       tree         clips  rain  dark  crowd
       development      2     0     0      0
@@ -2302,7 +2286,7 @@ test "a dotted drive, two overwritings, a bridge's copy and an older ledger come
       """
 
     for clip in ["x", "y"] { write_file("rec/{clip}.mp4", "video x\n") }
-    list_izmir_drives("b d t2 u u2 v x y")
+    write_manifest(rows_of(izmir_drives, "b d t2 u u2 v x y"))
     expect succeed("update sets rec") == report.replace("quarantine       2", "quarantine       4")
 
     write_file(

@@ -44,7 +44,7 @@ pub fn Sample.row(self, file: Str) -> Text {
   frames = "{@is_rear_camera},{@first},{@first + @extra_frames}"
   visit = "{@spelling.start}{@street},2027-01-0{if @is_next_day { 5 } else { 4 }}"
   conditions = Condition.all.map(condition => "{@condition == condition}").join(",")
-  "{file},{@drive},{frames},{visit},{conditions}\n"
+  "{file},{@drive},{frames},{visit},{conditions}"
 }
 
 // This follows the spec's words, and uses none of the program's code.
