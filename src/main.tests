@@ -11,7 +11,8 @@ import server/scenarios {
 import ./clips { Condition }
 import ./samples { Few, Sample, Spelling }
 import ./scenes/answers {
-  copied, in_doubt, in_the_way, lost_from_two, not_forgotten, not_versions, refusal,
+  Wanted, copied, in_doubt, in_the_way, lost_from_two, not_forgotten, not_versions, refusal,
+  report_of,
 }
 import ./scenes/machine {
   edit_file, in_sets, link, remove_files_named, rename_recording, run_harmlessly, saved_ledger,
@@ -926,42 +927,22 @@ const four_drives = """
   d2.mp4,d,log-d,100,199,Quay Side,2027-01-04,no,no,no
   """
 
-fn plain_report(development: Int, test: Int, quarantine: Int, share: Str) -> Text {
-  is_met = share == "40.0"
-  """
-    tree         clips  rain  dark  crowd
-    development      {development}     0     0      0
-    test             {test}     0     0      0
-    quarantine       {quarantine}     0     0      0
-
-    proportion            actual  wanted
-    clips in test          {share}%   40.0%  {if is_met { "met" } else { "MISSED" }}
-    rain in test            0.0%    0.0%  met
-    dark in test            0.0%    0.0%  met
-    crowd in test           0.0%    0.0%  met
-    rain in development     0.0%    0.0%  met
-    dark in development     0.0%    0.0%  met
-    crowd in development    0.0%    0.0%  met
-
-    {if is_met { 0 } else { 1 }} of 7 missed, with a tolerance of 2.0 points.
-
-    """
-}
-
 test "four drives go through a corrected street, a twin and a copy" with scenarios {
   with_holdout(() => {
     make_recordings(four_drives.lines())
     write_file("rec/a6.mp4", "header only\n")
     write_manifest(four_drives.lines())
     expect succeed("init sets") == ""
-    expect succeed("update sets rec --test 40") == plain_report(6, 4, 0, "40.0")
+    expect succeed("update sets rec --test 40")
+      == report_of([[6, 0, 0, 0], [4, 0, 0, 0], [0, 0, 0, 0]], Wanted { test: 40 }, missed: 0)
 
     corrected = four_drives.replace("Pine Hill", "Ó’Neil St.")
     rows = corrected.lines()
     write_manifest(rows[8..] + [rows[7], rows[6]] + rows[..6])
     expect run_command("check sets rec")
       == CommandResult { exit_code: 1, stdout: "manifest changed: c1.mp4\n" }
-    expect succeed("update sets rec") == plain_report(6, 3, 1, "33.3")
+    expect succeed("update sets rec")
+      == report_of([[6, 0, 0, 0], [3, 0, 0, 0], [1, 0, 0, 0]], Wanted { test: 40 }, missed: 1)
 
     write_file("rec/twin.mp4", "header only\n")
     write_manifest(
@@ -969,7 +950,8 @@ test "four drives go through a corrected street, a twin and a copy" with scenari
     )
     expect run_command("update sets rec") == in_doubt([("twin.mp4", "a6.mp4")])
     write_manifest(rows + ["twin.mp4,b,log-a,510,599,Oak Road,2027-01-04,no,no,no"])
-    expect succeed("update sets rec") == plain_report(7, 2, 2, "22.2")
+    expect succeed("update sets rec")
+      == report_of([[7, 0, 0, 0], [2, 0, 0, 0], [2, 0, 0, 0]], Wanted { test: 40 }, missed: 1)
 
     main_host().run_function(() => io.save("sets/development/look.mp4", "video d1\n"))
     expect run_command("update sets rec") == copied([("development/look.mp4", "d1.mp4")])
@@ -1086,24 +1068,8 @@ test "a version loses a clip for each reason, and gets two of them back" with sc
     make_recordings(rows)
     write_manifest(rows[..10])
     expect succeed("init sets") == ""
-    expect succeed("update sets rec --test 40") == """
-      tree         clips  rain  dark  crowd
-      development      6     3     0      0
-      test             4     2     1      0
-      quarantine       0     0     0      0
-
-      proportion            actual  wanted
-      clips in test          40.0%   40.0%  met
-      rain in test           50.0%   50.0%  met
-      dark in test           25.0%   10.0%  MISSED
-      crowd in test           0.0%    0.0%  met
-      rain in development    50.0%   50.0%  met
-      dark in development     0.0%   10.0%  MISSED
-      crowd in development    0.0%    0.0%  met
-
-      2 of 7 missed, with a tolerance of 2.0 points.
-
-      """
+    expect succeed("update sets rec --test 40")
+      == report_of([[6, 3, 0, 0], [4, 2, 1, 0], [0, 0, 0, 0]], Wanted { test: 40 }, missed: 2)
     expect succeed("freeze sets rec v1") == "v1: 4 of 4 clips, 2 rain, 1 dark, 0 crowd\n"
 
     write_file("rec/d/1.mp4", "video d/1, with faces blurred\n")
@@ -1120,26 +1086,13 @@ test "a version loses a clip for each reason, and gets two of them back" with sc
         """,
     }
 
-    expect succeed("update sets rec") == """
-      tree         clips  rain  dark  crowd
-      development      6     3     0      0
-      test             3     2     1      0
-      quarantine       1     0     0      0
-
-      proportion            actual  wanted
-      clips in test          33.3%   40.0%  MISSED
-      rain in test           66.7%   55.6%  MISSED
-      dark in test           33.3%   11.1%  MISSED
-      crowd in test           0.0%    0.0%  met
-      rain in development    50.0%   55.6%  MISSED
-      dark in development     0.0%   11.1%  MISSED
-      crowd in development    0.0%    0.0%  met
-
-      5 of 7 missed, with a tolerance of 2.0 points.
-
-      v1: 1 of 4 clips, 1 rain, 1 dark, 0 crowd
-
-      """
+    expect succeed("update sets rec")
+      == report_of(
+        [[6, 3, 0, 0], [3, 2, 1, 0], [1, 0, 0, 0]],
+        Wanted { test: 40 },
+        missed: 5,
+        versions: ["v1: 1 of 4 clips, 1 rain, 1 dark, 0 crowd"],
+      )
     expect run_command("lost sets v1") == CommandResult {
       exit_code: 1,
       stdout: """
@@ -1154,26 +1107,13 @@ test "a version loses a clip for each reason, and gets two of them back" with sc
     write_file("rec/d/1.mp4", "video d/1\n")
     write_manifest(rows)
     edit_file("rec/clips.csv", "Oak Road,2027-01-04,no,no,no", "Oak Road,2027-01-04,no,no,yes")
-    expect succeed("update sets rec") == """
-      tree         clips  rain  dark  crowd
-      development      6     3     0      0
-      test             4     2     1      1
-      quarantine       1     0     0      0
-
-      proportion            actual  wanted
-      clips in test          40.0%   40.0%  met
-      rain in test           50.0%   50.0%  met
-      dark in test           25.0%   10.0%  MISSED
-      crowd in test          25.0%   10.0%  MISSED
-      rain in development    50.0%   50.0%  met
-      dark in development     0.0%   10.0%  MISSED
-      crowd in development    0.0%   10.0%  MISSED
-
-      4 of 7 missed, with a tolerance of 2.0 points.
-
-      v1: 3 of 4 clips, 2 rain, 1 dark, 1 crowd
-
-      """
+    expect succeed("update sets rec")
+      == report_of(
+        [[6, 3, 0, 0], [4, 2, 1, 1], [1, 0, 0, 0]],
+        Wanted { test: 40 },
+        missed: 4,
+        versions: ["v1: 3 of 4 clips, 2 rain, 1 dark, 1 crowd"],
+      )
     expect version_contents("v1") == "b1.mp4 d/1.mp4 d/2.mp4"
     expect run_command("freeze sets rec v1") == refusal("there's already a version called v1")
   })
@@ -1608,72 +1548,30 @@ test "two fogged clips are forgotten, and their street no longer costs a new cli
     make_recordings(rows)
     write_manifest(rows[..5])
     expect succeed("init sets") == ""
-    expect succeed("update sets rec --test 60") == """
-      tree         clips  rain  dark  crowd
-      development      2     1     0      0
-      test             3     1     0      0
-      quarantine       0     0     0      0
-
-      proportion            actual  wanted
-      clips in test          60.0%   60.0%  met
-      rain in test           33.3%   40.0%  MISSED
-      dark in test            0.0%    0.0%  met
-      crowd in test           0.0%    0.0%  met
-      rain in development    50.0%   40.0%  MISSED
-      dark in development     0.0%    0.0%  met
-      crowd in development    0.0%    0.0%  met
-
-      2 of 7 missed, with a tolerance of 2.0 points.
-
-      """
+    expect succeed("update sets rec --test 60")
+      == report_of([[2, 1, 0, 0], [3, 1, 0, 0], [0, 0, 0, 0]], Wanted { test: 60 }, missed: 2)
     expect succeed("freeze sets rec v1") == "v1: 3 of 3 clips, 1 rain, 0 dark, 0 crowd\n"
 
     write_manifest(rows[..3])
-    expect succeed("update sets rec") == """
-      tree         clips  rain  dark  crowd
-      development      2     1     0      0
-      test             1     1     0      0
-      quarantine       0     0     0      0
-
-      proportion            actual  wanted
-      clips in test          33.3%   60.0%  MISSED
-      rain in test          100.0%   66.7%  MISSED
-      dark in test            0.0%    0.0%  met
-      crowd in test           0.0%    0.0%  met
-      rain in development    50.0%   66.7%  MISSED
-      dark in development     0.0%    0.0%  met
-      crowd in development    0.0%    0.0%  met
-
-      3 of 7 missed, with a tolerance of 2.0 points.
-
-      v1: 1 of 3 clips, 1 rain, 0 dark, 0 crowd
-
-      """
+    expect succeed("update sets rec")
+      == report_of(
+        [[2, 1, 0, 0], [1, 1, 0, 0], [0, 0, 0, 0]],
+        Wanted { test: 60 },
+        missed: 3,
+        versions: ["v1: 1 of 3 clips, 1 rain, 0 dark, 0 crowd"],
+      )
     expect run_harmlessly("forget sets b2.mp4 b1.mp4")
       == not_forgotten(["b1.mp4: the last update listed it"])
     expect succeed("forget sets b3.mp4 b2.mp4 b3.mp4") == "forgotten: b2.mp4\nforgotten: b3.mp4\n"
 
     write_manifest([rows[0], rows[1], rows[5], rows[2]])
-    expect succeed("update sets rec") == """
-      tree         clips  rain  dark  crowd
-      development      3     1     0      0
-      test             1     1     0      0
-      quarantine       0     0     0      0
-
-      proportion            actual  wanted
-      clips in test          25.0%   60.0%  MISSED
-      rain in test          100.0%   50.0%  MISSED
-      dark in test            0.0%    0.0%  met
-      crowd in test           0.0%    0.0%  met
-      rain in development    33.3%   50.0%  MISSED
-      dark in development     0.0%    0.0%  met
-      crowd in development    0.0%    0.0%  met
-
-      3 of 7 missed, with a tolerance of 2.0 points.
-
-      v1: 1 of 3 clips, 1 rain, 0 dark, 0 crowd
-
-      """
+    expect succeed("update sets rec")
+      == report_of(
+        [[3, 1, 0, 0], [1, 1, 0, 0], [0, 0, 0, 0]],
+        Wanted { test: 60 },
+        missed: 3,
+        versions: ["v1: 1 of 3 clips, 1 rain, 0 dark, 0 crowd"],
+      )
     expect run_command("lost sets v1") == CommandResult {
       exit_code: 1,
       stdout: "v1: 1 of 3 clips, 1 rain, 0 dark, 0 crowd\nunlisted: b2.mp4\nunlisted: b3.mp4\n",
@@ -2197,93 +2095,41 @@ test "a dotted drive, two overwritings, a bridge's copy and an older ledger come
     make_recordings(rows_without(izmir_drives, "x y"))
     write_manifest(rows_of(izmir_drives, "a d t t2 u u2 v"))
     expect succeed("init sets") == ""
-    expect succeed("update sets rec --test 71 --rain 100") == """
-      tree         clips  rain  dark  crowd
-      development      2     0     0      0
-      test             5     5     0      0
-      quarantine       0     0     0      0
-
-      proportion            actual  wanted
-      clips in test          71.4%   71.0%  met
-      rain in test          100.0%  100.0%  met
-      dark in test            0.0%    0.0%  met
-      crowd in test           0.0%    0.0%  met
-      rain in development     0.0%  100.0%  MISSED
-      dark in development     0.0%    0.0%  met
-      crowd in development    0.0%    0.0%  met
-
-      1 of 7 missed, with a tolerance of 2.0 points.
-
-      """
+    expect succeed("update sets rec --test 71 --rain 100") == report_of(
+      [[2, 0, 0, 0], [5, 5, 0, 0], [0, 0, 0, 0]],
+      Wanted { test: 71, rain: 100 },
+      missed: 1,
+    )
     expect succeed("freeze sets rec v1") == "v1: 5 of 5 clips, 5 rain, 0 dark, 0 crowd\n"
 
     write_manifest(rows_of(izmir_drives, "b d t t2 u u2 v"))
-    expect succeed("update sets rec --test 100") == """
-      tree         clips  rain  dark  crowd
-      development      2     0     0      0
-      test             5     5     0      0
-      quarantine       0     0     0      0
-
-      proportion            actual  wanted
-      clips in test          71.4%  100.0%  MISSED
-      rain in test          100.0%  100.0%  met
-      dark in test            0.0%    0.0%  met
-      crowd in test           0.0%    0.0%  met
-      rain in development     0.0%  100.0%  MISSED
-      dark in development     0.0%    0.0%  met
-      crowd in development    0.0%    0.0%  met
-
-      2 of 7 missed, with a tolerance of 2.0 points.
-
-      v1: 5 of 5 clips, 5 rain, 0 dark, 0 crowd
-
-      """
+    expect succeed("update sets rec --test 100")
+      == report_of(
+        [[2, 0, 0, 0], [5, 5, 0, 0], [0, 0, 0, 0]],
+        Wanted { test: 100, rain: 100 },
+        missed: 2,
+        versions: ["v1: 5 of 5 clips, 5 rain, 0 dark, 0 crowd"],
+      )
 
     write_file("rec/d.mp4", "video t\n")
     write_manifest(rows_of(izmir_drives, "b d t2 u u2 v"))
-    expect succeed("update sets rec") == """
-      tree         clips  rain  dark  crowd
-      development      2     0     0      0
-      test             3     3     0      0
-      quarantine       1     1     0      0
-
-      proportion            actual  wanted
-      clips in test          60.0%  100.0%  MISSED
-      rain in test          100.0%  100.0%  met
-      dark in test            0.0%    0.0%  met
-      crowd in test           0.0%    0.0%  met
-      rain in development     0.0%  100.0%  MISSED
-      dark in development     0.0%    0.0%  met
-      crowd in development    0.0%    0.0%  met
-
-      2 of 7 missed, with a tolerance of 2.0 points.
-
-      v1: 3 of 5 clips, 3 rain, 0 dark, 0 crowd
-
-      """
+    expect succeed("update sets rec")
+      == report_of(
+        [[2, 0, 0, 0], [3, 3, 0, 0], [1, 1, 0, 0]],
+        Wanted { test: 100, rain: 100 },
+        missed: 2,
+        versions: ["v1: 3 of 5 clips, 3 rain, 0 dark, 0 crowd"],
+      )
 
     write_file("rec/b.mp4", "video u\n")
     report = succeed("update sets rec")
-    expect report == """
-      tree         clips  rain  dark  crowd
-      development      3     1     0      0
-      test             1     1     0      0
-      quarantine       2     2     0      0
-
-      proportion            actual  wanted
-      clips in test          25.0%  100.0%  MISSED
-      rain in test          100.0%  100.0%  met
-      dark in test            0.0%    0.0%  met
-      crowd in test           0.0%    0.0%  met
-      rain in development    33.3%  100.0%  MISSED
-      dark in development     0.0%    0.0%  met
-      crowd in development    0.0%    0.0%  met
-
-      2 of 7 missed, with a tolerance of 2.0 points.
-
-      v1: 1 of 5 clips, 1 rain, 0 dark, 0 crowd
-
-      """
+    expect report
+      == report_of(
+        [[3, 1, 0, 0], [1, 1, 0, 0], [2, 2, 0, 0]],
+        Wanted { test: 100, rain: 100 },
+        missed: 2,
+        versions: ["v1: 1 of 5 clips, 1 rain, 0 dark, 0 crowd"],
+      )
 
     for clip in ["x", "y"] { write_file("rec/{clip}.mp4", "video x\n") }
     write_manifest(rows_of(izmir_drives, "b d t2 u u2 v x y"))

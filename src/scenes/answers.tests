@@ -48,3 +48,42 @@ pub fn lost_from_two(name: Str, lines: [Str]) -> CommandResult {
       + lines.map(line => "{line}\n").join(""),
   }
 }
+
+// A tree's clips, and how many of them show rain, darkness and a crowd.
+pub type Counts = [Int; 4]
+
+// The goals that the updates so far have been given.
+pub data Wanted { test: F64, rain: F64? = none, dark: F64? = none, tolerance: F64 = 2 }
+
+// The whole report for development, test and quarantine, worked out with none of the program's
+// code.
+pub fn report_of(trees: [Counts; 3], wanted: Wanted, missed: Int, versions: [Str] = []) -> Text {
+  var report = "tree         clips  rain  dark  crowd\n"
+  for index, tree in ["development", "test", "quarantine"] {
+    cells = List.filled_by(4, at => "{trees[index][at]}".pad_start([7, 6, 6, 7][at]))
+    report.add("{tree.pad_end(11)}{cells.join("")}\n")
+  }
+
+  (development, test) = (trees[0], trees[1])
+  clips = development[0] + test[0]
+  report.add("\nproportion            actual  wanted\n")
+  report.add(proportion("clips in test", percent(test[0], clips), wanted.test, wanted.tolerance))
+  for (tree, counts) in [("test", test), ("development", development)] {
+    for at, (condition, goal) in [("rain", wanted.rain), ("dark", wanted.dark), ("crowd", none)] {
+      actual = percent(counts[at + 1], counts[0])
+      overall = percent(development[at + 1] + test[at + 1], clips)
+      report.add(proportion("{condition} in {tree}", actual, goal else overall, wanted.tolerance))
+    }
+  }
+
+  report.add("\n{missed} of 7 missed, with a tolerance of {wanted.tolerance.to_fixed(1)} points.\n")
+  if versions.is_empty() { report } else { "{report}\n{versions.join("\n")}\n" }
+}
+
+fn percent(part: Int, whole: Int) -> F64 { F64(100 * part) / F64(whole) }
+
+fn proportion(name: Str, actual: F64, goal: F64, tolerance: F64) -> Text {
+  shares = [actual, goal].map(share => "{share.to_fixed(1)}%".pad_start(8)).join("")
+  verdict = if (actual - goal).abs() <= tolerance { "met" } else { "MISSED" }
+  "{name.pad_end(20)}{shares}  {verdict}\n"
+}
