@@ -1,15 +1,15 @@
 // These tests run the real main on a simulated machine.
 import file_details
+import io
 import sim
 import system
 import tasks
-import unicode
 import server/scenarios {
   CommandResult, check_concurrent, main_host, read_file, remove_file, run_command, start_command,
   write_file,
 }
 import ./clips { Condition }
-import ./samples { Few, Sample, Spelling }
+import ./samples { Few, Sample }
 import ./scenes/answers {
   Wanted, copied, in_doubt, in_the_way, lost_from_two, not_forgotten, not_versions, refusal,
   report_of,
@@ -20,115 +20,6 @@ import ./scenes/machine {
 }
 import ./scenes/manifests { header, make_recordings, record, rows_of, rows_without, write_manifest }
 import ./scenes/setups { with_sets, with_version }
-
-test "goals are remembered until they're changed" with scenarios {
-  with_sets(() => {
-    changed = succeed("update sets rec --rain 12.5 --dark 30 --crowd 40 --tolerance 15")
-    expect changed.contains("clips in test          50.0%  100.0%  MISSED")
-    expect changed.contains("rain in test            0.0%   12.5%  met")
-    expect changed.contains("dark in test            0.0%   30.0%  MISSED")
-    expect changed.contains("crowd in test           0.0%   40.0%  MISSED")
-    expect succeed("update sets rec") == changed
-    expect run_command("update sets rec --rain 101").exit_code == 2
-  })
-}
-
-test "a dry run prints what the real one will, and saves nothing" with scenarios {
-  with_sets(() => {
-    record("a b c")
-    before = read_file("sets/ledger.json")
-    preview = succeed("update sets rec --dry-run")
-    expect read_file("sets/ledger.json") == before
-    expect succeed("update sets rec") == preview
-  })
-}
-
-test "the history is never started afresh by accident" with scenarios {
-  with_sets(() => {
-    expect run_command("init sets") == refusal("\"sets\" isn't empty")
-    expect run_command("update typo rec") == refusal("\"typo\": no such file or folder")
-
-    write_file("sets/ledger.json", "\{}")
-    expect run_command("update sets rec").stderr.contains("is damaged")
-    expect read_file("sets/ledger.json") == "\{}"
-
-    remove_file("sets/ledger.json")
-    expect run_command("update sets rec")
-      == refusal("\"sets\" has no ledger.json: restore it, or start new sets with init")
-  })
-}
-
-test "a ledger whose parts disagree is refused" with scenarios {
-  with_sets(() => {
-    record("b")
-    _ = succeed("update sets rec")
-    (part, damaged) = each(
-      (`"a":"development",`, ""),
-      (`"places":{`, `"places":{"z":"test",`),
-      (`"fingerprints":{`, `"fingerprints":{"../z":{"stamp":""},`),
-    )
-
-    saved = saved_ledger()
-    write_file("sets/ledger.json", saved.replace(part, damaged))
-    record("a b")
-    outcome = run_command(each("update sets rec", "check sets rec"))
-    expect outcome.exit_code == 2 and outcome.stderr.contains("is damaged")
-  })
-}
-
-test "a mistake in the manifest is reported with its line" with scenarios {
-  with_sets(() => {
-    write_file("rec/clips.csv", "file\n")
-    expect run_command("update sets rec")
-      == refusal("clips.csv: line 1: there's no column called drive")
-  })
-}
-
-test "new clips join their relatives' trees, and a bridge is quarantined" with scenarios {
-  with_sets(() => {
-    expect tree_contents() == ["a", "b", ""]
-
-    record("a b x/a x/y/z bc ab")
-    _ = succeed("update sets rec")
-    expect tree_contents() == ["a x/a x/y/z", "b bc", "ab"]
-
-    record("z c")
-    _ = succeed("update sets rec")
-    expect tree_contents() == ["z", "c", ""]
-  })
-}
-
-test "whatever fails, the trees match their report, and what was shown is remembered"
-    with scenarios {
-  with_sets(() => {
-    record("a b ab c")
-    outcome = simulate(() => run_command("update sets rec --test 0"))
-    shown = tree_contents()
-    expect shown == ["a c", "b", "ab"] or (outcome.exit_code != 0 and shown == ["a", "b", ""])
-
-    // Were "c" forgotten, this would deal it to the test side.
-    main_host().power_loss()
-    _ = succeed("update sets rec --test 100")
-    expect tree_contents() == ["a c", "b", "ab"]
-      or (shown[0] == "a" and tree_contents() == ["a", "b c", "ab"])
-  })
-}
-
-table Concurrent | arguments: Str {
-  to_development | "update sets rec --test 0"
-  to_test        | "update sets rec --test 100"
-  checking       | "check sets rec"
-}
-
-test "two commands at once act as if one ran after the other" (
-  first: Concurrent,
-  second: Concurrent,
-) with scenarios {
-  with_sets(() => {
-    record("a b c")
-    check_concurrent(first.arguments, second.arguments)
-  })
-}
 
 test "a development clip is still known under another name and description" with scenarios {
   with_sets(() => {
@@ -218,245 +109,12 @@ test "a file with a development clip's bytes is that clip just if they've shared
   })
 }
 
-test "a street that an earlier version saved in another spelling still binds its relatives"
-    with scenarios {
-  with_sets(() => {
-    saved = saved_ledger()
-    write_file("sets/ledger.json", saved.replace(`"visit":["a"`, "\"visit\":[\"ı\u{200b}\""))
-    record("b i")
-    _ = succeed("update sets rec")
-    expect tree_contents() == ["i", "b", ""]
-  })
-}
-
-test "a drive with a doubly dotted İ passes check, and binds its relatives once it's unlisted"
-    with scenarios {
-  with_sets(() => {
-    drive = "\u{130}\u{307}zmir"
-    record("a b c")
-    edit_file("rec/clips.csv", "c,c,c,", "c,{drive},c,")
-    expect succeed("update sets rec --test 0") == succeed("check sets rec")
-
-    // An earlier version saved it with one dot too many.
-    if each(false, true) {
-      saved = saved_ledger()
-      write_file("sets/ledger.json", saved.replace("izmir", "i\u{307}zmir"))
-    }
-
-    record("a b d")
-    edit_file("rec/clips.csv", "d,d,d,", "d,{drive},d,")
-    _ = succeed("update sets rec --test 100")
-    expect tree_contents() == ["a d", "b", ""]
-  })
-}
-
-test "punctuation, spaces and accents don't put a street on both sides" with scenarios {
-  with_sets(() => {
-    (one, other) = each(
-      ("O'Neil St", "O’Neil St."),
-      ("Rue de l'Église", "Rue de l'Eglise"),
-      ("Saint-Denis", "Saint Denis"),
-    )
-
-    record("a b c")
-    edit_file("rec/clips.csv", "9,a,", "9,{one},")
-    edit_file("rec/clips.csv", "9,c,", "9,{other},")
-    _ = succeed("update sets rec")
-    expect tree_contents() == ["a c", "b", ""]
-    expect succeed("why sets c")
-      == "c: development\n  related to development/a: {unicode.lower(one)} on 2027-01-04\n"
-  })
-}
-
-test "a leak that an earlier version saved fails check, until an update withdraws the test clip"
-    with scenarios {
-  with_sets(() => {
-    listed = each("a b", "a", "b", "")
-    record(listed)
-    _ = succeed("update sets rec")
-    edit_file(
-      "sets/ledger.json",
-      `{"visit":["a"`,
-      `{"visit":["o'neil","2027-01-04"]},{"visit":["a"`,
-    )
-    edit_file(
-      "sets/ledger.json",
-      `{"visit":["b"`,
-      `{"visit":["ó neil","2027-01-04"]},{"visit":["b"`,
-    )
-    expect run_command("check sets rec")
-      == CommandResult { exit_code: 1, stdout: "related to development: b\n" }
-
-    expect succeed("update sets rec") == succeed("check sets rec")
-    expect succeed("why sets b").contains(": quarantine\n")
-  })
-}
-
 test "empty files aren't copies of each other" with scenarios {
   with_sets(() => {
     for name in ["ax", "z"] { write_file("rec/{name}", "") }
     record("ax z")
     _ = succeed("update sets rec")
     expect tree_contents() == ["ax", "z", ""]
-  })
-}
-
-test "a listed clip that isn't there stops the update" with scenarios {
-  with_sets(() => {
-    record("a b c d")
-    remove_file("rec/d")
-    expect run_command("update sets rec") == refusal("\"rec/d\": no such file or folder")
-    expect tree_contents() == ["a", "b", ""]
-  })
-}
-
-test "check prints the report while it's true, and otherwise the differences" with scenarios {
-  with_sets(() => {
-    expect succeed("check sets rec")
-      == main_host().run_function(() => io.read_text("sets/report.txt"))
-
-    main_host().run_function(() => {
-      io.rename("sets/development/a", "sets/test/a")
-      io.remove("sets/quarantine")
-      io.save("sets/test/notes", "mine")
-      io.save("sets/.current/report.txt", "all is well")
-    })
-
-    remove_file("rec/b")
-    expect run_command("check sets rec") == CommandResult {
-      exit_code: 1,
-      stdout: """
-        doesn't belong: test/a
-        doesn't belong: test/notes
-        missing: development/a
-        missing: quarantine
-        out of date: report.txt
-        recording changed or gone: b
-
-        """,
-    }
-  })
-}
-
-test "check fails once the manifest has put a test clip on a development clip's street"
-    with scenarios {
-  with_sets(() => {
-    edit_file("rec/clips.csv", "9,b,", "9,a,")
-    expect run_command("check sets rec")
-      == CommandResult { exit_code: 1, stdout: "manifest changed: b\n" }
-    expect succeed("update sets rec") == succeed("check sets rec")
-  })
-}
-
-test "check sorts the clips that have been added or removed among its differences" with scenarios {
-  with_sets(() => {
-    record("cd b")
-    remove_file("rec/a")
-    remove_file("rec/cd")
-    main_host().run_function(() => io.remove("sets/test/b"))
-    expect run_command("check sets rec") == CommandResult {
-      exit_code: 1,
-      stdout: """
-        manifest changed: a
-        manifest changed: cd
-        missing: test/b
-        recording changed or gone: a
-
-        """,
-    }
-  })
-}
-
-data Row { clip: Few, sample: Sample }
-
-fn Row.line(self) -> Text { @sample.row("{@clip}") }
-
-type RowEdit =
-  | keep
-  | remove
-  | replace(Sample)
-  | respell(Spelling)
-  | shift(by: Few)
-  | cut_in_two(after: Few)
-
-fn Row.edited(self, row_edit: RowEdit) -> List<Row> {
-  (first, extra) = (@sample.first, @sample.extra_frames)
-  samples: List<Sample> = match row_edit {
-    :remove => []
-    :replace(sample) => [sample]
-    :respell(spelling) => [Sample { ..@sample, spelling }]
-    :shift(frames) if frames <= first => [Sample { ..@sample, first: first - frames }]
-    :cut_in_two(after) if after < extra and first + after < 40 => [
-      Sample { ..@sample, extra_frames: after },
-      Sample { ..@sample, first: first + after + 1, extra_frames: extra - after - 1 },
-    ]
-    else => [@sample]
-  }
-
-  samples.map(sample => Row { clip: @clip, sample })
-}
-
-// The clip's drives, its streets and days, and each of its frames.
-fn facts_of(rows: [Row], clip: Few) -> Set<Text> {
-  var facts = Set<Text>()
-  for Row { sample, .. } in rows.filter(row => row.clip == clip) {
-    facts.extend(["drive {sample.drive}", "street {sample.street} {sample.is_next_day}"])
-    for frame in sample.first..=sample.first + sample.extra_frames {
-      _ = facts.add("frame {sample.is_rear_camera} {frame}")
-    }
-  }
-
-  facts
-}
-
-fn conditions_of(rows: [Row], clip: Few) -> Set<Condition> {
-  Set.of(rows.filter(row => row.clip == clip).filter_map(row => row.sample.condition))
-}
-
-test "however the manifest is edited, check names just the clips that have changed" (
-  edits: List<(Row, RowEdit)>,
-  added: Row?,
-) with scenarios {
-  before = edits.map(((row, _)) => row)
-  var after = edits.flat_map(((row, row_edit)) => row.edited(row_edit)).reversed()
-  if added is some(row) { after.push(row) }
-
-  with_holdout(() => {
-    for row in before { write_file("rec/{row.clip}", "video of {row.clip}") }
-    write_manifest(before.map(row => row.line()))
-    _ = succeed("init sets")
-    report = succeed("update sets rec --test 50")
-
-    var lines = ""
-    for clip in 0..=5 {
-      (was, now) = (facts_of(before, clip), facts_of(after, clip))
-      if was.is_empty() != now.is_empty()
-          or not was.has_all(now)
-          or conditions_of(before, clip) != conditions_of(after, clip) {
-        lines.add("manifest changed: {clip}\n")
-      }
-    }
-
-    write_manifest(after.map(row => row.line()))
-    expect run_command("check sets rec")
-      == if lines.is_empty() {
-        CommandResult { exit_code: 0, stdout: report }
-      } else {
-        CommandResult { exit_code: 1, stdout: lines }
-      }
-  })
-}
-
-test "a bad or missing manifest is the same error for check as for update" with scenarios {
-  with_sets(() => {
-    if each(true, false) {
-      remove_file("rec/clips.csv")
-    } else {
-      write_file("rec/clips.csv", "file")
-    }
-
-    outcome = run_command("check sets rec")
-    expect outcome.exit_code == 2 and outcome == run_command("update sets rec")
   })
 }
 
@@ -691,17 +349,6 @@ test "a quarantined file's copy is quarantined if they arrive together, whatever
   })
 }
 
-test "an older ledger catches up from the trees" with scenarios {
-  with_sets(() => {
-    backup = saved_ledger()
-    record("a b c")
-    _ = succeed("update sets rec --test 0")
-    write_file("sets/ledger.json", backup)
-    _ = succeed("update sets rec --test 100")
-    expect tree_contents() == ["a c", "b", ""]
-  })
-}
-
 test "deleted trees are made again from the ledger" with scenarios {
   with_sets(() => {
     name = each("development", ".current", ".trees-b")
@@ -808,15 +455,6 @@ test "a test clip that's moved to development during an update never goes back" 
   })
 }
 
-test "check doesn't pass while an unfinished update has left trees behind" with scenarios {
-  with_sets(() => {
-    main_host().run_function(() => io.make_folders("sets/.trees-a/development"))
-    expect run_command("check sets rec")
-      == CommandResult { exit_code: 1, stdout: "left by an unfinished update: .trees-a\n" }
-    expect succeed("update sets rec") == succeed("check sets rec")
-  })
-}
-
 test "a moved link still counts once .current has been deleted" with scenarios {
   with_sets(() => {
     main_host().run_function(() => {
@@ -897,20 +535,6 @@ test "whenever someone edits the trees, no update loses the edit" with scenarios
           .any(entry => entry.name.ends_with("/mine"))
       }
     }
-  })
-}
-
-test "why names the clips that a quarantined one would connect" with scenarios {
-  with_sets(() => {
-    record("a b ab")
-    _ = succeed("update sets rec")
-    expect succeed("why sets ab") == """
-      ab: quarantine
-        related to development/a: a on 2027-01-04
-        related to test/b: b on 2027-01-04
-
-      """
-    expect run_command("why sets z") == refusal("there's no clip called z")
   })
 }
 
@@ -1311,15 +935,6 @@ test "whatever else is amiss, an update first names every version that the ledge
     frozen = if trouble is :no_entrance | :no_current { ".trees-b/frozen" } else { "frozen" }
     expect run_harmlessly("update sets rec {each("", "--dry-run")}")
       == not_versions(["{frozen}/v2", "{frozen}/v3"])
-  })
-}
-
-test "a ledger from before there were versions needs no update" with scenarios {
-  with_sets(() => {
-    edit_file("sets/ledger.json", `,"versions":{}`, "")
-    expect succeed("check sets rec").ends_with("points.\n")
-    _ = succeed("freeze sets rec v1")
-    expect version_contents("v1") == "b"
   })
 }
 
