@@ -2,7 +2,6 @@
 import file_details
 import io
 import sim
-import system
 import tasks
 import server/scenarios {
   CommandResult, check_concurrent, main_host, read_file, remove_file, run_command, start_command,
@@ -14,109 +13,13 @@ import ./scenes/answers {
   Wanted, copied, in_doubt, in_the_way, lost_from_two, not_forgotten, not_versions, refusal,
   report_of,
 }
+import ./scenes/exposures { Exposure, Hindrance }
 import ./scenes/machine {
-  edit_file, in_sets, link, remove_files_named, rename_recording, run_harmlessly, saved_ledger,
-  state_of_sets, succeed, tree_contents, unused_generation, version_contents, with_holdout,
+  edit_file, in_sets, link, remove_files_named, run_harmlessly, saved_ledger, state_of_sets,
+  succeed, tree_contents, unused_generation, version_contents, with_holdout,
 }
-import ./scenes/manifests { header, make_recordings, record, rows_of, rows_without, write_manifest }
-import ./scenes/setups { with_sets, with_version }
-
-test "a development clip is still known under another name and description" with scenarios {
-  with_sets(() => {
-    remove_file("rec/a")
-    write_file("rec/z", "video of a")
-    record("b z")
-    _ = succeed("update sets rec")
-    expect tree_contents() == ["z", "b", ""]
-  })
-}
-
-// Its new name says that "a" was also recorded on the street of "b".
-test "a development clip that's renamed and corrected at once withdraws its relatives"
-    with scenarios {
-  with_sets(() => {
-    rename_recording("a", "ab")
-    record("ab b")
-    edit_file("rec/clips.csv", "ab,0,9", "a,0,9")
-    _ = succeed("update sets rec")
-    expect tree_contents() == ["ab", "", "b"]
-  })
-}
-
-test "identical failed recordings stop the update, and cost no test drive" with scenarios {
-  with_sets(() => {
-    for name in ["ax", "by", "bz"] { write_file("rec/{name}", "header only") }
-    record("a ax b")
-    _ = succeed("update sets rec")
-    before = read_file("sets/ledger.json")
-
-    record(each("a b by bz", "a ax b by bz"))
-    expect run_command("update sets rec {each("--test 5", "--dry-run")}")
-      == in_doubt([("by", "ax"), ("bz", "ax")])
-    expect read_file("sets/ledger.json") == before
-    expect tree_contents() == ["a ax", "b", ""]
-
-    record("a b")
-    _ = succeed("update sets rec")
-    expect tree_contents() == ["a", "b", ""]
-  })
-}
-
-test "a real copy stops the update, and with its twin's frames withdraws its relatives"
-    with scenarios {
-  with_sets(() => {
-    write_file("rec/bz", "video of a")
-    record("a b bz")
-    expect run_command("update sets rec") == in_doubt([("bz", "a")])
-
-    edit_file("rec/clips.csv", "bz,0,9", "a,9,20")
-    _ = succeed("update sets rec")
-    expect tree_contents() == ["a bz", "", "b"]
-  })
-}
-
-test "a file with a development clip's bytes is that clip just if they've shared a frame" (
-  seen: (Sample, Sample),
-  held_out: Sample,
-  twin: Sample,
-  is_seen_listed: Bool,
-) with scenarios {
-  if held_out.is_related_to(seen.0) or held_out.is_related_to(seen.1) { return }
-  with_holdout(() => {
-    for (name, bytes) in [("a", "one"), ("b", "other"), ("c", "one")] {
-      write_file("rec/{name}", bytes)
-    }
-
-    _ = succeed("init sets")
-    write_manifest([seen.0.row("a")])
-    _ = succeed("update sets rec --test 0")
-    rows = [seen.1.row("a"), held_out.row("b"), twin.row("c")]
-    write_manifest(rows[..2])
-    _ = succeed("update sets rec --test 100")
-
-    write_manifest(rows[if is_seen_listed { 0 } else { 1 }..])
-    development = if is_seen_listed { "a c" } else { "c" }
-    if not twin.is_related_to(held_out) {
-      _ = succeed("update sets rec")
-      expect tree_contents() == [development, "b", ""]
-    } else if twin.shares_frame_with(seen.0) or twin.shares_frame_with(seen.1) {
-      _ = succeed("update sets rec")
-      expect tree_contents() == [development, "", "b"]
-    } else {
-      expect run_command("update sets rec") == in_doubt([("c", "a")])
-      expect tree_contents() == ["a", "b", ""]
-    }
-  })
-}
-
-test "empty files aren't copies of each other" with scenarios {
-  with_sets(() => {
-    for name in ["ax", "z"] { write_file("rec/{name}", "") }
-    record("ax z")
-    _ = succeed("update sets rec")
-    expect tree_contents() == ["ax", "z", ""]
-  })
-}
+import ./scenes/manifests { make_recordings, record, rows_of, rows_without, write_manifest }
+import ./scenes/setups { three_drives, with_drives, with_sets, with_version }
 
 test "a test clip that someone moved to development never goes back" with scenarios {
   with_sets(() => {
@@ -126,154 +29,6 @@ test "a test clip that someone moved to development never goes back" with scenar
     main_host().run_function(() => io.rename("sets/test/b", "sets/development/{name}"))
     _ = succeed("update sets rec")
     expect tree_contents() == ["a b", "", "bc"]
-  })
-}
-
-test "a test clip that someone copied to development never goes back" with scenarios {
-  with_sets(() => {
-    record("a b bc")
-    _ = succeed("update sets rec")
-    main_host().run_function(() => io.save("sets/development/look", "video of b"))
-    expect run_command("update sets rec") == copied([("development/look", "b")])
-    expect succeed("why sets b").starts_with("b: development\n")
-    expect succeed("why sets bc") == "bc: quarantine\n  related to development/b: b on 2027-01-04\n"
-
-    main_host().run_function(() => {
-      expect io.list_names("sets/development") == ["a", "look"]
-      expect io.list_names("sets/test") == ["b", "bc"]
-      io.remove("sets/development/look")
-    })
-
-    _ = succeed("update sets rec")
-    expect tree_contents() == ["a b", "", "bc"]
-  })
-}
-
-// What has happened to a clip by the time that its copy is found.
-type Past = nothing | unlisted | quarantined | recorded_again | renamed | overwritten | just_listed
-
-test "whatever a clip's past, and wherever in development its copy is, the copy counts as a move"
-    with scenarios {
-  with_sets(() => {
-    past = each(Past.all)
-    record(if past == :just_listed { "a b bc" } else { "a b bc c" })
-    _ = succeed("update sets rec")
-    match past {
-      :nothing => {}
-      :unlisted => record("a b bc")
-      :quarantined => main_host().run_function(() => io.rename("sets/test/c", "sets/quarantine/c"))
-      :recorded_again => write_file("rec/c", "another take")
-      :renamed => {
-        rename_recording("c", "cc")
-        record("a b bc cc")
-      }
-      :overwritten | :just_listed => {}
-    }
-
-    _ = succeed("update sets rec")
-    bytes = if past == :overwritten { "another take" } else { "video of c" }
-    if past == :overwritten { write_file("rec/c", bytes) }
-    if past == :just_listed { record("a b bc c") }
-
-    unused = unused_generation()
-    (folder, name) = each(
-      ("development", "c"),
-      ("development", "a"),
-      ("development/x/y", ".look"),
-      ("{unused}/development", "look"),
-    )
-
-    is_real_folder = each(false, true)
-    main_host().run_function(() => {
-      path = in_sets(folder)
-      if is_real_folder { io.remove("sets/development") }
-      io.make_folders(path)
-      io.remove("{path}/{name}")
-      io.save("{path}/{name}", bytes)
-      io.save("{path}/notes", "labels")
-    })
-
-    outcome = run_command("update sets rec")
-    expect outcome.exit_code == 2
-    expect outcome.stderr.contains("\"{folder}/{name}\" is a copy of c,")
-    expect succeed("why sets c").lines()[0].ends_with(": development")
-    expect succeed("why sets bc").starts_with("bc: quarantine\n")
-
-    remove_files_named(name)
-    remove_files_named("notes")
-    if is_real_folder {
-      main_host().run_function(() => io.remove_tree("sets/development"))
-    }
-
-    record("a b bc c cx")
-    _ = succeed("update sets rec")
-    expect tree_contents() == ["a c cx", "b", "bc"]
-  })
-}
-
-test "a copy withdraws relatives by their latest rows, but no other row or goal is taken in"
-    with scenarios {
-  with_sets(() => {
-    record("a b c d")
-    _ = succeed("update sets rec")
-
-    // The new clip "az" would stop the update by itself.
-    write_file("rec/az", "video of a")
-    record("a b c d az")
-    edit_file("rec/clips.csv", "9,c,", "9,b,")
-    edit_file("rec/clips.csv", "9,z,", "9,d,")
-    main_host().run_function(() => io.save("sets/development/look", "video of b"))
-
-    preview = run_command("update sets rec --dry-run")
-    expect preview.stderr.contains("copy of b,") and preview.stderr.contains("records nothing")
-    expect run_command("update sets rec --test 0") == copied([("development/look", "b")])
-    expect succeed("why sets c") == "c: quarantine\n  related to development/b: b on 2027-01-04\n"
-    expect run_command("why sets az").exit_code == 2
-
-    remove_files_named("look")
-    record("a b c d e")
-    _ = succeed("update sets rec")
-    expect tree_contents() == ["a b", "d e", "c"]
-  })
-}
-
-test "a file that isn't a test clip's copy in development, or is found by a dry run, moves nothing"
-    with scenarios {
-  with_sets(() => {
-    for name in ["ax", "y"] { write_file("rec/{name}", "") }
-    record("a ax b y z")
-    _ = succeed("update sets rec")
-
-    // Now "z" is a failed recording in quarantine, and "ax" is one in development.
-    for name in ["ax", "z"] { write_file("rec/{name}", "header only") }
-    _ = succeed("update sets rec")
-    before = read_file("sets/ledger.json")
-
-    (tree, bytes, option) = each(
-      ("development", "", ""),
-      ("development", "video of b, cut", ""),
-      ("development", "header only", ""),
-      ("quarantine", "video of b", ""),
-      ("test", "video of b", ""),
-      ("development", "video of b", "--dry-run"),
-    )
-
-    main_host().run_function(() => io.save("sets/{tree}/look", bytes))
-    outcome = run_command("update sets rec --test 5 {option}")
-    expect outcome.exit_code == 2 and outcome.stderr.contains("/look")
-    expect read_file("sets/ledger.json") == before
-  })
-}
-
-test "whatever fails, an update doesn't say to take a copy out until it has recorded it"
-    with scenarios {
-  with_sets(() => {
-    main_host().run_function(() => io.save("sets/development/look", "video of b"))
-    outcome = simulate(() => run_command("update sets rec"))
-    main_host().power_loss()
-
-    if outcome.stderr.contains("move it out") { expect succeed("why sets b") == "b: development\n" }
-    expect run_command("update sets rec") == copied([("development/look", "b")])
   })
 }
 
@@ -324,28 +79,6 @@ test "a clip can be moved from test to quarantine by hand, but not back" with sc
       _ = succeed("update sets rec")
       expect tree_contents() == ["a", "", "b"]
     }
-  })
-}
-
-test "a quarantined clip stays there when it's renamed" with scenarios {
-  with_sets(() => {
-    main_host().run_function(() => io.rename("sets/test/b", "sets/quarantine/b"))
-    if each(true, false) { _ = succeed("update sets rec") }
-    rename_recording("b", "b2")
-    record("a b2")
-    _ = succeed("update sets rec")
-    expect tree_contents() == ["a", "", "b2"]
-  })
-}
-
-test "a quarantined file's copy is quarantined if they arrive together, whatever the goals"
-    with scenarios {
-  with_sets(() => {
-    for name in ["ab", "y"] { write_file("rec/{name}", "the same video") }
-    record("a b ab y")
-    edit_file("rec/clips.csv", "y,y,y,0,9", "y,y,ab,{each("5,9", "500,599")}")
-    _ = succeed("update sets rec --test {each(0, 50, 100)}")
-    expect tree_contents() == ["a", "b", "ab y"]
   })
 }
 
@@ -1363,32 +1096,6 @@ test "forget and another command at once act as if one ran after the other" with
   })
 }
 
-const three_drives = """
-  d,d,log-d,0,99,Elm Street,2027-01-04,no,no,no
-  t,t,log-t,0,99,Oak Road,2027-01-04,no,no,no
-  t2,t,log-t,50,199,Oak Road,2027-01-04,no,no,no
-  tue/t,u,log-u,0,99,Pine Hill,2027-01-04,no,no,no
-  u2,u,log-u,100,199,Pine Hill,2027-01-04,no,no,no
-  """
-
-// Starts with "d" in development. The other two drives are in test, and in the version v1.
-fn with_drives(scene: fn()) {
-  with_holdout(() => {
-    rows = three_drives.lines()
-    for row in rows {
-      write_file("rec/{row.cut(',').0}", "video of {row.cut(',').0}")
-    }
-
-    _ = succeed("init sets")
-    write_manifest(rows[..1])
-    _ = succeed("update sets rec --test 0")
-    write_manifest(rows)
-    _ = succeed("update sets rec --test 100")
-    _ = succeed("freeze sets rec v1")
-    scene()
-  })
-}
-
 test "a relative link in development, or one by way of test, moves its clip there" with scenarios {
   with_drives(() => {
     link(each("../../../rec/t", "/here/sets/test/t"), "sets/development/hard")
@@ -1433,97 +1140,6 @@ test "forget refuses a clip that's linked in a real folder in place of developme
     expect run_harmlessly("forget sets t")
       == not_forgotten(["t: a link in the trees may lead to it: run update first"])
   })
-}
-
-// The ways in which a link can lead to a clip's file.
-type Route =
-  | absolute
-  | relative
-  | roundabout
-  | by_test
-  | by_version
-  | by_other_link
-  | by_linked_folder
-  | by_hard_link
-
-type Spot = in_tree | in_real_folder | in_replaced_trees
-
-// The clip is "tue/t" or "t", and the link is called "t" or "hard". Both clips are listed or
-// neither.
-data Exposure { is_lower: Bool, route: Route, spot: Spot, has_clips_name: Bool, is_listed: Bool }
-
-fn Exposure.clip(self) -> Str {
-  if @is_lower { "tue/t" } else { "t" }
-}
-
-// Links to the clip in development.
-fn Exposure.make(self) {
-  clip = @clip()
-  if not @is_listed {
-    write_manifest(rows_without(three_drives, "t tue/t"))
-    _ = succeed("update sets rec")
-  }
-
-  unused = unused_generation()
-  (folder, top) = match @spot {
-    :in_tree => ("sets/development", "../../..")
-    :in_real_folder => ("sets/development", "../..")
-    :in_replaced_trees => ("sets/{unused}/development", "../../..")
-  }
-
-  link("/here/rec/{clip}", "mine/favorite")
-  link("../rec", "mine/all")
-  main_host().run_function(() => {
-    if @spot == :in_real_folder { io.remove("sets/development") }
-    if @route == :by_hard_link {
-      file_details.make_hard_link(system.any_path("rec/{clip}"), "mine/hard")
-    }
-  })
-
-  path = "{folder}/{if @has_clips_name { "t" } else { "hard" }}"
-  target = match @route {
-    :relative => "{top}/rec/{clip}"
-    :roundabout => "/here/rec/tue/..//{clip}"
-    :by_test if @is_listed => "/here/sets/test/{clip}"
-    :by_version if @is_listed => "{top}/sets/frozen/v1/{clip}"
-    :by_other_link => "/here/mine/favorite"
-    :by_linked_folder => "/here/mine/all/{clip}"
-    :by_hard_link => "/here/mine/hard"
-    :absolute | :by_test | :by_version => "/here/rec/{clip}"
-  }
-
-  link(target, path)
-}
-
-// Just that clip has joined development, and just its relative has been withdrawn.
-fn Exposure.expect_recorded(self) {
-  places = ["t", "t2", "tue/t", "u2"].map(clip => {
-    "{succeed("why sets {clip}").lines()[0].cut_last(' ').1 else ""}"
-  })
-
-  expect places.join(" ")
-    == if @is_lower {
-      "test test development quarantine"
-    } else {
-      "development quarantine test test"
-    }
-}
-
-// What else an update finds, and stops for.
-type Hindrance = notes | link_to_folder | file_in_test | link_in_test | twin
-
-fn Hindrance.make(self) {
-  match self {
-    :notes => main_host().run_function(() => io.save("sets/.current/development/notes", "labels"))
-    :link_to_folder => link("/here/rec/tue", "sets/.current/development/folder")
-    :file_in_test => main_host().run_function(() => io.save("sets/test/notes", "labels"))
-    :link_in_test => link("/here/sets/ledger.json", "sets/test/mine")
-    :twin => {
-      // It's related to both test drives, so that it has a relative in test whichever is lost.
-      write_file("rec/z", "video of d")
-      edit_file("rec/clips.csv", header, header + "z,t,log-z,0,9,Pine Hill,2027-01-04,no,no,no\n")
-    }
-  }
 }
 
 test "however a link in development is written or named, an update records just its clip" (
@@ -1618,76 +1234,6 @@ test "forget follows a link in development even if the recordings have moved" wi
     link("/here/mine/favorite", "sets/development/hard")
     expect run_harmlessly("forget sets t")
       == not_forgotten(["t: a link in the trees may lead to it: run update first"])
-  })
-}
-
-test "a test clip that's renamed to a development clip's name withdraws its drive" with scenarios {
-  with_drives(() => {
-    rename_recording("t", "d")
-    write_manifest(rows_without(three_drives, "t"))
-    expect succeed("update sets rec") == succeed("check sets rec")
-    expect tree_contents() == ["d", "tue/t u2", "t2"]
-    expect succeed("why sets t").starts_with("t (no longer listed): development\n")
-  })
-}
-
-test "an overwriting is recorded even if the update then stops, but not by a dry run"
-    with scenarios {
-  with_drives(() => {
-    write_file("rec/d", "video of t")
-    hindrance = each(Hindrance.all)
-    hindrance.make()
-    expect run_harmlessly("update sets rec --dry-run").stderr.contains("a dry run records nothing")
-    expect run_command("update sets rec").exit_code == 2
-    expect succeed("why sets t2") == "t2: quarantine\n  related to development/t: drive t\n"
-  })
-}
-
-test "a clip that's found in development takes along one that has been written over it"
-    with scenarios {
-  with_drives(() => {
-    main_host().run_function(() => io.rename("rec/t", "rec/tue/t"))
-    write_manifest(rows_without(three_drives, "t"))
-    if each(false, true) {
-      link("../../../rec/tue/t", "sets/development/hard")
-    } else {
-      main_host().run_function(() => io.save("sets/development/look", "video of tue/t"))
-      expect run_command("update sets rec").exit_code == 2
-      remove_files_named("look")
-    }
-
-    _ = succeed("update sets rec")
-    expect tree_contents() == ["d tue/t", "", "t2 u2"]
-  })
-}
-
-test "a test clip that's copied over a development clip stays there once that's restored"
-    with scenarios {
-  with_drives(() => {
-    write_file("rec/d", "video of t")
-    if each(false, true) {
-      main_host().run_function(() => io.save("sets/development/look", "video of t"))
-      expect run_command("update sets rec").stderr.contains("is a copy of t,")
-      remove_files_named("look")
-    } else {
-      _ = succeed("update sets rec")
-    }
-
-    write_file("rec/d", "video of d")
-    _ = succeed("update sets rec")
-    expect tree_contents() == ["d t", "tue/t u2", "t2"] and version_contents("v1") == "tue/t u2"
-  })
-}
-
-test "taking an overwritten development clip out of the manifest doesn't hide what it played"
-    with scenarios {
-  with_drives(() => {
-    is_overwritten = each(true, false)
-    write_file("rec/d", if is_overwritten { "video of t" } else { "another take" })
-    write_manifest(rows_without(three_drives, "d"))
-    _ = succeed("update sets rec")
-    expect tree_contents()
-      == if is_overwritten { ["t", "tue/t u2", "t2"] } else { ["", "t t2 tue/t u2", ""] }
   })
 }
 
