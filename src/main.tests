@@ -13,263 +13,13 @@ import ./scenes/answers {
   Wanted, copied, in_doubt, in_the_way, lost_from_two, not_forgotten, not_versions, refusal,
   report_of,
 }
-import ./scenes/exposures { Exposure, Hindrance }
+import ./scenes/exposures { Exposure }
 import ./scenes/machine {
-  edit_file, in_sets, link, remove_files_named, run_harmlessly, saved_ledger, state_of_sets,
+  Mode, edit_file, in_sets, link, remove_files_named, run_harmlessly, saved_ledger, state_of_sets,
   succeed, tree_contents, unused_generation, version_contents, with_holdout,
 }
 import ./scenes/manifests { make_recordings, record, rows_of, rows_without, write_manifest }
 import ./scenes/setups { three_drives, with_drives, with_sets, with_version }
-
-test "a test clip that someone moved to development never goes back" with scenarios {
-  with_sets(() => {
-    record("a b bc")
-    _ = succeed("update sets rec")
-    name = each("b", "renamed")
-    main_host().run_function(() => io.rename("sets/test/b", "sets/development/{name}"))
-    _ = succeed("update sets rec")
-    expect tree_contents() == ["a b", "", "bc"]
-  })
-}
-
-test "the links follow recordings that move up out of their folder" with scenarios {
-  with_sets(() => {
-    main_host().run_function(() => {
-      io.make_folders("top")
-      io.rename("rec", "top/rec")
-    })
-
-    _ = succeed("update sets top/rec")
-    main_host().run_function(() => {
-      for name in io.list_names("top/rec") { io.rename("top/rec/{name}", "top/{name}") }
-    })
-
-    _ = succeed("update sets top")
-    expect tree_contents() == ["a", "b", ""]
-  })
-}
-
-test "a link that's moved to another path still counts once the recordings have moved"
-    with scenarios {
-  with_sets(() => {
-    record("a b x/b")
-    _ = succeed("update sets rec")
-    main_host().run_function(() => {
-      io.rename("sets/test/x/b", "sets/development/b")
-      io.rename("rec", "moved")
-    })
-
-    _ = succeed("update sets moved")
-    expect tree_contents() == ["a x/b", "", "b"]
-  })
-}
-
-test "a development clip that someone moved to test is put back" with scenarios {
-  with_sets(() => {
-    main_host().run_function(() => io.rename("sets/development/a", "sets/test/a"))
-    _ = succeed("update sets rec")
-    expect tree_contents() == ["a", "b", ""]
-  })
-}
-
-test "a clip can be moved from test to quarantine by hand, but not back" with scenarios {
-  with_sets(() => {
-    for (from, to) in [("test", "quarantine"), ("quarantine", "test")] {
-      main_host().run_function(() => io.rename("sets/{from}/b", "sets/{to}/b"))
-      _ = succeed("update sets rec")
-      expect tree_contents() == ["a", "", "b"]
-    }
-  })
-}
-
-test "deleted trees are made again from the ledger" with scenarios {
-  with_sets(() => {
-    name = each("development", ".current", ".trees-b")
-    main_host().run_function(() => io.remove_tree("sets/{name}"))
-    expect run_command("check sets rec").exit_code == 1
-    _ = succeed("update sets rec")
-    expect tree_contents() == ["a", "b", ""]
-  })
-}
-
-test "trees that are already right are left alone" with scenarios {
-  with_sets(() => {
-    before = main_host().run_function(() => io.real_path("sets/test"))
-    _ = succeed("update sets rec")
-    expect main_host().run_function(() => io.real_path("sets/test")) == before
-  })
-}
-
-type Mode = Int where 0 <= it <= 0o7777
-
-test "whatever mode a tree has been given, its replacement has the same" (drawn: Mode)
-    with scenarios {
-  with_sets(() => {
-    mode = drawn | 0o700  // The user who updates has to be able to write there.
-    main_host().run_function(
-      () => file_details.set_metadata(io.Folder.open_to_edit("sets/test"), mode: mode)
-    )
-    record("a b c")
-    _ = succeed("update sets rec")
-    expect main_host().run_function(() => file_details.metadata("sets/test", follow: true))?.mode
-      == mode
-  })
-}
-
-test "someone's own file or link in a tree stops the update, and is kept" with scenarios {
-  with_sets(() => {
-    is_link = each(false, true)
-    main_host().run_function(() => if is_link {
-      file_details.make_symlink("/here/sets/ledger.json", "sets/development/mine")
-    } else {
-      io.save("sets/development/mine", "labels")
-    })
-
-    record("a b c")
-    expect run_command("update sets rec") == in_the_way("development/mine")
-    expect main_host().run_function(() => io.exists("sets/development/mine"))
-  })
-}
-
-test "a link to a recording that was never listed stops the update, and is kept" with scenarios {
-  with_sets(() => {
-    write_file("rec/z", "video of z")
-    main_host().run_function(() => {
-      file_details.make_symlink("/here/rec/z", "sets/development/z")
-    })
-
-    expect run_command("update sets rec") == in_the_way("development/z")
-    expect main_host().run_function(() => io.exists("sets/development/z"))
-  })
-}
-
-test "a file beside the trees, or in place of one, stops the update, and is kept" with scenarios {
-  with_sets(() => {
-    name = each("quarantine", "report.txt", ".current/notes")
-    path = in_sets(name)
-    main_host().run_function(() => {
-      io.remove(path)
-      io.save(path, "mine")
-    })
-
-    record("a b c")
-    expect run_command("update sets rec") == in_the_way(name)
-    expect main_host().run_function(() => io.read_text(path)) == "mine"
-  })
-}
-
-test "a file that's saved in a tree during an update is kept" with scenarios {
-  with_sets(() => {
-    record("a b c")
-    updating = start_command("update sets rec")
-    main_host().run_function(() => {
-      while not io.exists("sets/.trees-a") { _ = tasks.sleep(100us) }
-      io.save("sets/.trees-b/development/mine", "labels", durable: false)
-    })
-
-    expect updating.wait_for_exit(1m) == 2
-    expect updating.stderr().contains(".trees-b/development/mine")
-    expect read_file("sets/.trees-b/development/mine") == "labels"
-    expect tree_contents() == ["a", "b c", ""]
-  })
-}
-
-test "a test clip that's moved to development during an update never goes back" with scenarios {
-  with_sets(() => {
-    record("a b bc c")
-    updating = start_command("update sets rec")
-    main_host().run_function(() => {
-      while not io.exists("sets/.trees-a") { _ = tasks.sleep(100us) }
-      io.rename("sets/test/b", "sets/development/b", durable: false)
-    })
-
-    expect updating.wait_for_exit(1m) == 0
-    expect tree_contents() == ["a b", "c", "bc"]
-  })
-}
-
-test "a moved link still counts once .current has been deleted" with scenarios {
-  with_sets(() => {
-    main_host().run_function(() => {
-      io.rename("sets/test/b", "sets/development/b")
-      io.remove("sets/.current")
-    })
-
-    _ = succeed("update sets rec")
-    expect tree_contents() == ["a b", "", ""]
-  })
-}
-
-type HandEdit =
-  | give_to_development
-  | give_to_quarantine
-  | copy_to_development
-  | save_file
-  | make_link
-
-// Returns false if it's too late, because `top` has been deleted.
-fn HandEdit.make(self, top: Path) -> Bool {
-  main_host().run_function(() => {
-    match self {
-      :give_to_development => io.rename("{top}/test/b", "{top}/development/b")
-      :give_to_quarantine => io.rename("{top}/test/b", "{top}/quarantine/b")
-      :copy_to_development => io.save_new("{top}/development/mine", "video of b")
-      :save_file => io.save_new("{top}/mine", "labels")
-      :make_link => file_details.make_symlink("/here/sets/ledger.json", "{top}/development/mine")
-    } catch io.Error { reason: :missing, .. } {
-      return false
-    }
-
-    true
-  })
-}
-
-const last_operation = 250
-
-test "whenever someone edits the trees, no update loses the edit" with scenarios {
-  set_time_limit(120s)
-  with_sets(() => {
-    record("a b c")
-    (hand_edit, is_killed) = (each(HandEdit.all), each(false, true))
-    operation = each(1..=last_operation)
-
-    // A shell that went into the trees before the update stays in the old ones.
-    is_in_old_trees = each(false, true)
-    top: Path = if is_in_old_trees { "sets/.trees-b" } else { "sets/.current" }
-    (interrupted, is_made) = sim.pause_at_file_operation(
-      operation,
-      1m,
-      () => run_command("update sets rec"),
-      caller => {
-        is_made = hand_edit.make(top)
-        if is_killed { sim.kill(caller) }
-        is_made
-      },
-    )
-
-    if operation == last_operation { expect is_made is none }  // So no operation was left out.
-    if is_made != true { return }
-
-    // A copy is taken out as soon as an update says so.
-    is_told = interrupted.stderr.contains("move it out")
-    if hand_edit == :copy_to_development {
-      if not is_told { expect run_command("update sets rec").exit_code == 2 }
-      remove_files_named("mine")
-    }
-
-    outcome = run_command("update sets rec")
-    match hand_edit {
-      :give_to_development | :copy_to_development => expect tree_contents() == ["a b", "c", ""]
-      :give_to_quarantine => expect tree_contents() == ["a", "c", "b"]
-      :save_file | :make_link => {
-        expect outcome.exit_code == 2 and outcome.stderr.contains("mine")
-        expect main_host()
-          .run_function(() => io.walk("sets", _ => true))
-          .any(entry => entry.name.ends_with("/mine"))
-      }
-    }
-  })
-}
 
 const four_drives = """
   a1.mp4,a,log-a,0,99,O'Neil St,2027-01-04,no,no,no
@@ -1096,41 +846,6 @@ test "forget and another command at once act as if one ran after the other" with
   })
 }
 
-test "a relative link in development, or one by way of test, moves its clip there" with scenarios {
-  with_drives(() => {
-    link(each("../../../rec/t", "/here/sets/test/t"), "sets/development/hard")
-    expect succeed("update sets rec") == succeed("check sets rec")
-    expect tree_contents() == ["d t", "tue/t u2", "t2"]
-  })
-}
-
-test "a link in development doesn't count for the clip that only has its name" with scenarios {
-  with_drives(() => {
-    link("../../../rec/tue/t", "sets/development/t")
-    _ = succeed("update sets rec")
-    expect tree_contents() == ["d tue/t", "t t2", "u2"]
-  })
-}
-
-test "a link in development is recorded even if the update then stops" with scenarios {
-  with_drives(() => {
-    main_host().run_function(() => {
-      if each(false, true) { io.remove("sets/development") }
-      io.make_folders("sets/development/hard")
-      io.save("sets/development/hard/notes.txt", "labels")
-      io.rename("sets/test/t", "sets/development/hard/t")
-    })
-
-    outcome = run_command("update sets rec")
-    expect outcome.exit_code == 2
-    expect outcome.stderr.starts_with(
-      "holdout: t can be played in development, and so counts as a development clip\n"
-    )
-
-    expect succeed("why sets t2") == "t2: quarantine\n  related to development/t: drive t\n"
-  })
-}
-
 test "forget refuses a clip that's linked in a real folder in place of development" with scenarios {
   with_drives(() => {
     write_manifest(rows_without(three_drives, "t"))
@@ -1139,78 +854,6 @@ test "forget refuses a clip that's linked in a real folder in place of developme
     link("/here/rec/t", "sets/development/hard")
     expect run_harmlessly("forget sets t")
       == not_forgotten(["t: a link in the trees may lead to it: run update first"])
-  })
-}
-
-test "however a link in development is written or named, an update records just its clip" (
-  exposure: Exposure,
-  hindrance: Hindrance?,
-) with scenarios {
-  set_time_limit(120s)
-  with_drives(() => {
-    exposure.make()
-    if hindrance is some(present) { present.make() }
-    stops = hindrance is not none or exposure.spot == :in_real_folder
-
-    // Nobody is told to take the link out without hearing that it hasn't been recorded.
-    preview = run_harmlessly("update sets rec --dry-run")
-    expect preview.stderr.contains("a dry run records nothing") == stops
-
-    outcome = run_command("update sets rec")
-    exposure.expect_recorded()
-    if stops {
-      expect (outcome.exit_code, outcome.stdout) == (2, "")
-    } else {
-      expect outcome == preview and outcome.stdout == succeed("check sets rec")
-    }
-  })
-}
-
-test "whatever fails, an update doesn't say to take anything out until it has recorded the links"
-    with scenarios {
-  with_sets(() => {
-    link("../../../rec/b", "sets/development/hard")
-    main_host().run_function(() => io.save("sets/development/notes", "labels"))
-    outcome = simulate(() => run_command("update sets rec"))
-    main_host().power_loss()
-
-    if outcome.stderr.contains("move it out") { expect succeed("why sets b") == "b: development\n" }
-    expect run_command("update sets rec").stderr.ends_with(in_the_way("development/notes").stderr)
-    expect succeed("why sets b") == "b: development\n"
-  })
-}
-
-test "whatever fails, a link by way of test isn't left leading nowhere, or taken for another clip"
-    with scenarios {
-  set_time_limit(120s)
-  with_sets(() => {
-    record("a b x/b")
-    _ = succeed("update sets rec")
-    link("/here/sets/test/x/b", "sets/development/b")
-    _ = simulate(() => run_command("update sets rec"))
-    if each(false, true) { main_host().power_loss() }
-    _ = succeed("update sets rec")
-    expect tree_contents() == ["a x/b", "", "b"]
-  })
-}
-
-test "a link that leads to no clip's file moves no clip" with scenarios {
-  with_drives(() => {
-    write_file("mine/copy", "video of t")
-    target = each("/here/rec/tue", "/here/sets/test", "/here/mine/copy", "/here/gone", "hard")
-    link(target, "sets/development/hard")
-    expect run_harmlessly("update sets rec") == in_the_way("development/hard")
-  })
-}
-
-test "a link counts for each clip that's a name for its file" with scenarios {
-  with_drives(() => {
-    link("tue/t", "rec/z")
-    write_manifest(three_drives.lines() + ["z,z,log-z,0,9,Ash Lane,2027-01-04,no,no,no"])
-    _ = succeed("update sets rec")
-    link(each("/here/rec/z", "/here/rec/tue/t"), "sets/development/hard")
-    _ = succeed("update sets rec")
-    expect tree_contents() == ["d tue/t z", "t t2", "u2"]
   })
 }
 

@@ -103,3 +103,5 @@ pub fn remove_files_named(name: Str) {
     }
   })
 }
+
+pub type Mode = Int where 0 <= it <= 0o7777
