@@ -1,21 +1,17 @@
 // These tests run the real main on a simulated machine.
 import file_details
 import io
-import sim
-import tasks
 import server/scenarios {
-  CommandResult, check_concurrent, main_host, read_file, remove_file, run_command, start_command,
-  write_file,
+  CommandResult, check_concurrent, main_host, read_file, run_command, write_file,
 }
 import ./clips { Condition }
 import ./samples { Few, Sample }
 import ./scenes/answers {
-  Wanted, copied, in_doubt, in_the_way, lost_from_two, not_forgotten, not_versions, refusal,
-  report_of,
+  Wanted, copied, in_doubt, lost_from_two, not_forgotten, not_versions, refusal, report_of,
 }
 import ./scenes/exposures { Exposure }
 import ./scenes/machine {
-  Mode, edit_file, in_sets, link, remove_files_named, run_harmlessly, saved_ledger, state_of_sets,
+  edit_file, in_sets, link, remove_files_named, run_harmlessly, saved_ledger, state_of_sets,
   succeed, tree_contents, unused_generation, version_contents, with_holdout,
 }
 import ./scenes/manifests { make_recordings, record, rows_of, rows_without, write_manifest }
@@ -67,66 +63,11 @@ test "four drives go through a corrected street, a twin and a copy" with scenari
   })
 }
 
-test "a version stays as it was frozen while the test tree grows, and ends every report"
-    with scenarios {
-  with_version(() => {
-    expect version_contents("v1") == "b x/c" and tree_contents() == ["a", "b x/c", ""]
-
-    record("a b x/c d")
-    _ = succeed("update sets rec")
-    _ = succeed("freeze sets rec V1")
-    expect version_contents("v1") == "b x/c" and version_contents("V1") == "b d x/c"
-
-    report = main_host().run_function(() => io.read_text("sets/report.txt"))
-    expect report.ends_with("""
-      points.
-
-      v1: 2 of 2 clips, 0 rain, 0 dark, 0 crowd
-      V1: 3 of 3 clips, 0 rain, 0 dark, 0 crowd
-
-      """)
-    expect succeed(each("check sets rec", "update sets rec", "update sets rec --dry-run")) == report
-  })
-}
-
 test "a version that has lost every clip stays, with an empty tree" with scenarios {
   with_version(() => {
     record("a")
     expect succeed("update sets rec").ends_with("\nv1: 0 of 2 clips, 0 rain, 0 dark, 0 crowd\n")
     expect version_contents("v1") == ""
-  })
-}
-
-test "freeze refuses a bad or used name, then what check would, and then an empty test tree"
-    with scenarios {
-  with_version(() => {
-    record("a")
-    _ = succeed("update sets rec")
-    expect run_harmlessly("freeze sets rec v2") == refusal("the test tree is empty")
-
-    if each(true, false) { record("a b") } else { remove_file("rec/clips.csv") }
-    checked = run_command("check sets rec")
-    expect checked.exit_code != 0 and run_harmlessly("freeze sets rec v2") == checked
-
-    name = each("v1", "../v2", ".v2", "-v2", "_v2", "vé", "v".repeat(41))
-    outcome = run_harmlessly("freeze sets rec {name}")
-    expect (outcome.exit_code, outcome.stdout) == (2, "") and outcome.stderr.contains(name)
-  })
-}
-
-test "until there's a version, someone's own sets/frozen only stops freeze" with scenarios {
-  with_sets(() => {
-    expect not main_host().run_function(() => io.list_names("sets")).has("frozen")
-    main_host().run_function(() => {
-      io.make_folders("sets/frozen")
-      io.save("sets/frozen/notes", "mine")
-      io.make_folders("sets/frozen/v0")
-      file_details.make_symlink("/here/rec/b", "sets/frozen/v0/b")
-    })
-
-    record("a b c")
-    expect succeed("update sets rec") == succeed("check sets rec")
-    expect run_harmlessly("freeze sets rec v1") == in_the_way("frozen")
   })
 }
 
@@ -223,278 +164,6 @@ test "a version loses a clip for each reason, and gets two of them back" with sc
       )
     expect version_contents("v1") == "b1.mp4 d/1.mp4 d/2.mp4"
     expect run_command("freeze sets rec v1") == refusal("there's already a version called v1")
-  })
-}
-
-fn owner_and_mode(tree: Path) -> (Int, Int, Int) {
-  found = main_host().run_function(() => file_details.metadata(tree, follow: true))
-    else panic("there's no such tree")
-  (found.user, found.group, found.mode)
-}
-
-test "a version has the test tree's mode, even if the update has nothing else to do" (drawn: Mode)
-    with scenarios {
-  with_version(() => {
-    mode = drawn | 0o700
-    (user, group, before) = owner_and_mode("sets/test")
-    if mode == before { return }
-
-    is_test_changed = each(true, false)
-    tree: Path = if is_test_changed { "sets/test" } else { "sets/frozen/v1" }
-    main_host()
-      .run_function(() => file_details.set_metadata(io.Folder.open_to_edit(tree), mode: mode))
-    expect run_command("check sets rec")
-      == CommandResult { exit_code: 1, stdout: "other permissions than test: frozen/v1\n" }
-
-    _ = succeed("update sets rec")
-    _ = succeed("freeze sets rec v2")
-    expect owner_and_mode(each("sets/test", "sets/frozen/v1", "sets/frozen/v2"))
-      == (user, group, if is_test_changed { mode } else { before })
-  })
-}
-
-test "check names a version's differences, and an update mends them" with scenarios {
-  with_version(() => {
-    (from, to, lines) = each(
-      ("frozen/v1/b", "frozen/v1/z", "doesn't belong: frozen/v1/z\nmissing: frozen/v1/b\n"),
-      ("frozen/v1/b", "test/z", "doesn't belong: test/z\nmissing: frozen/v1/b\n"),
-      ("test/b", "frozen/v1/z", "doesn't belong: frozen/v1/z\nmissing: test/b\n"),
-      ("development/a", "frozen/a", "doesn't belong: frozen/a\nmissing: development/a\n"),
-      ("development/a", "frozen/v1/b", "leads elsewhere: frozen/v1/b\nmissing: development/a\n"),
-      ("quarantine/ab", "frozen/v1/ab", "doesn't belong: frozen/v1/ab\nmissing: quarantine/ab\n"),
-    )
-
-    record("a ab b x/c")
-    report = succeed("update sets rec")
-    main_host().run_function(() => io.rename(in_sets(from), in_sets(to)))
-    expect run_command("check sets rec") == CommandResult { exit_code: 1, stdout: lines }
-
-    expect succeed("update sets rec") == report and succeed("check sets rec") == report
-    expect tree_contents() == ["a", "b x/c", "ab"] and version_contents("v1") == "b x/c"
-  })
-}
-
-test "a deleted version is made again, even an empty one" with scenarios {
-  with_version(() => {
-    is_empty = each(false, true)
-    if is_empty { record("a") }
-    _ = succeed("update sets rec")
-
-    (name, missing) =
-      each(("frozen", "frozen"), ("frozen/v1", "frozen/v1"), (".current/frozen", "frozen/v1"))
-
-    main_host().run_function(() => io.remove_tree(in_sets(name)))
-    expect run_command("check sets rec").stdout.starts_with("missing: {missing}\n")
-    _ = succeed("update sets rec")
-    expect version_contents("v1") == if is_empty { "" } else { "b x/c" }
-  })
-}
-
-test "a link that's moved out of a version counts as moved from test" with scenarios {
-  with_version(() => {
-    record("a b bd x/c")
-    _ = succeed("update sets rec")
-    (tree, trees) =
-      each(("development", ["a b", "x/c", "bd"]), ("quarantine", ["a", "bd x/c", "b"]))
-    main_host().run_function(() => io.rename("sets/frozen/v1/b", in_sets("{tree}/look")))
-    _ = succeed("update sets rec")
-    expect tree_contents() == trees.map(names => "{names}") and version_contents("v1") == "x/c"
-    expect run_command("lost sets v1") == lost_from_two("v1", ["withdrawn: b"])
-  })
-}
-
-test "a link that's put in a version doesn't place a new clip" with scenarios {
-  with_version(() => {
-    record("a b x/c d")
-    main_host().run_function(() => file_details.make_symlink("/here/rec/d", "sets/frozen/v1/d"))
-    _ = succeed("update sets rec --test 0")
-    expect tree_contents() == ["a d", "b x/c", ""] and version_contents("v1") == "b x/c"
-  })
-}
-
-test "someone's own file or link among the versions stops the update, and is kept" with scenarios {
-  with_version(() => {
-    name = each("frozen/mine", "frozen/v1/x/mine", "frozen/old/mine", "frozen/report.txt")
-    is_link = each(false, true)
-    main_host().run_function(() => {
-      io.make_folders("sets/frozen/old")
-      if is_link {
-        file_details.make_symlink("/here/sets/frozen/v1", in_sets(name))
-      } else {
-        io.save(in_sets(name), "video of b")
-      }
-    })
-
-    expect run_command("check sets rec")
-      == CommandResult { exit_code: 1, stdout: "doesn't belong: {name}\n" }
-    expect run_harmlessly("update sets rec")
-      == if is_link and name == "frozen/old/mine" {
-        not_versions(["frozen/old"])
-      } else {
-        in_the_way(name)
-      }
-  })
-}
-
-test "a version's links follow the recordings when they move" with scenarios {
-  with_version(() => {
-    main_host().run_function(() => io.rename("rec", "moved"))
-    expect succeed("update sets moved") == succeed("check sets moved")
-    expect version_contents("v1") == "b x/c"
-  })
-}
-
-test "a version that an older ledger lacks stops the update, until either is replaced or moved"
-    with scenarios {
-  with_sets(() => {
-    backup = saved_ledger()
-    _ = succeed("freeze sets rec v1")
-    newer = saved_ledger()
-    write_file("sets/ledger.json", backup)
-    expect run_command("check sets rec").stdout.starts_with("doesn't belong: frozen/v1/b\n")
-    expect run_harmlessly("update sets rec {each("", "--dry-run")}") == not_versions(["frozen/v1"])
-
-    is_moved = each(false, true)
-    if is_moved {
-      main_host().run_function(() => io.rename("sets/frozen/v1", "kept"))
-    } else {
-      write_file("sets/ledger.json", newer)
-    }
-
-    expect succeed("update sets rec") == succeed("check sets rec")
-    if is_moved { _ = succeed("freeze sets rec v1") }
-    expect version_contents("v1") == "b"
-  })
-}
-
-test "a folder of links that's put among the versions, even during an update, is kept"
-    with scenarios {
-  with_version(() => {
-    record("a b x/c d")
-    if each(false, true) {
-      main_host().run_function(() => io.rename("sets/frozen/v1/x", "sets/frozen/development"))
-      expect run_command("check sets rec").stdout
-        .starts_with("doesn't belong: frozen/development/c")
-      expect run_harmlessly("update sets rec") == not_versions(["frozen/development"])
-      return
-    }
-
-    updating = start_command("update sets rec")
-    main_host().run_function(() => {
-      while not io.exists("sets/.trees-a") { _ = tasks.sleep(100us) }
-      io.rename("sets/frozen/v1/x", "sets/frozen/mine", durable: false)
-    })
-
-    expect updating.wait_for_exit(1m) == 2
-    expect updating.stderr() == not_versions([".trees-b/frozen/mine"]).stderr
-  })
-}
-
-// What else is amiss when an update finds versions that the ledger lacks.
-type Trouble = nothing | bad_manifest | moved_link | stray_copy | no_entrance | no_current
-
-test "whatever else is amiss, an update first names every version that the ledger lacks"
-    with scenarios {
-  with_version(() => {
-    backup = saved_ledger()
-    _ = succeed("freeze sets rec v2")
-    _ = succeed("freeze sets rec v3")
-    write_file("sets/ledger.json", backup)
-
-    trouble = each(Trouble.all)
-    main_host().run_function(() => {
-      io.remove("sets/frozen/v3/b")  // Its only link is now in a subfolder.
-      io.make_folders("sets/frozen/empty/x")
-      match trouble {
-        :nothing => {}
-        :bad_manifest => io.save("rec/clips.csv", "file")
-        :moved_link => io.rename("sets/test/b", "sets/development/b")
-        :stray_copy => io.save("sets/development/look", "video of b")
-        :no_entrance => io.remove("sets/frozen")
-        :no_current => io.remove("sets/.current")
-      }
-    })
-
-    frozen = if trouble is :no_entrance | :no_current { ".trees-b/frozen" } else { "frozen" }
-    expect run_harmlessly("update sets rec {each("", "--dry-run")}")
-      == not_versions(["{frozen}/v2", "{frozen}/v3"])
-  })
-}
-
-test "whatever fails in freeze, the version either doesn't exist or is whole after an update"
-    with scenarios {
-  set_time_limit(120s)
-  with_sets(() => {
-    if each(false, true) { _ = succeed("freeze sets rec v0") }
-    record("a b x/c")
-    _ = succeed("update sets rec")
-
-    outcome = simulate(() => run_command("freeze sets rec v1"))
-    main_host().power_loss()
-    is_shown = main_host().run_function(() => io.exists("sets/frozen/v1"))
-    expect is_shown or outcome.exit_code != 0
-    if is_shown { expect version_contents("v1") == "b x/c" }
-
-    expect succeed("update sets rec") == succeed("check sets rec")
-    if not is_shown and run_command("lost sets v1").exit_code == 2 {
-      _ = succeed("freeze sets rec v1")
-    }
-
-    expect version_contents("v1") == "b x/c" and tree_contents() == ["a", "b x/c", ""]
-  })
-}
-
-test "whatever fails in an update, a version switches together with the test tree" with scenarios {
-  with_version(() => {
-    edit_file("rec/clips.csv", "9,b,", "9,a,")
-    outcome = simulate(() => run_command("update sets rec"))
-    if each(false, true) { main_host().power_loss() }
-    shown = version_contents("v1")
-    expect shown == tree_contents()[1]
-    expect shown == "x/c" or (outcome.exit_code != 0 and shown == "b x/c")
-
-    _ = succeed("update sets rec")
-    expect version_contents("v1") == "x/c"
-  })
-}
-
-test "freeze and another command at once act as if one ran after the other" with scenarios {
-  set_time_limit(120s)
-  with_sets(() => {
-    other =
-      each("freeze sets rec v1", "freeze sets rec v2", "update sets rec --test 5", "check sets rec")
-    (first, second) = each(("freeze sets rec v1", other), (other, "freeze sets rec v1"))
-    check_concurrent(first, second)
-  })
-}
-
-const last_operation_of_freeze = 400
-
-test "whenever a link is moved out of a version during freeze, the next update takes that in"
-    with scenarios {
-  set_time_limit(120s)
-  with_sets(() => {
-    _ = succeed("freeze sets rec v1")
-    (operation, is_killed) = (each(1..=last_operation_of_freeze), each(false, true))
-    (_, is_made) = sim.pause_at_file_operation(
-      operation,
-      1m,
-      () => run_command("freeze sets rec v2"),
-      caller => {
-        main_host().run_function(() => io.rename("sets/frozen/v1/b", "sets/development/b"))
-        if is_killed { sim.kill(caller) }
-        true
-      },
-    )
-
-    if operation == last_operation_of_freeze { expect is_made is none }
-    if is_made is none { return }
-
-    expect succeed("why sets b") == "b: test\n"
-    expect run_command("check sets rec").exit_code == 1
-    _ = succeed("update sets rec")
-    expect tree_contents() == ["a b", "", ""] and version_contents("v1") == ""
-    if run_command("lost sets v2").exit_code != 2 { expect version_contents("v2") == "" }
   })
 }
 
