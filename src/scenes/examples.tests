@@ -1,7 +1,9 @@
 // The owner's worked examples, each of which takes one archive through several commands.
 import io
 import server/scenarios { CommandResult, main_host, run_command, write_file }
-import ./answers { Wanted, copied, in_doubt, not_forgotten, not_versions, refusal, report_of }
+import ./answers {
+  Counts, Wanted, copied, in_doubt, not_forgotten, not_versions, refusal, report_of,
+}
 import ./machine { edit_file, run_harmlessly, succeed, version_contents, with_holdout }
 import ./manifests { make_recordings, rows_of, rows_without, write_manifest }
 
@@ -232,5 +234,75 @@ test "a dotted drive, two overwritings, a bridge's copy and an older ledger come
       `{"goals":{"test":20.0,"tolerance":2.0},"clips":{},"places":{},"fingerprints":{},"versions":{}}`,
     )
     expect run_harmlessly("update sets rec") == not_versions(["frozen/v1"])
+  })
+}
+
+// The clip a2.mp4 has two rows, and the last column is one that the program doesn't know.
+const noted_drives = """
+  file,drive,source,first_frame,last_frame,street,day,rain,dark,crowd,note
+  a1.mp4,a,log-a,0,99,Elm Street,2027-01-04,yes,no,no,
+  a2.mp4,a,log-a,100,199,Elm Street,2027-01-04,no,no,no,
+  a2.mp4,a,log-a,200,299,Oak Road,2027-01-05,false,TRUE,false,"turns a corner, after midnight"
+  b1.mp4,b,log-b,0,99,oak road,2027-01-05,0,0,0,empty
+  c1.mp4,c,log-c,0,99,Oak Road,2027-01-04,1,0,0,empty
+
+  """
+
+const later_rows = """
+  x.mp4,c,log-a,299,399,Pine Hill,2027-01-04,no,no,no,
+  y.mp4,y,log-y,0,99,Pine Hill,2027-01-04,no,no,no,
+  z.mp4,c,log-c,100,199,Mill Lane,2027-01-04,no,no,yes,
+
+  """
+
+// All those rows again, reordered, respelled and cut up.
+const rewritten_drives = """
+  file,drive,source,first_frame,last_frame,street,day,rain,dark,crowd,note
+  z.mp4,c,log-c,100,199,Mill Lane,2027-01-04,no,no,yes,
+  y.mp4,y,log-y,0,99,Pine-Hill,2027-01-04,no,no,no,
+  x.mp4,c,log-a,299,399,Pine-Hill,2027-01-04,no,no,no,
+  c1.mp4,c,log-c,0,99,Oak Road,2027-01-04,1,0,0,empty
+  b1.mp4,b,log-b,0,99,oak road,2027-01-05,0,0,0,empty
+  a2.mp4,a,log-a,200,299,Oak Road,2027-01-05,false,TRUE,false,"turns a corner, after midnight"
+  a2.mp4,a,log-a,100,199,ELM  street,2027-01-04,no,no,no,
+  a1.mp4,A,log-a,50,99,Elm Street,2027-01-04,no,no,no,
+  a1.mp4,a,LOG-A,0,49,Elm Street,2027-01-04,true,no,no,
+
+  """
+
+test "a dry run, a bridge by one frame, a bad row and a rewritten manifest come in turn"
+    with scenarios {
+  with_holdout(() => {
+    for clip in ["a1", "a2", "x", "y", "z"] { write_file("rec/{clip}.mp4", "video {clip}\n") }
+    for clip in ["b1", "c1"] { write_file("rec/{clip}.mp4", "") }
+    write_file("rec/clips.csv", noted_drives)
+    expect succeed("init sets") == ""
+
+    trees: [Counts; 3] = [[3, 1, 1, 0], [1, 1, 0, 0], [0, 0, 0, 0]]
+    expect succeed("update sets rec --test 25 --dark 30 --tolerance 12.5 --dry-run")
+      == report_of(trees, Wanted { test: 25, dark: 30, tolerance: 12.5 }, missed: 3)
+    expect run_command("why sets c1.mp4") == refusal("there's no clip called c1.mp4")
+    wanted = Wanted { test: 25, tolerance: 25 }
+    expect succeed("update sets rec --test 25 --tolerance 25")
+      == report_of(trees, wanted, missed: 1)
+
+    write_file("rec/clips.csv", noted_drives + later_rows)
+    report = report_of([[3, 1, 1, 0], [3, 1, 0, 1], [1, 0, 0, 0]], wanted, missed: 0)
+    expect succeed("update sets rec") == report
+    expect succeed("why sets x.mp4") == """
+      x.mp4: quarantine
+        related to development/a2.mp4: overlaps its frames 200 to 299 of log-a
+        related to test/c1.mp4: drive c
+        related to test/y.mp4: pine hill on 2027-01-04
+        related to test/z.mp4: drive c
+
+      """
+
+    edit_file("rec/clips.csv", "log-y,0,99", "log-y,100,99")
+    expect run_harmlessly("update sets rec --test 50")
+      == refusal("clips.csv: line 8: first_frame must be from 0 to last_frame")
+
+    write_file("rec/clips.csv", rewritten_drives)
+    expect succeed("check sets rec") == report
   })
 }
