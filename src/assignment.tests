@@ -1,10 +1,9 @@
-import ./samples { Sample, clips_of, lettered }
+import ./samples { Sample, a_and_b_apart, clips_of, lettered }
 
 // Adds clips to "a" in development and "b" in test, and shows the three trees.
 fn after_adding(names: Str) -> List<Text> {
   clips = lettered("a b {names}")
-  before: Places = Map.of_pairs([("a", Place.development), ("b", Place.test)])
-  places = assign(clips, before, Goals { test: 50 })
+  places = assign(clips, a_and_b_apart(), Goals { test: 50 })
   Place.all.map(place => members(clips, places, place).join(" "))
 }
 

@@ -1,13 +1,13 @@
 import ./fingerprints { Fingerprint }
-import ./goals { Goals }
-import ./ledger { InDoubt, Ledger }
+import ./ledger { InDoubt }
 import ./listing { Listing }
 import ./manifest
-import ./split { Place }
+import ./samples { ledger_with_sides, trees_of }
+import ./scenes/manifests { header }
 
 // Each row is "file bytes source first_frame street". A file is a drive of its own.
 fn listing_of(rows: [Str]) -> Listing {
-  var text = "file,drive,source,first_frame,last_frame,street,day,rain,dark,crowd\n"
+  var text = copy header
   var fingerprints = Fingerprints()
   for row in rows {
     [file, bytes, source, first, street] = row.words().list() else panic("a row has five words")
@@ -21,12 +21,9 @@ fn listing_of(rows: [Str]) -> Listing {
 // Adds rows to "a" in development and "b" in test, and shows the three trees.
 fn after_adding(rows: [Str]) -> List<Text> {
   (a, b) = ("a A log1 0 Elm", "b B log2 0 Oak")
-  var ledger = Ledger(Goals { test: 0 })
-  ledger.update(listing_of([a]))
-  ledger.goals.test = 100
-  ledger.update(listing_of([a, b]))
+  var ledger = ledger_with_sides(listing_of([a]), listing_of([a, b]))
   ledger.update(listing_of([a, b] + rows))
-  Place.all.map(place => ledger.members(place).join(" "))
+  trees_of(ledger)
 }
 
 test "a correction that's made to a copy reaches the original" {

@@ -1,26 +1,20 @@
-import ./samples { Few, Sample, lettered }
+import ./samples { Few, Sample, ledger_with_sides, lettered, trees_of }
 
 // Updates from clips whose files are empty, so that only their names and rows count.
 fn Ledger.list(edit self, rows: Clips) { @update(Listing(rows, Map())) }
 
 // Has "a" in development and "b" in test.
 fn started() -> Ledger {
-  var ledger = Ledger(Goals { test: 0 })
-  ledger.list(lettered("a"))
-  ledger.goals.test = 100
-  ledger.list(lettered("a b"))
-  ledger
+  ledger_with_sides(Listing(lettered("a"), Map()), Listing(lettered("a b"), Map()))
 }
-
-fn Ledger.trees(self) -> List<Text> { Place.all.map(place => @members(place).join(" ")) }
 
 test "a clip that leaves the manifest still binds its relatives, and returns to its side" {
   var ledger = started()
   ledger.list(lettered("ax"))
-  expect ledger.trees() == ["ax", "", ""]
+  expect trees_of(ledger) == ["ax", "", ""]
 
   ledger.list(lettered("a b"))
-  expect ledger.trees() == ["a", "b", ""]
+  expect trees_of(ledger) == ["a", "b", ""]
 }
 
 test "a forgotten clip binds nothing and returns as a new one, but other unlisted clips are kept" {
@@ -31,17 +25,17 @@ test "a forgotten clip binds nothing and returns as a new one, but other unliste
 
   ledger.goals.test = 0
   ledger.list(lettered("a ab b ac c"))
-  expect ledger.trees() == ["a ab b", "c", "ac"]
+  expect trees_of(ledger) == ["a ab b", "c", "ac"]
 }
 
 test "a correction that relates the sides costs the test clip, even once it's undone" {
   var ledger = started(), corrected = lettered("a b")
   corrected[each("a", "b")] = Clip { traces: [:drive("a"), :drive("b")] }
   ledger.list(corrected)
-  expect ledger.trees() == ["a", "", "b"]
+  expect trees_of(ledger) == ["a", "", "b"]
 
   ledger.list(lettered("a b"))
-  expect ledger.trees() == ["a", "", "b"]
+  expect trees_of(ledger) == ["a", "", "b"]
 }
 
 test "a clip's conditions are the latest that were listed" {

@@ -1,15 +1,10 @@
-import ./goals { Goals }
-import ./ledger { Ledger }
-import ./samples { lettered_files }
+import ./samples { ledger_testing, lettered_files, trees_of }
 
 // Starts with "a" in development, "b" and "bc" in test and "ac" in quarantine. It then updates once
 // for each listing, and shows the three trees, or the files that stop an update. Any clip that's
 // free to will go to test.
 fn after(listings: [Str]) -> List<Text> {
-  var ledger = Ledger(Goals { test: 0 })
-  ledger.update(lettered_files("a"))
-  ledger.goals.test = 100
-  ledger.update(lettered_files("a b bc"))
+  var ledger = ledger_testing("b bc")
   ledger.update(lettered_files("a b bc ac"))
   for files in listings {
     _ = ledger.record_played(lettered_files(files), Set())
@@ -18,7 +13,7 @@ fn after(listings: [Str]) -> List<Text> {
     }
   }
 
-  Place.all.map(place => ledger.members(place).join(" "))
+  trees_of(ledger)
 }
 
 test "a renamed clip stays on its side" { expect after(["x=a y=b bc ac"]) == ["x", "bc y", "ac"] }

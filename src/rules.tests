@@ -4,7 +4,7 @@ import json
 import ./fingerprints { Fingerprint, Fingerprints }
 import ./goals { Goals }
 import ./obstacles
-import ./samples { Few, Sample }
+import ./samples { Few, Sample, ledger_with_sides }
 import ./split { Place }
 
 type Name = Int where 0 <= it <= 3
@@ -248,13 +248,8 @@ test "a new clip that connects the sides takes its copies to quarantine, and cos
   goals: Goals,
   is_bridge_last: Bool,
 ) {
-  var ledger = Ledger(Goals {}), files = List<(Text, File)>()
-  for number in 0..2 {
-    files.push(("old {number}", File { bytes: number + 1, row: unrelated(number) }))
-    ledger.goals.test = if number == 0 { 0 } else { 100 }
-    ledger.update(listing_of(files))
-  }
-
+  var files = List.filled_by(2, at => ("old {at}", File { bytes: at + 1, row: unrelated(at) }))
+  var ledger = ledger_with_sides(listing_of(files[..1]), listing_of(files))
   var same = copies.map(row => File { bytes: 3, row })
   row = Sample { ..bridge, drive: 1, street: 0, is_next_day: false }
   same.insert(if is_bridge_last { same.size } else { 0 }, File { bytes: 3, row })

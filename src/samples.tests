@@ -2,8 +2,11 @@
 import time
 import ./clips { Clip, Clips, Condition }
 import ./fingerprints { Fingerprint, Fingerprints }
+import ./goals { Goals }
+import ./ledger { Ledger }
 import ./listing { Listing }
 import ./spans { Span }
+import ./split { Place, Places }
 import ./traces { Trace }
 
 // There are few of each thing, so that clips often share one.
@@ -92,4 +95,26 @@ pub fn lettered_files(files: Str) -> Listing {
   }
 
   Listing(rows, fingerprints)
+}
+
+pub fn a_and_b_apart() -> Places { Map.of_pairs([("a", Place.development), ("b", Place.test)]) }
+
+// Has the clips of `first` in development, and those that `second` adds in test. Any later clip
+// that's free to will go to test too.
+pub fn ledger_with_sides(take first: Listing, take second: Listing) -> Ledger {
+  var ledger = Ledger(Goals { test: 0 })
+  ledger.update(first)
+  ledger.goals.test = 100
+  ledger.update(second)
+  ledger
+}
+
+// The same with "a" in development, and these lettered files in test.
+pub fn ledger_testing(files: Str) -> Ledger {
+  ledger_with_sides(lettered_files("a"), lettered_files("a {files}"))
+}
+
+// The clips in the development, test and quarantine trees.
+pub fn trees_of(ledger: Ledger) -> List<Text> {
+  Place.all.map(place => ledger.members(place).join(" "))
 }

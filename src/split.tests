@@ -1,6 +1,4 @@
-import ./samples { lettered }
-
-fn a_and_b_apart() -> Places { Map.of_pairs([("a", Place.development), ("b", Place.test)]) }
+import ./samples { a_and_b_apart, lettered }
 
 test "a new clip follows its relatives, whatever its wish" {
   clips = lettered("a b ax by ab")

@@ -1,7 +1,6 @@
 import ./fingerprints { Fingerprint }
-import ./goals { Goals }
 import ./listing { Listing }
-import ./samples { lettered, lettered_files }
+import ./samples { ledger_testing, lettered, lettered_files }
 
 test "a name is 1 to 40 letters, digits, dots, dashes or underscores, and starts with no mark" {
   expect is_version_name(each("v", "7", "Z", "2027-01_b.", "a..b", "x".repeat(40)))
@@ -10,17 +9,8 @@ test "a name is 1 to 40 letters, digits, dots, dashes or underscores, and starts
   )
 }
 
-// Has "a" in development, and the clips of `files` in test.
-fn started(files: Str) -> Ledger {
-  var ledger = Ledger(Goals { test: 0 })
-  ledger.update(lettered_files("a"))
-  ledger.goals.test = 100
-  ledger.update(lettered_files("a {files}"))
-  ledger
-}
-
 test "a version has just the clips that are listed and in test when it's frozen" {
-  var ledger = started("b c")
+  var ledger = ledger_testing("b c")
   ledger.update(lettered_files("a b ab"))
   version = Version.of(ledger)
 
@@ -29,7 +19,7 @@ test "a version has just the clips that are listed and in test when it's frozen"
 }
 
 test "a clip that's unlisted, renamed or replaced returns once it's listed with its frozen bytes" {
-  var ledger = started("b c")
+  var ledger = ledger_testing("b c")
   version = Version.of(ledger)
   (files, loss) = each(("a c", Loss.unlisted), ("a z=b c", :unlisted), ("a b=new c", :replaced))
   ledger.update(lettered_files(files))
@@ -40,7 +30,7 @@ test "a clip that's unlisted, renamed or replaced returns once it's listed with 
 }
 
 test "a clip that has left test is withdrawn for good, whether or not it's listed or replaced" {
-  var ledger = started("b")
+  var ledger = ledger_testing("b")
   version = Version.of(ledger)
   ledger = ledger.observing(Map.of_pairs([("b", each(:development, :quarantine))]))
   for files in ["a", "a b=new", "a b"] {
@@ -50,7 +40,7 @@ test "a clip that has left test is withdrawn for good, whether or not it's liste
 }
 
 test "each version keeps its own bytes for a clip, even none" {
-  var ledger = started(""), versions = List<Version>()
+  var ledger = ledger_testing(""), versions = List<Version>()
   takes: List<Text?> = ["first", none, "second"]
   for sha256 in takes {
     ledger.update(Listing(lettered("b"), Map.of_pairs([("b", Fingerprint { stamp: "", sha256 })])))
@@ -64,14 +54,14 @@ test "each version keeps its own bytes for a clip, even none" {
 }
 
 test "lost clips are sorted by their names, and not by their reasons" {
-  var ledger = started("d c b")
+  var ledger = ledger_testing("d c b")
   version = Version.of(ledger)
   ledger.update(lettered_files("a c=new"))
   expect version.lost(ledger) == [("b", :unlisted), ("c", :replaced), ("d", :unlisted)]
 }
 
 test "a forgotten clip is unlisted, until its new place and its bytes decide" {
-  var ledger = started("b c")
+  var ledger = ledger_testing("b c")
   version = Version.of(ledger)
   ledger.update(lettered_files("a c"))
   ledger.forget(Set.of(["b"]))
