@@ -3,7 +3,7 @@
 // recordings from different drives can be identical.
 import ./clips { Clip, Clips, changes_only_traces, traces_of }
 import ./fingerprints { Fingerprints, digest_of }
-import ./traces { Trace, new_traces }
+import ./traces { Trace, add_new }
 
 data Footage { digest: Text, source: Text, first_frame: Int }
 
@@ -137,12 +137,4 @@ fn repeated_digests(fingerprints: Fingerprints) -> Set<Text> {
   }
 
   repeated
-}
-
-fn add_new(edit traces: List<Trace>, more: [Trace]) {
-  claim every trace: Trace {
-    traces.has(trace) == ((old traces).has(trace) or more.has(trace))
-  }
-
-  traces.append(new_traces(traces, more))
 }

@@ -15,7 +15,7 @@ import ./rules {
 }
 import ./split { Place, Places, has_relative, is_apart_from_test, is_bridge, is_leak_free }
 import ./strays { is_moved }
-import ./traces { Footprint, Trace, are_related, new_traces }
+import ./traces { Footprint, Trace, add_new, are_related }
 import ./twins { Twins, has_copy, has_followed_copies, is_original }
 import ./versions { Version, Versions }
 
@@ -169,7 +169,7 @@ fn Ledger.take_in(edit self, listing: Listing, names: [Text]) {
     edit clip = @clips.get_or_insert(name, Clip {})
     clip.is_listed = true
     clip.conditions = rows.conditions
-    clip.traces.append(new_traces(clip.traces, rows.traces))
+    add_new(edit clip.traces, rows.traces)
     @fingerprints[name] =
       listing.fingerprints.get(name) else panic("every listed file has been read")
   }
@@ -340,6 +340,6 @@ fn merge(edit known: Clips, listed: Clips) {
 
     edit entry = known.get_or_insert(name, Clip {})
     entry.conditions = clip.conditions
-    entry.traces.append(new_traces(entry.traces, clip.traces))
+    add_new(edit entry.traces, clip.traces)
   }
 }

@@ -102,6 +102,15 @@ pub fn new_traces(known: [Trace], traces: [Trace]) -> List<Trace> {
   found
 }
 
+// Adds those of `more` that are new.
+pub fn add_new(edit traces: List<Trace>, more: [Trace]) {
+  claim every trace: Trace {
+    traces.has(trace) == ((old traces).has(trace) or more.has(trace))
+  }
+
+  traces.append(new_traces(traces, more))
+}
+
 // The traces of many clips, kept so that a clip can be compared with all of them at once.
 pub type Footprint { exact: Set<Trace>, pub readonly frames: Map<Text, SpanSet> }
 
