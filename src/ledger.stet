@@ -1,22 +1,24 @@
 // The memory of every run so far. The trees and the report are made from this alone.
 import json { Json }
-import ./arrivals { follows_only_quarantine, has_quarantined_copy, keeps_copies_from_test }
 import ./assignment
 import ./clips { Clip, Clips, knows_all, traces_in, traces_of }
 import ./fingerprints { Fingerprints }
 import ./goals { Goals }
 import ./listing { Listing }
-import ./overwrites
-import ./renames { has_been_in, has_had }
 import ./rules {
   adds_version, follows_overwrites, forgets_only, holds_frozen_bytes, is_from_quarantine,
   is_in_doubt, keeps_versions, mirrors, places_fairly, protects_test_tree, records_copies,
   records_listing, records_moves, records_played, remembers_development,
 }
+import ./same_bytes/arrivals {
+  follows_only_quarantine, has_quarantined_copy, keeps_copies_from_test,
+}
+import ./same_bytes/overwrites
+import ./same_bytes/renames { has_been_in, has_had }
+import ./same_bytes/strays { is_moved }
+import ./same_bytes/twins { Twins, has_copy, has_followed_copies, is_original }
 import ./split { Place, Places, has_relative, is_apart_from_test, is_bridge, is_leak_free }
-import ./strays { is_moved }
 import ./traces { Footprint, Trace, add_new, are_related }
-import ./twins { Twins, has_copy, has_followed_copies, is_original }
 import ./versions { Version, Versions }
 
 pub data Ledger {

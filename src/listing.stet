@@ -1,7 +1,7 @@
 // What the manifest and the files themselves say of the clips, in one run.
 import ./clips { Clips, changes_only_traces, traces_of }
-import ./copies { is_said_of }
 import ./fingerprints { Fingerprints, digest_of }
+import ./same_bytes/duplicates { is_said_of }
 import ./traces { Trace }
 
 pub type Listing { pub readonly clips: Clips, pub readonly fingerprints: Fingerprints }
@@ -30,7 +30,7 @@ pub fn Listing.new(take rows: Clips, take fingerprints: Fingerprints) -> Listing
   }
 
   var clips = rows
-  copies.share_traces(edit clips, fingerprints)
+  duplicates.share_traces(edit clips, fingerprints)
   for name, edit clip in clips {
     if digest_of(fingerprints, name) is some(digest) { clip.traces.push(:contents(digest)) }
   }

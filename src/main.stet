@@ -14,19 +14,19 @@ import ./listing { Listing }
 import ./manifest
 import ./obstacles
 import ./options { Command, UpdateOptions }
-import ./overwrites
 import ./playback { Plays }
 import ./recordings { list_clips, read_manifest }
-import ./renames { has_had }
 import ./report
 import ./rules {
   adds_version, follows_overwrites, forgets_only, holds_frozen_bytes, keeps_versions,
   keeps_what_binds, places_fairly, protects_test_tree, records_copies, records_listing,
   records_played, remembers_development,
 }
+import ./same_bytes/overwrites
+import ./same_bytes/renames { has_had }
+import ./same_bytes/strays { Stray, digests_of }
 import ./split { is_leak_free }
 import ./store
-import ./strays { Stray, digests_of }
 import ./survey { Survey }
 import ./trees
 import ./versions { is_version_name }

@@ -1,15 +1,15 @@
 // What an update has to do to the ledger. Only claims use these.
-import ./arrivals { has_quarantined_copy }
 import ./clips { Clips, knows, knows_all, traces_of }
 import ./fingerprints { digest_of }
 import ./ledger { Ledger }
 import ./listing { Listing }
-import ./overwrites { is_spread, is_written_over }
-import ./renames { has_been_in, has_had, takes_quarantined_bytes }
+import ./same_bytes/arrivals { has_quarantined_copy }
+import ./same_bytes/overwrites { is_spread, is_written_over }
+import ./same_bytes/renames { has_been_in, has_had, takes_quarantined_bytes }
+import ./same_bytes/strays { is_moved }
+import ./same_bytes/twins { has_copy, has_followed_copies, is_original, is_twin }
 import ./split { Places, has_relative, is_apart_from_test, is_bridge, is_leak_free }
-import ./strays { is_moved }
 import ./traces { Trace, are_related, share_frames }
-import ./twins { has_copy, has_followed_copies, is_original, is_twin }
 
 // The ledger says what the listing does, and nothing that it doesn't.
 pub spec fn records_listing(was: Ledger, listing: Listing, now: Ledger) -> Bool {

@@ -5,8 +5,8 @@ import ./ledger { Ledger, overrules }
 import ./playback { Plays }
 import ./report
 import ./rules { forgets_only, keeps_what_binds }
+import ./same_bytes/strays { Stray }
 import ./split { Place, Places }
-import ./strays { Stray }
 import ./trees { Tree }
 
 // `prefix` leads from the folder of sets to the link's tree, and is empty for the current trees.

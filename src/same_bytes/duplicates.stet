@@ -1,9 +1,9 @@
-// Two files with the same bytes, listed as starting at the same frame, are one clip. What the
-// manifest says of either is true of both. The same bytes alone aren't enough, since failed
-// recordings from different drives can be identical.
-import ./clips { Clip, Clips, changes_only_traces, traces_of }
-import ./fingerprints { Fingerprints, digest_of }
-import ./traces { Trace, add_new }
+// Two files with the same bytes, listed as starting at the same frame, are duplicates. They're one
+// clip, so what the manifest says of either is true of both. The same bytes alone aren't enough,
+// since failed recordings from different drives can be identical.
+import ../clips { Clip, Clips, changes_only_traces, traces_of }
+import ../fingerprints { Fingerprints, digest_of }
+import ../traces { Trace, add_new }
 
 data Footage { digest: Text, source: Text, first_frame: Int }
 
@@ -20,17 +20,17 @@ fn footage_of(fingerprints: Fingerprints, name: Str, clip: Clip) -> Footage? {
   Footage { digest, source, first_frame }
 }
 
-// Whether the manifest gives that trace to the clip, or to a copy of it.
+// Whether the manifest gives that trace to the clip, or to a duplicate of it.
 pub spec fn is_said_of(rows: Clips, fingerprints: Fingerprints, name: Text, trace: Trace) -> Bool {
   rows.get(name) is some(clip)
-    and (clip.traces.has(trace) or any other, twin in rows {
+    and (clip.traces.has(trace) or any other, duplicate in rows {
       footage_of(fingerprints, name, clip) is some(footage)
-        and footage_of(fingerprints, other, twin) == footage
-        and twin.traces.has(trace)
+        and footage_of(fingerprints, other, duplicate) == footage
+        and duplicate.traces.has(trace)
     })
 }
 
-// Gives each clip the traces of its copies.
+// Gives each clip the traces of its duplicates.
 pub fn share_traces(edit rows: Clips, fingerprints: Fingerprints) {
   claim changes_only_traces(old rows, rows)
   claim every name: Text {
@@ -111,7 +111,7 @@ fn pool_of(rows: Clips, fingerprints: Fingerprints, digests: Set<Text>) -> Pool 
   pool
 }
 
-// Most files have no copy, and the pool leaves those out to save memory.
+// Most files have no duplicate, and the pool leaves those out to save memory.
 fn repeated_digests(fingerprints: Fingerprints) -> Set<Text> {
   claim every one, first in fingerprints {
     every other, second in fingerprints {

@@ -1,7 +1,7 @@
 // Finds a clip by its bytes and one of its frames. Frames are kept by their source, so that a file
 // isn't compared with each of thousands of failed recordings.
-import ./spans { Span }
-import ./traces { Footprint, Trace }
+import ../spans { Span }
+import ../traces { Footprint, Trace }
 
 data Cut { clip: Text, span: Span }
 type BySource = Map<Text, List<Cut>>

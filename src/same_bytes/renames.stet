@@ -1,10 +1,10 @@
 // Follows a quarantined clip's bytes from one name to another, so that renaming a file undoes
 // nothing. A development clip's are followed in twins.stet.
-import ./clips { Clips, traces_of }
-import ./fingerprints { Fingerprints, digest_of }
-import ./listing { Listing }
-import ./split { Place, Places }
-import ./traces { Trace }
+import ../clips { Clips, traces_of }
+import ../fingerprints { Fingerprints, digest_of }
+import ../listing { Listing }
+import ../split { Place, Places }
+import ../traces { Trace }
 
 pub spec fn has_had(clips: Clips, name: Str, digest: Text) -> Bool {
   traces_of(clips, name).has(:contents(digest))

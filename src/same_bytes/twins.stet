@@ -1,12 +1,12 @@
 // Judges the listed files outside development whose bytes a development clip, their twin, has had.
 // Bytes can't tell a renamed or copied clip from a failed recording, so the frames decide.
-import ./clips { Clips, changes_only_traces, knows, knows_all, traces_in, traces_of }
+import ../clips { Clips, changes_only_traces, knows, knows_all, traces_in, traces_of }
+import ../fingerprints { digest_of }
+import ../listing { Listing }
+import ../split { Places, footprint_of, is_apart_from_test }
+import ../traces { Trace, new_traces, share_frames }
 import ./cuts { Cuts }
-import ./fingerprints { digest_of }
-import ./listing { Listing }
 import ./renames { has_been_in, has_had, owners_in }
-import ./split { Places, footprint_of, is_apart_from_test }
-import ./traces { Trace, new_traces, share_frames }
 
 // Maps a listed file to a twin.
 pub type Twins = Map<Text, Text>

@@ -1,11 +1,11 @@
 // A file in the development tree may be a copy of a clip, which developers have then seen.
 import io
-import ./clips { Clips }
-import ./fingerprints
-import ./listing { Listing }
+import ../clips { Clips }
+import ../fingerprints
+import ../listing { Listing }
+import ../split { Places }
+import ../traces { Trace }
 import ./renames { has_had }
-import ./split { Places }
-import ./traces { Trace }
 
 // `name` is what people call the file, and `path` reaches it from the sets through no link.
 pub data Stray { name: Text, path: Text }

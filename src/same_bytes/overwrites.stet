@@ -1,10 +1,10 @@
 // A link shows its file as it is now. So once a development clip's file has been overwritten with
 // another clip, developers can play that one.
-import ./clips { Clips }
-import ./fingerprints { Fingerprints, digest_of }
-import ./listing { Listing }
+import ../clips { Clips }
+import ../fingerprints { Fingerprints, digest_of }
+import ../listing { Listing }
+import ../split { Places }
 import ./renames { has_been_in, has_had }
-import ./split { Places }
 import ./strays { Holders, holders_of, holds, is_holder }
 
 // Whether the file of the known clip `file` has been given bytes of the clip `name`, which earlier

@@ -1,4 +1,4 @@
-import ./samples { ledger_testing, lettered_files, trees_of }
+import ../samples { ledger_testing, lettered_files, trees_of }
 
 // Starts with "a" in development, "b" and "bc" in test and "ac" in quarantine. It then updates once
 // for each listing, and shows the three trees, or the files that stop an update. Any clip that's

@@ -1,10 +1,10 @@
 // Follows a clip's bytes to the new files that arrive in the very update that quarantines it. Those
 // that arrive later are followed in renames.stet.
-import ./clips { Clips, knows_all, traces_in, traces_of }
+import ../clips { Clips, knows_all, traces_in, traces_of }
+import ../split { Places, footprint_of, has_relative, is_leak_free, keeps_places }
+import ../traces { Footprint, are_related }
 import ./renames { Owners, has_been_in, has_had, owners_in }
-import ./split { Places, footprint_of, has_relative, is_leak_free, keeps_places }
 import ./strays { Holders, holds, note_holder }
-import ./traces { Footprint, are_related }
 
 pub spec fn share_bytes(known: Clips, one: Text, other: Text) -> Bool {
   opaque

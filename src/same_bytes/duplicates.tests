@@ -1,9 +1,9 @@
-import ./fingerprints { Fingerprint }
-import ./ledger { InDoubt }
-import ./listing { Listing }
-import ./manifest
-import ./samples { ledger_with_sides, trees_of }
-import ./scenes/manifests { header }
+import ../fingerprints { Fingerprint }
+import ../ledger { InDoubt }
+import ../listing { Listing }
+import ../manifest
+import ../samples { ledger_with_sides, trees_of }
+import ../scenes/manifests { header }
 
 // Each row is "file bytes source first_frame street". A file is a drive of its own.
 fn listing_of(rows: [Str]) -> Listing {
@@ -26,16 +26,16 @@ fn after_adding(rows: [Str]) -> List<Text> {
   trees_of(ledger)
 }
 
-test "a correction that's made to a copy reaches the original" {
+test "a correction that's made to a duplicate reaches the original" {
   expect after_adding(["a2 A log1 0 Oak"]) == ["a a2", "", "b"]
   expect after_adding(["b2 B log2 0 Elm"]) == ["a b2", "", "b"]
 }
 
-test "new copies that connect the sides between them are both quarantined" {
+test "new duplicates that connect the sides between them are both quarantined" {
   expect after_adding(["c C log3 0 Elm", "c2 C log3 0 Oak"]) == ["a", "b", "c c2"]
 }
 
-test "the order of a copy's rows doesn't matter" {
+test "the order of a duplicate's rows doesn't matter" {
   expect after_adding(["a2 A log1 50 Oak", "a2 A log1 0 Elm"]) == ["a a2", "", "b"]
 }
 
