@@ -1,7 +1,7 @@
 // Compares the manifest with what the ledger has taken in.
 import ./clips { Clip, Clips, Condition, counts_alike, traces_of }
 import ./split { Places, is_leak_free }
-import ./traces { Footprint, Trace, are_related, new_traces }
+import ./traces { Footprint, Trace, new_traces }
 
 // The clips that have been added or removed, show other conditions or have gained a trace. Losing
 // one is no change, since a clip keeps all that it has had.

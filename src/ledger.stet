@@ -14,10 +14,10 @@ import ./same_bytes/arrivals {
   follows_only_quarantine, has_quarantined_copy, keeps_copies_from_test,
 }
 import ./same_bytes/overwrites
-import ./same_bytes/renames { has_been_in, has_had }
+import ./same_bytes/renames
 import ./same_bytes/strays { is_moved }
 import ./same_bytes/twins { Twins, has_copy, has_followed_copies, is_original }
-import ./split { Place, Places, has_relative, is_apart_from_test, is_bridge, is_leak_free }
+import ./split { Place, Places, is_apart_from_test, is_bridge, is_leak_free }
 import ./traces { Footprint, Trace, add_new, are_related }
 import ./versions { Version, Versions }
 

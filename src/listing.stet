@@ -1,5 +1,5 @@
 // What the manifest and the files themselves say of the clips, in one run.
-import ./clips { Clips, changes_only_traces, traces_of }
+import ./clips { Clips, changes_only_traces }
 import ./fingerprints { Fingerprints, digest_of }
 import ./same_bytes/duplicates { is_said_of }
 import ./traces { Trace }

@@ -22,8 +22,8 @@ import ./rules {
   keeps_what_binds, places_fairly, protects_test_tree, records_copies, records_listing,
   records_played, remembers_development,
 }
+import ./same_bytes/holders { has_had, holders_of }
 import ./same_bytes/overwrites
-import ./same_bytes/renames { has_had }
 import ./same_bytes/strays { Stray, digests_of }
 import ./split { is_leak_free }
 import ./store
@@ -325,7 +325,7 @@ fn record_copies(
   has_moved = ledger.record_copies(listing, digests)
   if has_moved and not is_dry_run { store.save(sets, ledger) }
 
-  holders = strays.holders_of(ledger.clips, listing, digests)
+  holders = holders_of(ledger.clips, listing, digests)
   for (name, digest) in found {
     for clip in holders.get(digest) else continue {
       if ledger.places.get(clip) != :development { continue }

@@ -1,7 +1,7 @@
 // Decides which clips can be forgotten. The record of development and of quarantine is what keeps
 // their clips out of test, so only an unlisted test clip can be.
 import ./ledger { Ledger }
-import ./same_bytes/renames { has_had }
+import ./same_bytes/holders { has_had }
 import ./split { is_leak_free }
 import ./survey { Link }
 

@@ -1,10 +1,9 @@
 // Follows a clip's bytes to the new files that arrive in the very update that quarantines it. Those
 // that arrive later are followed in renames.stet.
-import ../clips { Clips, knows_all, traces_in, traces_of }
+import ../clips { Clips, knows_all, traces_in }
 import ../split { Places, footprint_of, has_relative, is_leak_free, keeps_places }
-import ../traces { Footprint, are_related }
-import ./renames { Owners, has_been_in, has_had, owners_in }
-import ./strays { Holders, holds, note_holder }
+import ../traces { Footprint }
+import ./holders { Holders, digests_in, has_been_in, has_had, holders_among, holds, latest_holder }
 
 pub spec fn share_bytes(known: Clips, one: Text, other: Text) -> Bool {
   opaque
@@ -34,10 +33,12 @@ pub fn follow_quarantine(known: Clips, before: Places, proposed: Places) -> List
   claim have_cause(known, before, proposed, result)
   claim if result.is_empty() { tests_none_contested(known, before, proposed) }
 
-  quarantined = owners_in(known, proposed, :quarantine)
+  quarantined = digests_in(known, proposed, :quarantine)
   arrivals = contested(known, before, proposed, quarantined)
   if arrivals.is_empty() { return [] }
 
+  originals =
+    holders_among(known, Set.of(arrivals.keys()), name => proposed.get(name) == :quarantine)
   development = footprint_of(known, before, :development)
   others = development_without(known, proposed, arrivals)
   var followed = Set<Text>()
@@ -57,7 +58,7 @@ pub fn follow_quarantine(known: Clips, before: Places, proposed: Places) -> List
       }
     }
 
-    original = quarantined.get(digest) else panic("only quarantined bytes are contested")
+    original = latest_holder(originals, digest) else panic("only quarantined bytes are contested")
     is_withdrawn = before.has(original)
     prove every name: Text { names.has(name) == holds(arrivals, name, digest) }
     prove is_withdrawn or names.has(original)
@@ -106,7 +107,7 @@ spec fn is_contested(
 }
 
 // The new clips with such bytes, unless all that have them are quarantined already.
-fn contested(known: Clips, before: Places, proposed: Places, quarantined: Owners) -> Holders {
+fn contested(known: Clips, before: Places, proposed: Places, quarantined: Set<Text>) -> Holders {
   proved require every digest: Text {
     quarantined.has(digest) == has_been_in(known, proposed, :quarantine, digest)
   }
@@ -125,37 +126,11 @@ fn contested(known: Clips, before: Places, proposed: Places, quarantined: Owners
     }
   }
 
-  var holders = new_holders(known, before, Set.of(quarantined.keys()))
+  var holders = holders_among(known, quarantined, name => not before.has(name))
   holders.retain((_, names) => names.any(name => proposed.get(name) != :quarantine))
   if holders.is_empty() { return holders }
-  seen = owners_in(known, before, :development)
+  seen = digests_in(known, before, :development)
   holders.retain((digest, _) => not seen.has(digest))
-  holders
-}
-
-fn new_holders(known: Clips, before: Places, digests: Set<Text>) -> Holders {
-  claim every digest: Text {
-    every name: Text {
-      holds(result, name, digest)
-        == (not before.has(name) and digests.has(digest) and has_had(known, name, digest))
-    }
-  }
-
-  var holders = Holders()
-  for name, clip in known {
-    invariant every digest: Text {
-      every other: Text {
-        holds(holders, other, digest)
-          == (not _rest.has(other)
-            and not before.has(other)
-            and digests.has(digest)
-            and has_had(known, other, digest))
-      }
-    }
-
-    if not before.has(name) { note_holder(edit holders, name, clip.traces, digests) }
-  }
-
   holders
 }
 

@@ -4,8 +4,7 @@ import ../clips { Clips }
 import ../fingerprints { Fingerprints, digest_of }
 import ../listing { Listing }
 import ../split { Places }
-import ./renames { has_been_in, has_had }
-import ./strays { Holders, holders_of, holds, is_holder }
+import ./holders { Holders, has_been_in, has_had, holders_of, holds, is_holder }
 
 // Whether the file of the known clip `file` has been given bytes of the clip `name`, which earlier
 // updates recorded only outside development.

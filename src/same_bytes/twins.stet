@@ -6,7 +6,7 @@ import ../listing { Listing }
 import ../split { Places, footprint_of, is_apart_from_test }
 import ../traces { Trace, new_traces, share_frames }
 import ./cuts { Cuts }
-import ./renames { has_been_in, has_had, owners_in }
+import ./holders { has_been_in, has_had, holders_among, latest_holder }
 
 // Maps a listed file to a twin.
 pub type Twins = Map<Text, Text>
@@ -120,12 +120,13 @@ fn find_twins(known: Clips, places: Places, listing: Listing) -> Twins {
     }
   }
 
-  owners = owners_in(known, places, :development)
+  digests = digests_outside_development(places, listing)
+  holders = holders_among(known, digests, name => places.get(name) == :development)
   var twins = Twins()
   for file, _ in listing.clips {
     digest = digest_of(listing.fingerprints, file) else continue
-    owner = owners.get(digest) else continue
-    if places.get(file) != :development { twins[file] = owner }
+    seen = latest_holder(holders, digest) else continue
+    if places.get(file) != :development { twins[file] = seen }
   }
 
   twins
