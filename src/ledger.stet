@@ -10,11 +10,10 @@ import ./rules {
   is_in_doubt, keeps_versions, mirrors, places_fairly, protects_test_tree, records_copies,
   records_listing, records_moves, records_played, remembers_development,
 }
-import ./same_bytes/arrivals {
+import ./same_bytes/overwrites
+import ./same_bytes/quarantine {
   follows_only_quarantine, has_quarantined_copy, keeps_copies_from_test,
 }
-import ./same_bytes/overwrites
-import ./same_bytes/renames
 import ./same_bytes/strays { is_moved }
 import ./same_bytes/twins { Twins, has_copy, has_followed_copies, is_original }
 import ./split { Place, Places, is_apart_from_test, is_bridge, is_leak_free }
@@ -195,7 +194,7 @@ pub fn Ledger.update(edit self, take listing: Listing) {
   }
 
   merge(edit @clips, listing.clips)
-  @quarantine_renamed(listing)
+  @quarantine_later_followers(listing)
   spec learned = self
   @place_clips(listing)
 
@@ -221,7 +220,7 @@ pub fn Ledger.update(edit self, take listing: Listing) {
   if not doubts.is_empty() { fail InDoubt { twins: doubts } }
 }
 
-fn Ledger.quarantine_renamed(edit self, listing: Listing) {
+fn Ledger.quarantine_later_followers(edit self, listing: Listing) {
   proved require knows_all(@clips, listing.clips)
   claim identical(self, Ledger { ..old self, places: @places })
   claim every name: Text {
@@ -237,8 +236,8 @@ fn Ledger.quarantine_renamed(edit self, listing: Listing) {
     (@places.get(name) == :development) == ((old @places).get(name) == :development)
   }
 
-  renamed = renames.follow_quarantine(@clips, @places, @fingerprints, listing)
-  put(edit @places, renamed, :quarantine)
+  followers = quarantine.later_followers(@clips, @places, @fingerprints, listing)
+  put(edit @places, followers, :quarantine)
 }
 
 fn put(edit places: Places, names: [Text], place: Place) {
@@ -289,11 +288,11 @@ fn Ledger.place_clips(edit self, listing: Listing) {
     invariant follows_only_quarantine(old @places, @clips, @places)
 
     places = assignment.assign(@clips, @places, @goals)
-    copies = arrivals.follow_quarantine(@clips, @places, places)
-    if not copies.is_empty() {
+    followers = quarantine.new_followers(@clips, @places, places)
+    if not followers.is_empty() {
       spec earlier = @places
-      put(edit @places, copies, :quarantine)
-      proof arrivals.follows_more(old @places, @clips, earlier, places, copies, @places)
+      put(edit @places, followers, :quarantine)
+      proof quarantine.follows_more(old @places, @clips, earlier, places, followers, @places)
       continue
     }
 
@@ -303,14 +302,14 @@ fn Ledger.place_clips(edit self, listing: Listing) {
     originals = twins.follow_copies(edit @clips, places, listing)
     proof twins.follows_again(old @clips, old @places, listing, last, places, @clips)
     if originals.is_empty() {
-      proof arrivals.has_followed(old @places, @clips, @places, places)
+      proof quarantine.has_followed(old @places, @clips, @places, places)
       @places = places
       return
     }
 
     spec before = @places
     put(edit @places, originals, :development)
-    proof arrivals.still_follows(old @places, last, before, @clips, @places)
+    proof quarantine.still_follows(old @places, last, before, @clips, @places)
   }
 }
 

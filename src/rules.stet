@@ -3,10 +3,9 @@ import ./clips { Clips, knows, knows_all, traces_of }
 import ./fingerprints { digest_of }
 import ./ledger { Ledger }
 import ./listing { Listing }
-import ./same_bytes/arrivals { has_quarantined_copy }
 import ./same_bytes/holders { has_been_in, has_had }
 import ./same_bytes/overwrites { is_spread, is_written_over }
-import ./same_bytes/renames { takes_quarantined_bytes }
+import ./same_bytes/quarantine { has_quarantined_copy, takes_quarantined_bytes }
 import ./same_bytes/strays { is_moved }
 import ./same_bytes/twins { has_copy, has_followed_copies, is_original, is_twin }
 import ./split { Places, has_relative, is_apart_from_test, is_bridge, is_leak_free }

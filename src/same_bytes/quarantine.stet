@@ -1,9 +1,51 @@
-// Follows a clip's bytes to the new files that arrive in the very update that quarantines it. Those
-// that arrive later are followed in renames.stet.
+// Keeps a quarantined clip's bytes out of test, so that renaming or copying its file undoes
+// nothing. `later_followers` finds the files that get those bytes once the clip is in quarantine,
+// and `new_followers` those that arrive in the very update that puts it there.
 import ../clips { Clips, knows_all, traces_in }
+import ../fingerprints { Fingerprints, digest_of }
+import ../listing { Listing }
 import ../split { Places, footprint_of, has_relative, is_leak_free, keeps_places }
 import ../traces { Footprint }
 import ./holders { Holders, digests_in, has_been_in, has_had, holders_among, holds, latest_holder }
+
+// Whether the clip's file holds bytes from quarantine that it didn't hold in the last run. Bytes
+// that have also been in development follow that side, where quarantine protects nothing.
+pub spec fn takes_quarantined_bytes(
+  known: Clips,
+  places: Places,
+  last_run: Fingerprints,
+  listing: Listing,
+  name: Text,
+) -> Bool {
+  listing.clips.has(name)
+    and digest_of(listing.fingerprints, name) is some(digest)
+    and digest_of(last_run, name) != digest
+    and has_been_in(known, places, :quarantine, digest)
+    and not has_been_in(known, places, :development, digest)
+}
+
+// Returns the clips that have to be quarantined because a quarantined file has been renamed or
+// copied to them.
+pub fn later_followers(
+  known: Clips,
+  places: Places,
+  last_run: Fingerprints,
+  listing: Listing,
+) -> List<Text> {
+  claim every name: Text {
+    result.has(name) == takes_quarantined_bytes(known, places, last_run, listing, name)
+  }
+
+  quarantined = digests_in(known, places, :quarantine)
+  if quarantined.is_empty() { return [] }
+  seen = digests_in(known, places, :development)
+  listing.clips.keys().filter(name => {
+    digest_of(listing.fingerprints, name) is some(digest)
+      and digest_of(last_run, name) != digest
+      and quarantined.has(digest)
+      and not seen.has(digest)
+  })
+}
 
 pub spec fn share_bytes(known: Clips, one: Text, other: Text) -> Bool {
   opaque
@@ -29,7 +71,7 @@ pub spec fn keeps_copies_from_test(known: Clips, before: Places, now: Places) ->
 }
 
 // Returns the new clips that have to be quarantined together, or none if `proposed` can stand.
-pub fn follow_quarantine(known: Clips, before: Places, proposed: Places) -> List<Text> {
+pub fn new_followers(known: Clips, before: Places, proposed: Places) -> List<Text> {
   claim have_cause(known, before, proposed, result)
   claim if result.is_empty() { tests_none_contested(known, before, proposed) }
 
