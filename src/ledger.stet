@@ -10,12 +10,14 @@ import ./rules {
   is_in_doubt, keeps_versions, mirrors, places_fairly, protects_test_tree, records_copies,
   records_listing, records_moves, records_played, remembers_development,
 }
+import ./same_bytes/copies { is_moved }
 import ./same_bytes/overwrites
 import ./same_bytes/quarantine {
-  follows_only_quarantine, has_quarantined_copy, keeps_copies_from_test,
+  followers_have_cause, keeps_quarantined_bytes_from_test, shares_quarantined_bytes,
 }
-import ./same_bytes/strays { is_moved }
-import ./same_bytes/twins { Twins, has_copy, has_followed_copies, is_original }
+import ./same_bytes/twins {
+  Twins, gains_only_twins_rows, has_overlapping_twin, is_overlapping_twin,
+}
 import ./split { Place, Places, is_apart_from_test, is_bridge, is_leak_free }
 import ./traces { Footprint, Trace, add_new, are_related }
 import ./versions { Version, Versions }
@@ -101,7 +103,7 @@ pub fn Ledger.record_copies(edit self, listing: Listing, digests: Set<Text>) -> 
   claim remembers_development(old self, self)
   claim keeps_versions(old self, self)
 
-  holders = strays.moved_clips(@clips, @places, listing, digests)
+  holders = copies.moved_clips(@clips, @places, listing, digests)
   not holders.is_empty() and not @record_played(listing, Set.of(holders)).is_empty()
 }
 
@@ -199,13 +201,13 @@ pub fn Ledger.update(edit self, take listing: Listing) {
   @place_clips(listing)
 
   // The search is quicker with the rules taken one at a time.
-  proof twins.keeps_bytes(learned.clips, learned.places, listing, @clips)
+  proof twins.gaining_rows_adds_no_bytes(learned.clips, learned.places, listing, @clips)
   prove every name: Text {
     is_from_quarantine(old self, listing, self, name)
       == is_from_quarantine(old self, listing, learned, name)
   }
 
-  proof rules.only_copies_are_followed(old self, listing, learned, @clips)
+  proof rules.only_twins_rows_are_gained(old self, listing, learned, @clips)
   prove remembers_development(old self, self) and knows_all(@clips, listing.clips)
   proof rules.seen_rows_are_kept_apart(old self, listing, self)
   prove rules.moves_only_leaks(old self, listing, self)
@@ -248,77 +250,94 @@ fn put(edit places: Places, names: [Text], place: Place) {
   for name in names { places[name] = place }
 }
 
-// A new clip that's put in development may be another file's original. It then stays there and
-// gains that file's rows, and the other new clips are placed again. So they are once new files have
-// followed a clip with their bytes to quarantine.
+// Proposes places for the new clips, in rounds, until their bytes call for no change. A round that
+// finds one fixes the places of just the clips that it concerns, and the next deals the rest again.
 fn Ledger.place_clips(edit self, listing: Listing) {
   claim identical(self, Ledger { ..old self, clips: @clips, places: @places })
   claim is_leak_free(@clips, @places)
   claim every name, _ in @clips { @places.has(name) }
-  claim has_followed_copies(old @clips, old @places, listing, @clips)
+  claim gains_only_twins_rows(old @clips, old @places, listing, @clips)
   claim every name, place in @places {
     if place == :quarantine and not (old @places).has(name) {
-      is_bridge(@clips, @places, name) or has_quarantined_copy(@clips, @places, name)
+      is_bridge(@clips, @places, name) or shares_quarantined_bytes(@clips, @places, name)
     }
   }
 
-  claim keeps_copies_from_test(@clips, old @places, @places)
+  claim keeps_quarantined_bytes_from_test(@clips, old @places, @places)
   claim every name, place in old @places {
     @places.get(name) == place
       or (place == :test and @places.get(name) == :quarantine and any seen, side in @places {
         side == :development
-          and ((old @places).get(seen) == :development or has_copy(old @clips, listing, seen))
+          and ((old @places).get(seen) == :development
+            or has_overlapping_twin(old @clips, listing, seen))
           and are_related(traces_of(@clips, seen), traces_of(@clips, name))
       })
   }
 
   claim every file, rows in listing.clips {
     every seen: Text {
-      if is_original(@clips, @places, listing, file, seen) {
+      if is_overlapping_twin(@clips, @places, listing, file, seen) {
         is_apart_from_test(@clips, @places, rows.traces)
       }
     }
   }
 
-  _ = twins.follow_copies(edit @clips, @places, listing)
+  _ = twins.gain_overlapping_rows(edit @clips, @places, listing)
   loop {
     invariant identical(self, Ledger { ..old self, clips: @clips, places: @places })
-    invariant has_followed_copies(old @clips, old @places, listing, @clips)
-    invariant adds_only_copies(old self, listing, @places)
-    invariant follows_only_quarantine(old @places, @clips, @places)
+    invariant gains_only_twins_rows(old @clips, old @places, listing, @clips)
+    invariant adds_only_followers_and_twins(old self, listing, @places)
+    invariant followers_have_cause(old @places, @clips, @places)
 
     places = assignment.assign(@clips, @places, @goals)
+
+    // New files with the bytes of a clip that would be quarantined go there with it.
     followers = quarantine.new_followers(@clips, @places, places)
     if not followers.is_empty() {
       spec earlier = @places
       put(edit @places, followers, :quarantine)
-      proof quarantine.follows_more(old @places, @clips, earlier, places, followers, @places)
+      proof quarantine.adding_followers_keeps_cause(
+        old @places,
+        @clips,
+        earlier,
+        places,
+        followers,
+        @places,
+      )
       continue
     }
 
-    proof twins.had_copy(old @clips, old @places, listing, @clips, places)
-
+    // A clip that would be in development gains the rows of any twin that overlaps it.
+    proof twins.overlap_was_there_at_first(old @clips, old @places, listing, @clips, places)
     spec last = @clips
-    originals = twins.follow_copies(edit @clips, places, listing)
-    proof twins.follows_again(old @clips, old @places, listing, last, places, @clips)
-    if originals.is_empty() {
-      proof quarantine.has_followed(old @places, @clips, @places, places)
+    gainers = twins.gain_overlapping_rows(edit @clips, places, listing)
+    proof twins.another_round_gains_only_twins_rows(
+      old @clips,
+      old @places,
+      listing,
+      last,
+      places,
+      @clips,
+    )
+    if gainers.is_empty() {
+      proof quarantine.settled_places_protect_test(old @places, @clips, @places, places)
       @places = places
       return
     }
 
+    // The rows that they've gained only bind if they stay there.
     spec before = @places
-    put(edit @places, originals, :development)
-    proof quarantine.still_follows(old @places, last, before, @clips, @places)
+    put(edit @places, gainers, :development)
+    proof quarantine.gaining_rows_keeps_cause(old @places, last, before, @clips, @places)
   }
 }
 
-spec fn adds_only_copies(was: Ledger, listing: Listing, now: Places) -> Bool {
+spec fn adds_only_followers_and_twins(was: Ledger, listing: Listing, now: Places) -> Bool {
   every name: Text {
     now.get(name) == was.places.get(name)
       or (not was.places.has(name)
         and (now.get(name) == :quarantine
-          or (now.get(name) == :development and has_copy(was.clips, listing, name))))
+          or (now.get(name) == :development and has_overlapping_twin(was.clips, listing, name))))
   }
 }
 

@@ -22,9 +22,9 @@ import ./rules {
   keeps_what_binds, places_fairly, protects_test_tree, records_copies, records_listing,
   records_played, remembers_development,
 }
+import ./same_bytes/copies { Stray, digests_of }
 import ./same_bytes/holders { has_had, holders_of }
 import ./same_bytes/overwrites
-import ./same_bytes/strays { Stray, digests_of }
 import ./split { is_leak_free }
 import ./store
 import ./survey { Survey }
@@ -124,7 +124,7 @@ fn update(path: Path, recordings: Path, options: UpdateOptions) {
       and (records_played(loaded, listed, played, now)
         or (last record_played returned (recorded, _)
           and (identical(recorded, loaded) or records_played(loaded, listed, played, recorded))
-          and ((last strays.read(_, files) returned found
+          and ((last copies.read(_, files) returned found
               and files == unused.strays + surveyed.strays
               and records_copies(recorded, listed, digests_of(found), now))
             or (last Survey.places(asked, _, _, _) returned linked
@@ -155,7 +155,7 @@ fn update(path: Path, recordings: Path, options: UpdateOptions) {
       }
   }
 
-  claim if succeeds { strays.read never called }
+  claim if succeeds { copies.read never called }
 
   claim if succeeds and not options.dry_run {
     last store.save(_, saved) returned _ and io.printed() == report.text(saved).bytes
@@ -313,13 +313,13 @@ fn record_copies(
   is_dry_run: Bool,
 ) {
   claim if succeeds {
-    last strays.read returned found
+    last copies.read returned found
       and (store.save returned _ or every name: Text {
-        not strays.is_moved(loaded.clips, loaded.places, listing, digests_of(found), name)
+        not copies.is_moved(loaded.clips, loaded.places, listing, digests_of(found), name)
       })
   }
 
-  found = strays.read(sets, files)
+  found = copies.read(sets, files)
   digests = digests_of(found)
   var ledger = loaded
   has_moved = ledger.record_copies(listing, digests)
@@ -494,10 +494,10 @@ fn forget(path: Path, names: Set<Text>) {
     last store.load returned was
       and last Survey.of returned surveyed
       and last Survey.of_unused returned unused
-      and last strays.read(_, files) returned copied
+      and last copies.read(_, files) returned found_copies
       and files == unused.strays + surveyed.strays
       and every name in names {
-        every digest in digests_of(copied) { not has_had(was.clips, name, digest) }
+        every digest in digests_of(found_copies) { not has_had(was.clips, name, digest) }
       }
   }
 
@@ -506,9 +506,9 @@ fn forget(path: Path, names: Set<Text>) {
   var ledger = store.load(sets)
   left = Survey.of_unused(sets)
   found = Survey.of(sets, ledger)
-  copies = digests_of(strays.read(sets, left.strays + found.strays))
+  copied = digests_of(copies.read(sets, left.strays + found.strays))
   sorted = names.keys().sorted()
-  refused = obstacles.find(ledger, linked_clips(sets, ledger, left, found), copies, sorted)
+  refused = obstacles.find(ledger, linked_clips(sets, ledger, left, found), copied, sorted)
   for name, obstacle in refused {
     io.print_error("holdout: can't forget {printf.replace_control_chars(name)}: {obstacle.reason}")
   }

@@ -3,11 +3,13 @@ import ./clips { Clips, knows, knows_all, traces_of }
 import ./fingerprints { digest_of }
 import ./ledger { Ledger }
 import ./listing { Listing }
+import ./same_bytes/copies { is_moved }
 import ./same_bytes/holders { has_been_in, has_had }
 import ./same_bytes/overwrites { is_spread, is_written_over }
-import ./same_bytes/quarantine { has_quarantined_copy, takes_quarantined_bytes }
-import ./same_bytes/strays { is_moved }
-import ./same_bytes/twins { has_copy, has_followed_copies, is_original, is_twin }
+import ./same_bytes/quarantine { shares_quarantined_bytes, takes_quarantined_bytes }
+import ./same_bytes/twins {
+  gains_only_twins_rows, has_overlapping_twin, is_overlapping_twin, is_twin,
+}
 import ./split { Places, has_relative, is_apart_from_test, is_bridge, is_leak_free }
 import ./traces { Trace, are_related, share_frames }
 
@@ -35,7 +37,7 @@ pub spec fn places_fairly(was: Ledger, listing: Listing, now: Ledger) -> Bool {
   opaque
   moves_only_leaks(was, listing, now)
     and quarantines_for_cause(was, listing, now)
-    and gains_only_from_copies(was, listing, now.clips)
+    and gains_only_from_twins(was, listing, now.clips)
     and every name, _ in listing.clips { now.places.has(name) }
 }
 
@@ -225,15 +227,15 @@ pub spec fn tests_no_twin(listing: Listing, now: Ledger) -> Bool {
 
 // The opposite harm: test clips that are lost to identical bytes alone. A clip only gains what
 // isn't listed for it if a file has both its bytes and some of its frames.
-pub spec fn gains_only_from_copies(was: Ledger, listing: Listing, now: Clips) -> Bool {
+pub spec fn gains_only_from_twins(was: Ledger, listing: Listing, now: Clips) -> Bool {
   every seen, clip in now {
-    is_copied(was, listing, seen) or every trace in clip.traces {
+    is_overlapped_by_twin(was, listing, seen) or every trace in clip.traces {
       traces_of(was.clips, seen).has(trace) or traces_of(listing.clips, seen).has(trace)
     }
   }
 }
 
-pub spec fn is_copied(was: Ledger, listing: Listing, seen: Text) -> Bool {
+pub spec fn is_overlapped_by_twin(was: Ledger, listing: Listing, seen: Text) -> Bool {
   opaque
   any name, rows in listing.clips {
     name != seen
@@ -259,7 +261,9 @@ pub spec fn is_seen(ledger: Ledger, traces: [Trace]) -> Bool {
 pub spec fn is_in_doubt(listing: Listing, now: Ledger, file: Text) -> Bool {
   not is_apart_from_test(now.clips, now.places, traces_of(listing.clips, file))
     and (any seen, _ in now.places { is_twin(now.clips, now.places, listing, file, seen) })
-    and every seen, _ in now.places { not is_original(now.clips, now.places, listing, file, seen) }
+    and every seen, _ in now.places {
+      not is_overlapping_twin(now.clips, now.places, listing, file, seen)
+    }
 }
 
 // Every clip stays where it was, except a test clip that has turned out to be related to a
@@ -269,7 +273,7 @@ pub spec fn moves_only_leaks(was: Ledger, listing: Listing, now: Ledger) -> Bool
     now.places.get(name)
       == if place == :test
           and (has_relative(now.clips, was.places, name, :development)
-            or is_related_to_original(was, listing, now, name)
+            or is_related_to_overlapped(was, listing, now, name)
             or is_from_quarantine(was, listing, now, name)) {
               :quarantine
             } else {
@@ -278,11 +282,11 @@ pub spec fn moves_only_leaks(was: Ledger, listing: Listing, now: Ledger) -> Bool
   }
 }
 
-// A clip that only joins development now costs no test clip, unless it has a copy.
-spec fn is_related_to_original(was: Ledger, listing: Listing, now: Ledger, name: Text) -> Bool {
+// A clip that only joins development now costs no test clip, unless it has an overlapping twin.
+spec fn is_related_to_overlapped(was: Ledger, listing: Listing, now: Ledger, name: Text) -> Bool {
   any seen, place in now.places {
     place == :development
-      and is_copied(was, listing, seen)
+      and is_overlapped_by_twin(was, listing, seen)
       and are_related(traces_of(now.clips, seen), traces_of(now.clips, name))
   }
 }
@@ -294,7 +298,7 @@ pub spec fn quarantines_for_cause(was: Ledger, listing: Listing, now: Ledger) ->
     if place == :quarantine and not was.places.has(name) {
       is_bridge(now.clips, now.places, name)
         or is_from_quarantine(was, listing, now, name)
-        or has_quarantined_copy(now.clips, now.places, name)
+        or shares_quarantined_bytes(now.clips, now.places, name)
     }
   }
 }
@@ -394,7 +398,7 @@ pub proof fn seen_rows_are_kept_apart(was: Ledger, listing: Listing, now: Ledger
   }
 }
 
-pub proof fn only_copies_are_followed(was: Ledger, listing: Listing, merged: Ledger, now: Clips) {
+pub proof fn only_twins_rows_are_gained(was: Ledger, listing: Listing, merged: Ledger, now: Clips) {
   require every name, clip in merged.clips {
     (was.clips.has(name) or listing.clips.has(name)) and every trace in clip.traces {
       traces_of(was.clips, name).has(trace) or traces_of(listing.clips, name).has(trace)
@@ -407,13 +411,17 @@ pub proof fn only_copies_are_followed(was: Ledger, listing: Listing, merged: Led
     }
   }
 
-  require has_followed_copies(merged.clips, merged.places, listing, now)
-  claim invents_nothing(was, listing, now), gains_only_from_copies(was, listing, now)
+  require gains_only_twins_rows(merged.clips, merged.places, listing, now)
+  claim invents_nothing(was, listing, now), gains_only_from_twins(was, listing, now)
   claim every seen: Text {
-    if has_copy(merged.clips, listing, seen) { is_copied(was, listing, seen) }
+    if has_overlapping_twin(merged.clips, listing, seen) {
+      is_overlapped_by_twin(was, listing, seen)
+    }
   }
 
   prove every seen: Text {
-    if has_copy(merged.clips, listing, seen) { is_copied(was, listing, seen) }
+    if has_overlapping_twin(merged.clips, listing, seen) {
+      is_overlapped_by_twin(was, listing, seen)
+    }
   }
 }

@@ -241,23 +241,23 @@ test "while no row changes, no renaming or absence moves a good recording" (
   }
 }
 
-test "a new clip that connects the sides takes its copies to quarantine, and costs no old clip" (
+test "a new clip that connects the sides takes its followers to quarantine, and costs no old clip" (
   bridge: Sample,
-  copies: List<Sample>,
+  followers: List<Sample>,
   others: List<Sample>,
   goals: Goals,
   is_bridge_last: Bool,
 ) {
   var files = List.filled_by(2, at => ("old {at}", File { bytes: at + 1, row: unrelated(at) }))
   var ledger = ledger_with_sides(listing_of(files[..1]), listing_of(files))
-  var same = copies.map(row => File { bytes: 3, row })
+  var same = followers.map(row => File { bytes: 3, row })
   row = Sample { ..bridge, drive: 1, street: 0, is_next_day: false }
   same.insert(if is_bridge_last { same.size } else { 0 }, File { bytes: 3, row })
   for index, other in others {
     files.push(("other {index}", File { bytes: index + 4, row: other }))
   }
 
-  // The other clips go where they would if the copies came one update later.
+  // The other clips go where they would if the followers came one update later.
   ledger.goals = goals
   var later = copy ledger
   later.update(listing_of(files + [("bridge", File { bytes: 3, row })]))

@@ -5,7 +5,7 @@ import ./ledger { Ledger, overrules }
 import ./playback { Plays }
 import ./report
 import ./rules { forgets_only, keeps_what_binds }
-import ./same_bytes/strays { Stray }
+import ./same_bytes/copies { Stray }
 import ./split { Place, Places }
 import ./trees { Tree }
 

@@ -39,11 +39,11 @@ test "the order of a duplicate's rows doesn't matter" {
   expect after_adding(["a2 A log1 50 Oak", "a2 A log1 0 Elm"]) == ["a a2", "", "b"]
 }
 
-test "a clip that joins development has its overlapping copies followed in the same update" {
+test "a clip that joins development has its overlapping twins followed in the same update" {
   expect after_adding(["c C log3 0 Elm", "c2 C log3 50 Oak"]) == ["a c c2", "", "b"]
 }
 
-test "a file with a development clip's bytes is a copy if it has any of its frames" {
+test "a file with a development clip's bytes is that clip if it has any of its frames" {
   expect after_adding(["x A log1 50 Oak"]) == ["a x", "", "b"]
 
   // The frames may be those that another copy is listed with.
@@ -51,7 +51,7 @@ test "a file with a development clip's bytes is a copy if it has any of its fram
   expect after_adding(rows) == ["a y x", "", "b"]
 }
 
-test "files that differ in their bytes or their source aren't copies" {
+test "files that differ in their bytes or their source aren't duplicates" {
   expect after_adding(["x X log1 0 Oak"]) == ["a", "b", "x"]
   expect after_adding(["x A log3 0 Oak"]) fails InDoubt { .. }
 }

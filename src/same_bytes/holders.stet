@@ -1,4 +1,10 @@
-// Which clips have had which bytes. The other modules in this folder build on that.
+// Says which clips have had which bytes. The rest of this folder follows a clip's bytes to other
+// files, with a module for each way that they turn up:
+// - duplicates.stet: in two listed files that start at the same frame, which are then one clip.
+// - twins.stet: a development clip's bytes, in a listed file outside development.
+// - quarantine.stet: a quarantined clip's bytes, in any other listed file.
+// - overwrites.stet: another clip's bytes, in a development clip's own file.
+// - copies.stet: any clip's bytes, in a file that someone has left in the development tree.
 import ../clips { Clips, traces_of }
 import ../listing { Listing }
 import ../split { Place, Places }

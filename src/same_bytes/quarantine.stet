@@ -1,6 +1,7 @@
-// Keeps a quarantined clip's bytes out of test, so that renaming or copying its file undoes
-// nothing. `later_followers` finds the files that get those bytes once the clip is in quarantine,
-// and `new_followers` those that arrive in the very update that puts it there.
+// Keeps a quarantined clip's bytes out of test, so that giving its file another name undoes
+// nothing. A file that's quarantined for having them is a follower. `later_followers` finds those
+// that get the bytes once the clip is in quarantine, and `new_followers` those that arrive in the
+// very update that puts it there.
 import ../clips { Clips, knows_all, traces_in }
 import ../fingerprints { Fingerprints, digest_of }
 import ../listing { Listing }
@@ -54,12 +55,12 @@ pub spec fn share_bytes(known: Clips, one: Text, other: Text) -> Bool {
   }
 }
 
-pub spec fn has_quarantined_copy(known: Clips, places: Places, name: Text) -> Bool {
+pub spec fn shares_quarantined_bytes(known: Clips, places: Places, name: Text) -> Bool {
   any other, place in places { place == :quarantine and share_bytes(known, name, other) }
 }
 
 // No clip that has entered test since `before` has had a quarantined clip's bytes.
-pub spec fn keeps_copies_from_test(known: Clips, before: Places, now: Places) -> Bool {
+pub spec fn keeps_quarantined_bytes_from_test(known: Clips, before: Places, now: Places) -> Bool {
   opaque
   every name, place in now {
     every digest: Text {
@@ -79,8 +80,7 @@ pub fn new_followers(known: Clips, before: Places, proposed: Places) -> List<Tex
   arrivals = contested(known, before, proposed, quarantined)
   if arrivals.is_empty() { return [] }
 
-  originals =
-    holders_among(known, Set.of(arrivals.keys()), name => proposed.get(name) == :quarantine)
+  leaders = holders_among(known, Set.of(arrivals.keys()), name => proposed.get(name) == :quarantine)
   development = footprint_of(known, before, :development)
   others = development_without(known, proposed, arrivals)
   var followed = Set<Text>()
@@ -100,12 +100,12 @@ pub fn new_followers(known: Clips, before: Places, proposed: Places) -> List<Tex
       }
     }
 
-    original = latest_holder(originals, digest) else panic("only quarantined bytes are contested")
-    is_withdrawn = before.has(original)
+    leader = latest_holder(leaders, digest) else panic("only quarantined bytes are contested")
+    is_withdrawn = before.has(leader)
     prove every name: Text { names.has(name) == holds(arrivals, name, digest) }
-    prove is_withdrawn or names.has(original)
-    prove any name in names { share_bytes(known, original, name) }
-    prove every name in names { name == original or share_bytes(known, name, original) }
+    prove is_withdrawn or names.has(leader)
+    prove any name in names { share_bytes(known, leader, name) }
+    prove every name in names { name == leader or share_bytes(known, name, leader) }
     if names.any(name => proposed.get(name) == :test)
         or names.any(name => is_cause(known, proposed, development, others, is_withdrawn, name)) {
       followed.add_all(names)
@@ -126,10 +126,10 @@ fn is_cause(
   name: Str,
 ) -> Bool {
   if proposed.get(name) == :quarantine {
-    // If only its own copies tie it to development, it's left to twins.stet.
+    // If only files with its own bytes tie it to development, it's left to twins.stet.
     others.touches(traces_in(known, name))
   } else {
-    // A withdrawn clip's copy only joins development if it would whatever the goals.
+    // A file with a withdrawn clip's bytes only joins development if it would whatever the goals.
     is_withdrawn and not development.touches(traces_in(known, name))
   }
 }
@@ -206,7 +206,7 @@ pub spec fn tests_none_contested(known: Clips, before: Places, proposed: Places)
 }
 
 // Each new clip in quarantine has the bytes of another that's there, or will be withdrawn.
-pub spec fn follows_only_quarantine(was: Places, known: Clips, now: Places) -> Bool {
+pub spec fn followers_have_cause(was: Places, known: Clips, now: Places) -> Bool {
   opaque
   every name, place in now {
     if place == :quarantine and not was.has(name) {
@@ -223,7 +223,7 @@ spec fn is_bound_for_quarantine(known: Clips, places: Places, name: Text) -> Boo
     or (places.get(name) == :test and has_relative(known, places, name, :development))
 }
 
-pub proof fn follows_more(
+pub proof fn adding_followers_keeps_cause(
   was: Places,
   known: Clips,
   before: Places,
@@ -231,13 +231,13 @@ pub proof fn follows_more(
   names: [Text],
   now: Places,
 ) {
-  require follows_only_quarantine(was, known, before)
+  require followers_have_cause(was, known, before)
   require keeps_places(known, before, proposed), have_cause(known, before, proposed, names)
   require every name: Text {
     now.get(name) == if names.has(name) { :quarantine } else { before.get(name) }
   }
 
-  claim follows_only_quarantine(was, known, now)
+  claim followers_have_cause(was, known, now)
 
   prove every name: Text {
     if names.has(name) or is_bound_for_quarantine(known, before, name) {
@@ -246,13 +246,19 @@ pub proof fn follows_more(
   }
 }
 
-pub proof fn still_follows(was: Places, last: Clips, before: Places, known: Clips, now: Places) {
-  require follows_only_quarantine(was, last, before), knows_all(known, last)
+pub proof fn gaining_rows_keeps_cause(
+  was: Places,
+  last: Clips,
+  before: Places,
+  known: Clips,
+  now: Places,
+) {
+  require followers_have_cause(was, last, before), knows_all(known, last)
   require every name: Text {
     now.get(name) == before.get(name) or (not before.has(name) and now.get(name) == :development)
   }
 
-  claim follows_only_quarantine(was, known, now)
+  claim followers_have_cause(was, known, now)
 
   prove every one: Text {
     every other: Text {
@@ -265,13 +271,15 @@ pub proof fn still_follows(was: Places, last: Clips, before: Places, known: Clip
   }
 }
 
-pub proof fn has_followed(was: Places, known: Clips, before: Places, now: Places) {
-  require follows_only_quarantine(was, known, before), tests_none_contested(known, before, now)
+pub proof fn settled_places_protect_test(was: Places, known: Clips, before: Places, now: Places) {
+  require followers_have_cause(was, known, before), tests_none_contested(known, before, now)
   require keeps_places(known, before, now), is_leak_free(known, now)
   require every name, place in before { was.has(name) or place != :test }
-  claim keeps_copies_from_test(known, was, now)
+  claim keeps_quarantined_bytes_from_test(known, was, now)
   claim every name, _ in before {
-    if now.get(name) == :quarantine and not was.has(name) { has_quarantined_copy(known, now, name) }
+    if now.get(name) == :quarantine and not was.has(name) {
+      shares_quarantined_bytes(known, now, name)
+    }
   }
 
   prove every name: Text {

@@ -15,7 +15,7 @@ test "a quarantined clip can't reach the test tree by taking a test clip's name"
   expect after(["a ab=b b=other bc", "a b bc"]) == ["a", "bc", "b"]
 }
 
-test "a copy in quarantine doesn't pull its original there" {
+test "a clip isn't pulled into quarantine by a later file with its bytes" {
   expect after(["a ab=b b", "a ab=b b"]) == ["a", "b", "ab"]
   expect after(["a b ac=a", "x=a b"]) == ["x", "b", ""]
 }
@@ -25,13 +25,13 @@ test "a new file follows a new clip with its bytes to quarantine, however that o
   name = each("y", "ay", "by")
   expect after(["a b bc ac ab{copy_of}v {name}{copy_of}v"]) == ["a", "b bc", "ac ab {name}"]
 
-  // Its copies connect the sides between them too.
+  // The files with its bytes connect the sides between them too.
   expect after(["a b bc ac ab=v ay=v by=v"]) == ["a", "b bc", "ac ab ay by"]
 
   // Only another new clip ties the first to development.
   expect after(["a b bc ac ax xb{copy_of}v y{copy_of}v"]) == ["a ax", "b bc", "ac xb y"]
 
-  // Only its copies tie it to test.
+  // Only the files with its bytes tie it to test.
   expect after(["a b bc ac ax=v by=v bz=v"]) == ["a", "b bc", "ac ax by bz"]
 }
 

@@ -1,5 +1,6 @@
-// Judges the listed files outside development whose bytes a development clip, their twin, has had.
-// Bytes can't tell a renamed or copied clip from a failed recording, so the frames decide.
+// A listed file outside development and a development clip that has had its bytes are twins. Bytes
+// can't tell one recording under two names from two failed recordings, so the frames decide. Twins
+// that overlap are one recording, and others stop the update if the file has a relative in test.
 import ../clips { Clips, changes_only_traces, knows, knows_all, traces_in, traces_of }
 import ../fingerprints { digest_of }
 import ../listing { Listing }
@@ -25,8 +26,8 @@ pub spec fn is_twin(
     and has_had(known, seen, digest)
 }
 
-// A file is its twin, under another name, if they've been listed with a frame in common.
-pub spec fn is_original(
+// Twins overlap if they've been listed with a frame in common.
+pub spec fn is_overlapping_twin(
   known: Clips,
   places: Places,
   listing: Listing,
@@ -39,7 +40,7 @@ pub spec fn is_original(
 }
 
 // Whether another listed file has the clip's bytes and some of its frames.
-pub spec fn has_copy(known: Clips, listing: Listing, seen: Text) -> Bool {
+pub spec fn has_overlapping_twin(known: Clips, listing: Listing, seen: Text) -> Bool {
   opaque
   any file, rows in listing.clips {
     file != seen
@@ -49,30 +50,30 @@ pub spec fn has_copy(known: Clips, listing: Listing, seen: Text) -> Bool {
   }
 }
 
-// A copy's rows describe what developers have seen. So its original gains their traces, as if its
-// own rows had been corrected. Returns the clips that gained any.
-pub fn follow_copies(edit known: Clips, places: Places, listing: Listing) -> List<Text> {
-  claim adds_rows_of_copies(old known, places, listing, known)
+// An overlapping twin's rows describe what developers have seen. So the development clip gains
+// their traces, as if its own rows had been corrected. Returns the clips that gained any.
+pub fn gain_overlapping_rows(edit known: Clips, places: Places, listing: Listing) -> List<Text> {
+  claim adds_overlapping_rows(old known, places, listing, known)
   claim every seen in result {
-    any file, _ in listing.clips { is_original(old known, places, listing, file, seen) }
+    any file, _ in listing.clips { is_overlapping_twin(old known, places, listing, file, seen) }
   }
 
   claim if result.is_empty() {
     identical(known, old known) and every file, rows in listing.clips {
       every seen: Text {
-        if is_original(known, places, listing, file, seen) {
+        if is_overlapping_twin(known, places, listing, file, seen) {
           any name, place in places { place == :development and knows(known, name, rows.traces) }
         }
       }
     }
   }
 
-  originals = with_new_rows(known, find_originals(known, places, listing), listing)
-  if originals.is_empty() { return [] }
-  add_rows(edit known, originals, listing)
+  overlapping = with_new_rows(known, find_overlapping(known, places, listing), listing)
+  if overlapping.is_empty() { return [] }
+  add_rows(edit known, overlapping, listing)
 
   // Repeats are dropped afterwards, since thousands of files may have the same bytes.
-  gainers = Set.of(originals.values()).keys()
+  gainers = Set.of(overlapping.values()).keys()
   drop_repeats(edit known, gainers)
   gainers
 }
@@ -132,31 +133,31 @@ fn find_twins(known: Clips, places: Places, listing: Listing) -> Twins {
   twins
 }
 
-fn find_originals(known: Clips, places: Places, listing: Listing) -> Twins {
-  claim every file, seen in result { is_original(known, places, listing, file, seen) }
+fn find_overlapping(known: Clips, places: Places, listing: Listing) -> Twins {
+  claim every file, seen in result { is_overlapping_twin(known, places, listing, file, seen) }
   claim every file: Text {
     every seen: Text {
-      if is_original(known, places, listing, file, seen) { result.has(file) }
+      if is_overlapping_twin(known, places, listing, file, seen) { result.has(file) }
     }
   }
 
   cuts = development_cuts(known, places, digests_outside_development(places, listing))
-  var originals = Twins()
+  var overlapping = Twins()
   for file, rows in listing.clips {
     invariant every done: Text {
       every seen: Text {
-        if not _rest.has(done) and is_original(known, places, listing, done, seen) {
-          originals.has(done)
+        if not _rest.has(done) and is_overlapping_twin(known, places, listing, done, seen) {
+          overlapping.has(done)
         }
       }
     }
 
     digest = digest_of(listing.fingerprints, file) else continue
     if places.get(file) == :development { continue }
-    if cuts.overlapping(digest, rows.traces) is some(seen) { originals[file] = seen }
+    if cuts.overlapping(digest, rows.traces) is some(seen) { overlapping[file] = seen }
   }
 
-  originals
+  overlapping
 }
 
 fn digests_outside_development(places: Places, listing: Listing) -> Set<Text> {
@@ -277,27 +278,32 @@ fn drop_repeats(edit known: Clips, names: [Text]) {
   }
 }
 
-// What one call of `follow_copies` does.
-spec fn adds_rows_of_copies(was: Clips, places: Places, listing: Listing, now: Clips) -> Bool {
+// What one call of `gain_overlapping_rows` does.
+spec fn adds_overlapping_rows(was: Clips, places: Places, listing: Listing, now: Clips) -> Bool {
   opaque
   knows_all(now, was) and changes_only_traces(was, now) and every seen: Text {
     every trace in traces_of(now, seen) {
       traces_of(was, seen).has(trace) or any file, rows in listing.clips {
-        rows.traces.has(trace) and is_original(was, places, listing, file, seen)
+        rows.traces.has(trace) and is_overlapping_twin(was, places, listing, file, seen)
       }
     }
   }
 }
 
-// What any number of calls do. A clip only gains what's listed for its bytes, and only if it has a
-// copy, and is in development or new.
-pub spec fn has_followed_copies(was: Clips, places: Places, listing: Listing, now: Clips) -> Bool {
+// What any number of calls do. A clip only gains what's listed for its bytes, and only if it has an
+// overlapping twin, and is in development or new.
+pub spec fn gains_only_twins_rows(
+  was: Clips,
+  places: Places,
+  listing: Listing,
+  now: Clips,
+) -> Bool {
   opaque
   knows_all(now, was) and changes_only_traces(was, now) and every seen, clip in now {
     every trace in clip.traces {
       traces_of(was, seen).has(trace)
         or (places.get(seen) is none | some(:development)
-          and has_copy(was, listing, seen)
+          and has_overlapping_twin(was, listing, seen)
           and any file, rows in listing.clips {
             rows.traces.has(trace)
               and digest_of(listing.fingerprints, file) is some(digest)
@@ -307,23 +313,31 @@ pub spec fn has_followed_copies(was: Clips, places: Places, listing: Listing, no
   }
 }
 
-pub proof fn keeps_bytes(was: Clips, places: Places, listing: Listing, now: Clips) {
-  require has_followed_copies(was, places, listing, now)
+pub proof fn gaining_rows_adds_no_bytes(was: Clips, places: Places, listing: Listing, now: Clips) {
+  require gains_only_twins_rows(was, places, listing, now)
   claim every name: Text {
     every digest: Text { has_had(now, name, digest) == has_had(was, name, digest) }
   }
 }
 
-pub proof fn had_copy(was: Clips, places: Places, listing: Listing, now: Clips, placed: Places) {
-  require has_followed_copies(was, places, listing, now)
+pub proof fn overlap_was_there_at_first(
+  was: Clips,
+  places: Places,
+  listing: Listing,
+  now: Clips,
+  placed: Places,
+) {
+  require gains_only_twins_rows(was, places, listing, now)
   claim every file: Text {
     every seen: Text {
-      if is_original(now, placed, listing, file, seen) { has_copy(was, listing, seen) }
+      if is_overlapping_twin(now, placed, listing, file, seen) {
+        has_overlapping_twin(was, listing, seen)
+      }
     }
   }
 }
 
-pub proof fn follows_again(
+pub proof fn another_round_gains_only_twins_rows(
   was: Clips,
   places: Places,
   listing: Listing,
@@ -331,14 +345,14 @@ pub proof fn follows_again(
   placed: Places,
   now: Clips,
 ) {
-  require has_followed_copies(was, places, listing, last)
-  require adds_rows_of_copies(last, placed, listing, now)
+  require gains_only_twins_rows(was, places, listing, last)
+  require adds_overlapping_rows(last, placed, listing, now)
   require every name, place in placed {
     place != :development or places.get(name) is none | some(:development)
   }
 
-  claim has_followed_copies(was, places, listing, now)
+  claim gains_only_twins_rows(was, places, listing, now)
 
-  keeps_bytes(was, places, listing, last)
-  had_copy(was, places, listing, last, placed)
+  gaining_rows_adds_no_bytes(was, places, listing, last)
+  overlap_was_there_at_first(was, places, listing, last, placed)
 }

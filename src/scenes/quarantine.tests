@@ -16,7 +16,7 @@ test "a quarantined clip stays there when it's renamed" with scenarios {
   })
 }
 
-test "a quarantined file's copy is quarantined if they arrive together, whatever the goals"
+test "a file follows one with its bytes to quarantine if they arrive together, whatever the goals"
     with scenarios {
   with_sets(() => {
     for name in ["ab", "y"] { write_file("rec/{name}", "the same video") }

@@ -94,7 +94,7 @@ test "a file with a development clip's bytes is that clip just if they've shared
   })
 }
 
-test "empty files aren't copies of each other" with scenarios {
+test "empty files aren't twins" with scenarios {
   with_sets(() => {
     for name in ["ax", "z"] { write_file("rec/{name}", "") }
     record("ax z")

@@ -1,4 +1,5 @@
-// A file in the development tree may be a copy of a clip, which developers have then seen.
+// A stray is a regular file that someone has left in the development tree. One that has a clip's
+// bytes is a copy, and developers have then seen that clip.
 import io
 import ../clips { Clips }
 import ../fingerprints
