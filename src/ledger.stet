@@ -294,16 +294,9 @@ fn Ledger.place_clips(edit self, listing: Listing) {
     // New files with the bytes of a clip that would be quarantined go there with it.
     followers = quarantine.new_followers(@clips, @places, places)
     if not followers.is_empty() {
-      spec earlier = @places
+      spec before = @places
       put(edit @places, followers, :quarantine)
-      proof quarantine.adding_followers_keeps_cause(
-        old @places,
-        @clips,
-        earlier,
-        places,
-        followers,
-        @places,
-      )
+      proof quarantine.followers_keep_cause(old @places, @clips, before, places, followers, @places)
       continue
     }
 
@@ -311,14 +304,7 @@ fn Ledger.place_clips(edit self, listing: Listing) {
     proof twins.overlap_was_there_at_first(old @clips, old @places, listing, @clips, places)
     spec last = @clips
     gainers = twins.gain_overlapping_rows(edit @clips, places, listing)
-    proof twins.another_round_gains_only_twins_rows(
-      old @clips,
-      old @places,
-      listing,
-      last,
-      places,
-      @clips,
-    )
+    proof twins.gains_stay_twins_rows(old @clips, old @places, listing, last, places, @clips)
     if gainers.is_empty() {
       proof quarantine.settled_places_protect_test(old @places, @clips, @places, places)
       @places = places

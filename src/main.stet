@@ -18,9 +18,8 @@ import ./playback { Plays }
 import ./recordings { list_clips, read_manifest }
 import ./report
 import ./rules {
-  adds_version, follows_overwrites, forgets_only, holds_frozen_bytes, keeps_versions,
-  keeps_what_binds, places_fairly, protects_test_tree, records_copies, records_listing,
-  records_played, remembers_development,
+  adds_version, follows_overwrites, forgets_only, holds_frozen_bytes, is_update, keeps_versions,
+  keeps_what_binds, records_copies, records_played, remembers_development,
 }
 import ./same_bytes/copies { Stray, digests_of }
 import ./same_bytes/holders { has_had, holders_of }
@@ -184,15 +183,6 @@ fn update(path: Path, recordings: Path, options: UpdateOptions) {
     io.write_stdout(report.text(ledger))
     return
   }
-}
-
-// The rules for a whole update, under the goals that its options give.
-spec fn is_update(observed: Ledger, options: UpdateOptions, listing: Listing, now: Ledger) -> Bool {
-  was = Ledger { ..observed, goals: options.applied_to(observed.goals) }
-  records_listing(was, listing, now)
-    and protects_test_tree(was, listing, now)
-    and places_fairly(was, listing, now)
-    and now.goals == was.goals
 }
 
 // Returns none if someone has edited the trees meanwhile, so that it has to be done again.

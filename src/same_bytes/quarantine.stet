@@ -2,6 +2,8 @@
 // nothing. A file that's quarantined for having them is a follower. `later_followers` finds those
 // that get the bytes once the clip is in quarantine, and `new_followers` those that arrive in the
 // very update that puts it there.
+part proofs/quarantine
+
 import ../clips { Clips, knows_all, traces_in }
 import ../fingerprints { Fingerprints, digest_of }
 import ../listing { Listing }
@@ -221,76 +223,4 @@ spec fn is_bound_for_quarantine(known: Clips, places: Places, name: Text) -> Boo
   opaque
   places.get(name) == :quarantine
     or (places.get(name) == :test and has_relative(known, places, name, :development))
-}
-
-pub proof fn adding_followers_keeps_cause(
-  was: Places,
-  known: Clips,
-  before: Places,
-  proposed: Places,
-  names: [Text],
-  now: Places,
-) {
-  require followers_have_cause(was, known, before)
-  require keeps_places(known, before, proposed), have_cause(known, before, proposed, names)
-  require every name: Text {
-    now.get(name) == if names.has(name) { :quarantine } else { before.get(name) }
-  }
-
-  claim followers_have_cause(was, known, now)
-
-  prove every name: Text {
-    if names.has(name) or is_bound_for_quarantine(known, before, name) {
-      is_bound_for_quarantine(known, now, name)
-    }
-  }
-}
-
-pub proof fn gaining_rows_keeps_cause(
-  was: Places,
-  last: Clips,
-  before: Places,
-  known: Clips,
-  now: Places,
-) {
-  require followers_have_cause(was, last, before), knows_all(known, last)
-  require every name: Text {
-    now.get(name) == before.get(name) or (not before.has(name) and now.get(name) == :development)
-  }
-
-  claim followers_have_cause(was, known, now)
-
-  prove every one: Text {
-    every other: Text {
-      if share_bytes(last, one, other) { share_bytes(known, one, other) }
-    }
-  }
-
-  prove every name: Text {
-    if is_bound_for_quarantine(last, before, name) { is_bound_for_quarantine(known, now, name) }
-  }
-}
-
-pub proof fn settled_places_protect_test(was: Places, known: Clips, before: Places, now: Places) {
-  require followers_have_cause(was, known, before), tests_none_contested(known, before, now)
-  require keeps_places(known, before, now), is_leak_free(known, now)
-  require every name, place in before { was.has(name) or place != :test }
-  claim keeps_quarantined_bytes_from_test(known, was, now)
-  claim every name, _ in before {
-    if now.get(name) == :quarantine and not was.has(name) {
-      shares_quarantined_bytes(known, now, name)
-    }
-  }
-
-  prove every name: Text {
-    if is_bound_for_quarantine(known, before, name) { now.get(name) == :quarantine }
-  }
-
-  prove every name: Text {
-    every digest: Text {
-      if has_had(known, name, digest) and has_been_in(known, before, :development, digest) {
-        now.get(name) != :test
-      }
-    }
-  }
 }

@@ -1,6 +1,8 @@
 // A listed file outside development and a development clip that has had its bytes are twins. Bytes
 // can't tell one recording under two names from two failed recordings, so the frames decide. Twins
 // that overlap are one recording, and others stop the update if the file has a relative in test.
+part proofs/twins
+
 import ../clips { Clips, changes_only_traces, knows, knows_all, traces_in, traces_of }
 import ../fingerprints { digest_of }
 import ../listing { Listing }
@@ -311,48 +313,4 @@ pub spec fn gains_only_twins_rows(
           })
     }
   }
-}
-
-pub proof fn gaining_rows_adds_no_bytes(was: Clips, places: Places, listing: Listing, now: Clips) {
-  require gains_only_twins_rows(was, places, listing, now)
-  claim every name: Text {
-    every digest: Text { has_had(now, name, digest) == has_had(was, name, digest) }
-  }
-}
-
-pub proof fn overlap_was_there_at_first(
-  was: Clips,
-  places: Places,
-  listing: Listing,
-  now: Clips,
-  placed: Places,
-) {
-  require gains_only_twins_rows(was, places, listing, now)
-  claim every file: Text {
-    every seen: Text {
-      if is_overlapping_twin(now, placed, listing, file, seen) {
-        has_overlapping_twin(was, listing, seen)
-      }
-    }
-  }
-}
-
-pub proof fn another_round_gains_only_twins_rows(
-  was: Clips,
-  places: Places,
-  listing: Listing,
-  last: Clips,
-  placed: Places,
-  now: Clips,
-) {
-  require gains_only_twins_rows(was, places, listing, last)
-  require adds_overlapping_rows(last, placed, listing, now)
-  require every name, place in placed {
-    place != :development or places.get(name) is none | some(:development)
-  }
-
-  claim gains_only_twins_rows(was, places, listing, now)
-
-  gaining_rows_adds_no_bytes(was, places, listing, last)
-  overlap_was_there_at_first(was, places, listing, last, placed)
 }
