@@ -149,7 +149,7 @@ fn update(path: Path, recordings: Path, options: UpdateOptions) {
     last played_clips(_, _, _, plays) returned _
       and last store.save(_, saved) returned _
       and every link in links {
-        plays.get(link.name()) is some(clips)
+        plays.get(link.location()) is some(clips)
           and every clip in clips { saved.places.get(clip) == :development }
       }
   }
@@ -523,7 +523,7 @@ fn linked_clips(sets: io.Folder, ledger: Ledger, left: Survey, found: Survey) ->
   other_links =
     left.other_development_links(ledger, root) + found.other_development_links(ledger, root)
   plays = playback.follow(sets, other_links, root, ledger.clips, Map())
-  links.retain(link => not plays.has(link.name()))
+  links.retain(link => not plays.has(link.location()))
   obstacles.unlisted_targets(ledger, links).union(playback.clips_of(plays))
 }
 

@@ -1,9 +1,9 @@
 // Decides which clips can be forgotten. The record of development and of quarantine is what keeps
 // their clips out of test, so only an unlisted test clip can be.
 import ./ledger { Ledger }
+import ./links { Link }
 import ./same_bytes/holders { has_had }
 import ./split { is_leak_free }
-import ./survey { Link }
 
 pub table Obstacle | reason: Str {
   unknown          | "there's no such clip"

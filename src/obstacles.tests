@@ -13,7 +13,7 @@ fn ledger_without(unlisted: Str) -> Ledger {
 
 fn links_of(ledger: Ledger, root: Str) -> List<Link> {
   ledger.members(:test).map(clip => {
-    Link { prefix: "", tree: :main(:test), path: clip, target: "{root}/{clip}" }
+    Link { site: :current, tree: :main(:test), path: clip, target: "{root}/{clip}" }
   })
 }
 
@@ -33,6 +33,7 @@ test "a link to a clip does, wherever the link and the recordings have been move
   // This is just what a listed clip's own link would be.
   if path != name and target == "/data/{path}" { return }
 
-  links = links_of(ledger, "/data") + [Link { prefix: "", tree: :main(:development), path, target }]
+  links =
+    links_of(ledger, "/data") + [Link { site: :current, tree: :main(:development), path, target }]
   expect find(ledger, unlisted_targets(ledger, links), Set(), [name]).get(name) == :linked
 }

@@ -8,9 +8,10 @@ import unix { Metadata }
 import ./clips { Clips }
 import ./fingerprints { Fingerprints }
 import ./ledger { Ledger }
-import ./survey { Link }
+import ./links { Link }
 
-// Maps a link's name to the clip whose file it leads to. Several clips may be names for one file.
+// Maps a link's location to the clip whose file it leads to. Several clips may be names for one
+// file.
 pub type Plays = Map<Text, List<Text>>
 
 // Leaves out the links that lead to no clip's file. A clip counts whether it's known or listed.
@@ -21,16 +22,16 @@ pub fn follow(sets: io.Folder, links: [Link], root: Str, known: Clips, listed: C
 
     // Most links have their clip's path, and then no other file has to be looked at.
     if (known.has(link.path) or listed.has(link.path)) and id_of("{root}/{link.path}") == file {
-      plays[link.name()] = [copy link.path]
+      plays[link.location()] = [copy link.path]
     } else {
-      waiting.get_or_insert(file, []).push(link.name())
+      waiting.get_or_insert(file, []).push(link.location())
     }
   }
 
   if waiting.is_empty() { return plays }
   for clip in known.keys() + listed.keys().filter(name => not known.has(name)) {
     file = id_of("{root}/{clip}") else continue
-    for name in waiting.get(file) else continue { plays.get_or_insert(name, []).push(clip) }
+    for location in waiting.get(file) else continue { plays.get_or_insert(location, []).push(clip) }
   }
 
   plays
@@ -96,11 +97,11 @@ pub fn clips_of(plays: Plays) -> Set<Text> {
 // The links in the current trees that play a clip, but whose text doesn't show which. One that goes
 // by way of the trees, such as sets/test, may lead nowhere once those are replaced.
 pub fn obscure_links(links: [Link], plays: Plays) -> List<Link> {
-  claim every link in result { plays.has(link.name()) }
+  claim every link in result { plays.has(link.location()) }
 
   links.filter(link => {
-    link.prefix == ""
-      and plays.get(link.name()) is some(clips)
+    link.site == :current
+      and plays.get(link.location()) is some(clips)
       and not (clips == [link.path] and link.target.ends_with("/{link.path}"))
   })
 }

@@ -2,22 +2,13 @@
 import io
 import ./access { Permissions }
 import ./ledger { Ledger, overrules }
+import ./links { Link, Site }
 import ./playback { Plays }
 import ./report
 import ./rules { forgets_only, keeps_what_binds }
 import ./same_bytes/copies { Stray }
 import ./split { Place, Places }
 import ./trees { Tree }
-
-// `prefix` leads from the folder of sets to the link's tree, and is empty for the current trees.
-pub data Link { prefix: Text, tree: Tree, path: Text, target: Text }
-
-pub fn Link.name(self) -> Text { "{@prefix}{@tree.path()}/{@path}" }
-
-// Its path below the folder of sets, even if its tree's entrance has been replaced.
-pub fn Link.location(self) -> Text {
-  if @prefix == "" { "{trees.current}/{@name()}" } else { @name() }
-}
 
 pub data Survey {
   links: List<Link> = [],
@@ -47,7 +38,7 @@ pub fn Survey.of(sets: io.Folder, ledger: Ledger) -> Survey {
       if entry.stat.kind == :link {
         target = trees.read_link(top, entry.name)
         found.stray_links.push(Link {
-          prefix: "./",
+          site: :real_folder,
           tree: :main(:development),
           path: entry.name,
           target,
@@ -57,7 +48,7 @@ pub fn Survey.of(sets: io.Folder, ledger: Ledger) -> Survey {
   }
 
   if trees.generation_in_use(sets) is some(folder) and sets.exists(folder) {
-    found.add(sets, folder, trees.current)
+    found.add(sets, folder, :current)
   }
 
   found
@@ -66,23 +57,23 @@ pub fn Survey.of(sets: io.Folder, ledger: Ledger) -> Survey {
 // What's in the generations that aren't in use.
 pub fn Survey.of_unused(sets: io.Folder) -> Survey {
   var found = Survey {}
-  for name in trees.unused(sets) { found.add(sets, name, name) }
+  for name in trees.unused(sets) { found.add(sets, name, :unused(name)) }
   found
 }
 
-// Adds the generation in `folder`, which messages call `name`.
-fn Survey.add(edit self, sets: io.Folder, folder: Str, name: Str) {
+// Adds the generation in `folder`.
+fn Survey.add(edit self, sets: io.Folder, folder: Str, site: Site) {
   generation = sets.subfolder(folder)
-  prefix = if name == trees.current { "" } else { "{name}/" }
+  name = if site == :current { trees.current } else { folder }
   for entry in generation.list() {
     if entry.stat.kind == :folder and Place.from_name(entry.name) is some(place) {
       if place == :test {
         @test_permissions = Permissions.of(generation.subfolder(entry.name))
       }
 
-      @add_tree(generation, folder, prefix, :main(place))
+      @add_tree(generation, folder, site, :main(place))
     } else if entry.stat.kind == :folder and entry.name == trees.frozen {
-      @add_versions(generation, folder, prefix)
+      @add_versions(generation, folder, site)
     } else if entry.stat.kind == :file and entry.name == trees.report_name {
       @report = generation.read(entry.name).utf8_lossy()
     } else {
@@ -91,21 +82,21 @@ fn Survey.add(edit self, sets: io.Folder, folder: Str, name: Str) {
   }
 }
 
-fn Survey.add_versions(edit self, generation: io.Folder, folder: Str, prefix: Str) {
+fn Survey.add_versions(edit self, generation: io.Folder, folder: Str, site: Site) {
   frozen = generation.subfolder(trees.frozen)
   for entry in frozen.list() {
     if entry.stat.kind == :folder {
       @versions[entry.name] = Permissions.of(frozen.subfolder(entry.name))
-      @add_tree(generation, folder, prefix, :version(entry.name))
+      @add_tree(generation, folder, site, :version(entry.name))
     } else {
-      @add_entry(frozen, entry, folder, prefix, :loose)
+      @add_entry(frozen, entry, folder, site, :loose)
     }
   }
 }
 
-fn Survey.add_tree(edit self, generation: io.Folder, folder: Str, prefix: Str, tree: Tree) {
+fn Survey.add_tree(edit self, generation: io.Folder, folder: Str, site: Site, tree: Tree) {
   top = generation.subfolder(tree.path())
-  for entry in top.walk("", _ => true) { @add_entry(top, entry, folder, prefix, tree) }
+  for entry in top.walk("", _ => true) { @add_entry(top, entry, folder, site, tree) }
 }
 
 fn Survey.add_entry(
@@ -113,15 +104,15 @@ fn Survey.add_entry(
   top: io.Folder,
   entry: io.Entry,
   folder: Str,
-  prefix: Str,
+  site: Site,
   tree: Tree,
 ) {
   path = entry.name
   match entry.stat.kind {
     :folder => {}
-    :link => @links.push(Link { prefix, tree, path, target: trees.read_link(top, path) })
+    :link => @links.push(Link { site, tree, path, target: trees.read_link(top, path) })
     else => {
-      name = "{prefix}{tree.path()}/{path}"
+      name = site.name_of(tree, path)
       @foreign.push(name)
       if entry.stat.kind == :file and tree == :main(:development) {
         @strays.push(Stray { name, path: "{folder}/{tree.path()}/{path}" })
@@ -348,30 +339,4 @@ fn Survey.former_root(self, root: Str, is_clip: fn(Str) -> Bool) -> Text {
 
   winner = votes.entry_list().min_by(entry => -entry.value) else panic("root has been entered")
   winner.key
-}
-
-fn Link.clips(
-  self,
-  plays: Plays,
-  former_root: Str,
-  root: Str,
-  is_clip: fn(Str) -> Bool,
-) -> List<Text>? {
-  if plays.get(@name()) is some(clips) { return copy clips }
-  [try @clip(former_root, root, is_clip)]
-}
-
-// A link that leads below neither root may be older still, and only its own path names the clip.
-fn Link.clip(self, former_root: Str, root: Str, is_clip: fn(Str) -> Bool) -> Text? {
-  by_target = @clip_below(former_root, is_clip) else @clip_below(root, is_clip)
-  if by_target is none and @target.ends_with("/{@path}") and is_clip(@path) {
-    @path
-  } else {
-    by_target
-  }
-}
-
-fn Link.clip_below(self, root: Str, is_clip: fn(Str) -> Bool) -> Text? {
-  clip = try @target.strip_prefix("{root}/")
-  if is_clip(clip) { clip } else { none }
 }

@@ -13,7 +13,7 @@ const clips: List<Text> = ["a", "x/a", "x/x/a", "x/b"]
 test "wherever the recordings and a link have been moved, each link counts for its own clip" {
   (old_root, new_root) = (each(Root.all), each(Root.all))
   var links = clips.map(clip => {
-    Link { prefix: "", tree: :main(:test), path: clip, target: "{old_root.path}/{clip}" }
+    Link { site: :current, tree: :main(:test), path: clip, target: "{old_root.path}/{clip}" }
   })
 
   moved = each(0..clips.size)
@@ -27,6 +27,6 @@ test "wherever the recordings and a link have been moved, each link counts for i
 }
 
 test "recordings that haven't moved aren't taken to have, however few links are in their places" {
-  link = Link { prefix: "", tree: :main(:development), path: "a", target: "/data/x/a" }
+  link = Link { site: :current, tree: :main(:development), path: "a", target: "/data/x/a" }
   expect Survey { links: [link] }.places("/data", Map(), name => clips.has(name)).keys() == ["x/a"]
 }

@@ -10,9 +10,9 @@ import system
 import unix { FileControl }
 import ./access
 import ./ledger { Ledger }
+import ./links { Link }
 import ./report
 import ./split { Place }
-import ./survey { Link }
 
 pub const current = ".current"
 pub const report_name = "report.txt"
