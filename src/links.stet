@@ -1,4 +1,16 @@
-// A link that has been found in the sets.
+// Works out which clip a link in the sets leads to.
+//
+// For a link in development, playback.stet first asks the system. Any other link, and one that
+// plays no clip, goes by its target, which this program writes as ROOT/CLIP. Both parts can have
+// slashes, the ledger doesn't record the root, and links and recordings may have been moved. So the
+// root has to be guessed, and there are three guesses, since each answers another question:
+// - `likeliest_root` is for an update. It's told where the recordings are now, but needs where they
+//   were, and has to place every link. So it takes the best guess.
+// - `confirmed_root` is for `forget`, which isn't told, and needs where they are now to ask the
+//   system about development's links. So it only takes a root where it finds a listed clip's file.
+// - `agreed_root` is for `forget` to rule the other links out. A mistake there loses a record for
+//   good, and a refusal only costs an update. So it only takes a root that no link disputes.
+import ./ledger { Ledger }
 import ./playback { Plays }
 import ./trees { Tree }
 
@@ -29,6 +41,25 @@ pub fn Link.location(self) -> Text {
   }
 }
 
+// Where the recordings were, if this link is still at the path that this program gave it.
+fn Link.root(self) -> Str? { @target.strip_suffix("/{@path}") }
+
+// ---- For an update ----
+
+// The folder that explains the most links. In a tie, the recordings haven't moved from `root`.
+pub fn likeliest_root(links: [Link], root: Str, is_clip: fn(Str) -> Bool) -> Text {
+  var votes = Map<Text, Int>()
+  votes[root] = links.count(link => link.clip_below(root, is_clip) is not none)
+  for link in links {
+    folder = link.root() else continue
+    if folder != root and is_clip(link.path) { votes.increment(folder) }
+  }
+
+  winner = votes.entry_list().min_by(entry => -entry.value) else panic("root has been entered")
+  winner.key
+}
+
+// The clips that the link plays, or else the one that its target names.
 pub fn Link.clips(
   self,
   plays: Plays,
@@ -37,20 +68,71 @@ pub fn Link.clips(
   is_clip: fn(Str) -> Bool,
 ) -> List<Text>? {
   if plays.get(@location()) is some(clips) { return copy clips }
-  [try @clip(former_root, root, is_clip)]
+  [try @named_clip(former_root, root, is_clip)]
 }
 
 // A link that leads below neither root may be older still, and only its own path names the clip.
-fn Link.clip(self, former_root: Str, root: Str, is_clip: fn(Str) -> Bool) -> Text? {
+fn Link.named_clip(self, former_root: Str, root: Str, is_clip: fn(Str) -> Bool) -> Text? {
   by_target = @clip_below(former_root, is_clip) else @clip_below(root, is_clip)
-  if by_target is none and @target.ends_with("/{@path}") and is_clip(@path) {
-    @path
-  } else {
-    by_target
-  }
+  if by_target is none and @root() is not none and is_clip(@path) { @path } else { by_target }
 }
 
-pub fn Link.clip_below(self, root: Str, is_clip: fn(Str) -> Bool) -> Text? {
+fn Link.clip_below(self, root: Str, is_clip: fn(Str) -> Bool) -> Text? {
   clip = try @target.strip_prefix("{root}/")
   if is_clip(clip) { clip } else { none }
+}
+
+// The links that play a clip, but whose targets don't show which. One that goes by way of the
+// trees, such as sets/test, may lead nowhere once those are replaced.
+pub fn obscure_links(links: [Link], plays: Plays) -> List<Link> {
+  claim every link in result { plays.has(link.location()) }
+
+  if plays.is_empty() { return [] }
+  links.filter(link => {
+    plays.get(link.location()) is some(clips) and (clips != [link.path] or link.root() is none)
+  })
+}
+
+// ---- For forget ----
+
+// Returns none if the recordings have been moved, or no clip is listed.
+pub fn confirmed_root(ledger: Ledger, links: [Link]) -> Text? {
+  for link in links {
+    root = link.root() else continue
+    fingerprint = ledger.fingerprints.get(link.path) else continue
+    if root.starts_with("/") and playback.leads_to(link.target, fingerprint) { return root }
+  }
+
+  none
+}
+
+// The folder that all the links at listed clips' paths lead into, if there's just one.
+fn agreed_root(ledger: Ledger, links: [Link]) -> Text? {
+  var roots = Set<Text>()
+  for link in links {
+    if link.listed_root(ledger) is some(root) { _ = roots.add(root) }
+  }
+
+  if roots.size == 1 { roots.key_at(0) } else { none }
+}
+
+fn Link.listed_root(self, ledger: Ledger) -> Str? {
+  if ledger.clips.get(@path)?.is_listed == true { @root() } else { none }
+}
+
+// Has each unlisted clip that a link may lead to. Any ending of a link's target may be its clip,
+// unless it's a listed clip's own link into the agreed root.
+pub fn unlisted_targets(ledger: Ledger, links: [Link]) -> Set<Text> {
+  agreed = agreed_root(ledger, links)
+  var names = Set<Text>()
+  for link in links {
+    if agreed is some(root) and link.listed_root(ledger) == root { continue }
+    var rest = link.target[..]
+    while rest.cut('/') is (_, some(ending)) {
+      if ledger.clips.get(ending)?.is_listed == false { _ = names.add(ending) }
+      rest = ending
+    }
+  }
+
+  names
 }

@@ -10,6 +10,7 @@ import ./explanation { explain }
 import ./goals { Goals }
 import ./ledger { InDoubt, Ledger }
 import ./leftovers
+import ./links { confirmed_root, obscure_links, unlisted_targets }
 import ./listing { Listing }
 import ./manifest
 import ./obstacles
@@ -209,7 +210,7 @@ fn try_update(sets: io.Folder, recordings: Path, options: UpdateOptions) -> Ledg
   store.save(sets, ledger)
   if not leftovers.remove(sets, ledger, root) { return none }
   if found.differences(ledger, root).is_empty() { return ledger }
-  trees.remove_links(sets, playback.obscure_links(other_links, plays))
+  trees.remove_links(sets, obscure_links(found.links, plays))
   trees.publish(sets, ledger, root)
   if leftovers.remove(sets, ledger, root) { ledger } else { none }
 }
@@ -515,16 +516,16 @@ fn forget(path: Path, names: Set<Text>) {
 // The clips that a link in development plays, and the unlisted ones that any other may lead to.
 fn linked_clips(sets: io.Folder, ledger: Ledger, left: Survey, found: Survey) -> Set<Text> {
   var links = left.links + found.links + found.stray_links
-  root = playback.find_root(ledger, links) else {
+  root = confirmed_root(ledger, links) else {
     resolved = playback.resolved(sets, links.filter(link => link.tree == :main(:development)))
-    return obstacles.unlisted_targets(ledger, links + resolved)
+    return unlisted_targets(ledger, links + resolved)
   }
 
   other_links =
     left.other_development_links(ledger, root) + found.other_development_links(ledger, root)
   plays = playback.follow(sets, other_links, root, ledger.clips, Map())
   links.retain(link => not plays.has(link.location()))
-  obstacles.unlisted_targets(ledger, links).union(playback.clips_of(plays))
+  unlisted_targets(ledger, links).union(playback.clips_of(plays))
 }
 
 fn why(path: Path, clip: Str) {

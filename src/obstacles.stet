@@ -1,7 +1,6 @@
 // Decides which clips can be forgotten. The record of development and of quarantine is what keeps
 // their clips out of test, so only an unlisted test clip can be.
 import ./ledger { Ledger }
-import ./links { Link }
 import ./same_bytes/holders { has_had }
 import ./split { is_leak_free }
 
@@ -66,32 +65,4 @@ fn obstacle_in(ledger: Ledger, linked: Set<Text>, copies: Set<Text>, name: Str) 
   if linked.has(name) { return :linked }
   if clip.traces.any(trace => trace is :contents(digest) and copies.has(digest)) { return :copied }
   none
-}
-
-// Has each unlisted clip that a link may lead to. Only the links say where the recordings are. So
-// any ending of a link's target may be its clip, unless the link is at a listed clip's path, and
-// all such links lead into one folder.
-pub fn unlisted_targets(ledger: Ledger, links: [Link]) -> Set<Text> {
-  var roots = Set<Text>()
-  for link in links {
-    if root_of(ledger, link) is some(root) { _ = roots.add(root) }
-  }
-
-  var names = Set<Text>()
-  for link in links {
-    if roots.size == 1 and root_of(ledger, link) is not none { continue }
-    var rest = link.target[..]
-    while rest.cut('/') is (_, some(ending)) {
-      if ledger.clips.get(ending)?.is_listed == false { _ = names.add(ending) }
-      rest = ending
-    }
-  }
-
-  names
-}
-
-// Where the recordings are, if this is the link of the listed clip whose path it has.
-fn root_of(ledger: Ledger, link: Link) -> Text? {
-  if ledger.clips.get(link.path)?.is_listed != true { return none }
-  try link.target.strip_suffix("/{link.path}")
 }

@@ -1,4 +1,5 @@
 import ./goals { Goals }
+import ./links { Link, unlisted_targets }
 import ./samples { lettered_files }
 
 // These end alike, so that one target can be read in several ways.

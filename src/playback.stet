@@ -6,7 +6,7 @@ import io
 import system
 import unix { Metadata }
 import ./clips { Clips }
-import ./fingerprints { Fingerprints }
+import ./fingerprints { Fingerprint, Fingerprints }
 import ./ledger { Ledger }
 import ./links { Link }
 
@@ -61,18 +61,9 @@ pub fn unlisted_files(root: Str, ledger: Ledger, listed: Clips, played: Set<Text
   changed
 }
 
-// Where the recordings are, for a command that isn't told: a link in the trees leads to a listed
-// clip there. Returns none if they have been moved, or no clip is listed.
-pub fn find_root(ledger: Ledger, links: [Link]) -> Text? {
-  for link in links {
-    root = link.target.strip_suffix("/{link.path}") else continue
-    fingerprint = ledger.fingerprints.get(link.path) else continue
-    if root.starts_with("/") and file_at(link.target) is some(file) and fingerprint.is_of(file) {
-      return root
-    }
-  }
-
-  none
+// Whether the path leads to the file that this fingerprint was taken of.
+pub fn leads_to(path: Str, fingerprint: Fingerprint) -> Bool {
+  file_at(path) is some(file) and fingerprint.is_of(file)
 }
 
 // The links that lead to a file, each with the file's real path as its target.
@@ -92,18 +83,6 @@ pub fn clips_of(plays: Plays) -> Set<Text> {
   var names = Set<Text>()
   for _, clips in plays { names.extend(clips) }
   names
-}
-
-// The links in the current trees that play a clip, but whose text doesn't show which. One that goes
-// by way of the trees, such as sets/test, may lead nowhere once those are replaced.
-pub fn obscure_links(links: [Link], plays: Plays) -> List<Link> {
-  claim every link in result { plays.has(link.location()) }
-
-  links.filter(link => {
-    link.site == :current
-      and plays.get(link.location()) is some(clips)
-      and not (clips == [link.path] and link.target.ends_with("/{link.path}"))
-  })
 }
 
 fn path_of(sets: io.Folder, link: Link) -> Text { "{sets.name}/{link.location()}" }

@@ -2,7 +2,7 @@
 import io
 import ./access { Permissions }
 import ./ledger { Ledger, overrules }
-import ./links { Link, Site }
+import ./links { Link, Site, likeliest_root }
 import ./playback { Plays }
 import ./report
 import ./rules { forgets_only, keeps_what_binds }
@@ -292,7 +292,7 @@ pub fn Survey.places(self, root: Str, plays: Plays, is_clip: fn(Str) -> Bool) ->
   // No link outside the test tree is overlooked, and a clip only gets a place where it has a link.
   claim if succeeds {
     every link in @links {
-      link.clips(plays, @former_root(root, is_clip), root, is_clip) is some(clips)
+      link.clips(plays, likeliest_root(@links, root, is_clip), root, is_clip) is some(clips)
         and every clip in clips {
           if link.tree is :main(place) {
             result.has(clip)
@@ -306,7 +306,7 @@ pub fn Survey.places(self, root: Str, plays: Plays, is_clip: fn(Str) -> Bool) ->
     every clip, place in result {
       any link in @links {
         link.tree == :main(place)
-          and link.clips(plays, @former_root(root, is_clip), root, is_clip) is some(clips)
+          and link.clips(plays, likeliest_root(@links, root, is_clip), root, is_clip) is some(clips)
           and clips.has(clip)
       }
     }
@@ -314,7 +314,7 @@ pub fn Survey.places(self, root: Str, plays: Plays, is_clip: fn(Str) -> Bool) ->
 
   if @foreign.first() is some(name) { fail trees.in_the_way(name) }
 
-  former_root = @former_root(root, is_clip)
+  former_root = likeliest_root(@links, root, is_clip)
   var places = Places()
   for link in @links {
     clips = link.clips(plays, former_root, root, is_clip) else fail trees.in_the_way(link.name())
@@ -325,18 +325,4 @@ pub fn Survey.places(self, root: Str, plays: Plays, is_clip: fn(Str) -> Bool) ->
   }
 
   places
-}
-
-// Where the recordings were when the trees were written. It's the folder that explains the most
-// links, and in a tie, the recordings haven't moved.
-fn Survey.former_root(self, root: Str, is_clip: fn(Str) -> Bool) -> Text {
-  var votes = Map<Text, Int>()
-  votes[root] = @links.count(link => link.clip_below(root, is_clip) is not none)
-  for link in @links {
-    folder = link.target.strip_suffix("/{link.path}") else continue
-    if folder != root and is_clip(link.path) { votes.increment(folder) }
-  }
-
-  winner = votes.entry_list().min_by(entry => -entry.value) else panic("root has been entered")
-  winner.key
 }
