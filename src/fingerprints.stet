@@ -5,10 +5,10 @@ import file_details
 import io
 import sha256
 import unix { Metadata }
+import ./stamps { Stamp }
 
-// `stamp` changes whenever the file does, so an unchanged recording isn't read again. An empty file
-// has no frames to share, and so no digest.
-pub data Fingerprint { stamp: Text, sha256: Text? }
+// An empty file has no frames to share, and so no digest.
+pub data Fingerprint { stamp: Stamp, sha256: Text? }
 
 pub type Fingerprints = Map<Text, Fingerprint>
 
@@ -32,10 +32,10 @@ pub fn Fingerprint.is_current(self, recordings: Path, clip: Str) -> Bool {
   file_details.metadata(path_of(recordings, clip), follow: true) is some(now) and @matches(now)
 }
 
-pub fn Fingerprint.matches(self, file: Metadata) -> Bool { stamp_of(file) == @stamp }
+pub fn Fingerprint.matches(self, file: Metadata) -> Bool { Stamp.of(file) == @stamp }
 
 // Whether it was taken of this file, which may have changed since.
-pub fn Fingerprint.is_of(self, file: Metadata) -> Bool { @stamp.starts_with("{file.inode} ") }
+pub fn Fingerprint.is_of(self, file: Metadata) -> Bool { @stamp.inode == file.inode }
 
 pub fn read(file: io.File) -> Fingerprint {
   file.fail_if_changed(() => {
@@ -43,14 +43,11 @@ pub fn read(file: io.File) -> Fingerprint {
     var hash = sha256.Sha256.new()
     file.read_with(chunk => hash.add(chunk))
     Fingerprint {
-      stamp: stamp_of(metadata),
+      stamp: Stamp.of(metadata),
       sha256: if metadata.size == 0 { none } else { codec.hex(hash.digest()) },
     }
   })
 }
-
-// A program can put a file's modification time back, as `cp -p` does, but not its change time.
-fn stamp_of(file: Metadata) -> Text { "{file.inode} {file.size} {file.modified} {file.changed}" }
 
 fn path_of(recordings: Path, clip: Str) -> Path {
   recordings.inside(clip) else panic("the manifest only accepts plain relative paths")

@@ -74,7 +74,11 @@ pub fn is_clip_name(name: Str) -> Bool {
 }
 
 fn is_printable(text: Str) -> Bool {
-  not text.char_list().any(character => character.is_unsafe_to_print())
+  for character in text.chars {
+    if character.is_unsafe_to_print() { return false }
+  }
+
+  true
 }
 
 fn key_of(column: Str, cell: Str) -> Text {

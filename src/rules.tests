@@ -6,6 +6,7 @@ import ./goals { Goals }
 import ./obstacles
 import ./samples { Few, Sample, ledger_with_sides }
 import ./split { Place }
+import ./stamps { Stamp }
 
 type Name = Int where 0 <= it <= 3
 
@@ -79,7 +80,7 @@ fn Archive.listing(self) -> Listing {
   var rows = Clips(), fingerprints = Fingerprints()
   for name, file in @files {
     rows["{name}"] = file.row.clip()
-    fingerprints["{name}"] = Fingerprint { stamp: "", sha256: "{file.bytes}" }
+    fingerprints["{name}"] = Fingerprint { stamp: Stamp {}, sha256: "{file.bytes}" }
   }
 
   Listing(rows, fingerprints)
@@ -202,7 +203,10 @@ type Reshuffle = rename(every_nth: Few) | leave_and_return
 fn listing_of(files: [(Text, File)]) -> Listing {
   Listing(
     Map.of(files, ((name, file)) => (copy name, file.row.clip())),
-    Map.of(files, ((name, file)) => (copy name, Fingerprint { stamp: "", sha256: "{file.bytes}" })),
+    Map.of(
+      files,
+      ((name, file)) => (copy name, Fingerprint { stamp: Stamp {}, sha256: "{file.bytes}" }),
+    ),
   )
 }
 

@@ -7,6 +7,7 @@ import ./ledger { Ledger }
 import ./listing { Listing }
 import ./spans { Span }
 import ./split { Place, Places }
+import ./stamps { Stamp }
 import ./traces { Trace }
 
 // There are few of each thing, so that clips often share one.
@@ -91,7 +92,7 @@ pub fn lettered_files(files: Str) -> Listing {
     // No two start at the same frame, so none is given another's rows by the listing itself.
     traces.push(:frames(source, Span { first: position, last: 99 }))
     rows[name] = Clip { traces }
-    fingerprints[name] = Fingerprint { stamp: "", sha256: bytes else name }
+    fingerprints[name] = Fingerprint { stamp: Stamp {}, sha256: bytes else name }
   }
 
   Listing(rows, fingerprints)

@@ -6,6 +6,7 @@ import ./listing { Listing }
 import ./manifest
 import ./samples { lettered_files }
 import ./scenes/manifests { header }
+import ./stamps { Stamp }
 import ./versions { Version }
 
 type Part = clips | places | fingerprints
@@ -42,7 +43,7 @@ test "a ledger loads as it was saved, but not once a clip's name is lost or chan
 fn frozen_as(names: [Str]) -> Ledger {
   var ledger = Ledger(Goals { test: 100 })
   ledger.update(lettered_files("a empty"))
-  ledger.fingerprints["empty"] = Fingerprint { stamp: "", sha256: none }
+  ledger.fingerprints["empty"] = Fingerprint { stamp: Stamp {}, sha256: none }
   for name in names { _ = ledger.freeze(name) }
   ledger
 }
@@ -108,7 +109,9 @@ test "however its names are spelled, a manifest matches the ledger that was save
     }
 
     var ledger = Ledger(Goals {})
-    ledger.update(Listing(rows, Map.of_pairs([("a", Fingerprint { stamp: "", sha256: none })])))
+    ledger.update(Listing(rows, Map.of_pairs([
+      ("a", Fingerprint { stamp: Stamp {}, sha256: none }),
+    ])))
     save(sets, ledger)
     expect changed_clips(load(sets).clips, rows).is_empty()
   }

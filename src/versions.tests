@@ -1,6 +1,7 @@
 import ./fingerprints { Fingerprint }
 import ./listing { Listing }
 import ./samples { ledger_testing, lettered, lettered_files }
+import ./stamps { Stamp }
 
 test "a name is 1 to 40 letters, digits, dots, dashes or underscores, and starts with no mark" {
   expect is_version_name(each("v", "7", "Z", "2027-01_b.", "a..b", "x".repeat(40)))
@@ -43,12 +44,16 @@ test "each version keeps its own bytes for a clip, even none" {
   var ledger = ledger_testing(""), versions = List<Version>()
   takes: List<Text?> = ["first", none, "second"]
   for sha256 in takes {
-    ledger.update(Listing(lettered("b"), Map.of_pairs([("b", Fingerprint { stamp: "", sha256 })])))
+    ledger.update(
+      Listing(lettered("b"), Map.of_pairs([("b", Fingerprint { stamp: Stamp {}, sha256 })]))
+    )
     versions.push(Version.of(ledger))
   }
 
   for index, sha256 in takes {
-    ledger.update(Listing(lettered("b"), Map.of_pairs([("b", Fingerprint { stamp: "", sha256 })])))
+    ledger.update(
+      Listing(lettered("b"), Map.of_pairs([("b", Fingerprint { stamp: Stamp {}, sha256 })]))
+    )
     for at, version in versions { expect version.held(ledger).has("b") == (at == index) }
   }
 }

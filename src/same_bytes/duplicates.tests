@@ -4,6 +4,7 @@ import ../listing { Listing }
 import ../manifest
 import ../samples { ledger_with_sides, trees_of }
 import ../scenes/manifests { header }
+import ../stamps { Stamp }
 
 // Each row is "file bytes source first_frame street". A file is a drive of its own.
 fn listing_of(rows: [Str]) -> Listing {
@@ -12,7 +13,7 @@ fn listing_of(rows: [Str]) -> Listing {
   for row in rows {
     [file, bytes, source, first, street] = row.words().list() else panic("a row has five words")
     text.add("{file},{file},{source},{first},99,{street},2027-01-04,no,no,no\n")
-    fingerprints[file] = Fingerprint { stamp: "", sha256: bytes }
+    fingerprints[file] = Fingerprint { stamp: Stamp {}, sha256: bytes }
   }
 
   Listing(manifest.parse(text), fingerprints)
