@@ -9,18 +9,18 @@ import ./survey { Survey }
 import ./trees
 
 // Claims tell this call from the one for the current trees by its name.
-pub fn places(left: Survey, root: Str, plays: Plays, is_clip: fn(Str) -> Bool) -> Places {
-  left.places(root, plays, is_clip)
+pub fn places(unused: Survey, root: Str, plays: Plays, is_clip: fn(Str) -> Bool) -> Places {
+  unused.places(root, plays, is_clip)
 }
 
 // Returns false, and deletes nothing, if the ledger has yet to take in one of their links or lacks
 // one of their versions, or they hold something else, which may be a clip's copy.
 pub fn remove(sets: io.Folder, ledger: Ledger, root: Str) -> Bool {
   claim before trees.remove_unused(_, names) {
-    last Survey.of_unused returned surveyed
+    last Survey.of_unused returned unused
       and last Survey.places(asked, _, _, _) returned linked
-      and identical(asked, surveyed)
-      and names == surveyed.links.map(link => link.name())
+      and identical(asked, unused)
+      and names == unused.links.map(link => link.name())
       and every clip, place in linked {
         place == :test
           or ledger.places.get(clip) == place
@@ -30,24 +30,24 @@ pub fn remove(sets: io.Folder, ledger: Ledger, root: Str) -> Bool {
 
   // The harm to rule out: deleting the last record of a version.
   claim before trees.remove_unused(_, _) {
-    last Survey.of_unused returned surveyed and every link in surveyed.links {
+    last Survey.of_unused returned unused and every link in unused.links {
       if link.tree is :version(name) { ledger.versions.has(name) }
     }
   }
 
-  found = Survey.of_unused(sets)
-  if not found.foreign.is_empty() { return false }
-  if found.links.any(link => link.tree is :version(name) and not ledger.versions.has(name)) {
+  unused = Survey.of_unused(sets)
+  if not unused.foreign.is_empty() { return false }
+  if unused.links.any(link => link.tree is :version(name) and not ledger.versions.has(name)) {
     return false
   }
 
-  links = found.other_development_links(ledger, root)
+  links = unused.other_development_links(ledger, root)
   plays = playback.follow(sets, links, root, ledger.clips, Map())
-  for clip, place in found.places(root, plays, name => ledger.clips.has(name)) {
+  for clip, place in unused.places(root, plays, name => ledger.clips.has(name)) {
     recorded = ledger.places.get(clip)
     if recorded != place and overrules(place, recorded) { return false }
   }
 
-  trees.remove_unused(sets, found.links.map(link => link.name()))
+  trees.remove_unused(sets, unused.links.map(link => link.name()))
   true
 }

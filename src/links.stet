@@ -10,8 +10,10 @@
 //   system about development's links. So it only takes a root where it finds a listed clip's file.
 // - `agreed_root` is for `forget` to rule the other links out. A mistake there loses a record for
 //   good, and a refusal only costs an update. So it only takes a root that no link disputes.
+import io
 import ./ledger { Ledger }
 import ./playback { Plays }
+import ./survey { Surveys }
 import ./trees { Tree }
 
 // Where a link's tree lies.
@@ -95,8 +97,21 @@ pub fn obscure_links(links: [Link], plays: Plays) -> List<Link> {
 
 // ---- For forget ----
 
+// The clips that a link in development plays, and the unlisted ones that any other may lead to.
+pub fn linked_clips(sets: io.Folder, ledger: Ledger, surveys: Surveys) -> Set<Text> {
+  var links = surveys.links()
+  root = confirmed_root(ledger, links) else {
+    resolved = playback.resolved(sets, links.filter(link => link.tree == :main(:development)))
+    return unlisted_targets(ledger, links + resolved)
+  }
+
+  plays = surveys.follow_development(sets, root, ledger, Map())
+  links.retain(link => not plays.has(link.location()))
+  unlisted_targets(ledger, links).union(playback.clips_of(plays))
+}
+
 // Returns none if the recordings have been moved, or no clip is listed.
-pub fn confirmed_root(ledger: Ledger, links: [Link]) -> Text? {
+fn confirmed_root(ledger: Ledger, links: [Link]) -> Text? {
   for link in links {
     root = link.root() else continue
     fingerprint = ledger.fingerprints.get(link.path) else continue

@@ -10,7 +10,7 @@ import ./explanation { explain }
 import ./goals { Goals }
 import ./ledger { InDoubt, Ledger }
 import ./leftovers
-import ./links { confirmed_root, obscure_links, unlisted_targets }
+import ./links { linked_clips, obscure_links }
 import ./listing { Listing }
 import ./manifest
 import ./obstacles
@@ -27,7 +27,7 @@ import ./same_bytes/holders { has_had, holders_of }
 import ./same_bytes/overwrites
 import ./split { is_leak_free }
 import ./store
-import ./survey { Survey }
+import ./survey { Survey, Surveys }
 import ./trees
 import ./versions { is_version_name }
 
@@ -118,24 +118,29 @@ fn update(path: Path, recordings: Path, options: UpdateOptions) {
   claim before store.save(_, now) {
     last store.load returned loaded
       and last list_clips returned listed
-      and last Survey.of returned surveyed
+      and last Survey.of returned current
       and last Survey.of_unused returned unused
       and last played_clips returned played
       and (records_played(loaded, listed, played, now)
         or (last record_played returned (recorded, _)
           and (identical(recorded, loaded) or records_played(loaded, listed, played, recorded))
           and ((last copies.read(_, files) returned found
-              and files == unused.strays + surveyed.strays
+              and files == unused.strays + current.strays
               and records_copies(recorded, listed, digests_of(found), now))
-            or (last Survey.places(asked, _, _, _) returned linked
-              and identical(asked, surveyed)
-              and last leftovers.places(asked_first, _, _, _) returned left
+            or (last Survey.places(asked, _, _, _) returned current_places
+              and identical(asked, current)
+              and last leftovers.places(asked_first, _, _, _) returned unused_places
               and identical(asked_first, unused)
-              and is_update(recorded.observing(left).observing(linked), options, listed, now)))))
+              and is_update(
+                recorded.observing(unused_places).observing(current_places),
+                options,
+                listed,
+                now,
+              )))))
   }
 
   // The harm to rule out: losing what developers could play, because the update then stops.
-  claim before take_in(_, recorded, _, _, _, _, _, _) {
+  claim before take_in(_, recorded, _, _, _, _, _) {
     last store.load returned loaded
       and last list_clips returned listed
       and last played_clips returned played
@@ -165,9 +170,9 @@ fn update(path: Path, recordings: Path, options: UpdateOptions) {
   claim if succeeds and not options.dry_run {
     last store.save(_, saved) returned _
       and ((last trees.publish(_, shown, _) returned _ and identical(shown, saved))
-        or (last Survey.of returned surveyed
+        or (last Survey.of returned current
           and last io.real_path returned real
-          and surveyed.shows(saved, real)))
+          and current.shows(saved, real)))
   }
 
   claim if options.dry_run {
@@ -192,14 +197,11 @@ fn try_update(sets: io.Folder, recordings: Path, options: UpdateOptions) -> Ledg
   refuse_unknown_versions(sets, loaded)
   listing = list_clips(recordings, loaded.fingerprints)
   root = io.real_path(recordings)
-  left = Survey.of_unused(sets)
-  found = Survey.of(sets, loaded)
-  other_links =
-    left.other_development_links(loaded, root) + found.other_development_links(loaded, root)
-  plays = playback.follow(sets, other_links, root, loaded.clips, listing.clips)
+  surveys = Surveys.of(sets, loaded)
+  plays = surveys.follow_development(sets, root, loaded, listing.clips)
   played = played_clips(loaded, listing, root, plays)
   (recorded, moved) = record_played(sets, loaded, listing, played, options.dry_run)
-  ledger = take_in(sets, recorded, listing, left, found, root, plays, options) catch e {
+  ledger = take_in(sets, recorded, listing, surveys, root, plays, options) catch e {
     name_moves(moved, options.dry_run)
     fail e
   }
@@ -209,8 +211,8 @@ fn try_update(sets: io.Folder, recordings: Path, options: UpdateOptions) -> Ledg
   // The ledger goes first, so that no crash can lose the record of a clip that was shown.
   store.save(sets, ledger)
   if not leftovers.remove(sets, ledger, root) { return none }
-  if found.differences(ledger, root).is_empty() { return ledger }
-  trees.remove_links(sets, obscure_links(found.links, plays))
+  if surveys.current.differences(ledger, root).is_empty() { return ledger }
+  trees.remove_links(sets, obscure_links(surveys.current.links, plays))
   trees.publish(sets, ledger, root)
   if leftovers.remove(sets, ledger, root) { ledger } else { none }
 }
@@ -220,22 +222,26 @@ fn take_in(
   sets: io.Folder,
   take recorded: Ledger,
   take listing: Listing,
-  left: Survey,
-  found: Survey,
+  surveys: Surveys,
   root: Str,
   plays: Plays,
   options: UpdateOptions,
 ) -> Ledger {
   var ledger = recorded
-  if (left.foreign + found.foreign).first() is some(name) {
-    record_copies(sets, ledger, listing, left.strays + found.strays, options.dry_run)
+  if surveys.first_foreign() is some(name) {
+    record_copies(sets, ledger, listing, surveys.strays(), options.dry_run)
     fail trees.in_the_way(name)
   }
 
-  old_links =
-    leftovers.places(left, root, plays, name => listing.clips.has(name) or ledger.clips.has(name))
-  links = found.places(root, plays, name => listing.clips.has(name) or ledger.clips.has(name))
-  ledger = ledger.observing(old_links).observing(links)
+  unused_places = leftovers.places(
+    surveys.unused,
+    root,
+    plays,
+    name => listing.clips.has(name) or ledger.clips.has(name),
+  )
+  current_places =
+    surveys.current.places(root, plays, name => listing.clips.has(name) or ledger.clips.has(name))
+  ledger = ledger.observing(unused_places).observing(current_places)
   ledger.goals = options.applied_to(ledger.goals)
   ledger.update(listing) catch e { fail refuse_doubts(e) }
   ledger
@@ -347,9 +353,9 @@ fn refuse_doubts(doubts: InDoubt) -> error.Error {
 fn check(path: Path, recordings: Path) -> Bool {
   claim if succeeds and result {
     last store.load returned loaded
-      and last Survey.of returned surveyed
+      and last Survey.of returned current
       and last io.real_path returned real
-      and surveyed.shows(loaded, real)
+      and current.shows(loaded, real)
       and is_leak_free(loaded.clips, loaded.places)
       and io.printed() == report.text(loaded).bytes
   }
@@ -483,10 +489,10 @@ fn forget(path: Path, names: Set<Text>) {
   // The harm to rule out: forgetting a clip that developers have a copy of.
   claim before store.save(_, _) {
     last store.load returned was
-      and last Survey.of returned surveyed
+      and last Survey.of returned current
       and last Survey.of_unused returned unused
       and last copies.read(_, files) returned found_copies
-      and files == unused.strays + surveyed.strays
+      and files == unused.strays + current.strays
       and every name in names {
         every digest in digests_of(found_copies) { not has_had(was.clips, name, digest) }
       }
@@ -495,11 +501,10 @@ fn forget(path: Path, names: Set<Text>) {
   sets = io.Folder.open_to_edit(path)
   _lock = sets.lock()
   var ledger = store.load(sets)
-  left = Survey.of_unused(sets)
-  found = Survey.of(sets, ledger)
-  copied = digests_of(copies.read(sets, left.strays + found.strays))
+  surveys = Surveys.of(sets, ledger)
+  copied = digests_of(copies.read(sets, surveys.strays()))
   sorted = names.keys().sorted()
-  refused = obstacles.find(ledger, linked_clips(sets, ledger, left, found), copied, sorted)
+  refused = obstacles.find(ledger, linked_clips(sets, ledger, surveys), copied, sorted)
   for name, obstacle in refused {
     io.print_error("holdout: can't forget {printf.replace_control_chars(name)}: {obstacle.reason}")
   }
@@ -511,21 +516,6 @@ fn forget(path: Path, names: Set<Text>) {
   trees.sync_removals(sets)
   store.save(sets, ledger)
   io.write_stdout(sorted.map(name => "forgotten: {name}\n").join(""))
-}
-
-// The clips that a link in development plays, and the unlisted ones that any other may lead to.
-fn linked_clips(sets: io.Folder, ledger: Ledger, left: Survey, found: Survey) -> Set<Text> {
-  var links = left.links + found.links + found.stray_links
-  root = confirmed_root(ledger, links) else {
-    resolved = playback.resolved(sets, links.filter(link => link.tree == :main(:development)))
-    return unlisted_targets(ledger, links + resolved)
-  }
-
-  other_links =
-    left.other_development_links(ledger, root) + found.other_development_links(ledger, root)
-  plays = playback.follow(sets, other_links, root, ledger.clips, Map())
-  links.retain(link => not plays.has(link.location()))
-  unlisted_targets(ledger, links).union(playback.clips_of(plays))
 }
 
 fn why(path: Path, clip: Str) {

@@ -1,6 +1,7 @@
 // Finds what the trees really hold, and compares that with the ledger.
 import io
 import ./access { Permissions }
+import ./clips { Clips }
 import ./ledger { Ledger, overrules }
 import ./links { Link, Site, likeliest_root }
 import ./playback { Plays }
@@ -325,4 +326,34 @@ pub fn Survey.places(self, root: Str, plays: Plays, is_clip: fn(Str) -> Bool) ->
   }
 
   places
+}
+
+// Everything in the sets. The two surveys stay apart, since only the current trees have to match
+// the ledger, and the recordings may have moved between one generation and the next.
+pub data Surveys { unused: Survey, current: Survey }
+
+pub fn Surveys.of(sets: io.Folder, ledger: Ledger) -> Surveys {
+  unused = Survey.of_unused(sets)
+  Surveys { unused, current: Survey.of(sets, ledger) }
+}
+
+pub fn Surveys.first_foreign(self) -> read Text? {
+  @unused.foreign.first() else @current.foreign.first()
+}
+
+pub fn Surveys.strays(self) -> List<Stray> { @unused.strays + @current.strays }
+
+pub fn Surveys.links(self) -> List<Link> { @unused.links + @current.links + @current.stray_links }
+
+// The clips that development's links play, apart from the links that this program made there.
+pub fn Surveys.follow_development(
+  self,
+  sets: io.Folder,
+  root: Str,
+  ledger: Ledger,
+  listed: Clips,
+) -> Plays {
+  others =
+    @unused.other_development_links(ledger, root) + @current.other_development_links(ledger, root)
+  playback.follow(sets, others, root, ledger.clips, listed)
 }
