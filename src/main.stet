@@ -1,4 +1,5 @@
-// holdout: divides recorded drives into development and test trees of links.
+// holdout: divides recorded drives into development and test trees of links. This file has the
+// commands, apart from the longest, which is in update.stet.
 import cli
 import error
 import file_trees
@@ -8,34 +9,30 @@ import ./changes { changed_clips }
 import ./clips { counts_alike }
 import ./explanation { explain }
 import ./goals { Goals }
-import ./ledger { InDoubt, Ledger }
+import ./ledger { Ledger }
 import ./leftovers
-import ./links { linked_clips, obscure_links }
-import ./listing { Listing }
+import ./links { linked_clips }
 import ./manifest
 import ./obstacles
-import ./options { Command, UpdateOptions }
-import ./playback { Plays }
-import ./recordings { list_clips, read_manifest }
+import ./options { Command }
+import ./playback
+import ./recordings { read_manifest }
 import ./report
-import ./rules {
-  adds_version, follows_overwrites, forgets_only, holds_frozen_bytes, is_update, keeps_versions,
-  keeps_what_binds, records_copies, records_played, remembers_development,
-}
-import ./same_bytes/copies { Stray, digests_of }
-import ./same_bytes/holders { has_had, holders_of }
-import ./same_bytes/overwrites
+import ./rules { adds_version, forgets_only, keeps_what_binds }
+import ./same_bytes/copies { digests_of }
+import ./same_bytes/holders { has_had }
 import ./split { is_leak_free }
 import ./store
 import ./survey { Survey, Surveys }
 import ./trees
+import ./update
 import ./versions { is_version_name }
 
 // No ledger with a leak is ever saved.
 claim before store.save(_, saved) { is_leak_free(saved.clips, saved.places) }
 
 // A new command can't save without claims such as update, freeze and forget have.
-claim never uses store.save except [init, update, freeze, forget]
+claim never uses store.save except [init, update.run, freeze, forget]
 
 // The trees only ever show a ledger that has been saved.
 claim before trees.publish(_, shown, _) {
@@ -45,7 +42,7 @@ claim before trees.publish(_, shown, _) {
 // Nothing is deleted unseen, and a link is only deleted once the saved ledger has taken it in.
 claim never uses io.Folder.remove_tree
 claim never uses trees.remove_unused except [leftovers.remove]
-claim never uses trees.remove_links except [update]
+claim never uses trees.remove_links except [update.run]
 
 claim before leftovers.remove(_, informed, _) {
   last store.save(_, saved) returned _ and identical(saved, informed)
@@ -74,7 +71,7 @@ fn main() -> u8 {
 fn run(command: Command) -> u8 {
   match command {
     :init(sets) => init(sets.path())
-    :update(sets, recordings, options) => update(sets.path(), recordings.path(), options)
+    :update(sets, recordings, options) => update.run(sets.path(), recordings.path(), options)
     :check(sets, recordings) => if not check(sets.path(), recordings.path()) { return 1 }
     :freeze(sets, recordings, name) => if not freeze(sets.path(), recordings.path(), name.text()) {
       return 1
@@ -95,258 +92,6 @@ fn init(path: Path) {
   }
 
   store.save(sets, Ledger(Goals {}))
-}
-
-fn update(path: Path, recordings: Path, options: UpdateOptions) {
-  claim before store.save(_, now) { is_leak_free(now.clips, now.places) }
-
-  claim before store.save(_, now) {
-    last store.load returned was and remembers_development(was, now)
-  }
-
-  claim before store.save(_, now) { last store.load returned was and keeps_versions(was, now) }
-
-  claim if succeeds and not options.dry_run {
-    last store.save(_, saved) returned _
-      and last list_clips returned listed
-      and holds_frozen_bytes(listed, saved)
-  }
-
-  // The clips that developers can play are recorded first, by themselves. What's saved after that
-  // adds the other links that were found, and then the listing. An update that stops for the files
-  // in development adds just their clips' moves.
-  claim before store.save(_, now) {
-    last store.load returned loaded
-      and last list_clips returned listed
-      and last Survey.of returned current
-      and last Survey.of_unused returned unused
-      and last played_clips returned played
-      and (records_played(loaded, listed, played, now)
-        or (last record_played returned (recorded, _)
-          and (identical(recorded, loaded) or records_played(loaded, listed, played, recorded))
-          and ((last copies.read(_, files) returned found
-              and files == unused.strays + current.strays
-              and records_copies(recorded, listed, digests_of(found), now))
-            or (last Survey.places(asked, _, _, _) returned current_places
-              and identical(asked, current)
-              and last leftovers.places(asked_first, _, _, _) returned unused_places
-              and identical(asked_first, unused)
-              and is_update(
-                recorded.observing(unused_places).observing(current_places),
-                options,
-                listed,
-                now,
-              )))))
-  }
-
-  // The harm to rule out: losing what developers could play, because the update then stops.
-  claim before take_in(_, recorded, _, _, _, _, _) {
-    last store.load returned loaded
-      and last list_clips returned listed
-      and last played_clips returned played
-      and (every name in played { recorded.places.get(name) == :development })
-      and follows_overwrites(loaded, listed, recorded)
-      and (options.dry_run
-        or identical(recorded, loaded)
-        or (last store.save(_, saved) returned _ and identical(saved, recorded)))
-  }
-
-  claim before trees.remove_links(_, links) {
-    last played_clips(_, _, _, plays) returned _
-      and last store.save(_, saved) returned _
-      and every link in links {
-        plays.get(link.location()) is some(clips)
-          and every clip in clips { saved.places.get(clip) == :development }
-      }
-  }
-
-  claim if succeeds { copies.read never called }
-
-  claim if succeeds and not options.dry_run {
-    last store.save(_, saved) returned _ and io.printed() == report.text(saved).bytes
-  }
-
-  // The trees are only left alone if they already show the saved ledger.
-  claim if succeeds and not options.dry_run {
-    last store.save(_, saved) returned _
-      and ((last trees.publish(_, shown, _) returned _ and identical(shown, saved))
-        or (last Survey.of returned current
-          and last io.real_path returned real
-          and current.shows(saved, real)))
-  }
-
-  claim if options.dry_run {
-    store.save never called
-      and trees.publish never called
-      and trees.remove_links never called
-      and trees.remove_unused never called
-  }
-
-  sets = io.Folder.open_to_edit(path)
-  _lock = sets.lock()
-  loop {
-    ledger = try_update(sets, recordings, options) else continue
-    io.write_stdout(report.text(ledger))
-    return
-  }
-}
-
-// Returns none if someone has edited the trees meanwhile, so that it has to be done again.
-fn try_update(sets: io.Folder, recordings: Path, options: UpdateOptions) -> Ledger? {
-  loaded = store.load(sets)
-  refuse_unknown_versions(sets, loaded)
-  listing = list_clips(recordings, loaded.fingerprints)
-  root = io.real_path(recordings)
-  surveys = Surveys.of(sets, loaded)
-  plays = surveys.follow_development(sets, root, loaded, listing.clips)
-  played = played_clips(loaded, listing, root, plays)
-  (recorded, moved) = record_played(sets, loaded, listing, played, options.dry_run)
-  ledger = take_in(sets, recorded, listing, surveys, root, plays, options) catch e {
-    name_moves(moved, options.dry_run)
-    fail e
-  }
-
-  if options.dry_run { return ledger }
-
-  // The ledger goes first, so that no crash can lose the record of a clip that was shown.
-  store.save(sets, ledger)
-  if not leftovers.remove(sets, ledger, root) { return none }
-  if surveys.current.differences(ledger, root).is_empty() { return ledger }
-  trees.remove_links(sets, obscure_links(surveys.current.links, plays))
-  trees.publish(sets, ledger, root)
-  if leftovers.remove(sets, ledger, root) { ledger } else { none }
-}
-
-// Returns the ledger that the trees, the listing and the options call for, or stops the update.
-fn take_in(
-  sets: io.Folder,
-  take recorded: Ledger,
-  take listing: Listing,
-  surveys: Surveys,
-  root: Str,
-  plays: Plays,
-  options: UpdateOptions,
-) -> Ledger {
-  var ledger = recorded
-  if surveys.first_foreign() is some(name) {
-    record_copies(sets, ledger, listing, surveys.strays(), options.dry_run)
-    fail trees.in_the_way(name)
-  }
-
-  unused_places = leftovers.places(
-    surveys.unused,
-    root,
-    plays,
-    name => listing.clips.has(name) or ledger.clips.has(name),
-  )
-  current_places =
-    surveys.current.places(root, plays, name => listing.clips.has(name) or ledger.clips.has(name))
-  ledger = ledger.observing(unused_places).observing(current_places)
-  ledger.goals = options.applied_to(ledger.goals)
-  ledger.update(listing) catch e { fail refuse_doubts(e) }
-  ledger
-}
-
-// Their links may be the last record of what a score was measured on.
-fn refuse_unknown_versions(sets: io.Folder, ledger: Ledger) {
-  folders = trees.unknown_versions(sets, ledger)
-  for folder in folders {
-    line: LogLine = "{folder} isn't a version in the ledger"
-    Log.line("holdout: {line}")
-  }
-
-  if not folders.is_empty() {
-    fail error.other("restore a newer ledger or move the folder out of the sets, and run again")
-  }
-}
-
-// The clips that these links lead to, and any that developers can play through an unlisted file.
-fn played_clips(ledger: Ledger, listing: Listing, root: Str, plays: Plays) -> Set<Text> {
-  claim if succeeds {
-    every _, clips in plays {
-      every clip in clips { result.has(clip) }
-    }
-  }
-
-  linked = playback.clips_of(plays)
-  files = playback.unlisted_files(root, ledger, listing.clips, linked)
-  linked.union(overwrites.written_over(ledger.clips, ledger.places, listing, files))
-}
-
-// A clip that developers can play is saved as theirs at once, so that nothing that stops the update
-// can lose that. Also returns the clips that have moved.
-fn record_played(
-  sets: io.Folder,
-  take loaded: Ledger,
-  listing: Listing,
-  played: Set<Text>,
-  is_dry_run: Bool,
-) -> (Ledger, List<Text>) {
-  var ledger = loaded
-  moved = ledger.record_played(listing, played)
-  if not moved.is_empty() and not is_dry_run { store.save(sets, ledger) }
-  (ledger, moved)
-}
-
-// An update that stops leaves the trees as they were, so they don't show these moves.
-fn name_moves(clips: [Text], is_dry_run: Bool) {
-  for clip in clips {
-    io.print_error(
-      "holdout: {clip} can be played in development, and so counts as a development clip"
-    )
-  }
-
-  if is_dry_run and not clips.is_empty() {
-    io.print_error("holdout: a dry run records nothing: run a real update before you mend anything")
-  }
-}
-
-// A clip's copy in development counts as a move. That's saved before anyone is told to take it out.
-fn record_copies(
-  sets: io.Folder,
-  take loaded: Ledger,
-  listing: Listing,
-  files: [Stray],
-  is_dry_run: Bool,
-) {
-  claim if succeeds {
-    last copies.read returned found
-      and (store.save returned _ or every name: Text {
-        not copies.is_moved(loaded.clips, loaded.places, listing, digests_of(found), name)
-      })
-  }
-
-  found = copies.read(sets, files)
-  digests = digests_of(found)
-  var ledger = loaded
-  has_moved = ledger.record_copies(listing, digests)
-  if has_moved and not is_dry_run { store.save(sets, ledger) }
-
-  holders = holders_of(ledger.clips, listing, digests)
-  for (name, digest) in found {
-    for clip in holders.get(digest) else continue {
-      if ledger.places.get(clip) != :development { continue }
-      line: LogLine = "{name} is a copy of {clip}, which counts as a development clip"
-      Log.line("holdout: {line}")
-    }
-  }
-
-  if has_moved and is_dry_run {
-    fail error.other("a dry run records nothing: run a real update before you take a copy out")
-  }
-}
-
-// Names each file, and returns the error to stop with.
-fn refuse_doubts(doubts: InDoubt) -> error.Error {
-  for file, twin in doubts.twins {
-    io.print_error(
-      "holdout: {file} has a relative in test, and the bytes of development/{twin} but not its frames"
-    )
-  }
-
-  error.other(
-    "take a failed recording out of the manifest, or list a real copy with its twin's frames"
-  )
 }
 
 // Prints the report only if it's true of the trees and the manifest.
