@@ -15,7 +15,6 @@ import ./links { linked_clips }
 import ./manifest
 import ./obstacles
 import ./options { Command }
-import ./playback
 import ./recordings { read_manifest }
 import ./report
 import ./rules { adds_version, forgets_only, keeps_what_binds }

@@ -26,7 +26,7 @@ pub fn find(
     result.has(name) == (names.has(name) and not is_forgettable(ledger, linked, copies, name))
   }
 
-  // An earlier version may have saved a leak. Only an update can withdraw the clip.
+  // An older program may have saved a leak. Only an update can withdraw the clip.
   has_leak = not split.leaks(ledger.clips, ledger.places).is_empty()
   var found = Map<Text, Obstacle>()
   for name in names {

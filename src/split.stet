@@ -77,7 +77,7 @@ pub fn footprint_of(clips: Clips, places: Places, place: Place) -> Footprint {
   footprint
 }
 
-// The test clips that are related to a development clip. An earlier version may have saved some.
+// The test clips that are related to a development clip. An older program may have saved some.
 pub fn leaks(clips: Clips, places: Places) -> List<Text> {
   claim every name: Text {
     result.has(name)

@@ -46,7 +46,7 @@ fn is_left_out_of_street(character: Char) -> Bool {
     or character is '`' | '´' | 'ʻ' | 'ʼ'
 }
 
-// Earlier versions saved some names that aren't ASCII in another spelling.
+// Older programs saved some names that aren't ASCII in another spelling.
 pub fn Trace.respell(edit self) {
   match edit self {
     :drive(name) | :frames(name, _) | :visit(name, _) => if not name.is_ascii() {

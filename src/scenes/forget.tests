@@ -80,7 +80,7 @@ test "forget goes by the last update, and not by the manifest" with scenarios {
   })
 }
 
-test "forget waits for an update to withdraw a leak that an earlier version saved" with scenarios {
+test "forget waits for an update to withdraw a leak that an older program saved" with scenarios {
   with_unlisted(() => {
     edit_file("sets/ledger.json", `{"visit":["c"`, `{"visit":["á","2027-01-04"]},{"visit":["c"`)
     name = each("c", "d")

@@ -54,7 +54,7 @@ type Event =
   | freeze
   | forget(other: Few, unlists_first: Bool)
 
-// A slow model of the versions, from the ticket's words. It asks `why` where a clip is assigned.
+// A slow model of the versions, from README.md's words. It asks `why` where a clip is assigned.
 type History {
   rows: Map<Few, Sample> = Map(),
   takes: Map<Few, Take> = Map(),

@@ -31,7 +31,7 @@ test "a drive with a doubly dotted İ passes check, and binds its relatives once
     edit_file("rec/clips.csv", "c,c,c,", "c,{drive},c,")
     expect succeed("update sets rec --test 0") == succeed("check sets rec")
 
-    // An earlier version saved it with one dot too many.
+    // An older program saved it with one dot too many.
     if each(false, true) {
       saved = saved_ledger()
       write_file("sets/ledger.json", saved.replace("izmir", "i\u{307}zmir"))
@@ -44,7 +44,7 @@ test "a drive with a doubly dotted İ passes check, and binds its relatives once
   })
 }
 
-test "a street that an earlier version saved in another spelling still binds its relatives"
+test "a street that an older program saved in another spelling still binds its relatives"
     with scenarios {
   with_sets(() => {
     saved = saved_ledger()
@@ -55,7 +55,7 @@ test "a street that an earlier version saved in another spelling still binds its
   })
 }
 
-test "a leak that an earlier version saved fails check, until an update withdraws the test clip"
+test "a leak that an older program saved fails check, until an update withdraws the test clip"
     with scenarios {
   with_sets(() => {
     listed = each("a b", "a", "b", "")
