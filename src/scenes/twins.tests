@@ -47,6 +47,16 @@ test "identical failed recordings stop the update, and cost no test drive" with 
   })
 }
 
+test "of several twins, the one that became known last is named" with scenarios {
+  with_sets(() => {
+    for name in ["ay", "ax", "bz"] { write_file("rec/{name}", "header only") }
+    record("a ay ax b")
+    _ = succeed("update sets rec")
+    record("a ax ay b bz")
+    expect run_command("update sets rec") == in_doubt([("bz", "ax")])
+  })
+}
+
 test "a real copy stops the update, and with its twin's frames withdraws its relatives"
     with scenarios {
   with_sets(() => {
