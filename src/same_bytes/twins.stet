@@ -109,6 +109,12 @@ pub fn near_test(known: Clips, places: Places, listing: Listing) -> Twins {
   var twins = find_twins(known, places, listing)
   if twins.is_empty() { return twins }
   test = footprint_of(known, places, :test)
+
+  // The footprint and the claim compare traces in opposite orders.
+  prove every one: Trace {
+    every other: Trace { one.meets(other) == other.meets(one) }
+  }
+
   twins.retain((file, _) => test.touches(traces_in(listing.clips, file)))
   twins
 }
